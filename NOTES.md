@@ -1,0 +1,13 @@
+# Notes
+
+## Open questions about the spec
+- **What does "intact" mean when the heap fills partway through a season?** We take it to mean that each bud has opened completely or is still a bud, and each graft was made completely or not at all. The season isn't undone, so the heap fills to within a few words, and some buds end a season behind the others.
+- **Who grafts, and what?** The spec doesn't say. Here a gardener splices one new cell, which holds a flowering twig, in after stems picked at random. Opening a bud only changes what its cell holds, so it isn't a graft.
+
+## Rules that must always hold
+1. Every plant reads the same as it would in plain linked lists given the same grafts.
+2. A reference taken before a graft still reaches the same cell's contents afterwards.
+3. A graft into a packed run moves exactly one cell, to a linked pair, and leaves a forwarder. No cell moves twice.
+4. When the heap fills, growth stops with every plant intact. The heap never uses more words than it was given.
+5. The report is honest: it counts every word in use, forwarders and links included. With no grafts, the saving is exactly half.
+6. Growing and walking ten million cells takes seconds at most.
