@@ -4,7 +4,8 @@ import ./word { Address, Tag, Word }
 
 pub type Capacity = Int where 0 <= it <= word.address_count
 
-// Refers to a cell, and so to the list that starts there. Use it only with the heap that made it.
+// Refers to a cell, and so to the list that starts there. It's the address where the cell was made,
+// even after a move, so a cell has just one reference for life. Use it only with its own heap.
 pub type Cell { address: Address }
 
 // What a cell holds.
@@ -37,17 +38,69 @@ pub fn Heap.pack(edit self, items: [Item]) -> Cell {
   first
 }
 
-pub fn Heap.item(self, cell: Cell) -> Item { decode(@words[cell.address]) }
+// Returns the address of the word that has the cell's item. A moved cell's pair is linked, so it
+// never has to move again, and one forwarder is the most that there is to follow.
+fn Heap.locate(self, cell: Cell) -> Address {
+  home = @words[cell.address]
+  if home.tag() == :moved { home.value() } else { cell.address }
+}
+
+pub fn Heap.item(self, cell: Cell) -> Item { decode(@words[@locate(cell)]) }
 
 // Returns the cell after this one, or none at the end of the list.
 pub fn Heap.next(self, cell: Cell) -> Cell? {
-  if @words[cell.address].tag() == :end { none } else { Cell { address: cell.address + 1 } }
+  home = @words[cell.address]
+  match home.tag() {
+    :next => Cell { address: cell.address + 1 }
+    :end => none
+    :linked => Cell { address: @words[cell.address + 1].value() }
+    :moved => Cell { address: @words[home.value() + 1].value() }
+  }
 }
 
 // Changes what a cell holds, which never moves it.
 pub fn Heap.set_item(edit self, cell: Cell, item: Item) {
-  @words[cell.address] = encode(@words[cell.address].tag(), item)
+  at = @locate(cell)
+  @words[at] = encode(@words[at].tag(), item)
 }
+
+// Returns how many words a graft after this cell would take.
+pub fn Heap.graft_words(self, stock: Cell) -> Size {
+  match @words[stock.address].tag() {
+    :next => 4             // The stock's pair, and the new cell's.
+    :end => 3              // The stock's pair, and a new cell that ends the list.
+    :linked | :moved => 2  // The new cell's pair.
+  }
+}
+
+// Splices a new cell into a list, just after `stock`, and returns it. If the stock is packed, it
+// has no room for a link, so it moves to a linked pair and leaves a forwarder.
+pub fn Heap.graft(edit self, stock: Cell, item: Item) -> Cell {
+  @check_room(@graft_words(stock))
+
+  scion = Cell { address: Address(@words.size) }
+  if @next(stock) is some(rest) {
+    @words.push(encode(:linked, item))
+    @words.push(link_to(rest))
+  } else {
+    @words.push(encode(:end, item))
+  }
+
+  at = @locate(stock)
+  held = @words[at]
+  if held.tag() == :linked {
+    @words[at + 1] = link_to(scion)
+  } else {
+    @words[at] = word.of_address(:moved, Address(@words.size))
+    @words.push(encode(:linked, decode(held)))
+    @words.push(link_to(scion))
+  }
+
+  scion
+}
+
+// Nothing reads a link's own tag, since a link is only reached from the word before it.
+fn link_to(cell: Cell) -> Word { word.of_address(:end, cell.address) }
 
 fn encode(tag: Tag, item: Item) -> Word {
   match item {

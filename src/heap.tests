@@ -38,3 +38,122 @@ test "a run that doesn't fit takes no words, and one that just fits takes the la
   last = heap.pack(atoms("cd"))
   expect heap.text(last) == "cd" and heap.used() == 4
 }
+
+test "a graft into a packed run moves one cell, and leaves a forwarder" {
+  var heap = Heap.new(9)
+  a = heap.pack(atoms("abc"))
+  b = heap.next(a) else panic("the run has three cells")
+  _ = heap.graft(b, :atom('x'))
+  expect heap.text(a) == "abxc"
+  expect heap.next(a) == b and heap.item(b) == :atom('b')
+  expect heap.words == [
+    word.of_atom(:next, 'a'),
+    word.of_address(:moved, 5),
+    word.of_atom(:end, 'c'),
+    word.of_atom(:linked, 'x'),
+    word.of_address(:end, 2),
+    word.of_atom(:linked, 'b'),
+    word.of_address(:end, 3),
+  ]
+}
+
+test "a cell moves only once, however often it's grafted" {
+  var heap = Heap.new(99)
+  a = heap.pack(atoms("a"))
+  for item in atoms("xyz") { _ = heap.graft(a, item) }
+  expect heap.text(a) == "azyx"
+  expect heap.tags().count(tag => tag == :moved) == 1
+}
+
+test "a graft needs room for all of its words" {
+  spare = each(0..=4)
+  var heap = Heap.new(2 + spare)
+  a = heap.pack(atoms("ab"))
+  _ = heap.graft(a, :atom('x')) catch _ { a }
+  expect (heap.text(a), heap.used()) == if spare == 4 { ("axb", 6) } else { ("ab", 2) }
+}
+
+// The plain version: every cell has an item and a link, and is known by its place in a list.
+type PlainItem = atom(u8) | list(Int)
+type PlainCell { item: PlainItem, next: Int?, is_packed: Bool }
+
+// A step's numbers pick from the cells that have been made so far.
+type Pick = atom(u8) | list(u8)
+type Step = pack(Pick, List<Pick>) | set_item(u8, Pick) | graft(u8, Pick)
+
+// A heap and its plain version. `references[i]` was taken when `plain[i]` was made.
+type Twins { heap: Heap, plain: List<PlainCell> = [], references: List<Cell> = [], room: Int }
+
+fn Twins.plain_item(self, pick: Pick) -> PlainItem {
+  match pick {
+    :list(n) if @plain.size > 0 => :list(Int(n) % @plain.size)
+    :atom(n) | :list(n) => :atom(n)
+  }
+}
+
+fn Twins.heap_item(self, item: PlainItem) -> Item {
+  match item {
+    :atom(n) => :atom(n)
+    :list(index) => :list(@references[index])
+  }
+}
+
+fn Twins.pack(edit self, items: [PlainItem]) {
+  heap_items = items.map(item => @heap_item(item))
+  if items.size > @room {
+    expect @heap.pack(heap_items) fails Full {}
+    return
+  }
+
+  @room -= items.size
+  var rest: Cell? = @heap.pack(heap_items)
+  for index, item in items {
+    cell = rest else panic("the run ends early")
+    @references.push(cell)
+    next = if index + 1 < items.size { some(@plain.size + 1) } else { none }
+    @plain.push(PlainCell { item, next, is_packed: true })
+    rest = @heap.next(cell)
+  }
+}
+
+fn Twins.graft(edit self, stock: Int, item: PlainItem) {
+  next = @plain[stock].next
+  words = (if @plain[stock].is_packed { 2 } else { 0 }) + (if next is none { 1 } else { 2 })
+  heap_item = @heap_item(item)
+  if words > @room {
+    expect @heap.graft(@references[stock], heap_item) fails Full {}
+    return
+  }
+
+  @room -= words
+  @references.push(@heap.graft(@references[stock], heap_item))
+  @plain[stock].next = @plain.size
+  @plain[stock].is_packed = false
+  @plain.push(PlainCell { item, next, is_packed: next is none })
+}
+
+fn Twins.apply(edit self, step: Step) {
+  match step {
+    :pack(first, rest) => @pack(([first] + rest).map(pick => @plain_item(pick)))
+    :set_item(n, pick) => if @plain.size > 0 {
+      index = Int(n) % @plain.size
+      item = @plain_item(pick)
+      @heap.set_item(@references[index], @heap_item(item))
+      @plain[index].item = item
+    }
+    :graft(n, pick) => if @plain.size > 0 { @graft(Int(n) % @plain.size, @plain_item(pick)) }
+  }
+}
+
+test "every reference ever taken reads as in plain linked lists" (capacity: u8, steps: List<Step>) {
+  var twins = Twins { heap: Heap.new(capacity), room: capacity }
+  for step in steps {
+    twins.apply(step)
+    expect twins.heap.used() == capacity - twins.room
+    for index, cell in twins.references {
+      plain = twins.plain[index]
+      expect twins.heap.item(cell) == twins.heap_item(plain.item)
+      expect twins.heap.next(cell) == plain.next.map(next => twins.references[next])
+    }
+  }
+}
