@@ -38,6 +38,15 @@ pub fn Heap.pack(edit self, items: [Item]) -> Cell {
   first
 }
 
+// Copies in the whole of another heap, word for word, and returns the copy of its cell `root`.
+pub fn Heap.copy_in(edit self, source: Heap, root: Cell) -> Cell {
+  @check_room(source.words.size)
+
+  offset = Address(@words.size)
+  for held in source.words { @words.push(held.relocated(offset)) }
+  Cell { address: root.address + offset }
+}
+
 // Returns the address of the word that has the cell's item. A moved cell's pair is linked, so it
 // never has to move again, and one forwarder is the most that there is to follow.
 fn Heap.locate(self, cell: Cell) -> Address {

@@ -1,25 +1,13 @@
+import ./notation
+
 fn atoms(text: Str) -> List<Item> { text.bytes.map(byte => Item.atom(byte)) }
-
-fn Heap.text(self, first: Cell) -> Text {
-  var text = "", rest: Cell? = first
-  while rest is some(cell) {
-    match @item(cell) {
-      :atom(atom) => text.push_char(Char(atom))
-      :list(inner) => text.add("[{@text(inner)}]")
-    }
-
-    rest = @next(cell)
-  }
-
-  text
-}
 
 fn Heap.tags(self) -> List<Tag> { @words.map(held => held.tag()) }
 
 test "a packed run takes one word for each cell" {
   var heap = Heap.new(9)
   list = heap.pack(atoms("abc"))
-  expect heap.text(list) == "abc"
+  expect notation.text(heap, list) == "abc"
   expect heap.tags() == [:next, :next, :end]
 }
 
@@ -28,7 +16,7 @@ test "a cell can hold a list" {
   outer = heap.pack(atoms("ab"))
   inner = heap.pack(atoms("xy"))
   heap.set_item(outer, :list(inner))
-  expect heap.text(outer) == "[xy]b" and heap.used() == 4
+  expect notation.text(heap, outer) == "[xy]b" and heap.used() == 4
 }
 
 test "a run that doesn't fit takes no words, and one that just fits takes the last" {
@@ -36,7 +24,7 @@ test "a run that doesn't fit takes no words, and one that just fits takes the la
   _ = heap.pack(atoms("ab"))
   expect heap.pack(atoms("cde")) fails Full {}
   last = heap.pack(atoms("cd"))
-  expect heap.text(last) == "cd" and heap.used() == 4
+  expect notation.text(heap, last) == "cd" and heap.used() == 4
 }
 
 test "a graft into a packed run moves one cell, and leaves a forwarder" {
@@ -44,7 +32,7 @@ test "a graft into a packed run moves one cell, and leaves a forwarder" {
   a = heap.pack(atoms("abc"))
   b = heap.next(a) else panic("the run has three cells")
   _ = heap.graft(b, :atom('x'))
-  expect heap.text(a) == "abxc"
+  expect notation.text(heap, a) == "abxc"
   expect heap.next(a) == b and heap.item(b) == :atom('b')
   expect heap.words == [
     word.of_atom(:next, 'a'),
@@ -61,7 +49,7 @@ test "a cell moves only once, however often it's grafted" {
   var heap = Heap.new(99)
   a = heap.pack(atoms("a"))
   for item in atoms("xyz") { _ = heap.graft(a, item) }
-  expect heap.text(a) == "azyx"
+  expect notation.text(heap, a) == "azyx"
   expect heap.tags().count(tag => tag == :moved) == 1
 }
 
@@ -70,7 +58,20 @@ test "a graft needs room for all of its words" {
   var heap = Heap.new(2 + spare)
   a = heap.pack(atoms("ab"))
   _ = heap.graft(a, :atom('x')) catch _ { a }
-  expect (heap.text(a), heap.used()) == if spare == 4 { ("axb", 6) } else { ("ab", 2) }
+  expect (notation.text(heap, a), heap.used()) == if spare == 4 { ("axb", 6) } else { ("ab", 2) }
+}
+
+test "a copy has its own branches, links and forwarders" {
+  var source = Heap.new(99)
+  root = source.pack([:atom('a'), :list(source.pack(atoms("bc")))])
+  _ = source.graft(root, :atom('x'))
+
+  var heap = Heap.new(2 * source.used())
+  first = heap.copy_in(source, root)
+  second = heap.copy_in(source, root)
+  heap.set_item(first, :atom('z'))
+  expect notation.text(heap, first) == "zx[bc]" and notation.text(heap, second) == "ax[bc]"
+  expect heap.copy_in(source, root) fails Full {}
 }
 
 // The plain version: every cell has an item and a link, and is known by its place in a list.

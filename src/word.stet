@@ -50,6 +50,11 @@ pub fn Word.is_address(self) -> Bool { (@bits & address_flag) != 0 }
 // Returns the address or the atom.
 pub fn Word.value(self) -> Address { @bits >> value_shift }
 
+// Returns the word as it would be if all that it refers to were `offset` words further on.
+pub fn Word.relocated(self, offset: Address) -> Word {
+  if @is_address() { Word { bits: @bits + (offset << value_shift) } } else { self }
+}
+
 test "a word gives back its tag and its atom" (tag: Tag, atom: u8) {
   word = of_atom(tag, atom)
   expect word.tag() == tag and not word.is_address() and word.value() == atom

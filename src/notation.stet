@@ -1,0 +1,61 @@
+// Writes nested lists as text, and reads them back. Each atom is an ASCII character, and each inner
+// list is in brackets, as in "F[+A][-A]".
+import scan
+import ./heap { Cell, Heap, Item }
+
+const brackets = ascii_set("[]")
+
+// Packs each list in the text as one run, and returns the outermost.
+pub fn pack(edit store: Heap, text: Str) -> Cell {
+  var input = scan.new(text)
+  root = pack_list(edit store, edit input)
+  input.expect_end()
+  root
+}
+
+fn pack_list(edit store: Heap, edit input: scan.Scanner) -> Cell {
+  var items = List<Item>()
+  loop {
+    for atom in input.eat_until_one_of(brackets).bytes { items.push(:atom(atom)) }
+    if not input.eat("[") { break }
+    items.push(:list(pack_list(edit store, edit input)))
+    input.expect_token("]")
+  }
+
+  if items.is_empty() { fail input.error("a list can't be empty") }
+  store.pack(items)
+}
+
+pub fn text(store: Heap, first: Cell) -> Text {
+  var out = ""
+  write(store, first, edit out)
+  out
+}
+
+fn write(store: Heap, first: Cell, edit out: Text) {
+  var rest: Cell? = first
+  while rest is some(cell) {
+    match store.item(cell) {
+      :atom(atom) => out.push_char(Char(atom))
+      :list(inner) => {
+        out.push('[')
+        write(store, inner, edit out)
+        out.push(']')
+      }
+    }
+
+    rest = store.next(cell)
+  }
+}
+
+test "text reads back the same, from a word for each atom and each inner list" {
+  (source, words) = each(("A", 1), ("F[+A][-A]", 7), ("[[[A]B]]", 5))
+  var store = Heap.new(99)
+  root = pack(edit store, source)
+  expect text(store, root) == source and store.used() == words
+}
+
+test "empty lists and unmatched brackets are refused" {
+  var store = Heap.new(99)
+  expect pack(edit store, each("", "A[]", "A[B", "A]B")) fails scan.ParseError { .. }
+}
