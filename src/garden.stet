@@ -1,0 +1,84 @@
+// Grows plants in one heap. In each season every bud turns into a branch, which is packed into new
+// words. Only the item in the bud's cell changes, so growth moves nothing and leaves no garbage.
+import random
+import ./heap { Capacity, Cell, Heap }
+import ./notation
+import ./species { Species }
+
+pub type Beds = List<Species> where it.size > 0
+
+pub data Plan { species: Beds, seasons: Size, words: Capacity, seed: Int = 1 }
+
+pub data Plant { species: Species, root: Cell }
+
+pub type Ending =
+  | grown
+  | full_while_sowing
+  | full_in_season(Int)  // Seasons are counted from 1.
+
+pub data Garden { heap: Heap, plants: List<Plant>, ending: Ending }
+
+pub fn grow(plan: Plan) -> Garden {
+  var garden = Garden { heap: Heap.new(plan.words), plants: [], ending: :grown }
+  seed = Shoot(species.seed)
+  for kind in plan.species {
+    root = seed.copy_to(edit garden.heap) catch heap.Full(_) {
+      garden.ending = :full_while_sowing
+      return garden
+    }
+
+    garden.plants.push(Plant { species: kind, root })
+  }
+
+  var gardeners = List.filled_by(plan.species.size, bed => Gardener(plan, bed))
+  for season in 1..=plan.seasons {
+    for bed, plant in garden.plants {
+      gardeners[bed].tend(edit garden.heap, plant.root) catch heap.Full(_) {
+        garden.ending = :full_in_season(season)
+        return garden
+      }
+    }
+  }
+
+  garden
+}
+
+// A list that's packed ahead of time, so that adding it to a plant is one copy. That either fits or
+// changes nothing, so a full heap can't leave a plant with half a branch.
+type Shoot { words: Heap, root: Cell }
+
+fn Shoot.new(text: Str) -> Shoot {
+  var words = Heap.new(text.size)
+  root = notation.pack(edit words, text) catch e { panic("the built-in shoots are well formed") }
+  Shoot { words, root }
+}
+
+fn Shoot.copy_to(self, edit store: Heap) -> Cell { store.copy_in(@words, @root) }
+
+// Looks after one plant. Each has its own random numbers, so its neighbors don't change its shape.
+type Gardener { shoots: List<List<Shoot>>, shoot_picks: random.Rng }
+
+fn Gardener.new(plan: Plan, bed: Size) -> Gardener {
+  Gardener {
+    shoots: "AB".bytes.map(bud => plan.species[bed].shoots(bud).map(text => Shoot(text))),
+    shoot_picks: random.stream(plan.seed, bed),
+  }
+}
+
+// Gives a list and its branches one season's growth. What's added isn't visited until next season.
+fn Gardener.tend(edit self, edit store: Heap, first: Cell) {
+  var rest: Cell? = first
+  while rest is some(cell) {
+    rest = store.next(cell)
+    match store.item(cell) {
+      :list(branch) => @tend(edit store, branch)
+      :atom(atom) => if species.symbol(atom) is :bud { @open_bud(edit store, cell, atom) }
+    }
+  }
+}
+
+fn Gardener.open_bud(edit self, edit store: Heap, cell: Cell, bud: u8) {
+  choices = @shoots[bud - 'A']
+  branch = choices[@shoot_picks.below(choices.size)].copy_to(edit store)
+  store.set_item(cell, :list(branch))
+}

@@ -1,0 +1,53 @@
+// The plants that can be grown, and what the symbols in their rules mean.
+
+// A plant's atoms are instructions for a pen, and each inner list is a branch. A branch starts
+// where the pen is, and when it ends the pen is put back as it was.
+pub type Symbol =
+  | stem         // F: go forward one length.
+  | left         // +: turn by the species' angle.
+  | right        // -
+  | shorten(u8)  // 1 to 9: make the length that many tenths of what it is.
+  | bud          // A or B: a rule turns it into a branch next season.
+  | blossom      // *: the flower on a grafted twig.
+
+pub fn symbol(atom: u8) -> Symbol {
+  match atom {
+    'F' => :stem
+    '+' => :left
+    '-' => :right
+    '1'..='9' => :shorten(atom - '0')
+    'A' | 'B' => :bud
+    '*' => :blossom
+    else => panic("plants are made only from the symbols in this module")
+  }
+}
+
+// Every plant starts as this list.
+pub const seed = "A"
+
+// A bud with several rules picks one at random. Every rule has at least two buds, so a plant at
+// least doubles each season, and fills any heap before it's a hundred branches deep.
+pub table Species | degrees: F64 | rules: Str {
+  oak             | 12.0         | "A=F[++7A][---7A] A=F[+++7A][--7A] A=F[+++6A][8A][---6A]"
+  fern            | 10.0         | "A=F[++++++4A]F[------4A]-8A"
+  pine            | 25.0         | "A=F[++++5B][----5B]8A B=F[++4B][--4B]7B"
+  reed            | 12.0         | "A=F[++5A]F[--5A]+6A A=F[--5A]F[++5A]-6A"
+  yarrow          | 22.0         | "A=F+[[5A]-5A]-F[-F5A]+5A"
+}
+
+// Returns the lists that the bud may turn into, as text.
+pub fn Species.shoots(self, bud: u8) -> List<Text> {
+  prefix = "{Char(bud)}="
+  @rules.words().filter_map(rule => rule.strip_prefix(prefix).map(shoot => "{shoot}"))
+}
+
+expect Species.pine.shoots('B') == ["F[++4B][--4B]7B"]
+expect Species.oak.shoots('A').size == 3 and Species.oak.shoots('B').is_empty()
+
+test "every rule has at least two buds, and each of those has a rule" {
+  kind = each(Species.all)
+  for shoot in kind.shoots('A') + kind.shoots('B') {
+    buds = shoot.bytes.filter(byte => byte is not '[' | ']' and symbol(byte) == :bud)
+    expect buds.size >= 2 and buds.all(bud => not kind.shoots(bud).is_empty())
+  }
+}
