@@ -49,7 +49,7 @@ type Shoot { words: Heap, root: Cell }
 
 fn Shoot.new(text: Str) -> Shoot {
   var words = Heap.new(text.size)
-  root = notation.pack(edit words, text) catch e { panic("the built-in shoots are well formed") }
+  root = notation.pack(edit words, text) catch _ { panic("the built-in shoots are well formed") }
   Shoot { words, root }
 }
 

@@ -56,6 +56,9 @@ fn Heap.locate(self, cell: Cell) -> Address {
 
 pub fn Heap.item(self, cell: Cell) -> Item { decode(@words[@locate(cell)]) }
 
+// Says how a cell is stored, for those who study the heap. Readers of lists don't need it.
+pub fn Heap.tag(self, cell: Cell) -> Tag { @words[cell.address].tag() }
+
 // Returns the cell after this one, or none at the end of the list.
 pub fn Heap.next(self, cell: Cell) -> Cell? {
   home = @words[cell.address]

@@ -1,0 +1,58 @@
+// Counts what lists cost, by walking them.
+import ./heap { Cell, Heap }
+
+// How many cells have each tag.
+pub data Census { next: Size = 0, end: Size = 0, linked: Size = 0, moved: Size = 0 }
+
+// Counts a list and all the lists inside it.
+pub fn Census.add_list(edit self, store: Heap, first: Cell) {
+  var rest: Cell? = first
+  while rest is some(cell) {
+    match store.tag(cell) {
+      :next => @next += 1
+      :end => @end += 1
+      :linked => @linked += 1
+      :moved => @moved += 1
+    }
+
+    if store.item(cell) is :list(inner) { @add_list(store, inner) }
+    rest = store.next(cell)
+  }
+}
+
+pub fn Census.add(edit self, other: Census) {
+  @next += other.next
+  @end += other.end
+  @linked += other.linked
+  @moved += other.moved
+}
+
+pub fn Census.cells(self) -> Int { @next + @end + @linked + @moved }
+
+// A linked cell is a pair of words, and a moved cell is a forwarder and a pair.
+pub fn Census.words(self) -> Int { @next + @end + 2 * @linked + 3 * @moved }
+
+// What the same lists would take if every cell had a link.
+pub fn Census.plain_words(self) -> Int { 2 * @cells() }
+
+// Returns the saving in tenths of a percent, or none if there are no cells. It's rounded down, so
+// that it's never overstated.
+pub fn Census.saving_per_mille(self) -> Int? {
+  if @cells() == 0 { return none }
+  (1000 * (@plain_words() - @words())).floor_div(@plain_words())
+}
+
+expect Census { next: 7, end: 1 }.saving_per_mille() == 500
+expect Census { next: 999_999, linked: 1 }.saving_per_mille() == 499
+expect Census { moved: 1, end: 1, linked: 1, next: 1 }.saving_per_mille() == 125
+expect Census { moved: 2, end: 1 }.saving_per_mille() == -167
+expect Census {}.saving_per_mille() is none
+
+test "a census finds every word, forwarders and links included" {
+  var store = Heap.new(99), census = Census {}
+  root = store.pack([:atom('a'), :list(store.pack([:atom('b'), :atom('c')]))])
+  _ = store.graft(root, :atom('x'))
+  census.add_list(store, root)
+  expect census == Census { next: 1, end: 2, linked: 1, moved: 1 }
+  expect census.cells() == 5 and census.words() == store.used()
+}

@@ -1,0 +1,54 @@
+// Says what a garden's lists cost, against two-word cells.
+import unicode
+import ./census { Census }
+import ./garden { Garden }
+
+pub fn text(grown: Garden) -> Text {
+  var rows: List<List<Text>> = [["plant", "cells", "words", "as two-word cells", "saving"]]
+  var total = Census {}
+  for plant in grown.plants {
+    var counts = Census {}
+    counts.add_list(grown.heap, plant.root)
+    rows.push(row(plant.species.name, counts))
+    total.add(counts)
+  }
+
+  rows.push(row("garden", total))
+  sizes = unicode.format_table(rows, [:left, :right, :right, :right, :right])
+  "{sizes}\n{tags_line(total)}\n{heap_lines(grown, total)}\n"
+}
+
+fn row(name: Str, counts: Census) -> List<Text> {
+  [
+    name,
+    counts.cells().with_commas(),
+    counts.words().with_commas(),
+    counts.plain_words().with_commas(),
+    if counts.saving_per_mille() is some(saving) {
+      "{(F64(saving) / 10.0).to_fixed(1)}%"
+    } else {
+      "-"
+    },
+  ]
+}
+
+fn tags_line(total: Census) -> Text {
+  packed = "{total.next.with_commas()} next, {total.end.with_commas()} end"
+  "Tags: {packed}, {total.linked.with_commas()} linked, {total.moved.with_commas()} moved."
+}
+
+fn heap_lines(grown: Garden, total: Census) -> Text {
+  capacity = grown.heap.capacity
+  usage = "Heap: {grown.heap.used().with_commas()} of {capacity.with_commas()} 32-bit words used."
+  when = match grown.ending {
+    :grown => return usage
+    :full_while_sowing => "before every seed was sown"
+    :full_in_season(season) => "in season {season}"
+  }
+
+  """
+    {usage}
+    The heap filled {when}, so growth stopped. Every plant is intact.
+    Cells held: {total.cells().with_commas()}, where two-word cells would allow {(capacity / 2).with_commas()}.
+    """
+}
