@@ -1,5 +1,6 @@
 // Grows plants in one heap. In each season every bud turns into a branch, which is packed into new
 // words. Only the item in the bud's cell changes, so growth moves nothing and leaves no garbage.
+// Grafts are the exception: each splices a new cell into a list that's already there.
 import random
 import ./heap { Capacity, Cell, Heap }
 import ./notation
@@ -7,7 +8,15 @@ import ./species { Species }
 
 pub type Beds = List<Species> where it.size > 0
 
-pub data Plan { species: Beds, seasons: Size, words: Capacity, seed: Int = 1 }
+pub type Percent = F64 where 0.0 <= it <= 100.0, "must be 0 to 100"
+
+pub data Plan {
+  species: Beds,
+  seasons: Size,
+  words: Capacity,
+  grafts: Percent = 0.0,  // Each stem's chance of a graft, in each season.
+  seed: Int = 1,
+}
 
 pub data Plant { species: Species, root: Cell }
 
@@ -55,13 +64,23 @@ fn Shoot.new(text: Str) -> Shoot {
 
 fn Shoot.copy_to(self, edit store: Heap) -> Cell { store.copy_in(@words, @root) }
 
-// Looks after one plant. Each has its own random numbers, so its neighbors don't change its shape.
-type Gardener { shoots: List<List<Shoot>>, shoot_picks: random.Rng }
+// Looks after one plant. Its shoots are picked by random numbers of their own, so that neither its
+// neighbors nor its grafts change its shape.
+type Gardener {
+  shoots: List<List<Shoot>>,  // The choices for bud A, and then for bud B.
+  shoot_picks: random.Rng,
+  twigs: List<Shoot>,
+  graft_chance: F64,
+  graft_picks: random.Rng,
+}
 
 fn Gardener.new(plan: Plan, bed: Size) -> Gardener {
   Gardener {
     shoots: "AB".bytes.map(bud => plan.species[bed].shoots(bud).map(text => Shoot(text))),
-    shoot_picks: random.stream(plan.seed, bed),
+    shoot_picks: random.stream(plan.seed, 2 * bed),
+    twigs: species.twigs.map(text => Shoot(text)),
+    graft_chance: plan.grafts / 100.0,
+    graft_picks: random.stream(plan.seed, 2 * bed + 1),
   }
 }
 
@@ -72,7 +91,11 @@ fn Gardener.tend(edit self, edit store: Heap, first: Cell) {
     rest = store.next(cell)
     match store.item(cell) {
       :list(branch) => @tend(edit store, branch)
-      :atom(atom) => if species.symbol(atom) is :bud { @open_bud(edit store, cell, atom) }
+      :atom(atom) => match species.symbol(atom) {
+        :bud => @open_bud(edit store, cell, atom)
+        :stem => if @graft_picks.chance(@graft_chance) { @graft_twig(edit store, cell) }
+        :left | :right | :shorten(_) | :blossom => {}
+      }
     }
   }
 }
@@ -81,4 +104,13 @@ fn Gardener.open_bud(edit self, edit store: Heap, cell: Cell, bud: u8) {
   choices = @shoots[bud - 'A']
   branch = choices[@shoot_picks.below(choices.size)].copy_to(edit store)
   store.set_item(cell, :list(branch))
+}
+
+fn Gardener.graft_twig(edit self, edit store: Heap, stem: Cell) {
+  twig = @twigs[@graft_picks.below(@twigs.size)]
+
+  // Both parts have to fit, or the twig would be left in the heap with no plant to hold it.
+  store.check_room(twig.words.used() + store.graft_words(stem))
+  branch = twig.copy_to(edit store)
+  _ = store.graft(stem, :list(branch))
 }

@@ -33,17 +33,27 @@ fn plain_grow(plan: Plan) -> PlainGarden {
     if garden.pay(1, :full_while_sowing) { garden.texts.push("A") }
   }
 
-  var shoot_picks = List.filled_by(plan.species.size, bed => random.stream(plan.seed, bed))
+  var shoot_picks = List.filled_by(plan.species.size, bed => random.stream(plan.seed, 2 * bed))
+  var graft_picks = List.filled_by(plan.species.size, bed => random.stream(plan.seed, 2 * bed + 1))
   for season in 1..=plan.seasons {
     for bed in 0..garden.texts.size {
+      before = copy garden.texts[bed]
       var grown = ""
-      for letter in copy garden.texts[bed].bytes {
+      for at, letter in before.bytes {
         var replacement = "{Char(letter)}"
         if letter is 'A' | 'B' {
           choices = plan.species[bed].shoots(letter)
           shoot = choices[shoot_picks[bed].below(choices.size)]
           if garden.pay(shoot.size - shoot.count("]"), :full_in_season(season)) {
             replacement = "[{shoot}]"
+          }
+        } else if letter == 'F' and graft_picks[bed].chance(plan.grafts / 100.0) {
+          // The twig takes four words and its cell two. A stem's first graft takes two more.
+          twig = if graft_picks[bed].below(2) == 0 { "[+++*]" } else { "[---*]" }
+          has_moved =
+            before[at + 1..].starts_with("[+++*]") or before[at + 1..].starts_with("[---*]")
+          if garden.pay(if has_moved { 6 } else { 8 }, :full_in_season(season)) {
+            replacement = "F{twig}"
           }
         }
 
@@ -74,12 +84,33 @@ fn expect_same_as_plain(plan: Plan) {
 type Seasons = Int where 0 <= it <= 5
 type Words = Int where 0 <= it <= 3000
 
-test "a garden reads as rewritten text" (kinds: Beds, seasons: Seasons, words: Words, seed: Int) {
-  expect_same_as_plain(Plan { species: kinds, seasons, words, seed })
+table Grafting | percent: Percent {
+  none_at_all  | 0.0
+  rare         | 2.0
+  common       | 40.0
+  every_stem   | 100.0
+}
+
+test "a garden reads as rewritten text, given the same grafts" (
+  kinds: Beds,
+  seasons: Seasons,
+  words: Words,
+  grafting: Grafting,
+  seed: Int,
+) {
+  expect_same_as_plain(Plan { species: kinds, seasons, words, grafts: grafting.percent, seed })
 }
 
 test "every plant is intact at whichever word the heap fills" {
+  grafts = each(Grafting.all).percent
   for words in 0..300 {
-    expect_same_as_plain(Plan { species: [:oak, :pine], seasons: 4, words })
+    expect_same_as_plain(Plan { species: [:oak, :pine], seasons: 4, words, grafts })
   }
+}
+
+test "grafts add twigs to a plant, and change nothing else" {
+  plan = Plan { species: [each(Species.all)], seasons: 4, words: 99_999 }
+  grafted = grow(Plan { ..plan, grafts: 50.0 }).texts()[0]
+  expect grafted.contains("*")
+  expect grafted.replace("[+++*]", "").replace("[---*]", "") == grow(plan).texts()[0]
 }

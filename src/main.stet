@@ -1,7 +1,7 @@
 // The command: it reads its options, grows a garden and prints it.
 import cli
 import io
-import ./garden { Beds, Plan }
+import ./garden { Beds, Percent, Plan }
 import ./heap { Capacity }
 import ./report
 import ./species { Species }
@@ -11,14 +11,15 @@ data Options {
   species: List<Species>,  // any of oak, fern, pine, reed and yarrow (oak fern pine by default)
   seasons: Size = 6,  // how many times to rewrite every bud
   words: Capacity = 16_777_216,  // the heap's size, in 32-bit words
+  grafts: Percent = 1.0,  // the percentage of stems that get a graft each season
   seed: Int = 1,  // the same seed grows the same garden
 }
 
-Options is cli.Cli { species as "SPECIES" }
+Options is cli.Cli { species as "SPECIES", grafts as "--grafts PERCENT" }
 
 fn Options.plan(self) -> Plan {
   beds: Beds = if @species.is_empty() { [:oak, :fern, :pine] } else { @species }
-  Plan { species: beds, seasons: @seasons, words: @words, seed: @seed }
+  Plan { species: beds, seasons: @seasons, words: @words, grafts: @grafts, seed: @seed }
 }
 
 fn main() -> u8 {

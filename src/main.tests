@@ -20,9 +20,27 @@ test "with no grafts, the report shows a saving of half" with scenarios {
   })
 }
 
+test "the report counts what grafts cost" with scenarios {
+  // The pine has 18 cells after one season and 17 + 2 * 13 more after two. Its one old stem gets a
+  // graft, which adds 5 cells in 8 words.
+  expected = """
+    plant   cells  words  as two-word cells  saving
+    pine       66     69                132   47.7%
+    garden     66     69                132   47.7%
+
+    Tags: 50 next, 14 end, 1 linked, 1 moved.
+    Heap: 69 of 1,000 32-bit words used.
+
+    """
+  with_tool(() => {
+    expect run_command("pine --seasons 2 --words 1000 --grafts 100")
+      == CommandResult { stdout: expected }
+  })
+}
+
 test "a full heap is reported, and isn't an error" with scenarios {
   with_tool(() => {
-    full = run_command("pine --words 20")
+    full = run_command("pine --words 20 --grafts 0")
     expect full.exit_code == 0 and full.stdout.ends_with("""
       Heap: 18 of 20 32-bit words used.
       The heap filled in season 2, so growth stopped. Every plant is intact.
@@ -34,7 +52,16 @@ test "a full heap is reported, and isn't an error" with scenarios {
 }
 
 test "bad options are refused" with scenarios {
-  arguments = each("cactus", "--words 536870913", "--words -1", "--seasons -1", "--seed x")
+  arguments = each(
+    "cactus",
+    "--words 536870913",
+    "--words -1",
+    "--seasons -1",
+    "--seed x",
+    "--grafts 100.1",
+    "--grafts -1",
+    "--grafts nan",
+  )
   with_tool(() => {
     refused = run_command(arguments)
     expect refused.exit_code == 2 and refused.stdout == "" and refused.stderr != ""

@@ -25,6 +25,9 @@ pub fn symbol(atom: u8) -> Symbol {
 // Every plant starts as this list.
 pub const seed = "A"
 
+// The flowering twigs that are grafted onto stems. They have no stems or buds, so they never grow.
+pub const twigs: List<Text> = ["+++*", "---*"]
+
 // A bud with several rules picks one at random. Every rule has at least two buds, so a plant at
 // least doubles each season, and fills any heap before it's a hundred branches deep.
 pub table Species | degrees: F64 | rules: Str {
