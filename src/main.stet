@@ -1,31 +1,59 @@
 // The command: it reads its options, grows a garden and prints it.
 import cli
 import io
+import terminal
+import ./canvas { Span }
 import ./garden { Beds, Percent, Plan }
 import ./heap { Capacity }
+import ./picture { Style }
 import ./report
 import ./species { Species }
 
-// Grows fractal plants in a CDR-coded list heap, and reports what their lists cost.
+// Grows fractal plants in a CDR-coded list heap, draws them, and reports what their lists cost.
 data Options {
   species: List<Species>,  // any of oak, fern, pine, reed and yarrow (oak fern pine by default)
   seasons: Size = 6,  // how many times to rewrite every bud
   words: Capacity = 16_777_216,  // the heap's size, in 32-bit words
   grafts: Percent = 1.0,  // the percentage of stems that get a graft each season
   seed: Int = 1,  // the same seed grows the same garden
+  show: View = :picture,  // what to print above the report
+  width: Span?,  // the picture's columns (the terminal's, or 80, by default)
+  height: Span = 20,  // the most rows that a plant may take
 }
 
-Options is cli.Cli { species as "SPECIES", grafts as "--grafts PERCENT" }
+type View = picture | nothing
+
+Options is cli.Cli {
+  species as "SPECIES", grafts as "--grafts PERCENT", show as "--show"
+}
 
 fn Options.plan(self) -> Plan {
   beds: Beds = if @species.is_empty() { [:oak, :fern, :pine] } else { @species }
   Plan { species: beds, seasons: @seasons, words: @words, grafts: @grafts, seed: @seed }
 }
 
+fn Options.style(self) -> Style {
+  in_color = terminal.palette(:output) is :ansi16 | :ansi256 | :true_color
+  Style { columns: @width else terminal_width() else 80, rows: @height, in_color }
+}
+
+fn terminal_width() -> Span? {
+  if not Terminal.is_terminal(:output) { return none }
+  :ok(columns, _) = Terminal.size(:output) else return none
+  Span.of(columns)
+}
+
 fn main() -> u8 {
   options = cli.read<Options>("garden") catch e { return cli.report(e) }
   grown = garden.grow(options.plan())
-  io.with_stdout(add => add(report.text(grown))) catch e {
+  io.with_stdout(add => {
+    match options.show {
+      :picture => add(picture.text(grown, options.style()))
+      :nothing => {}
+    }
+
+    add(report.text(grown))
+  }) catch e {
     return io.report(1, "garden: the output is incomplete: {e}")
   }
 

@@ -16,7 +16,8 @@ test "with no grafts, the report shows a saving of half" with scenarios {
 
     """
   with_tool(() => {
-    expect run_command("pine fern --seasons 1 --words 1000") == CommandResult { stdout: expected }
+    expect run_command("pine fern --seasons 1 --words 1000 --show nothing")
+      == CommandResult { stdout: expected }
   })
 }
 
@@ -33,7 +34,7 @@ test "the report counts what grafts cost" with scenarios {
 
     """
   with_tool(() => {
-    expect run_command("pine --seasons 2 --words 1000 --grafts 100")
+    expect run_command("pine --seasons 2 --words 1000 --grafts 100 --show nothing")
       == CommandResult { stdout: expected }
   })
 }
@@ -61,6 +62,8 @@ test "bad options are refused" with scenarios {
     "--grafts 100.1",
     "--grafts -1",
     "--grafts nan",
+    "--width 0",
+    "--height 1001",
   )
   with_tool(() => {
     refused = run_command(arguments)
