@@ -11,7 +11,7 @@ pub type Cell { address: Address }
 // What a cell holds.
 pub type Item = atom(u8) | list(Cell)
 
-pub type Heap { words: List<Word>, pub readonly capacity: Capacity }
+pub type Heap { pub readonly words: List<Word>, pub readonly capacity: Capacity }
 
 // A call that fails with this has changed nothing.
 pub data Full {}

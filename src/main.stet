@@ -3,8 +3,10 @@ import cli
 import io
 import terminal
 import ./canvas { Span }
+import ./dump
 import ./garden { Beds, Percent, Plan }
 import ./heap { Capacity }
+import ./notation
 import ./picture { Style }
 import ./report
 import ./species { Species }
@@ -21,7 +23,7 @@ data Options {
   height: Span = 20,  // the most rows that a plant may take
 }
 
-type View = picture | nothing
+type View = picture | lists | words | nothing
 
 Options is cli.Cli {
   species as "SPECIES", grafts as "--grafts PERCENT", show as "--show"
@@ -49,6 +51,10 @@ fn main() -> u8 {
   io.with_stdout(add => {
     match options.show {
       :picture => add(picture.text(grown, options.style()))
+      :lists => for plant in grown.plants {
+        add("{plant.species.name}: {notation.text(grown.heap, plant.root)}\n")
+      }
+      :words => dump.write(grown.heap, add)
       :nothing => {}
     }
 

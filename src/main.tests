@@ -39,6 +39,18 @@ test "the report counts what grafts cost" with scenarios {
   })
 }
 
+test "each view is printed above the same report" with scenarios {
+  (view, expected) = each(
+    ("picture --width 3 --height 1", "⢀ ⡀\n▔▔▔\n"),
+    ("lists", "oak: A\nreed: A\n"),
+    ("words", "0  end     A\n1  end     A\n"),
+  )
+  with_tool(() => {
+    sizes = run_command("oak reed --seasons 0 --show nothing").stdout
+    expect run_command("oak reed --seasons 0 --show {view}").stdout == expected + sizes
+  })
+}
+
 test "a full heap is reported, and isn't an error" with scenarios {
   with_tool(() => {
     full = run_command("pine --words 20 --grafts 0")
