@@ -38,6 +38,9 @@ pub fn Census.plain_words(self) -> Int { 2 * @cells() }
 // Returns the saving in tenths of a percent, or none if there are no cells. It's rounded down, so
 // that it's never overstated.
 pub fn Census.saving_per_mille(self) -> Int? {
+  claim (result is none) == (@cells() == 0)
+  claim if result is some(saving) { saving <= 500 and (saving == 500) == (@linked + @moved == 0) }
+
   if @cells() == 0 { return none }
   (1000 * (@plain_words() - @words())).floor_div(@plain_words())
 }

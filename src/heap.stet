@@ -11,12 +11,22 @@ pub type Cell { address: Address }
 // What a cell holds.
 pub type Item = atom(u8) | list(Cell)
 
-pub type Heap { pub readonly words: List<Word>, pub readonly capacity: Capacity }
+pub type Heap {
+  pub readonly words: List<Word>,
+  pub readonly capacity: Capacity,
+  // For each word, how far back the cell is that it's a part of. Only the proofs use this.
+  cell_distances: ProofOnly<List<Int>> = proof_only([]),
+}
+  claim @words.size <= @capacity
 
 // A call that fails with this has changed nothing.
 pub data Full {}
 
-pub fn Heap.new(capacity: Capacity) -> Heap { Heap { words: [], capacity } }
+pub fn Heap.new(capacity: Capacity) -> Heap {
+  claim result.is_sound() and result.used() == 0 and result.capacity == capacity
+
+  Heap { words: [], capacity }
+}
 
 pub fn Heap.used(self) -> Size { @words.size }
 
@@ -29,21 +39,56 @@ pub fn Heap.check_room(self, words: Size) {
 pub fn Heap.pack(edit self, items: [Item]) -> Cell {
   require items.size > 0
 
+  claim fails == (old @used() + items.size > @capacity)
+  claim if fails { identical(self, old self) } else { @used() == old @used() + items.size }
+
+  spec starts_sound = (old self).is_sound() and every item in items { (old self).can_hold(item) }
+  claim if succeeds and starts_sound { @is_sound() and @keeps_all_of(old self) }
+  claim if succeeds and starts_sound {
+    every cell: Cell {
+      index = cell.address - result.address
+      if 0 <= index < items.size {
+        @has(cell)
+          and not (old self).has(cell)
+          and @item(cell) == items[index]
+          and match @next(cell) {
+            some(after) => after.address == cell.address + 1 and index < items.size - 1
+            none => index == items.size - 1
+          }
+      }
+    }
+  }
+
   @check_room(items.size)
   first = Cell { address: Address(@words.size) }
   for index, item in items {
     @words.push(encode(if index == items.size - 1 { :end } else { :next }, item))
   }
 
+  @cell_distances = proof_only(@cell_distances + items.map(_ => 0))
   first
 }
 
 // Copies in the whole of another heap, word for word, and returns the copy of its cell `root`.
 pub fn Heap.copy_in(edit self, source: Heap, root: Cell) -> Cell {
+  claim fails == (old @used() + source.used() > @capacity)
+  claim if fails { identical(self, old self) } else { @used() == old @used() + source.used() }
+  claim if succeeds and (old self).is_sound() and source.is_sound() and source.has(root) {
+    @is_sound() and @keeps_all_of(old self) and @has(result) and not (old self).has(result)
+  }
+
+  // Each word is the source's, with any address in it moved along by as much as the root was.
+  claim if succeeds {
+    result.address == root.address + old @used() and every at, held in source.words {
+      @words[old @used() + at] == held.relocated(result.address - root.address)
+    }
+  }
+
   @check_room(source.words.size)
 
   offset = Address(@words.size)
   for held in source.words { @words.push(held.relocated(offset)) }
+  @cell_distances = proof_only(@cell_distances + source.cell_distances)
   Cell { address: root.address + offset }
 }
 
@@ -54,13 +99,19 @@ fn Heap.locate(self, cell: Cell) -> Address {
   if home.tag() == :moved { home.value() } else { cell.address }
 }
 
-pub fn Heap.item(self, cell: Cell) -> Item { decode(@words[@locate(cell)]) }
+pub fn Heap.item(self, cell: Cell) -> Item {
+  claim if @is_sound() and @has(cell) { @can_hold(result) }
+
+  decode(@words[@locate(cell)])
+}
 
 // Says how a cell is stored, for those who study the heap. Readers of lists don't need it.
 pub fn Heap.tag(self, cell: Cell) -> Tag { @words[cell.address].tag() }
 
 // Returns the cell after this one, or none at the end of the list.
 pub fn Heap.next(self, cell: Cell) -> Cell? {
+  claim if @is_sound() and @has(cell) and result is some(after) { @has(after) }
+
   home = @words[cell.address]
   match home.tag() {
     :next => Cell { address: cell.address + 1 }
@@ -72,13 +123,24 @@ pub fn Heap.next(self, cell: Cell) -> Cell? {
 
 // Changes what a cell holds, which never moves it.
 pub fn Heap.set_item(edit self, cell: Cell, item: Item) {
+  claim @used() == old @used()
+  claim if (old self).is_sound() and (old self).has(cell) and (old self).can_hold(item) {
+    @is_sound()
+      and @has(cell)
+      and @item(cell) == item
+      and @next(cell) == (old self).next(cell)
+      and every other: Cell {
+        if (old self).has(other) and other != cell { @keeps(old self, other) }
+      }
+  }
+
   at = @locate(cell)
   @words[at] = encode(@words[at].tag(), item)
 }
 
 // Returns how many words a graft after this cell would take.
 pub fn Heap.graft_words(self, stock: Cell) -> Size {
-  match @words[stock.address].tag() {
+  match @tag(stock) {
     :next => 4             // The stock's pair, and the new cell's.
     :end => 3              // The stock's pair, and a new cell that ends the list.
     :linked | :moved => 2  // The new cell's pair.
@@ -88,24 +150,69 @@ pub fn Heap.graft_words(self, stock: Cell) -> Size {
 // Splices a new cell into a list, just after `stock`, and returns it. If the stock is packed, it
 // has no room for a link, so it moves to a linked pair and leaves a forwarder.
 pub fn Heap.graft(edit self, stock: Cell, item: Item) -> Cell {
+  claim fails == (old @used() + (old self).graft_words(stock) > @capacity)
+  claim if fails {
+    identical(self, old self)
+  } else {
+    @used() == old @used() + (old self).graft_words(stock)
+  }
+
+  spec starts_sound = (old self).is_sound() and (old self).has(stock) and (old self).can_hold(item)
+  claim if succeeds and starts_sound { @is_sound() and @has(result) and not (old self).has(result) }
+
+  // This is all that a splice does to plain linked lists.
+  claim if succeeds and starts_sound {
+    @next(stock) == result
+      and @item(result) == item
+      and @next(result) == (old self).next(stock)
+      and every other: Cell {
+        if (old self).has(other) and other != stock { @keeps(old self, other) }
+      }
+  }
+
+  // No reference is harmed, not even the stock's.
+  claim if succeeds and starts_sound {
+    every cell: Cell {
+      if (old self).has(cell) { @has(cell) and @item(cell) == (old self).item(cell) }
+    }
+  }
+
+  // A packed stock moves, and nothing else does.
+  claim if succeeds and starts_sound {
+    every cell: Cell {
+      if (old self).has(cell) {
+        if cell == stock and (old self).tag(cell) is :next | :end {
+          @tag(cell) == :moved
+        } else {
+          @words[cell.address] == (old self).words[cell.address]
+        }
+      }
+    }
+  }
+
   @check_room(@graft_words(stock))
 
   scion = Cell { address: Address(@words.size) }
   if @next(stock) is some(rest) {
     @words.push(encode(:linked, item))
     @words.push(link_to(rest))
+    @cell_distances = proof_only(@cell_distances + [0, 1])
   } else {
     @words.push(encode(:end, item))
+    @cell_distances = proof_only(@cell_distances + [0])
   }
 
-  at = @locate(stock)
-  held = @words[at]
-  if held.tag() == :linked {
-    @words[at + 1] = link_to(scion)
-  } else {
-    @words[at] = word.of_address(:moved, Address(@words.size))
-    @words.push(encode(:linked, decode(held)))
-    @words.push(link_to(scion))
+  match @tag(stock) {
+    :linked | :moved => @words[@locate(stock) + 1] = link_to(scion)
+    :next | :end => {
+      held = @item(stock)
+      pair = Address(@words.size)
+      @words[stock.address] = word.of_address(:moved, pair)
+      @words.push(encode(:linked, held))
+      @words.push(link_to(scion))
+      @cell_distances =
+        proof_only(@cell_distances + [Int(pair) - stock.address, Int(pair) + 1 - stock.address])
+    }
   }
 
   scion
@@ -123,4 +230,63 @@ fn encode(tag: Tag, item: Item) -> Word {
 
 fn decode(held: Word) -> Item {
   if held.is_address() { :list(Cell { address: held.value() }) } else { :atom(u8(held.value())) }
+}
+
+// The claims above are written in terms of these definitions, which are never compiled.
+
+// Whether the reference is to one of this heap's cells, and not to a link or a moved cell's pair.
+pub spec fn Heap.has(self, cell: Cell) -> Bool { @is_cell(cell.address) }
+
+pub spec fn Heap.can_hold(self, item: Item) -> Bool {
+  match item {
+    :atom(_) => true
+    :list(first) => @has(first)
+  }
+}
+
+// Whether a cell of the earlier heap is still here, with the same item and the same next cell.
+spec fn Heap.keeps(self, earlier: Heap, cell: Cell) -> Bool {
+  @has(cell) and @item(cell) == earlier.item(cell) and @next(cell) == earlier.next(cell)
+}
+
+spec fn Heap.keeps_all_of(self, earlier: Heap) -> Bool {
+  every cell: Cell {
+    if earlier.has(cell) { @keeps(earlier, cell) }
+  }
+}
+
+// No two cells share a word, and every item, link and forwarder leads where it should.
+pub spec fn Heap.is_sound(self) -> Bool {
+  @cell_distances.size == @words.size and every at in 0..@words.size {
+    if @is_cell(at) { @is_sound_cell(at) }
+  }
+}
+
+spec fn Heap.is_cell(self, at: Int) -> Bool { @is_part_of(at, at) }
+
+spec fn Heap.is_part_of(self, at: Int, cell: Int) -> Bool {
+  0 <= at < @words.size and at < @cell_distances.size and at - @cell_distances[at] == cell
+}
+
+spec fn Heap.is_sound_cell(self, at: Int) -> Bool {
+  0 <= at < @words.size and match @words[at].tag() {
+    :next => @is_item(@words[at]) and @is_cell(at + 1)
+    :end => @is_item(@words[at])
+    :linked => @is_pair(at, at)
+    :moved =>
+      @words[at].is_address() and @words[at].value() > at and @is_pair(@words[at].value(), at)
+  }
+}
+
+spec fn Heap.is_pair(self, at: Int, cell: Int) -> Bool {
+  @is_part_of(at, cell)
+    and @words[at].tag() == :linked
+    and @is_item(@words[at])
+    and @is_part_of(at + 1, cell)
+    and @words[at + 1].is_address()
+    and @is_cell(@words[at + 1].value())
+}
+
+spec fn Heap.is_item(self, held: Word) -> Bool {
+  if held.is_address() { @is_cell(held.value()) } else { held.value() <= 255 }
 }

@@ -20,10 +20,14 @@ const address_flag: u32 = 0b100
 const value_shift = 3
 
 pub fn of_atom(tag: Tag, atom: u8) -> Word {
+  claim result.tag() == tag and not result.is_address() and result.value() == atom
+
   Word { bits: (u32(atom) << value_shift) | tag_bits(tag) }
 }
 
 pub fn of_address(tag: Tag, address: Address) -> Word {
+  claim result.tag() == tag and result.is_address() and result.value() == address
+
   Word { bits: (address << value_shift) | address_flag | tag_bits(tag) }
 }
 
@@ -52,6 +56,9 @@ pub fn Word.value(self) -> Address { @bits >> value_shift }
 
 // Returns the word as it would be if all that it refers to were `offset` words further on.
 pub fn Word.relocated(self, offset: Address) -> Word {
+  claim result.tag() == @tag() and result.is_address() == @is_address()
+  claim result.value() == @value() + if @is_address() { offset } else { 0 }
+
   if @is_address() { Word { bits: @bits + (offset << value_shift) } } else { self }
 }
 
