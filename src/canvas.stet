@@ -2,9 +2,10 @@
 
 pub const dots_per_column = 2
 pub const dots_per_row = 4
+pub const max_span = 1000
 
 // A number of characters, across or down.
-pub type Span = Int where 1 <= it <= 1000
+pub type Span = Int where 1 <= it <= max_span
 
 // A character has only one color, so where inks meet, the later one in this table shows.
 pub table Ink | color_code: Int {

@@ -42,7 +42,7 @@ fn Options.style(self) -> Style {
 fn terminal_width() -> Span? {
   if not Terminal.is_terminal(:output) { return none }
   :ok(columns, _) = Terminal.size(:output) else return none
-  Span.of(columns)
+  Span.of(min(columns, canvas.max_span))  // A terminal that doesn't know its size says 0.
 }
 
 fn main() -> u8 {
