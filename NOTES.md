@@ -11,3 +11,14 @@
 4. When the heap fills, growth stops with every plant intact. The heap never uses more words than it was given.
 5. The report is honest: it counts every word in use, forwarders and links included. With no grafts, the saving is exactly half.
 6. Growing and walking ten million cells takes seconds at most.
+
+## Other rules that a user would notice
+- A full heap isn't an error, and the exit code is 0. A bad option exits with 2.
+- Growth stops at the first seed, bud or graft that doesn't fit, even if a smaller one would. Plants are tended from left to right.
+- A seed that doesn't fit isn't sown, and is left out of the picture and the report.
+- A plant's shape depends on its species, its place in the row and `--seed`. Until the heap fills, grafts only add twigs to it.
+- A stem can first be grafted in the season after it grew, and again in each later one. Twigs never grow.
+- The saving is rounded down to a tenth of a percent, so any graft brings it below 50.0%.
+- Sizes count the heap's words only, and not the few that hold the rules and each plant's root.
+- Each plant is scaled to fit its own bed, so heights in the picture can't be compared.
+- The picture is at most 1,000 characters each way, even in a wider terminal. A heap has at most 2^29 words, since that's what an address can reach.
