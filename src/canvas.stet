@@ -30,10 +30,30 @@ pub fn Canvas.new(columns: Span, rows: Span) -> Canvas {
   Canvas { columns, rows, glyphs: List.filled(columns * rows, Glyph {}) }
 }
 
-// Marks the dot that's nearest to the point.
-pub fn Canvas.dot(edit self, point: Point, ink: Ink) {
+fn Canvas.nearest_dot(self, point: Point) -> (Int, Int) {
   x = (point.x + 0.5).to_int_clamped(0, @columns * dots_per_column - 1)
   y = (point.y + 0.5).to_int_clamped(0, @rows * dots_per_row - 1)
+  (x, y)
+}
+
+// Whether marking any points this close to `center`, in this ink, would change nothing.
+pub fn Canvas.is_covered(self, center: Point, radius: F64, ink: Ink) -> Bool {
+  (left, bottom) = @nearest_dot(Point { x: center.x - radius, y: center.y - radius })
+  (right, top) = @nearest_dot(Point { x: center.x + radius, y: center.y + radius })
+  for y in bottom..=top {
+    for x in left..=right {
+      glyph = @glyphs[y / dots_per_row * @columns + x / dots_per_column]
+      is_marked = (glyph.dots & dot_bits[y % dots_per_row][x % dots_per_column]) != 0
+      if not is_marked or Int(glyph.ink) < Int(ink) { return false }
+    }
+  }
+
+  true
+}
+
+// Marks the dot that's nearest to the point.
+pub fn Canvas.dot(edit self, point: Point, ink: Ink) {
+  (x, y) = @nearest_dot(point)
   edit glyph = @glyphs[y / dots_per_row * @columns + x / dots_per_column]
   glyph.dots |= dot_bits[y % dots_per_row][x % dots_per_column]
   if Int(ink) > Int(glyph.ink) { glyph.ink = ink }
@@ -98,4 +118,12 @@ test "a blossom covers a leaf, and each line puts the color back" {
   canvas.dot(Point { x: 4.0, y: 0.0 }, :blossom)
   canvas.dot(Point { x: 5.0, y: 0.0 }, :leaf)
   expect canvas.text(true) == "\u{1b}[33m⡀ \u{1b}[95m✿\u{1b}[0m\n"
+}
+
+test "a place is covered once all of its dots are marked, in as strong an ink" {
+  var canvas = Canvas(2, 1)
+  canvas.line(Point { x: 0.0, y: 0.0 }, Point { x: 0.0, y: 3.0 }, :shoot)
+  center = Point { x: 0.0, y: 1.0 }
+  expect canvas.is_covered(center, 0.4, :shoot) and canvas.is_covered(center, 0.4, :leaf)
+  expect not canvas.is_covered(center, 0.6, :shoot) and not canvas.is_covered(center, 0.4, :wood)
 }

@@ -1,5 +1,6 @@
 // Draws a garden. Each plant is walked twice: once to measure it, and once to draw it to fit its
-// bed.
+// bed. Both walks skip any branch that can't change their result, which in a large plant is nearly
+// all of them.
 import ./canvas { Canvas, Point, Span }
 import ./garden { Garden, Plant }
 import ./heap { Cell, Heap }
@@ -37,30 +38,58 @@ fn draw(store: Heap, plant: Plant, bed_left: F64, bed_width: F64, edit sheet: Ca
   bed_middle = bed_left + (bed_width - 1.0) / 2.0
   x = bed_middle - scale * (bounds.left + bounds.right) / 2.0
   pen = Pen { at: Point { x, y: -scale * bounds.bottom }, step: Point { x: 0.0, y: scale } }
-  trace(store, plant.root, pen, Turn(plant), (mark, from) => match mark {
-    :stem => sheet.line(from.at, from.ahead(), if from.reaches(wood_dots) { :wood } else { :shoot })
-    :bud => sheet.dot(from.at, :leaf)
-    :blossom => {
-      sheet.line(from.at, from.ahead(), :shoot)
-      if from.reaches(blossom_dots) { sheet.dot(from.ahead(), :blossom) }
+  trace(store, plant.root, pen, Habit(plant), edit sheet)
+}
+
+// What a plant is traced onto.
+trait Surface {
+  mark(edit self, mark: Mark, from: Pen)
+
+  // Whether a branch that starts with this pen, and stays within the radius, would change nothing.
+  can_skip(self, from: Pen, radius: F64) -> Bool
+}
+
+Canvas is Surface {
+  fn mark(edit self, mark: Mark, from: Pen) {
+    match mark {
+      :stem => @line(from.at, from.ahead(), if from.reaches(wood_dots) { :wood } else { :shoot })
+      :bud => @dot(from.at, :leaf)
+      :blossom => {
+        @line(from.at, from.ahead(), :shoot)
+        if from.reaches(blossom_dots) { @dot(from.ahead(), :blossom) }
+      }
     }
-  })
+  }
+
+  // A pen never gets longer, so one of under a dot draws neither wood nor blossoms.
+  fn can_skip(self, from: Pen, radius: F64) -> Bool {
+    not from.reaches(1.0) and @is_covered(from.at, radius, :shoot)
+  }
 }
 
 // These start at the root.
 type Bounds { left: F64 = 0.0, right: F64 = 0.0, bottom: F64 = 0.0, top: F64 = 0.0 }
 
+Bounds is Surface {
+  fn mark(edit self, mark: Mark, from: Pen) {
+    if mark == :bud { return }
+    tip = from.ahead()
+    @left = min(@left, tip.x)
+    @right = max(@right, tip.x)
+    @bottom = min(@bottom, tip.y)
+    @top = max(@top, tip.y)
+  }
+
+  fn can_skip(self, from: Pen, radius: F64) -> Bool {
+    @left + radius <= from.at.x <= @right - radius
+      and @bottom + radius <= from.at.y <= @top - radius
+  }
+}
+
 fn measure(store: Heap, plant: Plant) -> Bounds {
   var bounds = Bounds {}
   pen = Pen { at: Point { x: 0.0, y: 0.0 }, step: Point { x: 0.0, y: 1.0 } }
-  trace(store, plant.root, pen, Turn(plant), (mark, from) => if mark != :bud {
-    tip = from.ahead()
-    bounds.left = min(bounds.left, tip.x)
-    bounds.right = max(bounds.right, tip.x)
-    bounds.bottom = min(bounds.bottom, tip.y)
-    bounds.top = max(bounds.top, tip.y)
-  })
-
+  trace(store, plant.root, pen, Habit(plant), edit bounds)
   bounds
 }
 
@@ -84,34 +113,46 @@ fn Pen.turned(self, cos: F64, sin: F64) -> Pen {
   }
 }
 
-// A species' turn to the left.
-type Turn { cos: F64, sin: F64 }
+// How a species grows: its turn to the left, and its reach.
+type Habit { cos: F64, sin: F64, reach: F64 }
 
-fn Turn.new(plant: Plant) -> Turn {
+fn Habit.new(plant: Plant) -> Habit {
   angle = plant.species.degrees.to_radians()
-  Turn { cos: angle.cos(), sin: angle.sin() }
+  Habit { cos: angle.cos(), sin: angle.sin(), reach: plant.species.reach }
+}
+
+// This is far more than rounding can move a pen, in a hundred branches on the largest canvas.
+const rounding_margin = 0.000_001
+
+// Returns how far a branch that starts with this pen can get. One with no length, as in a bed
+// that's too narrow, never moves at all.
+fn Habit.radius(self, pen: Pen) -> F64 {
+  if pen.step.x == 0.0 and pen.step.y == 0.0 { return 0.0 }
+  @reach * (pen.step.x * pen.step.x + pen.step.y * pen.step.y).sqrt() + rounding_margin
 }
 
 type Mark = stem | bud | blossom
 
 const stalk_length = 0.4  // A blossom's stalk, as a part of the stem that it's grafted onto.
 
-// Follows a list's instructions, and calls `visit` for each thing that there is to draw.
-fn trace(store: Heap, first: Cell, start: Pen, turn: Turn, visit: fn(Mark, Pen)) {
+// Follows a list's instructions, and marks each thing that there is to draw.
+fn trace<S: Surface>(store: Heap, first: Cell, start: Pen, habit: Habit, edit surface: S) {
   var pen = start, rest: Cell? = first
   while rest is some(cell) {
     match store.item(cell) {
-      :list(branch) => trace(store, branch, pen, turn, visit)
+      :list(branch) => if not surface.can_skip(pen, habit.radius(pen)) {
+        trace(store, branch, pen, habit, edit surface)
+      }
       :atom(atom) => match species.symbol(atom) {
         :stem => {
-          visit(:stem, pen)
+          surface.mark(:stem, pen)
           pen.at = pen.ahead()
         }
-        :left => pen = pen.turned(turn.cos, turn.sin)
-        :right => pen = pen.turned(turn.cos, -turn.sin)
+        :left => pen = pen.turned(habit.cos, habit.sin)
+        :right => pen = pen.turned(habit.cos, -habit.sin)
         :shorten(tenths) => pen = pen.shortened(F64(tenths) / 10.0)
-        :bud => visit(:bud, pen)
-        :blossom => visit(:blossom, pen.shortened(stalk_length))
+        :bud => surface.mark(:bud, pen)
+        :blossom => surface.mark(:blossom, pen.shortened(stalk_length))
       }
     }
 

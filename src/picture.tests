@@ -40,3 +40,110 @@ test "a picture fits the size that was asked for" (
   expect drawn.lines().all(line => line.char_count() <= columns)
   expect (drawn.lines().size > 1) == (words > 0)
 }
+
+// Checks one list of a rule, and those inside it, given that each bud keeps within the reach.
+// Returns the length of the longest path, in lengths of the pen at the list's start.
+fn longest_path(store: Heap, first: Cell, reach: F64) -> F64 {
+  var rest: Cell? = first, traveled = 0.0, length = 1.0, longest = 0.0
+  while rest is some(cell) {
+    match store.item(cell) {
+      :list(inner) => longest = max(longest, traveled + length * longest_path(store, inner, reach))
+      :atom(atom) => match species.symbol(atom) {
+        :stem => {
+          traveled += length
+          longest = max(longest, traveled + length * stalk_length)
+        }
+        :shorten(tenths) => length *= F64(tenths) / 10.0
+        :bud => longest = max(longest, traveled + length * reach)
+        :left | :right | :blossom => {}
+      }
+    }
+
+    rest = store.next(cell)
+  }
+
+  expect longest <= reach + 0.000_000_001
+  longest
+}
+
+test "every rule keeps within its species' reach" {
+  kind = each(species.Species.all)
+  for shoot in kind.shoots('A') + kind.shoots('B') {
+    var store = Heap.new(99)
+    root = notation.pack(edit store, shoot)
+    _ = longest_path(store, root, kind.reach)
+  }
+}
+
+// The plain version draws every cell.
+fn plain_text(grown: Garden, style: Style) -> Text {
+  var sheet = Canvas(style.columns, style.rows)
+  for bed, plant in grown.plants {
+    var left = 0.0, right = 0.0, bottom = 0.0, top = 0.0
+    unit = Pen { at: Point { x: 0.0, y: 0.0 }, step: Point { x: 0.0, y: 1.0 } }
+    angle = plant.species.degrees.to_radians()
+    plain_trace(grown.heap, plant.root, unit, angle, (mark, from) => if mark != :bud {
+      tip = from.ahead()
+      (left, right) = (min(left, tip.x), max(right, tip.x))
+      (bottom, top) = (min(bottom, tip.y), max(top, tip.y))
+    })
+
+    bed_width = F64(style.columns * 2) / F64(grown.plants.size)
+    scale_across = max(bed_width - 3.0, 0.0) / max(right - left, 1.0)
+    scale = min(scale_across, F64(style.rows * 4 - 1) / max(top - bottom, 1.0))
+    x = F64(bed) * bed_width + (bed_width - 1.0) / 2.0 - scale * (left + right) / 2.0
+    pen = Pen { at: Point { x, y: -scale * bottom }, step: Point { x: 0.0, y: scale } }
+    plain_trace(grown.heap, plant.root, pen, angle, (mark, from) => match mark {
+      :stem => sheet.line(from.at, from.ahead(), if from.reaches(5.0) { :wood } else { :shoot })
+      :bud => sheet.dot(from.at, :leaf)
+      :blossom => {
+        sheet.line(from.at, from.ahead(), :shoot)
+        if from.reaches(0.5) { sheet.dot(from.ahead(), :blossom) }
+      }
+    })
+  }
+
+  "{sheet.text(style.in_color)}{"▔".repeat(style.columns)}\n"
+}
+
+fn plain_trace(store: Heap, first: Cell, start: Pen, angle: F64, visit: fn(Mark, Pen)) {
+  var pen = start, rest: Cell? = first
+  while rest is some(cell) {
+    match store.item(cell) {
+      :list(branch) => plain_trace(store, branch, pen, angle, visit)
+      :atom(atom) => match species.symbol(atom) {
+        :stem => {
+          visit(:stem, pen)
+          pen.at = pen.ahead()
+        }
+        :left => pen = pen.turned(angle.cos(), angle.sin())
+        :right => pen = pen.turned(angle.cos(), -angle.sin())
+        :shorten(tenths) => pen = pen.shortened(F64(tenths) / 10.0)
+        :bud => visit(:bud, pen)
+        :blossom => visit(:blossom, pen.shortened(0.4))
+      }
+    }
+
+    rest = store.next(cell)
+  }
+}
+
+test "skipping branches changes no dot and no color" (
+  kinds: Beds,
+  words: u16,
+  grafts: garden.Percent,
+  seed: Int,
+  columns: SmallSpan,
+  rows: SmallSpan,
+) {
+  grown = garden.grow(Plan { species: kinds, seasons: 99, words, grafts, seed })
+  style = Style { columns, rows, in_color: true }
+  expect text(grown, style) == plain_text(grown, style)
+}
+
+test "a large plant looks the same with branches skipped" {
+  plan = Plan { species: [each(species.Species.all)], seasons: 99, words: 300_000, grafts: 10.0 }
+  grown = garden.grow(plan)
+  style = Style { columns: each(1, 27, 200), rows: 50, in_color: true }
+  expect text(grown, style) == plain_text(grown, style)
+}
