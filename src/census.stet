@@ -1,10 +1,11 @@
-// Counts what lists cost, by walking them.
+// Counts what lists cost.
 import ./heap { Cell, Heap }
+import ./word { Tag }
 
 // How many cells have each tag.
 pub data Census { next: Size = 0, end: Size = 0, linked: Size = 0, moved: Size = 0 }
 
-// Counts a list and all the lists inside it.
+// Counts a list and all the lists inside it, by walking them.
 pub fn Census.add_list(edit self, store: Heap, first: Cell) {
   var rest: Cell? = first
   while rest is some(cell) {
@@ -20,11 +21,20 @@ pub fn Census.add_list(edit self, store: Heap, first: Cell) {
   }
 }
 
-pub fn Census.add(edit self, other: Census) {
-  @next += other.next
-  @end += other.end
-  @linked += other.linked
-  @moved += other.moved
+pub fn Census.add(edit self, other: Census, times: Size = 1) {
+  @next += times * other.next
+  @end += times * other.end
+  @linked += times * other.linked
+  @moved += times * other.moved
+}
+
+// Counts the new cell of a graft, and the move of its stock, which had this tag before the graft.
+pub fn Census.add_graft(edit self, stock: Tag, times: Size = 1) {
+  match stock {
+    :next => (@next, @moved, @linked) = (@next - times, @moved + times, @linked + times)
+    :end => @moved += times  // The new cell ends the list in its place.
+    :linked | :moved => @linked += times
+  }
 }
 
 pub fn Census.cells(self) -> Int { @next + @end + @linked + @moved }
@@ -58,4 +68,19 @@ test "a census finds every word, forwarders and links included" {
   census.add_list(store, root)
   expect census == Census { next: 1, end: 2, linked: 1, moved: 1 }
   expect census.cells() == 5 and census.words() == store.used()
+}
+
+test "counting a graft agrees with a walk, whatever the stock's tag" {
+  var store = Heap.new(99), counted = Census {}
+  root = store.pack([:atom('a'), :atom('b')])
+  last = store.next(root) else panic("the run has two cells")
+  scion = store.graft(root, :atom('x'))
+  stock = each(root, scion, last, store.pack([:atom('c'), :atom('d')]))
+  counted.add_list(store, stock)
+  counted.add_graft(store.tag(stock))
+
+  var walked = Census {}
+  _ = store.graft(stock, :atom('y'))
+  walked.add_list(store, stock)
+  expect counted == walked
 }

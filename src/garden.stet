@@ -2,6 +2,7 @@
 // words. Only the item in the bud's cell changes, so growth moves nothing and leaves no garbage.
 // Grafts are the exception: each splices a new cell into a list that's already there.
 import random
+import ./census { Census }
 import ./heap { Capacity, Cell, Heap }
 import ./notation
 import ./species { Species }
@@ -18,7 +19,8 @@ pub data Plan {
   seed: Int = 1,
 }
 
-pub data Plant { species: Species, root: Cell }
+// The census is kept up as the plant grows, so that the report doesn't have to walk it.
+pub data Plant { species: Species, root: Cell, census: Census = Census {} }
 
 pub type Ending =
   | grown
@@ -36,13 +38,13 @@ pub fn grow(plan: Plan) -> Garden {
       return garden
     }
 
-    garden.plants.push(Plant { species: kind, root })
+    garden.plants.push(Plant { species: kind, root, census: seed.census })
   }
 
   var gardeners = List.filled_by(plan.species.size, bed => Gardener(plan, bed))
   for season in 1..=plan.seasons {
-    for bed, plant in garden.plants {
-      gardeners[bed].tend(edit garden.heap, plant.root) catch heap.Full(_) {
+    for bed, edit plant in garden.plants {
+      gardeners[bed].tend(edit garden.heap, plant.root, edit plant.census) catch heap.Full(_) {
         garden.ending = :full_in_season(season)
         return garden
       }
@@ -54,15 +56,32 @@ pub fn grow(plan: Plan) -> Garden {
 
 // A list that's packed ahead of time, so that adding it to a plant is one copy. That either fits or
 // changes nothing, so a full heap can't leave a plant with half a branch.
-type Shoot { words: Heap, root: Cell }
+type Shoot { words: Heap, root: Cell, census: Census }
 
 fn Shoot.new(text: Str) -> Shoot {
   var words = Heap.new(text.size)
   root = notation.pack(edit words, text) catch _ { panic("the built-in shoots are well formed") }
-  Shoot { words, root }
+  var counts = Census {}
+  counts.add_list(words, root)
+  Shoot { words, root, census: counts }
 }
 
 fn Shoot.copy_to(self, edit store: Heap) -> Cell { store.copy_in(@words, @root) }
+
+fn Shoot.open_bud(self, edit store: Heap, bud: Cell, edit counts: Census) {
+  branch = @copy_to(edit store)
+  store.set_item(bud, :list(branch))
+  counts.add(@census)
+}
+
+fn Shoot.graft_onto(self, edit store: Heap, stem: Cell, edit counts: Census) {
+  // Both parts have to fit, or the twig would be left in the heap with no plant to hold it.
+  store.check_room(@words.used() + store.graft_words(stem))
+  counts.add(@census)
+  counts.add_graft(store.tag(stem))
+  branch = @copy_to(edit store)
+  _ = store.graft(stem, :list(branch))
+}
 
 // Looks after one plant. Its shoots are picked by random numbers of their own, so that neither its
 // neighbors nor its grafts change its shape.
@@ -85,32 +104,22 @@ fn Gardener.new(plan: Plan, bed: Size) -> Gardener {
 }
 
 // Gives a list and its branches one season's growth. What's added isn't visited until next season.
-fn Gardener.tend(edit self, edit store: Heap, first: Cell) {
+fn Gardener.tend(edit self, edit store: Heap, first: Cell, edit counts: Census) {
   var rest: Cell? = first
   while rest is some(cell) {
     rest = store.next(cell)
     match store.item(cell) {
-      :list(branch) => @tend(edit store, branch)
+      :list(branch) => @tend(edit store, branch, edit counts)
       :atom(atom) => match species.symbol(atom) {
-        :bud => @open_bud(edit store, cell, atom)
-        :stem => if @graft_picks.chance(@graft_chance) { @graft_twig(edit store, cell) }
+        :bud => {
+          choices = @shoots[atom - 'A']
+          choices[@shoot_picks.below(choices.size)].open_bud(edit store, cell, edit counts)
+        }
+        :stem => if @graft_picks.chance(@graft_chance) {
+          @twigs[@graft_picks.below(@twigs.size)].graft_onto(edit store, cell, edit counts)
+        }
         :left | :right | :shorten(_) | :blossom => {}
       }
     }
   }
-}
-
-fn Gardener.open_bud(edit self, edit store: Heap, cell: Cell, bud: u8) {
-  choices = @shoots[bud - 'A']
-  branch = choices[@shoot_picks.below(choices.size)].copy_to(edit store)
-  store.set_item(cell, :list(branch))
-}
-
-fn Gardener.graft_twig(edit self, edit store: Heap, stem: Cell) {
-  twig = @twigs[@graft_picks.below(@twigs.size)]
-
-  // Both parts have to fit, or the twig would be left in the heap with no plant to hold it.
-  store.check_room(twig.words.used() + store.graft_words(stem))
-  branch = twig.copy_to(edit store)
-  _ = store.graft(stem, :list(branch))
 }

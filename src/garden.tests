@@ -79,6 +79,17 @@ fn expect_same_as_plain(plan: Plan) {
   plain = plain_grow(plan)
   expect garden.texts() == plain.texts and garden.ending == plain.ending
   expect garden.heap.used() == plan.words - plain.room
+  expect_census_as_walked(garden)
+}
+
+fn expect_census_as_walked(garden: Garden) {
+  for plant in garden.plants {
+    var walked = Census {}
+    walked.add_list(garden.heap, plant.root)
+    expect plant.census == walked
+  }
+
+  expect garden.plants.sum(plant => plant.census.words()) == garden.heap.used()
 }
 
 type Seasons = Int where 0 <= it <= 5

@@ -7,10 +7,8 @@ pub fn text(grown: Garden) -> Text {
   var rows: List<List<Text>> = [["plant", "cells", "words", "as two-word cells", "saving"]]
   var total = Census {}
   for plant in grown.plants {
-    var counts = Census {}
-    counts.add_list(grown.heap, plant.root)
-    rows.push(row(plant.species.name, counts))
-    total.add(counts)
+    rows.push(row(plant.species.name, plant.census))
+    total.add(plant.census)
   }
 
   rows.push(row("garden", total))

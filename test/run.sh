@@ -15,7 +15,7 @@ expect_line '^The heap filled in season'
 timeout 10 "$PROGRAM" --seasons 99 --words 10500000 --grafts 1 > out
 expect_line '^garden +10,[0-9]{3},[0-9]{3} .* 49\.[0-9]%$'
 
-# Even if every stem is grafted every season, the walk finds each word that the heap gave out.
+# Even if every stem is grafted every season, the report counts each word that the heap gave out.
 timeout 10 "$PROGRAM" --seasons 99 --words 11000000 --grafts 100 > out
 expect_line '^garden +10,[0-9]{3},[0-9]{3} '
 expect_line "^Heap: $(awk '$1 == "garden" { print $3 }' out) of 11,000,000 "
