@@ -6,7 +6,7 @@ import ./word { Tag }
 pub fn write<E>(store: Heap, add: fn([u8]) fails E) {
   digits = "{store.used()}".size
   var previous: Tag = :end
-  for address, held in store.words {
+  for address, held in store.words() {
     (tag, contents) = if previous == :linked {
       ("", "link to {held.value()}")
     } else if held.tag() == :moved {

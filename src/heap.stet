@@ -12,12 +12,13 @@ pub type Cell { address: Address }
 pub type Item = atom(u8) | list(Cell)
 
 pub type Heap {
-  pub readonly words: List<Word>,
+  memory: List<Word> = [],  // The words in use, and then spare ones.
+  size: Size = 0,
   pub readonly capacity: Capacity,
   // For each word, how far back the cell is that it's a part of. Only the proofs use this.
   cell_distances: ProofOnly<List<Int>> = proof_only([]),
 }
-  claim @words.size <= @capacity
+  claim @size <= @memory.size <= @capacity
 
 // A call that fails with this has changed nothing.
 pub data Full {}
@@ -25,14 +26,37 @@ pub data Full {}
 pub fn Heap.new(capacity: Capacity) -> Heap {
   claim result.is_sound() and result.used() == 0 and result.capacity == capacity
 
-  Heap { words: [], capacity }
+  Heap { capacity }
 }
 
-pub fn Heap.used(self) -> Size { @words.size }
+pub fn Heap.used(self) -> Size { @size }
+
+pub fn Heap.words(self) -> [Word] { @memory[..@size] }
 
 // Fails unless that many more words would fit.
 pub fn Heap.check_room(self, words: Size) {
-  if words > @capacity - @words.size { fail Full {} }
+  if words > @capacity - @size { fail Full {} }
+}
+
+// A heap that outgrows this many words takes memory for its whole capacity. The system only
+// provides a page when it's first written, so the cores that fill the heap share that work too.
+const small_heap = 1 << 16
+
+// Gets the memory for that many more words, or fails if they wouldn't fit.
+fn Heap.make_room(edit self, words: Size) {
+  @check_room(words)
+
+  needed = @size + words
+  if needed <= @memory.size { return }
+  size = if needed > small_heap { @capacity } else { min(2 * needed, @capacity) }
+  var larger = List.filled(size, word.blank)
+  larger[..@size].copy_from(@words())
+  @memory = larger
+}
+
+fn Heap.push(edit self, held: Word) {
+  @memory[@size] = held
+  @size += 1
 }
 
 // Makes a packed run of the items, and returns its first cell.
@@ -59,10 +83,10 @@ pub fn Heap.pack(edit self, items: [Item]) -> Cell {
     }
   }
 
-  @check_room(items.size)
-  first = Cell { address: Address(@words.size) }
+  @make_room(items.size)
+  first = Cell { address: Address(@size) }
   for index, item in items {
-    @words.push(encode(if index == items.size - 1 { :end } else { :next }, item))
+    @push(encode(if index == items.size - 1 { :end } else { :next }, item))
   }
 
   @cell_distances = proof_only(@cell_distances + items.map(_ => 0))
@@ -79,15 +103,15 @@ pub fn Heap.copy_in(edit self, source: Heap, root: Cell) -> Cell {
 
   // Each word is the source's, with any address in it moved along by as much as the root was.
   claim if succeeds {
-    result.address == root.address + old @used() and every at, held in source.words {
-      @words[old @used() + at] == held.relocated(result.address - root.address)
+    result.address == root.address + old @used() and every at, held in source.words() {
+      @memory[old @used() + at] == held.relocated(result.address - root.address)
     }
   }
 
-  @check_room(source.words.size)
+  @make_room(source.size)
 
-  offset = Address(@words.size)
-  for held in source.words { @words.push(held.relocated(offset)) }
+  offset = Address(@size)
+  for held in source.words() { @push(held.relocated(offset)) }
   @cell_distances = proof_only(@cell_distances + source.cell_distances)
   Cell { address: root.address + offset }
 }
@@ -95,29 +119,29 @@ pub fn Heap.copy_in(edit self, source: Heap, root: Cell) -> Cell {
 // Returns the address of the word that has the cell's item. A moved cell's pair is linked, so it
 // never has to move again, and one forwarder is the most that there is to follow.
 fn Heap.locate(self, cell: Cell) -> Address {
-  home = @words[cell.address]
+  home = @memory[cell.address]
   if home.tag() == :moved { home.value() } else { cell.address }
 }
 
 pub fn Heap.item(self, cell: Cell) -> Item {
   claim if @is_sound() and @has(cell) { @can_hold(result) }
 
-  decode(@words[@locate(cell)])
+  decode(@memory[@locate(cell)])
 }
 
 // Says how a cell is stored, for those who study the heap. Readers of lists don't need it.
-pub fn Heap.tag(self, cell: Cell) -> Tag { @words[cell.address].tag() }
+pub fn Heap.tag(self, cell: Cell) -> Tag { @memory[cell.address].tag() }
 
 // Returns the cell after this one, or none at the end of the list.
 pub fn Heap.next(self, cell: Cell) -> Cell? {
   claim if @is_sound() and @has(cell) and result is some(after) { @has(after) }
 
-  home = @words[cell.address]
+  home = @memory[cell.address]
   match home.tag() {
     :next => Cell { address: cell.address + 1 }
     :end => none
-    :linked => Cell { address: @words[cell.address + 1].value() }
-    :moved => Cell { address: @words[home.value() + 1].value() }
+    :linked => Cell { address: @memory[cell.address + 1].value() }
+    :moved => Cell { address: @memory[home.value() + 1].value() }
   }
 }
 
@@ -135,7 +159,7 @@ pub fn Heap.set_item(edit self, cell: Cell, item: Item) {
   }
 
   at = @locate(cell)
-  @words[at] = encode(@words[at].tag(), item)
+  @memory[at] = encode(@memory[at].tag(), item)
 }
 
 // Returns how many words a graft after this cell would take.
@@ -184,32 +208,32 @@ pub fn Heap.graft(edit self, stock: Cell, item: Item) -> Cell {
         if cell == stock and (old self).tag(cell) is :next | :end {
           @tag(cell) == :moved
         } else {
-          @words[cell.address] == (old self).words[cell.address]
+          @memory[cell.address] == (old self).memory[cell.address]
         }
       }
     }
   }
 
-  @check_room(@graft_words(stock))
+  @make_room(@graft_words(stock))
 
-  scion = Cell { address: Address(@words.size) }
+  scion = Cell { address: Address(@size) }
   if @next(stock) is some(rest) {
-    @words.push(encode(:linked, item))
-    @words.push(link_to(rest))
+    @push(encode(:linked, item))
+    @push(link_to(rest))
     @cell_distances = proof_only(@cell_distances + [0, 1])
   } else {
-    @words.push(encode(:end, item))
+    @push(encode(:end, item))
     @cell_distances = proof_only(@cell_distances + [0])
   }
 
   match @tag(stock) {
-    :linked | :moved => @words[@locate(stock) + 1] = link_to(scion)
+    :linked | :moved => @memory[@locate(stock) + 1] = link_to(scion)
     :next | :end => {
       held = @item(stock)
-      pair = Address(@words.size)
-      @words[stock.address] = word.of_address(:moved, pair)
-      @words.push(encode(:linked, held))
-      @words.push(link_to(scion))
+      pair = Address(@size)
+      @memory[stock.address] = word.of_address(:moved, pair)
+      @push(encode(:linked, held))
+      @push(link_to(scion))
       @cell_distances =
         proof_only(@cell_distances + [Int(pair) - stock.address, Int(pair) + 1 - stock.address])
     }
@@ -257,7 +281,7 @@ spec fn Heap.keeps_all_of(self, earlier: Heap) -> Bool {
 
 // No two cells share a word, and every item, link and forwarder leads where it should.
 pub spec fn Heap.is_sound(self) -> Bool {
-  @cell_distances.size == @words.size and every at in 0..@words.size {
+  @cell_distances.size == @size and every at in 0..@size {
     if @is_cell(at) { @is_sound_cell(at) }
   }
 }
@@ -265,26 +289,26 @@ pub spec fn Heap.is_sound(self) -> Bool {
 spec fn Heap.is_cell(self, at: Int) -> Bool { @is_part_of(at, at) }
 
 spec fn Heap.is_part_of(self, at: Int, cell: Int) -> Bool {
-  0 <= at < @words.size and at < @cell_distances.size and at - @cell_distances[at] == cell
+  0 <= at < @size and at < @cell_distances.size and at - @cell_distances[at] == cell
 }
 
 spec fn Heap.is_sound_cell(self, at: Int) -> Bool {
-  0 <= at < @words.size and match @words[at].tag() {
-    :next => @is_item(@words[at]) and @is_cell(at + 1)
-    :end => @is_item(@words[at])
+  0 <= at < @size and match @memory[at].tag() {
+    :next => @is_item(@memory[at]) and @is_cell(at + 1)
+    :end => @is_item(@memory[at])
     :linked => @is_pair(at, at)
     :moved =>
-      @words[at].is_address() and @words[at].value() > at and @is_pair(@words[at].value(), at)
+      @memory[at].is_address() and @memory[at].value() > at and @is_pair(@memory[at].value(), at)
   }
 }
 
 spec fn Heap.is_pair(self, at: Int, cell: Int) -> Bool {
   @is_part_of(at, cell)
-    and @words[at].tag() == :linked
-    and @is_item(@words[at])
+    and @memory[at].tag() == :linked
+    and @is_item(@memory[at])
     and @is_part_of(at + 1, cell)
-    and @words[at + 1].is_address()
-    and @is_cell(@words[at + 1].value())
+    and @memory[at + 1].is_address()
+    and @is_cell(@memory[at + 1].value())
 }
 
 spec fn Heap.is_item(self, held: Word) -> Bool {

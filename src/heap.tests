@@ -2,7 +2,7 @@ import ./notation
 
 fn atoms(text: Str) -> List<Item> { text.bytes.map(byte => Item.atom(byte)) }
 
-fn Heap.tags(self) -> List<Tag> { @words.map(held => held.tag()) }
+fn Heap.tags(self) -> List<Tag> { @words().map(held => held.tag()) }
 
 test "a packed run takes one word for each cell" {
   var heap = Heap.new(9)
@@ -34,7 +34,7 @@ test "a graft into a packed run moves one cell, and leaves a forwarder" {
   _ = heap.graft(b, :atom('x'))
   expect notation.text(heap, a) == "abxc"
   expect heap.next(a) == b and heap.item(b) == :atom('b')
-  expect heap.words == [
+  expect heap.words() == [
     word.of_atom(:next, 'a'),
     word.of_address(:moved, 5),
     word.of_atom(:end, 'c'),
@@ -72,6 +72,13 @@ test "a copy has its own branches, links and forwarders" {
   heap.set_item(first, :atom('z'))
   expect notation.text(heap, first) == "zx[bc]" and notation.text(heap, second) == "ax[bc]"
   expect heap.copy_in(source, root) fails Full {}
+}
+
+test "a heap keeps its words when it takes more memory" {
+  var heap = Heap.new(3 * small_heap)
+  runs = List.filled_by(small_heap, _ => heap.pack(atoms("abc")))
+  expect runs.all(run => notation.text(heap, run) == "abc")
+  expect heap.pack(atoms("d")) fails Full {}
 }
 
 // The plain version: every cell has an item and a link, and is known by its place in a list.

@@ -19,6 +19,8 @@ const tag_mask: u32 = 0b11
 const address_flag: u32 = 0b100
 const value_shift = 3
 
+pub const blank = Word { bits: 0 }
+
 pub fn of_atom(tag: Tag, atom: u8) -> Word {
   claim result.tag() == tag and not result.is_address() and result.value() == atom
 
