@@ -1,5 +1,7 @@
 // A CDR-coded list heap. A list is packed into consecutive words, one for each cell, and a word's
 // tag takes the place of the link to the next cell. Words are handed out in order and never freed.
+part batch
+
 import ./word { Address, Tag, Word }
 
 pub type Capacity = Int where 0 <= it <= word.address_count

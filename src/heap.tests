@@ -85,9 +85,9 @@ test "a heap keeps its words when it takes more memory" {
 type PlainItem = atom(u8) | list(Int)
 type PlainCell { item: PlainItem, next: Int?, is_packed: Bool }
 
-// A step's numbers pick from the cells that have been made so far.
+// A call's numbers pick from the cells that have been made so far.
 type Pick = atom(u8) | list(u8)
-type Step = pack(Pick, List<Pick>) | set_item(u8, Pick) | graft(u8, Pick)
+type Call = pack(Pick, List<Pick>) | set_item(u8, Pick) | graft(u8, Pick)
 
 // A heap and its plain version. `references[i]` was taken when `plain[i]` was made.
 type Twins { heap: Heap, plain: List<PlainCell> = [], references: List<Cell> = [], room: Int }
@@ -140,8 +140,8 @@ fn Twins.graft(edit self, stock: Int, item: PlainItem) {
   @plain.push(PlainCell { item, next, is_packed: next is none })
 }
 
-fn Twins.apply(edit self, step: Step) {
-  match step {
+fn Twins.apply(edit self, call: Call) {
+  match call {
     :pack(first, rest) => @pack(([first] + rest).map(pick => @plain_item(pick)))
     :set_item(n, pick) => if @plain.size > 0 {
       index = Int(n) % @plain.size
@@ -153,15 +153,98 @@ fn Twins.apply(edit self, step: Step) {
   }
 }
 
-test "every reference ever taken reads as in plain linked lists" (capacity: u8, steps: List<Step>) {
+test "every reference ever taken reads as in plain linked lists" (capacity: u8, calls: List<Call>) {
   var twins = Twins { heap: Heap.new(capacity), room: capacity }
-  for step in steps {
-    twins.apply(step)
+  for call in calls {
+    twins.apply(call)
     expect twins.heap.used() == capacity - twins.room
     for index, cell in twins.references {
       plain = twins.plain[index]
       expect twins.heap.item(cell) == twins.heap_item(plain.item)
       expect twins.heap.next(cell) == plain.next.map(next => twins.references[next])
     }
+  }
+}
+
+// What a test does to one cell of a heap, in a batch or by the calls that a batch stands for.
+type Order = leave | open(ShootChoice) | graft(TwigChoice)
+
+const shoot_texts: List<Text> = ["a", "b[c]", "[[d]e]f[g]", "abcdefghijk[lmnopqrstuvw]"]
+const twig_texts: List<Text> = ["x", "[y]z"]
+
+fn packed(text: Str) -> (Heap, Cell) {
+  var source = Heap.new(99)
+  root = notation.pack(edit source, text) catch _ { panic("the sample lists are well formed") }
+  (source, root)
+}
+
+fn sample_stamps() -> Stamps {
+  var stamps = Stamps.new()
+  for choice, text in shoot_texts { stamps.set_shoot(choice, packed(text).0, packed(text).1) }
+  for choice, text in twig_texts { stamps.set_twig(choice, packed(text).0, packed(text).1) }
+  stamps
+}
+
+// The plain version of a batch's step.
+fn Heap.obey(edit self, cell: Cell, order: Order) {
+  match order {
+    :leave => {}
+    :open(choice) => {
+      (source, root) = packed(shoot_texts[choice])
+      branch = @copy_in(source, root)
+      @set_item(cell, :list(branch))
+    }
+    :graft(choice) => {
+      (source, root) = packed(twig_texts[choice])
+      @check_room(source.used() + @graft_words(cell))
+      branch = @copy_in(source, root)
+      _ = @graft(cell, :list(branch))
+    }
+  }
+}
+
+// Each round has its batches, and each of those has orders for cells that are picked by number.
+test "batches leave the same words as their calls do, one at a time" (
+  spare: u8,
+  is_roomy: Bool,
+  rounds: List<List<List<(u8, Order)>>>,
+) {
+  var plain = Heap.new(16 + if is_roomy { 99_999 } else { Int(spare) })
+  first = plain.pack(atoms("0123456789abcdef"))
+  var fast = copy plain
+  var cells = List.filled_by(16, k => Cell { address: first.address + Address(k) })
+  for round in rounds {
+    var batches = List<Batch>(), named = Set<Int>(), all_fit = true, made = 0
+    cell_count = cells.size
+    for orders in round {
+      var batch = Batch.new()
+      for (number, order) in orders {
+        index = Int(number) % cell_count
+        cell = cells[index]
+        if named.has(index) { continue }
+        match (order, fast.tag(cell)) {
+          (:leave, _) | (:open(_), :moved) | (:graft(_), :end) => continue
+          (:open(choice), _) => batch.open(cell, choice)
+          (:graft(choice), _) => batch.graft(fast, cell, choice)
+        }
+
+        named.add(index)
+        if all_fit {
+          plain.obey(cell, order) catch _ { all_fit = false }
+        }
+
+        if all_fit { made += 1 }
+        if all_fit and order is :graft(_) {
+          cells.push(plain.next(cell) else panic("it was grafted"))
+        }
+      }
+
+      batches.push(batch)
+    }
+
+    expect fast.apply(sample_stamps(), edit batches) == all_fit
+    expect fast.words() == plain.words()
+    expect batches.sum(batch => batch.steps.size) == made
+    expect batches.sum(batch => batch.counts.sum()) == made
   }
 }

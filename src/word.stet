@@ -56,6 +56,12 @@ pub fn Word.is_address(self) -> Bool { (@bits & address_flag) != 0 }
 // Returns the address or the atom.
 pub fn Word.value(self) -> Address { @bits >> value_shift }
 
+pub fn Word.retagged(self, tag: Tag) -> Word {
+  claim result.tag() == tag and result.is_address() == @is_address() and result.value() == @value()
+
+  Word { bits: (@bits & ~tag_mask) | tag_bits(tag) }
+}
+
 // Returns the word as it would be if all that it refers to were `offset` words further on.
 pub fn Word.relocated(self, offset: Address) -> Word {
   claim result.tag() == @tag() and result.is_address() == @is_address()
