@@ -4,7 +4,7 @@
 import random
 import ./census { Census }
 import ./heap { Capacity, Cell, Heap }
-import ./notation
+import ./shoots
 import ./species { Species }
 
 pub type Beds = List<Species> where it.size > 0
@@ -31,14 +31,13 @@ pub data Garden { heap: Heap, plants: List<Plant>, ending: Ending }
 
 pub fn grow(plan: Plan) -> Garden {
   var garden = Garden { heap: Heap.new(plan.words), plants: [], ending: :grown }
-  seed = Shoot(species.seed)
   for kind in plan.species {
-    root = seed.copy_to(edit garden.heap) catch heap.Full(_) {
+    root = shoots.seed.copy_to(edit garden.heap) catch heap.Full(_) {
       garden.ending = :full_while_sowing
       return garden
     }
 
-    garden.plants.push(Plant { species: kind, root, census: seed.census })
+    garden.plants.push(Plant { species: kind, root, census: shoots.seed.census })
   }
 
   var gardeners = List.filled_by(plan.species.size, bed => Gardener(plan, bed))
@@ -54,50 +53,19 @@ pub fn grow(plan: Plan) -> Garden {
   garden
 }
 
-// A list that's packed ahead of time, so that adding it to a plant is one copy. That either fits or
-// changes nothing, so a full heap can't leave a plant with half a branch.
-type Shoot { words: Heap, root: Cell, census: Census }
-
-fn Shoot.new(text: Str) -> Shoot {
-  var words = Heap.new(text.size)
-  root = notation.pack(edit words, text) catch _ { panic("the built-in shoots are well formed") }
-  var counts = Census {}
-  counts.add_list(words, root)
-  Shoot { words, root, census: counts }
-}
-
-fn Shoot.copy_to(self, edit store: Heap) -> Cell { store.copy_in(@words, @root) }
-
-fn Shoot.open_bud(self, edit store: Heap, bud: Cell, edit counts: Census) {
-  branch = @copy_to(edit store)
-  store.set_item(bud, :list(branch))
-  counts.add(@census)
-}
-
-fn Shoot.graft_onto(self, edit store: Heap, stem: Cell, edit counts: Census) {
-  // Both parts have to fit, or the twig would be left in the heap with no plant to hold it.
-  store.check_room(@words.used() + store.graft_words(stem))
-  counts.add(@census)
-  counts.add_graft(store.tag(stem))
-  branch = @copy_to(edit store)
-  _ = store.graft(stem, :list(branch))
-}
-
 // Looks after one plant. Its shoots are picked by random numbers of their own, so that neither its
 // neighbors nor its grafts change its shape.
 type Gardener {
-  shoots: List<List<Shoot>>,  // The choices for bud A, and then for bud B.
+  species: Species,
   shoot_picks: random.Rng,
-  twigs: List<Shoot>,
   graft_chance: F64,
   graft_picks: random.Rng,
 }
 
 fn Gardener.new(plan: Plan, bed: Size) -> Gardener {
   Gardener {
-    shoots: "AB".bytes.map(bud => plan.species[bed].shoots(bud).map(text => Shoot(text))),
+    species: plan.species[bed],
     shoot_picks: random.stream(plan.seed, 2 * bed),
-    twigs: species.twigs.map(text => Shoot(text)),
     graft_chance: plan.grafts / 100.0,
     graft_picks: random.stream(plan.seed, 2 * bed + 1),
   }
@@ -112,11 +80,13 @@ fn Gardener.tend(edit self, edit store: Heap, first: Cell, edit counts: Census) 
       :list(branch) => @tend(edit store, branch, edit counts)
       :atom(atom) => match species.symbol(atom) {
         :bud => {
-          choices = @shoots[atom - 'A']
-          choices[@shoot_picks.below(choices.size)].open_bud(edit store, cell, edit counts)
+          rules = shoots.rules(@species)
+          choice = rules.first_choice(atom) + @shoot_picks.below(rules.choices)
+          rules.shoots[choice].open_bud(edit store, cell, edit counts)
         }
         :stem => if @graft_picks.chance(@graft_chance) {
-          @twigs[@graft_picks.below(@twigs.size)].graft_onto(edit store, cell, edit counts)
+          twig = @graft_picks.below(shoots.twigs.size)
+          shoots.twigs[twig].graft_onto(edit store, cell, edit counts)
         }
         :left | :right | :shorten(_) | :blossom => {}
       }

@@ -1,3 +1,5 @@
+import ./notation
+
 fn Garden.texts(self) -> List<Text> { @plants.map(plant => notation.text(@heap, plant.root)) }
 
 test "each bud turns into a branch" {
