@@ -3,7 +3,9 @@
 // Grafts are the exception: each splices a new cell into a list that's already there.
 import random
 import ./census { Census }
-import ./heap { Capacity, Cell, Heap }
+import ./dice { Dice }
+import ./heap { Batch, Capacity, Cell, Heap }
+import ./limbs { Crown }
 import ./shoots
 import ./species { Species }
 
@@ -29,7 +31,13 @@ pub type Ending =
 
 pub data Garden { heap: Heap, plants: List<Plant>, ending: Ending }
 
-pub fn grow(plan: Plan) -> Garden {
+// How the work is shared among cores, which never changes the garden.
+pub data Pace {
+  crown_cells: Size = 6000,   // A plant is divided into limbs once it has this many cells.
+  wave_buds: Size = 1 << 20,  // About how many buds are opened in one go.
+}
+
+pub fn grow(plan: Plan, pace: Pace = Pace {}) -> Garden {
   var garden = Garden { heap: Heap.new(plan.words), plants: [], ending: :grown }
   for kind in plan.species {
     root = shoots.seed.copy_to(edit garden.heap) catch heap.Full(_) {
@@ -41,9 +49,10 @@ pub fn grow(plan: Plan) -> Garden {
   }
 
   var gardeners = List.filled_by(plan.species.size, bed => Gardener(plan, bed))
+  var batches = List<Batch>()
   for season in 1..=plan.seasons {
     for bed, edit plant in garden.plants {
-      gardeners[bed].tend(edit garden.heap, plant.root, edit plant.census) catch heap.Full(_) {
+      gardeners[bed].tend(edit garden.heap, edit plant, pace, edit batches) catch heap.Full(_) {
         garden.ending = :full_in_season(season)
         return garden
       }
@@ -60,6 +69,7 @@ type Gardener {
   shoot_picks: random.Rng,
   graft_chance: F64,
   graft_picks: random.Rng,
+  crown: Crown? = none,  // This takes over the generators, once the plant is large.
 }
 
 fn Gardener.new(plan: Plan, bed: Size) -> Gardener {
@@ -71,13 +81,32 @@ fn Gardener.new(plan: Plan, bed: Size) -> Gardener {
   }
 }
 
+fn Gardener.tend(
+  edit self,
+  edit store: Heap,
+  edit plant: Plant,
+  pace: Pace,
+  edit batches: List<Batch>,
+) {
+  rules = shoots.rules(@species)
+  if @crown is none and plant.census.cells() >= pace.crown_cells {
+    @crown = Crown(store, plant.root, rules, @shoot_picks, Dice(@graft_picks, @graft_chance))
+  }
+
+  if edit @crown is some(crown) {
+    crown.tend(edit store, rules, pace.wave_buds, edit batches, edit plant.census)
+  } else {
+    @tend_list(edit store, plant.root, edit plant.census)
+  }
+}
+
 // Gives a list and its branches one season's growth. What's added isn't visited until next season.
-fn Gardener.tend(edit self, edit store: Heap, first: Cell, edit counts: Census) {
+fn Gardener.tend_list(edit self, edit store: Heap, first: Cell, edit counts: Census) {
   var rest: Cell? = first
   while rest is some(cell) {
     rest = store.next(cell)
     match store.item(cell) {
-      :list(branch) => @tend(edit store, branch, edit counts)
+      :list(branch) => @tend_list(edit store, branch, edit counts)
       :atom(atom) => match species.symbol(atom) {
         :bud => {
           rules = shoots.rules(@species)

@@ -82,6 +82,16 @@ fn expect_same_as_plain(plan: Plan) {
   expect garden.texts() == plain.texts and garden.ending == plain.ending
   expect garden.heap.used() == plan.words - plain.room
   expect_census_as_walked(garden)
+  expect_same_in_limbs(plan, Pace { crown_cells: 0 })
+  expect_same_in_limbs(plan, Pace { crown_cells: 20, wave_buds: 5 })
+}
+
+const cell_by_cell = Pace { crown_cells: 1 << 56 }
+
+fn expect_same_in_limbs(plan: Plan, pace: Pace) {
+  (fast, plain) = (grow(plan, pace), grow(plan, cell_by_cell))
+  expect fast.heap.words() == plain.heap.words()
+  expect fast.plants == plain.plants and fast.ending == plain.ending
 }
 
 fn expect_census_as_walked(garden: Garden) {
@@ -126,4 +136,24 @@ test "grafts add twigs to a plant, and change nothing else" {
   grafted = grow(Plan { ..plan, grafts: 50.0 }).texts()[0]
   expect grafted.contains("*")
   expect grafted.replace("[+++*]", "").replace("[---*]", "") == grow(plan).texts()[0]
+}
+
+test "growing in limbs gives the same words as growing a cell at a time" (
+  kinds: Beds,
+  words: u16,
+  grafts: Percent,
+  seed: Int,
+  crown_cells: u8,
+  wave_buds: u8,
+) {
+  plan = Plan { species: kinds, seasons: 99, words, grafts, seed }
+  expect_same_in_limbs(plan, Pace { crown_cells, wave_buds })
+}
+
+test "a large garden gives the same words at the usual pace" {
+  grafts = each(Grafting.all).percent
+  expect_same_in_limbs(
+    Plan { species: Species.all.list(), seasons: 99, words: 1_500_000, grafts },
+    Pace {},
+  )
 }

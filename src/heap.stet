@@ -8,7 +8,12 @@ pub type Capacity = Int where 0 <= it <= word.address_count
 
 // Refers to a cell, and so to the list that starts there. It's the address where the cell was made,
 // even after a move, so a cell has just one reference for life. Use it only with its own heap.
-pub type Cell { address: Address }
+pub type Cell { pub readonly address: Address }
+
+// The cells of a copy are as far apart as those of its source, so this finds one from another.
+pub fn Cell.offset_by(self, distance: Int) -> Cell {
+  Cell { address: Address(@address + distance) }
+}
 
 // What a cell holds.
 pub type Item = atom(u8) | list(Cell)

@@ -13,9 +13,9 @@ pub type Tag =
   | linked  // The next word is a link, which has the address where the list continues.
   | moved   // This word is a forwarder, which has the address of the cell's linked pair.
 
-pub type Word { bits: u32 }
+pub type Word { pub readonly bits: u32 }
 
-const tag_mask: u32 = 0b11
+pub const tag_mask: u32 = 0b11
 const address_flag: u32 = 0b100
 const value_shift = 3
 
