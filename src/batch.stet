@@ -4,92 +4,98 @@ part of heap
 // the heap and says how many words each batch takes. So every batch knows where its words go, and
 // the heap ends up word for word as if the changes had been made one at a time.
 import parallel
-
-// Every copy writes this many words, which takes a few vector instructions and no loop.
-pub const stamp_words = 24
+import ./pins { Label, Pin, PinRow, Pins, label_count }
 
 pub type ShootChoice = Int where 0 <= it < 4
 pub type TwigChoice = Int where 0 <= it < 2
 
-// What a step does. The actions below `first_graft` put a copy of a shoot in a cell. The rest graft
-// a copy of a twig after a cell that's packed, or from `regraft` on, one that has a link.
-type Action = Int where 0 <= it < action_count
+// A step is a pin on the one old word that it changes, and its label is its action. The actions
+// below `first_graft` put a copy of a shoot in a cell. The rest graft a copy of a twig after a cell
+// that's packed, or from `regraft` on, one that has a link.
+type Action = Label
 
 const first_graft = 4
 const regraft = 6
-const action_count = 8
-
-// Has an action, and the address of the one old word that it changes.
-type Step { bits: u32 }
-
-fn Step.new(action: Action, address: Address) -> Step {
-  Step { bits: (address << 3) | u32(action) }
-}
-
-fn Step.action(self) -> Action { Int(@bits & 7) }
-
-fn Step.address(self) -> Address { @bits >> 3 }
 
 // The new words of an action, as they'd be at address 0.
 type Stamp {
-  words: [Word; stamp_words] = [word.blank; stamp_words],
-  size: Address = 0,
-  target: Address = 0,  // Which of them the old word comes to refer to.
+  words: Row,
+  target: u8,  // Which of them the old word comes to refer to.
 }
 
 fn Stamp.new(words: [Word], target: Address) -> Stamp {
-  require words.size <= stamp_words
-
-  var stamp = Stamp { size: Address(words.size), target }
-  stamp.words[..words.size].copy_from(words)
-  stamp
+  Stamp { words: Row(words), target: u8(target) }
 }
 
 // The lists that batches can copy into a heap.
-pub type Stamps { by_action: [Stamp; action_count] = [Stamp {}; action_count] }
+pub type Stamps {
+  by_action: [Stamp; label_count],
+  stock: u8,  // The atom in every cell that they graft onto.
+}
 
-pub fn Stamps.new() -> Stamps { Stamps {} }
+pub fn Stamps.new(stock: u8) -> Stamps { Stamps { by_action: [Stamp([], 0); label_count], stock } }
 
 pub fn Stamps.set_shoot(edit self, choice: ShootChoice, source: Heap, root: Cell) {
   @by_action[choice] = Stamp(source.words(), root.address)
 }
 
-// A graft's words are the twig, the new cell's pair and any pair for the stock. The blanks depend
-// on the stock.
+// A graft's words are the twig, the new cell's pair and any pair for the stock. The blank is for
+// the link to the rest of the stock's list.
 pub fn Stamps.set_twig(edit self, choice: TwigChoice, source: Heap, root: Cell) {
   scion = Cell { address: Address(source.size) }
   var words = copy source.words()
   words.extend([encode(:linked, :list(root)), word.blank])
   @by_action[regraft + choice] = Stamp(words, scion.address)
-  words.extend([word.blank, link_to(scion)])
+  words.extend([word.of_atom(:linked, @stock), link_to(scion)])
   @by_action[first_graft + choice] = Stamp(words, scion.address + 2)
 }
 
 // A list of changes. Of the batches that are applied together, only one step may name each cell.
-pub type Batch { steps: List<Step> = [], counts: [Size; action_count] = [0; action_count] }
+pub type Batch { steps: Pins = Pins.new(), counts: [Size; label_count] = [0; label_count] }
 
 pub fn Batch.new() -> Batch { Batch {} }
 
-pub fn Batch.clear(edit self) {
-  @steps.clear()
-  @counts = [0; action_count]
+// Replaces the batch's steps with those that `list` adds, of which there may be up to `most`.
+pub inline fn Batch.fill(edit self, most: Size, list: fn(edit Steps)) {
+  var steps = Steps { pins: replace(edit @steps, Pins.new()) }
+  steps.pins.reset(most)
+  list(edit steps)
+  @counts = steps.pins.count_labels()
+  @steps = steps.pins
 }
 
-inline fn Batch.add(edit self, action: Action, address: Address) {
-  @steps.push(Step(action, address))
-  @counts[action] += 1
-}
+// A batch's steps, while they're being listed.
+pub type Steps { pins: Pins }
 
 // Lists a `copy_in` of a shoot, and a `set_item` that puts the copy in a cell that hasn't moved.
-pub inline fn Batch.open(edit self, cell: Cell, shoot: ShootChoice) { @add(shoot, cell.address) }
+pub inline fn Steps.open(edit self, cell: Cell, shoot: ShootChoice) {
+  @pins.add(Pin(cell.address, shoot))
+}
 
 // Lists a `copy_in` of a twig, and a `graft` of the copy after a cell that doesn't end its list.
-pub inline fn Batch.graft(edit self, store: Heap, stock: Cell, twig: TwigChoice) {
-  match store.tag(stock) {
-    :next => @add(first_graft + twig, stock.address)
-    :linked | :moved => @add(regraft + twig, store.locate(stock) + 1)
-    :end => panic("a batch can't graft onto the end of a list")
-  }
+pub inline fn Steps.graft(edit self, store: Heap, stock: Cell, twig: TwigChoice) {
+  @pins.add(match store.tag(stock) {
+    :next | :end => Pin(stock.address, first_graft + twig)
+    :linked | :moved => Pin(store.locate(stock) + 1, regraft + twig)
+  })
+}
+
+// Lists a routine's steps, for the copy that has this root.
+pub inline fn Steps.follow(edit self, routine: Routine, root: Cell) {
+  @pins.add_row(routine.steps, root.address)
+}
+
+// A few steps on the cells of a small list, none of which has moved.
+pub type Routine { steps: PinRow }
+
+pub fn Routine.new(root: Cell) -> Routine { Routine { steps: PinRow(root.address) } }
+
+pub fn Routine.open(edit self, cell: Cell, shoot: ShootChoice) {
+  @steps.add(Pin(cell.address, shoot))
+}
+
+pub fn Routine.graft(edit self, stock: Cell, twig: TwigChoice) {
+  @steps.add(Pin(stock.address, first_graft + twig))
 }
 
 pub fn Batch.openings(self, shoot: ShootChoice) -> Size { @counts[shoot] }
@@ -101,16 +107,17 @@ pub fn Batch.regrafts(self, twig: TwigChoice) -> Size { @counts[regraft + twig] 
 
 fn Batch.words(self, stamps: Stamps) -> Size {
   var words = 0
-  for action, count in @counts { words += count * stamps.by_action[action].size }
+  for action, count in @counts { words += count * stamps.by_action[action].words.size }
   words
 }
 
 // Drops the first step that doesn't fit, and all that follow it.
 fn Batch.cut_to(edit self, stamps: Stamps, room: Size) {
   var words = @words(stamps)
-  while words > room and @steps.pop() is some(step) {
-    @counts[step.action()] -= 1
-    words -= stamps.by_action[step.action()].size
+  while words > room {
+    action = @steps.pop().label()
+    @counts[action] -= 1
+    words -= stamps.by_action[action].words.size
   }
 }
 
@@ -121,9 +128,8 @@ pub fn Heap.apply(edit self, stamps: Stamps, edit batches: [Batch]) -> Bool {
   var bounds: List<Int> = [0], all_fit = true
   for k, edit batch in batches {
     room = @capacity - @size - bounds[k]
-    if not all_fit {
-      batch.clear()
-    } else if batch.words(stamps) > room {
+    if not all_fit { batch = Batch.new() }
+    if batch.words(stamps) > room {
       batch.cut_to(stamps, room)
       all_fit = false
     }
@@ -142,42 +148,37 @@ pub fn Heap.apply(edit self, stamps: Stamps, edit batches: [Batch]) -> Bool {
 
 fn add_words(earlier: [Word], edit spare: [Word], bounds: [Int], stamps: Stamps, batches: [Batch]) {
   parallel.parts(edit spare, bounds, (k, edit part) => {
-    write_steps(earlier, edit part, earlier.size + bounds[k], stamps, batches[k].steps)
+    write_steps(earlier, edit part, earlier.size + bounds[k], stamps, batches[k].steps.all())
   })
 }
 
 // Fills `part`, which starts at address `start`, with the steps' new words.
-simd fn write_steps(
-  earlier: [Word],
-  edit part: [Word],
-  start: Size,
-  stamps: Stamps,
-  steps: [Step],
-) {
+simd fn write_steps(earlier: [Word], edit part: [Word], start: Size, stamps: Stamps, steps: [Pin]) {
   var at = 0
   for step in steps {
-    action = step.action()
-    stamp = stamps.by_action[action]
-    offset = Address(start + at)
-    if at + stamp_words <= part.size {
+    action = step.label()
+    row = stamps.by_action[action].words
+    part.prefetch(at + 512)
+    part.prefetch(at + 528)
+    if at + row_words <= part.size and RowOffset.of(start + at) is some(offset) {
       // The next step overwrites any that are too many.
-      for k in 0..stamp_words { part[at + k] = stamp.words[k].relocated(offset) }
+      for k in 0..row_words { part[at + k] = row.relocated(k, offset) }
     } else {
-      for k in 0..Int(stamp.size) { part[at + k] = stamp.words[k].relocated(offset) }
+      for k in 0..row.size { part[at + k] = row.word(k).relocated(Address(start + at)) }
     }
 
-    at += stamp.size
+    at += row.size
     if action >= regraft {
+      earlier.prefetch(Int(step.address()) + 512)
       part[at - 1] = earlier[step.address()]
     } else if action >= first_graft {
       part[at - 3] = link_to(Cell { address: step.address() + 1 })
-      part[at - 2] = earlier[step.address()].retagged(:linked)
     }
   }
 }
 
 // A change to an old word, whose step's new words start at `offset`.
-type Change { step: Step, offset: Address }
+type Change { step: Pin, offset: Address }
 
 // Each batch gets the stretch of old words where its cells seem to be. The changes that fall
 // outside it are left for one core to make, so this is quickest if the batches are in address
@@ -186,23 +187,23 @@ fn change_words(edit earlier: [Word], bounds: [Int], stamps: Stamps, batches: [B
   start = earlier.size
   stretches = stretch_bounds(batches)
   leftovers = parallel.map_parts(edit earlier, stretches, (k, edit stretch) => {
-    change_stretch(edit stretch, stretches[k], start + bounds[k], stamps, batches[k].steps)
+    change_stretch(edit stretch, stretches[k], start + bounds[k], stamps, batches[k].steps.all())
   })
 
   for changes in leftovers {
     for change in changes {
       edit held = earlier[change.step.address()]
-      held = changed(held, change.step.action(), change.offset, stamps)
+      held = changed(held, change.step.label(), change.offset, stamps)
     }
   }
 }
 
 // A stretch ends with the last cell that its batch opens.
 fn stretch_bounds(batches: [Batch]) -> List<Int> {
-  first = batches.first()?.steps.first_where(step => step.action() < first_graft)
+  first = batches.first()?.steps.all().first_where(step => step.label() < first_graft)
   var bounds: List<Int> = [first.map(step => Int(step.address())) else 0]
   for k, batch in batches {
-    last = batch.steps.last_where(step => step.action() < first_graft)
+    last = batch.steps.all().last_where(step => step.label() < first_graft)
     bounds.push(max(bounds[k], last.map(step => Int(step.address()) + 1) else 0))
   }
 
@@ -215,18 +216,19 @@ fn change_stretch(
   low: Size,
   start: Size,
   stamps: Stamps,
-  steps: [Step],
+  steps: [Pin],
 ) -> List<Change> {
   var others = List<Change>(), offset = start
   for step in steps {
     at = Int(step.address()) - low
     if 0 <= at < stretch.size {
-      stretch[at] = changed(stretch[at], step.action(), Address(offset), stamps)
+      stretch.prefetch(at + 512)
+      stretch[at] = changed(stretch[at], step.label(), Address(offset), stamps)
     } else {
       others.push(Change { step, offset: Address(offset) })
     }
 
-    offset += stamps.by_action[step.action()].size
+    offset += stamps.by_action[step.label()].words.size
   }
 
   others
@@ -235,7 +237,11 @@ fn change_stretch(
 inline fn changed(held: Word, action: Action, offset: Address, stamps: Stamps) -> Word {
   target = offset + stamps.by_action[action].target
   if action >= regraft { return link_to(Cell { address: target }) }
-  if action >= first_graft { return word.of_address(:moved, target) }
+  if action >= first_graft {
+    if held != word.of_atom(:next, stamps.stock) { panic("a batch can't graft onto this cell") }
+    return word.of_address(:moved, target)
+  }
+
   if held.tag() == :moved { panic("a batch can't open a cell that has moved") }
   word.of_address(held.tag(), target)
 }

@@ -2,7 +2,9 @@
 // asked for `chance` at each stem, and then for `below(2)` if that was true. But the draws are made
 // ahead, in vector lanes on all cores, and a walk can start from any stem's.
 import random { Rng }
-import ./heap { TwigChoice }
+
+// A stem's pick is this, or else one more than its twig's number.
+pub const no_twig: u8 = 0
 
 const lanes = 8
 const lane_doublings = 12
@@ -65,21 +67,33 @@ pub simd fn Dice.deal(edit self, stems: Size) -> Position {
 
 const odd_bits: u64 = 0xaaaa_aaaa_aaaa_aaaa
 
-// Returns the twig for the stem whose draw is at `at`, if it gets one, and moves on to the next.
-pub inline fn Dice.pick(self, edit at: Position) -> TwigChoice? {
-  is_hit = ((@groups[at / 64].hits >> (at % 64)) & 1) == 1
-  at += 1
-  if not is_hit { return none }
-  twig = Int((@groups[at / 64].twigs >> (at % 64)) & 1)
-  at += 1
-  twig
-}
+// Writes the picks for the stems that were dealt from `first` into `picks`, which is all `no_twig`.
+pub simd fn Dice.read_picks(self, first: Position, edit picks: [u8]) {
+  var at = first, stem = 0
+  while stem < picks.size {
+    // Within this window, a hit's twig is the next bit.
+    var hits = @hits_from(at) & (u64.max_value() >> 1), end = 63, hit_count = 0
+    twigs = @twigs_from(at) >> 1
+    while hits != 0 {
+      draw = hits.trailing_zeros()
+      if stem + draw - hit_count >= picks.size { return }
+      picks[stem + draw - hit_count] = 1 + u8((twigs >> draw) & 1)
+      hits &= ~(u64(3) << draw)
+      hit_count += 1
+      end = max(end, draw + 2)
+    }
 
-// Returns how many stems in a row get no twig, from the one at `at`, but at most 64.
-pub inline fn Dice.misses_from(self, at: Position) -> Size { @hits_from(at).trailing_zeros() }
+    at += end
+    stem += end - hit_count
+  }
+}
 
 inline fn Dice.hits_from(self, at: Position) -> u64 {
   (@groups[at / 64].hits >> (at % 64)) | (@groups[at / 64 + 1].hits <<% 1 <<% (63 - at % 64))
+}
+
+inline fn Dice.twigs_from(self, at: Position) -> u64 {
+  (@groups[at / 64].twigs >> (at % 64)) | (@groups[at / 64 + 1].twigs <<% 1 <<% (63 - at % 64))
 }
 
 // Makes sure of the 64 draws from `at`.

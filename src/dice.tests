@@ -1,5 +1,5 @@
-fn plain_pick(edit rng: Rng, chance: F64) -> TwigChoice? {
-  if rng.chance(chance) { TwigChoice(rng.below(2)) } else { none }
+fn plain_pick(edit rng: Rng, chance: F64) -> u8 {
+  if rng.chance(chance) { 1 + u8(rng.below(2)) } else { no_twig }
 }
 
 // Deals each round's hands, and checks their picks against the generator's.
@@ -8,14 +8,11 @@ fn expect_same_picks(start: Rng, chance: F64, rounds: [List<Int>]) {
   for hands in rounds {
     dice.prepare(hands.first() else 0)  // Dealing has to draw whatever is missing.
     for stems in hands {
-      var at = dice.deal(stems)
-      for _ in 0..stems {
-        expected = plain_pick(edit rng, chance)
-        expect (dice.misses_from(at) == 0) == (expected is not none)
-        expect dice.pick(edit at) == expected
-      }
-
-      expect at == dice.next
+      var picks = List.filled(stems, no_twig)
+      first = dice.deal(stems)
+      dice.read_picks(first, edit picks)
+      expect picks == List.filled_by(stems, _ => plain_pick(edit rng, chance))
+      expect dice.next == first + stems + picks.count(pick => pick != no_twig)
     }
   }
 }
@@ -36,14 +33,4 @@ test "a draw that's just at the chance is a miss, and one just below it a hit" (
   first = rng.float()
   chance = each(first, F64.from_bits(first.bits() + 1))
   expect_same_picks(random.new(seed), chance, [[3]])
-}
-
-test "a run of misses ends at the next hit" {
-  var dice = Dice(random.new(1), 0.02)
-  var at = dice.deal(2000)
-  while at + 64 < dice.next {
-    misses = dice.misses_from(at)
-    for _ in 0..misses { expect dice.pick(edit at) is none }
-    if misses < 64 { expect dice.pick(edit at) is not none }
-  }
 }

@@ -2,7 +2,7 @@
 // tag takes the place of the link to the next cell. Words are handed out in order and never freed.
 part batch
 
-import ./word { Address, Tag, Word }
+import ./word { Address, Row, RowOffset, Tag, Word, row_words }
 
 pub type Capacity = Int where 0 <= it <= word.address_count
 
@@ -10,10 +10,8 @@ pub type Capacity = Int where 0 <= it <= word.address_count
 // even after a move, so a cell has just one reference for life. Use it only with its own heap.
 pub type Cell { pub readonly address: Address }
 
-// The cells of a copy are as far apart as those of its source, so this finds one from another.
-pub fn Cell.offset_by(self, distance: Int) -> Cell {
-  Cell { address: Address(@address + distance) }
-}
+// Returns the reference to the cell that was made at this address.
+pub fn Cell.at(address: Address) -> Cell { Cell { address } }
 
 // What a cell holds.
 pub type Item = atom(u8) | list(Cell)

@@ -179,7 +179,7 @@ fn packed(text: Str) -> (Heap, Cell) {
 }
 
 fn sample_stamps() -> Stamps {
-  var stamps = Stamps.new()
+  var stamps = Stamps.new('F')
   for choice, text in shoot_texts { stamps.set_shoot(choice, packed(text).0, packed(text).1) }
   for choice, text in twig_texts { stamps.set_twig(choice, packed(text).0, packed(text).1) }
   stamps
@@ -210,7 +210,7 @@ test "batches leave the same words as their calls do, one at a time" (
   rounds: List<List<List<(u8, Order)>>>,
 ) {
   var plain = Heap.new(16 + if is_roomy { 99_999 } else { Int(spare) })
-  first = plain.pack(atoms("0123456789abcdef"))
+  first = plain.pack(atoms("FFFFFFFFFFFFFFFF"))
   var fast = copy plain
   var cells = List.filled_by(16, k => Cell { address: first.address + Address(k) })
   for round in rounds {
@@ -218,26 +218,30 @@ test "batches leave the same words as their calls do, one at a time" (
     cell_count = cells.size
     for orders in round {
       var batch = Batch.new()
-      for (number, order) in orders {
-        index = Int(number) % cell_count
-        cell = cells[index]
-        if named.has(index) { continue }
-        match (order, fast.tag(cell)) {
-          (:leave, _) | (:open(_), :moved) | (:graft(_), :end) => continue
-          (:open(choice), _) => batch.open(cell, choice)
-          (:graft(choice), _) => batch.graft(fast, cell, choice)
-        }
+      batch.fill(
+        orders.size,
+        (edit steps) => for (number, order) in orders {
+          index = Int(number) % cell_count
+          cell = cells[index]
+          if named.has(index) { continue }
+          match (order, fast.tag(cell)) {
+            (:leave, _) | (:open(_), :moved) | (:graft(_), :end) => continue
+            (:graft(_), :next) if fast.item(cell) != :atom('F') => continue
+            (:open(choice), _) => steps.open(cell, choice)
+            (:graft(choice), _) => steps.graft(fast, cell, choice)
+          }
 
-        named.add(index)
-        if all_fit {
-          plain.obey(cell, order) catch _ { all_fit = false }
-        }
+          named.add(index)
+          if all_fit {
+            plain.obey(cell, order) catch _ { all_fit = false }
+          }
 
-        if all_fit { made += 1 }
-        if all_fit and order is :graft(_) {
-          cells.push(plain.next(cell) else panic("it was grafted"))
-        }
-      }
+          if all_fit { made += 1 }
+          if all_fit and order is :graft(_) {
+            cells.push(plain.next(cell) else panic("it was grafted"))
+          }
+        },
+      )
 
       batches.push(batch)
     }

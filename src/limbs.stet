@@ -3,17 +3,17 @@
 // time would give.
 import random { Rng }
 import ./census { Census }
-import ./dice { Dice, Position }
-import ./heap { Batch, Cell, Heap, ShootChoice }
-import ./shoots { Rules }
+import ./dice { Dice, no_twig }
+import ./heap { Batch, Cell, Heap }
+import ./pins { Pin, Pins }
+import ./shoots { Rules, stem_label }
 import ./species
 
 // All that has grown from one bud, and the older stems that come just before it in the plant.
 type Limb {
-  older_stems: List<Cell>,
-  bud: Cell,
-  first_choice: ShootChoice,  // For that bud.
-  stems: Size,                // With the older ones.
+  first_sites: List<Pin>,     // Those stems, and then the bud.
+  outline_sizes: List<Size>,  // How many sites it has had, at each age.
+  stems: Size,
   buds: Size = 1,
 }
 
@@ -32,25 +32,24 @@ pub fn Crown.new(
   take shoot_picks: Rng,
   take dice: Dice,
 ) -> Crown {
-  var limbs = List<Limb>(), stems = List<Cell>()
+  var limbs = List<Limb>(), stems = List<Pin>()
   divide(store, root, rules, edit limbs, edit stems)
   if not stems.is_empty() { panic("every rule has a bud after its last stem") }
   Crown { limbs, shoot_picks, dice }
 }
 
-fn divide(store: Heap, first: Cell, rules: Rules, edit limbs: List<Limb>, edit stems: List<Cell>) {
+fn divide(store: Heap, first: Cell, rules: Rules, edit limbs: List<Limb>, edit stems: List<Pin>) {
   var rest: Cell? = first
   while rest is some(cell) {
     match store.item(cell) {
       :list(branch) => divide(store, branch, rules, edit limbs, edit stems)
       :atom(atom) => match species.symbol(atom) {
-        :stem => stems.push(cell)
-        :bud => limbs.push(Limb {
-          stems: stems.size,
-          older_stems: stems.take(),
-          bud: cell,
-          first_choice: rules.first_choice(atom),
-        })
+        :stem => stems.push(Pin(cell.address, stem_label))
+        :bud => {
+          first_sites = stems.take() + [Pin(cell.address, rules.first_choice(atom))]
+          size = first_sites.size
+          limbs.push(Limb { first_sites, outline_sizes: [size], stems: size - 1 })
+        }
         :left | :right | :shorten(_) | :blossom => {}
       }
     }
@@ -89,79 +88,109 @@ pub fn Crown.tend(
   @age += 1
 }
 
-// Where a limb's random picks start.
-type Share { dice_at: Position, picks_at: Size }
-
 // Lists the season's work on the limbs from `first` on, with a batch for each.
 fn Crown.survey(edit self, store: Heap, rules: Rules, first: Size, edit wave: [Batch]) {
   limbs = @limbs[first..first + wave.size]
   @dice.prepare(limbs.sum(limb => limb.stems))
+  deals = limbs.map(limb => @dice.deal(limb.stems))
 
   // Nothing else uses the shoots' generator, so a species with no choice needn't draw from it.
-  var shares = List<Share>(), picks = List<u8>()
+  var bud_picks = List<u8>(), bud_starts = List<Size>()
   for limb in limbs {
-    shares.push(Share { dice_at: @dice.deal(limb.stems), picks_at: picks.size })
+    bud_starts.push(bud_picks.size)
     if rules.choices > 1 {
-      for _ in 0..limb.buds { picks.push(u8(@shoot_picks.below(rules.choices))) }
+      for _ in 0..limb.buds { bud_picks.push(u8(@shoot_picks.below(rules.choices))) }
     }
   }
 
+  bud_picks.grow_to(max(bud_picks.size, limbs.map(limb => limb.buds).max() else 0) + padding, 0)
   wave.parallel_each((k, edit batch) => {
-    var share = copy shares[k]
     limb = limbs[k]
-    scene = Scene { store, rules, dice: @dice, picks }
-    batch.clear()
-    for stem in limb.older_stems { scene.visit_stem(stem, edit share, edit batch) }
-    scene.visit_bud(limb.bud, limb.first_choice, @age, edit share, edit batch)
+    var stem_picks = List.filled(limb.stems + padding, no_twig)
+    @dice.read_picks(deals[k], edit stem_picks[..limb.stems])
+    grafts = (if k + 1 < deals.size { deals[k + 1] } else { @dice.next }) - deals[k] - limb.stems
+    outline = limb.outline(store, rules, @age)
+    list_steps(
+      store,
+      rules,
+      outline.all(),
+      @age == 0,
+      stem_picks,
+      bud_picks[bud_starts[k]..],
+      limb.buds + grafts,
+      edit batch,
+    )
   })
 }
 
-// What a survey reads.
-type Scene { store: read Heap, rules: read Rules, dice: read Dice, picks: [u8] }
+// A shoot's picks are read as four bytes.
+const padding = 4
 
-inline fn Scene.visit_stem(self, stem: Cell, edit share: Share, edit batch: Batch) {
-  if @dice.pick(edit share.dice_at) is some(twig) { batch.graft(@store, stem, twig) }
-}
-
-// Visits a cell that was a new bud `age` seasons ago. It goes straight from each stem or bud of a
-// shoot to the next, and so reads few of the heap's words.
-fn Scene.visit_bud(
-  self,
-  bud: Cell,
-  first_choice: ShootChoice,
-  age: Size,
-  edit share: Share,
-  edit batch: Batch,
-) {
-  if age == 0 {
-    @open(bud, first_choice, edit share, edit batch)
-    return
-  }
-
-  :list(root) = @store.item(bud) else panic("a bud opens in the season after it grew")
-  for site in @rules.identify(@store, root, first_choice).sites {
-    cell = root.offset_by(site.distance)
-    match site.kind {
-      :stem => @visit_stem(cell, edit share, edit batch)
-      :bud(choice) if age == 1 => @open(cell, choice, edit share, edit batch)
-      :bud(choice) => @visit_bud(cell, choice, age - 1, edit share, edit batch)
+// Returns the limb's sites as they were a season ago, in the order that they're read. It replaces
+// each bud with its shoot's sites, a season at a time, and so reads few of the heap's words.
+simd fn Limb.outline(self, store: Heap, rules: Rules, age: Size) -> Pins {
+  var sites = Pins.new(), spare = Pins.new()
+  sites.reset(@outline_sizes[0])
+  for site in @first_sites { sites.add(site) }
+  for season in 1..age {
+    var later = spare
+    later.reset(@outline_sizes[season])
+    for site in sites.all() {
+      if site.label() == stem_label {
+        later.add(site)
+      } else {
+        root = root_in(store, site)
+        later.add_row(rules.identify(store, root, site.label()).sites, root.address)
+      }
     }
+
+    spare = sites
+    sites = later
   }
+
+  sites
 }
 
-inline fn Scene.open(
-  self,
-  bud: Cell,
-  first_choice: ShootChoice,
-  edit share: Share,
+// Lists the steps for an outline. Unless the limb is new, the outline's buds hold last season's
+// shoots, which have the buds that are due to open.
+simd fn list_steps(
+  store: Heap,
+  rules: Rules,
+  outline: [Pin],
+  is_new: Bool,
+  stem_picks: [u8],
+  bud_picks: [u8],
+  most: Size,
   edit batch: Batch,
 ) {
-  if @rules.choices == 1 {
-    batch.open(bud, first_choice)
-  } else {
-    batch.open(bud, first_choice + @picks[share.picks_at])
-    share.picks_at += 1
-  }
+  batch.fill(most, (edit steps) => {
+    var stems: Size = 0, buds: Size = 0
+    for site in outline {
+      if site.label() == stem_label {
+        pick = stem_picks[stems]
+        if pick != no_twig { steps.graft(store, Cell.at(site.address()), pick - 1) }
+        stems += 1
+      } else if is_new {
+        steps.open(Cell.at(site.address()), site.label() + bud_picks[buds])
+        buds += 1
+      } else {
+        root = root_in(store, site)
+        shoot = rules.identify(store, root, site.label())
+        steps.follow(
+          shoot.first_season.routine(stem_picks.load_le32(stems), bud_picks.load_le32(buds)),
+          root,
+        )
+        stems += shoot.stems
+        buds += shoot.buds
+      }
+    }
+  })
+}
+
+inline fn root_in(store: Heap, bud: Pin) -> Cell {
+  held = store.words()[bud.address()]
+  if not held.is_address() { panic("a bud opens in the season after it grew") }
+  Cell.at(held.value())
 }
 
 // Counts what a batch added.
@@ -171,9 +200,10 @@ fn Limb.record(edit self, batch: Batch, rules: Rules, edit counts: Census) {
     copies = batch.openings(choice)
     counts.add(shoot.census, copies)
     @stems += copies * shoot.stems
-    @buds += copies * (shoot.sites.size - shoot.stems)
+    @buds += copies * shoot.buds
   }
 
+  @outline_sizes.push(@stems + @buds)
   for choice, twig in shoots.twigs {
     counts.add(twig.census, batch.first_grafts(choice) + batch.regrafts(choice))
     counts.add_graft(:next, batch.first_grafts(choice))

@@ -1,17 +1,15 @@
 // The lists that plants are made of, packed when the program is built.
 import ./census { Census }
-import ./heap { Cell, Heap, ShootChoice, Stamps, stamp_words }
+import ./dice { no_twig }
+import ./heap { Cell, Heap, Routine, ShootChoice, Stamps }
 import ./notation
+import ./pins { Pin, PinRow }
 import ./species { Species }
-import ./word { Word }
+import ./word { Row, RowOffset, row_words }
 
-// A cell of a shoot that growth can change.
-pub data Site {
-  distance: Int,  // In words, from the shoot's root.
-  kind: SiteKind,
-}
-
-pub type SiteKind = stem | bud(first_choice: ShootChoice)
+// A site is a cell that growth can change. Its pin has this label if it's a stem, and a bud's has
+// the first of its choices.
+pub const stem_label = 4
 
 // A list that's packed ahead of time, so that adding it to a plant is one copy. That either fits or
 // changes nothing, so a full heap can't leave a plant with half a branch.
@@ -19,44 +17,99 @@ pub type Shoot {
   words: Heap,
   root: Cell,
   pub readonly census: Census,
-  pub readonly sites: List<Site>,  // In the order that they're read.
+  pub readonly sites: PinRow,  // In the order that they're read.
   pub readonly stems: Size,
-  padded: [Word; stamp_words],
-  lasting_bits: [u32; stamp_words],  // Those of a copy's words that growth never changes.
+  pub readonly buds: Size,
+  pub readonly first_season: Outcomes,
+  row: Row,
+  lasting_bits: [u32; row_words],  // Those of a copy's words that growth never changes.
 }
 
 // `choices` is how many shoots each bud of the species has.
 fn Shoot.new(text: Str, choices: Size = 1) -> Shoot {
   var words = Heap.new(text.size)
   root = notation.pack(edit words, text) catch _ { panic("the built-in shoots are well formed") }
-  var counts = Census {}, sites = List<Site>()
+  var counts = Census {}, found = List<Pin>()
   counts.add_list(words, root)
-  find_sites(words, root, root, choices, edit sites)
+  find_sites(words, root, choices, edit found)
 
-  var padded = [word.blank; stamp_words], lasting_bits = [u32(0); stamp_words]
-  padded[..words.used()].copy_from(words.words())
+  var sites = PinRow(root.address), lasting_bits = [u32(0); row_words]
   lasting_bits[..words.used()].fill(u32.max_value())
-  for site in sites {
-    lasting_bits[root.offset_by(site.distance).address] = if site.kind == :stem {
-      0
-    } else {
-      word.tag_mask
-    }
+  for site in found {
+    sites.add(site)
+    lasting_bits[site.address()] = if site.label() == stem_label { 0 } else { word.tag_mask }
   }
 
-  stems = sites.count(site => site.kind == :stem)
-  Shoot { words, root, census: counts, sites, stems, padded, lasting_bits }
+  stems = found.count(site => site.label() == stem_label)
+  buds = found.size - stems
+  first_season = Outcomes(root, found, choices)
+  row = Row(words.words())
+  Shoot { words, root, census: counts, sites, stems, buds, first_season, row, lasting_bits }
 }
 
-fn find_sites(words: Heap, root: Cell, first: Cell, choices: Size, edit sites: List<Site>) {
+// All that can happen to a shoot in the season after it grew. An outcome's number has a digit for
+// each site, which is its pick.
+pub type Outcomes {
+  routines: List<Routine>,
+  stem_weights: u32,  // A byte for each digit's place value, with the first site's at the top.
+  bud_weights: u32,
+}
+
+fn Outcomes.new(root: Cell, sites: [Pin], choices: Size) -> Outcomes {
+  var routines: List<Routine> = [Routine(root)], stem_weights = List<u8>(), bud_weights = List<u8>()
+  for site in sites {
+    (cell, is_stem) = (Cell.at(site.address()), site.label() == stem_label)
+    edit weights = if is_stem { stem_weights } else { bud_weights }
+    weights.push(u8(routines.size))
+
+    var longer = List<Routine>()
+    for pick in 0..(if is_stem { 1 + species.twigs.size } else { choices }) {
+      for earlier in routines {
+        var routine = earlier
+        if not is_stem {
+          routine.open(cell, site.label() + pick)
+        } else if pick != no_twig {
+          routine.graft(cell, pick - 1)
+        }
+
+        longer.push(routine)
+      }
+    }
+
+    routines = longer
+  }
+
+  Outcomes {
+    routines,
+    stem_weights: in_one_word(stem_weights),
+    bud_weights: in_one_word(bud_weights),
+  }
+}
+
+fn in_one_word(weights: [u8]) -> u32 {
+  var bytes = [u8(0); 4]
+  bytes[..weights.size].copy_from(weights)
+  bytes.load_be32(0)
+}
+
+// Takes the picks as a byte each, from the lowest, and ignores any beyond the shoot's own. One
+// product sums them all, each times its weight, in its fourth byte.
+pub inline fn Outcomes.routine(self, stem_picks: u32, bud_picks: u32) -> read Routine {
+  from self
+
+  by_stems = (u64(stem_picks) * u64(@stem_weights)) >> 24
+  by_buds = (u64(bud_picks) * u64(@bud_weights)) >> 24
+  @routines[Int(by_stems & 0xff) + Int(by_buds & 0xff)]
+}
+
+fn find_sites(words: Heap, first: Cell, choices: Size, edit sites: List<Pin>) {
   var rest: Cell? = first
   while rest is some(cell) {
-    distance = Int(cell.address) - Int(root.address)
     match words.item(cell) {
-      :list(inner) => find_sites(words, root, inner, choices, edit sites)
+      :list(inner) => find_sites(words, inner, choices, edit sites)
       :atom(atom) => match species.symbol(atom) {
-        :stem => sites.push(Site { distance, kind: :stem })
-        :bud => sites.push(Site { distance, kind: :bud(first_choice(atom, choices)) })
+        :stem => sites.push(Pin(cell.address, stem_label))
+        :bud => sites.push(Pin(cell.address, first_choice(atom, choices)))
         :left | :right | :shorten(_) | :blossom => {}
       }
     }
@@ -75,20 +128,20 @@ pub type Likeness =
 
 pub inline fn Shoot.likeness(self, store: Heap, root: Cell) -> Likeness {
   start = Int(root.address) - Int(@root.address)
-  size = @words.used()
+  size = @row.size
   if start < 0 or start + size > store.used() { return :different }
 
   var changed: u32 = 0, broken: u32 = 0
   held = store.words()[start..]
-  if held.size >= stamp_words {
-    for k in 0..stamp_words {
-      bits = held[k].bits ^ @padded[k].relocated(word.Address(start)).bits
+  if held.size >= row_words and RowOffset.of(start) is some(offset) {
+    for k in 0..row_words {
+      bits = held[k].bits ^ @row.relocated(k, offset).bits
       changed |= if k < size { bits } else { 0 }
       broken |= bits & @lasting_bits[k]
     }
   } else {
     for k in 0..size {
-      bits = held[k].bits ^ @padded[k].relocated(word.Address(start)).bits
+      bits = held[k].bits ^ @row.word(k).relocated(word.Address(start)).bits
       changed |= bits
       broken |= bits & @lasting_bits[k]
     }
@@ -127,7 +180,7 @@ pub type Rules {
 fn Rules.new(kind: Species) -> Rules {
   choices = kind.shoots('A').size
   shoots = (kind.shoots('A') + kind.shoots('B')).map(text => Shoot(text, choices))
-  var stamps = Stamps.new()
+  var stamps = Stamps.new(species.stem)
   for choice, shoot in shoots { stamps.set_shoot(choice, shoot.words, shoot.root) }
   for choice, twig in twigs { stamps.set_twig(choice, twig.words, twig.root) }
   Rules { shoots, choices, stamps }
@@ -139,6 +192,7 @@ pub fn Rules.first_choice(self, bud: u8) -> ShootChoice { first_choice(bud, @cho
 pub inline fn Rules.identify(self, store: Heap, root: Cell, first: ShootChoice) -> read Shoot {
   from self
 
+  if @choices == 1 { return @shoots[first] }
   last = first + @choices - 1
   for choice in first..last {
     if @shoots[choice].likeness(store, root) != :different { return @shoots[choice] }
@@ -163,10 +217,14 @@ test "a copy is told from its species' other shoots, before and after it grows" 
     for _ in 0..each(0, 30) { _ = seed.copy_to(edit store) }
     root = shoot.copy_to(edit store)
     expect shoot.likeness(store, root) == :same
-    for site in shoot.sites {
-      match site.kind {
-        :stem => twigs[0].graft_onto(edit store, root.offset_by(site.distance), edit counts)
-        :bud(_) => shoot.open_bud(edit store, root.offset_by(site.distance), edit counts)
+    var sites = List<Pin>()
+    find_sites(store, root, rules(kind).choices, edit sites)
+    for site in sites {
+      cell = Cell.at(site.address())
+      if site.label() == stem_label {
+        twigs[0].graft_onto(edit store, cell, edit counts)
+      } else {
+        shoot.open_bud(edit store, cell, edit counts)
       }
 
       for index, other in rules(kind).shoots {

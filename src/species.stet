@@ -22,6 +22,8 @@ pub fn symbol(atom: u8) -> Symbol {
   }
 }
 
+pub const stem: u8 = 'F'
+
 // Every plant starts as this list.
 pub const seed = "A"
 

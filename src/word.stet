@@ -56,18 +56,51 @@ pub fn Word.is_address(self) -> Bool { (@bits & address_flag) != 0 }
 // Returns the address or the atom.
 pub fn Word.value(self) -> Address { @bits >> value_shift }
 
-pub fn Word.retagged(self, tag: Tag) -> Word {
-  claim result.tag() == tag and result.is_address() == @is_address() and result.value() == @value()
-
-  Word { bits: (@bits & ~tag_mask) | tag_bits(tag) }
-}
-
 // Returns the word as it would be if all that it refers to were `offset` words further on.
 pub fn Word.relocated(self, offset: Address) -> Word {
   claim result.tag() == @tag() and result.is_address() == @is_address()
   claim result.value() == @value() + if @is_address() { offset } else { 0 }
 
   if @is_address() { Word { bits: @bits + (offset << value_shift) } } else { self }
+}
+
+// This many words fill a few vectors.
+pub const row_words = 24
+
+// An address that leaves room for any of a row's own to be added to it.
+pub type RowOffset = u32 where it < address_count - 256
+
+// Words whose addresses are all small, kept in a form that vector code can relocate. Blanks pad it.
+pub type Row {
+  bits: [SmallBits; row_words],
+  address_masks: [u32; row_words],
+  pub readonly size: RowSize,
+}
+
+pub type SmallBits = u32 where it < 256 << value_shift
+pub type RowSize = Int where 0 <= it <= row_words
+
+pub fn Row.new(words: [Word]) -> Row {
+  var row = Row { bits: [0; row_words], address_masks: [0; row_words], size: words.size }
+  for at, held in words {
+    row.bits[at] = held.bits
+    row.address_masks[at] = if held.is_address() { u32.max_value() } else { 0 }
+  }
+
+  row
+}
+
+pub inline fn Row.word(self, at: Int) -> Word { Word { bits: @bits[at] } }
+
+pub inline fn Row.relocated(self, at: Int, offset: RowOffset) -> Word {
+  Word { bits: @bits[at] + ((offset << value_shift) & @address_masks[at]) }
+}
+
+test "a row relocates as its words do" (tag: Tag, value: u8, offset: RowOffset) {
+  words = [of_atom(tag, value), of_address(tag, value)]
+  for at, held in words {
+    expect Row(words).relocated(at, offset) == held.relocated(offset)
+  }
 }
 
 test "a word gives back its tag and its atom" (tag: Tag, atom: u8) {

@@ -1,0 +1,87 @@
+// Lists of labeled addresses, which grow a vector at a time.
+import ./word { Address, RowOffset, SmallBits }
+
+pub const label_count = 8
+
+pub type Label = Int where 0 <= it < label_count
+
+// An address with a small label, in 32 bits.
+pub type Pin { bits: u32 }
+
+pub fn Pin.new(address: Address, label: Label) -> Pin { Pin { bits: (address << 3) | u32(label) } }
+
+pub fn Pin.address(self) -> Address { @bits >> 3 }
+
+pub fn Pin.label(self) -> Label { Int(@bits & 7) }
+
+const row_pins = 8
+
+// A few pins in a small list, which can be added all at once for any copy of that list.
+pub type PinRow { bits: [SmallBits; row_pins] = [0; row_pins], root: u8, size: u8 = 0 }
+
+pub fn PinRow.new(root: Address) -> PinRow { PinRow { root: u8(root) } }
+
+pub fn PinRow.add(edit self, pin: Pin) {
+  @bits[@size] = pin.bits
+  @size += 1
+}
+
+pub type Pins {
+  slots: List<Pin> = [],  // Those in use, and then room for more.
+  pub readonly size: Size = 0,
+}
+
+pub fn Pins.new() -> Pins { Pins {} }
+
+// Empties the list, and makes room for `most` pins. No more may be added.
+pub fn Pins.reset(edit self, most: Size) {
+  if @slots.size < most + row_pins { @slots = List.filled(most + row_pins, Pin { bits: 0 }) }
+  @size = 0
+}
+
+pub fn Pins.all(self) -> [Pin] { @slots[..@size] }
+
+pub inline fn Pins.add(edit self, pin: Pin) {
+  @slots[@size] = pin
+  @size += 1
+}
+
+// Adds a row's pins, for the copy of its list that has this root.
+pub inline fn Pins.add_row(edit self, row: PinRow, root: Address) {
+  start = Int(root) - row.root
+  edit slots = @slots[@size..@size + row_pins]
+  if RowOffset.of(start) is some(offset) {
+    for k in 0..row_pins { slots[k] = Pin { bits: row.bits[k] + (offset << 3) } }
+  } else {
+    for k in 0..Int(row.size) { slots[k] = Pin { bits: row.bits[k] + (Address(start) << 3) } }
+  }
+
+  @size += row.size
+}
+
+pub fn Pins.pop(edit self) -> Pin {
+  @size -= 1
+  @slots[@size]
+}
+
+pub simd fn Pins.count_labels(self) -> [Size; label_count] {
+  var counts: [Size; label_count] = [0; label_count]
+  for label in 0..label_count {
+    counts[label] = @all().count(pin => (pin.bits & 7) == u32(label))
+  }
+
+  counts
+}
+
+test "a row's pins move with its root, up to the last address" {
+  root = each(Address(5), 1000, word.address_count - 3)
+  var row = PinRow(5), pins = Pins.new()
+  row.add(Pin(7, 1))
+  row.add(Pin(0, 7))
+  pins.reset(3)
+  pins.add(Pin(9, 1))
+  pins.add_row(row, root)
+  expect pins.all().map(pin => (pin.address(), pin.label()))
+    == [(9, 1), (root + 2, 1), (root - 5, 7)]
+  expect pins.count_labels() == [0, 2, 0, 0, 0, 0, 0, 1]
+}
