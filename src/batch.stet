@@ -69,14 +69,14 @@ pub type Steps { pins: Pins }
 
 // Lists a `copy_in` of a shoot, and a `set_item` that puts the copy in a cell that hasn't moved.
 pub inline fn Steps.open(edit self, cell: Cell, shoot: ShootChoice) {
-  @pins.add(Pin(cell.address, shoot))
+  @pins.add(Pin.at(cell.address, shoot))
 }
 
 // Lists a `copy_in` of a twig, and a `graft` of the copy after a cell that doesn't end its list.
 pub inline fn Steps.graft(edit self, store: Heap, stock: Cell, twig: TwigChoice) {
   @pins.add(match store.tag(stock) {
-    :next | :end => Pin(stock.address, first_graft + twig)
-    :linked | :moved => Pin(store.locate(stock) + 1, regraft + twig)
+    :next | :end => Pin.at(stock.address, first_graft + twig)
+    :linked | :moved => Pin.at(store.locate(stock) + 1, regraft + twig)
   })
 }
 
@@ -91,11 +91,11 @@ pub type Routine { steps: PinRow }
 pub fn Routine.new(root: Cell) -> Routine { Routine { steps: PinRow(root.address) } }
 
 pub fn Routine.open(edit self, cell: Cell, shoot: ShootChoice) {
-  @steps.add(Pin(cell.address, shoot))
+  @steps.add(Pin.at(cell.address, shoot))
 }
 
 pub fn Routine.graft(edit self, stock: Cell, twig: TwigChoice) {
-  @steps.add(Pin(stock.address, first_graft + twig))
+  @steps.add(Pin.at(stock.address, first_graft + twig))
 }
 
 pub fn Batch.openings(self, shoot: ShootChoice) -> Size { @counts[shoot] }
@@ -155,7 +155,11 @@ fn add_words(earlier: [Word], edit spare: [Word], bounds: [Int], stamps: Stamps,
 // Fills `part`, which starts at address `start`, with the steps' new words.
 simd fn write_steps(earlier: [Word], edit part: [Word], start: Size, stamps: Stamps, steps: [Pin]) {
   var at = 0
-  for step in steps {
+  for index, step in steps {
+    if steps.get(index + 64) is some(ahead) and ahead.label() >= regraft {
+      earlier.prefetch(ahead.address())
+    }
+
     action = step.label()
     row = stamps.by_action[action].words
     part.prefetch(at + 512)
@@ -169,7 +173,6 @@ simd fn write_steps(earlier: [Word], edit part: [Word], start: Size, stamps: Sta
 
     at += row.size
     if action >= regraft {
-      earlier.prefetch(Int(step.address()) + 512)
       part[at - 1] = earlier[step.address()]
     } else if action >= first_graft {
       part[at - 3] = link_to(Cell { address: step.address() + 1 })
@@ -191,7 +194,8 @@ fn change_words(edit earlier: [Word], bounds: [Int], stamps: Stamps, batches: [B
   })
 
   for changes in leftovers {
-    for change in changes {
+    for index, change in changes {
+      if changes.get(index + 24) is some(ahead) { earlier.prefetch(ahead.step.address()) }
       edit held = earlier[change.step.address()]
       held = changed(held, change.step.label(), change.offset, stamps)
     }
@@ -243,5 +247,5 @@ inline fn changed(held: Word, action: Action, offset: Address, stamps: Stamps) -
   }
 
   if held.tag() == :moved { panic("a batch can't open a cell that has moved") }
-  word.of_address(held.tag(), target)
+  held.pointed_at(target)
 }

@@ -34,7 +34,7 @@ pub data Garden { heap: Heap, plants: List<Plant>, ending: Ending }
 // How the work is shared among cores, which never changes the garden.
 pub data Pace {
   crown_cells: Size = 6000,   // A plant is divided into limbs once it has this many cells.
-  wave_buds: Size = 1 << 20,  // About how many buds are opened in one go.
+  wave_buds: Size = 1 << 19,  // About how many buds are opened in one go.
 }
 
 pub fn grow(plan: Plan, pace: Pace = Pace {}) -> Garden {

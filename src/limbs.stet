@@ -44,9 +44,9 @@ fn divide(store: Heap, first: Cell, rules: Rules, edit limbs: List<Limb>, edit s
     match store.item(cell) {
       :list(branch) => divide(store, branch, rules, edit limbs, edit stems)
       :atom(atom) => match species.symbol(atom) {
-        :stem => stems.push(Pin(cell.address, stem_label))
+        :stem => stems.push(Pin.at(cell.address, stem_label))
         :bud => {
-          first_sites = stems.take() + [Pin(cell.address, rules.first_choice(atom))]
+          first_sites = stems.take() + [Pin.at(cell.address, rules.first_choice(atom))]
           size = first_sites.size
           limbs.push(Limb { first_sites, outline_sizes: [size], stems: size - 1 })
         }
@@ -188,6 +188,7 @@ simd fn list_steps(
 }
 
 inline fn root_in(store: Heap, bud: Pin) -> Cell {
+  store.words().prefetch(bud.address() + 512)
   held = store.words()[bud.address()]
   if not held.is_address() { panic("a bud opens in the season after it grew") }
   Cell.at(held.value())

@@ -6,13 +6,13 @@ pub const label_count = 8
 pub type Label = Int where 0 <= it < label_count
 
 // An address with a small label, in 32 bits.
-pub type Pin { bits: u32 }
+pub type Pin = distinct u32
 
-pub fn Pin.new(address: Address, label: Label) -> Pin { Pin { bits: (address << 3) | u32(label) } }
+pub fn Pin.at(address: Address, label: Label) -> Pin { Pin((address << 3) | u32(label)) }
 
-pub fn Pin.address(self) -> Address { @bits >> 3 }
+pub fn Pin.address(self) -> Address { u32(self) >> 3 }
 
-pub fn Pin.label(self) -> Label { Int(@bits & 7) }
+pub fn Pin.label(self) -> Label { Int(u32(self) & 7) }
 
 const row_pins = 8
 
@@ -22,7 +22,7 @@ pub type PinRow { bits: [SmallBits; row_pins] = [0; row_pins], root: u8, size: u
 pub fn PinRow.new(root: Address) -> PinRow { PinRow { root: u8(root) } }
 
 pub fn PinRow.add(edit self, pin: Pin) {
-  @bits[@size] = pin.bits
+  @bits[@size] = u32(pin)
   @size += 1
 }
 
@@ -35,7 +35,7 @@ pub fn Pins.new() -> Pins { Pins {} }
 
 // Empties the list, and makes room for `most` pins. No more may be added.
 pub fn Pins.reset(edit self, most: Size) {
-  if @slots.size < most + row_pins { @slots = List.filled(most + row_pins, Pin { bits: 0 }) }
+  if @slots.size < most + row_pins { @slots = List.filled(most + row_pins, Pin(0)) }
   @size = 0
 }
 
@@ -51,9 +51,11 @@ pub inline fn Pins.add_row(edit self, row: PinRow, root: Address) {
   start = Int(root) - row.root
   edit slots = @slots[@size..@size + row_pins]
   if RowOffset.of(start) is some(offset) {
-    for k in 0..row_pins { slots[k] = Pin { bits: row.bits[k] + (offset << 3) } }
+    var moved = [u32(0); row_pins]
+    for k in 0..row_pins { moved[k] = row.bits[k] + (offset << 3) }
+    for k in 0..row_pins { slots[k] = Pin(moved[k]) }
   } else {
-    for k in 0..Int(row.size) { slots[k] = Pin { bits: row.bits[k] + (Address(start) << 3) } }
+    for k in 0..Int(row.size) { slots[k] = Pin(row.bits[k] + (Address(start) << 3)) }
   }
 
   @size += row.size
@@ -66,8 +68,18 @@ pub fn Pins.pop(edit self) -> Pin {
 
 pub simd fn Pins.count_labels(self) -> [Size; label_count] {
   var counts: [Size; label_count] = [0; label_count]
-  for label in 0..label_count {
-    counts[label] = @all().count(pin => (pin.bits & 7) == u32(label))
+  pins = @all()
+  for start in 0..pins.size by 4096 {
+    // Counts that are known to fit in 32 bits take half as many vector instructions.
+    size = min(pins.size - start, 4096)
+    for label in 0..label_count {
+      var count: u32 = 0
+      for at in 0..size {
+        count += if (u32(pins[start + at]) & 7) == u32(label) { 1 } else { 0 }
+      }
+
+      counts[label] += count
+    }
   }
 
   counts
@@ -76,10 +88,10 @@ pub simd fn Pins.count_labels(self) -> [Size; label_count] {
 test "a row's pins move with its root, up to the last address" {
   root = each(Address(5), 1000, word.address_count - 3)
   var row = PinRow(5), pins = Pins.new()
-  row.add(Pin(7, 1))
-  row.add(Pin(0, 7))
+  row.add(Pin.at(7, 1))
+  row.add(Pin.at(0, 7))
   pins.reset(3)
-  pins.add(Pin(9, 1))
+  pins.add(Pin.at(9, 1))
   pins.add_row(row, root)
   expect pins.all().map(pin => (pin.address(), pin.label()))
     == [(9, 1), (root + 2, 1), (root - 5, 7)]

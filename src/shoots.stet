@@ -108,8 +108,8 @@ fn find_sites(words: Heap, first: Cell, choices: Size, edit sites: List<Pin>) {
     match words.item(cell) {
       :list(inner) => find_sites(words, inner, choices, edit sites)
       :atom(atom) => match species.symbol(atom) {
-        :stem => sites.push(Pin(cell.address, stem_label))
-        :bud => sites.push(Pin(cell.address, first_choice(atom, choices)))
+        :stem => sites.push(Pin.at(cell.address, stem_label))
+        :bud => sites.push(Pin.at(cell.address, first_choice(atom, choices)))
         :left | :right | :shorten(_) | :blossom => {}
       }
     }

@@ -56,6 +56,13 @@ pub fn Word.is_address(self) -> Bool { (@bits & address_flag) != 0 }
 // Returns the address or the atom.
 pub fn Word.value(self) -> Address { @bits >> value_shift }
 
+// Returns a word with the same tag, and this address.
+pub fn Word.pointed_at(self, address: Address) -> Word {
+  claim result.tag() == @tag() and result.is_address() and result.value() == address
+
+  Word { bits: (address << value_shift) | address_flag | (@bits & tag_mask) }
+}
+
 // Returns the word as it would be if all that it refers to were `offset` words further on.
 pub fn Word.relocated(self, offset: Address) -> Word {
   claim result.tag() == @tag() and result.is_address() == @is_address()
