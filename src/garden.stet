@@ -33,8 +33,10 @@ pub data Garden { heap: Heap, plants: List<Plant>, ending: Ending }
 
 // How the work is shared among cores, which never changes the garden.
 pub data Pace {
-  crown_cells: Size = 6000,   // A plant is divided into limbs once it has this many cells.
-  wave_buds: Size = 1 << 19,  // About how many buds are opened in one go.
+  crown_cells: Size = 6000,    // A plant is divided into limbs once it has this many cells.
+  limb_words: Size = 1 << 16,  // It gets a limb for about this much of its share of the heap,
+  least_limbs: Size = 16,      // or else this many, if it has enough sites.
+  wave_buds: Size = 1 << 19,   // About how many buds are opened in one go.
 }
 
 pub fn grow(plan: Plan, pace: Pace = Pace {}) -> Garden {
@@ -48,7 +50,7 @@ pub fn grow(plan: Plan, pace: Pace = Pace {}) -> Garden {
     garden.plants.push(Plant { species: kind, root, census: shoots.seed.census })
   }
 
-  var gardeners = List.filled_by(plan.species.size, bed => Gardener(plan, bed))
+  var gardeners = List.filled_by(plan.species.size, bed => Gardener(plan, pace, bed))
   var batches = List<Batch>()
   for season in 1..=plan.seasons {
     for bed, edit plant in garden.plants {
@@ -69,15 +71,17 @@ type Gardener {
   shoot_picks: random.Rng,
   graft_chance: F64,
   graft_picks: random.Rng,
+  limb_count: Size,
   crown: Crown? = none,  // This takes over the generators, once the plant is large.
 }
 
-fn Gardener.new(plan: Plan, bed: Size) -> Gardener {
+fn Gardener.new(plan: Plan, pace: Pace, bed: Size) -> Gardener {
   Gardener {
     species: plan.species[bed],
     shoot_picks: random.stream(plan.seed, 2 * bed),
     graft_chance: plan.grafts / 100.0,
     graft_picks: random.stream(plan.seed, 2 * bed + 1),
+    limb_count: max(plan.words / plan.species.size / pace.limb_words, pace.least_limbs),
   }
 }
 
@@ -90,7 +94,8 @@ fn Gardener.tend(
 ) {
   rules = shoots.rules(@species)
   if @crown is none and plant.census.cells() >= pace.crown_cells {
-    @crown = Crown(store, plant.root, rules, @shoot_picks, Dice(@graft_picks, @graft_chance))
+    @crown =
+      Crown(store, plant.root, rules, @limb_count, @shoot_picks, Dice(@graft_picks, @graft_chance))
   }
 
   if edit @crown is some(crown) {

@@ -144,10 +144,11 @@ test "growing in limbs gives the same words as growing a cell at a time" (
   grafts: Percent,
   seed: Int,
   crown_cells: u8,
+  limbs: u8,
   wave_buds: u8,
 ) {
   plan = Plan { species: kinds, seasons: 99, words, grafts, seed }
-  expect_same_in_limbs(plan, Pace { crown_cells, wave_buds })
+  expect_same_in_limbs(plan, Pace { crown_cells, least_limbs: 1 + Int(limbs), wave_buds })
 }
 
 test "a large garden gives the same words at the usual pace" {

@@ -7,55 +7,49 @@ import ./dice { Dice, no_twig }
 import ./heap { Batch, Cell, Heap }
 import ./pins { Pin, Pins }
 import ./shoots { Rules, stem_label }
-import ./species
 
-// All that has grown from one bud, and the older stems that come just before it in the plant.
+// All that has grown from a few sites in a row.
 type Limb {
-  first_sites: List<Pin>,     // Those stems, and then the bud.
-  outline_sizes: List<Size>,  // How many sites it has had, at each age.
+  first_site: Size,
+  end_site: Size,
   stems: Size,
-  buds: Size = 1,
+  buds: Size,
+  outline_size: Size,  // How many sites it had a season ago.
 }
 
 // A plant that has been divided.
 pub type Crown {
+  sites: List<Pin>,  // Its stems and buds at that time, in the order that they're read.
+  age: Size = 0,     // Seasons since then, which is how many shoots deep every limb's buds are.
   limbs: List<Limb>,
-  age: Size = 0,  // Seasons since then, which is how many shoots deep every limb's buds are.
   shoot_picks: Rng,
   dice: Dice,
 }
 
+// Divides a plant into at most `limb_count` limbs.
 pub fn Crown.new(
   store: Heap,
   root: Cell,
   rules: Rules,
+  limb_count: Size,
   take shoot_picks: Rng,
   take dice: Dice,
 ) -> Crown {
-  var limbs = List<Limb>(), stems = List<Pin>()
-  divide(store, root, rules, edit limbs, edit stems)
-  if not stems.is_empty() { panic("every rule has a bud after its last stem") }
-  Crown { limbs, shoot_picks, dice }
-}
-
-fn divide(store: Heap, first: Cell, rules: Rules, edit limbs: List<Limb>, edit stems: List<Pin>) {
-  var rest: Cell? = first
-  while rest is some(cell) {
-    match store.item(cell) {
-      :list(branch) => divide(store, branch, rules, edit limbs, edit stems)
-      :atom(atom) => match species.symbol(atom) {
-        :stem => stems.push(Pin.at(cell.address, stem_label))
-        :bud => {
-          first_sites = stems.take() + [Pin.at(cell.address, rules.first_choice(atom))]
-          size = first_sites.size
-          limbs.push(Limb { first_sites, outline_sizes: [size], stems: size - 1 })
-        }
-        :left | :right | :shorten(_) | :blossom => {}
-      }
+  sites = shoots.find_sites(store, root, rules.choices)
+  size = sites.size.ceil_div(limb_count)
+  limbs = List.filled_by(sites.size.ceil_div(size), k => {
+    own = sites.chunk_up_to(k, size)
+    stems = own.count(site => site.label() == stem_label)
+    Limb {
+      first_site: k * size,
+      end_site: k * size + own.size,
+      stems,
+      buds: own.size - stems,
+      outline_size: own.size,
     }
+  })
 
-    rest = store.next(cell)
-  }
+  Crown { sites, limbs, shoot_picks, dice }
 }
 
 // Gives the plant one season's growth, in waves of limbs that have about `wave_buds` buds together.
@@ -92,49 +86,47 @@ pub fn Crown.tend(
 fn Crown.survey(edit self, store: Heap, rules: Rules, first: Size, edit wave: [Batch]) {
   limbs = @limbs[first..first + wave.size]
   @dice.prepare(limbs.sum(limb => limb.stems))
-  deals = limbs.map(limb => @dice.deal(limb.stems))
+  deals = limbs.map(limb => @dice.deal(limb.stems)) + [@dice.next]
 
-  // Nothing else uses the shoots' generator, so a species with no choice needn't draw from it.
+  // Nothing else uses the shoots' generator, so a species with no choice needn't draw from it, and
+  // its limbs share one list of zeros.
   var bud_picks = List<u8>(), bud_starts = List<Size>()
   for limb in limbs {
-    bud_starts.push(bud_picks.size)
     if rules.choices > 1 {
+      bud_starts.push(bud_picks.size)
       for _ in 0..limb.buds { bud_picks.push(u8(@shoot_picks.below(rules.choices))) }
+    } else {
+      bud_starts.push(0)
+      bud_picks.grow_to(limb.buds, 0)
     }
   }
 
-  bud_picks.grow_to(max(bud_picks.size, limbs.map(limb => limb.buds).max() else 0) + padding, 0)
+  bud_picks.grow_by(padding, 0)
   wave.parallel_each((k, edit batch) => {
     limb = limbs[k]
     var stem_picks = List.filled(limb.stems + padding, no_twig)
     @dice.read_picks(deals[k], edit stem_picks[..limb.stems])
-    grafts = (if k + 1 < deals.size { deals[k + 1] } else { @dice.next }) - deals[k] - limb.stems
-    outline = limb.outline(store, rules, @age)
-    list_steps(
-      store,
-      rules,
-      outline.all(),
-      @age == 0,
-      stem_picks,
-      bud_picks[bud_starts[k]..],
-      limb.buds + grafts,
-      edit batch,
-    )
+    grafts = deals[k + 1] - deals[k] - limb.stems  // Each takes a second draw.
+    picks = Picks { stems: stem_picks, buds: bud_picks[bud_starts[k]..], steps: limb.buds + grafts }
+    list_steps(store, rules, @outline(store, rules, limb).all(), @age == 0, picks, edit batch)
   })
 }
+
+// A limb's random picks for a season, in the order of its sites, and how many steps they come to.
+type Picks { stems: [u8], buds: [u8], steps: Size }
 
 // A shoot's picks are read as four bytes.
 const padding = 4
 
 // Returns the limb's sites as they were a season ago, in the order that they're read. It replaces
 // each bud with its shoot's sites, a season at a time, and so reads few of the heap's words.
-simd fn Limb.outline(self, store: Heap, rules: Rules, age: Size) -> Pins {
+simd fn Crown.outline(self, store: Heap, rules: Rules, limb: Limb) -> Pins {
   var sites = Pins.new(), spare = Pins.new()
-  sites.reset(@outline_sizes[0])
-  for site in @first_sites { sites.add(site) }
-  for season in 1..age {
+  sites.reset(limb.outline_size)
+  for site in @sites[limb.first_site..limb.end_site] { sites.add(site) }
+  for _ in 1..@age {
     var later = spare
-    later.reset(@outline_sizes[season])
+    later.reset(limb.outline_size)
     for site in sites.all() {
       if site.label() == stem_label {
         later.add(site)
@@ -158,26 +150,24 @@ simd fn list_steps(
   rules: Rules,
   outline: [Pin],
   is_new: Bool,
-  stem_picks: [u8],
-  bud_picks: [u8],
-  most: Size,
+  picks: Picks,
   edit batch: Batch,
 ) {
-  batch.fill(most, (edit steps) => {
+  batch.fill(picks.steps, (edit steps) => {
     var stems: Size = 0, buds: Size = 0
     for site in outline {
       if site.label() == stem_label {
-        pick = stem_picks[stems]
+        pick = picks.stems[stems]
         if pick != no_twig { steps.graft(store, Cell.at(site.address()), pick - 1) }
         stems += 1
       } else if is_new {
-        steps.open(Cell.at(site.address()), site.label() + bud_picks[buds])
+        steps.open(Cell.at(site.address()), site.label() + picks.buds[buds])
         buds += 1
       } else {
         root = root_in(store, site)
         shoot = rules.identify(store, root, site.label())
         steps.follow(
-          shoot.first_season.routine(stem_picks.load_le32(stems), bud_picks.load_le32(buds)),
+          shoot.first_season.routine(picks.stems.load_le32(stems), picks.buds.load_le32(buds)),
           root,
         )
         stems += shoot.stems
@@ -196,6 +186,7 @@ inline fn root_in(store: Heap, bud: Pin) -> Cell {
 
 // Counts what a batch added.
 fn Limb.record(edit self, batch: Batch, rules: Rules, edit counts: Census) {
+  @outline_size = @stems + @buds
   @buds = 0
   for choice, shoot in rules.shoots {
     copies = batch.openings(choice)
@@ -204,7 +195,6 @@ fn Limb.record(edit self, batch: Batch, rules: Rules, edit counts: Census) {
     @buds += copies * shoot.buds
   }
 
-  @outline_sizes.push(@stems + @buds)
   for choice, twig in shoots.twigs {
     counts.add(twig.census, batch.first_grafts(choice) + batch.regrafts(choice))
     counts.add_graft(:next, batch.first_grafts(choice))

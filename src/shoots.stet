@@ -29,10 +29,10 @@ pub type Shoot {
 fn Shoot.new(text: Str, choices: Size = 1) -> Shoot {
   var words = Heap.new(text.size)
   root = notation.pack(edit words, text) catch _ { panic("the built-in shoots are well formed") }
-  var counts = Census {}, found = List<Pin>()
+  var counts = Census {}
   counts.add_list(words, root)
-  find_sites(words, root, choices, edit found)
 
+  found = find_sites(words, root, choices)
   var sites = PinRow(root.address), lasting_bits = [u32(0); row_words]
   lasting_bits[..words.used()].fill(u32.max_value())
   for site in found {
@@ -102,11 +102,18 @@ pub inline fn Outcomes.routine(self, stem_picks: u32, bud_picks: u32) -> read Ro
   @routines[Int(by_stems & 0xff) + Int(by_buds & 0xff)]
 }
 
-fn find_sites(words: Heap, first: Cell, choices: Size, edit sites: List<Pin>) {
+// Returns the sites of a list and of those inside it, in the order that they're read.
+pub fn find_sites(words: Heap, root: Cell, choices: Size) -> List<Pin> {
+  var sites = List<Pin>()
+  add_sites(words, root, choices, edit sites)
+  sites
+}
+
+fn add_sites(words: Heap, first: Cell, choices: Size, edit sites: List<Pin>) {
   var rest: Cell? = first
   while rest is some(cell) {
     match words.item(cell) {
-      :list(inner) => find_sites(words, inner, choices, edit sites)
+      :list(inner) => add_sites(words, inner, choices, edit sites)
       :atom(atom) => match species.symbol(atom) {
         :stem => sites.push(Pin.at(cell.address, stem_label))
         :bud => sites.push(Pin.at(cell.address, first_choice(atom, choices)))
@@ -217,9 +224,7 @@ test "a copy is told from its species' other shoots, before and after it grows" 
     for _ in 0..each(0, 30) { _ = seed.copy_to(edit store) }
     root = shoot.copy_to(edit store)
     expect shoot.likeness(store, root) == :same
-    var sites = List<Pin>()
-    find_sites(store, root, rules(kind).choices, edit sites)
-    for site in sites {
+    for site in find_sites(store, root, rules(kind).choices) {
       cell = Cell.at(site.address())
       if site.label() == stem_label {
         twigs[0].graft_onto(edit store, cell, edit counts)
