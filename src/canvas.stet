@@ -36,10 +36,10 @@ fn Canvas.nearest_dot(self, point: Point) -> (Int, Int) {
   (x, y)
 }
 
-// Whether marking any points this close to `center`, in this ink, would change nothing.
-pub fn Canvas.is_covered(self, center: Point, radius: F64, ink: Ink) -> Bool {
-  (left, bottom) = @nearest_dot(Point { x: center.x - radius, y: center.y - radius })
-  (right, top) = @nearest_dot(Point { x: center.x + radius, y: center.y + radius })
+// Whether marking any points between these corners, in this ink, would change nothing.
+pub fn Canvas.is_covered(self, low: Point, high: Point, ink: Ink) -> Bool {
+  (left, bottom) = @nearest_dot(low)
+  (right, top) = @nearest_dot(high)
   for y in bottom..=top {
     for x in left..=right {
       glyph = @glyphs[y / dots_per_row * @columns + x / dots_per_column]
@@ -123,7 +123,8 @@ test "a blossom covers a leaf, and each line puts the color back" {
 test "a place is covered once all of its dots are marked, in as strong an ink" {
   var canvas = Canvas(2, 1)
   canvas.line(Point { x: 0.0, y: 0.0 }, Point { x: 0.0, y: 3.0 }, :shoot)
-  center = Point { x: 0.0, y: 1.0 }
-  expect canvas.is_covered(center, 0.4, :shoot) and canvas.is_covered(center, 0.4, :leaf)
-  expect not canvas.is_covered(center, 0.6, :shoot) and not canvas.is_covered(center, 0.4, :wood)
+  (low, high) = (Point { x: -9.0, y: 0.0 }, Point { x: 0.4, y: 3.0 })
+  expect canvas.is_covered(low, high, :shoot) and canvas.is_covered(low, high, :leaf)
+  expect not canvas.is_covered(low, high, :wood)
+  expect not canvas.is_covered(low, Point { x: 0.6, y: 3.0 }, :shoot)
 }

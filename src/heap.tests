@@ -1,4 +1,4 @@
-import ./notation
+import ./notation { packed }
 
 fn atoms(text: Str) -> List<Item> { text.bytes.map(byte => Item.atom(byte)) }
 
@@ -171,12 +171,6 @@ type Order = leave | open(ShootChoice) | graft(TwigChoice)
 
 const shoot_texts: List<Text> = ["a", "b[c]", "[[d]e]f[g]", "abcdefghijk[lmnopqrstuvw]"]
 const twig_texts: List<Text> = ["x", "[y]z"]
-
-fn packed(text: Str) -> (Heap, Cell) {
-  var source = Heap.new(99)
-  root = notation.pack(edit source, text) catch _ { panic("the sample lists are well formed") }
-  (source, root)
-}
 
 fn sample_stamps() -> Stamps {
   var stamps = Stamps.new('F')

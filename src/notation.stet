@@ -13,6 +13,13 @@ pub fn pack(edit store: Heap, text: Str) -> Cell {
   root
 }
 
+// Packs a built-in list in a heap of its own.
+pub fn packed(text: Str) -> (Heap, Cell) {
+  var store = Heap.new(text.size)
+  root = pack(edit store, text) catch _ { panic("the built-in lists are well formed") }
+  (store, root)
+}
+
 fn pack_list(edit store: Heap, edit input: scan.Scanner) -> Cell {
   var items = List<Item>()
   loop {

@@ -4,7 +4,8 @@
 import ./canvas { Canvas, Point, Span }
 import ./garden { Garden, Plant }
 import ./heap { Cell, Heap }
-import ./species
+import ./species { stalk_length }
+import ./spread { Heading, Spread }
 
 pub data Style { columns: Span, rows: Span, in_color: Bool = false }
 
@@ -38,15 +39,16 @@ fn draw(store: Heap, plant: Plant, bed_left: F64, bed_width: F64, edit sheet: Ca
   bed_middle = bed_left + (bed_width - 1.0) / 2.0
   x = bed_middle - scale * (bounds.left + bounds.right) / 2.0
   pen = Pen { at: Point { x, y: -scale * bounds.bottom }, step: Point { x: 0.0, y: scale } }
-  trace(store, plant.root, pen, Habit(plant), edit sheet)
+  trace(store, plant.root, pen, 0, Habit(plant), edit sheet)
 }
 
 // What a plant is traced onto.
 trait Surface {
   mark(edit self, mark: Mark, from: Pen)
 
-  // Whether a branch that starts with this pen, and stays within the radius, would change nothing.
-  can_skip(self, from: Pen, radius: F64) -> Bool
+  // Whether a branch that starts with this pen, and stays within these bounds, would change
+  // nothing.
+  can_skip(self, from: Pen, branch: Bounds) -> Bool
 }
 
 Canvas is Surface {
@@ -62,8 +64,10 @@ Canvas is Surface {
   }
 
   // A pen never gets longer, so one of under a dot draws neither wood nor blossoms.
-  fn can_skip(self, from: Pen, radius: F64) -> Bool {
-    not from.reaches(1.0) and @is_covered(from.at, radius, :shoot)
+  fn can_skip(self, from: Pen, branch: Bounds) -> Bool {
+    (low, high) =
+      (Point { x: branch.left, y: branch.bottom }, Point { x: branch.right, y: branch.top })
+    not from.reaches(1.0) and @is_covered(low, high, :shoot)
   }
 }
 
@@ -80,16 +84,18 @@ Bounds is Surface {
     @top = max(@top, tip.y)
   }
 
-  fn can_skip(self, from: Pen, radius: F64) -> Bool {
-    @left + radius <= from.at.x <= @right - radius
-      and @bottom + radius <= from.at.y <= @top - radius
+  fn can_skip(self, _from: Pen, branch: Bounds) -> Bool {
+    @left <= branch.left
+      and branch.right <= @right
+      and @bottom <= branch.bottom
+      and branch.top <= @top
   }
 }
 
 fn measure(store: Heap, plant: Plant) -> Bounds {
   var bounds = Bounds {}
   pen = Pen { at: Point { x: 0.0, y: 0.0 }, step: Point { x: 0.0, y: 1.0 } }
-  trace(store, plant.root, pen, Habit(plant), edit bounds)
+  trace(store, plant.root, pen, 0, Habit(plant), edit bounds)
   bounds
 }
 
@@ -113,43 +119,62 @@ fn Pen.turned(self, cos: F64, sin: F64) -> Pen {
   }
 }
 
-// How a species grows: its turn to the left, and its reach.
-type Habit { cos: F64, sin: F64, reach: F64 }
+// How a species grows: its turn to the left, and its spread.
+type Habit { degrees: Int, cos: F64, sin: F64, spreads: [Spread] }
 
 fn Habit.new(plant: Plant) -> Habit {
-  angle = plant.species.degrees.to_radians()
-  Habit { cos: angle.cos(), sin: angle.sin(), reach: plant.species.reach }
+  degrees = plant.species.degrees
+  angle = F64(degrees).to_radians()
+  Habit { degrees, cos: angle.cos(), sin: angle.sin(), spreads: spread.by_heading(plant.species) }
 }
 
 // This is far more than rounding can move a pen, in a hundred branches on the largest canvas.
 const rounding_margin = 0.000_001
 
-// Returns how far a branch that starts with this pen can get. One with no length, as in a bed
-// that's too narrow, never moves at all.
-fn Habit.radius(self, pen: Pen) -> F64 {
-  if pen.step.x == 0.0 and pen.step.y == 0.0 { return 0.0 }
-  @reach * (pen.step.x * pen.step.x + pen.step.y * pen.step.y).sqrt() + rounding_margin
+// Returns bounds for any branch that starts with this pen.
+fn Habit.bounds(self, pen: Pen, heading: Heading) -> Bounds {
+  // A pen with no length, as in a bed that's too narrow, never moves at all.
+  length = (pen.step.x * pen.step.x + pen.step.y * pen.step.y).sqrt()
+  margin = if length == 0.0 { 0.0 } else { rounding_margin }
+  far = @spreads[heading]
+  Bounds {
+    left: pen.at.x - length * far.left - margin,
+    right: pen.at.x + length * far.right + margin,
+    bottom: pen.at.y - length * far.down - margin,
+    top: pen.at.y + length * far.up + margin,
+  }
 }
 
 type Mark = stem | bud | blossom
 
-const stalk_length = 0.4  // A blossom's stalk, as a part of the stem that it's grafted onto.
-
 // Follows a list's instructions, and marks each thing that there is to draw.
-fn trace<S: Surface>(store: Heap, first: Cell, start: Pen, habit: Habit, edit surface: S) {
-  var pen = start, rest: Cell? = first
+fn trace<S: Surface>(
+  store: Heap,
+  first: Cell,
+  start: Pen,
+  start_heading: Heading,
+  habit: Habit,
+  edit surface: S,
+) {
+  var pen = start, heading = start_heading, rest: Cell? = first
   while rest is some(cell) {
     match store.item(cell) {
-      :list(branch) => if not surface.can_skip(pen, habit.radius(pen)) {
-        trace(store, branch, pen, habit, edit surface)
+      :list(branch) => if not surface.can_skip(pen, habit.bounds(pen, heading)) {
+        trace(store, branch, pen, heading, habit, edit surface)
       }
       :atom(atom) => match species.symbol(atom) {
         :stem => {
           surface.mark(:stem, pen)
           pen.at = pen.ahead()
         }
-        :left => pen = pen.turned(habit.cos, habit.sin)
-        :right => pen = pen.turned(habit.cos, -habit.sin)
+        :left => {
+          pen = pen.turned(habit.cos, habit.sin)
+          heading = spread.turned(heading, habit.degrees)
+        }
+        :right => {
+          pen = pen.turned(habit.cos, -habit.sin)
+          heading = spread.turned(heading, -habit.degrees)
+        }
         :shorten(tenths) => pen = pen.shortened(F64(tenths) / 10.0)
         :bud => surface.mark(:bud, pen)
         :blossom => surface.mark(:blossom, pen.shortened(stalk_length))

@@ -81,7 +81,7 @@ fn plain_text(grown: Garden, style: Style) -> Text {
   for bed, plant in grown.plants {
     var left = 0.0, right = 0.0, bottom = 0.0, top = 0.0
     unit = Pen { at: Point { x: 0.0, y: 0.0 }, step: Point { x: 0.0, y: 1.0 } }
-    angle = plant.species.degrees.to_radians()
+    angle = F64(plant.species.degrees).to_radians()
     plain_trace(grown.heap, plant.root, unit, angle, (mark, from) => if mark != :bud {
       tip = from.ahead()
       (left, right) = (min(left, tip.x), max(right, tip.x))
@@ -146,4 +146,29 @@ test "a large plant looks the same with branches skipped" {
   grown = garden.grow(plan)
   style = Style { columns: each(1, 27, 200), rows: 50, in_color: true }
   expect text(grown, style) == plain_text(grown, style)
+}
+
+// Checks that each branch, at every depth, keeps within the bounds that would let it be skipped.
+fn expect_within_bounds(store: Heap, first: Cell, habit: Habit, heading: Heading) {
+  angle = F64(heading).to_radians()
+  pen = Pen { at: Point { x: 0.0, y: 0.0 }, step: Point { x: -angle.sin(), y: angle.cos() } }
+  bounds = habit.bounds(pen, heading)
+  plain_trace(store, first, pen, F64(habit.degrees).to_radians(), (mark, from) => {
+    point = if mark == :bud { from.at } else { from.ahead() }
+    expect bounds.left <= point.x <= bounds.right and bounds.bottom <= point.y <= bounds.top
+  })
+
+  var rest: Cell? = first
+  while rest is some(cell) {
+    if store.item(cell) is :list(inner) {
+      expect_within_bounds(store, inner, habit, spread.turned(heading, 77))
+    }
+
+    rest = store.next(cell)
+  }
+}
+
+test "no branch leaves its species' spread" (kind: species.Species, heading: Heading, seed: Int) {
+  grown = garden.grow(Plan { species: [kind], seasons: 99, words: 30_000, grafts: 90.0, seed })
+  expect_within_bounds(grown.heap, grown.plants[0].root, Habit(grown.plants[0]), heading)
 }

@@ -27,8 +27,7 @@ pub type Shoot {
 
 // `choices` is how many shoots each bud of the species has.
 fn Shoot.new(text: Str, choices: Size = 1) -> Shoot {
-  var words = Heap.new(text.size)
-  root = notation.pack(edit words, text) catch _ { panic("the built-in shoots are well formed") }
+  (words, root) = notation.packed(text)
   var counts = Census {}
   counts.add_list(words, root)
 

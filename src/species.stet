@@ -30,17 +30,19 @@ pub const seed = "A"
 // The flowering twigs that are grafted onto stems. They have no stems or buds, so they never grow.
 pub const twigs: List<Text> = ["+++*", "---*"]
 
+pub const stalk_length = 0.4  // A blossom's stalk, as a part of the stem that it's grafted onto.
+
 // A bud with several rules picks one at random. Every rule has at least two buds, so a plant at
 // least doubles each season, and fills any heap before it's a hundred branches deep.
 //
 // However long a branch grows, no part of it is further from its start than `reach` times the
 // length that the pen had there.
-pub table Species | degrees: F64 | reach: F64 | rules: Str {
-  oak             | 12.0         | 5.0        | "A=F[++7A][---7A] A=F[+++7A][--7A] A=F[+++6A][8A][---6A]"
-  fern            | 10.0         | 10.0       | "A=F[++++++4A]F[------4A]-8A"
-  pine            | 25.0         | 5.0        | "A=F[++++5B][----5B]8A B=F[++4B][--4B]7B"
-  reed            | 12.0         | 5.0        | "A=F[++5A]F[--5A]+6A A=F[--5A]F[++5A]-6A"
-  yarrow          | 22.0         | 6.0        | "A=F+[[5A]-5A]-F[-F5A]+5A"
+pub table Species | degrees: Int | reach: F64 | rules: Str {
+  oak             | 12           | 5.0        | "A=F[++7A][---7A] A=F[+++7A][--7A] A=F[+++6A][8A][---6A]"
+  fern            | 10           | 10.0       | "A=F[++++++4A]F[------4A]-8A"
+  pine            | 25           | 5.0        | "A=F[++++5B][----5B]8A B=F[++4B][--4B]7B"
+  reed            | 12           | 5.0        | "A=F[++5A]F[--5A]+6A A=F[--5A]F[++5A]-6A"
+  yarrow          | 22           | 6.0        | "A=F+[[5A]-5A]-F[-F5A]+5A"
 }
 
 // Returns the lists that the bud may turn into, as text.
