@@ -70,6 +70,16 @@ pub fn Canvas.line(edit self, from: Point, to: Point, ink: Ink) {
   @dot(to, ink)
 }
 
+// Adds all that's on another canvas of the same size.
+pub fn Canvas.overlay(edit self, other: Canvas) {
+  require other.glyphs.size == @glyphs.size
+
+  for at, edit glyph in @glyphs {
+    glyph.dots |= other.glyphs[at].dots
+    if Int(other.glyphs[at].ink) > Int(glyph.ink) { glyph.ink = other.glyphs[at].ink }
+  }
+}
+
 // Returns a line for each row, leaving out the empty sky and any spaces at the end of a line.
 pub fn Canvas.text(self, in_color: Bool) -> Text {
   var out = ""

@@ -1,11 +1,12 @@
 // Draws a garden. Each plant is walked twice: once to measure it, and once to draw it to fit its
 // bed. Both walks skip any branch that can't change their result, which in a large plant is nearly
 // all of them.
+import parallel
 import ./canvas { Canvas, Point, Span }
 import ./garden { Garden, Plant }
 import ./heap { Cell, Heap }
-import ./species { stalk_length }
-import ./spread { Heading, Spread }
+import ./species { Species, stalk_length }
+import ./spread { Heading }
 
 pub data Style { columns: Span, rows: Span, in_color: Bool = false }
 
@@ -16,39 +17,61 @@ const wood_dots = 5.0
 // be nothing but flowers.
 const blossom_dots = 0.5
 
+// A plant with this many cells is worth a rough pass first, and other cores.
+const large_plant = 50_000
+
 pub fn text(grown: Garden, style: Style) -> Text {
-  var sheet = Canvas(style.columns, style.rows)
+  var sheet = Canvas(style.columns, style.rows), outer = List<Branch>()
   for bed, plant in grown.plants {
     bed_width = F64(style.columns * canvas.dots_per_column) / F64(grown.plants.size)
-    draw(grown.heap, plant, F64(bed) * bed_width, bed_width, edit sheet)
+    pen = first_pen(grown.heap, plant, F64(bed) * bed_width, bed_width, sheet.rows)
+    shortest = if plant.census.cells() < large_plant { 0.0 } else { pen.step.y / 16.0 }
+    trace(grown.heap, Branch(plant, pen), shortest, edit sheet, branch => outer.push(branch))
+  }
+
+  // A rough pass marks most of the dots, so that the exact one can skip far more.
+  if not outer.is_empty() {
+    for shortest in [0.3, 0.0] { sheet = with_branches(sheet, grown.heap, outer, shortest) }
   }
 
   "{sheet.text(style.in_color)}{"▔".repeat(style.columns)}\n"
 }
 
-fn draw(store: Heap, plant: Plant, bed_left: F64, bed_width: F64, edit sheet: Canvas) {
+// Draws the branches on all cores, each of which has its own copies of the sheet.
+fn with_branches(sheet: Canvas, store: Heap, branches: [Branch], shortest: F64) -> Canvas {
+  parallel.fold(
+    branches.size,
+    12,
+    sheet,
+    (edit own, k) => if not own.can_skip(branches[k]) {
+      trace(store, branches[k], shortest, edit own, _ => {})
+    },
+    (edit own, take other) => own.overlay(other),
+  )
+}
+
+// Returns the pen that makes the plant fit its bed.
+fn first_pen(store: Heap, plant: Plant, bed_left: F64, bed_width: F64, rows: Span) -> Pen {
   bounds = measure(store, plant)
 
   // The first stem is one unit long, and a seed is given that much room too.
   width = max(bounds.right - bounds.left, 1.0)
   height = max(bounds.top - bounds.bottom, 1.0)
   room_across = max(bed_width - 3.0, 0.0)  // This leaves a gap between neighbors.
-  room_up = F64(sheet.rows * canvas.dots_per_row - 1)
+  room_up = F64(rows * canvas.dots_per_row - 1)
   scale = min(room_across / width, room_up / height)
 
   bed_middle = bed_left + (bed_width - 1.0) / 2.0
   x = bed_middle - scale * (bounds.left + bounds.right) / 2.0
-  pen = Pen { at: Point { x, y: -scale * bounds.bottom }, step: Point { x: 0.0, y: scale } }
-  trace(store, plant.root, pen, 0, Habit(plant), edit sheet)
+  Pen { at: Point { x, y: -scale * bounds.bottom }, step: Point { x: 0.0, y: scale } }
 }
 
 // What a plant is traced onto.
 trait Surface {
   mark(edit self, mark: Mark, from: Pen)
 
-  // Whether a branch that starts with this pen, and stays within these bounds, would change
-  // nothing.
-  can_skip(self, from: Pen, branch: Bounds) -> Bool
+  // Whether tracing the branch is sure to change nothing.
+  can_skip(self, branch: Branch) -> Bool
 }
 
 Canvas is Surface {
@@ -64,10 +87,10 @@ Canvas is Surface {
   }
 
   // A pen never gets longer, so one of under a dot draws neither wood nor blossoms.
-  fn can_skip(self, from: Pen, branch: Bounds) -> Bool {
-    (low, high) =
-      (Point { x: branch.left, y: branch.bottom }, Point { x: branch.right, y: branch.top })
-    not from.reaches(1.0) and @is_covered(low, high, :shoot)
+  fn can_skip(self, branch: Branch) -> Bool {
+    if branch.pen.reaches(1.0) { return false }
+    Bounds { left, right, bottom, top } = branch.bounds()
+    @is_covered(Point { x: left, y: bottom }, Point { x: right, y: top }, :shoot)
   }
 }
 
@@ -84,18 +107,20 @@ Bounds is Surface {
     @top = max(@top, tip.y)
   }
 
-  fn can_skip(self, _from: Pen, branch: Bounds) -> Bool {
-    @left <= branch.left
-      and branch.right <= @right
-      and @bottom <= branch.bottom
-      and branch.top <= @top
+  fn can_skip(self, branch: Branch) -> Bool {
+    Bounds { left, right, bottom, top } = branch.bounds()
+    @left <= left and right <= @right and @bottom <= bottom and top <= @top
   }
 }
 
 fn measure(store: Heap, plant: Plant) -> Bounds {
   var bounds = Bounds {}
   pen = Pen { at: Point { x: 0.0, y: 0.0 }, step: Point { x: 0.0, y: 1.0 } }
-  trace(store, plant.root, pen, 0, Habit(plant), edit bounds)
+  if plant.census.cells() >= large_plant {
+    trace(store, Branch(plant, pen), 0.1, edit bounds, _ => {})
+  }
+
+  trace(store, Branch(plant, pen), 0.0, edit bounds, _ => {})
   bounds
 }
 
@@ -119,48 +144,62 @@ fn Pen.turned(self, cos: F64, sin: F64) -> Pen {
   }
 }
 
-// How a species grows: its turn to the left, and its spread.
-type Habit { degrees: Int, cos: F64, sin: F64, spreads: [Spread] }
+// A species' turn to the left.
+type Turn { degrees: Int, cos: F64, sin: F64 }
 
-fn Habit.new(plant: Plant) -> Habit {
-  degrees = plant.species.degrees
-  angle = F64(degrees).to_radians()
-  Habit { degrees, cos: angle.cos(), sin: angle.sin(), spreads: spread.by_heading(plant.species) }
+fn Turn.new(kind: Species) -> Turn {
+  angle = F64(kind.degrees).to_radians()
+  Turn { degrees: kind.degrees, cos: angle.cos(), sin: angle.sin() }
+}
+
+const turns = Species.all.map(kind => Turn(kind))
+
+// A list, and the pen that it starts with.
+type Branch { species: Species, first: Cell, pen: Pen, heading: Heading }
+
+fn Branch.new(plant: Plant, pen: Pen) -> Branch {
+  Branch { species: plant.species, first: plant.root, pen, heading: 0 }
 }
 
 // This is far more than rounding can move a pen, in a hundred branches on the largest canvas.
 const rounding_margin = 0.000_001
 
-// Returns bounds for any branch that starts with this pen.
-fn Habit.bounds(self, pen: Pen, heading: Heading) -> Bounds {
+// Returns bounds that the branch keeps within, without reading it.
+inline fn Branch.bounds(self) -> Bounds {
   // A pen with no length, as in a bed that's too narrow, never moves at all.
-  length = (pen.step.x * pen.step.x + pen.step.y * pen.step.y).sqrt()
+  length = (@pen.step.x * @pen.step.x + @pen.step.y * @pen.step.y).sqrt()
   margin = if length == 0.0 { 0.0 } else { rounding_margin }
-  far = @spreads[heading]
+  far = spread.by_heading(@species)[@heading]
   Bounds {
-    left: pen.at.x - length * far.left - margin,
-    right: pen.at.x + length * far.right + margin,
-    bottom: pen.at.y - length * far.down - margin,
-    top: pen.at.y + length * far.up + margin,
+    left: @pen.at.x - length * far.left - margin,
+    right: @pen.at.x + length * far.right + margin,
+    bottom: @pen.at.y - length * far.down - margin,
+    top: @pen.at.y + length * far.up + margin,
   }
 }
 
 type Mark = stem | bud | blossom
 
-// Follows a list's instructions, and marks each thing that there is to draw.
+// Follows a list's instructions, and marks each thing that there is to draw. An inner list whose
+// pen is shorter than `shortest` is passed to `put_off` instead.
 fn trace<S: Surface>(
   store: Heap,
-  first: Cell,
-  start: Pen,
-  start_heading: Heading,
-  habit: Habit,
+  branch: Branch,
+  shortest: F64,
   edit surface: S,
+  put_off: fn(Branch),
 ) {
-  var pen = start, heading = start_heading, rest: Cell? = first
+  turn = turns[Int(branch.species)]
+  var pen = branch.pen, heading = branch.heading, rest: Cell? = branch.first
   while rest is some(cell) {
     match store.item(cell) {
-      :list(branch) => if not surface.can_skip(pen, habit.bounds(pen, heading)) {
-        trace(store, branch, pen, heading, habit, edit surface)
+      :list(first) => {
+        inner = Branch { species: branch.species, first, pen, heading }
+        if not pen.reaches(shortest) {
+          put_off(inner)
+        } else if not surface.can_skip(inner) {
+          trace(store, inner, shortest, edit surface, put_off)
+        }
       }
       :atom(atom) => match species.symbol(atom) {
         :stem => {
@@ -168,12 +207,12 @@ fn trace<S: Surface>(
           pen.at = pen.ahead()
         }
         :left => {
-          pen = pen.turned(habit.cos, habit.sin)
-          heading = spread.turned(heading, habit.degrees)
+          pen = pen.turned(turn.cos, turn.sin)
+          heading = spread.turned(heading, turn.degrees)
         }
         :right => {
-          pen = pen.turned(habit.cos, -habit.sin)
-          heading = spread.turned(heading, -habit.degrees)
+          pen = pen.turned(turn.cos, -turn.sin)
+          heading = spread.turned(heading, -turn.degrees)
         }
         :shorten(tenths) => pen = pen.shortened(F64(tenths) / 10.0)
         :bud => surface.mark(:bud, pen)

@@ -67,7 +67,7 @@ fn longest_path(store: Heap, first: Cell, reach: F64) -> F64 {
 }
 
 test "every rule keeps within its species' reach" {
-  kind = each(species.Species.all)
+  kind = each(Species.all)
   for shoot in kind.shoots('A') + kind.shoots('B') {
     var store = Heap.new(99)
     root = notation.pack(edit store, shoot)
@@ -142,18 +142,18 @@ test "skipping branches changes no dot and no color" (
 }
 
 test "a large plant looks the same with branches skipped" {
-  plan = Plan { species: [each(species.Species.all)], seasons: 99, words: 300_000, grafts: 10.0 }
+  plan = Plan { species: [each(Species.all)], seasons: 99, words: 300_000, grafts: 10.0 }
   grown = garden.grow(plan)
   style = Style { columns: each(1, 27, 200), rows: 50, in_color: true }
   expect text(grown, style) == plain_text(grown, style)
 }
 
 // Checks that each branch, at every depth, keeps within the bounds that would let it be skipped.
-fn expect_within_bounds(store: Heap, first: Cell, habit: Habit, heading: Heading) {
+fn expect_within_bounds(store: Heap, first: Cell, kind: Species, heading: Heading) {
   angle = F64(heading).to_radians()
   pen = Pen { at: Point { x: 0.0, y: 0.0 }, step: Point { x: -angle.sin(), y: angle.cos() } }
-  bounds = habit.bounds(pen, heading)
-  plain_trace(store, first, pen, F64(habit.degrees).to_radians(), (mark, from) => {
+  bounds = Branch { species: kind, first, pen, heading }.bounds()
+  plain_trace(store, first, pen, F64(kind.degrees).to_radians(), (mark, from) => {
     point = if mark == :bud { from.at } else { from.ahead() }
     expect bounds.left <= point.x <= bounds.right and bounds.bottom <= point.y <= bounds.top
   })
@@ -161,14 +161,27 @@ fn expect_within_bounds(store: Heap, first: Cell, habit: Habit, heading: Heading
   var rest: Cell? = first
   while rest is some(cell) {
     if store.item(cell) is :list(inner) {
-      expect_within_bounds(store, inner, habit, spread.turned(heading, 77))
+      expect_within_bounds(store, inner, kind, spread.turned(heading, 77))
     }
 
     rest = store.next(cell)
   }
 }
 
-test "no branch leaves its species' spread" (kind: species.Species, heading: Heading, seed: Int) {
+test "no branch leaves its species' spread" (kind: Species, heading: Heading, seed: Int) {
   grown = garden.grow(Plan { species: [kind], seasons: 99, words: 30_000, grafts: 90.0, seed })
-  expect_within_bounds(grown.heap, grown.plants[0].root, Habit(grown.plants[0]), heading)
+  expect_within_bounds(grown.heap, grown.plants[0].root, kind, heading)
+}
+
+test "large and small plants look the same side by side, in a heap that filled" {
+  plan = Plan {
+    species: [:oak, :fern, :pine, :reed, :yarrow],
+    seasons: 99,
+    words: 600_000,
+    grafts: each(1.0, 100.0),
+  }
+
+  grown = garden.grow(plan)
+  style = Style { columns: 120, rows: 20, in_color: true }
+  expect text(grown, style) == plain_text(grown, style)
 }
