@@ -54,7 +54,7 @@ fn main() -> u8 {
       :lists => for plant in grown.plants {
         add("{plant.species.name}: {notation.text(grown.heap, plant.root)}\n")
       }
-      :words => dump.write(grown.heap, add)
+      :words => dump.write(grown.heap, bytes => Stdout.write(bytes))
       :nothing => {}
     }
 

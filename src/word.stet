@@ -53,6 +53,8 @@ pub fn Word.tag(self) -> Tag {
 
 pub fn Word.is_address(self) -> Bool { (@bits & address_flag) != 0 }
 
+pub fn Word.is_ascii_atom(self) -> Bool { (@bits & ~((0x7f << value_shift) | tag_mask)) == 0 }
+
 // Returns the address or the atom.
 pub fn Word.value(self) -> Address { @bits >> value_shift }
 
