@@ -21,8 +21,12 @@ pub data Plan {
   seed: Int = 1,
 }
 
-// The census is kept up as the plant grows, so that the report doesn't have to walk it.
-pub data Plant { species: Species, root: Cell, census: Census = Census {} }
+pub data Plant {
+  species: Species,
+  root: Cell,
+  census: Census = Census {},  // This is kept up as it grows, so the report needn't walk it.
+  untouched_from: Size = 0,    // Its shoots from this address on are from its latest season.
+}
 
 pub type Ending =
   | grown
@@ -92,6 +96,7 @@ fn Gardener.tend(
   pace: Pace,
   edit batches: List<Batch>,
 ) {
+  plant.untouched_from = store.used()
   rules = shoots.rules(@species)
   if @crown is none and plant.census.cells() >= pace.crown_cells {
     @crown =

@@ -132,7 +132,7 @@ simd fn Crown.outline(self, store: Heap, rules: Rules, limb: Limb) -> Pins {
         later.add(site)
       } else {
         root = root_in(store, site)
-        later.add_row(rules.identify(store, root, site.label()).sites, root.address)
+        later.add_row(rules.shoots[rules.identify(store, root, site.label())].sites, root.address)
       }
     }
 
@@ -165,7 +165,7 @@ simd fn list_steps(
         buds += 1
       } else {
         root = root_in(store, site)
-        shoot = rules.identify(store, root, site.label())
+        shoot = rules.shoots[rules.identify(store, root, site.label())]
         steps.follow(
           shoot.first_season.routine(picks.stems.load_le32(stems), picks.buds.load_le32(buds)),
           root,

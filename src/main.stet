@@ -6,7 +6,7 @@ import ./canvas { Span }
 import ./dump
 import ./garden { Beds, Percent, Plan }
 import ./heap { Capacity }
-import ./notation
+import ./listing
 import ./picture { Style }
 import ./report
 import ./species { Species }
@@ -48,12 +48,12 @@ fn terminal_width() -> Span? {
 fn main() -> u8 {
   options = cli.read<Options>("garden") catch e { return cli.report(e) }
   grown = garden.grow(options.plan())
+
+  // Other cores can't be given `add`, but any output that they lose still makes this call fail.
   io.with_stdout(add => {
     match options.show {
       :picture => add(picture.text(grown, options.style()))
-      :lists => for plant in grown.plants {
-        add("{plant.species.name}: {notation.text(grown.heap, plant.root)}\n")
-      }
+      :lists => listing.write(grown, bytes => Stdout.write(bytes))
       :words => dump.write(grown.heap, bytes => Stdout.write(bytes))
       :nothing => {}
     }

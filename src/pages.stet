@@ -36,8 +36,10 @@ pub inline fn write<E>(
     _ = parallel.both_complete(
       () => for page in filled { add(page.bytes[..page.size]) },
       () => spare.parallel_each((k, edit page) => {
-        page.size = 0
-        fill(first + k, edit page)
+        // Pages in a list share cache lines, so each is filled on its core's own stack.
+        var own = Page { bytes: page.bytes.take() }
+        fill(first + k, edit own)
+        page = own
       }),
     )
     swap(edit filled, edit spare)

@@ -126,34 +126,25 @@ fn add_sites(words: Heap, first: Cell, choices: Size, edit sites: List<Pin>) {
 
 fn first_choice(bud: u8, choices: Size) -> ShootChoice { Int(bud - 'A') * choices }
 
-// How a list in a heap compares with a shoot.
-pub type Likeness =
-  | different
-  | grown  // It differs only at the shoot's sites.
-  | same
-
-pub inline fn Shoot.likeness(self, store: Heap, root: Cell) -> Likeness {
+// Whether the list is a copy of this shoot, however its sites have changed since.
+inline fn Shoot.is_copied_at(self, store: Heap, root: Cell) -> Bool {
   start = Int(root.address) - Int(@root.address)
-  size = @row.size
-  if start < 0 or start + size > store.used() { return :different }
+  if start < 0 or start + @row.size > store.used() { return false }
 
-  var changed: u32 = 0, broken: u32 = 0
+  var changed: u32 = 0
   held = store.words()[start..]
   if held.size >= row_words and RowOffset.of(start) is some(offset) {
     for k in 0..row_words {
-      bits = held[k].bits ^ @row.relocated(k, offset).bits
-      changed |= if k < size { bits } else { 0 }
-      broken |= bits & @lasting_bits[k]
+      changed |= (held[k].bits ^ @row.relocated(k, offset).bits) & @lasting_bits[k]
     }
   } else {
-    for k in 0..size {
-      bits = held[k].bits ^ @row.word(k).relocated(word.Address(start)).bits
-      changed |= bits
-      broken |= bits & @lasting_bits[k]
+    for k in 0..@row.size {
+      changed |= (held[k].bits ^ @row.word(k).relocated(word.Address(start)).bits)
+        & @lasting_bits[k]
     }
   }
 
-  if changed == 0 { :same } else if broken == 0 { :grown } else { :different }
+  changed == 0
 }
 
 pub fn Shoot.copy_to(self, edit store: Heap) -> Cell { store.copy_in(@words, @root) }
@@ -194,17 +185,15 @@ fn Rules.new(kind: Species) -> Rules {
 
 pub fn Rules.first_choice(self, bud: u8) -> ShootChoice { first_choice(bud, @choices) }
 
-// Returns the shoot that a bud turned into, given the root of its copy.
-pub inline fn Rules.identify(self, store: Heap, root: Cell, first: ShootChoice) -> read Shoot {
-  from self
-
-  if @choices == 1 { return @shoots[first] }
+// Returns which shoot a bud turned into, given the root of the copy and the bud's first choice.
+pub inline fn Rules.identify(self, store: Heap, root: Cell, first: ShootChoice) -> Size {
+  if @choices == 1 { return first }
   last = first + @choices - 1
   for choice in first..last {
-    if @shoots[choice].likeness(store, root) != :different { return @shoots[choice] }
+    if @shoots[choice].is_copied_at(store, root) { return choice }
   }
 
-  @shoots[last]
+  last
 }
 
 const rules_by_species = Species.all.map(kind => Rules(kind))
@@ -222,7 +211,7 @@ test "a copy is told from its species' other shoots, before and after it grows" 
     var store = Heap.new(999), counts = Census {}
     for _ in 0..each(0, 30) { _ = seed.copy_to(edit store) }
     root = shoot.copy_to(edit store)
-    expect shoot.likeness(store, root) == :same
+    expect rules(kind).identify(store, root, choice - choice % rules(kind).choices) == choice
     for site in find_sites(store, root, rules(kind).choices) {
       cell = Cell.at(site.address())
       if site.label() == stem_label {
@@ -232,7 +221,7 @@ test "a copy is told from its species' other shoots, before and after it grows" 
       }
 
       for index, other in rules(kind).shoots {
-        expect other.likeness(store, root) == if index == choice { :grown } else { :different }
+        expect other.is_copied_at(store, root) == (index == choice)
       }
     }
   }

@@ -1,0 +1,34 @@
+import ./garden { Beds, Percent, Plan }
+
+// The plain version reads every cell.
+fn expect_plain_text(grown: Garden, passage_words: Size) {
+  var out = List<u8>()
+  write(grown, bytes => out.extend(bytes), passage_words)
+  plain =
+    grown.plants.map(plant => "{plant.species.name}: {notation.text(grown.heap, plant.root)}\n")
+  expect out.utf8_lossy() == plain.join("")
+}
+
+test "the text is that of reading every cell, wherever it's cut" (
+  kinds: Beds,
+  seasons: u8,
+  words: u16,
+  grafts: Percent,
+  seed: Int,
+  passage_words: u16,
+) {
+  grown = garden.grow(Plan { species: kinds, seasons, words, grafts, seed })
+  expect_plain_text(grown, 1 + Int(passage_words))
+}
+
+test "the text is that of reading every cell, at whichever word the heap fills" {
+  grafts = each(0.0, 40.0, 100.0)
+  for words in 0..400 {
+    expect_plain_text(garden.grow(Plan { species: [:reed, :pine], seasons: 9, words, grafts }), 100)
+  }
+}
+
+test "a large garden's passages come in order" {
+  plan = Plan { species: Species.all.list(), seasons: 99, words: 400_000, grafts: each(1.0, 100.0) }
+  expect_plain_text(garden.grow(plan), each(1000, 1 << 17))
+}
