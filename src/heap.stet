@@ -49,6 +49,11 @@ const small_heap = 1 << 16
 
 // Gets the memory for that many more words, or fails if they wouldn't fit.
 fn Heap.make_room(edit self, words: Size) {
+  claim fails == (old @size + words > @capacity)
+  claim if fails { identical(self, old self) } else { @size + words <= @memory.size }
+  claim identical(self, Heap { ..old self, memory: @memory })
+  claim every at in 0..@size { @memory[at] == (old self).memory[at] }
+
   @check_room(words)
 
   needed = @size + words
@@ -91,9 +96,16 @@ pub fn Heap.pack(edit self, items: [Item]) -> Cell {
   @make_room(items.size)
   first = Cell { address: Address(@size) }
   for index, item in items {
-    @push(encode(if index == items.size - 1 { :end } else { :next }, item))
+    invariant every at in 0..@size { @memory[at] == (old self).memory[at] }
+    invariant every at in @size..@size + index {
+      @memory[at]
+        == encode(if at - @size == items.size - 1 { :end } else { :next }, items[at - @size])
+    }
+
+    @memory[@size + index] = encode(if index == items.size - 1 { :end } else { :next }, item)
   }
 
+  @size += items.size
   @cell_distances = proof_only(@cell_distances + items.map(_ => 0))
   first
 }
@@ -116,7 +128,16 @@ pub fn Heap.copy_in(edit self, source: Heap, root: Cell) -> Cell {
   @make_room(source.size)
 
   offset = Address(@size)
-  for held in source.words() { @push(held.relocated(offset)) }
+  for index, held in source.words() {
+    invariant every at in 0..@size { @memory[at] == (old self).memory[at] }
+    invariant every at in @size..@size + index {
+      @memory[at] == source.memory[at - @size].relocated(offset)
+    }
+
+    @memory[@size + index] = held.relocated(offset)
+  }
+
+  @size += source.size
   @cell_distances = proof_only(@cell_distances + source.cell_distances)
   Cell { address: root.address + offset }
 }
@@ -124,29 +145,29 @@ pub fn Heap.copy_in(edit self, source: Heap, root: Cell) -> Cell {
 // Returns the address of the word that has the cell's item. A moved cell's pair is linked, so it
 // never has to move again, and one forwarder is the most that there is to follow.
 fn Heap.locate(self, cell: Cell) -> Address {
-  home = @memory[cell.address]
+  home = @words()[cell.address]
   if home.tag() == :moved { home.value() } else { cell.address }
 }
 
 pub fn Heap.item(self, cell: Cell) -> Item {
   claim if @is_sound() and @has(cell) { @can_hold(result) }
 
-  decode(@memory[@locate(cell)])
+  decode(@words()[@locate(cell)])
 }
 
 // Says how a cell is stored, for those who study the heap. Readers of lists don't need it.
-pub fn Heap.tag(self, cell: Cell) -> Tag { @memory[cell.address].tag() }
+pub fn Heap.tag(self, cell: Cell) -> Tag { @words()[cell.address].tag() }
 
 // Returns the cell after this one, or none at the end of the list.
 pub fn Heap.next(self, cell: Cell) -> Cell? {
   claim if @is_sound() and @has(cell) and result is some(after) { @has(after) }
 
-  home = @memory[cell.address]
+  home = @words()[cell.address]
   match home.tag() {
     :next => Cell { address: cell.address + 1 }
     :end => none
-    :linked => Cell { address: @memory[cell.address + 1].value() }
-    :moved => Cell { address: @memory[home.value() + 1].value() }
+    :linked => Cell { address: @words()[cell.address + 1].value() }
+    :moved => Cell { address: @words()[home.value() + 1].value() }
   }
 }
 
@@ -164,7 +185,7 @@ pub fn Heap.set_item(edit self, cell: Cell, item: Item) {
   }
 
   at = @locate(cell)
-  @memory[at] = encode(@memory[at].tag(), item)
+  @memory[at] = encode(@words()[at].tag(), item)
 }
 
 // Returns how many words a graft after this cell would take.
