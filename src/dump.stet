@@ -1,5 +1,4 @@
 // Shows the heap word by word.
-import arrays
 import ./heap { Heap }
 import ./pages { Page }
 import ./word { Address, Tag, Word }
@@ -53,7 +52,7 @@ fn Tail.new(tag: Str, contents: Str) -> Tail {
 const tags: [Tag; 4] = [:next, :end, :linked, :moved]
 
 const address_tails =
-  arrays.map(tags, tag => Tail(tag.name, if tag == :moved { "to " } else { "list at " }))
+  tags.map(tag => Tail(tag.name, if tag == :moved { "to " } else { "list at " }))
 
 const link_tail = Tail("", "link to ")
 

@@ -97,6 +97,8 @@ pub fn Heap.pack(edit self, items: [Item]) -> Cell {
   first = Cell { address: Address(@size) }
   for index, item in items {
     invariant every at in 0..@size { @memory[at] == (old self).memory[at] }
+
+    // The run so far. The prover can do without this, but only by a long search.
     invariant every at in @size..@size + index {
       @memory[at]
         == encode(if at - @size == items.size - 1 { :end } else { :next }, items[at - @size])
