@@ -51,17 +51,13 @@ pub fn Stamps.set_twig(edit self, choice: TwigChoice, source: Heap, root: Cell) 
 }
 
 // A list of changes. Of the batches that are applied together, only one step may name each cell.
-pub type Batch { steps: Pins = Pins.new(), counts: [Size; label_count] = [0; label_count] }
+pub type Batch { steps: Pins, counts: [Size; label_count] }
 
-pub fn Batch.new() -> Batch { Batch {} }
-
-// Replaces the batch's steps with those that `list` adds, of which there may be up to `most`.
-pub inline fn Batch.fill(edit self, most: Size, list: fn(edit Steps)) {
-  var steps = Steps { pins: replace(edit @steps, Pins.new()) }
-  steps.pins.reset(most)
+// Returns the batch of the steps that `list` adds, of which there may be up to `most`.
+pub inline fn Batch.new(most: Size, list: fn(edit Steps)) -> Batch {
+  var steps = Steps { pins: Pins(most) }
   list(edit steps)
-  @counts = steps.pins.count_labels()
-  @steps = steps.pins
+  Batch { counts: steps.pins.count_labels(), steps: steps.pins }
 }
 
 // A batch's steps, while they're being listed.
@@ -72,7 +68,8 @@ pub inline fn Steps.open(edit self, cell: Cell, shoot: ShootChoice) {
   @pins.add(Pin.at(cell.address, shoot))
 }
 
-// Lists a `copy_in` of a twig, and a `graft` of the copy after a cell that doesn't end its list.
+// Lists a `copy_in` of a twig, and a `graft` of the copy after a cell. If that's packed, it has
+// to hold the stamps' `stock`, and mustn't end its list.
 pub inline fn Steps.graft(edit self, store: Heap, stock: Cell, twig: TwigChoice) {
   @pins.add(match store.tag(stock) {
     :next | :end => Pin.at(stock.address, first_graft + twig)
@@ -122,13 +119,17 @@ fn Batch.cut_to(edit self, stamps: Stamps, room: Size) {
 }
 
 // Makes the batches' changes, in order. If one doesn't fit, this stops there and returns false, and
-// the batches are left with just the steps that were made.
+// the batches are left with just the steps that were made. It's only tested: it doesn't keep up
+// `cell_distances`, so the claims that need a sound heap say nothing of the one that it leaves.
 pub fn Heap.apply(edit self, stamps: Stamps, edit batches: [Batch]) -> Bool {
   // Batch `k` gets the new words from `bounds[k]` up to `bounds[k + 1]`.
   var bounds: List<Int> = [0], all_fit = true
   for k, edit batch in batches {
     room = @capacity - @size - bounds[k]
-    if not all_fit { batch = Batch.new() }
+    if not all_fit {
+      batch = Batch(0, (edit _) => {})
+    }
+
     if batch.words(stamps) > room {
       batch.cut_to(stamps, room)
       all_fit = false
@@ -140,6 +141,8 @@ pub fn Heap.apply(edit self, stamps: Stamps, edit batches: [Batch]) -> Bool {
   start = @size
   added = bounds[batches.size]
   @make_room(added) catch _ { panic("the batches were cut to fit") }
+
+  // The new words come first, since they copy old links that are about to change.
   add_words(@memory[..start], edit @memory[start..], bounds, stamps, batches)
   change_words(edit @memory[..start], bounds, stamps, batches)
   @size = start + added
@@ -156,6 +159,7 @@ fn add_words(earlier: [Word], edit spare: [Word], bounds: [Int], stamps: Stamps,
 simd fn write_steps(earlier: [Word], edit part: [Word], start: Size, stamps: Stamps, steps: [Pin]) {
   var at = 0
   for index, step in steps {
+    // Old links are far apart, so the processor doesn't fetch them ahead by itself.
     if steps.get(index + 64) is some(ahead) and ahead.label() >= regraft {
       earlier.prefetch(ahead.address())
     }
@@ -171,6 +175,7 @@ simd fn write_steps(earlier: [Word], edit part: [Word], start: Size, stamps: Sta
       for k in 0..row.size { part[at + k] = row.word(k).relocated(Address(start + at)) }
     }
 
+    // A graft's new cell links to whatever followed the stock.
     at += row.size
     if action >= regraft {
       part[at - 1] = earlier[step.address()]

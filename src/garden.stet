@@ -4,7 +4,7 @@
 import random
 import ./census { Census }
 import ./dice { Dice }
-import ./heap { Batch, Capacity, Cell, Heap }
+import ./heap { Capacity, Cell, Heap }
 import ./limbs { Crown }
 import ./shoots
 import ./species { Species }
@@ -55,10 +55,9 @@ pub fn grow(plan: Plan, pace: Pace = Pace {}) -> Garden {
   }
 
   var gardeners = List.filled_by(plan.species.size, bed => Gardener(plan, pace, bed))
-  var batches = List<Batch>()
   for season in 1..=plan.seasons {
     for bed, edit plant in garden.plants {
-      gardeners[bed].tend(edit garden.heap, edit plant, pace, edit batches) catch heap.Full(_) {
+      gardeners[bed].tend(edit garden.heap, edit plant, pace) catch heap.Full(_) {
         garden.ending = :full_in_season(season)
         return garden
       }
@@ -89,13 +88,7 @@ fn Gardener.new(plan: Plan, pace: Pace, bed: Size) -> Gardener {
   }
 }
 
-fn Gardener.tend(
-  edit self,
-  edit store: Heap,
-  edit plant: Plant,
-  pace: Pace,
-  edit batches: List<Batch>,
-) {
+fn Gardener.tend(edit self, edit store: Heap, edit plant: Plant, pace: Pace) {
   plant.untouched_from = store.used()
   rules = shoots.rules(@species)
   if @crown is none and plant.census.cells() >= pace.crown_cells {
@@ -104,7 +97,7 @@ fn Gardener.tend(
   }
 
   if edit @crown is some(crown) {
-    crown.tend(edit store, rules, pace.wave_buds, edit batches, edit plant.census)
+    crown.tend(edit store, rules, pace.wave_buds, edit plant.census)
   } else {
     @tend_list(edit store, plant.root, edit plant.census)
   }

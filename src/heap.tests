@@ -211,8 +211,7 @@ test "batches leave the same words as their calls do, one at a time" (
     var batches = List<Batch>(), named = Set<Int>(), all_fit = true, made = 0
     cell_count = cells.size
     for orders in round {
-      var batch = Batch.new()
-      batch.fill(
+      batch = Batch(
         orders.size,
         (edit steps) => for (number, order) in orders {
           index = Int(number) % cell_count
@@ -242,7 +241,7 @@ test "batches leave the same words as their calls do, one at a time" (
 
     expect fast.apply(sample_stamps(), edit batches) == all_fit
     expect fast.words() == plain.words()
-    expect batches.sum(batch => batch.steps.size) == made
+    expect batches.sum(batch => batch.steps.all().size) == made
     expect batches.sum(batch => batch.counts.sum()) == made
   }
 }

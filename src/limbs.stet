@@ -1,6 +1,7 @@
 // Grows a large plant on all cores. The plant is divided into limbs, and each season's work on a
 // limb is one of the heap's batches. The result is word for word what tending the plant a cell at a
 // time would give.
+import parallel
 import random { Rng }
 import ./census { Census }
 import ./dice { Dice, no_twig }
@@ -53,15 +54,8 @@ pub fn Crown.new(
 }
 
 // Gives the plant one season's growth, in waves of limbs that have about `wave_buds` buds together.
-// `batches` is scratch space. Fails with `heap.Full` at the first bud or graft that doesn't fit.
-pub fn Crown.tend(
-  edit self,
-  edit store: Heap,
-  rules: Rules,
-  wave_buds: Size,
-  edit batches: List<Batch>,
-  edit counts: Census,
-) {
+// Fails with `heap.Full` at the first bud or graft that doesn't fit.
+pub fn Crown.tend(edit self, edit store: Heap, rules: Rules, wave_buds: Size, edit counts: Census) {
   var first = 0
   while first < @limbs.size {
     var end = first + 1, buds = @limbs[first].buds
@@ -70,9 +64,7 @@ pub fn Crown.tend(
       end += 1
     }
 
-    batches.grow_to(end - first, Batch.new())
-    edit wave = batches[..end - first]
-    @survey(store, rules, first, edit wave)
+    var wave = @survey(store, rules, first, end)
     all_fit = store.apply(rules.stamps, edit wave)
     for k, batch in wave { @limbs[first + k].record(batch, rules, edit counts) }
     if not all_fit { fail heap.Full {} }
@@ -82,9 +74,9 @@ pub fn Crown.tend(
   @age += 1
 }
 
-// Lists the season's work on the limbs from `first` on, with a batch for each.
-fn Crown.survey(edit self, store: Heap, rules: Rules, first: Size, edit wave: [Batch]) {
-  limbs = @limbs[first..first + wave.size]
+// Lists the season's work on the limbs from `first` up to `end`, with a batch for each.
+fn Crown.survey(edit self, store: Heap, rules: Rules, first: Size, end: Size) -> List<Batch> {
+  limbs = @limbs[first..end]
   @dice.prepare(limbs.sum(limb => limb.stems))
   deals = limbs.map(limb => @dice.deal(limb.stems)) + [@dice.next]
 
@@ -102,13 +94,13 @@ fn Crown.survey(edit self, store: Heap, rules: Rules, first: Size, edit wave: [B
   }
 
   bud_picks.grow_by(padding, 0)
-  wave.parallel_each((k, edit batch) => {
+  parallel.filled_by(limbs.size, k => {
     limb = limbs[k]
     var stem_picks = List.filled(limb.stems + padding, no_twig)
     @dice.read_picks(deals[k], edit stem_picks[..limb.stems])
     grafts = deals[k + 1] - deals[k] - limb.stems  // Each takes a second draw.
     picks = Picks { stems: stem_picks, buds: bud_picks[bud_starts[k]..], steps: limb.buds + grafts }
-    list_steps(store, rules, @outline(store, rules, limb).all(), @age == 0, picks, edit batch)
+    list_steps(store, rules, @outline(store, rules, limb).all(), @age == 0, picks)
   })
 }
 
@@ -121,12 +113,11 @@ const padding = 4
 // Returns the limb's sites as they were a season ago, in the order that they're read. It replaces
 // each bud with its shoot's sites, a season at a time, and so reads few of the heap's words.
 simd fn Crown.outline(self, store: Heap, rules: Rules, limb: Limb) -> Pins {
-  var sites = Pins.new(), spare = Pins.new()
-  sites.reset(limb.outline_size)
+  var sites = Pins(limb.outline_size), spare = Pins(limb.outline_size)
   for site in @sites[limb.first_site..limb.end_site] { sites.add(site) }
   for _ in 1..@age {
     var later = spare
-    later.reset(limb.outline_size)
+    later.clear()
     for site in sites.all() {
       if site.label() == stem_label {
         later.add(site)
@@ -145,15 +136,8 @@ simd fn Crown.outline(self, store: Heap, rules: Rules, limb: Limb) -> Pins {
 
 // Lists the steps for an outline. Unless the limb is new, the outline's buds hold last season's
 // shoots, which have the buds that are due to open.
-simd fn list_steps(
-  store: Heap,
-  rules: Rules,
-  outline: [Pin],
-  is_new: Bool,
-  picks: Picks,
-  edit batch: Batch,
-) {
-  batch.fill(picks.steps, (edit steps) => {
+simd fn list_steps(store: Heap, rules: Rules, outline: [Pin], is_new: Bool, picks: Picks) -> Batch {
+  Batch(picks.steps, (edit steps) => {
     var stems: Size = 0, buds: Size = 0
     for site in outline {
       if site.label() == stem_label {

@@ -27,17 +27,14 @@ pub fn PinRow.add(edit self, pin: Pin) {
 }
 
 pub type Pins {
-  slots: List<Pin> = [],  // Those in use, and then room for more.
-  pub readonly size: Size = 0,
+  slots: List<Pin>,  // Those in use, and then room for more.
+  size: Size = 0,
 }
 
-pub fn Pins.new() -> Pins { Pins {} }
+// Returns an empty list, to which at most `most` pins may be added.
+pub fn Pins.new(most: Size) -> Pins { Pins { slots: List.filled(most + row_pins, Pin(0)) } }
 
-// Empties the list, and makes room for `most` pins. No more may be added.
-pub fn Pins.reset(edit self, most: Size) {
-  if @slots.size < most + row_pins { @slots = List.filled(most + row_pins, Pin(0)) }
-  @size = 0
-}
+pub fn Pins.clear(edit self) { @size = 0 }
 
 pub fn Pins.all(self) -> [Pin] { @slots[..@size] }
 
@@ -51,6 +48,7 @@ pub inline fn Pins.add_row(edit self, row: PinRow, root: Address) {
   start = Int(root) - row.root
   edit slots = @slots[@size..@size + row_pins]
   if RowOffset.of(start) is some(offset) {
+    // As one loop, this isn't vectorized.
     var moved = [u32(0); row_pins]
     for k in 0..row_pins { moved[k] = row.bits[k] + (offset << 3) }
     for k in 0..row_pins { slots[k] = Pin(moved[k]) }
@@ -87,10 +85,9 @@ pub simd fn Pins.count_labels(self) -> [Size; label_count] {
 
 test "a row's pins move with its root, up to the last address" {
   root = each(Address(5), 1000, word.address_count - 3)
-  var row = PinRow(5), pins = Pins.new()
+  var row = PinRow(5), pins = Pins(3)
   row.add(Pin.at(7, 1))
   row.add(Pin.at(0, 7))
-  pins.reset(3)
   pins.add(Pin.at(9, 1))
   pins.add_row(row, root)
   expect pins.all().map(pin => (pin.address(), pin.label()))
