@@ -19,6 +19,8 @@
 - A plant's shape depends on its species, its place in the row and `--seed`. Until the heap fills, grafts only add twigs to it.
 - A stem can first be grafted in the season after it grew, and again in each later one. Twigs never grow.
 - The saving is rounded down to a tenth of a percent, so any graft brings it below 50.0%.
-- Sizes count the heap's words only, and not the few that hold the rules and each plant's root.
+- Sizes count the heap's words only, and not the few that hold the rules and each plant's root, or the scratch space for growing and printing.
+- A large garden uses every core, or as many as `STET_CORES` says. The output is the same on any number.
+- Once a garden passes 65,536 words, it asks the system for address space for all of `--words`. Only the words in use take memory.
 - Each plant is scaled to fit its own bed, so heights in the picture can't be compared.
 - The picture is at most 1,000 characters each way, even in a wider terminal. A heap has at most 2^29 words, since that's what an address can reach.

@@ -1,6 +1,6 @@
-// Draws a garden. Each plant is walked twice: once to measure it, and once to draw it to fit its
-// bed. Both walks skip any branch that can't change their result, which in a large plant is nearly
-// all of them.
+// Draws a garden. Each plant is walked to measure it, and again to draw it to fit its bed. The
+// walks skip any branch that can't change their result, which in a large plant is nearly all of
+// them.
 import parallel
 import ./canvas { Canvas, Point, Span }
 import ./garden { Garden, Plant }

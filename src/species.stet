@@ -37,6 +37,9 @@ pub const stalk_length = 0.4  // A blossom's stalk, as a part of the stem that i
 //
 // However long a branch grows, no part of it is further from its start than `reach` times the
 // length that the pen had there.
+//
+// Growing in limbs needs a species to have at most four rules, and as many for each bud. A rule may
+// take 24 words and have four buds and four stems, and none of its lists may end with a stem.
 pub table Species | degrees: Int | reach: F64 | rules: Str {
   oak             | 12           | 5.0        | "A=F[++7A][---7A] A=F[+++7A][--7A] A=F[+++6A][8A][---6A]"
   fern            | 10           | 10.0       | "A=F[++++++4A]F[------4A]-8A"
