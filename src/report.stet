@@ -11,6 +11,9 @@ pub fn text(grown: Garden) -> Text {
     total.add(plant.census)
   }
 
+  // The counts come from arithmetic, so they're checked against the heap before they're shown.
+  if total.words() != grown.heap.used() { panic("the plants' counts cover every word in use") }
+
   rows.push(row("garden", total))
   sizes = unicode.format_table(rows, [:left, :right, :right, :right, :right])
   "{sizes}\n{tags_line(total)}\n{heap_lines(grown, total)}\n"
