@@ -10,7 +10,7 @@ pub type ShootChoice = Int where 0 <= it < 4
 pub type TwigChoice = Int where 0 <= it < 2
 
 // A step is a pin on the one old word that it changes, and its label is its action. The actions
-// below `first_graft` put a copy of a shoot in a cell. The rest graft a copy of a twig after a cell
+// below `first_graft` put a copy of a shoot in a bud. The rest graft a copy of a twig after a cell
 // that's packed, or from `regraft` on, one that has a link.
 type Action = Label
 
@@ -21,10 +21,11 @@ const regraft = 6
 type Stamp {
   words: Row,
   target: u8,  // Which of them the old word comes to refer to.
+  site: u8,    // The atom that the old word has to hold, unless it's a link.
 }
 
-fn Stamp.new(words: [Word], target: Address) -> Stamp {
-  Stamp { words: Row(words), target: u8(target) }
+fn Stamp.new(words: [Word], target: Address, site: u8) -> Stamp {
+  Stamp { words: Row(words), target: u8(target), site }
 }
 
 // The lists that batches can copy into a heap.
@@ -33,10 +34,13 @@ pub type Stamps {
   stock: u8,  // The atom in every cell that they graft onto.
 }
 
-pub fn Stamps.new(stock: u8) -> Stamps { Stamps { by_action: [Stamp([], 0); label_count], stock } }
+pub fn Stamps.new(stock: u8) -> Stamps {
+  Stamps { by_action: [Stamp([], 0, 0); label_count], stock }
+}
 
-pub fn Stamps.set_shoot(edit self, choice: ShootChoice, source: Heap, root: Cell) {
-  @by_action[choice] = Stamp(source.words(), root.address)
+// The shoot only goes in a cell that holds the atom `bud`.
+pub fn Stamps.set_shoot(edit self, choice: ShootChoice, bud: u8, source: Heap, root: Cell) {
+  @by_action[choice] = Stamp(source.words(), root.address, bud)
 }
 
 // A graft's words are the twig, the new cell's pair and any pair for the stock. The blank is for
@@ -45,9 +49,9 @@ pub fn Stamps.set_twig(edit self, choice: TwigChoice, source: Heap, root: Cell) 
   scion = Cell { address: Address(source.size) }
   var words = copy source.words()
   words.extend([encode(:linked, :list(root)), word.blank])
-  @by_action[regraft + choice] = Stamp(words, scion.address)
+  @by_action[regraft + choice] = Stamp(words, scion.address, @stock)
   words.extend([word.of_atom(:linked, @stock), link_to(scion)])
-  @by_action[first_graft + choice] = Stamp(words, scion.address + 2)
+  @by_action[first_graft + choice] = Stamp(words, scion.address + 2, @stock)
 }
 
 // A list of changes. Of the batches that are applied together, only one step may name each cell.
@@ -63,7 +67,8 @@ pub inline fn Batch.new(most: Size, list: fn(edit Steps)) -> Batch {
 // A batch's steps, while they're being listed.
 pub type Steps { pins: Pins }
 
-// Lists a `copy_in` of a shoot, and a `set_item` that puts the copy in a cell that hasn't moved.
+// Lists a `copy_in` of a shoot, and a `set_item` that puts the copy in a packed cell. That has
+// to hold the shoot's bud.
 pub inline fn Steps.open(edit self, cell: Cell, shoot: ShootChoice) {
   @pins.add(Pin.at(cell.address, shoot))
 }
@@ -164,6 +169,8 @@ simd fn write_steps(earlier: [Word], edit part: [Word], start: Size, stamps: Sta
       earlier.prefetch(ahead.address())
     }
 
+    if not stamps.can_write(step, earlier) { refuse_step() }
+
     action = step.label()
     row = stamps.by_action[action].words
     part.prefetch(at + 512)
@@ -185,6 +192,14 @@ simd fn write_steps(earlier: [Word], edit part: [Word], start: Size, stamps: Sta
   }
 }
 
+// Whether the step's stamp was set, and it names an old word, which for a regraft is a link.
+inline fn Stamps.can_write(self, step: Pin, earlier: [Word]) -> Bool {
+  at = Int(step.address())
+  @by_action[step.label()].words.size > 0
+    and at < earlier.size
+    and (step.label() < regraft or (at > 0 and earlier[at - 1].tag() == :linked))
+}
+
 // A change to an old word, whose step's new words start at `offset`.
 type Change { step: Pin, offset: Address }
 
@@ -192,17 +207,24 @@ type Change { step: Pin, offset: Address }
 // outside it are left for one core to make, so this is quickest if the batches are in address
 // order.
 fn change_words(edit earlier: [Word], bounds: [Int], stamps: Stamps, batches: [Batch]) {
-  start = earlier.size
+  used = earlier.size
   stretches = stretch_bounds(batches)
   leftovers = parallel.map_parts(edit earlier, stretches, (k, edit stretch) => {
-    change_stretch(edit stretch, stretches[k], start + bounds[k], stamps, batches[k].steps.all())
+    change_stretch(
+      edit stretch,
+      stretches[k],
+      used,
+      used + bounds[k],
+      stamps,
+      batches[k].steps.all(),
+    )
   })
 
   for changes in leftovers {
     for index, change in changes {
       if changes.get(index + 24) is some(ahead) { earlier.prefetch(ahead.step.address()) }
       edit held = earlier[change.step.address()]
-      held = changed(held, change.step.label(), change.offset, stamps)
+      held = changed(held, change.step.label(), change.offset, used, stamps)
     }
   }
 }
@@ -223,6 +245,7 @@ fn stretch_bounds(batches: [Batch]) -> List<Int> {
 fn change_stretch(
   edit stretch: [Word],
   low: Size,
+  used: Size,
   start: Size,
   stamps: Stamps,
   steps: [Pin],
@@ -232,7 +255,7 @@ fn change_stretch(
     at = Int(step.address()) - low
     if 0 <= at < stretch.size {
       stretch.prefetch(at + 512)
-      stretch[at] = changed(stretch[at], step.label(), Address(offset), stamps)
+      stretch[at] = changed(stretch[at], step.label(), Address(offset), used, stamps)
     } else {
       others.push(Change { step, offset: Address(offset) })
     }
@@ -243,14 +266,23 @@ fn change_stretch(
   others
 }
 
-inline fn changed(held: Word, action: Action, offset: Address, stamps: Stamps) -> Word {
+// Returns what an action makes of an old word, in a heap that had `used` words before the batches.
+inline fn changed(held: Word, action: Action, offset: Address, used: Size, stamps: Stamps) -> Word {
+  if not stamps.can_change(action, held, used) { refuse_step() }
+
   target = offset + stamps.by_action[action].target
   if action >= regraft { return link_to(Cell { address: target }) }
-  if action >= first_graft {
-    if held != word.of_atom(:next, stamps.stock) { panic("a batch can't graft onto this cell") }
-    return word.of_address(:moved, target)
-  }
-
-  if held.tag() == :moved { panic("a batch can't open a cell that has moved") }
+  if action >= first_graft { return word.of_address(:moved, target) }
   held.pointed_at(target)
 }
+
+// Whether the word is one that the action is for. A word that a step has changed refers to new
+// words, so no second step can change it.
+inline fn Stamps.can_change(self, action: Action, held: Word, used: Size) -> Bool {
+  if action >= regraft { return held.value() < used }
+  site = @by_action[action].site
+  if action >= first_graft { held == word.of_atom(:next, site) } else { held.is_packed_atom(site) }
+}
+
+// Nothing is proved of the code that lists steps, so each is checked as it's made.
+fn refuse_step() -> never { panic("a batch has a step that doesn't suit its cell") }

@@ -1,3 +1,4 @@
+import ./helpers { panic_of }
 import ./notation { packed }
 
 fn atoms(text: Str) -> List<Item> { text.bytes.map(byte => Item.atom(byte)) }
@@ -174,7 +175,10 @@ const twig_texts: List<Text> = ["x", "[y]z"]
 
 fn sample_stamps() -> Stamps {
   var stamps = Stamps.new('F')
-  for choice, text in shoot_texts { stamps.set_shoot(choice, packed(text).0, packed(text).1) }
+  for choice, text in shoot_texts {
+    stamps.set_shoot(choice, 'F', packed(text).0, packed(text).1)
+  }
+
   for choice, text in twig_texts { stamps.set_twig(choice, packed(text).0, packed(text).1) }
   stamps
 }
@@ -219,7 +223,7 @@ test "batches leave the same words as their calls do, one at a time" (
           if named.has(index) { continue }
           match (order, fast.tag(cell)) {
             (:leave, _) | (:open(_), :moved) | (:graft(_), :end) => continue
-            (:graft(_), :next) if fast.item(cell) != :atom('F') => continue
+            (:open(_), _) | (:graft(_), :next) if fast.item(cell) != :atom('F') => continue
             (:open(choice), _) => steps.open(cell, choice)
             (:graft(choice), _) => steps.graft(fast, cell, choice)
           }
@@ -244,4 +248,50 @@ test "batches leave the same words as their calls do, one at a time" (
     expect batches.sum(batch => batch.steps.all().size) == made
     expect batches.sum(batch => batch.counts.sum()) == made
   }
+}
+
+// Applies each list of steps as a batch, to a heap that has every kind of word:
+//
+//     0       1       2       3          4           5      6         7          8         9
+//     next F  next F  next x  next list  moved to 8  end F  linked F  link to 5  linked F  link to 6
+fn apply_to_sample(stamps: Stamps, lists: [List<Pin>]) {
+  var heap = Heap.new(999)
+  first = heap.pack(atoms("FFxFFF")) catch _ { panic("there's room") }
+  heap.set_item(Cell.at(3), :list(first))
+  _ = heap.graft(Cell.at(4), :atom('F')) catch _ { panic("there's room") }
+
+  var batches =
+    lists.map(pins => Batch(pins.size, (edit steps) => for pin in pins { steps.pins.add(pin) }))
+  _ = heap.apply(stamps, edit batches)
+}
+
+const refusal = "a batch has a step that doesn't suit its cell"
+
+test "a step is refused unless its word is one that its action is for" {
+  (action, address) = (each(0..label_count), Address(each(0..12)))
+  suits = match action {
+    0..=3 => address is 0 | 1 | 5
+    4 | 5 => address is 0 | 1
+    else => address is 7 | 9
+  }
+
+  outcome = panic_of(() => apply_to_sample(sample_stamps(), [[Pin.at(address, action)]]))
+  expect if suits { outcome is none } else { outcome == refusal }
+}
+
+test "a second step on one word is refused, in the same batch or another" {
+  (first, second) = each(
+    (Pin.at(1, 0), Pin.at(1, 0)),
+    (Pin.at(1, 0), Pin.at(1, first_graft)),
+    (Pin.at(1, first_graft), Pin.at(1, 0)),
+    (Pin.at(1, first_graft), Pin.at(1, first_graft)),
+    (Pin.at(9, regraft), Pin.at(9, regraft)),
+  )
+  expect panic_of(() => apply_to_sample(sample_stamps(), [[first, second]])) == refusal
+  expect panic_of(() => apply_to_sample(sample_stamps(), [[first], [second]])) == refusal
+}
+
+test "a step is refused if its stamp was never set" {
+  step = each(Pin.at(0, 0), Pin.at(0, first_graft), Pin.at(9, regraft))
+  expect panic_of(() => apply_to_sample(Stamps.new('F'), [[step]])) == refusal
 }

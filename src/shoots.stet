@@ -178,7 +178,10 @@ fn Rules.new(kind: Species) -> Rules {
   choices = kind.shoots('A').size
   shoots = (kind.shoots('A') + kind.shoots('B')).map(text => Shoot(text, choices))
   var stamps = Stamps.new(species.stem)
-  for choice, shoot in shoots { stamps.set_shoot(choice, shoot.words, shoot.root) }
+  for choice, shoot in shoots {
+    stamps.set_shoot(choice, if choice < choices { 'A' } else { 'B' }, shoot.words, shoot.root)
+  }
+
   for choice, twig in twigs { stamps.set_twig(choice, twig.words, twig.root) }
   Rules { shoots, choices, stamps }
 }

@@ -55,6 +55,12 @@ pub fn Word.is_address(self) -> Bool { (@bits & address_flag) != 0 }
 
 pub fn Word.is_ascii_atom(self) -> Bool { (@bits & ~((0x7f << value_shift) | tag_mask)) == 0 }
 
+pub fn Word.is_packed_atom(self, atom: u8) -> Bool {
+  claim result == (@tag() is :next | :end and not @is_address() and @value() == atom)
+
+  (@bits | tag_bits(:end)) == of_atom(:end, atom).bits
+}
+
 // Returns the address or the atom.
 pub fn Word.value(self) -> Address { @bits >> value_shift }
 
