@@ -1,6 +1,6 @@
 // A CDR-coded list heap. A list is packed into consecutive words, one for each cell, and a word's
 // tag takes the place of the link to the next cell. Words are handed out in order and never freed.
-part batch
+part batch, layout
 
 import ./word { Address, Row, RowOffset, Tag, Word, row_words }
 
@@ -24,12 +24,14 @@ pub type Heap {
   cell_distances: ProofOnly<List<Int>> = proof_only([]),
 }
   claim @size <= @memory.size <= @capacity
+  // No two cells share a word, no word is lost, and every address leads where it should.
+  claim @layout().is_sound()
 
 // A call that fails with this has changed nothing.
 pub data Full {}
 
 pub fn Heap.new(capacity: Capacity) -> Heap {
-  claim result.is_sound() and result.used() == 0 and result.capacity == capacity
+  claim result.used() == 0 and result.capacity == capacity
 
   Heap { capacity }
 }
@@ -64,21 +66,16 @@ fn Heap.make_room(edit self, words: Size) {
   @memory = larger
 }
 
-fn Heap.push(edit self, held: Word) {
-  @memory[@size] = held
-  @size += 1
-}
-
 // Makes a packed run of the items, and returns its first cell.
 pub fn Heap.pack(edit self, items: [Item]) -> Cell {
   require items.size > 0
+  proved require every item in items { @can_hold(item) }
 
+  claim never panics
   claim fails == (old @used() + items.size > @capacity)
   claim if fails { identical(self, old self) } else { @used() == old @used() + items.size }
-
-  spec starts_sound = (old self).is_sound() and every item in items { (old self).can_hold(item) }
-  claim if succeeds and starts_sound { @is_sound() and @keeps_all_of(old self) }
-  claim if succeeds and starts_sound {
+  claim if succeeds { @keeps_all_of(old self) and @has(result) }
+  claim if succeeds {
     every cell: Cell {
       index = cell.address - result.address
       if 0 <= index < items.size {
@@ -114,11 +111,17 @@ pub fn Heap.pack(edit self, items: [Item]) -> Cell {
 
 // Copies in the whole of another heap, word for word, and returns the copy of its cell `root`.
 pub fn Heap.copy_in(edit self, source: Heap, root: Cell) -> Cell {
+  proved require source.has(root)
+
+  claim never panics
   claim fails == (old @used() + source.used() > @capacity)
   claim if fails { identical(self, old self) } else { @used() == old @used() + source.used() }
-  claim if succeeds and (old self).is_sound() and source.is_sound() and source.has(root) {
-    @is_sound() and @keeps_all_of(old self) and @has(result) and not (old self).has(result)
+  claim if succeeds {
+    @keeps_all_of(old self) and @has(result) and not (old self).has(result)
   }
+
+  // The copy reads as the source does.
+  claim if succeeds { @has_copy(source, old @used()) }
 
   // Each word is the source's, with any address in it moved along by as much as the root was.
   claim if succeeds {
@@ -152,7 +155,7 @@ fn Heap.locate(self, cell: Cell) -> Address {
 }
 
 pub fn Heap.item(self, cell: Cell) -> Item {
-  claim if @is_sound() and @has(cell) { @can_hold(result) }
+  claim if @has(cell) { @can_hold(result) }
 
   decode(@words()[@locate(cell)])
 }
@@ -162,7 +165,7 @@ pub fn Heap.tag(self, cell: Cell) -> Tag { @words()[cell.address].tag() }
 
 // Returns the cell after this one, or none at the end of the list.
 pub fn Heap.next(self, cell: Cell) -> Cell? {
-  claim if @is_sound() and @has(cell) and result is some(after) { @has(after) }
+  claim if @has(cell) and result is some(after) { @has(after) }
 
   home = @words()[cell.address]
   match home.tag() {
@@ -175,15 +178,13 @@ pub fn Heap.next(self, cell: Cell) -> Cell? {
 
 // Changes what a cell holds, which never moves it.
 pub fn Heap.set_item(edit self, cell: Cell, item: Item) {
+  proved require @has(cell) and @can_hold(item)
+
+  claim never panics
   claim @used() == old @used()
-  claim if (old self).is_sound() and (old self).has(cell) and (old self).can_hold(item) {
-    @is_sound()
-      and @has(cell)
-      and @item(cell) == item
-      and @next(cell) == (old self).next(cell)
-      and every other: Cell {
-        if (old self).has(other) and other != cell { @keeps(old self, other) }
-      }
+  claim @has(cell) and @item(cell) == item and @next(cell) == (old self).next(cell)
+  claim every other: Cell {
+    if (old self).has(other) and other != cell { @keeps(old self, other) }
   }
 
   at = @locate(cell)
@@ -202,6 +203,9 @@ pub fn Heap.graft_words(self, stock: Cell) -> Size {
 // Splices a new cell into a list, just after `stock`, and returns it. If the stock is packed, it
 // has no room for a link, so it moves to a linked pair and leaves a forwarder.
 pub fn Heap.graft(edit self, stock: Cell, item: Item) -> Cell {
+  proved require @has(stock) and @can_hold(item)
+
+  claim never panics
   claim fails == (old @used() + (old self).graft_words(stock) > @capacity)
   claim if fails {
     identical(self, old self)
@@ -209,11 +213,10 @@ pub fn Heap.graft(edit self, stock: Cell, item: Item) -> Cell {
     @used() == old @used() + (old self).graft_words(stock)
   }
 
-  spec starts_sound = (old self).is_sound() and (old self).has(stock) and (old self).can_hold(item)
-  claim if succeeds and starts_sound { @is_sound() and @has(result) and not (old self).has(result) }
+  claim if succeeds { @has(result) and not (old self).has(result) }
 
   // This is all that a splice does to plain linked lists.
-  claim if succeeds and starts_sound {
+  claim if succeeds {
     @next(stock) == result
       and @item(result) == item
       and @next(result) == (old self).next(stock)
@@ -223,14 +226,14 @@ pub fn Heap.graft(edit self, stock: Cell, item: Item) -> Cell {
   }
 
   // No reference is harmed, not even the stock's.
-  claim if succeeds and starts_sound {
+  claim if succeeds {
     every cell: Cell {
       if (old self).has(cell) { @has(cell) and @item(cell) == (old self).item(cell) }
     }
   }
 
   // A packed stock moves, and nothing else does.
-  claim if succeeds and starts_sound {
+  claim if succeeds {
     every cell: Cell {
       if (old self).has(cell) {
         if cell == stock and (old self).tag(cell) is :next | :end {
@@ -244,24 +247,27 @@ pub fn Heap.graft(edit self, stock: Cell, item: Item) -> Cell {
 
   @make_room(@graft_words(stock))
 
+  (tag, home, held, rest) = (@tag(stock), @locate(stock), @item(stock), @next(stock))
   scion = Cell { address: Address(@size) }
-  if @next(stock) is some(rest) {
-    @push(encode(:linked, item))
-    @push(link_to(rest))
+  if rest is some(after) {
+    @memory[@size] = encode(:linked, item)
+    @memory[@size + 1] = link_to(after)
+    @size += 2
     @cell_distances = proof_only(@cell_distances + [0, 1])
   } else {
-    @push(encode(:end, item))
+    @memory[@size] = encode(:end, item)
+    @size += 1
     @cell_distances = proof_only(@cell_distances + [0])
   }
 
-  match @tag(stock) {
-    :linked | :moved => @memory[@locate(stock) + 1] = link_to(scion)
+  match tag {
+    :linked | :moved => @memory[home + 1] = link_to(scion)
     :next | :end => {
-      held = @item(stock)
       pair = Address(@size)
       @memory[stock.address] = word.of_address(:moved, pair)
-      @push(encode(:linked, held))
-      @push(link_to(scion))
+      @memory[pair] = encode(:linked, held)
+      @memory[pair + 1] = link_to(scion)
+      @size += 2
       @cell_distances =
         proof_only(@cell_distances + [Int(pair) - stock.address, Int(pair) + 1 - stock.address])
     }
@@ -270,7 +276,7 @@ pub fn Heap.graft(edit self, stock: Cell, item: Item) -> Cell {
   scion
 }
 
-// Nothing reads a link's own tag, since a link is only reached from the word before it.
+// A link's own tag mustn't be `linked`, since that's how the word after one is known for a link.
 fn link_to(cell: Cell) -> Word { word.of_address(:end, cell.address) }
 
 fn encode(tag: Tag, item: Item) -> Word {
@@ -287,7 +293,7 @@ fn decode(held: Word) -> Item {
 // The claims above are written in terms of these definitions, which are never compiled.
 
 // Whether the reference is to one of this heap's cells, and not to a link or a moved cell's pair.
-pub spec fn Heap.has(self, cell: Cell) -> Bool { @is_cell(cell.address) }
+pub spec fn Heap.has(self, cell: Cell) -> Bool { @layout().is_cell(cell.address) }
 
 pub spec fn Heap.can_hold(self, item: Item) -> Bool {
   match item {
@@ -297,48 +303,79 @@ pub spec fn Heap.can_hold(self, item: Item) -> Bool {
 }
 
 // Whether a cell of the earlier heap is still here, with the same item and the same next cell.
-spec fn Heap.keeps(self, earlier: Heap, cell: Cell) -> Bool {
+pub spec fn Heap.keeps(self, earlier: Heap, cell: Cell) -> Bool {
   @has(cell) and @item(cell) == earlier.item(cell) and @next(cell) == earlier.next(cell)
 }
 
-spec fn Heap.keeps_all_of(self, earlier: Heap) -> Bool {
+pub spec fn Heap.keeps_all_of(self, earlier: Heap) -> Bool {
   every cell: Cell {
     if earlier.has(cell) { @keeps(earlier, cell) }
   }
 }
 
-// No two cells share a word, and every item, link and forwarder leads where it should.
-pub spec fn Heap.is_sound(self) -> Bool {
-  @cell_distances.size == @size and every at in 0..@size {
-    if @is_cell(at) { @is_sound_cell(at) }
+// Whether each of the source's cells has a copy here, `offset` words further on. A copy holds the
+// same atom or the copy of the same list, and is followed by the copy of the same cell.
+pub spec fn Heap.has_copy(self, source: Heap, offset: Int) -> Bool {
+  0 <= offset and offset + source.size <= @size and every original: Cell {
+    every cell: Cell {
+      if source.has(original) and cell.address == original.address + offset {
+        @has(cell)
+          and match source.item(original) {
+            :atom(atom) => @item(cell) == :atom(atom)
+            :list(first) =>
+              @item(cell) is :list(copied) and copied.address == first.address + offset
+          }
+          and match source.next(original) {
+            some(after) => @next(cell) is some(copied) and copied.address == after.address + offset
+            none => @next(cell) is none
+          }
+      }
+    }
   }
 }
 
-spec fn Heap.is_cell(self, at: Int) -> Bool { @is_part_of(at, at) }
+// Whether no reader could tell this cell's list from the source's, in that many moves along lists
+// and into them.
+pub spec fn Heap.reads_as(self, cell: Cell, source: Heap, original: Cell, moves: Int) -> Bool {
+  require @has(cell), source.has(original)
+  decreases moves
 
-spec fn Heap.is_part_of(self, at: Int, cell: Int) -> Bool {
-  0 <= at < @size and at < @cell_distances.size and at - @cell_distances[at] == cell
-}
+  if moves <= 0 { return true }
+  has_same_item = match source.item(original) {
+    :atom(atom) => @item(cell) == :atom(atom)
+    :list(first) => @item(cell) is :list(copied) and @reads_as(copied, source, first, moves - 1)
+  }
 
-spec fn Heap.is_sound_cell(self, at: Int) -> Bool {
-  0 <= at < @size and match @memory[at].tag() {
-    :next => @is_item(@memory[at]) and @is_cell(at + 1)
-    :end => @is_item(@memory[at])
-    :linked => @is_pair(at, at)
-    :moved =>
-      @memory[at].is_address() and @memory[at].value() > at and @is_pair(@memory[at].value(), at)
+  has_same_item and match source.next(original) {
+    some(after) => @next(cell) is some(copied) and @reads_as(copied, source, after, moves - 1)
+    none => @next(cell) is none
   }
 }
 
-spec fn Heap.is_pair(self, at: Int, cell: Int) -> Bool {
-  @is_part_of(at, cell)
-    and @memory[at].tag() == :linked
-    and @is_item(@memory[at])
-    and @is_part_of(at + 1, cell)
-    and @memory[at + 1].is_address()
-    and @is_cell(@memory[at + 1].value())
+// A copy reads as its source's list, however far it's followed.
+pub proof fn copy_reads_as_source(
+  store: Heap,
+  cell: Cell,
+  source: Heap,
+  original: Cell,
+  moves: Int,
+) {
+  require source.has(original), store.has_copy(source, Int(cell.address) - original.address)
+  decreases moves
+  claim store.reads_as(cell, source, original, moves)
+
+  if moves <= 0 { return }
+  if source.item(original) is :list(first) and store.item(cell) is :list(copied) {
+    copy_reads_as_source(store, copied, source, first, moves - 1)
+  }
+
+  if source.next(original) is some(after) and store.next(cell) is some(copied) {
+    copy_reads_as_source(store, copied, source, after, moves - 1)
+  }
 }
 
-spec fn Heap.is_item(self, held: Word) -> Bool {
-  if held.is_address() { @is_cell(held.value()) } else { held.value() <= 255 }
+// Reading one of a heap's own cells never panics.
+pub proof fn own_cells_can_be_read(store: Heap, cell: Cell) {
+  require store.has(cell)
+  claim store.item(cell) returns _ and store.next(cell) returns _ and store.tag(cell) returns _
 }

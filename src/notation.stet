@@ -7,6 +7,8 @@ const brackets = ascii_set("[]")
 
 // Packs each list in the text as one run, and returns the outermost.
 pub fn pack(edit store: Heap, text: Str) -> Cell {
+  claim if succeeds { store.has(result) }
+
   var input = scan.new(text)
   root = pack_list(edit store, edit input)
   input.expect_end()
@@ -15,14 +17,20 @@ pub fn pack(edit store: Heap, text: Str) -> Cell {
 
 // Packs a built-in list in a heap of its own.
 pub fn packed(text: Str) -> (Heap, Cell) {
+  claim result.0.has(result.1)
+
   var store = Heap.new(text.size)
   root = pack(edit store, text) catch _ { panic("the built-in lists are well formed") }
   (store, root)
 }
 
 fn pack_list(edit store: Heap, edit input: scan.Scanner) -> Cell {
+  claim if succeeds { store.has(result) and store.keeps_all_of(old store) }
+
   var items = List<Item>()
   loop {
+    invariant store.keeps_all_of(old store) and every item in items { store.can_hold(item) }
+
     for atom in input.eat_until_one_of(brackets).bytes { items.push(:atom(atom)) }
     if not input.eat("[") { break }
     items.push(:list(pack_list(edit store, edit input)))
