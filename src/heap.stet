@@ -1,6 +1,6 @@
 // A CDR-coded list heap. A list is packed into consecutive words, one for each cell, and a word's
 // tag takes the place of the link to the next cell. Words are handed out in order and never freed.
-part batch, layout
+part batch, layout, stamping, stamps
 
 import ./word { Address, Row, RowOffset, Tag, Word, row_words }
 
