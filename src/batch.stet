@@ -3,10 +3,11 @@ part of heap
 // Many changes to a heap at once, on all cores. They're listed in batches first, which only reads
 // the heap and says how many words each batch takes. So every batch knows where its words go, and
 // the heap ends up word for word as if the changes had been made one at a time.
-import ./pins { Label, Pin, PinRow, Pins, label_count }
+import ./pins { Label, Pin, PinRow, Pins, label_count, with_label }
 
 // A list of changes. Of the batches that are applied together, only one step may name each cell.
 pub type Batch { steps: Pins, counts: [Size; label_count] }
+  claim every action in 0..label_count { @counts[action] == with_label(@steps.all(), action) }
 
 // Returns the batch of the steps that `list` adds, of which there may be up to `most`.
 pub inline fn Batch.new(most: Size, list: fn(edit Steps)) -> Batch {
@@ -59,40 +60,140 @@ pub fn Batch.first_grafts(self, twig: TwigChoice) -> Size { @counts[first_graft 
 pub fn Batch.regrafts(self, twig: TwigChoice) -> Size { @counts[regraft + twig] }
 
 fn Batch.words(self, stamps: Stamps) -> Size {
+  claim never panics
+  claim result == stamps.words_for(@steps.all())
+
+  proof words_by_action(stamps, @steps.all(), label_count)
   var words = 0
-  for action, count in @counts { words += count * stamps.by_action[action].words.size }
+  for action, count in @counts {
+    invariant words == stamps.words_below(@steps.all(), action)
+
+    words += count * stamps.by_action[action].words.size
+  }
+
   words
 }
 
 // Drops the first step that doesn't fit, and all that follow it.
 fn Batch.cut_to(edit self, stamps: Stamps, room: Size) {
+  spec listed = (old self).steps.all()
+  claim never panics
+  claim @steps.all().is_prefix_of(listed) and stamps.words_for(@steps.all()) <= room
+  claim if listed.get(@steps.all().size) is some(dropped) {
+    stamps.words_for(@steps.all()) + stamps.size_of(dropped) > room
+  }
+
   var words = @words(stamps)
   while words > room {
+    invariant @steps.all().is_prefix_of(listed) and words == stamps.words_for(@steps.all())
+    invariant every action in 0..label_count { @counts[action] == with_label(@steps.all(), action) }
+    invariant if listed.get(@steps.all().size) is some(dropped) {
+      words + stamps.size_of(dropped) > room
+    }
+
     action = @steps.pop().label()
     @counts[action] -= 1
     words -= stamps.by_action[action].words.size
   }
 }
 
+// Drops the first step that doesn't fit in `room` words, and all that follow it in any batch.
+// Returns whether they all fit.
+fn cut_to_fit(edit batches: [Batch], stamps: Stamps, room: Size) -> Bool {
+  claim never panics
+  claim stamps.words_for_all(batches) <= room
+  claim if result {
+    identical(batches, old batches)
+  } else {
+    any k in 0..batches.size {
+      is_cut_in(k, batches, old batches, stamps, room - stamps.words_for_all(batches))
+    }
+  }
+
+  var left = room
+  for k in 0..batches.size {
+    invariant identical(batches, old batches) and left == room - stamps.words_for_all(batches[..k])
+
+    words = batches[k].words(stamps)
+    if words > left {
+      batches[k].cut_to(stamps, left)
+      for later in k + 1..batches.size {
+        invariant every j in k + 1..later { batches[j].steps.all().is_empty() }
+
+        batches[later].clear()
+      }
+
+      prove stamps.words_for_all(batches[k + 1..]) == 0
+      prove identical(batches[..k], (old batches)[..k])
+      prove stamps.words_for_all(batches) == room - left + stamps.words_for(batches[k].steps.all())
+      prove is_cut_in(k, batches, old batches, stamps, room - stamps.words_for_all(batches))
+      return false
+    }
+
+    left -= words
+  }
+
+  true
+}
+
+fn Batch.clear(edit self) {
+  @steps.clear()
+  @counts = [0; label_count]
+}
+
+// Whether `kept` is all of `listed` up to a step of batch `k`, which needs more than `spare` words.
+spec fn is_cut_in(k: Int, kept: [Batch], listed: [Batch], stamps: Stamps, spare: Int) -> Bool {
+  0 <= k < kept.size == listed.size
+    and (every earlier in 0..k { identical(kept[earlier], listed[earlier]) })
+    and kept[k].steps.all().is_prefix_of(listed[k].steps.all())
+    and (every later in k + 1..kept.size { kept[later].steps.all().is_empty() })
+    and listed[k].steps.all().get(kept[k].steps.all().size) is some(dropped)
+    and stamps.size_of(dropped) > spare
+}
+
+spec fn Stamps.size_of(self, step: Pin) -> Int {
+  claim 0 <= result <= row_words
+
+  @by_action[step.label()].words.size
+}
+
+// How many words the steps add.
+spec fn Stamps.words_for(self, steps: [Pin]) -> Int {
+  claim 0 <= result <= row_words * steps.size
+
+  steps.sum(step => @size_of(step))
+}
+
+pub spec fn Stamps.words_for_all(self, batches: [Batch]) -> Int {
+  claim result >= 0
+
+  batches.sum(batch => @words_for(batch.steps.all()))
+}
+
+// How many words the steps add whose actions are below `end`, from the count of each action.
+spec fn Stamps.words_below(self, steps: [Pin], end: Int) -> Int {
+  require 0 <= end <= label_count
+  claim 0 <= result <= end * row_words * steps.size
+
+  if end == 0 { return 0 }
+  @words_below(steps, end - 1) + with_label(steps, end - 1) * @by_action[end - 1].words.size
+}
+
+proof fn words_by_action(stamps: Stamps, steps: [Pin], end: Int) {
+  require 0 <= end <= label_count
+  claim stamps.words_below(steps, end)
+    == steps.sum(step => if step.label() < end { stamps.size_of(step) } else { 0 })
+}
+
 // Makes the batches' changes, in order. If one doesn't fit, this stops there and returns false, and
 // the batches are left with just the steps that were made. It's only tested: it doesn't keep up
 // `cell_distances`, so the claims that need a sound heap say nothing of the one that it leaves.
 pub fn Heap.apply(edit self, stamps: Stamps, edit batches: [Batch]) -> Bool {
+  all_fit = cut_to_fit(edit batches, stamps, @capacity - @size)
+
   // Batch `k` gets the new words from `bounds[k]` up to `bounds[k + 1]`.
-  var bounds: List<Int> = [0], all_fit = true
-  for k, edit batch in batches {
-    room = @capacity - @size - bounds[k]
-    if not all_fit {
-      batch = Batch(0, (edit _) => {})
-    }
-
-    if batch.words(stamps) > room {
-      batch.cut_to(stamps, room)
-      all_fit = false
-    }
-
-    bounds.push(bounds[k] + batch.words(stamps))
-  }
+  var bounds: List<Int> = [0]
+  for k, batch in batches { bounds.push(bounds[k] + batch.words(stamps)) }
 
   start = @size
   added = bounds[batches.size]

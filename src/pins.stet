@@ -17,7 +17,9 @@ pub fn Pin.label(self) -> Label { Int(u32(self) & 7) }
 const row_pins = 8
 
 // A few pins in a small list, which can be added all at once for any copy of that list.
-pub type PinRow { bits: [SmallBits; row_pins] = [0; row_pins], root: u8, size: u8 = 0 }
+pub type PinRow { bits: [SmallBits; row_pins] = [0; row_pins], root: u8, size: RowSize = 0 }
+
+type RowSize = u8 where it <= row_pins
 
 pub fn PinRow.new(root: Address) -> PinRow { PinRow { root: u8(root) } }
 
@@ -30,6 +32,7 @@ pub type Pins {
   slots: List<Pin>,  // Those in use, and then room for more.
   size: Size = 0,
 }
+  claim @size <= @slots.size
 
 // Returns an empty list, to which at most `most` pins may be added.
 pub fn Pins.new(most: Size) -> Pins { Pins { slots: List.filled(most + row_pins, Pin(0)) } }
@@ -60,19 +63,36 @@ pub inline fn Pins.add_row(edit self, row: PinRow, root: Address) {
 }
 
 pub fn Pins.pop(edit self) -> Pin {
+  claim (old self).all() == @all() + [result]
+
   @size -= 1
   @slots[@size]
 }
 
+// How many of the pins have this label.
+pub spec fn with_label(pins: [Pin], label: Int) -> Int { pins.count(pin => pin.label() == label) }
+
 pub simd fn Pins.count_labels(self) -> [Size; label_count] {
+  claim never panics
+  claim every label in 0..label_count { result[label] == with_label(@all(), label) }
+
   var counts: [Size; label_count] = [0; label_count]
   pins = @all()
   for start in 0..pins.size by 4096 {
+    invariant every label in 0..label_count { counts[label] == with_label(pins[..start], label) }
+
     // Counts that are known to fit in 32 bits take half as many vector instructions.
     size = min(pins.size - start, 4096)
     for label in 0..label_count {
+      invariant every other in 0..label_count {
+        counts[other] == with_label(pins[..if other < label { start + size } else { start }], other)
+      }
+
       var count: u32 = 0
       for at in 0..size {
+        invariant count <= at
+        invariant counts[label] + count == with_label(pins[..start + at], label)
+
         count += if (u32(pins[start + at]) & 7) == u32(label) { 1 } else { 0 }
       }
 
