@@ -13,15 +13,25 @@ type Action = Label
 const first_graft = 4
 const regraft = 6
 
-// The new words of an action, as they'd be at address 0.
+// The new words of an action, as they'd be at address 0. It has none until it's set.
 type Stamp {
   words: Row,
   target: u8,  // Which of them the old word comes to refer to.
   site: u8,    // The atom that the old word has to hold, unless it's a link.
+  // The list that it copies. Only the proofs use these.
+  source: ProofOnly<Heap>,
+  root: ProofOnly<Cell>,
 }
 
-fn Stamp.new(words: [Word], target: Address, site: u8) -> Stamp {
-  Stamp { words: Row(words), target: u8(target), site }
+// Returns a stamp of the source's words, followed by `pairs`.
+fn Stamp.new(source: Heap, root: Cell, pairs: [Word], target: Address, site: u8) -> Stamp {
+  Stamp {
+    words: Row(source.words() + pairs),
+    target: u8(target),
+    site,
+    source: proof_only(source),
+    root: proof_only(root),
+  }
 }
 
 // The lists that batches can copy into a heap.
@@ -29,23 +39,75 @@ pub type Stamps {
   by_action: [Stamp; label_count],
   stock: u8,  // The atom in every cell that they graft onto.
 }
+  claim every action in 0..label_count {
+    @by_action[action].words.size == 0 or @by_action[action].is_for(action)
+  }
 
 pub fn Stamps.new(stock: u8) -> Stamps {
-  Stamps { by_action: [Stamp([], 0, 0); label_count], stock }
+  claim every action in 0..label_count { result.is_unset(action) }
+
+  Stamps { by_action: [Stamp(Heap.new(0), Cell.at(0), [], 0, 0); label_count], stock }
 }
 
 // The shoot only goes in a cell that holds the atom `bud`.
 pub fn Stamps.set_shoot(edit self, choice: ShootChoice, bud: u8, source: Heap, root: Cell) {
-  @by_action[choice] = Stamp(source.words(), root.address, bud)
+  proved require source.has(root)
+
+  claim @has_shoot(choice, bud, source, root)
+  claim every action in 0..label_count {
+    action == choice or identical(@by_action[action], (old self).by_action[action])
+  }
+
+  @by_action[choice] = Stamp(source, root, [], root.address, bud)
 }
 
 // A graft's words are the twig, the new cell's pair and any pair for the stock. The blank is for
 // the link to the rest of the stock's list.
 pub fn Stamps.set_twig(edit self, choice: TwigChoice, source: Heap, root: Cell) {
+  proved require source.has(root)
+
+  claim @has_twig(choice, source, root)
+  claim every action in 0..label_count {
+    action == first_graft + choice
+      or action == regraft + choice
+      or identical(@by_action[action], (old self).by_action[action])
+  }
+
   scion = Cell { address: Address(source.size) }
-  var words = copy source.words()
-  words.extend([encode(:linked, :list(root)), word.blank])
-  @by_action[regraft + choice] = Stamp(words, scion.address, @stock)
-  words.extend([word.of_atom(:linked, @stock), link_to(scion)])
-  @by_action[first_graft + choice] = Stamp(words, scion.address + 2, @stock)
+  pairs = [encode(:linked, :list(root)), word.blank, word.of_atom(:linked, @stock), link_to(scion)]
+  @by_action[regraft + choice] = Stamp(source, root, pairs[..2], scion.address, @stock)
+  @by_action[first_graft + choice] = Stamp(source, root, pairs, scion.address + 2, @stock)
+}
+
+// The claims above are written in terms of these definitions, which are never compiled.
+
+pub spec fn Stamps.is_unset(self, action: Label) -> Bool { @by_action[action].words.size == 0 }
+
+pub spec fn Stamps.has_shoot(self, choice: ShootChoice, bud: u8, source: Heap, root: Cell) -> Bool {
+  @by_action[choice].copies(source, root) and @by_action[choice].site == bud
+}
+
+pub spec fn Stamps.has_twig(self, choice: TwigChoice, source: Heap, root: Cell) -> Bool {
+  @by_action[first_graft + choice].copies(source, root)
+    and @by_action[regraft + choice].copies(source, root)
+}
+
+spec fn Stamp.copies(self, source: Heap, root: Cell) -> Bool {
+  @words.size > 0 and identical(@source, source) and @root == root
+}
+
+// Whether it has the source's words, and then the pairs that this action needs.
+spec fn Stamp.is_for(self, action: Int) -> Bool {
+  scion = @source.size
+  pair_words = if action >= regraft { 2 } else if action >= first_graft { 4 } else { 0 }
+  @source.has(@root)
+    and @words.size == scion + pair_words
+    and (every at in 0..scion { @words.word(at) == @source.memory[at] })
+    and @target == (if pair_words == 0 { Int(@root.address) } else { @words.size - 2 })
+    and (pair_words < 2
+      or (@words.word(scion).has_address(:linked, @root.address)
+        and not @words.word(scion + 1).is_address()))
+    and (pair_words < 4
+      or (@words.word(scion + 2).has_atom(:linked, @site)
+        and @words.word(scion + 3).has_address(:end, scion)))
 }

@@ -73,10 +73,23 @@ pub fn Word.pointed_at(self, address: Address) -> Word {
 
 // Returns the word as it would be if all that it refers to were `offset` words further on.
 pub fn Word.relocated(self, offset: Address) -> Word {
-  claim result.tag() == @tag() and result.is_address() == @is_address()
-  claim result.value() == @value() + if @is_address() { offset } else { 0 }
+  claim result.is_relocated(self, offset)
 
   if @is_address() { Word { bits: @bits + (offset << value_shift) } } else { self }
+}
+
+pub spec fn Word.is_relocated(self, original: Word, offset: Int) -> Bool {
+  @tag() == original.tag()
+    and @is_address() == original.is_address()
+    and @value() == original.value() + if original.is_address() { offset } else { 0 }
+}
+
+pub spec fn Word.has_address(self, tag: Tag, address: Int) -> Bool {
+  @tag() == tag and @is_address() and @value() == address
+}
+
+pub spec fn Word.has_atom(self, tag: Tag, atom: u8) -> Bool {
+  @tag() == tag and not @is_address() and @value() == atom
 }
 
 // This many words fill a few vectors.
@@ -91,15 +104,27 @@ pub type Row {
   address_masks: [u32; row_words],
   pub readonly size: RowSize,
 }
+  claim every at in 0..row_words { @address_masks[at] == address_mask(Word { bits: @bits[at] }) }
+
+fn address_mask(held: Word) -> u32 {
+  if held.is_address() { u32.max_value() } else { 0 }
+}
 
 pub type SmallBits = u32 where it < 256 << value_shift
 pub type RowSize = Int where 0 <= it <= row_words
 
 pub fn Row.new(words: [Word]) -> Row {
+  claim result.size == words.size and every at, held in words { result.word(at) == held }
+
   var row = Row { bits: [0; row_words], address_masks: [0; row_words], size: words.size }
   for at, held in words {
+    invariant every k in 0..at { row.bits[k] == words[k].bits }
+    invariant every k in 0..row_words {
+      row.address_masks[k] == address_mask(Word { bits: row.bits[k] })
+    }
+
     row.bits[at] = held.bits
-    row.address_masks[at] = if held.is_address() { u32.max_value() } else { 0 }
+    row.address_masks[at] = address_mask(held)
   }
 
   row
@@ -108,6 +133,8 @@ pub fn Row.new(words: [Word]) -> Row {
 pub inline fn Row.word(self, at: Int) -> Word { Word { bits: @bits[at] } }
 
 pub inline fn Row.relocated(self, at: Int, offset: RowOffset) -> Word {
+  claim result.is_relocated(@word(at), offset)
+
   Word { bits: @bits[at] + ((offset << value_shift) & @address_masks[at]) }
 }
 
