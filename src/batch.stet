@@ -200,8 +200,14 @@ pub fn Heap.apply(edit self, stamps: Stamps, edit batches: [Batch]) -> Bool {
   @make_room(added) catch _ { panic("the batches were cut to fit") }
 
   // The new words come first, since they copy old links that are about to change.
-  add_words(@memory[..start], edit @memory[start..], bounds, stamps, batches)
-  change_words(edit @memory[..start], bounds, stamps, batches)
+  if not add_words(@memory[..start], edit @memory[start..], bounds, stamps, batches) {
+    refuse_step()
+  }
+
+  if not change_words(edit @memory[..start], bounds, stamps, batches) { refuse_step() }
   @size = start + added
   all_fit
 }
+
+// Nothing is proved of the code that lists steps, so each is checked as it's made.
+fn refuse_step() -> never { panic("a batch has a step that doesn't suit its cell") }

@@ -81,7 +81,7 @@ pub fn Stamps.set_twig(edit self, choice: TwigChoice, source: Heap, root: Cell) 
 
 // The claims above are written in terms of these definitions, which are never compiled.
 
-pub spec fn Stamps.is_unset(self, action: Label) -> Bool { @by_action[action].words.size == 0 }
+spec fn Stamps.is_unset(self, action: Action) -> Bool { @by_action[action].words.size == 0 }
 
 pub spec fn Stamps.has_shoot(self, choice: ShootChoice, bud: u8, source: Heap, root: Cell) -> Bool {
   @by_action[choice].copies(source, root) and @by_action[choice].site == bud
@@ -97,7 +97,7 @@ spec fn Stamp.copies(self, source: Heap, root: Cell) -> Bool {
 }
 
 // Whether it has the source's words, and then the pairs that this action needs.
-spec fn Stamp.is_for(self, action: Int) -> Bool {
+spec fn Stamp.is_for(self, action: Action) -> Bool {
   scion = @source.size
   pair_words = if action >= regraft { 2 } else if action >= first_graft { 4 } else { 0 }
   @source.has(@root)
