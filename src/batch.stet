@@ -184,30 +184,3 @@ proof fn words_by_action(stamps: Stamps, steps: [Pin], end: Int) {
   claim stamps.words_below(steps, end)
     == steps.sum(step => if step.label() < end { stamps.size_of(step) } else { 0 })
 }
-
-// Makes the batches' changes, in order. If one doesn't fit, this stops there and returns false, and
-// the batches are left with just the steps that were made. It's only tested: it doesn't keep up
-// `cell_distances`, so the claims that need a sound heap say nothing of the one that it leaves.
-pub fn Heap.apply(edit self, stamps: Stamps, edit batches: [Batch]) -> Bool {
-  all_fit = cut_to_fit(edit batches, stamps, @capacity - @size)
-
-  // Batch `k` gets the new words from `bounds[k]` up to `bounds[k + 1]`.
-  var bounds: List<Int> = [0]
-  for k, batch in batches { bounds.push(bounds[k] + batch.words(stamps)) }
-
-  start = @size
-  added = bounds[batches.size]
-  @make_room(added) catch _ { panic("the batches were cut to fit") }
-
-  // The new words come first, since they copy old links that are about to change.
-  if not add_words(@memory[..start], edit @memory[start..], bounds, stamps, batches) {
-    refuse_step()
-  }
-
-  if not change_words(edit @memory[..start], bounds, stamps, batches) { refuse_step() }
-  @size = start + added
-  all_fit
-}
-
-// Nothing is proved of the code that lists steps, so each is checked as it's made.
-fn refuse_step() -> never { panic("a batch has a step that doesn't suit its cell") }

@@ -1,7 +1,7 @@
 // A CDR-coded list heap. A list is packed into consecutive words, one for each cell, and a word's
 // tag takes the place of the link to the next cell. Words are handed out in order and never freed.
-part batch, layout, new_words, old_words, stamps
-part proofs/new_words, proofs/old_words
+part apply, batch, layout, new_words, old_words, stamps
+part proofs/apply, proofs/new_words, proofs/old_words
 
 import ./word { Address, Row, RowOffset, Tag, Word, row_words }
 

@@ -81,6 +81,16 @@ pub fn Stamps.set_twig(edit self, choice: TwigChoice, source: Heap, root: Cell) 
 
 // The claims above are written in terms of these definitions, which are never compiled.
 
+// The atoms that its shoots can replace.
+pub spec fn Stamps.buds(self) -> [u8] {
+  claim every bud: u8 {
+    result.has(bud)
+      == any choice in 0..first_graft { not @is_unset(choice) and @by_action[choice].site == bud }
+  }
+
+  @by_action[..first_graft].filter(stamp => stamp.words.size > 0).map(stamp => stamp.site)
+}
+
 spec fn Stamps.is_unset(self, action: Action) -> Bool { @by_action[action].words.size == 0 }
 
 pub spec fn Stamps.has_shoot(self, choice: ShootChoice, bud: u8, source: Heap, root: Cell) -> Bool {
