@@ -10,7 +10,7 @@ pub fn Heap.apply(edit self, stamps: Stamps, edit batches: [Batch]) -> Bool {
   claim if (old self).can_apply(stamps, old batches) { refuse_step never called }
 
   // It keeps every step up to the first that doesn't fit, and takes just those steps' words.
-  claim @capacity == old @capacity and @used() == old @used() + stamps.words_for_all(batches)
+  claim @used() == old @used() + stamps.words_for_all(batches)
   claim if result {
     identical(batches, old batches)
   } else {
@@ -101,22 +101,6 @@ pub spec fn Heap.can_apply(self, stamps: Stamps, batches: [Batch]) -> Bool {
   stamps.can_apply(batches, @words())
 }
 
-// Whether each of the earlier heap's cells is still here and holds what it did, except that one of
-// these buds may have become a list. And none has moved for a second time.
-pub spec fn Heap.has_grown_from(self, earlier: Heap, buds: [u8]) -> Bool {
-  every cell: Cell {
-    if earlier.has(cell) {
-      is_opened = @has(cell)
-        and earlier.item(cell) is :atom(bud)
-        and buds.has(bud)
-        and @item(cell) is :list(_)
-      @has(cell)
-        and (@item(cell) == earlier.item(cell) or is_opened)
-        and (earlier.tag(cell) != :moved or @memory[cell.address] == earlier.memory[cell.address])
-    }
-  }
-}
-
 // Whether the step's word is the cell's own, or its link.
 pub spec fn Heap.is_step_on(self, step: Pin, cell: Cell) -> Bool {
   @has(cell) and @layout().is_part_of(step.address(), cell.address)
@@ -129,9 +113,7 @@ pub spec fn Heap.keeps_others(self, earlier: Heap, batches: [Batch]) -> Bool {
       every step in batch.steps.all() { not earlier.is_step_on(step, cell) }
     }
 
-    if earlier.has(cell) and is_left_alone {
-      @keeps(earlier, cell) and @memory[cell.address] == earlier.memory[cell.address]
-    }
+    if earlier.has(cell) and is_left_alone { @keeps(earlier, cell) }
   }
 }
 
@@ -166,27 +148,4 @@ spec fn Heap.has_made(self, earlier: Heap, stamps: Stamps, step: Pin, offset: In
         @has_spliced(earlier, cell, offset + stamp.source.size, root)
       }
   }
-}
-
-// Whether the cell held this bud, now holds the list at `root`, and is otherwise as it was.
-spec fn Heap.has_opened(self, earlier: Heap, cell: Cell, bud: u8, root: Int) -> Bool {
-  earlier.item(cell) == :atom(bud)
-    and @holds_list(cell, root)
-    and @next(cell) == earlier.next(cell)
-    and @tag(cell) == earlier.tag(cell)
-}
-
-// Whether a cell at `address`, which holds the list at `root`, has been spliced in after the stock.
-// The stock holds what it did, and has moved unless it was linked.
-spec fn Heap.has_spliced(self, earlier: Heap, stock: Cell, address: Int, root: Int) -> Bool {
-  @next(stock) is some(scion)
-    and scion.address == address
-    and @holds_list(scion, root)
-    and @next(scion) == earlier.next(stock)
-    and @item(stock) == earlier.item(stock)
-    and @tag(stock) == if earlier.tag(stock) == :linked { :linked } else { :moved }
-}
-
-spec fn Heap.holds_list(self, cell: Cell, address: Int) -> Bool {
-  @item(cell) is :list(first) and first.address == address
 }

@@ -6,7 +6,7 @@ import ./census { Census }
 import ./dice { Dice }
 import ./heap { Capacity, Cell, Heap }
 import ./limbs { Crown }
-import ./shoots
+import ./shoots { Shoot }
 import ./species { Species }
 
 pub type Beds = List<Species> where it.size > 0
@@ -35,6 +35,10 @@ pub type Ending =
 
 pub data Garden { heap: Heap, plants: List<Plant>, ending: Ending }
 
+spec fn Garden.has_its_plants(self) -> Bool {
+  every plant in @plants { @heap.has(plant.root) }
+}
+
 // How the work is shared among cores, which never changes the garden.
 pub data Pace {
   crown_cells: Size = 6000,    // A plant is divided into limbs once it has this many cells.
@@ -44,8 +48,20 @@ pub data Pace {
 }
 
 pub fn grow(plan: Plan, pace: Pace = Pace {}) -> Garden {
+  claim result.has_its_plants() and result.heap.used() <= plan.words
+
+  // It only stops early if the heap is all but full.
+  claim if result.ending == :grown {
+    result.plants.size == plan.species.size
+  } else {
+    plan.words - result.heap.used() < shoots.largest_step
+  }
+
   var garden = Garden { heap: Heap.new(plan.words), plants: [], ending: :grown }
-  for kind in plan.species {
+  for _bed, kind in plan.species {
+    invariant garden.has_its_plants() and garden.heap.capacity == plan.words
+    invariant garden.plants.size == _bed
+
     root = shoots.seed.copy_to(edit garden.heap) catch heap.Full(_) {
       garden.ending = :full_while_sowing
       return garden
@@ -56,7 +72,11 @@ pub fn grow(plan: Plan, pace: Pace = Pace {}) -> Garden {
 
   var gardeners = List.filled_by(plan.species.size, bed => Gardener(plan, pace, bed))
   for season in 1..=plan.seasons {
+    invariant garden.has_its_plants() and garden.heap.capacity == plan.words
+
     for bed, edit plant in garden.plants {
+      invariant garden.has_its_plants() and garden.heap.capacity == plan.words
+
       gardeners[bed].tend(edit garden.heap, edit plant, pace) catch heap.Full(_) {
         garden.ending = :full_in_season(season)
         return garden
@@ -89,6 +109,19 @@ fn Gardener.new(plan: Plan, pace: Pace, bed: Size) -> Gardener {
 }
 
 fn Gardener.tend(edit self, edit store: Heap, edit plant: Plant, pace: Pace) {
+  proved require store.has(plant.root)
+
+  // However a plant is tended, and even if the heap fills, no reference to any plant is harmed.
+  claim plant.root == old plant.root and store.has_grown_from(old store, species.buds)
+  claim store.capacity == old store.capacity
+  claim if fails { store.capacity - store.used() < shoots.largest_step }
+
+  // It changes the heap only by batches, and by the two single steps that are also made whole.
+  claim never uses Heap.pack
+  claim never uses Heap.copy_in except [Shoot.open_bud, Shoot.graft_onto]
+  claim never uses Heap.set_item except [Shoot.open_bud]
+  claim never uses Heap.graft except [Shoot.graft_onto]
+
   plant.untouched_from = store.used()
   rules = shoots.rules(@species)
   if @crown is none and plant.census.cells() >= pace.crown_cells {
@@ -105,8 +138,16 @@ fn Gardener.tend(edit self, edit store: Heap, edit plant: Plant, pace: Pace) {
 
 // Gives a list and its branches one season's growth. What's added isn't visited until next season.
 fn Gardener.tend_list(edit self, edit store: Heap, first: Cell, edit counts: Census) {
+  proved require store.has(first)
+
+  claim store.capacity == old store.capacity and store.has_grown_from(old store, species.buds)
+  claim if fails { store.capacity - store.used() < shoots.largest_step }
+
   var rest: Cell? = first
   while rest is some(cell) {
+    invariant store.capacity == old store.capacity and store.has_grown_from(old store, species.buds)
+    invariant if rest is some(due) { store.has(due) }
+
     rest = store.next(cell)
     match store.item(cell) {
       :list(branch) => @tend_list(edit store, branch, edit counts)

@@ -1,6 +1,6 @@
 // A CDR-coded list heap. A list is packed into consecutive words, one for each cell, and a word's
 // tag takes the place of the link to the next cell. Words are handed out in order and never freed.
-part apply, batch, layout, new_words, old_words, stamps
+part apply, batch, layout, new_words, old_words, stamps, terms
 part proofs/apply, proofs/new_words, proofs/old_words
 
 import ./word { Address, Row, RowOffset, Tag, Word, row_words }
@@ -27,6 +27,7 @@ pub type Heap {
   claim @size <= @memory.size <= @capacity
   // No two cells share a word, no word is lost, and every address leads where it should.
   claim @layout().is_sound()
+  claim every method { @capacity == old @capacity }
 
 // A call that fails with this has changed nothing.
 pub data Full {}
@@ -184,9 +185,8 @@ pub fn Heap.set_item(edit self, cell: Cell, item: Item) {
   claim never panics
   claim @used() == old @used()
   claim @has(cell) and @item(cell) == item and @next(cell) == (old self).next(cell)
-  claim every other: Cell {
-    if (old self).has(other) and other != cell { @keeps(old self, other) }
-  }
+  claim @tag(cell) == (old self).tag(cell) and @locate(cell) == (old self).locate(cell)
+  claim @keeps_all_but(old self, cell)
 
   at = @locate(cell)
   @memory[at] = encode(@words()[at].tag(), item)
@@ -221,9 +221,7 @@ pub fn Heap.graft(edit self, stock: Cell, item: Item) -> Cell {
     @next(stock) == result
       and @item(result) == item
       and @next(result) == (old self).next(stock)
-      and every other: Cell {
-        if (old self).has(other) and other != stock { @keeps(old self, other) }
-      }
+      and @keeps_all_but(old self, stock)
   }
 
   // No reference is harmed, not even the stock's.
@@ -289,94 +287,4 @@ fn encode(tag: Tag, item: Item) -> Word {
 
 fn decode(held: Word) -> Item {
   if held.is_address() { :list(Cell { address: held.value() }) } else { :atom(u8(held.value())) }
-}
-
-// The claims above are written in terms of these definitions, which are never compiled.
-
-// Whether the reference is to one of this heap's cells, and not to a link or a moved cell's pair.
-pub spec fn Heap.has(self, cell: Cell) -> Bool { @layout().is_cell(cell.address) }
-
-pub spec fn Heap.can_hold(self, item: Item) -> Bool {
-  match item {
-    :atom(_) => true
-    :list(first) => @has(first)
-  }
-}
-
-// Whether a cell of the earlier heap is still here, with the same item and the same next cell.
-pub spec fn Heap.keeps(self, earlier: Heap, cell: Cell) -> Bool {
-  @has(cell) and @item(cell) == earlier.item(cell) and @next(cell) == earlier.next(cell)
-}
-
-pub spec fn Heap.keeps_all_of(self, earlier: Heap) -> Bool {
-  every cell: Cell {
-    if earlier.has(cell) { @keeps(earlier, cell) }
-  }
-}
-
-// Whether each of the source's cells has a copy here, `offset` words further on. A copy holds the
-// same atom or the copy of the same list, and is followed by the copy of the same cell.
-pub spec fn Heap.has_copy(self, source: Heap, offset: Int) -> Bool {
-  0 <= offset and offset + source.size <= @size and every original: Cell {
-    every cell: Cell {
-      if source.has(original) and cell.address == original.address + offset {
-        @has(cell)
-          and match source.item(original) {
-            :atom(atom) => @item(cell) == :atom(atom)
-            :list(first) =>
-              @item(cell) is :list(copied) and copied.address == first.address + offset
-          }
-          and match source.next(original) {
-            some(after) => @next(cell) is some(copied) and copied.address == after.address + offset
-            none => @next(cell) is none
-          }
-      }
-    }
-  }
-}
-
-// Whether no reader could tell this cell's list from the source's, in that many moves along lists
-// and into them.
-pub spec fn Heap.reads_as(self, cell: Cell, source: Heap, original: Cell, moves: Int) -> Bool {
-  require @has(cell), source.has(original)
-  decreases moves
-
-  if moves <= 0 { return true }
-  has_same_item = match source.item(original) {
-    :atom(atom) => @item(cell) == :atom(atom)
-    :list(first) => @item(cell) is :list(copied) and @reads_as(copied, source, first, moves - 1)
-  }
-
-  has_same_item and match source.next(original) {
-    some(after) => @next(cell) is some(copied) and @reads_as(copied, source, after, moves - 1)
-    none => @next(cell) is none
-  }
-}
-
-// A copy reads as its source's list, however far it's followed.
-pub proof fn copy_reads_as_source(
-  store: Heap,
-  cell: Cell,
-  source: Heap,
-  original: Cell,
-  moves: Int,
-) {
-  require source.has(original), store.has_copy(source, Int(cell.address) - original.address)
-  decreases moves
-  claim store.reads_as(cell, source, original, moves)
-
-  if moves <= 0 { return }
-  if source.item(original) is :list(first) and store.item(cell) is :list(copied) {
-    copy_reads_as_source(store, copied, source, first, moves - 1)
-  }
-
-  if source.next(original) is some(after) and store.next(cell) is some(copied) {
-    copy_reads_as_source(store, copied, source, after, moves - 1)
-  }
-}
-
-// Reading one of a heap's own cells never panics.
-pub proof fn own_cells_can_be_read(store: Heap, cell: Cell) {
-  require store.has(cell)
-  claim store.item(cell) returns _ and store.next(cell) returns _ and store.tag(cell) returns _
 }

@@ -8,6 +8,7 @@ import ./dice { Dice, no_twig }
 import ./heap { Batch, Cell, Heap }
 import ./pins { Pin, Pins }
 import ./shoots { Rules, stem_label }
+import ./species
 
 // All that has grown from a few sites in a row.
 type Limb {
@@ -56,8 +57,13 @@ pub fn Crown.new(
 // Gives the plant one season's growth, in waves of limbs that have about `wave_buds` buds together.
 // Fails with `heap.Full` at the first bud or graft that doesn't fit.
 pub fn Crown.tend(edit self, edit store: Heap, rules: Rules, wave_buds: Size, edit counts: Census) {
+  claim store.capacity == old store.capacity and store.has_grown_from(old store, species.buds)
+  claim if fails { store.capacity - store.used() < shoots.largest_step }
+
   var first = 0
   while first < @limbs.size {
+    invariant store.capacity == old store.capacity and store.has_grown_from(old store, species.buds)
+
     var end = first + 1, buds = @limbs[first].buds
     while end < @limbs.size and buds < wave_buds {
       buds += @limbs[end].buds

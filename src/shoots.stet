@@ -1,7 +1,7 @@
 // The lists that plants are made of, packed when the program is built.
 import ./census { Census }
 import ./dice { no_twig }
-import ./heap { Cell, Heap, Routine, ShootChoice, Stamps }
+import ./heap { Cell, Heap, Routine, ShootChoice, Stamps, shoot_choices, twig_choices }
 import ./notation
 import ./pins { Pin, PinRow }
 import ./species { Species }
@@ -24,6 +24,7 @@ pub type Shoot {
   row: Row,
   lasting_bits: [u32; row_words],  // Those of a copy's words that growth never changes.
 }
+  claim @words.has(@root) and @words.used() <= row_words
 
 // `choices` is how many shoots each bud of the species has.
 fn Shoot.new(text: Str, choices: Size = 1) -> Shoot {
@@ -149,13 +150,52 @@ inline fn Shoot.is_copied_at(self, store: Heap, root: Cell) -> Bool {
 
 pub fn Shoot.copy_to(self, edit store: Heap) -> Cell { store.copy_in(@words, @root) }
 
+// No opening or graft takes more words than this.
+pub const largest_step = row_words + 4
+
 pub fn Shoot.open_bud(self, edit store: Heap, bud: Cell, edit counts: Census) {
+  spec earlier = old store
+  proved require store.has(bud) and store.item(bud) is :atom(atom) and species.buds.has(atom)
+
+  claim never panics except [Census.add]
+
+  // The bud opens whole, or else nothing changes.
+  claim fails == (earlier.used() + @words.used() > store.capacity)
+  claim if fails { identical(store, earlier) and counts == old counts }
+  claim if succeeds {
+    store.used() == earlier.used() + @words.used()
+      and store.has_copy(@words, earlier.used())
+      and earlier.item(bud) is :atom(atom)
+      and store.has_opened(earlier, bud, atom, earlier.used() + @root.address)
+      and store.keeps_all_but(earlier, bud)
+  }
+
+  claim store.has_grown_from(earlier, species.buds)
+
   branch = @copy_to(edit store)
   store.set_item(bud, :list(branch))
   counts.add(@census)
 }
 
 pub fn Shoot.graft_onto(self, edit store: Heap, stem: Cell, edit counts: Census) {
+  spec earlier = old store
+  spec scion = earlier.used() + @words.used()
+  proved require store.has(stem)
+
+  claim never panics except [Census.add, Census.add_graft]
+
+  // The twig and its graft fit together, or else nothing changes.
+  claim fails == (scion + earlier.graft_words(stem) > store.capacity)
+  claim if fails { identical(store, earlier) and counts == old counts }
+  claim if succeeds {
+    store.used() == scion + earlier.graft_words(stem)
+      and store.has_copy(@words, earlier.used())
+      and store.has_spliced(earlier, stem, scion, earlier.used() + @root.address)
+      and store.keeps_all_but(earlier, stem)
+  }
+
+  claim store.has_grown_from(earlier, [])
+
   // Both parts have to fit, or the twig would be left in the heap with no plant to hold it.
   store.check_room(@words.used() + store.graft_words(stem))
   counts.add(@census)
@@ -173,16 +213,38 @@ pub type Rules {
   pub readonly choices: Size,
   pub readonly stamps: Stamps,  // The shoots and the twigs, for batches.
 }
+  // Batches copy the same lists as single calls do.
+  claim @shoots.size <= shoot_choices
+  claim every choice in 0..shoot_choices { stamps_shoot(@stamps, choice, @shoots) }
+  claim every choice in 0..twig_choices {
+    @stamps.has_twig(choice, twigs[choice].words, twigs[choice].root)
+  }
+
+// Whether the stamps have this one of the shoots, for a bud, or else there's no such shoot or
+// stamp.
+spec fn stamps_shoot(stamps: Stamps, choice: ShootChoice, shoots: [Shoot]) -> Bool {
+  shoot = shoots.get(choice) else return stamps.lacks_shoot(choice)
+  any bud in species.buds { stamps.has_shoot(choice, bud, shoot.words, shoot.root) }
+}
 
 fn Rules.new(kind: Species) -> Rules {
   choices = kind.shoots('A').size
   shoots = (kind.shoots('A') + kind.shoots('B')).map(text => Shoot(text, choices))
   var stamps = Stamps.new(species.stem)
   for choice, shoot in shoots {
+    invariant choice <= shoot_choices
+    invariant every other in 0..shoot_choices { stamps_shoot(stamps, other, shoots[..choice]) }
+
     stamps.set_shoot(choice, if choice < choices { 'A' } else { 'B' }, shoot.words, shoot.root)
   }
 
-  for choice, twig in twigs { stamps.set_twig(choice, twig.words, twig.root) }
+  for choice, twig in twigs {
+    invariant every other in 0..shoot_choices { stamps_shoot(stamps, other, shoots) }
+    invariant every done in 0..choice { stamps.has_twig(done, twigs[done].words, twigs[done].root) }
+
+    stamps.set_twig(choice, twig.words, twig.root)
+  }
+
   Rules { shoots, choices, stamps }
 }
 

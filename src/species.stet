@@ -23,6 +23,7 @@ pub fn symbol(atom: u8) -> Symbol {
 }
 
 pub const stem: u8 = 'F'
+pub const buds: [u8; 2] = ['A', 'B']
 
 // Every plant starts as this list.
 pub const seed = "A"
@@ -60,7 +61,7 @@ expect Species.oak.shoots('A').size == 3 and Species.oak.shoots('B').is_empty()
 test "every rule has at least two buds, and each of those has a rule" {
   kind = each(Species.all)
   for shoot in kind.shoots('A') + kind.shoots('B') {
-    buds = shoot.bytes.filter(byte => byte is not '[' | ']' and symbol(byte) == :bud)
-    expect buds.size >= 2 and buds.all(bud => not kind.shoots(bud).is_empty())
+    own = shoot.bytes.filter(byte => byte is not '[' | ']' and symbol(byte) == :bud)
+    expect own.size >= 2 and own.all(bud => not kind.shoots(bud).is_empty())
   }
 }

@@ -2,16 +2,19 @@ part of heap
 
 // The words that a batch's steps add, which are worked out ahead of time.
 
-pub type ShootChoice = Int where 0 <= it < 4
-pub type TwigChoice = Int where 0 <= it < 2
+pub const shoot_choices = 4
+pub const twig_choices = 2
+
+pub type ShootChoice = Int where 0 <= it < shoot_choices
+pub type TwigChoice = Int where 0 <= it < twig_choices
 
 // A step is a pin on the one old word that it changes, and its label is its action. The actions
 // below `first_graft` put a copy of a shoot in a bud. The rest graft a copy of a twig after a cell
 // that's packed, or from `regraft` on, one that has a link.
 type Action = Label
 
-const first_graft = 4
-const regraft = 6
+const first_graft = shoot_choices
+const regraft = first_graft + twig_choices
 
 // The new words of an action, as they'd be at address 0. It has none until it's set.
 type Stamp {
@@ -44,7 +47,7 @@ pub type Stamps {
   }
 
 pub fn Stamps.new(stock: u8) -> Stamps {
-  claim every action in 0..label_count { result.is_unset(action) }
+  claim every choice in 0..shoot_choices { result.lacks_shoot(choice) }
 
   Stamps { by_action: [Stamp(Heap.new(0), Cell.at(0), [], 0, 0); label_count], stock }
 }
@@ -84,14 +87,17 @@ pub fn Stamps.set_twig(edit self, choice: TwigChoice, source: Heap, root: Cell) 
 // The atoms that its shoots can replace.
 pub spec fn Stamps.buds(self) -> [u8] {
   claim every bud: u8 {
-    result.has(bud)
-      == any choice in 0..first_graft { not @is_unset(choice) and @by_action[choice].site == bud }
+    result.has(bud) == any choice in 0..first_graft {
+      not @lacks_shoot(choice) and @by_action[choice].site == bud
+    }
   }
 
   @by_action[..first_graft].filter(stamp => stamp.words.size > 0).map(stamp => stamp.site)
 }
 
-spec fn Stamps.is_unset(self, action: Action) -> Bool { @by_action[action].words.size == 0 }
+pub spec fn Stamps.lacks_shoot(self, choice: ShootChoice) -> Bool {
+  @by_action[choice].words.size == 0
+}
 
 pub spec fn Stamps.has_shoot(self, choice: ShootChoice, bud: u8, source: Heap, root: Cell) -> Bool {
   @by_action[choice].copies(source, root) and @by_action[choice].site == bud
