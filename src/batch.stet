@@ -184,3 +184,29 @@ proof fn words_by_action(stamps: Stamps, steps: [Pin], end: Int) {
   claim stamps.words_below(steps, end)
     == steps.sum(step => if step.label() < end { stamps.size_of(step) } else { 0 })
 }
+
+// How many words it adds for the shoots below this choice.
+pub spec fn Batch.shoot_words(self, stamps: Stamps, end: Int) -> Int {
+  require 0 <= end <= shoot_choices
+
+  stamps.words_below(@steps.all(), end)
+}
+
+// How many words it adds for grafts of the twigs below this choice.
+pub spec fn Batch.twig_words(self, stamps: Stamps, end: Int) -> Int {
+  require 0 <= end <= twig_choices
+
+  if end == 0 { return 0 }
+  twig = end - 1
+  @twig_words(stamps, twig)
+    + @first_grafts(twig) * stamps.by_action[first_graft + twig].words.size
+    + @regrafts(twig) * stamps.by_action[regraft + twig].words.size
+}
+
+pub proof fn words_by_choice(stamps: Stamps, batch: Batch) {
+  claim stamps.words_for_all([batch])
+    == batch.shoot_words(stamps, shoot_choices) + batch.twig_words(stamps, twig_choices)
+
+  words_by_action(stamps, batch.steps.all(), label_count)
+  unfold stamps.words_below(batch.steps.all(), label_count) 5
+}

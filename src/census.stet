@@ -22,6 +22,8 @@ pub fn Census.add_list(edit self, store: Heap, first: Cell) {
 }
 
 pub fn Census.add(edit self, other: Census, times: Size = 1) {
+  claim @words() == old @words() + times * other.words()
+
   @next += times * other.next
   @end += times * other.end
   @linked += times * other.linked
@@ -30,6 +32,14 @@ pub fn Census.add(edit self, other: Census, times: Size = 1) {
 
 // Counts the new cell of a graft, and the move of its stock, which had this tag before the graft.
 pub fn Census.add_graft(edit self, stock: Tag, times: Size = 1) {
+  claim @words()
+    == old @words()
+      + times * match stock {
+        :next => 4
+        :end => 3
+        :linked | :moved => 2
+      }
+
   match stock {
     :next => (@next, @moved, @linked) = (@next - times, @moved + times, @linked + times)
     :end => @moved += times  // The new cell ends the list in its place.
@@ -41,6 +51,9 @@ pub fn Census.cells(self) -> Int { @next + @end + @linked + @moved }
 
 // A linked cell is a pair of words, and a moved cell is a forwarder and a pair.
 pub fn Census.words(self) -> Int { @next + @end + 2 * @linked + 3 * @moved }
+
+// How many of the heap's words these counts leave out.
+pub spec fn Census.uncounted(self, store: Heap) -> Int { store.used() - @words() }
 
 // What the same lists would take if every cell had a link.
 pub fn Census.plain_words(self) -> Int { 2 * @cells() }

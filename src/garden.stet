@@ -39,6 +39,11 @@ spec fn Garden.has_its_plants(self) -> Bool {
   every plant in @plants { @heap.has(plant.root) }
 }
 
+// Whether the plants' counts cover just the words that are in use.
+spec fn Garden.is_counted(self) -> Bool {
+  @plants.sum(plant => plant.census.words()) == @heap.used()
+}
+
 // How the work is shared among cores, which never changes the garden.
 pub data Pace {
   crown_cells: Size = 6000,    // A plant is divided into limbs once it has this many cells.
@@ -49,6 +54,7 @@ pub data Pace {
 
 pub fn grow(plan: Plan, pace: Pace = Pace {}) -> Garden {
   claim result.has_its_plants() and result.heap.used() <= plan.words
+  claim result.is_counted()
 
   // It only stops early if the heap is all but full.
   claim if result.ending == :grown {
@@ -59,7 +65,7 @@ pub fn grow(plan: Plan, pace: Pace = Pace {}) -> Garden {
 
   var garden = Garden { heap: Heap.new(plan.words), plants: [], ending: :grown }
   for _bed, kind in plan.species {
-    invariant garden.has_its_plants() and garden.heap.capacity == plan.words
+    invariant garden.has_its_plants() and garden.is_counted() and garden.heap.capacity == plan.words
     invariant garden.plants.size == _bed
 
     root = shoots.seed.copy_to(edit garden.heap) catch heap.Full(_) {
@@ -72,10 +78,12 @@ pub fn grow(plan: Plan, pace: Pace = Pace {}) -> Garden {
 
   var gardeners = List.filled_by(plan.species.size, bed => Gardener(plan, pace, bed))
   for season in 1..=plan.seasons {
-    invariant garden.has_its_plants() and garden.heap.capacity == plan.words
+    invariant garden.has_its_plants() and garden.is_counted() and garden.heap.capacity == plan.words
 
     for bed, edit plant in garden.plants {
-      invariant garden.has_its_plants() and garden.heap.capacity == plan.words
+      invariant garden.has_its_plants()
+        and garden.is_counted()
+        and garden.heap.capacity == plan.words
 
       gardeners[bed].tend(edit garden.heap, edit plant, pace) catch heap.Full(_) {
         garden.ending = :full_in_season(season)
@@ -116,6 +124,9 @@ fn Gardener.tend(edit self, edit store: Heap, edit plant: Plant, pace: Pace) {
   claim store.capacity == old store.capacity
   claim if fails { store.capacity - store.used() < shoots.largest_step }
 
+  // Each word that it takes is counted for this plant.
+  claim plant.census.uncounted(store) == old plant.census.uncounted(store)
+
   // It changes the heap only by batches, and by the two single steps that are also made whole.
   claim never uses Heap.pack
   claim never uses Heap.copy_in except [Shoot.open_bud, Shoot.graft_onto]
@@ -142,10 +153,12 @@ fn Gardener.tend_list(edit self, edit store: Heap, first: Cell, edit counts: Cen
 
   claim store.capacity == old store.capacity and store.has_grown_from(old store, species.buds)
   claim if fails { store.capacity - store.used() < shoots.largest_step }
+  claim counts.uncounted(store) == old counts.uncounted(store)
 
   var rest: Cell? = first
   while rest is some(cell) {
     invariant store.capacity == old store.capacity and store.has_grown_from(old store, species.buds)
+    invariant counts.uncounted(store) == old counts.uncounted(store)
     invariant if rest is some(due) { store.has(due) }
 
     rest = store.next(cell)

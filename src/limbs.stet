@@ -59,10 +59,12 @@ pub fn Crown.new(
 pub fn Crown.tend(edit self, edit store: Heap, rules: Rules, wave_buds: Size, edit counts: Census) {
   claim store.capacity == old store.capacity and store.has_grown_from(old store, species.buds)
   claim if fails { store.capacity - store.used() < shoots.largest_step }
+  claim counts.uncounted(store) == old counts.uncounted(store)
 
   var first = 0
   while first < @limbs.size {
     invariant store.capacity == old store.capacity and store.has_grown_from(old store, species.buds)
+    invariant counts.uncounted(store) == old counts.uncounted(store)
 
     var end = first + 1, buds = @limbs[first].buds
     while end < @limbs.size and buds < wave_buds {
@@ -72,7 +74,14 @@ pub fn Crown.tend(edit self, edit store: Heap, rules: Rules, wave_buds: Size, ed
 
     var wave = @survey(store, rules, first, end)
     all_fit = store.apply(rules.stamps, edit wave)
-    for k, batch in wave { @limbs[first + k].record(batch, rules, edit counts) }
+    for k, batch in wave {
+      invariant counts.uncounted(store)
+        == old counts.uncounted(store) + rules.stamps.words_for_all(wave[k..])
+
+      @limbs[first + k].record(batch, rules)
+      rules.count(batch, edit counts)
+    }
+
     if not all_fit { fail heap.Full {} }
     first = end
   }
@@ -174,20 +183,12 @@ inline fn root_in(store: Heap, bud: Pin) -> Cell {
   Cell.at(held.value())
 }
 
-// Counts what a batch added.
-fn Limb.record(edit self, batch: Batch, rules: Rules, edit counts: Census) {
+// Counts the sites that a batch has left it with.
+fn Limb.record(edit self, batch: Batch, rules: Rules) {
   @outline_size = @stems + @buds
   @buds = 0
   for choice, shoot in rules.shoots {
-    copies = batch.openings(choice)
-    counts.add(shoot.census, copies)
-    @stems += copies * shoot.stems
-    @buds += copies * shoot.buds
-  }
-
-  for choice, twig in shoots.twigs {
-    counts.add(twig.census, batch.first_grafts(choice) + batch.regrafts(choice))
-    counts.add_graft(:next, batch.first_grafts(choice))
-    counts.add_graft(:moved, batch.regrafts(choice))
+    @stems += batch.openings(choice) * shoot.stems
+    @buds += batch.openings(choice) * shoot.buds
   }
 }

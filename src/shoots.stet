@@ -1,7 +1,7 @@
 // The lists that plants are made of, packed when the program is built.
 import ./census { Census }
 import ./dice { no_twig }
-import ./heap { Cell, Heap, Routine, ShootChoice, Stamps, shoot_choices, twig_choices }
+import ./heap { Batch, Cell, Heap, Routine, ShootChoice, Stamps, shoot_choices, twig_choices }
 import ./notation
 import ./pins { Pin, PinRow }
 import ./species { Species }
@@ -25,12 +25,14 @@ pub type Shoot {
   lasting_bits: [u32; row_words],  // Those of a copy's words that growth never changes.
 }
   claim @words.has(@root) and @words.used() <= row_words
+  claim @census.words() == @words.used()
 
 // `choices` is how many shoots each bud of the species has.
 fn Shoot.new(text: Str, choices: Size = 1) -> Shoot {
   (words, root) = notation.packed(text)
   var counts = Census {}
   counts.add_list(words, root)
+  if counts.words() != words.used() { panic("a shoot's heap holds nothing but its list") }
 
   found = find_sites(words, root, choices)
   var sites = PinRow(root.address), lasting_bits = [u32(0); row_words]
@@ -171,6 +173,7 @@ pub fn Shoot.open_bud(self, edit store: Heap, bud: Cell, edit counts: Census) {
   }
 
   claim store.has_grown_from(earlier, species.buds)
+  claim counts.uncounted(store) == old counts.uncounted(store)
 
   branch = @copy_to(edit store)
   store.set_item(bud, :list(branch))
@@ -195,6 +198,7 @@ pub fn Shoot.graft_onto(self, edit store: Heap, stem: Cell, edit counts: Census)
   }
 
   claim store.has_grown_from(earlier, [])
+  claim counts.uncounted(store) == old counts.uncounted(store)
 
   // Both parts have to fit, or the twig would be left in the heap with no plant to hold it.
   store.check_room(@words.used() + store.graft_words(stem))
@@ -246,6 +250,32 @@ fn Rules.new(kind: Species) -> Rules {
   }
 
   Rules { shoots, choices, stamps }
+}
+
+// Counts the cells that a batch has added.
+pub fn Rules.count(self, batch: Batch, edit counts: Census) {
+  claim counts.words() == old counts.words() + @stamps.words_for_all([batch])
+
+  for choice, shoot in @shoots {
+    invariant counts.words() == old counts.words() + batch.shoot_words(@stamps, choice)
+
+    counts.add(shoot.census, batch.openings(choice))
+  }
+
+  spec opened = batch.shoot_words(@stamps, shoot_choices)
+  prove every end in @shoots.size..=shoot_choices {
+    batch.shoot_words(@stamps, end) == batch.shoot_words(@stamps, @shoots.size)
+  }
+
+  for choice in 0..twig_choices {
+    invariant counts.words() == old counts.words() + opened + batch.twig_words(@stamps, choice)
+
+    counts.add(twigs[choice].census, batch.first_grafts(choice) + batch.regrafts(choice))
+    counts.add_graft(:next, batch.first_grafts(choice))
+    counts.add_graft(:moved, batch.regrafts(choice))
+  }
+
+  proof heap.words_by_choice(@stamps, batch)
 }
 
 pub fn Rules.first_choice(self, bud: u8) -> ShootChoice { first_choice(bud, @choices) }
