@@ -45,7 +45,7 @@ pub fn Heap.apply(edit self, stamps: Stamps, edit batches: [Batch]) -> Bool {
   all_fit
 }
 
-// Nothing is proved of the code that lists steps, so each is checked as it's made.
+// It isn't proved that a plant's limbs list only valid steps, so each is checked as it's made.
 fn refuse_step() -> never { panic("a batch has a step that doesn't suit its cell") }
 
 // Batch `k` gets the new words from `result[k]` up to `result[k + 1]`.

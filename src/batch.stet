@@ -22,12 +22,20 @@ pub type Steps { pins: Pins }
 // Lists a `copy_in` of a shoot, and a `set_item` that puts the copy in a packed cell. That has
 // to hold the shoot's bud.
 pub inline fn Steps.open(edit self, cell: Cell, shoot: ShootChoice) {
+  claim @pins.all() == (old self).pins.all() + [Pin.at(cell.address, shoot)]
+
   @pins.add(Pin.at(cell.address, shoot))
 }
 
 // Lists a `copy_in` of a twig, and a `graft` of the copy after a cell. If that's packed, it has
 // to hold the stamps' `stock`, and mustn't end its list.
 pub inline fn Steps.graft(edit self, store: Heap, stock: Cell, twig: TwigChoice) {
+  // It adds one step, which is a graft of that twig on that cell, however the cell is stored.
+  claim @pins.all().last() is some(step)
+    and @pins.all() == (old self).pins.all() + [step]
+    and (step.label() == first_graft + twig or step.label() == regraft + twig)
+    and (not store.has(stock) or store.is_step_on(step, stock))
+
   @pins.add(match store.tag(stock) {
     :next | :end => Pin.at(stock.address, first_graft + twig)
     :linked | :moved => Pin.at(store.locate(stock) + 1, regraft + twig)

@@ -8,7 +8,11 @@ pub type Label = Int where 0 <= it < label_count
 // An address with a small label, in 32 bits.
 pub type Pin = distinct u32
 
-pub fn Pin.at(address: Address, label: Label) -> Pin { Pin((address << 3) | u32(label)) }
+pub fn Pin.at(address: Address, label: Label) -> Pin {
+  claim result.address() == address and result.label() == label
+
+  Pin((address << 3) | u32(label))
+}
 
 pub fn Pin.address(self) -> Address { u32(self) >> 3 }
 
@@ -24,9 +28,13 @@ type RowSize = u8 where it <= row_pins
 pub fn PinRow.new(root: Address) -> PinRow { PinRow { root: u8(root) } }
 
 pub fn PinRow.add(edit self, pin: Pin) {
+  claim @all() == (old self).all() + [pin] and @root == old @root
+
   @bits[@size] = u32(pin)
   @size += 1
 }
+
+spec fn PinRow.all(self) -> [Pin] { @bits[..@size].map(bits => Pin(bits)) }
 
 pub type Pins {
   slots: List<Pin>,  // Those in use, and then room for more.
@@ -48,6 +56,12 @@ pub inline fn Pins.add(edit self, pin: Pin) {
 
 // Adds a row's pins, for the copy of its list that has this root.
 pub inline fn Pins.add_row(edit self, row: PinRow, root: Address) {
+  claim @size == old @size + row.all().size and (old self).all().is_prefix_of(@all())
+  claim every k, pin in row.all() {
+    added = @all()[old @size + k]
+    added.label() == pin.label() and added.address() + row.root == pin.address() + root
+  }
+
   start = Int(root) - row.root
   edit slots = @slots[@size..@size + row_pins]
   if RowOffset.of(start) is some(offset) {
