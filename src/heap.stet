@@ -3,7 +3,7 @@
 part apply, batch, layout, new_words, old_words, stamps, terms
 part proofs/apply, proofs/new_words, proofs/old_words
 
-import ./word { Address, Row, RowOffset, Tag, Word, row_words }
+import ./word { Address, Retagger, Row, RowOffset, Tag, Word, WordSet, row_words }
 
 pub type Capacity = Int where 0 <= it <= word.address_count
 

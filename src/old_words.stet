@@ -106,6 +106,7 @@ fn change_stretch(
   claim never panics
   claim own.is_done(stamps, old stretch, stretch, result)
 
+  patches = stamps.patches(used)
   var others = List<Change>(), offset = start
   for _index, step in steps {
     invariant offset == start + stamps.words_before(steps, _index) and others.size <= _index
@@ -129,8 +130,9 @@ fn change_stretch(
     at = Int(step.address()) - low
     if 0 <= at < stretch.size {
       stretch.prefetch(at + 512)
-      if not stamps.can_change(step, stretch[at], used) { return none }
-      stretch[at] = changed(stretch[at], step, Address(offset), stamps)
+      patch = patches[step.label()]
+      if not patch.suits.has(stretch[at]) { return none }
+      stretch[at] = patch.applied_to(stretch[at], offset)
     } else {
       others.push(Change { step, offset: Address(offset) })
     }
@@ -144,6 +146,7 @@ fn change_stretch(
 // Makes the changes that the stretches left. Returns whether those and the stretches' own could all
 // be made.
 fn change_leftovers(edit earlier: [Word], stamps: Stamps, leftovers: [List<Change>?]) -> Bool {
+  proved require earlier.size <= word.address_count
   proved require every listed in leftovers {
     every change in changes_in(listed) {
       change.step.address() < earlier.size and stamps.can_place(change, earlier.size)
@@ -188,6 +191,7 @@ fn change_leftovers(edit earlier: [Word], stamps: Stamps, leftovers: [List<Chang
 
 // Makes the changes, and returns whether it could.
 fn change_each(edit earlier: [Word], stamps: Stamps, changes: [Change]) -> Bool {
+  proved require earlier.size <= word.address_count
   proved require every change in changes {
     change.step.address() < earlier.size and stamps.can_place(change, earlier.size)
   }
@@ -211,6 +215,7 @@ fn change_each(edit earlier: [Word], stamps: Stamps, changes: [Change]) -> Bool 
     }
   }
 
+  patches = stamps.patches(earlier.size)
   for index, change in changes {
     invariant every done in 0..index {
       stamps.is_changed_in(changes[done].step, changes[done].offset, old earlier, earlier)
@@ -224,34 +229,42 @@ fn change_each(edit earlier: [Word], stamps: Stamps, changes: [Change]) -> Bool 
 
     if changes.get(index + 24) is some(ahead) { earlier.prefetch(ahead.step.address()) }
     at = change.step.address()
-    if not stamps.can_change(change.step, earlier[at], earlier.size) { return false }
-    earlier[at] = changed(earlier[at], change.step, change.offset, stamps)
+    patch = patches[change.step.label()]
+    if not patch.suits.has(earlier[at]) { return false }
+    earlier[at] = patch.applied_to(earlier[at], change.offset)
   }
 
   true
 }
 
-// Returns what a step makes of its old word.
-inline fn changed(held: Word, step: Pin, offset: Address, stamps: Stamps) -> Word {
-  proved require 0 < stamps.size_of(step) <= word.address_count - offset
+// What an action does to its old word. Actions come in no regular order, so this is looked up in a
+// table, where a branch on the action would often be mispredicted.
+type Patch { suits: WordSet, retagger: Retagger, target: u8 }
 
-  claim never panics
-  claim stamps.is_changed(step, offset, held, result)
-
-  action = step.label()
-  target = offset + stamps.by_action[action].target
-  if action >= regraft { return link_to(Cell { address: target }) }
-  if action >= first_graft { return word.of_address(:moved, target) }
-  held.pointed_at(target)
+// Returns what it makes of a word, for a step whose new words start at `offset`.
+inline fn Patch.applied_to(self, held: Word, offset: Size) -> Word {
+  @retagger.pointed(held, Address(offset + @target))
 }
 
-// Whether the word is one that the step is for. A word that a step has changed refers to new
-// words, so no second step can change it.
-inline fn Stamps.can_change(self, step: Pin, held: Word, used: Size) -> Bool {
-  claim if result { not is_fresh(held, used) }
+// Returns each action's patch, for a heap that has `used` words before the batches.
+fn Stamps.patches(self, used: Capacity) -> [Patch; label_count] {
+  claim never panics
+  claim every action in 0..label_count { @is_patch_for(action, used, result[action]) }
 
-  action = step.label()
-  if action >= regraft { return held.value() < used }
-  site = @by_action[action].site
-  if action >= first_graft { held == word.of_atom(:next, site) } else { held.is_packed_atom(site) }
+  var patches = [@patch(0, used); label_count]
+  for action in 1..label_count { patches[action] = @patch(action, used) }
+  patches
+}
+
+fn Stamps.patch(self, action: Action, used: Capacity) -> Patch {
+  claim @is_patch_for(action, used, result)
+
+  Stamp { site, target, .. } = @by_action[action]
+  if action >= regraft {
+    Patch { suits: WordSet.below(used), retagger: Retagger(:end), target }
+  } else if action >= first_graft {
+    Patch { suits: WordSet.only(word.of_atom(:next, site)), retagger: Retagger(:moved), target }
+  } else {
+    Patch { suits: WordSet.packed(site), retagger: Retagger(none), target }
+  }
 }

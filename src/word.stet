@@ -55,21 +55,8 @@ pub fn Word.is_address(self) -> Bool { (@bits & address_flag) != 0 }
 
 pub fn Word.is_ascii_atom(self) -> Bool { (@bits & ~((0x7f << value_shift) | tag_mask)) == 0 }
 
-pub fn Word.is_packed_atom(self, atom: u8) -> Bool {
-  claim result == (@tag() is :next | :end and not @is_address() and @value() == atom)
-
-  (@bits | tag_bits(:end)) == of_atom(:end, atom).bits
-}
-
 // Returns the address or the atom.
 pub fn Word.value(self) -> Address { @bits >> value_shift }
-
-// Returns a word with the same tag, and this address.
-pub fn Word.pointed_at(self, address: Address) -> Word {
-  claim result.tag() == @tag() and result.is_address() and result.value() == address
-
-  Word { bits: (address << value_shift) | address_flag | (@bits & tag_mask) }
-}
 
 // Returns the word as it would be if all that it refers to were `offset` words further on.
 pub fn Word.relocated(self, offset: Address) -> Word {
@@ -90,6 +77,57 @@ pub spec fn Word.has_address(self, tag: Tag, address: Int) -> Bool {
 
 pub spec fn Word.has_atom(self, tag: Tag, atom: u8) -> Bool {
   @tag() == tag and not @is_address() and @value() == atom
+}
+
+pub spec fn Word.is_packed_atom(self, atom: u8) -> Bool {
+  @has_atom(:next, atom) or @has_atom(:end, atom)
+}
+
+// A set of words whose bits are consecutive numbers, so that one comparison tests for any of them.
+pub type WordSet { first: u32, count: Size }
+
+pub inline fn WordSet.has(self, held: Word) -> Bool { (held.bits -% @first) < @count }
+
+pub fn WordSet.only(one: Word) -> WordSet {
+  claim every held: Word { result.has(held) == (held == one) }
+
+  WordSet { first: one.bits, count: 1 }
+}
+
+pub fn WordSet.packed(atom: u8) -> WordSet {
+  claim every held: Word { result.has(held) == held.is_packed_atom(atom) }
+
+  WordSet { first: of_atom(:next, atom).bits, count: 2 }
+}
+
+pub fn WordSet.below(limit: Size) -> WordSet {
+  require limit <= address_count
+  claim every held: Word { result.has(held) == (held.value() < limit) }
+
+  WordSet { first: 0, count: limit << value_shift }
+}
+
+// Gives a word an address, and either keeps its tag or replaces it, with no branch.
+pub type Retagger { kept: TagBits, added: TagBits }
+
+type TagBits = u32 where it <= tag_mask
+
+// With no tag, it keeps the word's own.
+pub fn Retagger.new(tag: Tag?) -> Retagger {
+  claim every held: Word { result.tag_for(held) == (tag else held.tag()) }
+
+  replacement = tag else return Retagger { kept: tag_mask, added: 0 }
+  Retagger { kept: 0, added: tag_bits(replacement) }
+}
+
+pub spec fn Retagger.tag_for(self, held: Word) -> Tag {
+  Word { bits: (held.bits & @kept) | @added }.tag()
+}
+
+pub inline fn Retagger.pointed(self, held: Word, address: Address) -> Word {
+  claim result.has_address(@tag_for(held), address)
+
+  Word { bits: (address << value_shift) | address_flag | (held.bits & @kept) | @added }
 }
 
 // This many words fill a few vectors.

@@ -14,18 +14,35 @@ spec fn Stamps.can_place(self, change: Change, used: Int) -> Bool {
 // Whether the word refers to one that batches have added.
 spec fn is_fresh(held: Word, used: Int) -> Bool { held.is_address() and held.value() >= used }
 
+// Whether the word is one that the action is for, in a heap that had `used` words. A word that a
+// step has changed refers to new words, so it suits no second step.
+spec fn Stamps.suits(self, action: Action, held: Word, used: Int) -> Bool {
+  claim if result { not is_fresh(held, used) }
+
+  if action >= regraft { return held.value() < used }
+  site = @by_action[action].site
+  if action >= first_graft { held.has_atom(:next, site) } else { held.is_packed_atom(site) }
+}
+
+spec fn Stamps.can_change(self, step: Pin, held: Word, used: Int) -> Bool {
+  @suits(step.label(), held, used)
+}
+
+// An action turns its old word into a link, a forwarder or a cell with the same tag.
+spec fn tag_after(action: Action, before: Word) -> Tag {
+  if action >= regraft { :end } else if action >= first_graft { :moved } else { before.tag() }
+}
+
 // Whether `after` is what the step makes of its old word, if its new ones start at `offset`.
 spec fn Stamps.is_changed(self, step: Pin, offset: Int, before: Word, after: Word) -> Bool {
-  action = step.label()
-  tag: Tag = if action >= regraft {
-    :end
-  } else if action >= first_graft {
-    :moved
-  } else {
-    before.tag()
-  }
+  after.has_address(tag_after(step.label(), before), offset + @by_action[step.label()].target)
+}
 
-  after.has_address(tag, offset + @by_action[action].target)
+spec fn Stamps.is_patch_for(self, action: Action, used: Int, patch: Patch) -> Bool {
+  patch.target == @by_action[action].target and every held: Word {
+    patch.suits.has(held) == @suits(action, held, used)
+      and patch.retagger.tag_for(held) == tag_after(action, held)
+  }
 }
 
 // Whether the step could change its word in `before`, and has done so in `after`.
