@@ -146,6 +146,15 @@ pub fn Heap.copy_in(edit self, source: Heap, root: Cell) -> Cell {
 
   @size += source.size
   @cell_distances = proof_only(@cell_distances + source.cell_distances)
+
+  // The prover can do without these, but only by a long search.
+  proof {
+    old_words_stay_sound(old self, @layout())
+    copied_words_are_sound(source, @layout(), offset)
+    prove @layout().is_sound()
+    copied_words_are_a_copy(source, self, offset)
+  }
+
   Cell { address: root.address + offset }
 }
 
