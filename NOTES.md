@@ -11,6 +11,7 @@
 4. When the heap fills, growth stops with every plant intact. The heap never uses more words than it was given.
 5. The report is honest: it counts every word in use, forwarders and links included. With no grafts, the saving is exactly half.
 6. Growing and walking ten million cells takes seconds at most.
+7. A batch's step that doesn't suit its cell, or counts that don't match the heap, are a bug. The program panics, and prints no report.
 
 ## Other rules that a user would notice
 - A full heap isn't an error, and the exit code is 0. A bad option exits with 2.

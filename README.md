@@ -77,28 +77,55 @@ A plant is a list of pen instructions, and an inner list is a branch. Each seaso
 
 None of this changes a word of the heap, or a byte of the output.
 
-- **Growing.** A small plant is tended a cell at a time. From 6,000 cells it's divided into limbs (src/limbs.stet). Each season's openings and grafts on a limb are listed as a batch, and all cores apply the batches to the heap (src/batch.stet). The random picks for grafts are drawn ahead (src/dice.stet).
+- **Growing.** A small plant is tended a cell at a time. From 6,000 cells it's divided into limbs (src/limbs.stet). Each season's openings and grafts on a limb are listed as a batch, and all cores apply the batches to the heap (src/apply.stet). The random picks for grafts are drawn ahead (src/dice.stet).
 - **Drawing.** Each species has a known spread (src/spread.stet), so a branch is skipped if it can't change a dot.
 - **Reporting.** Cells are counted as they're added.
 - **Printing.** All cores fill pages of text (src/pages.stet). The lists are read from the heap where growth can change a shoot, and copied from its rule in between (src/listing.stet).
 
 ## What's proved
 
-These are about one of the heap's calls that pack a run, copy a list in, change an item or make a graft, which is how plants under 6,000 cells grow. They hold if the call returns, the heap is well formed and the references are its own. A new heap is well formed, and each such call keeps it so. That a batch keeps it well formed is only tested.
+Apart from those on panics, these are about calls that return. src/terms.stet has the terms that the claims use.
 
-- A graft does just what a splice does to plain linked lists, and a packed run reads as the items that it was made from. Changing a cell's item changes nothing else, and adding lists leaves the old ones as they were.
-- After a graft, every earlier reference reaches the same contents.
-- A graft moves the cell that it follows if that was packed, and moves no other.
-- A call is refused only if its words wouldn't fit, and then it changes nothing.
+**The heap** (src/heap.stet, src/layout.stet)
 
-The heap never uses more words than its capacity, even after a batch. Given the counts of each tag, the saving is 50.0% exactly when no cell is linked or moved, and is never more.
+- It's always well formed, after single calls and batches alike. Each word in use belongs to just one cell, and every list, link and forwarder leads where it should. It never uses more words than its capacity.
+- A graft does just what a splice does to plain linked lists, and every earlier reference still reaches the same contents. It moves the cell that it follows if that was packed, and moves no other.
+- A packed run reads as the items that it was made from, and a copy reads as its source's list, to any depth. Changing a cell's item changes nothing else, and adding lists leaves the old ones as they were.
+- A call fails only if its words wouldn't fit, and then it changes nothing.
+
+**Batches,** which grow plants from 6,000 cells (src/apply.stet)
+
+- Each graft in a batch is such a splice, of a copy of its twig. Each opening puts a copy of its shoot in a bud. No other cell changes.
+- Each step is made whole or not at all. If the heap fills, the steps before the first that doesn't fit are all made, and none after it.
+
+**The garden** (src/garden.stet, src/shoots.stet)
+
+- In a small plant too, a bud opens whole or not at all, and a twig and its graft fit together or not at all. Once the seeds are sown, only those steps and batches change the heap.
+- The single calls that change a heap are given only its own references, and each plant's root is one.
+- Tending a plant leaves every cell in the garden with its contents, except that a bud may become a branch. No cell moves twice. That holds if the heap fills, too.
+- Growth only reports a full heap if fewer than 28 words are free.
+- The plants' counts of words add up to exactly the words in use.
+- Given the counts of each tag, the saving is 50.0% exactly when no cell is linked or moved, and is never more.
+
+**Panics**
+
+- Packing a run of one item or more, copying, changing an item and grafting never panic, and nor does reading one of the heap's own cells.
+- Applying batches only panics to refuse a step, as below, and never if all the steps are valid.
+
+## What's checked as it runs
+
+A check that fails stops the program with a panic.
+
+- **Each step of a batch.** An opening has to be on a packed cell that holds its shoot's bud. A graft has to be on a packed stem that doesn't end its list, or on a cell's link. Its shoot or twig has to exist, and no two steps may be on the same word. That a plant's limbs list only such steps isn't proved. The checks add up to about 3% to a large garden's time.
+- **The report's total,** against the words in use, before it's printed.
+- **Indexes and arithmetic,** wherever the compiler can't show that they're safe. Beyond the calls above, freedom from panics is only tested.
+
+The build checks that each rule's counts cover its words.
 
 ## What's only tested
 
-- That batches leave the same words as those calls would, one at a time. Nearly all of a large garden is grown by batches.
-- That whole plants read the same as plain ones given the same grafts, and are intact at whichever word the heap fills. Gardens are compared with a version that rewrites text, and the heap with plain linked cells.
-- That the report's counts are those of a walk, and cover every word in use.
-- That the picture, the lists and the words are those of plain versions that read every cell.
-- How those look, the options and the speed.
-
-Indexes and arithmetic are checked at run time wherever the compiler can't show that they're safe.
+- Which steps growth picks: that every bud opens each season, and which shoots and stems the random numbers choose. So it's only tested that whole plants read the same as plain ones given the same grafts, at whichever word the heap fills. Gardens are compared with a version that rewrites text, and the heap with plain linked cells.
+- That growing in limbs leaves the same words as growing a cell at a time.
+- That every cell can be reached from a plant's root, and that the counts of cells and of each tag are those of a walk.
+- That the picture, the lists and the words are those of plain versions that read every cell. That includes giving the heap only its own references to read.
+- How those and the report look, the options and the speed. test/walk.stet times growing over ten million cells and walking them all, which takes about 0.4 s.
