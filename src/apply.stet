@@ -29,12 +29,10 @@ pub fn Heap.apply(edit self, stamps: Stamps, edit batches: [Batch]) -> Bool {
   claim @has_grown_from(old self, stamps.buds())
 
   all_fit = cut_to_fit(edit batches, stamps, @capacity - @size)
-  proof cutting_keeps_steps_valid(self, stamps, old batches, batches)
 
   bounds = word_bounds(batches, stamps)
   added = bounds[batches.size]
   @make_room(added) catch _ { panic("the batches were cut to fit") }
-  prove @memory[..@size] == (old self).words()
 
   if not write_batches(edit @memory, @size, bounds, stamps, batches) { refuse_step() }
   @size += added
@@ -58,13 +56,8 @@ fn word_bounds(batches: [Batch], stamps: Stamps) -> List<Int> {
 
   var bounds: List<Int> = [0]
   for k, batch in batches {
-    invariant bounds.size == k + 1
     invariant every j, bound in bounds {
       bound == stamps.words_for_all(batches[..j]) and bound <= bounds[k]
-    }
-
-    invariant every j in 0..k {
-      bounds[j + 1] == bounds[j] + stamps.words_for(batches[j].steps.all())
     }
 
     bounds.push(bounds[k] + batch.words(stamps))

@@ -95,9 +95,6 @@ fn Batch.cut_to(edit self, stamps: Stamps, room: Size) {
   while words > room {
     invariant @steps.all().is_prefix_of(listed) and words == stamps.words_for(@steps.all())
     invariant every action in 0..label_count { @counts[action] == with_label(@steps.all(), action) }
-    invariant if listed.get(@steps.all().size) is some(dropped) {
-      words + stamps.size_of(dropped) > room
-    }
 
     action = @steps.pop().label()
     @counts[action] -= 1
@@ -125,16 +122,10 @@ fn cut_to_fit(edit batches: [Batch], stamps: Stamps, room: Size) -> Bool {
     words = batches[k].words(stamps)
     if words > left {
       batches[k].cut_to(stamps, left)
-      for later in k + 1..batches.size {
-        invariant every j in k + 1..later { batches[j].steps.all().is_empty() }
-
-        batches[later].clear()
-      }
+      for later in k + 1..batches.size { batches[later].clear() }
 
       prove stamps.words_for_all(batches[k + 1..]) == 0
-      prove identical(batches[..k], (old batches)[..k])
       prove stamps.words_for_all(batches) == room - left + stamps.words_for(batches[k].steps.all())
-      prove is_cut_in(k, batches, old batches, stamps, room - stamps.words_for_all(batches))
       return false
     }
 

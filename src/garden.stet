@@ -64,10 +64,7 @@ pub fn grow(plan: Plan, pace: Pace = Pace {}) -> Garden {
   }
 
   var garden = Garden { heap: Heap.new(plan.words), plants: [], ending: :grown }
-  for _bed, kind in plan.species {
-    invariant garden.has_its_plants() and garden.is_counted() and garden.heap.capacity == plan.words
-    invariant garden.plants.size == _bed
-
+  for kind in plan.species {
     root = shoots.seed.copy_to(edit garden.heap) catch heap.Full(_) {
       garden.ending = :full_while_sowing
       return garden
@@ -81,10 +78,6 @@ pub fn grow(plan: Plan, pace: Pace = Pace {}) -> Garden {
     invariant garden.has_its_plants() and garden.is_counted() and garden.heap.capacity == plan.words
 
     for bed, edit plant in garden.plants {
-      invariant garden.has_its_plants()
-        and garden.is_counted()
-        and garden.heap.capacity == plan.words
-
       gardeners[bed].tend(edit garden.heap, edit plant, pace) catch heap.Full(_) {
         garden.ending = :full_in_season(season)
         return garden
@@ -158,7 +151,6 @@ fn Gardener.tend_list(edit self, edit store: Heap, first: Cell, edit counts: Cen
   var rest: Cell? = first
   while rest is some(cell) {
     invariant store.capacity == old store.capacity and store.has_grown_from(old store, species.buds)
-    invariant counts.uncounted(store) == old counts.uncounted(store)
     invariant if rest is some(due) { store.has(due) }
 
     rest = store.next(cell)

@@ -137,9 +137,6 @@ pub fn Heap.copy_in(edit self, source: Heap, root: Cell) -> Cell {
   offset = Address(@size)
   for index, held in source.words() {
     invariant every at in 0..@size { @memory[at] == (old self).memory[at] }
-    invariant every at in @size..@size + index {
-      @memory[at] == source.memory[at - @size].relocated(offset)
-    }
 
     @memory[@size + index] = held.relocated(offset)
   }

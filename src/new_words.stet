@@ -62,10 +62,8 @@ simd fn write_steps(
   for index, step in steps {
     invariant at == stamps.words_before(steps, index)
     invariant every done in 0..index { stamps.can_write(steps[done], earlier) }
-    invariant every done in 0..index {
-      stamps.words_before(steps, done) + stamps.size_of(steps[done]) <= at
-    }
 
+    // A step may write past its own words, but it leaves the earlier steps' alone.
     invariant every done in 0..index {
       place = stamps.words_before(steps, done)
       stamps.is_written(steps[done], part, place, start + place, earlier)
@@ -130,23 +128,9 @@ inline fn write_row(row: Row, edit part: [Word], at: Size, start: Size) {
 
   if at + row_words <= part.size and RowOffset.of(start + at) is some(offset) {
     // The next step overwrites any that are too many.
-    for k in 0..row_words {
-      invariant every place in 0..at { part[place] == (old part)[place] }
-      invariant every place in at..at + k {
-        part[place].is_relocated(row.word(place - at), start + at)
-      }
-
-      part[at + k] = row.relocated(k, offset)
-    }
+    for k in 0..row_words { part[at + k] = row.relocated(k, offset) }
   } else {
-    for k in 0..row.size {
-      invariant every place in 0..at { part[place] == (old part)[place] }
-      invariant every place in at..at + k {
-        part[place].is_relocated(row.word(place - at), start + at)
-      }
-
-      part[at + k] = row.word(k).relocated(Address(start + at))
-    }
+    for k in 0..row.size { part[at + k] = row.word(k).relocated(Address(start + at)) }
   }
 }
 

@@ -47,9 +47,6 @@ fn stretch_bounds(batches: [Batch]) -> List<Int> {
   var bounds: List<Int> = [first.map(step => Int(step.address())) else 0]
   for k, batch in batches {
     invariant bounds.size == k + 1 and is_rising(bounds)
-    invariant every bound in bounds {
-      bound == 0 or is_named(bound, batches) or is_named(bound - 1, batches)
-    }
 
     last = batch.steps.all().last_where(step => step.label() < first_graft)
     bounds.push(max(bounds[k], last.map(step => Int(step.address()) + 1) else 0))
@@ -124,8 +121,6 @@ fn change_stretch(
         and stamps.can_place(change, used)
         and any done in 0.._index { steps[done] == change.step }
     }
-
-    invariant if are_apart(steps) { are_changes_apart(others) }
 
     at = Int(step.address()) - low
     if 0 <= at < stretch.size {

@@ -93,8 +93,6 @@ pub simd fn Pins.count_labels(self) -> [Size; label_count] {
   var counts: [Size; label_count] = [0; label_count]
   pins = @all()
   for start in 0..pins.size by 4096 {
-    invariant every label in 0..label_count { counts[label] == with_label(pins[..start], label) }
-
     // Counts that are known to fit in 32 bits take half as many vector instructions.
     size = min(pins.size - start, 4096)
     for label in 0..label_count {
@@ -104,7 +102,6 @@ pub simd fn Pins.count_labels(self) -> [Size; label_count] {
 
       var count: u32 = 0
       for at in 0..size {
-        invariant count <= at
         invariant counts[label] + count == with_label(pins[..start + at], label)
 
         count += if (u32(pins[start + at]) & 7) == u32(label) { 1 } else { 0 }

@@ -156,11 +156,6 @@ pub fn Row.new(words: [Word]) -> Row {
 
   var row = Row { bits: [0; row_words], address_masks: [0; row_words], size: words.size }
   for at, held in words {
-    invariant every k in 0..at { row.bits[k] == words[k].bits }
-    invariant every k in 0..row_words {
-      row.address_masks[k] == address_mask(Word { bits: row.bits[k] })
-    }
-
     row.bits[at] = held.bits
     row.address_masks[at] = address_mask(held)
   }

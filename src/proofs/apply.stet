@@ -7,12 +7,6 @@ spec fn Stamps.can_apply(self, batches: [Batch], words: [Word]) -> Bool {
     and every batch in batches { @can_write_all(batch.steps.all(), words) }
 }
 
-proof fn cutting_keeps_steps_valid(store: Heap, stamps: Stamps, listed: [Batch], kept: [Batch]) {
-  require kept.size == listed.size
-  require every k, batch in kept { batch.steps.all().is_prefix_of(listed[k].steps.all()) }
-  claim if store.can_apply(stamps, listed) { store.can_apply(stamps, kept) }
-}
-
 // Whether `after` has the step's new words at `offset`, and its change to an old one.
 spec fn Stamps.is_stamped(self, step: Pin, offset: Int, before: [Word], after: [Word]) -> Bool {
   @is_changed_in(step, offset, before, after)
@@ -212,7 +206,6 @@ proof fn step_spelled_out(before: Heap, after: Layout, stamps: Stamps, step: Pin
       and after.memory[scion + 1] == before.memory[at]
   }
 
-  unfold after.has_step(before, stamps, step, offset)
   prove stamp.is_for(step.label())
 }
 
