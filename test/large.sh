@@ -22,11 +22,14 @@ expect_sum '3264697451 623049977' oak reed yarrow --words 536870912 --grafts 30 
 # The number of cores changes nothing.
 (export STET_CORES=1; expect_sum '1206137474 3497' --words 200000000 --grafts 100)
 
-# Output that's lost is reported, whichever view wrote it.
+# Output that's lost is reported, whichever view wrote it and however long it is.
 if [ -e /dev/full ]; then
-  for view in picture lists words; do
-    code=0
-    "$PROGRAM" --seasons 10 --show $view > /dev/full 2> err || code=$?
-    [ $code = 1 ] && grep -q 'the output is incomplete' err || { echo "$view: exit $code"; exit 1; }
+  for size in '--seasons 10' '--seasons 99 --words 200000000'; do
+    for view in picture lists words; do
+      code=0
+      "$PROGRAM" $size --show $view > /dev/full 2> err || code=$?
+      [ $code = 1 ] && grep -q 'the output is incomplete.*disk is full' err \
+        || { echo "$size --show $view: exit $code"; cat err; exit 1; }
+    done
   done
 fi
