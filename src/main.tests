@@ -1,4 +1,6 @@
 // These tests run the real main on a simulated machine.
+import system { FakeEnv, FakeLog }
+import unix { FakeTerminal }
 import server/scenarios { CommandResult, run_command }
 
 fn with_tool(scene: fn()) { scenarios.run(main, autostart: false, scene) }
@@ -81,4 +83,43 @@ test "bad options are refused" with scenarios {
     refused = run_command(arguments)
     expect refused.exit_code == 2 and refused.stdout == "" and refused.stderr != ""
   })
+}
+
+// Standard output on a disk that has room for this many bytes.
+shared type SmallDisk { room: Int, late_writes: Size = 0 }
+
+SmallDisk is Stdout {
+  fn write(edit self, data: [u8]) {
+    if @room < 0 { @late_writes += 1 }
+    @room -= data.size
+  }
+
+  fn flush(self) -> Stdout.flush {
+    if @room < 0 { :failed(:full) } else { :done }
+  }
+
+  fn write_unbuffered(edit self, data: [u8], _more_ms: Int) -> Stdout.write_unbuffered {
+    @write(data)
+    if @room < 0 { :failed(:full) } else { :done }
+  }
+}
+
+type Words = Int where 0 <= it <= 500_000
+type Room = Int where 0 <= it <= 1_000_000
+
+test "printing stops where the disk fills, and says why" (view: View, words: Words, room: Room) {
+  arguments: List<Text> = ["--seasons", "99", "--words", "{words}", "--show", view.name]
+  with Env = FakeEnv { arguments, trusts_arguments: true },
+      Stdout = SmallDisk { room },
+      Log = FakeLog {},
+      Terminal = FakeTerminal { attached: false } {
+    exit_code = main()
+    expect Stdout.late_writes == 0
+    if Stdout.room >= 0 {
+      expect exit_code == 0 and Log.lines.is_empty()
+    } else {
+      expect exit_code == 1
+        and Log.lines == [`garden: the output is incomplete: "standard output": the disk is full`]
+    }
+  }
 }
