@@ -15,6 +15,7 @@
 
 ## Other rules that a user would notice
 - A full heap isn't an error, and the exit code is 0. A bad option exits with 2.
+- If output can't be written, as on a full disk, printing stops there, and the command says why and exits with 1. A closed pipe ends it quietly, with 141.
 - Growth stops at the first seed, bud or graft that doesn't fit, even if a smaller one would. Plants are tended from left to right.
 - A seed that doesn't fit isn't sown, and is left out of the picture and the report.
 - A plant's shape depends on its species, its place in the row and `--seed`. Until the heap fills, grafts only add twigs to it.

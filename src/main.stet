@@ -4,7 +4,7 @@ import io
 import terminal
 import ./canvas { Span }
 import ./dump
-import ./garden { Beds, Percent, Plan }
+import ./garden { Beds, Garden, Percent, Plan }
 import ./heap { Capacity }
 import ./listing
 import ./picture { Style }
@@ -45,23 +45,28 @@ fn terminal_width() -> Span? {
   Span.of(min(columns, canvas.max_span))  // A terminal that doesn't know its size says 0.
 }
 
+// Fails as soon as output is lost, which `Stdout.write` alone wouldn't report. Unlike io's calls,
+// it can run beside the cores that fill the next pages.
+fn print(bytes: [u8]) {
+  Stdout.write(bytes)
+  if Stdout.flush() is :failed(reason) { fail io.Error { path: "standard output", reason } }
+}
+
+fn show(grown: Garden, options: Options) {
+  match options.show {
+    :picture => print(picture.text(grown, options.style()))
+    :lists => listing.write(grown, print)
+    :words => dump.write(grown.heap, print)
+    :nothing => {}
+  }
+
+  print(report.text(grown))
+}
+
 fn main() -> u8 {
   options = cli.read<Options>("garden") catch e { return cli.report(e) }
   grown = garden.grow(options.plan())
-
-  // Other cores can't be given `add`, but any output that they lose still makes this call fail.
-  io.with_stdout(add => {
-    match options.show {
-      :picture => add(picture.text(grown, options.style()))
-      :lists => listing.write(grown, bytes => Stdout.write(bytes))
-      :words => dump.write(grown.heap, bytes => Stdout.write(bytes))
-      :nothing => {}
-    }
-
-    add(report.text(grown))
-  }) catch e {
-    return io.report(1, "garden: the output is incomplete: {e}")
-  }
+  show(grown, options) catch e { return io.report(1, "garden: the output is incomplete: {e}") }
 
   0
 }
