@@ -52,10 +52,13 @@ fn Shoot.new(text: Str, choices: Size = 1) -> Shoot {
 // All that can happen to a shoot in the season after it grew. An outcome's number has a digit for
 // each site, which is its pick.
 pub type Outcomes {
-  routines: List<Routine>,
+  routines: Routines,
   stem_weights: u32,  // A byte for each digit's place value, with the first site's at the top.
   bud_weights: u32,
 }
+
+// An outcome's number is summed in one byte.
+type Routines = List<Routine> where it.size <= 256, "a rule may have at most 256 outcomes"
 
 fn Outcomes.new(root: Cell, sites: [Pin], choices: Size) -> Outcomes {
   var routines: List<Routine> = [Routine(root)], stem_weights = List<u8>(), bud_weights = List<u8>()

@@ -40,7 +40,8 @@ pub const stalk_length = 0.4  // A blossom's stalk, as a part of the stem that i
 // length that the pen had there.
 //
 // Growing in limbs needs a species to have at most four rules, and as many for each bud. A rule may
-// take 24 words and have four buds and four stems, and none of its lists may end with a stem.
+// take 24 words and have four buds and four stems, and none of its lists may end with a stem. It
+// may have 256 outcomes, where each stem multiplies them by three, and each bud by its choices.
 pub table Species | degrees: Int | reach: F64 | rules: Str {
   oak             | 12           | 5.0        | "A=F[++7A][---7A] A=F[+++7A][--7A] A=F[+++6A][8A][---6A]"
   fern            | 10           | 10.0       | "A=F[++++++4A]F[------4A]-8A"
