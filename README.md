@@ -100,8 +100,8 @@ Apart from those on panics, these are about calls that return. src/terms.stet ha
 
 **The garden** (src/garden.stet, src/shoots.stet)
 
-- In a small plant too, a bud opens whole or not at all, and a twig and its graft fit together or not at all. Once the seeds are sown, only those steps and batches change the heap.
-- The single calls that change a heap are given only its own references, and each plant's root is one.
+- In a small plant too, a bud opens whole or not at all, and a twig and its graft fit together or not at all. Once the seeds are sown, growth never packs, copies, changes an item or grafts except by those steps and batches.
+- The single calls that change a heap are given only its own references, and each plant's root is one. The plants are of the species that growth was asked for, in order, and no two share a root.
 - Tending a plant leaves every cell in the garden with its contents, except that a bud may become a branch. No cell moves twice. That holds if the heap fills, too.
 - Growth only reports a full heap if fewer than 28 words are free.
 - The plants' counts of words add up to exactly the words in use.

@@ -39,6 +39,14 @@ spec fn Garden.has_its_plants(self) -> Bool {
   every plant in @plants { @heap.has(plant.root) }
 }
 
+// Whether the plants are the plan's, in order, and each has a root of its own.
+spec fn Garden.has_its_beds(self, plan: Plan) -> Bool {
+  every bed, plant in @plants {
+    plan.species.get(bed) == plant.species
+      and every left in 0..bed { @plants[left].root.address < plant.root.address }
+  }
+}
+
 // Whether the plants' counts cover just the words that are in use.
 spec fn Garden.is_counted(self) -> Bool {
   @plants.sum(plant => plant.census.words()) == @heap.used()
@@ -60,12 +68,23 @@ pub fn grow(plan: Plan, pace: Pace = Pace {}) -> Garden {
   claim if result.ending == :grown {
     result.plants.size == plan.species.size
   } else {
-    plan.words - result.heap.used() < shoots.largest_step
+    plan.words - result.heap.used() < 28
   }
+
+  // Once the seeds are sown, it changes the heap only by batches, and by the two single steps that
+  // are also made whole.
+  claim before sow(_) { Gardener.tend never called }
+  claim never uses Heap.pack
+  claim never uses Heap.copy_in except [sow, Shoot.open_bud, Shoot.graft_onto]
+  claim never uses Heap.set_item except [Shoot.open_bud]
+  claim never uses Heap.graft except [Shoot.graft_onto]
+
+  // Each plant is the one that was asked for, and still grows from its own seed.
+  claim result.has_its_beds(plan)
 
   var garden = Garden { heap: Heap.new(plan.words), plants: [], ending: :grown }
   for kind in plan.species {
-    root = shoots.seed.copy_to(edit garden.heap) catch heap.Full(_) {
+    root = sow(edit garden.heap) catch heap.Full(_) {
       garden.ending = :full_while_sowing
       return garden
     }
@@ -76,6 +95,7 @@ pub fn grow(plan: Plan, pace: Pace = Pace {}) -> Garden {
   var gardeners = List.filled_by(plan.species.size, bed => Gardener(plan, pace, bed))
   for season in 1..=plan.seasons {
     invariant garden.has_its_plants() and garden.is_counted() and garden.heap.capacity == plan.words
+    invariant garden.has_its_beds(plan)
 
     for bed, edit plant in garden.plants {
       gardeners[bed].tend(edit garden.heap, edit plant, pace) catch heap.Full(_) {
@@ -87,6 +107,8 @@ pub fn grow(plan: Plan, pace: Pace = Pace {}) -> Garden {
 
   garden
 }
+
+fn sow(edit store: Heap) -> Cell { shoots.seed.copy_to(edit store) }
 
 // Looks after one plant. Its shoots are picked by random numbers of their own, so that neither its
 // neighbors nor its grafts change its shape.
@@ -113,18 +135,13 @@ fn Gardener.tend(edit self, edit store: Heap, edit plant: Plant, pace: Pace) {
   proved require store.has(plant.root)
 
   // However a plant is tended, and even if the heap fills, no reference to any plant is harmed.
-  claim plant.root == old plant.root and store.has_grown_from(old store, species.buds)
+  claim plant.root == old plant.root and plant.species == old plant.species
+  claim store.has_grown_from(old store, species.buds)
   claim store.capacity == old store.capacity
   claim if fails { store.capacity - store.used() < shoots.largest_step }
 
   // Each word that it takes is counted for this plant.
   claim plant.census.uncounted(store) == old plant.census.uncounted(store)
-
-  // It changes the heap only by batches, and by the two single steps that are also made whole.
-  claim never uses Heap.pack
-  claim never uses Heap.copy_in except [Shoot.open_bud, Shoot.graft_onto]
-  claim never uses Heap.set_item except [Shoot.open_bud]
-  claim never uses Heap.graft except [Shoot.graft_onto]
 
   plant.untouched_from = store.used()
   rules = shoots.rules(@species)
