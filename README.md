@@ -105,7 +105,7 @@ Apart from those on panics, these are about calls that return. src/terms.stet ha
 - Tending a plant leaves every cell in the garden with its contents, except that a bud may become a branch. No cell moves twice. That holds if the heap fills, too.
 - Growth only reports a full heap if fewer than 28 words are free.
 - The plants' counts of words add up to exactly the words in use.
-- Given the counts of each tag, the saving is 50.0% exactly when no cell is linked or moved, and is never more.
+- Given the counts of each tag, the saving is never overstated, and is less than a tenth of a percent too low. It's 50.0% exactly when no cell is linked or moved, and is never more.
 
 **Panics**
 

@@ -64,6 +64,12 @@ pub fn Census.saving_per_mille(self) -> Int? {
   claim (result is none) == (@cells() == 0)
   claim if result is some(saving) { saving <= 500 and (saving == 500) == (@linked + @moved == 0) }
 
+  // Against a pair, a packed cell saves a word, a linked one saves none and a moved one costs one.
+  claim if result is some(saving) {
+    pair_words = 2 * (@next + @end + @linked + @moved)
+    saving * pair_words <= 1000 * (@next + @end - @moved) < (saving + 1) * pair_words
+  }
+
   if @cells() == 0 { return none }
   (1000 * (@plain_words() - @words())).floor_div(@plain_words())
 }
