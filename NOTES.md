@@ -3,6 +3,8 @@
 ## Open questions about the spec
 - **What does "intact" mean when the heap fills partway through a season?** We take it to mean that each bud has opened completely or is still a bud, and each graft was made completely or not at all. The season isn't undone, so the heap fills to within a few words, and some buds end a season behind the others.
 - **Who grafts, and what?** The spec doesn't say. Here a gardener splices one new cell, which holds a flowering twig, in after stems picked at random. Opening a bud only changes what its cell holds, so it isn't a graft.
+- **Should the command itself walk every cell?** For speed it doesn't. The report counts cells as they grow, and `--show lists` copies the text that growth can't change from the rules, so neither would show a damaged word. `--show words` reads them all, and so do the tests. A full walk would add under half a second for ten million cells.
+- **What should be drawn when the beds are too narrow?** With a column and a half or less for each, as for 54 plants in 80 columns, every plant is a single dot however large it is, and nothing says so. The picture could use several rows of beds, or ask for a larger `--width`.
 
 ## Rules that must always hold
 1. Every plant reads the same as it would in plain linked lists given the same grafts.

@@ -125,7 +125,8 @@ The build checks that each rule's counts cover its words.
 ## What's only tested
 
 - Which steps growth picks: that every bud opens each season, and which shoots and stems the random numbers choose. So it's only tested that whole plants read the same as plain ones given the same grafts, at whichever word the heap fills. Gardens are compared with a version that rewrites text, and the heap with plain linked cells.
+- That growth stops at the first step that doesn't fit, and says that the heap filled.
 - That growing in limbs leaves the same words as growing a cell at a time.
 - That every cell can be reached from a plant's root, and that the counts of cells and of each tag are those of a walk.
 - That the picture, the lists and the words are those of plain versions that read every cell. That includes giving the heap only its own references to read.
-- How those and the report look, the options and the speed. test/walk.stet times growing over ten million cells and walking them all, which takes about 0.4 s.
+- How those and the report look, the options, what happens when output is lost, and the speed. test/walk.stet times growing over ten million cells and walking them all, which takes about 0.4 s.
