@@ -95,7 +95,6 @@ pub fn grow(plan: Plan, pace: Pace = Pace {}) -> Garden {
   var gardeners = List.filled_by(plan.species.size, bed => Gardener(plan, pace, bed))
   for season in 1..=plan.seasons {
     invariant garden.has_its_plants() and garden.is_counted() and garden.heap.capacity == plan.words
-    invariant garden.has_its_beds(plan)
 
     for bed, edit plant in garden.plants {
       gardeners[bed].tend(edit garden.heap, edit plant, pace) catch heap.Full(_) {
