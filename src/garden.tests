@@ -1,4 +1,5 @@
 import ./notation
+import ./word
 
 fn Garden.texts(self) -> List<Text> { @plants.map(plant => notation.text(@heap, plant.root)) }
 
@@ -157,4 +158,11 @@ test "a large garden gives the same words at the usual pace" {
     Plan { species: Species.all.list(), seasons: 99, words: 1_500_000, grafts },
     Pace {},
   )
+}
+
+test "a small garden in the largest heap reserves little of it" {
+  plan = Plan { species: [:oak, :fern, :pine], seasons: 8, words: word.address_count, grafts: 1.0 }
+  store = grow(plan).heap
+  expect store.used() == 128_107
+  expect store.reserved() <= 2 * store.used()
 }

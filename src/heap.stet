@@ -40,6 +40,10 @@ pub fn Heap.new(capacity: Capacity) -> Heap {
 
 pub fn Heap.used(self) -> Size { @size }
 
+// Returns how many words it has asked the system for. The spare ones take address space, though
+// they take no memory until they're written.
+pub fn Heap.reserved(self) -> Size { @memory.size }
+
 pub fn Heap.words(self) -> [Word] { @memory[..@size] }
 
 // Fails unless that many more words would fit.
