@@ -166,3 +166,18 @@ test "a small garden in the largest heap reserves little of it" {
   expect store.used() == 128_107
   expect store.reserved() <= 2 * store.used()
 }
+
+type LongSeasons = Int where 0 <= it <= 9
+
+test "no garden reserves over twice its own words, whatever its heap's size" (
+  kinds: Beds,
+  seasons: LongSeasons,
+  words: Capacity,
+  grafts: Percent,
+  seed: Int,
+) {
+  for capacity in [words, word.address_count] {
+    store = grow(Plan { species: kinds, seasons, words: capacity, grafts, seed }).heap
+    expect store.reserved() <= 2 * store.used()
+  }
+}

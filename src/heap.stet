@@ -62,6 +62,9 @@ fn Heap.make_room(edit self, words: Size) {
   claim identical(self, Heap { ..old self, memory: @memory })
   claim every at in 0..@size { @memory[at] == (old self).memory[at] }
 
+  // What it takes follows the words in use, however large the capacity is.
+  claim @reserved() <= max(old @reserved(), 2 * (@size + words))
+
   @check_room(words)
 
   needed = @size + words
