@@ -14,6 +14,7 @@
 5. The report is honest: it counts every word in use, forwarders and links included. With no grafts, the saving is exactly half.
 6. Growing and walking ten million cells takes seconds at most.
 7. A batch's step that doesn't suit its cell, or counts that don't match the heap, are a bug. The program panics, and prints no report.
+8. The memory and address space that a run needs follow the garden that it grows, however much larger `--words` is.
 
 ## Other rules that a user would notice
 - A full heap isn't an error, and the exit code is 0. A bad option exits with 2.
@@ -25,6 +26,6 @@
 - The saving is rounded down to a tenth of a percent, so any graft brings it below 50.0%.
 - Sizes count the heap's words only, and not the few that hold the rules and each plant's root, or the scratch space for growing and printing.
 - A large garden uses every core, or as many as `STET_CORES` says. The output is the same on any number.
-- Once a garden passes 65,536 words, it asks the system for address space for all of `--words`. Only the words in use take memory.
+- A large garden asks the system early for address space for the size that it's likely to reach, and a quarter more. Only the words in use take memory.
 - Each plant is scaled to fit its own bed, so heights in the picture can't be compared.
 - The picture is at most 1,000 characters each way, even in a wider terminal. A heap has at most 2^29 words, since that's what an address can reach.

@@ -78,6 +78,7 @@ A plant is a list of pen instructions, and an inner list is a branch. Each seaso
 None of this changes a word of the heap, or a byte of the output.
 
 - **Growing.** A small plant is tended a cell at a time. From 6,000 cells it's divided into limbs (src/limbs.stet). Each season's openings and grafts on a limb are listed as a batch, and all cores apply the batches to the heap (src/apply.stet). The random picks for grafts are drawn ahead (src/dice.stet).
+- **Memory.** From 16,384 words, the garden's final size is forecast from its rules and reserved in one go, so a large heap isn't copied as it grows. A heap that runs short doubles.
 - **Drawing.** Each species has a known spread (src/spread.stet), so a branch is skipped if it can't change a dot.
 - **Reporting.** Cells are counted as they're added.
 - **Printing.** All cores fill pages of text (src/pages.stet). The lists are read from the heap where growth can change a shoot, and copied from its rule in between (src/listing.stet).
@@ -92,6 +93,7 @@ Apart from those on panics, these are about calls that return. src/terms.stet ha
 - A graft does just what a splice does to plain linked lists, and every earlier reference still reaches the same contents. It moves the cell that it follows if that was packed, and moves no other.
 - A packed run reads as the items that it was made from, and a copy reads as its source's list, to any depth. Changing a cell's item changes nothing else, and adding lists leaves the old ones as they were.
 - A call fails only if its words wouldn't fit, and then it changes nothing.
+- When it runs short of memory, it reserves at most twice the words that it needs, however large its capacity. Reserving more changes no list.
 
 **Batches,** which grow plants from 6,000 cells (src/apply.stet)
 
@@ -127,6 +129,7 @@ The build checks that each rule's counts cover its words.
 - Which steps growth picks: that every bud opens each season, and which shoots and stems the random numbers choose. So it's only tested that whole plants read the same as plain ones given the same grafts, at whichever word the heap fills. Gardens are compared with a version that rewrites text, and the heap with plain linked cells.
 - That growth stops at the first step that doesn't fit, and says that the heap filled.
 - That growing in limbs leaves the same words as growing a cell at a time.
+- The forecast of a garden's size, and so that a whole run reserves at most twice its garden's words for the heap.
 - That every cell can be reached from a plant's root, and that the counts of cells and of each tag are those of a walk.
 - That the picture, the lists and the words are those of plain versions that read every cell. That includes giving the heap only its own references to read.
 - How those and the report look, the options, what happens when output is lost, and the speed. test/walk.stet times growing over ten million cells and walking them all, which takes about 0.4 s.

@@ -96,6 +96,7 @@ pub fn grow(plan: Plan, pace: Pace = Pace {}) -> Garden {
   for season in 1..=plan.seasons {
     invariant garden.has_its_plants() and garden.is_counted() and garden.heap.capacity == plan.words
 
+    reserve_ahead(edit garden.heap, garden.plants, plan.seasons - season + 1)
     for bed, edit plant in garden.plants {
       gardeners[bed].tend(edit garden.heap, edit plant, pace) catch heap.Full(_) {
         garden.ending = :full_in_season(season)
@@ -108,6 +109,26 @@ pub fn grow(plan: Plan, pace: Pace = Pace {}) -> Garden {
 }
 
 fn sow(edit store: Heap) -> Cell { shoots.seed.copy_to(edit store) }
+
+// In a smaller garden, a few random picks could put a forecast far out.
+const least_words_to_forecast = 1 << 14
+
+// Reserves the words that the plants are likely to have after that many more seasons, and a quarter
+// more. It's only for speed: a heap that runs short doubles by itself, but has to copy its words.
+fn reserve_ahead(edit store: Heap, plants: [Plant], seasons: Size) {
+  if store.used() < least_words_to_forecast { return }
+  forecast =
+    plants.sum(plant => shoots.rules(plant.species).forecast(plant.census.words(), seasons))
+
+  // Growth stops at the capacity, however many seasons are left.
+  likely = forecast.to_int_clamped(0, store.capacity)
+
+  // A young plant's forecast is low if it's often grafted. So reserve again as soon as half of the
+  // margin is gone, while there's still little to copy.
+  if min(likely + likely / 8, store.capacity) > store.reserved() {
+    store.reserve(min(likely + likely / 4, store.capacity))
+  }
+}
 
 // Looks after one plant. Its shoots are picked by random numbers of their own, so that neither its
 // neighbors nor its grafts change its shape.

@@ -181,3 +181,19 @@ test "no garden reserves over twice its own words, whatever its heap's size" (
     expect store.reserved() <= 2 * store.used()
   }
 }
+
+// A heap that had to double in the last season would have more to spare than this.
+test "a large garden's words are reserved ahead, with little to spare" {
+  (kinds, seasons): (Beds, Size) = each(
+    ([:oak], 12),
+    ([:fern], 9),
+    ([:pine], 9),
+    ([:reed], 9),
+    ([:yarrow], 8),
+    (Species.all.list(), 8),
+    (List.filled(1000, Species.fern), 4),
+  )
+  plan = Plan { species: kinds, seasons, words: word.address_count, grafts: each(0.0, 100.0) }
+  store = grow(plan).heap
+  expect store.reserved() <= store.used() + store.used() / 3
+}

@@ -51,9 +51,20 @@ pub fn Heap.check_room(self, words: Size) {
   if words > @capacity - @size { fail Full {} }
 }
 
-// A heap that outgrows this many words takes memory for its whole capacity. The system only
-// provides a page when it's first written, so the cores that fill the heap share that work too.
-const small_heap = 1 << 16
+// Gets the memory for this many words in all, so that growing to that size copies none. The system
+// only provides a page when it's first written, so the cores that fill the heap share that work.
+pub fn Heap.reserve(edit self, size: Size) {
+  require @reserved() <= size <= @capacity
+
+  claim never panics
+  claim @reserved() == size and identical(self, Heap { ..old self, memory: @memory })
+  claim every at in 0..@size { @memory[at] == (old self).memory[at] }
+  claim @keeps_all_of(old self)
+
+  var larger = List.filled(size, word.blank)
+  larger[..@size].copy_from(@words())
+  @memory = larger
+}
 
 // Gets the memory for that many more words, or fails if they wouldn't fit.
 fn Heap.make_room(edit self, words: Size) {
@@ -68,11 +79,7 @@ fn Heap.make_room(edit self, words: Size) {
   @check_room(words)
 
   needed = @size + words
-  if needed <= @memory.size { return }
-  size = if needed > small_heap { @capacity } else { min(2 * needed, @capacity) }
-  var larger = List.filled(size, word.blank)
-  larger[..@size].copy_from(@words())
-  @memory = larger
+  if needed > @memory.size { @reserve(min(2 * needed, @capacity)) }
 }
 
 // Makes a packed run of the items, and returns its first cell.

@@ -76,8 +76,9 @@ test "a copy has its own branches, links and forwarders" {
 }
 
 test "a heap keeps its words when it takes more memory" {
-  var heap = Heap.new(3 * small_heap)
-  runs = List.filled_by(small_heap, _ => heap.pack(atoms("abc")))
+  run_count = 1 << 16
+  var heap = Heap.new(3 * run_count)
+  runs = List.filled_by(run_count, _ => heap.pack(atoms("abc")))
   expect runs.all(run => notation.text(heap, run) == "abc")
   expect heap.pack(atoms("d")) fails Full {}
 }

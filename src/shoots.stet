@@ -283,6 +283,15 @@ pub fn Rules.count(self, batch: Batch, edit counts: Census) {
 
 pub fn Rules.first_choice(self, bud: u8) -> ShootChoice { first_choice(bud, @choices) }
 
+// Returns about how many words a plant of this many will have, after that many more seasons. Each
+// season multiplies its buds by a shoot's average, and its words too, but for a fixed lag.
+pub fn Rules.forecast(self, words: Int, seasons: Size) -> F64 {
+  buds = F64(@shoots.sum(shoot => shoot.buds)) / F64(@shoots.size)
+  shoot_words = F64(@shoots.sum(shoot => shoot.census.words())) / F64(@shoots.size)
+  lag = shoot_words / (buds - 1.0) - 1.0
+  (F64(words) + lag) * buds.powi(seasons) - lag
+}
+
 // Returns which shoot a bud turned into, given the root of the copy and the bud's first choice.
 pub inline fn Rules.identify(self, store: Heap, root: Cell, first: ShootChoice) -> Size {
   if @choices == 1 { return first }
