@@ -42,6 +42,7 @@ In a terminal it's in color. Each ✿ is a graft, though the smallest are drawn 
     out/garden --seasons 99 --words 10500000              # fill the heap with ten million cells
     out/garden oak --seasons 2 --grafts 100 --show lists  # the plant as nested lists
     out/garden oak --seasons 2 --grafts 100 --show words  # the heap, word by word
+    out/garden --walk                                     # walk every cell, and check the counts
 
 These times are for the default garden with `--seasons 99`, on four cores of a busy machine, with the output thrown away. On a quiet one they can be half as long. The heap takes 4 bytes a word, which is nearly all of the memory.
 
@@ -80,7 +81,7 @@ None of this changes a word of the heap, or a byte of the output.
 - **Growing.** A small plant is tended a cell at a time. From 6,000 cells it's divided into limbs (src/limbs.stet). Each season's openings and grafts on a limb are listed as a batch, and all cores apply the batches to the heap (src/apply.stet). The random picks for grafts are drawn ahead (src/dice.stet).
 - **Memory.** From 16,384 words, the garden's final size is forecast from its rules and reserved in one go, so a large heap isn't copied as it grows. A heap that runs short doubles.
 - **Drawing.** Each species has a known spread (src/spread.stet), so a branch is skipped if it can't change a dot.
-- **Reporting.** Cells are counted as they're added.
+- **Reporting.** Cells are counted as they're added. Only `--walk` visits them all.
 - **Printing.** All cores fill pages of text (src/pages.stet). The lists are read from the heap where growth can change a shoot, and copied from its rule in between (src/listing.stet).
 
 ## What's proved
@@ -120,6 +121,7 @@ A check that fails stops the program with a panic.
 
 - **Each step of a batch.** An opening has to be on a packed cell that holds its shoot's bud. A graft has to be on a packed stem that doesn't end its list, or on a cell's link. Its shoot or twig has to exist, and no two steps may be on the same word. That a plant's limbs list only such steps isn't proved. The checks add up to about 3% to a large garden's time.
 - **The report's total,** against the words in use, before it's printed.
+- **With `--walk`, each plant's counts of each tag,** against a walk of its cells from its root, before anything is printed. A list that's cut short or never ends fails this. It's proved that a walk which passes has cells, forwarders and links that add up to the words in use.
 - **Indexes and arithmetic,** wherever the compiler can't show that they're safe. Beyond the calls above, freedom from panics is only tested.
 
 The build checks that each rule's counts cover its words.
@@ -130,6 +132,6 @@ The build checks that each rule's counts cover its words.
 - That growth stops at the first step that doesn't fit, and says that the heap filled.
 - That growing in limbs leaves the same words as growing a cell at a time.
 - The forecast of a garden's size, and so that a whole run reserves at most twice its garden's words for the heap.
-- That every cell can be reached from a plant's root, and that the counts of cells and of each tag are those of a walk.
+- That every cell can be reached from a plant's root, and that the counts of cells and of each tag are those of a walk, so that `--walk` finds nothing wrong.
 - That the picture, the lists and the words are those of plain versions that read every cell. That includes giving the heap only its own references to read.
 - How those and the report look, the options, what happens when output is lost, and the speed. test/walk.stet times growing over ten million cells and walking them all, which takes about 0.4 s.

@@ -5,15 +5,22 @@ import ./word { Tag }
 // How many cells have each tag.
 pub data Census { next: Size = 0, end: Size = 0, linked: Size = 0, moved: Size = 0 }
 
-// Counts a list and all the lists inside it, by walking them.
+// Counts a list and all the lists inside it, by walking them. Any cells that were counted before
+// have to be other cells of the same heap, since more cells than words is how it notices a loop.
 pub fn Census.add_list(edit self, store: Heap, first: Cell) {
   var rest: Cell? = first
   while rest is some(cell) {
+    if @cells() >= store.used() { panic("no list leads back into itself") }
     match store.tag(cell) {
       :next => @next += 1
       :end => @end += 1
       :linked => @linked += 1
-      :moved => @moved += 1
+      :moved => {
+        // Other readers take the pair's tag on trust.
+        pair = store.words()[cell.address].value()
+        if store.words()[pair].tag() != :linked { panic("a forwarder leads to a linked pair") }
+        @moved += 1
+      }
     }
 
     if store.item(cell) is :list(inner) { @add_list(store, inner) }
@@ -48,6 +55,10 @@ pub fn Census.add_graft(edit self, stock: Tag, times: Size = 1) {
 }
 
 pub fn Census.cells(self) -> Int { @next + @end + @linked + @moved }
+
+// How many of each a walk follows. A moved cell has one forwarder, and its pair has one link.
+pub fn Census.forwarders(self) -> Int { @moved }
+pub fn Census.links(self) -> Int { @linked + @moved }
 
 // A linked cell is a pair of words, and a moved cell is a forwarder and a pair.
 pub fn Census.words(self) -> Int { @next + @end + 2 * @linked + 3 * @moved }

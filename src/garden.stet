@@ -52,6 +52,24 @@ spec fn Garden.is_counted(self) -> Bool {
   @plants.sum(plant => plant.census.words()) == @heap.used()
 }
 
+// Walks every cell of every plant, and returns what it counted. If that isn't what a plant counted
+// as it grew, one of them has a bug, and this panics.
+pub fn Garden.walk(self) -> Census {
+  claim if @is_counted() {
+    result.cells() + result.forwarders() + result.links() == @heap.used()
+  }
+
+  var total = Census {}
+  for plant in @plants {
+    var walked = Census {}
+    walked.add_list(@heap, plant.root)
+    if walked != plant.census { panic("each plant's walk agrees with its counts") }
+    total.add(walked)
+  }
+
+  total
+}
+
 // How the work is shared among cores, which never changes the garden.
 pub data Pace {
   crown_cells: Size = 6000,    // A plant is divided into limbs once it has this many cells.

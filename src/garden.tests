@@ -103,6 +103,12 @@ fn expect_census_as_walked(garden: Garden) {
   }
 
   expect garden.plants.sum(plant => plant.census.words()) == garden.heap.used()
+
+  // Each forwarder has its own tag, and each link follows a word that's tagged as linked.
+  (total, words) = (garden.walk(), garden.heap.words())
+  expect total.forwarders() == words.count(held => held.tag() == :moved)
+  expect total.links() == words.count(held => held.tag() == :linked)
+  expect total.cells() + total.forwarders() + total.links() == words.size
 }
 
 type Seasons = Int where 0 <= it <= 5

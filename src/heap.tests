@@ -1,3 +1,4 @@
+import ./garden
 import ./helpers { panic_of }
 import ./notation { packed }
 
@@ -81,6 +82,33 @@ test "a heap keeps its words when it takes more memory" {
   runs = List.filled_by(run_count, _ => heap.pack(atoms("abc")))
   expect runs.all(run => notation.text(heap, run) == "abc")
   expect heap.pack(atoms("d")) fails Full {}
+}
+
+// These damage a garden as no call could, so they're here, where its words can be written.
+fn grafted_garden() -> garden.Garden {
+  garden.grow(garden.Plan { species: [:oak, :pine], seasons: 3, words: 999, grafts: 100.0 })
+}
+
+test "a walk catches a list that's cut short at any word" {
+  var grown = grafted_garden()
+  at = each(0..grown.heap.used())
+  held = grown.heap.memory[at]
+  if held.tag() == :end { return }
+  is_pair = grown.heap.words().has(word.of_address(:moved, Address(at)))
+  grown.heap.memory[at] = encode(:end, if held.tag() == :moved { :atom('F') } else { decode(held) })
+  expect panic_of(() => { _ = grown.walk() })
+    == if is_pair {
+      "a forwarder leads to a linked pair"
+    } else {
+      "each plant's walk agrees with its counts"
+    }
+}
+
+test "a walk catches a list that never ends" {
+  var grown = grafted_garden()
+  at = grown.heap.tags().find(:linked) else panic("it has grafts")
+  grown.heap.memory[at + 1] = link_to(Cell.at(Address(at)))
+  expect panic_of(() => { _ = grown.walk() }) == "no list leads back into itself"
 }
 
 // The plain version: every cell has an item and a link, and is known by its place in a list.

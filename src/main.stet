@@ -19,6 +19,7 @@ data Options {
   grafts: Percent = 1.0,  // the percentage of stems that get a graft each season
   seed: Int = 1,  // the same seed grows the same garden
   show: View = :picture,  // what to print above the report
+  walk: Bool,  // read every cell from the heap, and check each plant's counts
   width: Span?,  // the picture's columns (the terminal's, or 80, by default)
   height: Span = 20,  // the most rows that a plant may take
 }
@@ -53,6 +54,7 @@ fn print(bytes: [u8]) {
 }
 
 fn show(grown: Garden, options: Options) {
+  walked = if options.walk { some(grown.walk()) } else { none }
   match options.show {
     :picture => print(picture.text(grown, options.style()))
     :lists => listing.write(grown, print)
@@ -60,7 +62,7 @@ fn show(grown: Garden, options: Options) {
     :nothing => {}
   }
 
-  print(report.text(grown))
+  print(report.text(grown, walked))
 }
 
 fn main() -> u8 {

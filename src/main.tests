@@ -2,6 +2,10 @@
 import system { FakeEnv, FakeLog }
 import unix { FakeTerminal }
 import server/scenarios { CommandResult, run_command }
+import ./census { Census }
+import ./garden { Plant }
+import ./heap { Heap }
+import ./helpers { panic_of }
 
 fn with_tool(scene: fn()) { scenarios.run(main, autostart: false, scene) }
 
@@ -66,6 +70,82 @@ test "a full heap is reported, and isn't an error" with scenarios {
   })
 }
 
+test "a small garden grows in the largest heap" with scenarios {
+  expected = """
+    plant     cells    words  as two-word cells  saving
+    oak       9,575    9,593             19,150   49.9%
+    fern     75,601   75,697            151,202   49.9%
+    pine     42,763   42,817             85,526   49.9%
+    garden  127,939  128,107            255,878   49.9%
+
+    Tags: 105,702 next, 22,125 end, 56 linked, 56 moved.
+    Heap: 128,107 of 536,870,912 32-bit words used.
+
+    """
+  with_tool(() => {
+    expect run_command("--seasons 8 --words 536870912 --show nothing")
+      == CommandResult { stdout: expected }
+  })
+}
+
+const default_report = """
+  plant    cells   words  as two-word cells  saving
+  oak      1,773   1,773              3,546   50.0%
+  fern     8,388   8,397             16,776   49.9%
+  pine     4,772   4,781              9,544   49.9%
+  garden  14,933  14,951             29,866   49.9%
+
+  Tags: 12,285 next, 2,636 end, 6 linked, 6 moved.
+  Heap: 14,951 of 16,777,216 32-bit words used.
+
+  """
+
+test "a walk adds a last line to the report, in every view" with scenarios {
+  view = each(View.all).name
+  with_tool(() => {
+    unwalked = run_command("--show {view}").stdout
+    expect unwalked.ends_with(default_report)
+    expect run_command("--walk --show {view}")
+      == CommandResult { stdout: "{unwalked}Walked: cells 14,933, forwarders 6, links 12.\n" }
+  })
+}
+
+test "a walk of no plants is reported, after the lines about a full heap" with scenarios {
+  expected = """
+    plant   cells  words  as two-word cells  saving
+    garden      0      0                  0       -
+
+    Tags: 0 next, 0 end, 0 linked, 0 moved.
+    Heap: 0 of 0 32-bit words used.
+    The heap filled before every seed was sown, so growth stopped. Every plant is intact.
+    Cells held: 0, where two-word cells would allow 0.
+    Walked: cells 0, forwarders 0, links 0.
+
+    """
+  with_tool(() => {
+    expect run_command("--words 0 --show nothing --walk") == CommandResult { stdout: expected }
+  })
+}
+
+test "a list that's cut short stops a walk, and nothing is printed" {
+  // The plant's counts are for "F+A", but its second word ends the list. No word is missing, so the
+  // report's own check would pass.
+  var store = Heap.new(9)
+  root = store.pack([:atom('F'), :atom('+')])
+  _ = store.pack([:atom('A')])
+  plant = Plant { species: :oak, root, census: Census { next: 2, end: 1 } }
+  damaged = Garden { heap: store, plants: [plant], ending: :grown }
+
+  options = Options { species: [], show: each(View.all), walk: true, width: 80 }
+  with Stdout = SmallDisk { room: 9999 }, Terminal = FakeTerminal { attached: false } {
+    expect panic_of(() => {
+      show(damaged, options) catch _ {}
+    }) == "each plant's walk agrees with its counts"
+
+    expect Stdout.room == 9999
+  }
+}
+
 test "bad options are refused" with scenarios {
   arguments = each(
     "cactus",
@@ -78,6 +158,7 @@ test "bad options are refused" with scenarios {
     "--grafts nan",
     "--width 0",
     "--height 1001",
+    "--walk=yes",
   )
   with_tool(() => {
     refused = run_command(arguments)

@@ -3,7 +3,8 @@ import unicode
 import ./census { Census }
 import ./garden { Garden }
 
-pub fn text(grown: Garden) -> Text {
+// `walked` is what a walk of the garden counted, if there was one.
+pub fn text(grown: Garden, walked: Census? = none) -> Text {
   var rows: List<List<Text>> = [["plant", "cells", "words", "as two-word cells", "saving"]]
   var total = Census {}
   for plant in grown.plants {
@@ -16,7 +17,9 @@ pub fn text(grown: Garden) -> Text {
 
   rows.push(row("garden", total))
   sizes = unicode.format_table(rows, [:left, :right, :right, :right, :right])
-  "{sizes}\n{tags_line(total)}\n{heap_lines(grown, total)}\n"
+  var report = "{sizes}\n{tags_line(total)}\n{heap_lines(grown, total)}\n"
+  if walked is some(counts) { report.add("{walk_line(counts)}\n") }
+  report
 }
 
 fn row(name: Str, counts: Census) -> List<Text> {
@@ -52,4 +55,9 @@ fn heap_lines(grown: Garden, total: Census) -> Text {
     The heap filled {when}, so growth stopped. Every plant is intact.
     Cells held: {total.cells().with_commas()}, where two-word cells would allow {(capacity / 2).with_commas()}.
     """
+}
+
+fn walk_line(walked: Census) -> Text {
+  followed = "forwarders {walked.forwarders().with_commas()}, links {walked.links().with_commas()}"
+  "Walked: cells {walked.cells().with_commas()}, {followed}."
 }

@@ -6,7 +6,7 @@ expect_line() {
   grep -qE -- "$1" out || { echo "expected a line like '$1', but got:"; cat out; exit 1; }
 }
 
-# Over ten million cells are grown and drawn in seconds. walk.stet times a walk of them all.
+# Over ten million cells are grown and drawn in seconds.
 timeout 10 "$PROGRAM" --seasons 99 --words 10500000 --grafts 0 > out
 expect_line '^garden +10,[0-9]{3},[0-9]{3} .* 50\.0%$'
 expect_line '^The heap filled in season'
@@ -19,3 +19,11 @@ expect_line '^garden +10,[0-9]{3},[0-9]{3} .* 49\.[0-9]%$'
 timeout 10 "$PROGRAM" --seasons 99 --words 11000000 --grafts 100 > out
 expect_line '^garden +10,[0-9]{3},[0-9]{3} '
 expect_line "^Heap: $(awk '$1 == "garden" { print $3 }' out) of 11,000,000 "
+
+# So are they grown and walked, and what the walk passed adds up to the words in use.
+for grafts in 0 1 100; do
+  timeout 10 "$PROGRAM" --seasons 99 --words 11000000 --grafts $grafts --walk > out
+  expect_line '^Walked: cells 1[01],[0-9]{3},[0-9]{3}, '
+  tr -d , < out | awk '/^Heap:/ { used = $2 } END { exit $3 + $5 + $7 != used }' \
+    || { echo "the walk doesn't add up:"; cat out; exit 1; }
+done

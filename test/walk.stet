@@ -1,5 +1,5 @@
-// Grows ten million cells and walks every one of them, as the spec says should take seconds. The
-// command itself never does, since it counts cells as they grow and its picture skips branches.
+// Grows ten million cells and walks every one of them, as the spec says should take seconds. It
+// has every species, and run.sh times the command's own `--walk`.
 import io
 import /src/census { Census }
 import /src/garden { Plan }
