@@ -82,7 +82,7 @@ None of this changes a word of the heap, or a byte of the output.
 - **Memory.** From 16,384 words, the garden's final size is forecast from its rules and reserved in one go, so a large heap isn't copied as it grows. A heap that runs short doubles.
 - **Drawing.** Each species has a known spread (src/spread.stet), so a branch is skipped if it can't change a dot.
 - **Reporting.** Cells are counted as they're added. Only `--walk` visits them all.
-- **Printing.** All cores fill pages of text (src/pages.stet). The lists are read from the heap where growth can change a shoot, and copied from its rule in between (src/listing.stet).
+- **Printing.** All cores fill pages of text (src/pages.stet). The lists are read from the heap where growth can change a shoot, and copied from its rule in between (src/listing.stet). With `--walk` they're read a cell at a time, so a damaged atom shows.
 
 ## What's proved
 

@@ -1,6 +1,6 @@
 // Shows each plant as nested lists, in the text that `notation` would give. The plants are cut into
 // passages, which all cores write. Growth only changes a shoot at its sites, so the text between
-// those is copied from its rule.
+// those is copied from its rule, except by `write_walked`.
 import ./garden { Garden, Plant }
 import ./heap { Cell, Heap, ShootChoice }
 import ./notation
@@ -35,6 +35,15 @@ pub fn write<E>(grown: Garden, add: nonblocking fn([u8]) fails E, passage_words:
       writer.write_shoot(cut.root, cut.first_choice, edit page, (_, _, _) => false)
     }
   }, add)
+}
+
+// Gives the same text for a healthy garden, but reads all of it from the heap, so damage shows.
+pub fn write_walked<E>(grown: Garden, add: fn([u8]) fails E) {
+  for plant in grown.plants {
+    add("{plant.species.name}: ")
+    notation.write(grown.heap, plant.root, piece => add(piece))
+    add("\n")
+  }
 }
 
 // A shoot that was left out of the trunks' text, and where it goes in that.

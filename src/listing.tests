@@ -7,6 +7,10 @@ fn expect_plain_text(grown: Garden, passage_words: Size) {
   plain =
     grown.plants.map(plant => "{plant.species.name}: {notation.text(grown.heap, plant.root)}\n")
   expect out.utf8_lossy() == plain.join("")
+
+  var walked = List<u8>()
+  write_walked(grown, bytes => walked.extend(bytes))
+  expect walked == out
 }
 
 test "the text is that of reading every cell, wherever it's cut" (

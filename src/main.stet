@@ -57,6 +57,7 @@ fn show(grown: Garden, options: Options) {
   walked = if options.walk { some(grown.walk()) } else { none }
   match options.show {
     :picture => print(picture.text(grown, options.style()))
+    :lists if options.walk => listing.write_walked(grown, print)
     :lists => listing.write(grown, print)
     :words => dump.write(grown.heap, print)
     :nothing => {}

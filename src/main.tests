@@ -4,7 +4,7 @@ import unix { FakeTerminal }
 import server/scenarios { CommandResult, run_command }
 import ./census { Census }
 import ./garden { Plant }
-import ./heap { Heap }
+import ./heap { Cell, Heap }
 import ./helpers { panic_of }
 
 fn with_tool(scene: fn()) { scenarios.run(main, autostart: false, scene) }
@@ -127,6 +127,91 @@ test "a walk of no plants is reported, after the lines about a full heap" with s
   })
 }
 
+test "a walk's lists have their grafts" with scenarios {
+  expected = """
+    oak: [F[+++*][---*][+++6[F[---*][+++7[F[+++6A][8A][---6A]]][--7[F[++7A][---7A]]]]][8[F[---*][+++7[F[++7A][---7A]]][--7[F[+++7A][--7A]]]]][---6[F[+++*][+++7[F[+++6A][8A][---6A]]][--7[F[+++7A][--7A]]]]]]
+    plant   cells  words  as two-word cells  saving
+    oak       158    171                316   45.8%
+    garden    158    171                316   45.8%
+
+    Tags: 110 next, 39 end, 5 linked, 4 moved.
+    Heap: 171 of 16,777,216 32-bit words used.
+    Walked: cells 158, forwarders 4, links 9.
+
+    """
+  with_tool(() => {
+    expect run_command("oak --seasons 3 --grafts 100 --show lists --walk")
+      == CommandResult { stdout: expected }
+  })
+}
+
+test "a walk's lists are whole when the heap fills" with scenarios {
+  expected = """
+    fern: [F[---*][++++++4A]F[------4A]-8A]
+    plant   cells  words  as two-word cells  saving
+    fern       29     32                 58   44.8%
+    garden     29     32                 58   44.8%
+
+    Tags: 22 next, 5 end, 1 linked, 1 moved.
+    Heap: 32 of 35 32-bit words used.
+    The heap filled in season 2, so growth stopped. Every plant is intact.
+    Cells held: 29, where two-word cells would allow 17.
+    Walked: cells 29, forwarders 1, links 2.
+
+    """
+  with_tool(() => {
+    expect run_command("fern --seasons 2 --grafts 100 --words 35 --show lists --walk")
+      == CommandResult { stdout: expected }
+  })
+}
+
+shared type Screen { bytes: List<u8> = [] }
+
+Screen is Stdout {
+  fn write(edit self, data: [u8]) { @bytes.extend(data) }
+
+  fn flush(self) -> Stdout.flush { :done }
+
+  fn write_unbuffered(edit self, data: [u8], _more_ms: Int) -> Stdout.write_unbuffered {
+    @write(data)
+    :done
+  }
+}
+
+fn printed(grown: Garden, options: Options) -> Text {
+  with Stdout = Screen {}, Terminal = FakeTerminal { attached: false } {
+    show(grown, options)
+    Stdout.bytes.utf8_lossy()
+  }
+}
+
+test "a walk's lists show a damaged atom, wherever it is" {
+  options = Options {
+    species: [:oak],
+    seasons: 3,
+    grafts: 100.0,
+    show: :lists,
+    walk: true,
+    width: 80,
+  }
+
+  var grown = garden.grow(options.plan())
+  healthy = printed(grown, options)
+
+  cell = each(cells_of(grown.heap, grown.plants[0].root))
+  :atom(atom) = grown.heap.item(cell) else return
+  grown.heap.set_item(cell, :atom('?'))
+  damaged = printed(grown, options)
+  expect damaged.count("?") == 1 and damaged.replace("?", "{Char(atom)}") == healthy
+}
+
+fn cells_of(store: Heap, first: Cell) -> List<Cell> {
+  var cells: List<Cell> = [first]
+  if store.item(first) is :list(inner) { cells += cells_of(store, inner) }
+  if store.next(first) is some(after) { cells += cells_of(store, after) }
+  cells
+}
+
 test "a list that's cut short stops a walk, and nothing is printed" {
   // The plant's counts are for "F+A", but its second word ends the list. No word is missing, so the
   // report's own check would pass.
@@ -137,12 +222,12 @@ test "a list that's cut short stops a walk, and nothing is printed" {
   damaged = Garden { heap: store, plants: [plant], ending: :grown }
 
   options = Options { species: [], show: each(View.all), walk: true, width: 80 }
-  with Stdout = SmallDisk { room: 9999 }, Terminal = FakeTerminal { attached: false } {
+  with Stdout = Screen {}, Terminal = FakeTerminal { attached: false } {
     expect panic_of(() => {
       show(damaged, options) catch _ {}
     }) == "each plant's walk agrees with its counts"
 
-    expect Stdout.room == 9999
+    expect Stdout.bytes.is_empty()
   }
 }
 
@@ -189,7 +274,8 @@ type Words = Int where 0 <= it <= 500_000
 type Room = Int where 0 <= it <= 1_000_000
 
 test "printing stops where the disk fills, and says why" (view: View, words: Words, room: Room) {
-  arguments: List<Text> = ["--seasons", "99", "--words", "{words}", "--show", view.name]
+  var arguments: List<Text> = ["--seasons", "99", "--words", "{words}", "--show", view.name]
+  if each(false, true) { arguments.push("--walk") }
   with Env = FakeEnv { arguments, trusts_arguments: true },
       Stdout = SmallDisk { room },
       Log = FakeLog {},

@@ -43,18 +43,32 @@ fn pack_list(edit store: Heap, edit input: scan.Scanner) -> Cell {
 
 pub fn text(store: Heap, first: Cell) -> Text {
   var out = ""
-  write(store, first, edit out)
+  write(store, first, piece => out.add(piece))
   out
 }
 
-fn write(store: Heap, first: Cell, edit out: Text) {
+// Reads every cell, and calls `add` with the text a piece at a time, so that it's never all held.
+pub fn write<E>(store: Heap, first: Cell, add: fn(Str) fails E) {
+  var out = ""
+  write_list(store, first, edit out, add)
+  add(out)
+}
+
+const piece_bytes = 1 << 16
+
+fn write_list<E>(store: Heap, first: Cell, edit out: Text, add: fn(Str) fails E) {
   var rest: Cell? = first
   while rest is some(cell) {
+    if out.size >= piece_bytes {
+      add(out)
+      out.clear()
+    }
+
     match store.item(cell) {
       :atom(atom) => out.push_char(Char(atom))
       :list(inner) => {
         out.push('[')
-        write(store, inner, edit out)
+        write_list(store, inner, edit out, add)
         out.push(']')
       }
     }
