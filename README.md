@@ -35,7 +35,7 @@ Tags: 12,285 next, 2,636 end, 6 linked, 6 moved.
 Heap: 14,951 of 16,777,216 32-bit words used.
 ```
 
-In a terminal it's in color. Each ✿ is a graft, though the smallest are drawn as leaves. `--help` lists the options.
+In a terminal it's in color. Each ✿ is a graft, though the smallest are drawn as leaves. If a plant has fewer than four columns, a line on standard error says what to try. `--help` lists the options.
 
     out/garden reed yarrow --seasons 5 --seed 7           # other species
     out/garden --grafts 100                               # graft every stem, every season
@@ -54,6 +54,8 @@ These times are for the default garden with `--seasons 99`, on four cores of a b
 | with `--show lists` | 0.20 s | 783 MiB |
 | with `--show words`, which prints 4.7 GB | 0.43 s | 793 MiB |
 | The largest heap, 2^29 words | 0.35 s | 2.0 GiB |
+| Ten million cells with `--walk` | 0.08 s | 46 MiB |
+| The largest heap with `--walk --show lists` | 5 s | 2.0 GiB |
 
 ## The heap
 
@@ -134,4 +136,4 @@ The build checks that each rule's counts cover its words.
 - The forecast of a garden's size, and so that a whole run reserves at most twice its garden's words for the heap.
 - That every cell can be reached from a plant's root, and that the counts of cells and of each tag are those of a walk, so that `--walk` finds nothing wrong.
 - That the picture, the lists and the words are those of plain versions that read every cell. That includes giving the heap only its own references to read.
-- How those and the report look, the options, what happens when output is lost, and the speed. test/walk.stet times growing over ten million cells and walking them all, which takes about 0.4 s.
+- How those and the report look, the options, the line about narrow beds, what happens when output is lost, and the speed. test/run.sh and test/walk.stet time growing over ten million cells and walking them all.

@@ -55,8 +55,13 @@ fn print(bytes: [u8]) {
 
 fn show(grown: Garden, options: Options) {
   walked = if options.walk { some(grown.walk()) } else { none }
+  var advice: Text? = none
   match options.show {
-    :picture => print(picture.text(grown, options.style()))
+    :picture => {
+      style = options.style()
+      print(picture.text(grown, style))
+      advice = picture.narrow_beds_advice(grown.plants.size, style.columns)
+    }
     :lists if options.walk => listing.write_walked(grown, print)
     :lists => listing.write(grown, print)
     :words => dump.write(grown.heap, print)
@@ -64,6 +69,7 @@ fn show(grown: Garden, options: Options) {
   }
 
   print(report.text(grown, walked))
+  if advice is some(text) { io.print_error("garden: the beds are too narrow; {text}") }
 }
 
 fn main() -> u8 {

@@ -231,6 +231,53 @@ test "a list that's cut short stops a walk, and nothing is printed" {
   }
 }
 
+test "narrow beds are drawn as they are, with a line about the width" with scenarios {
+  drawn = " ⣤⣄ ⢀⣴⡇ ⢠⣦\n⠘⢻⠛ ⠻⡟⠋ ✿⡿⠆\n▔▔▔▔▔▔▔▔▔▔▔\n"
+  with_tool(() => {
+    expect run_command("--width 11") == CommandResult {
+      stdout: drawn + default_report,
+      stderr: "garden: the beds are too narrow; try --width 12\n",
+    }
+
+    expect run_command("--width 12").stderr == ""
+    expect run_command("--width 11 --show {each("lists", "words", "nothing")}").stderr == ""
+  })
+}
+
+test "only the plants that were sown need room" with scenarios {
+  expected = """
+     ⢀   ⡀
+    ▔▔▔▔▔▔▔
+    plant   cells  words  as two-word cells  saving
+    oak         1      1                  2   50.0%
+    fern        1      1                  2   50.0%
+    garden      2      2                  4   50.0%
+
+    Tags: 0 next, 2 end, 0 linked, 0 moved.
+    Heap: 2 of 2 32-bit words used.
+    The heap filled before every seed was sown, so growth stopped. Every plant is intact.
+    Cells held: 2, where two-word cells would allow 1.
+    Walked: cells 2, forwarders 0, links 0.
+
+    """
+  with_tool(() => {
+    expect run_command("--words 2 --width 7 --walk") == CommandResult {
+      stdout: expected,
+      stderr: "garden: the beds are too narrow; try --width 8\n",
+    }
+
+    expect run_command("--words 2 --width 8").stderr == ""
+  })
+}
+
+test "too many plants for any width are told so" with scenarios {
+  with_tool(() => {
+    crowded = run_command("{"oak ".repeat(251)}--seasons 1")
+    expect crowded.exit_code == 0
+      and crowded.stderr == "garden: the beds are too narrow; try 250 plants or fewer\n"
+  })
+}
+
 test "bad options are refused" with scenarios {
   arguments = each(
     "cactus",

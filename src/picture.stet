@@ -37,6 +37,17 @@ pub fn text(grown: Garden, style: Style) -> Text {
   "{sheet.text(style.in_color)}{"▔".repeat(style.columns)}\n"
 }
 
+// In a narrower bed, a plant is little more than a dot, however much it has grown.
+const least_bed_columns = 4
+
+// Says what to try, if the picture has too few columns for that many plants.
+pub fn narrow_beds_advice(plants: Size, columns: Span) -> Text? {
+  needed = least_bed_columns * plants
+  if columns >= needed { return none }
+  if needed <= canvas.max_span { return "try --width {needed}" }
+  "try {canvas.max_span / least_bed_columns} plants or fewer"
+}
+
 // Draws the branches on all cores, each of which has its own copies of the sheet.
 fn with_branches(sheet: Canvas, store: Heap, branches: [Branch], shortest: F64) -> Canvas {
   parallel.fold(

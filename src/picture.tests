@@ -185,3 +185,16 @@ test "large and small plants look the same side by side, in a heap that filled" 
   style = Style { columns: 120, rows: 20, in_color: true }
   expect text(grown, style) == plain_text(grown, style)
 }
+
+test narrow_beds_advice {
+  0, 1      => none
+  1, 3      => "try --width 4"
+  1, 4      => none
+  20, 80    => none
+  21, 80    => "try --width 84"
+  54, 80    => "try --width 216"
+  250, 999  => "try --width 1000"
+  250, 1000 => none
+  251, 1    => "try 250 plants or fewer"
+  251, 1000 => "try 250 plants or fewer"
+}

@@ -27,3 +27,7 @@ for grafts in 0 1 100; do
   tr -d , < out | awk '/^Heap:/ { used = $2 } END { exit $3 + $5 + $7 != used }' \
     || { echo "the walk doesn't add up:"; cat out; exit 1; }
 done
+
+# The line about narrow beds comes after the report, even if both go to one file.
+"$PROGRAM" --width 11 > out 2>&1
+[ "$(tail -n 1 out)" = 'garden: the beds are too narrow; try --width 12' ] || { cat out; exit 1; }
