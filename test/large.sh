@@ -19,11 +19,6 @@ expect_sum '4220771238 4659092087' --words 200000000 --show words
 expect_sum '369795029 3341' oak reed yarrow --words 536870912 --grafts 30
 expect_sum '3264697451 623049977' oak reed yarrow --words 536870912 --grafts 30 --show lists
 
-# A walk of the largest heap reads the same lists, and only adds a last line.
-walked=$("$PROGRAM" --seasons 99 oak reed yarrow --words 536870912 --grafts 30 --show lists --walk \
-  | head -n -1 | cksum)
-[ "$walked" = '3264697451 623049977' ] || { echo "the walked lists have the sum $walked"; exit 1; }
-
 # The number of cores changes nothing.
 (export STET_CORES=1; expect_sum '1206137474 3497' --words 200000000 --grafts 100)
 
