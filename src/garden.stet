@@ -60,7 +60,9 @@ pub fn Garden.walk(self) -> Census {
   }
 
   var total = Census {}
-  for plant in @plants {
+  for bed, plant in @plants {
+    invariant total.words() == @plants[..bed].sum(done => done.census.words())
+
     var walked = Census {}
     walked.add_list(@heap, plant.root)
     if walked != plant.census { panic("each plant's walk agrees with its counts") }
