@@ -94,6 +94,8 @@ fn Batch.cut_to(edit self, stamps: Stamps, room: Size) {
   var words = @words(stamps)
   while words > room {
     invariant @steps.all().is_prefix_of(listed) and words == stamps.words_for(@steps.all())
+
+    // The batch's own claim holds after each step that's dropped.
     invariant every action in 0..label_count { @counts[action] == with_label(@steps.all(), action) }
 
     action = @steps.pop().label()

@@ -114,6 +114,7 @@ pub fn grow(plan: Plan, pace: Pace = Pace {}) -> Garden {
 
   var gardeners = List.filled_by(plan.species.size, bed => Gardener(plan, pace, bed))
   for season in 1..=plan.seasons {
+    // The prover can do without this, but only by a long search.
     invariant garden.has_its_plants() and garden.is_counted() and garden.heap.capacity == plan.words
 
     reserve_ahead(edit garden.heap, garden.plants, plan.seasons - season + 1)

@@ -61,6 +61,8 @@ simd fn write_steps(
   var at = 0
   for index, step in steps {
     invariant at == stamps.words_before(steps, index)
+
+    // It stops at the first step that it can't write, which is why the result speaks for them all.
     invariant every done in 0..index { stamps.can_write(steps[done], earlier) }
 
     // A step may write past its own words, but it leaves the earlier steps' alone.
