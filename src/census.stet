@@ -1,5 +1,6 @@
 // Counts what lists cost.
 import ./heap { Cell, Heap }
+import ./reading
 import ./word { Tag }
 
 // How many cells have each tag.
@@ -8,8 +9,7 @@ pub data Census { next: Size = 0, end: Size = 0, linked: Size = 0, moved: Size =
 // Counts a list and all the lists inside it, by walking them. Any cells that were counted before
 // have to be other cells of the same heap, since more cells than words is how it notices a loop.
 pub fn Census.add_list(edit self, store: Heap, first: Cell) {
-  var rest: Cell? = first
-  while rest is some(cell) {
+  reading.each_cell(store, first, cell => {
     if @cells() >= store.used() { panic("no list leads back into itself") }
     match store.tag(cell) {
       :next => @next += 1
@@ -22,10 +22,7 @@ pub fn Census.add_list(edit self, store: Heap, first: Cell) {
         @moved += 1
       }
     }
-
-    if store.item(cell) is :list(inner) { @add_list(store, inner) }
-    rest = store.next(cell)
-  }
+  })
 }
 
 pub fn Census.add(edit self, other: Census, times: Size = 1) {
@@ -113,4 +110,12 @@ test "counting a graft agrees with a walk, whatever the stock's tag" {
   _ = store.graft(stock, :atom('y'))
   walked.add_list(store, stock)
   expect counted == walked
+}
+
+test "a census reaches any depth" {
+  depth = 300_000
+  var store = Heap.new(2 * depth + 1), census = Census {}, root = store.pack([:atom('a')])
+  for _ in 0..depth { root = store.pack([:list(root), :atom('b')]) }
+  census.add_list(store, root)
+  expect census == Census { next: depth, end: depth + 1 }
 }

@@ -9,10 +9,29 @@ const brackets = ascii_set("[]")
 pub fn pack(edit store: Heap, text: Str) -> Cell {
   claim if succeeds { store.has(result) }
 
-  var input = scan.new(text)
-  root = pack_list(edit store, edit input)
-  input.expect_end()
-  root
+  // The items of all the lists that are still open, and where each inner one's begin.
+  var input = scan.new(text), items = List<Item>(), starts = List<Size>()
+  loop {
+    invariant every item in items { store.can_hold(item) }
+
+    for atom in input.eat_until_one_of(brackets).bytes { items.push(:atom(atom)) }
+    if input.eat("[") {
+      starts.push(items.size)
+      continue
+    }
+
+    start = starts.last() else 0
+    if start == items.size { fail input.error("a list can't be empty") }
+    list = store.pack(items[start..])
+    if starts.pop() is none {
+      input.expect_end()
+      return list
+    }
+
+    input.expect_token("]")
+    items.truncate(start)
+    items.push(:list(list))
+  }
 }
 
 // Packs a built-in list in a heap of its own.
@@ -24,56 +43,40 @@ pub fn packed(text: Str) -> (Heap, Cell) {
   (store, root)
 }
 
-fn pack_list(edit store: Heap, edit input: scan.Scanner) -> Cell {
-  claim if succeeds { store.has(result) and store.keeps_all_of(old store) }
-
-  var items = List<Item>()
-  loop {
-    invariant store.keeps_all_of(old store) and every item in items { store.can_hold(item) }
-
-    for atom in input.eat_until_one_of(brackets).bytes { items.push(:atom(atom)) }
-    if not input.eat("[") { break }
-    items.push(:list(pack_list(edit store, edit input)))
-    input.expect_token("]")
-  }
-
-  if items.is_empty() { fail input.error("a list can't be empty") }
-  store.pack(items)
-}
-
 pub fn text(store: Heap, first: Cell) -> Text {
   var out = ""
   write(store, first, piece => out.add(piece))
   out
 }
 
-// Reads every cell, and calls `add` with the text a piece at a time, so that it's never all held.
-pub fn write<E>(store: Heap, first: Cell, add: fn(Str) fails E) {
-  var out = ""
-  write_list(store, first, edit out, add)
-  add(out)
-}
-
 const piece_bytes = 1 << 16
 
-fn write_list<E>(store: Heap, first: Cell, edit out: Text, add: fn(Str) fails E) {
-  var rest: Cell? = first
-  while rest is some(cell) {
+// Reads every cell, and calls `add` with the text a piece at a time, so that it's never all held.
+pub fn write<E>(store: Heap, first: Cell, add: fn(Str) fails E) {
+  // `later` has what follows each list that's still open.
+  var out = "", rest: Cell? = first, later = List<Cell?>()
+  loop {
     if out.size >= piece_bytes {
       add(out)
       out.clear()
     }
 
-    match store.item(cell) {
-      :atom(atom) => out.push_char(Char(atom))
-      :list(inner) => {
-        out.push('[')
-        write_list(store, inner, edit out, add)
-        out.push(']')
+    if rest is some(cell) {
+      rest = store.next(cell)
+      match store.item(cell) {
+        :atom(atom) => out.push_char(Char(atom))
+        :list(inner) => {
+          out.push('[')
+          later.push(rest)
+          rest = inner
+        }
       }
+    } else if later.pop() is some(after) {
+      out.push(']')
+      rest = after
+    } else {
+      return add(out)
     }
-
-    rest = store.next(cell)
   }
 }
 
@@ -82,6 +85,19 @@ test "text reads back the same, from a word for each atom and each inner list" {
   var store = Heap.new(99)
   root = pack(edit store, source)
   expect text(store, root) == source and store.used() == words
+}
+
+test "an inner list is packed before the one that holds it" {
+  (store, root) = packed("a[b[c]][d]")
+  expect [0, 1, 3, 4].map(at => text(store, Cell.at(u32(at)))) == ["c", "b[c]", "d", "a[b[c]][d]"]
+  expect root == Cell.at(4)
+}
+
+test "lists nest to any depth" {
+  depth = 300_000
+  source = "{"a[".repeat(depth)}b{each("]", "]c").repeat(depth)}"
+  (store, root) = packed(source)
+  expect text(store, root) == source
 }
 
 test "empty lists and unmatched brackets are refused" {
