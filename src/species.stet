@@ -7,23 +7,29 @@ pub type Symbol =
   | left         // +: turn by the species' angle.
   | right        // -
   | shorten(u8)  // 1 to 9: make the length that many tenths of what it is.
-  | bud          // A or B: a rule turns it into a branch next season.
+  | bud          // Any other capital: a rule turns it into a branch next season.
   | blossom      // *: the flower on a grafted twig.
 
-pub fn symbol(atom: u8) -> Symbol {
+pub inline fn symbol_of(atom: u8) -> Symbol? {
   match atom {
     'F' => :stem
     '+' => :left
     '-' => :right
     '1'..='9' => :shorten(atom - '0')
-    'A' | 'B' => :bud
+    'A'..='E' | 'G'..='Z' => :bud
     '*' => :blossom
-    else => panic("plants are made only from the symbols in this module")
+    else => none
   }
 }
 
+pub fn symbol(atom: u8) -> Symbol {
+  symbol_of(atom) else panic("plants are made only from the symbols in this module")
+}
+
+pub fn is_bud(atom: u8) -> Bool { symbol_of(atom) is some(:bud) }
+
 pub const stem: u8 = 'F'
-pub const buds: [u8; 2] = ['A', 'B']
+pub const buds: [u8] = "ABCDEGHIJKLMNOPQRSTUVWXYZ".bytes
 
 // Every plant starts as this list.
 pub const seed = "A"
