@@ -3,10 +3,11 @@
 // Grafts are the exception: each splices a new cell into a list that's already there.
 import random
 import ./census { Census }
+import ./cutting { Cutting }
 import ./dice { Dice }
 import ./heap { Capacity, Cell, Heap }
 import ./limbs { Crown }
-import ./shoots { Shoot }
+import ./shoots
 import ./species { Species }
 
 pub type Beds = List<Species> where it.size > 0
@@ -95,9 +96,9 @@ pub fn grow(plan: Plan, pace: Pace = Pace {}) -> Garden {
   // are also made whole.
   claim before sow(_) { Gardener.tend never called }
   claim never uses Heap.pack
-  claim never uses Heap.copy_in except [sow, Shoot.open_bud, Shoot.graft_onto]
-  claim never uses Heap.set_item except [Shoot.open_bud]
-  claim never uses Heap.graft except [Shoot.graft_onto]
+  claim never uses Heap.copy_in except [sow, Cutting.open_bud, Cutting.graft_onto]
+  claim never uses Heap.set_item except [Cutting.open_bud]
+  claim never uses Heap.graft except [Cutting.graft_onto]
 
   // Each plant is the one that was asked for, and still grows from its own seed.
   claim result.has_its_beds(plan)
@@ -218,11 +219,11 @@ fn Gardener.tend_list(edit self, edit store: Heap, first: Cell, edit counts: Cen
         :bud => {
           rules = shoots.rules(@species)
           choice = rules.first_choice(atom) + @shoot_picks.below(rules.choices)
-          rules.shoots[choice].open_bud(edit store, cell, edit counts)
+          rules.shoots[choice].cutting.open_bud(edit store, cell, edit counts)
         }
         :stem => if @graft_picks.chance(@graft_chance) {
           twig = @graft_picks.below(shoots.twigs.size)
-          shoots.twigs[twig].graft_onto(edit store, cell, edit counts)
+          shoots.twigs[twig].cutting.graft_onto(edit store, cell, edit counts)
         }
         :left | :right | :shorten(_) | :blossom => {}
       }

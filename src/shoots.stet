@@ -1,8 +1,8 @@
 // The lists that plants are made of, packed when the program is built.
 import ./census { Census }
+import ./cutting { Cutting }
 import ./dice { no_twig }
 import ./heap { Batch, Cell, Heap, Routine, ShootChoice, Stamps, shoot_choices, twig_choices }
-import ./notation
 import ./pins { Pin, PinRow }
 import ./species { Species }
 import ./word { Row, RowOffset, row_words }
@@ -11,12 +11,9 @@ import ./word { Row, RowOffset, row_words }
 // the first of its choices.
 pub const stem_label = 4
 
-// A list that's packed ahead of time, so that adding it to a plant is one copy. That either fits or
-// changes nothing, so a full heap can't leave a plant with half a branch.
+// A cutting that's small enough for batches, with all that they need to know of it.
 pub type Shoot {
-  words: Heap,
-  root: Cell,
-  pub readonly census: Census,
+  pub readonly cutting: Cutting,
   pub readonly sites: PinRow,  // In the order that they're read.
   pub readonly stems: Size,
   pub readonly buds: Size,
@@ -24,16 +21,12 @@ pub type Shoot {
   row: Row,
   lasting_bits: [u32; row_words],  // Those of a copy's words that growth never changes.
 }
-  claim @words.has(@root) and @words.used() <= row_words
-  claim @census.words() == @words.used()
+  claim @cutting.words.used() <= row_words
 
 // `choices` is how many shoots each bud of the species has.
 fn Shoot.new(text: Str, choices: Size = 1) -> Shoot {
-  (words, root) = notation.packed(text)
-  var counts = Census {}
-  counts.add_list(words, root)
-  if counts.words() != words.used() { panic("a shoot's heap holds nothing but its list") }
-
+  packed = Cutting(text)
+  Cutting { words, root, .. } = packed
   found = find_sites(words, root, choices)
   var sites = PinRow(root.address), lasting_bits = [u32(0); row_words]
   lasting_bits[..words.used()].fill(u32.max_value())
@@ -46,7 +39,7 @@ fn Shoot.new(text: Str, choices: Size = 1) -> Shoot {
   buds = found.size - stems
   first_season = Outcomes(root, found, choices)
   row = Row(words.words())
-  Shoot { words, root, census: counts, sites, stems, buds, first_season, row, lasting_bits }
+  Shoot { cutting: packed, sites, stems, buds, first_season, row, lasting_bits }
 }
 
 // All that can happen to a shoot in the season after it grew. An outcome's number has a digit for
@@ -134,7 +127,7 @@ fn first_choice(bud: u8, choices: Size) -> ShootChoice { Int(bud - 'A') * choice
 
 // Whether the list is a copy of this shoot, however its sites have changed since.
 inline fn Shoot.is_copied_at(self, store: Heap, root: Cell) -> Bool {
-  start = Int(root.address) - Int(@root.address)
+  start = Int(root.address) - Int(@cutting.root.address)
   if start < 0 or start + @row.size > store.used() { return false }
 
   var changed: u32 = 0
@@ -153,65 +146,10 @@ inline fn Shoot.is_copied_at(self, store: Heap, root: Cell) -> Bool {
   changed == 0
 }
 
-pub fn Shoot.copy_to(self, edit store: Heap) -> Cell { store.copy_in(@words, @root) }
-
-// No opening or graft takes more words than this.
+// No opening or graft of these shoots and twigs takes more words than this.
 pub const largest_step = row_words + 4
 
-pub fn Shoot.open_bud(self, edit store: Heap, bud: Cell, edit counts: Census) {
-  spec earlier = old store
-  proved require store.has(bud) and store.item(bud) is :atom(atom) and species.buds.has(atom)
-
-  claim never panics except [Census.add]
-
-  // The bud opens whole, or else nothing changes.
-  claim fails == (earlier.used() + @words.used() > store.capacity)
-  claim if fails { identical(store, earlier) and counts == old counts }
-  claim if succeeds {
-    store.used() == earlier.used() + @words.used()
-      and store.has_copy(@words, earlier.used())
-      and earlier.item(bud) is :atom(atom)
-      and store.has_opened(earlier, bud, atom, earlier.used() + @root.address)
-      and store.keeps_all_but(earlier, bud)
-  }
-
-  claim store.has_grown_from(earlier, species.buds)
-  claim counts.uncounted(store) == old counts.uncounted(store)
-
-  branch = @copy_to(edit store)
-  store.set_item(bud, :list(branch))
-  counts.add(@census)
-}
-
-pub fn Shoot.graft_onto(self, edit store: Heap, stem: Cell, edit counts: Census) {
-  spec earlier = old store
-  spec scion = earlier.used() + @words.used()
-  proved require store.has(stem)
-
-  claim never panics except [Census.add, Census.add_graft]
-
-  // The twig and its graft fit together, or else nothing changes.
-  claim fails == (scion + earlier.graft_words(stem) > store.capacity)
-  claim if fails { identical(store, earlier) and counts == old counts }
-  claim if succeeds {
-    store.used() == scion + earlier.graft_words(stem)
-      and store.has_copy(@words, earlier.used())
-      and store.has_spliced(earlier, stem, scion, earlier.used() + @root.address)
-      and store.keeps_all_but(earlier, stem)
-  }
-
-  claim store.has_grown_from(earlier, [])
-  claim counts.uncounted(store) == old counts.uncounted(store)
-
-  // Both parts have to fit, or the twig would be left in the heap with no plant to hold it.
-  store.check_room(@words.used() + store.graft_words(stem))
-  counts.add(@census)
-  counts.add_graft(store.tag(stem))
-  branch = @copy_to(edit store)
-  _ = store.graft(stem, :list(branch))
-}
-
-pub const seed = Shoot(species.seed)
+pub const seed = Cutting(species.seed)
 pub const twigs = species.twigs.map(text => Shoot(text))
 
 // A species' shoots: the choices for bud A, and then as many for bud B, if it has one.
@@ -224,14 +162,16 @@ pub type Rules {
   claim @shoots.size <= shoot_choices
   claim every choice in 0..shoot_choices { stamps_shoot(@stamps, choice, @shoots) }
   claim every choice in 0..twig_choices {
-    @stamps.has_twig(choice, twigs[choice].words, twigs[choice].root)
+    @stamps.has_twig(choice, twigs[choice].cutting.words, twigs[choice].cutting.root)
   }
 
 // Whether the stamps have this one of the shoots, for a bud, or else there's no such shoot or
 // stamp.
 spec fn stamps_shoot(stamps: Stamps, choice: ShootChoice, shoots: [Shoot]) -> Bool {
   shoot = shoots.get(choice) else return stamps.lacks_shoot(choice)
-  any bud in species.buds { stamps.has_shoot(choice, bud, shoot.words, shoot.root) }
+  any bud in species.buds {
+    stamps.has_shoot(choice, bud, shoot.cutting.words, shoot.cutting.root)
+  }
 }
 
 fn Rules.new(kind: Species) -> Rules {
@@ -242,14 +182,21 @@ fn Rules.new(kind: Species) -> Rules {
     invariant choice <= shoot_choices
     invariant every other in 0..shoot_choices { stamps_shoot(stamps, other, shoots[..choice]) }
 
-    stamps.set_shoot(choice, if choice < choices { 'A' } else { 'B' }, shoot.words, shoot.root)
+    stamps.set_shoot(
+      choice,
+      if choice < choices { 'A' } else { 'B' },
+      shoot.cutting.words,
+      shoot.cutting.root,
+    )
   }
 
   for choice, twig in twigs {
     invariant every other in 0..shoot_choices { stamps_shoot(stamps, other, shoots) }
-    invariant every done in 0..choice { stamps.has_twig(done, twigs[done].words, twigs[done].root) }
+    invariant every done in 0..choice {
+      stamps.has_twig(done, twigs[done].cutting.words, twigs[done].cutting.root)
+    }
 
-    stamps.set_twig(choice, twig.words, twig.root)
+    stamps.set_twig(choice, twig.cutting.words, twig.cutting.root)
   }
 
   Rules { shoots, choices, stamps }
@@ -262,7 +209,7 @@ pub fn Rules.count(self, batch: Batch, edit counts: Census) {
   for choice, shoot in @shoots {
     invariant counts.words() == old counts.words() + batch.shoot_words(@stamps, choice)
 
-    counts.add(shoot.census, batch.openings(choice))
+    counts.add(shoot.cutting.census, batch.openings(choice))
   }
 
   spec opened = batch.shoot_words(@stamps, shoot_choices)
@@ -273,7 +220,7 @@ pub fn Rules.count(self, batch: Batch, edit counts: Census) {
   for choice in 0..twig_choices {
     invariant counts.words() == old counts.words() + opened + batch.twig_words(@stamps, choice)
 
-    counts.add(twigs[choice].census, batch.first_grafts(choice) + batch.regrafts(choice))
+    counts.add(twigs[choice].cutting.census, batch.first_grafts(choice) + batch.regrafts(choice))
     counts.add_graft(:next, batch.first_grafts(choice))
     counts.add_graft(:moved, batch.regrafts(choice))
   }
@@ -287,7 +234,7 @@ pub fn Rules.first_choice(self, bud: u8) -> ShootChoice { first_choice(bud, @cho
 // season multiplies its buds by a shoot's average, and its words too, but for a fixed lag.
 pub fn Rules.forecast(self, words: Int, seasons: Size) -> F64 {
   buds = F64(@shoots.sum(shoot => shoot.buds)) / F64(@shoots.size)
-  shoot_words = F64(@shoots.sum(shoot => shoot.census.words())) / F64(@shoots.size)
+  shoot_words = F64(@shoots.sum(shoot => shoot.cutting.census.words())) / F64(@shoots.size)
   lag = shoot_words / (buds - 1.0) - 1.0
   (F64(words) + lag) * buds.powi(seasons) - lag
 }
@@ -317,14 +264,14 @@ test "a copy is told from its species' other shoots, before and after it grows" 
   for choice, shoot in rules(kind).shoots {
     var store = Heap.new(999), counts = Census {}
     for _ in 0..each(0, 30) { _ = seed.copy_to(edit store) }
-    root = shoot.copy_to(edit store)
+    root = shoot.cutting.copy_to(edit store)
     expect rules(kind).identify(store, root, choice - choice % rules(kind).choices) == choice
     for site in find_sites(store, root, rules(kind).choices) {
       cell = Cell.at(site.address())
       if site.label() == stem_label {
-        twigs[0].graft_onto(edit store, cell, edit counts)
+        twigs[0].cutting.graft_onto(edit store, cell, edit counts)
       } else {
-        shoot.open_bud(edit store, cell, edit counts)
+        shoot.cutting.open_bud(edit store, cell, edit counts)
       }
 
       for index, other in rules(kind).shoots {
