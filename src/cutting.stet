@@ -71,3 +71,31 @@ pub fn Cutting.graft_onto(self, edit store: Heap, stem: Cell, edit counts: Censu
   branch = @copy_to(edit store)
   _ = store.graft(stem, :list(branch))
 }
+
+// Splices in a cell that holds the symbol itself, and returns that cell.
+pub fn graft_symbol(edit store: Heap, stem: Cell, atom: u8, edit counts: Census) -> Cell {
+  spec earlier = old store
+  proved require store.has(stem)
+
+  claim never panics except [Census.add_graft]
+
+  // The graft fits, or else nothing changes.
+  claim fails == (earlier.used() + earlier.graft_words(stem) > store.capacity)
+  claim if fails { identical(store, earlier) and counts == old counts }
+  claim if succeeds {
+    store.has(result)
+      and not earlier.has(result)
+      and store.next(stem) == result
+      and store.item(result) == :atom(atom)
+      and store.next(result) == earlier.next(stem)
+      and store.keeps_all_but(earlier, stem)
+  }
+
+  claim store.has_grown_from(earlier, [])
+  claim counts.uncounted(store) == old counts.uncounted(store)
+
+  tag = store.tag(stem)
+  scion = store.graft(stem, :atom(atom))
+  counts.add_graft(tag)
+  scion
+}

@@ -2,6 +2,7 @@
 // list is in brackets, as in "F[+A][-A]".
 import scan
 import ./heap { Cell, Heap, Item }
+import ./word
 
 const brackets = ascii_set("[]")
 
@@ -34,12 +35,12 @@ pub fn pack(edit store: Heap, text: Str) -> Cell {
   }
 }
 
-// Packs a built-in list in a heap of its own.
+// Packs a list in a heap of its own. It has to be well formed, and to fit the largest heap.
 pub fn packed(text: Str) -> (Heap, Cell) {
   claim result.0.has(result.1)
 
-  var store = Heap.new(text.size)
-  root = pack(edit store, text) catch _ { panic("the built-in lists are well formed") }
+  var store = Heap.new(min(text.size, word.address_count))
+  root = pack(edit store, text) catch _ { panic("the list is well formed, and fits") }
   (store, root)
 }
 

@@ -1,0 +1,166 @@
+// Grows the species of a rules file. Their rules may be of any size and shape, so unlike a built-in
+// plant, one of these is never divided into limbs. It may also grow for millions of seasons, so it
+// isn't walked each season either: its gardener keeps a list of the cells that can change.
+import random { Rng }
+import ./census { Census }
+import ./cutting { Cutting }
+import ./heap { Cell, Heap }
+import ./pins { Label, Pin }
+import ./reading
+import ./rules_file { Definition }
+import ./species
+import ./word { Address }
+
+pub type OwnSpecies {
+  pub readonly name: Text,
+  pub readonly degrees: F64,
+  rules: List<List<Sprig?>>,  // The choices for each letter, from A.
+  grafts: List<Graft>,
+}
+
+type Graft = symbol(u8) | twig(Sprig?)
+
+pub fn OwnSpecies.new(definition: Definition) -> OwnSpecies {
+  var rules = List.filled(26, List<Sprig?>())
+  for rule in definition.rules { rules[rule.bud - 'A'].push(Sprig.of(rule.list)) }
+
+  grafts: List<Graft> = if definition.grafts.is_empty() {
+    species.twigs.map(twig => Graft.twig(Sprig.of(twig)))
+  } else {
+    definition.grafts.map(item => Graft.of(item))
+  }
+
+  OwnSpecies { name: definition.name, degrees: definition.degrees, rules, grafts }
+}
+
+fn Graft.of(item: Str) -> Graft {
+  if item.size == 1 { :symbol(item[0]) } else { :twig(Sprig.of(item[1..item.size - 1])) }
+}
+
+// A site is a cell that growth can change, and its pin has one of these labels.
+const stem: Label = 0
+const bud: Label = 1
+const grafted_bud: Label = 2  // It came with a graft, or has grown from one that did.
+
+// A rule's or a twig's list, with its stems and buds in the order that they're read.
+type Sprig { cutting: Cutting, sites: List<Pin> }
+  claim every site in @sites { @cutting.words.has(Cell.at(site.address())) }
+
+// Returns none for a list that's too large for any heap.
+fn Sprig.of(text: Str) -> Sprig? {
+  if text.size - text.count("]") > word.address_count { return none }
+
+  packed = Cutting(text)
+  var sites = List<Pin>()
+  reading.each_cell(packed.words, packed.root, cell => {
+    invariant every site in sites { packed.words.has(Cell.at(site.address())) }
+
+    if packed.words.item(cell) is :atom(atom) and label_of(atom) is some(label) {
+      sites.push(Pin.at(cell.address, label))
+    }
+  })
+
+  Sprig { cutting: packed, sites }
+}
+
+fn label_of(atom: u8) -> Label? {
+  match species.symbol(atom) {
+    :stem => stem
+    :bud => bud
+    :left | :right | :shorten(_) | :blossom => none
+  }
+}
+
+// The sites of a plant, in the order that they're read.
+type Sites {
+  pins: List<Pin> = [],
+  has_stems: Bool,  // Without grafts a stem never changes, so it's left out.
+}
+
+fn Sites.add(edit self, address: Address, label: Label, is_grafted: Bool) {
+  if label != stem {
+    @pins.push(Pin.at(address, if is_grafted { grafted_bud } else { bud }))
+  } else if @has_stems {
+    @pins.push(Pin.at(address, stem))
+  }
+}
+
+// Adds the sites of the copy that starts at this offset.
+fn Sites.add_copy(edit self, sprig: Sprig, offset: Size, is_grafted: Bool) {
+  for site in sprig.sites {
+    @add(Address(offset + site.address()), site.label(), is_grafted)
+  }
+}
+
+// Looks after one plant. It makes the same draws as a built-in plant's gardener would, and grafted
+// buds take theirs from the grafts' generator, so that they don't change any other bud's.
+pub type OwnGardener {
+  species: Frozen<OwnSpecies>,
+  shoot_picks: Rng,
+  graft_chance: F64,
+  graft_picks: Rng,
+  sites: Sites,
+  spare: List<Pin> = [],  // An empty list, which is kept for its memory.
+}
+
+pub fn OwnGardener.new(
+  take kind: Frozen<OwnSpecies>,
+  seed: Cell,
+  take shoot_picks: Rng,
+  graft_chance: F64,
+  take graft_picks: Rng,
+) -> OwnGardener {
+  sites = Sites { pins: [Pin.at(seed.address, bud)], has_stems: graft_chance > 0.0 }
+  OwnGardener { species: kind, shoot_picks, graft_chance, graft_picks, sites }
+}
+
+// Gives the plant one season's growth. Fails with `heap.Full` at the first step that doesn't fit.
+pub fn OwnGardener.tend(edit self, edit store: Heap, edit counts: Census) {
+  var due = replace(edit @sites.pins, @spare.take())
+  for site in due {
+    cell = Cell.at(site.address())
+    if site.label() == stem {
+      @sites.pins.push(site)
+      if @graft_picks.chance(@graft_chance) { @graft(edit store, cell, edit counts) }
+    } else {
+      @open(edit store, cell, site.label() == grafted_bud, edit counts)
+    }
+  }
+
+  due.clear()
+  @spare = due
+}
+
+fn OwnGardener.open(
+  edit self,
+  edit store: Heap,
+  cell: Cell,
+  is_grafted: Bool,
+  edit counts: Census,
+) {
+  :atom(letter) = store.item(cell) else panic("a bud opens only once")
+  if not species.is_bud(letter) { panic("a bud's site holds a bud") }
+
+  choices = @species.rules[letter - 'A']
+  edit picks = if is_grafted { @graft_picks } else { @shoot_picks }
+  sprig = choices[picks.below(choices.size)] else fail heap.Full {}
+  offset = store.used()
+  sprig.cutting.open_bud(edit store, cell, edit counts)
+  @sites.add_copy(sprig, offset, is_grafted)
+}
+
+// A graft is read just after its stem, so its sites go there too.
+fn OwnGardener.graft(edit self, edit store: Heap, stock: Cell, edit counts: Census) {
+  match @species.grafts[@graft_picks.below(@species.grafts.size)] {
+    :symbol(atom) => {
+      scion = cutting.graft_symbol(edit store, stock, atom, edit counts)
+      if label_of(atom) is some(label) { @sites.add(scion.address, label, true) }
+    }
+    :twig(twig) => {
+      sprig = twig else fail heap.Full {}
+      offset = store.used()
+      sprig.cutting.graft_onto(edit store, stock, edit counts)
+      @sites.add_copy(sprig, offset, true)
+    }
+  }
+}
