@@ -13,13 +13,21 @@ test "every page has the lines that are written plainly" (
   words: u16,
 ) {
   expect_plain_lines(
-    garden.grow(Plan { species: [:oak, :fern], seasons: 99, words, grafts, seed }).heap
+    garden.grow(Plan {
+      species: garden.built_in([:oak, :fern]),
+      seasons: 99,
+      words,
+      grafts,
+      seed,
+    }).heap
   )
 }
 
 test "pages come in order, in a heap with longer addresses" {
   words = each(10_000, 100_007, 250_000)
-  expect_plain_lines(garden.grow(Plan { species: [:pine], seasons: 99, words, grafts: 100.0 }).heap)
+  expect_plain_lines(
+    garden.grow(Plan { species: garden.built_in([:pine]), seasons: 99, words, grafts: 100.0 }).heap
+  )
 }
 
 test "a page may start with a link" {

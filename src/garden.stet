@@ -7,10 +7,31 @@ import ./cutting { Cutting }
 import ./dice { Dice }
 import ./heap { Capacity, Cell, Heap }
 import ./limbs { Crown }
+import ./own { OwnGardener, OwnSpecies }
 import ./shoots
 import ./species { Species }
 
-pub type Beds = List<Species> where it.size > 0
+// A species that can be sown. The beds that have the same one from a rules file share its rules.
+pub type Kind = built_in(Species) | own(Frozen<OwnSpecies>)
+
+pub fn Kind.name(self) -> Str {
+  match self {
+    :built_in(kind) => kind.name
+    :own(kind) => kind.name
+  }
+}
+
+// Whether one of its openings or grafts may take more than this many words.
+spec fn Kind.may_need_over(self, room: Int) -> Bool {
+  match self {
+    :built_in(_) => room < 28
+    :own(kind) => kind.may_need_over(room)
+  }
+}
+
+pub type Beds = List<Kind> where it.size > 0
+
+pub fn built_in(kinds: [Species]) -> Beds { kinds.map(kind => Kind.built_in(kind)) }
 
 pub type Percent = F64 where 0.0 <= it <= 100.0, "must be 0 to 100"
 
@@ -23,7 +44,7 @@ pub data Plan {
 }
 
 pub data Plant {
-  species: Species,
+  species: Kind,
   root: Cell,
   census: Census = Census {},  // This is kept up as it grows, so the report needn't walk it.
   untouched_from: Size = 0,    // Its shoots from this address on are from its latest season.
@@ -43,7 +64,8 @@ spec fn Garden.has_its_plants(self) -> Bool {
 // Whether the plants are the plan's, in order, and each has a root of its own.
 spec fn Garden.has_its_beds(self, plan: Plan) -> Bool {
   every bed, plant in @plants {
-    plan.species.get(bed) == plant.species
+    bed < plan.species.size
+      and identical(plan.species[bed], plant.species)
       and every left in 0..bed { @plants[left].root.address < plant.root.address }
   }
 }
@@ -85,20 +107,20 @@ pub fn grow(plan: Plan, pace: Pace = Pace {}) -> Garden {
   claim result.has_its_plants() and result.heap.used() <= plan.words
   claim result.is_counted()
 
-  // It only stops early if the heap is all but full.
+  // It only stops early if the heap is too full for some step of one of the species.
   claim if result.ending == :grown {
     result.plants.size == plan.species.size
   } else {
-    plan.words - result.heap.used() < 28
+    any kind in plan.species { kind.may_need_over(plan.words - result.heap.used()) }
   }
 
-  // Once the seeds are sown, it changes the heap only by batches, and by the two single steps that
-  // are also made whole.
+  // Once the seeds are sown, it changes the heap only by batches, and by the three single steps
+  // that are also made whole.
   claim before sow(_) { Gardener.tend never called }
   claim never uses Heap.pack
   claim never uses Heap.copy_in except [sow, Cutting.open_bud, Cutting.graft_onto]
   claim never uses Heap.set_item except [Cutting.open_bud]
-  claim never uses Heap.graft except [Cutting.graft_onto]
+  claim never uses Heap.graft except [Cutting.graft_onto, cutting.graft_symbol]
 
   // Each plant is the one that was asked for, and still grows from its own seed.
   claim result.has_its_beds(plan)
@@ -113,7 +135,9 @@ pub fn grow(plan: Plan, pace: Pace = Pace {}) -> Garden {
     garden.plants.push(Plant { species: kind, root, census: shoots.seed.census })
   }
 
-  var gardeners = List.filled_by(plan.species.size, bed => Gardener(plan, pace, bed))
+  var gardeners =
+    List.filled_by(plan.species.size, bed => { Gardener(plan, pace, bed, garden.plants[bed].root) })
+
   for season in 1..=plan.seasons {
     // The prover can do without this, but only by a long search.
     invariant garden.has_its_plants() and garden.is_counted() and garden.heap.capacity == plan.words
@@ -139,8 +163,13 @@ const least_words_to_forecast = 1 << 14
 // more. It's only for speed: a heap that runs short doubles by itself, but has to copy its words.
 fn reserve_ahead(edit store: Heap, plants: [Plant], seasons: Size) {
   if store.used() < least_words_to_forecast { return }
-  forecast =
-    plants.sum(plant => shoots.rules(plant.species).forecast(plant.census.words(), seasons))
+
+  // A rules file's plant may slow down or stop at any time, so its garden has no forecast.
+  var forecast = 0.0
+  for plant in plants {
+    :built_in(kind) = plant.species else return
+    forecast += shoots.rules(kind).forecast(plant.census.words(), seasons)
+  }
 
   // Growth stops at the capacity, however many seasons are left.
   likely = forecast.to_int_clamped(0, store.capacity)
@@ -154,7 +183,9 @@ fn reserve_ahead(edit store: Heap, plants: [Plant], seasons: Size) {
 
 // Looks after one plant. Its shoots are picked by random numbers of their own, so that neither its
 // neighbors nor its grafts change its shape.
-type Gardener {
+type Gardener = built_in(BuiltInGardener) | own(OwnGardener)
+
+type BuiltInGardener {
   species: Species,
   shoot_picks: random.Rng,
   graft_chance: F64,
@@ -163,13 +194,22 @@ type Gardener {
   crown: Crown? = none,  // This takes over the generators, once the plant is large.
 }
 
-fn Gardener.new(plan: Plan, pace: Pace, bed: Size) -> Gardener {
-  Gardener {
-    species: plan.species[bed],
-    shoot_picks: random.stream(plan.seed, 2 * bed),
-    graft_chance: plan.grafts / 100.0,
-    graft_picks: random.stream(plan.seed, 2 * bed + 1),
-    limb_count: max(plan.words / plan.species.size / pace.limb_words, pace.least_limbs),
+fn Gardener.new(plan: Plan, pace: Pace, bed: Size, root: Cell) -> Gardener {
+  shoot_picks = random.stream(plan.seed, 2 * bed)
+  graft_chance = plan.grafts / 100.0
+  graft_picks = random.stream(plan.seed, 2 * bed + 1)
+  match plan.species[bed] {
+    :built_in(kind) => {
+      limb_count = max(plan.words / plan.species.size / pace.limb_words, pace.least_limbs)
+      :built_in(BuiltInGardener {
+        species: kind,
+        shoot_picks,
+        graft_chance,
+        graft_picks,
+        limb_count,
+      })
+    }
+    :own(kind) => :own(OwnGardener(kind, root, shoot_picks, graft_chance, graft_picks))
   }
 }
 
@@ -177,30 +217,42 @@ fn Gardener.tend(edit self, edit store: Heap, edit plant: Plant, pace: Pace) {
   proved require store.has(plant.root)
 
   // However a plant is tended, and even if the heap fills, no reference to any plant is harmed.
-  claim plant.root == old plant.root and plant.species == old plant.species
+  claim plant.root == old plant.root and identical(plant.species, old plant.species)
   claim store.has_grown_from(old store, species.buds)
   claim store.capacity == old store.capacity
-  claim if fails { store.capacity - store.used() < shoots.largest_step }
+  claim if fails { plant.species.may_need_over(store.capacity - store.used()) }
 
   // Each word that it takes is counted for this plant.
   claim plant.census.uncounted(store) == old plant.census.uncounted(store)
 
   plant.untouched_from = store.used()
+  match edit self {
+    :built_in(gardener) => gardener.tend(edit store, plant.root, pace, edit plant.census)
+    :own(gardener) => gardener.tend(edit store, edit plant.census)
+  }
+}
+
+fn BuiltInGardener.tend(edit self, edit store: Heap, root: Cell, pace: Pace, edit counts: Census) {
+  proved require store.has(root)
+
+  claim store.capacity == old store.capacity and store.has_grown_from(old store, species.buds)
+  claim if fails { store.capacity - store.used() < shoots.largest_step }
+  claim counts.uncounted(store) == old counts.uncounted(store)
+
   rules = shoots.rules(@species)
-  if @crown is none and plant.census.cells() >= pace.crown_cells {
-    @crown =
-      Crown(store, plant.root, rules, @limb_count, @shoot_picks, Dice(@graft_picks, @graft_chance))
+  if @crown is none and counts.cells() >= pace.crown_cells {
+    @crown = Crown(store, root, rules, @limb_count, @shoot_picks, Dice(@graft_picks, @graft_chance))
   }
 
   if edit @crown is some(crown) {
-    crown.tend(edit store, rules, pace.wave_buds, edit plant.census)
+    crown.tend(edit store, rules, pace.wave_buds, edit counts)
   } else {
-    @tend_list(edit store, plant.root, edit plant.census)
+    @tend_list(edit store, root, edit counts)
   }
 }
 
 // Gives a list and its branches one season's growth. What's added isn't visited until next season.
-fn Gardener.tend_list(edit self, edit store: Heap, first: Cell, edit counts: Census) {
+fn BuiltInGardener.tend_list(edit self, edit store: Heap, first: Cell, edit counts: Census) {
   proved require store.has(first)
 
   claim store.capacity == old store.capacity and store.has_grown_from(old store, species.buds)

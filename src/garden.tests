@@ -1,10 +1,11 @@
 import ./notation
 import ./word
+import ./helpers { BuiltIns }
 
 fn Garden.texts(self) -> List<Text> { @plants.map(plant => notation.text(@heap, plant.root)) }
 
 test "each bud turns into a branch" {
-  garden = grow(Plan { species: [:pine], seasons: 2, words: 999 })
+  garden = grow(Plan { species: built_in([:pine]), seasons: 2, words: 999 })
   side = "[F[++4B][--4B]7B]"
   expect garden.texts() == ["[F[++++5{side}][----5{side}]8[F[++++5B][----5B]8A]]"]
   expect garden.ending == :grown
@@ -12,18 +13,18 @@ test "each bud turns into a branch" {
 
 test "a bud that doesn't fit stays a bud" {
   // The seeds take 2 words, and a pine's first shoot takes 17.
-  garden = grow(Plan { species: [:pine, :pine], seasons: 9, words: 2 + 17 + 16 })
+  garden = grow(Plan { species: built_in([:pine, :pine]), seasons: 9, words: 2 + 17 + 16 })
   expect garden.texts() == ["[F[++++5B][----5B]8A]", "A"]
   expect garden.ending == :full_in_season(1)
 }
 
 test "seeds that don't fit aren't sown" {
-  garden = grow(Plan { species: [:oak, :fern], seasons: 9, words: 1 })
+  garden = grow(Plan { species: built_in([:oak, :fern]), seasons: 9, words: 1 })
   expect garden.texts() == ["A"] and garden.ending == :full_while_sowing
 }
 
 test "endless seasons stop when the heap fills" {
-  garden = grow(Plan { species: [each(Species.all)], seasons: 1 << 56, words: 5000 })
+  garden = grow(Plan { species: built_in([each(Species.all)]), seasons: 1 << 56, words: 5000 })
   expect garden.ending is :full_in_season(_)
 }
 
@@ -45,7 +46,8 @@ fn plain_grow(plan: Plan) -> PlainGarden {
       for at, letter in before.bytes {
         var replacement = "{Char(letter)}"
         if letter is 'A' | 'B' {
-          choices = plan.species[bed].shoots(letter)
+          :built_in(kind) = plan.species[bed] else panic("only built-in species are compared")
+          choices = kind.shoots(letter)
           shoot = choices[shoot_picks[bed].below(choices.size)]
           if garden.pay(shoot.size - shoot.count("]"), :full_in_season(season)) {
             replacement = "[{shoot}]"
@@ -92,7 +94,11 @@ const cell_by_cell = Pace { crown_cells: 1 << 56 }
 fn expect_same_in_limbs(plan: Plan, pace: Pace) {
   (fast, plain) = (grow(plan, pace), grow(plan, cell_by_cell))
   expect fast.heap.words() == plain.heap.words()
-  expect fast.plants == plain.plants and fast.ending == plain.ending
+  expect fast.records() == plain.records() and fast.ending == plain.ending
+}
+
+fn Garden.records(self) -> List<(Str, Cell, Census, Int)> {
+  @plants.map(plant => (plant.species.name(), plant.root, plant.census, plant.untouched_from))
 }
 
 fn expect_census_as_walked(garden: Garden) {
@@ -122,31 +128,37 @@ table Grafting | percent: Percent {
 }
 
 test "a garden reads as rewritten text, given the same grafts" (
-  kinds: Beds,
+  kinds: BuiltIns,
   seasons: Seasons,
   words: Words,
   grafting: Grafting,
   seed: Int,
 ) {
-  expect_same_as_plain(Plan { species: kinds, seasons, words, grafts: grafting.percent, seed })
+  expect_same_as_plain(Plan {
+    species: built_in(kinds),
+    seasons,
+    words,
+    grafts: grafting.percent,
+    seed,
+  })
 }
 
 test "every plant is intact at whichever word the heap fills" {
   grafts = each(Grafting.all).percent
   for words in 0..300 {
-    expect_same_as_plain(Plan { species: [:oak, :pine], seasons: 4, words, grafts })
+    expect_same_as_plain(Plan { species: built_in([:oak, :pine]), seasons: 4, words, grafts })
   }
 }
 
 test "grafts add twigs to a plant, and change nothing else" {
-  plan = Plan { species: [each(Species.all)], seasons: 4, words: 99_999 }
+  plan = Plan { species: built_in([each(Species.all)]), seasons: 4, words: 99_999 }
   grafted = grow(Plan { ..plan, grafts: 50.0 }).texts()[0]
   expect grafted.contains("*")
   expect grafted.replace("[+++*]", "").replace("[---*]", "") == grow(plan).texts()[0]
 }
 
 test "growing in limbs gives the same words as growing a cell at a time" (
-  kinds: Beds,
+  kinds: BuiltIns,
   words: u16,
   grafts: Percent,
   seed: Int,
@@ -154,20 +166,26 @@ test "growing in limbs gives the same words as growing a cell at a time" (
   limbs: u8,
   wave_buds: u8,
 ) {
-  plan = Plan { species: kinds, seasons: 99, words, grafts, seed }
+  plan = Plan { species: built_in(kinds), seasons: 99, words, grafts, seed }
   expect_same_in_limbs(plan, Pace { crown_cells, least_limbs: 1 + Int(limbs), wave_buds })
 }
 
 test "a large garden gives the same words at the usual pace" {
   grafts = each(Grafting.all).percent
   expect_same_in_limbs(
-    Plan { species: Species.all.list(), seasons: 99, words: 1_500_000, grafts },
+    Plan { species: built_in(Species.all), seasons: 99, words: 1_500_000, grafts },
     Pace {},
   )
 }
 
 test "a small garden in the largest heap reserves little of it" {
-  plan = Plan { species: [:oak, :fern, :pine], seasons: 8, words: word.address_count, grafts: 1.0 }
+  plan = Plan {
+    species: built_in([:oak, :fern, :pine]),
+    seasons: 8,
+    words: word.address_count,
+    grafts: 1.0,
+  }
+
   store = grow(plan).heap
   expect store.used() == 128_107
   expect store.reserved() <= 2 * store.used()
@@ -176,21 +194,21 @@ test "a small garden in the largest heap reserves little of it" {
 type LongSeasons = Int where 0 <= it <= 9
 
 test "no garden reserves over twice its own words, whatever its heap's size" (
-  kinds: Beds,
+  kinds: BuiltIns,
   seasons: LongSeasons,
   words: Capacity,
   grafts: Percent,
   seed: Int,
 ) {
   for capacity in [words, word.address_count] {
-    store = grow(Plan { species: kinds, seasons, words: capacity, grafts, seed }).heap
+    store = grow(Plan { species: built_in(kinds), seasons, words: capacity, grafts, seed }).heap
     expect store.reserved() <= 2 * store.used()
   }
 }
 
 // A heap that had to double in the last season would have more to spare than this.
 test "a large garden's words are reserved ahead, with little to spare" {
-  (kinds, seasons): (Beds, Size) = each(
+  (kinds, seasons): (BuiltIns, Size) = each(
     ([:oak], 12),
     ([:fern], 9),
     ([:pine], 9),
@@ -199,7 +217,13 @@ test "a large garden's words are reserved ahead, with little to spare" {
     (Species.all.list(), 8),
     (List.filled(1000, Species.fern), 4),
   )
-  plan = Plan { species: kinds, seasons, words: word.address_count, grafts: each(0.0, 100.0) }
+  plan = Plan {
+    species: built_in(kinds),
+    seasons,
+    words: word.address_count,
+    grafts: each(0.0, 100.0),
+  }
+
   store = grow(plan).heap
   expect store.reserved() <= store.used() + store.used() / 3
 }

@@ -86,7 +86,12 @@ test "a heap keeps its words when it takes more memory" {
 
 // These damage a garden as no call could, so they're here, where its words can be written.
 fn grafted_garden() -> garden.Garden {
-  garden.grow(garden.Plan { species: [:oak, :pine], seasons: 3, words: 999, grafts: 100.0 })
+  garden.grow(garden.Plan {
+    species: garden.built_in([:oak, :pine]),
+    seasons: 3,
+    words: 999,
+    grafts: 100.0,
+  })
 }
 
 test "a walk catches a list that's cut short at any word" {

@@ -1,6 +1,7 @@
 // Shows each plant as nested lists, in the text that `notation` would give. The plants are cut into
 // passages, which all cores write. Growth only changes a shoot at its sites, so the text between
-// those is copied from its rule, except by `write_walked`.
+// those is copied from its rule, except by `write_walked`. Only the built-in species' rules suit
+// that.
 import ./garden { Garden, Plant }
 import ./heap { Cell, Heap, ShootChoice }
 import ./notation
@@ -11,6 +12,8 @@ import ./word { Address }
 
 // Calls `add` with the text, in passages of very roughly `passage_words` words each.
 pub fn write<E>(grown: Garden, add: nonblocking fn([u8]) fails E, passage_words: Size = 1 << 17) {
+  if grown.plants.any(plant => plant.species is :own(_)) { return write_walked(grown, add) }
+
   // Older shoots have lower addresses, and there's a bud in about every 32 words. So those from
   // this address on cut the plants into about the right number of parts.
   used = grown.heap.used()
@@ -18,7 +21,7 @@ pub fn write<E>(grown: Garden, add: nonblocking fn([u8]) fails E, passage_words:
 
   var trunks = Page {}, cuts = List<Cut>()
   for bed, plant in grown.plants {
-    trunks.add("{plant.species.name}: ")
+    trunks.add("{plant.species.name()}: ")
     Writer(grown.heap, plant).write_bud(plant.root.address, 0, edit trunks, (root, first, at) => {
       if root.address >= cut_from { cuts.push(Cut { at, bed, root, first_choice: first }) }
       root.address >= cut_from
@@ -40,7 +43,7 @@ pub fn write<E>(grown: Garden, add: nonblocking fn([u8]) fails E, passage_words:
 // Gives the same text for a healthy garden, but reads all of it from the heap, so damage shows.
 pub fn write_walked<E>(grown: Garden, add: fn([u8]) fails E) {
   for plant in grown.plants {
-    add("{plant.species.name}: ")
+    add("{plant.species.name()}: ")
     notation.write(grown.heap, plant.root, piece => add(piece))
     add("\n")
   }
@@ -54,10 +57,11 @@ type Writer { store: read Heap, rules: read Rules, scripts: [Script], untouched_
 fn Writer.new(store: Heap, plant: Plant) -> Writer {
   from store
 
+  :built_in(kind) = plant.species else panic("only built-in species have scripts")
   Writer {
     store,
-    rules: shoots.rules(plant.species),
-    scripts: scripts[Int(plant.species)],
+    rules: shoots.rules(kind),
+    scripts: scripts[Int(kind)],
     untouched_from: plant.untouched_from,
   }
 }

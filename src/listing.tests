@@ -1,11 +1,12 @@
-import ./garden { Beds, Percent, Plan }
+import ./garden { Percent, Plan }
+import ./helpers { BuiltIns }
 
 // The plain version reads every cell.
 fn expect_plain_text(grown: Garden, passage_words: Size) {
   var out = List<u8>()
   write(grown, bytes => out.extend(bytes), passage_words)
   plain =
-    grown.plants.map(plant => "{plant.species.name}: {notation.text(grown.heap, plant.root)}\n")
+    grown.plants.map(plant => "{plant.species.name()}: {notation.text(grown.heap, plant.root)}\n")
   expect out.utf8_lossy() == plain.join("")
 
   var walked = List<u8>()
@@ -14,25 +15,34 @@ fn expect_plain_text(grown: Garden, passage_words: Size) {
 }
 
 test "the text is that of reading every cell, wherever it's cut" (
-  kinds: Beds,
+  kinds: BuiltIns,
   seasons: u8,
   words: u16,
   grafts: Percent,
   seed: Int,
   passage_words: u16,
 ) {
-  grown = garden.grow(Plan { species: kinds, seasons, words, grafts, seed })
+  grown = garden.grow(Plan { species: garden.built_in(kinds), seasons, words, grafts, seed })
   expect_plain_text(grown, 1 + Int(passage_words))
 }
 
 test "the text is that of reading every cell, at whichever word the heap fills" {
   grafts = each(0.0, 40.0, 100.0)
   for words in 0..400 {
-    expect_plain_text(garden.grow(Plan { species: [:reed, :pine], seasons: 9, words, grafts }), 100)
+    expect_plain_text(
+      garden.grow(Plan { species: garden.built_in([:reed, :pine]), seasons: 9, words, grafts }),
+      100,
+    )
   }
 }
 
 test "a large garden's passages come in order" {
-  plan = Plan { species: Species.all.list(), seasons: 99, words: 400_000, grafts: each(1.0, 100.0) }
+  plan = Plan {
+    species: garden.built_in(Species.all),
+    seasons: 99,
+    words: 400_000,
+    grafts: each(1.0, 100.0),
+  }
+
   expect_plain_text(garden.grow(plan), each(1000, 1 << 17))
 }

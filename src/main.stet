@@ -4,7 +4,7 @@ import io
 import terminal
 import ./canvas { Span }
 import ./dump
-import ./garden { Beds, Garden, Percent, Plan }
+import ./garden { Garden, Percent, Plan }
 import ./heap { Capacity }
 import ./listing
 import ./picture { Style }
@@ -31,7 +31,7 @@ Options is cli.Cli {
 }
 
 fn Options.plan(self) -> Plan {
-  beds: Beds = if @species.is_empty() { [:oak, :fern, :pine] } else { @species }
+  beds = garden.built_in(if @species.is_empty() { [:oak, :fern, :pine] } else { @species })
   Plan { species: beds, seasons: @seasons, words: @words, grafts: @grafts, seed: @seed }
 }
 

@@ -5,7 +5,7 @@ import server/scenarios { CommandResult, run_command }
 import ./census { Census }
 import ./garden { Plant }
 import ./heap { Cell, Heap }
-import ./helpers { panic_of }
+import ./helpers { BuiltIns, definition_of, own_kind, panic_of }
 
 fn with_tool(scene: fn()) { scenarios.run(main, autostart: false, scene) }
 
@@ -185,6 +185,28 @@ fn printed(grown: Garden, options: Options) -> Text {
   }
 }
 
+test "a species that's written as a built-in one is gives the same output in its bed" (
+  kinds: BuiltIns,
+  written_beds: u8,
+  seasons: u8,
+  words: u16,
+  grafts: Percent,
+  seed: Int,
+  view: View,
+) {
+  plan = Plan { species: garden.built_in(kinds), seasons, words, grafts, seed }
+  var beds = copy plan.species
+  for bed, kind in kinds {
+    if ((written_beds >> (bed % 8)) & 1) == 0 { beds[bed] = own_kind(definition_of(kind)) }
+  }
+
+  (written, original) = (garden.grow(Plan { ..plan, species: beds }), garden.grow(plan))
+  expect written.heap.words() == original.heap.words()
+
+  options = Options { species: [], show: view, walk: false, width: 80 }
+  expect printed(written, options) == printed(original, options)
+}
+
 test "a walk's lists show a damaged atom, wherever it is" {
   options = Options {
     species: [:oak],
@@ -218,7 +240,7 @@ test "a list that's cut short stops a walk, and nothing is printed" {
   var store = Heap.new(9)
   root = store.pack([:atom('F'), :atom('+')])
   _ = store.pack([:atom('A')])
-  plant = Plant { species: :oak, root, census: Census { next: 2, end: 1 } }
+  plant = Plant { species: :built_in(:oak), root, census: Census { next: 2, end: 1 } }
   damaged = Garden { heap: store, plants: [plant], ending: :grown }
 
   options = Options { species: [], show: each(View.all), walk: true, width: 80 }

@@ -37,6 +37,25 @@ fn Graft.of(item: Str) -> Graft {
   if item.size == 1 { :symbol(item[0]) } else { :twig(Sprig.of(item[1..item.size - 1])) }
 }
 
+// Whether one of its rules or grafts may take more than this many words. A graft's own cell and its
+// stem's move take up to four.
+pub spec fn OwnSpecies.may_need_over(self, room: Int) -> Bool {
+  (any choices in @rules {
+    any rule in choices { is_over(rule, room) }
+  })
+    or any graft in @grafts {
+      match graft {
+        :symbol(_) => room < 4
+        :twig(twig) => is_over(twig, room - 4)
+      }
+    }
+}
+
+spec fn is_over(list: Sprig?, room: Int) -> Bool {
+  sprig = list else return true
+  sprig.cutting.words.used() > room
+}
+
 // A site is a cell that growth can change, and its pin has one of these labels.
 const stem: Label = 0
 const bud: Label = 1

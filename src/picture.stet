@@ -1,11 +1,11 @@
 // Draws a garden. Each plant is walked to measure it, and again to draw it to fit its bed. The
 // walks skip any branch that can't change their result, which in a large plant is nearly all of
-// them.
+// them. No spread is known for a rules file's species, so its plants are read in full.
 import parallel
 import ./canvas { Canvas, Point, Span }
 import ./garden { Garden, Plant }
 import ./heap { Cell, Heap }
-import ./species { Species, stalk_length }
+import ./species { Species, Symbol, stalk_length }
 import ./spread { Heading }
 
 pub data Style { columns: Span, rows: Span, in_color: Bool = false }
@@ -25,8 +25,14 @@ pub fn text(grown: Garden, style: Style) -> Text {
   for bed, plant in grown.plants {
     bed_width = F64(style.columns * canvas.dots_per_column) / F64(grown.plants.size)
     pen = first_pen(grown.heap, plant, F64(bed) * bed_width, bed_width, sheet.rows)
-    shortest = if plant.census.cells() < large_plant { 0.0 } else { pen.step.y / 16.0 }
-    trace(grown.heap, Branch(plant, pen), shortest, edit sheet, branch => outer.push(branch))
+    match plant.species {
+      :built_in(kind) => {
+        shortest = if plant.census.cells() < large_plant { 0.0 } else { pen.step.y / 16.0 }
+        trunk = Branch(kind, plant.root, pen)
+        trace(grown.heap, trunk, shortest, edit sheet, branch => outer.push(branch))
+      }
+      :own(kind) => trace_all(grown.heap, plant.root, pen, Turn(kind.degrees), edit sheet)
+    }
   }
 
   // A rough pass marks most of the dots, so that the exact one can skip far more.
@@ -127,11 +133,18 @@ Bounds is Surface {
 fn measure(store: Heap, plant: Plant) -> Bounds {
   var bounds = Bounds {}
   pen = Pen { at: Point { x: 0.0, y: 0.0 }, step: Point { x: 0.0, y: 1.0 } }
-  if plant.census.cells() >= large_plant {
-    trace(store, Branch(plant, pen), 0.1, edit bounds, _ => {})
+  match plant.species {
+    :built_in(kind) => {
+      trunk = Branch(kind, plant.root, pen)
+      if plant.census.cells() >= large_plant {
+        trace(store, trunk, 0.1, edit bounds, _ => {})
+      }
+
+      trace(store, trunk, 0.0, edit bounds, _ => {})
+    }
+    :own(kind) => trace_all(store, plant.root, pen, Turn(kind.degrees), edit bounds)
   }
 
-  trace(store, Branch(plant, pen), 0.0, edit bounds, _ => {})
   bounds
 }
 
@@ -156,20 +169,20 @@ fn Pen.turned(self, cos: F64, sin: F64) -> Pen {
 }
 
 // A species' turn to the left.
-type Turn { degrees: Int, cos: F64, sin: F64 }
+type Turn { cos: F64, sin: F64 }
 
-fn Turn.new(kind: Species) -> Turn {
-  angle = F64(kind.degrees).to_radians()
-  Turn { degrees: kind.degrees, cos: angle.cos(), sin: angle.sin() }
+fn Turn.new(degrees: F64) -> Turn {
+  angle = degrees.to_radians()
+  Turn { cos: angle.cos(), sin: angle.sin() }
 }
 
-const turns = Species.all.map(kind => Turn(kind))
+const turns = Species.all.map(kind => Turn(F64(kind.degrees)))
 
 // A list, and the pen that it starts with.
 type Branch { species: Species, first: Cell, pen: Pen, heading: Heading }
 
-fn Branch.new(plant: Plant, pen: Pen) -> Branch {
-  Branch { species: plant.species, first: plant.root, pen, heading: 0 }
+fn Branch.new(kind: Species, root: Cell, pen: Pen) -> Branch {
+  Branch { species: kind, first: root, pen, heading: 0 }
 }
 
 // This is far more than rounding can move a pen, in a hundred branches on the largest canvas.
@@ -200,7 +213,7 @@ fn trace<S: Surface>(
   edit surface: S,
   put_off: fn(Branch),
 ) {
-  turn = turns[Int(branch.species)]
+  (turn, degrees) = (turns[Int(branch.species)], branch.species.degrees)
   var pen = branch.pen, heading = branch.heading, rest: Cell? = branch.first
   while rest is some(cell) {
     match store.item(cell) {
@@ -212,25 +225,45 @@ fn trace<S: Surface>(
           trace(store, inner, shortest, edit surface, put_off)
         }
       }
-      :atom(atom) => match species.symbol(atom) {
-        :stem => {
-          surface.mark(:stem, pen)
-          pen.at = pen.ahead()
-        }
-        :left => {
-          pen = pen.turned(turn.cos, turn.sin)
-          heading = spread.turned(heading, turn.degrees)
-        }
-        :right => {
-          pen = pen.turned(turn.cos, -turn.sin)
-          heading = spread.turned(heading, -turn.degrees)
-        }
-        :shorten(tenths) => pen = pen.shortened(F64(tenths) / 10.0)
-        :bud => surface.mark(:bud, pen)
-        :blossom => surface.mark(:blossom, pen.shortened(stalk_length))
+      :atom(atom) => {
+        symbol = species.symbol(atom)
+        pen.follow(symbol, turn, edit surface)
+        if symbol is :left { heading = spread.turned(heading, degrees) }
+        if symbol is :right { heading = spread.turned(heading, -degrees) }
       }
     }
 
     rest = store.next(cell)
+  }
+}
+
+// Follows every instruction of a plant, however deep. The order of the marks doesn't matter, so
+// each inner list waits until the list that holds it is done.
+fn trace_all<S: Surface>(store: Heap, root: Cell, start: Pen, turn: Turn, edit surface: S) {
+  var waiting: List<(Cell, Pen)> = [(root, start)]
+  while waiting.pop() is some((first, from)) {
+    var pen = from, rest: Cell? = first
+    while rest is some(cell) {
+      match store.item(cell) {
+        :list(inner) => waiting.push((inner, pen))
+        :atom(atom) => pen.follow(species.symbol(atom), turn, edit surface)
+      }
+
+      rest = store.next(cell)
+    }
+  }
+}
+
+inline fn Pen.follow<S: Surface>(edit self, symbol: Symbol, turn: Turn, edit surface: S) {
+  match symbol {
+    :stem => {
+      surface.mark(:stem, self)
+      @at = @ahead()
+    }
+    :left => self = @turned(turn.cos, turn.sin)
+    :right => self = @turned(turn.cos, -turn.sin)
+    :shorten(tenths) => self = @shortened(F64(tenths) / 10.0)
+    :bud => surface.mark(:bud, self)
+    :blossom => surface.mark(:blossom, @shortened(stalk_length))
   }
 }

@@ -1,11 +1,15 @@
-import ./garden { Beds, Plan }
+import ./garden { Plan }
 import ./notation
+import ./helpers { BuiltIns }
 
 // A pine turns by 25 degrees.
 fn draw_pine(list: Str, style: Style) -> Text {
   var store = Heap.new(99)
   root = notation.pack(edit store, list)
-  text(Garden { heap: store, plants: [Plant { species: :pine, root }], ending: :grown }, style)
+  text(
+    Garden { heap: store, plants: [Plant { species: :built_in(:pine), root }], ending: :grown },
+    style,
+  )
 }
 
 test "a stem stands in the middle of its bed, and fills its height" {
@@ -15,7 +19,7 @@ test "a stem stands in the middle of its bed, and fills its height" {
 test "a branch turns, shortens and then gives the pen back" {
   var store = Heap.new(99)
   root = notation.pack(edit store, "F[++5F][-F]F")
-  bounds = measure(store, Plant { species: :pine, root })
+  bounds = measure(store, Plant { species: :built_in(:pine), root })
   expect (bounds.left.to_fixed(3), bounds.right.to_fixed(3)) == ("-0.383", "0.423")
   expect (bounds.bottom, bounds.top) == (0.0, 2.0)
 }
@@ -28,13 +32,13 @@ type Seasons = Int where 0 <= it <= 4
 type SmallSpan = Int where 1 <= it <= 40
 
 test "a picture fits the size that was asked for" (
-  kinds: Beds,
+  kinds: BuiltIns,
   seasons: Seasons,
   words: u16,
   columns: SmallSpan,
   rows: SmallSpan,
 ) {
-  grown = garden.grow(Plan { species: kinds, seasons, words, grafts: 20.0 })
+  grown = garden.grow(Plan { species: garden.built_in(kinds), seasons, words, grafts: 20.0 })
   drawn = text(grown, Style { columns, rows })
   expect drawn.lines().size <= rows + 1  // The last line is the ground.
   expect drawn.lines().all(line => line.char_count() <= columns)
@@ -81,7 +85,11 @@ fn plain_text(grown: Garden, style: Style) -> Text {
   for bed, plant in grown.plants {
     var left = 0.0, right = 0.0, bottom = 0.0, top = 0.0
     unit = Pen { at: Point { x: 0.0, y: 0.0 }, step: Point { x: 0.0, y: 1.0 } }
-    angle = F64(plant.species.degrees).to_radians()
+    angle = match plant.species {
+      :built_in(kind) => F64(kind.degrees).to_radians()
+      :own(kind) => kind.degrees.to_radians()
+    }
+
     plain_trace(grown.heap, plant.root, unit, angle, (mark, from) => if mark != :bud {
       tip = from.ahead()
       (left, right) = (min(left, tip.x), max(right, tip.x))
@@ -129,20 +137,26 @@ fn plain_trace(store: Heap, first: Cell, start: Pen, angle: F64, visit: fn(Mark,
 }
 
 test "skipping branches changes no dot and no color" (
-  kinds: Beds,
+  kinds: BuiltIns,
   words: u16,
   grafts: garden.Percent,
   seed: Int,
   columns: SmallSpan,
   rows: SmallSpan,
 ) {
-  grown = garden.grow(Plan { species: kinds, seasons: 99, words, grafts, seed })
+  grown = garden.grow(Plan { species: garden.built_in(kinds), seasons: 99, words, grafts, seed })
   style = Style { columns, rows, in_color: true }
   expect text(grown, style) == plain_text(grown, style)
 }
 
 test "a large plant looks the same with branches skipped" {
-  plan = Plan { species: [each(Species.all)], seasons: 99, words: 300_000, grafts: 10.0 }
+  plan = Plan {
+    species: garden.built_in([each(Species.all)]),
+    seasons: 99,
+    words: 300_000,
+    grafts: 10.0,
+  }
+
   grown = garden.grow(plan)
   style = Style { columns: each(1, 27, 200), rows: 50, in_color: true }
   expect text(grown, style) == plain_text(grown, style)
@@ -169,13 +183,20 @@ fn expect_within_bounds(store: Heap, first: Cell, kind: Species, heading: Headin
 }
 
 test "no branch leaves its species' spread" (kind: Species, heading: Heading, seed: Int) {
-  grown = garden.grow(Plan { species: [kind], seasons: 99, words: 30_000, grafts: 90.0, seed })
+  grown = garden.grow(Plan {
+    species: garden.built_in([kind]),
+    seasons: 99,
+    words: 30_000,
+    grafts: 90.0,
+    seed,
+  })
+
   expect_within_bounds(grown.heap, grown.plants[0].root, kind, heading)
 }
 
 test "large and small plants look the same side by side, in a heap that filled" {
   plan = Plan {
-    species: [:oak, :fern, :pine, :reed, :yarrow],
+    species: garden.built_in([:oak, :fern, :pine, :reed, :yarrow]),
     seasons: 99,
     words: 600_000,
     grafts: each(1.0, 100.0),

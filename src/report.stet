@@ -8,7 +8,7 @@ pub fn text(grown: Garden, walked: Census? = none) -> Text {
   var rows: List<List<Text>> = [["plant", "cells", "words", "as two-word cells", "saving"]]
   var total = Census {}
   for plant in grown.plants {
-    rows.push(row(plant.species.name, plant.census))
+    rows.push(row(plant.species.name(), plant.census))
     total.add(plant.census)
   }
 

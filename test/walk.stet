@@ -10,7 +10,7 @@ fn main() -> u8 {
   for grafts in [0.0, 1.0, 100.0] {
     start = Clock.monotonic()
     plan = Plan {
-      species: [:oak, :fern, :pine, :reed, :yarrow],
+      species: garden.built_in([:oak, :fern, :pine, :reed, :yarrow]),
       seasons: 99,
       words: 12_000_000,
       grafts,
