@@ -1,4 +1,5 @@
 import ./garden { Plan }
+import ./helpers { MixedBeds, beds_of }
 
 fn expect_plain_lines(store: Heap) {
   var out = List<u8>(), plain = Page {}
@@ -21,6 +22,11 @@ test "every page has the lines that are written plainly" (
       seed,
     }).heap
   )
+}
+
+test "so has every page of a garden of any species" (row: MixedBeds, grafts: garden.Percent) {
+  plan = Plan { species: beds_of(row), seasons: 200, words: 25_000, grafts }
+  expect_plain_lines(garden.grow(plan).heap)
 }
 
 test "pages come in order, in a heap with longer addresses" {

@@ -1,6 +1,7 @@
 import ./notation
 import ./word
-import ./helpers { BuiltIns }
+import ./helpers { BuiltIns, MixedBeds, beds_of, definition_of, own_kind }
+import ./rules_file { Definition }
 
 fn Garden.texts(self) -> List<Text> { @plants.map(plant => notation.text(@heap, plant.root)) }
 
@@ -28,10 +29,11 @@ test "endless seasons stop when the heap fills" {
   expect garden.ending is :full_in_season(_)
 }
 
-// The plain version rewrites text from left to right, and counts the words that it would take.
+// The plain version rewrites text from left to right, and counts the words that it would take. In
+// its text, a stem that has a link is an f, and a bud that came from a graft is in lower case too.
 type PlainGarden { texts: List<Text> = [], room: Int, ending: Ending = :grown }
 
-fn plain_grow(plan: Plan) -> PlainGarden {
+fn plain_grow(plan: Plan, definitions: [Definition]) -> PlainGarden {
   var garden = PlainGarden { room: plan.words }
   for _ in plan.species {
     if garden.pay(1, :full_while_sowing) { garden.texts.push("A") }
@@ -45,20 +47,28 @@ fn plain_grow(plan: Plan) -> PlainGarden {
       var grown = ""
       for at, letter in before.bytes {
         var replacement = "{Char(letter)}"
-        if letter is 'A' | 'B' {
-          :built_in(kind) = plan.species[bed] else panic("only built-in species are compared")
-          choices = kind.shoots(letter)
-          shoot = choices[shoot_picks[bed].below(choices.size)]
-          if garden.pay(shoot.size - shoot.count("]"), :full_in_season(season)) {
-            replacement = "[{shoot}]"
+        if letter is 'F' | 'f' {
+          if graft_picks[bed].chance(plan.grafts / 100.0) {
+            own = definitions[bed].grafts
+            items: List<Text> = if own.is_empty() { ["[+++*]", "[---*]"] } else { own }
+            item = items[graft_picks[bed].below(items.size)]
+
+            // The new cell has a link unless it ends the list. A stem with none moves to a pair.
+            is_last = before[at + 1] == ']'
+            words = cells_in(item)
+              + (if is_last { 0 } else { 1 })
+              + if letter == 'F' { 2 } else { 0 }
+            if garden.pay(words, :full_in_season(season)) {
+              replacement = if item == "F" and not is_last { "ff" } else { "f{as_grafted(item)}" }
+            }
           }
-        } else if letter == 'F' and graft_picks[bed].chance(plan.grafts / 100.0) {
-          // The twig takes four words and its cell two. A stem's first graft takes two more.
-          twig = if graft_picks[bed].below(2) == 0 { "[+++*]" } else { "[---*]" }
-          has_moved =
-            before[at + 1..].starts_with("[+++*]") or before[at + 1..].starts_with("[---*]")
-          if garden.pay(if has_moved { 6 } else { 8 }, :full_in_season(season)) {
-            replacement = "F{twig}"
+        } else if letter.is_letter() {
+          is_grafted = letter is 'a'..='z'
+          choices = definitions[bed].rules.filter(rule => rule.bud == letter.upper_ascii())
+          edit picks = if is_grafted { graft_picks[bed] } else { shoot_picks[bed] }
+          shoot = choices[picks.below(choices.size)].list
+          if garden.pay(cells_in(shoot), :full_in_season(season)) {
+            replacement = "[{if is_grafted { as_grafted(shoot) } else { shoot }}]"
           }
         }
 
@@ -72,6 +82,10 @@ fn plain_grow(plan: Plan) -> PlainGarden {
   garden
 }
 
+fn cells_in(text: Str) -> Int { text.size - text.count("]") }
+
+fn as_grafted(text: Str) -> Text { text.lower_ascii().replace("f", "F") }
+
 // Once one thing hasn't fitted, nothing more is paid for.
 fn PlainGarden.pay(edit self, words: Int, otherwise: Ending) -> Bool {
   if @ending == :grown and words > @room { @ending = otherwise }
@@ -79,10 +93,11 @@ fn PlainGarden.pay(edit self, words: Int, otherwise: Ending) -> Bool {
   @ending == :grown
 }
 
-fn expect_same_as_plain(plan: Plan) {
+fn expect_same_as_plain(plan: Plan, definitions: [Definition]) {
   garden = grow(plan)
-  plain = plain_grow(plan)
-  expect garden.texts() == plain.texts and garden.ending == plain.ending
+  plain = plain_grow(plan, definitions)
+  expect garden.texts() == plain.texts.map(text => text.upper_ascii())
+    and garden.ending == plain.ending
   expect garden.heap.used() == plan.words - plain.room
   expect_census_as_walked(garden)
   expect_same_in_limbs(plan, Pace { crown_cells: 0 })
@@ -134,20 +149,63 @@ test "a garden reads as rewritten text, given the same grafts" (
   grafting: Grafting,
   seed: Int,
 ) {
-  expect_same_as_plain(Plan {
-    species: built_in(kinds),
-    seasons,
-    words,
-    grafts: grafting.percent,
-    seed,
-  })
+  plan = Plan { species: built_in(kinds), seasons, words, grafts: grafting.percent, seed }
+  expect_same_as_plain(plan, kinds.map(kind => definition_of(kind)))
 }
 
 test "every plant is intact at whichever word the heap fills" {
   grafts = each(Grafting.all).percent
   for words in 0..300 {
-    expect_same_as_plain(Plan { species: built_in([:oak, :pine]), seasons: 4, words, grafts })
+    plan = Plan { species: built_in([:oak, :pine]), seasons: 4, words, grafts }
+    expect_same_as_plain(plan, [definition_of(:oak), definition_of(:pine)])
   }
+}
+
+test "a garden of any species reads as rewritten text, given the same grafts" (
+  row: MixedBeds,
+  seasons: LongSeasons,
+  words: Words,
+  grafting: Grafting,
+  seed: Int,
+) {
+  plan = Plan { species: beds_of(row), seasons, words, grafts: grafting.percent, seed }
+  expect_same_as_plain(plan, row.map(sown => sown.definition()))
+}
+
+// Its steps are of many sizes, and its grafts have stems and buds of their own.
+const bramble = """
+  species bramble 20
+  A=F[+B]AF
+  A=[[-A]F+F]B
+  B=F
+  B=*B
+  B=F[+F]F[+F]F[+F]F[+F]F[+F]F[+F]F[+F]F[+F]
+  Y=+Y
+  Y=F[-Y]Y
+  graft F
+  graft Y
+  graft 7
+  graft [FY]
+  """
+
+test "a plant of one's own is intact at whichever word the heap fills" {
+  definition = rules_file.parse(bramble)[0]
+  (beds, grafts) = ([own_kind(definition), :built_in(:pine)], each(Grafting.all).percent)
+  for words in 0..400 {
+    plan = Plan { species: beds, seasons: 9, words, grafts, seed: words % 3 }
+    expect_same_as_plain(plan, [definition, definition_of(:pine)])
+  }
+}
+
+test "grafted buds don't change which rules the other buds pick" (grafts: Percent, seed: Int) {
+  // All that's grafted, and all that grows from it, is made of symbols that the rest doesn't have.
+  file = "species ivy 9\nA=F+A\nA=AF-A\nY=*\nY=1Y\nY=Y2Y\ngraft Y\ngraft [3Y]"
+  plan = Plan { species: [own_kind(rules_file.parse(file)[0])], seasons: 7, words: 99_999, seed }
+  [plain, grafted] = [plan, Plan { ..plan, grafts }].map(sown => {
+    grow(sown).texts()[0].bytes.filter(letter => letter is 'A' | 'F' | '+' | '-')
+  }) else panic("there are two plans")
+
+  expect grafted == plain
 }
 
 test "grafts add twigs to a plant, and change nothing else" {
@@ -226,4 +284,21 @@ test "a large garden's words are reserved ahead, with little to spare" {
 
   store = grow(plan).heap
   expect store.reserved() <= store.used() + store.used() / 3
+}
+
+test "no garden of any species reserves over twice its own words" (
+  row: MixedBeds,
+  seasons: u8,
+  words: u16,
+  grafts: Percent,
+) {
+  store = grow(Plan { species: beds_of(row), seasons, words: 8 * Int(words), grafts }).heap
+  expect store.reserved() <= 2 * store.used()
+}
+
+test "a plant that grows fast and then stops reserves little of the largest heap" {
+  file = "species ivy 9\nA={"B".repeat(200)}\nB={"C".repeat(200)}\nC=F"
+  beds: Beds = [own_kind(rules_file.parse(file)[0])]
+  store = grow(Plan { species: beds, seasons: 99, words: word.address_count }).heap
+  expect store.used() == 80_201 and store.reserved() <= 2 * store.used()
 }

@@ -1,7 +1,7 @@
 import runtime
 import sim
 import tasks
-import ./garden { Kind }
+import ./garden { Beds, Kind }
 import ./own { OwnSpecies }
 import ./rules_file { Definition }
 import ./species { Species }
@@ -15,6 +15,70 @@ pub fn definition_of(kind: Species) -> Definition {
   file = "species twin {kind.degrees}\n{kind.rules.replace(" ", "\n")}"
   definitions = rules_file.parse(file) catch _ { panic("the built-in rules are right") }
   Definition { ..definitions[0], name: kind.name }
+}
+
+// Generated values from which a species of any shape is written. Few buds make its rules meet.
+pub data Sketch { degrees: Angle, rules: List<Strokes>, grafts: List<Strokes> }
+
+type Angle = F64 where 0.0 <= it <= 180.0
+type Strokes = List<Stroke>
+
+table Stroke | letter: Char {
+  stem       | 'F'
+  a          | 'A'
+  open       | '['
+  close      | ']'
+  b          | 'B'
+  z          | 'Z'
+  left       | '+'
+  right      | '-'
+  shorten    | '6'
+  blossom    | '*'
+}
+
+// Mends the brackets that don't match, and puts a stem in any list that would be empty.
+fn list_of(strokes: [Stroke]) -> Text {
+  var list = "", depth = 0
+  for stroke in strokes {
+    if stroke == :close and depth == 0 { continue }
+    if stroke == :open { depth += 1 } else if stroke == :close { depth -= 1 }
+    list.push_char(stroke.letter)
+  }
+
+  if list.is_empty() { "F" } else { (list + "]".repeat(depth)).replace("[]", "[F]") }
+}
+
+pub fn Sketch.definition(self) -> Definition {
+  var file = "species ivy {@degrees.to_fixed(3)}\n"
+  for number in 0..max(@rules.size, 3) {
+    list = if @rules.get(number) is some(strokes) { list_of(strokes) } else { "F[+A]B" }
+    file.add("{["A", "B", "Z"][number % 3]}={list}\n")
+  }
+
+  for strokes in @grafts {
+    list = list_of(strokes)
+    file.add(if list.size == 1 { "graft {list}\n" } else { "graft [{list}]\n" })
+  }
+
+  definitions = rules_file.parse(file) catch _ { panic("a sketch's file is right") }
+  definitions[0]
+}
+
+pub type Sown = built_in(Species) | own(Sketch)
+pub type MixedBeds = List<Sown> where it.size > 0
+
+pub fn Sown.definition(self) -> Definition {
+  match self {
+    :built_in(kind) => definition_of(kind)
+    :own(sketch) => sketch.definition()
+  }
+}
+
+pub fn beds_of(row: [Sown]) -> Beds {
+  row.map(sown => match sown {
+    :built_in(kind) => Kind.built_in(kind)
+    :own(sketch) => own_kind(sketch.definition())
+  })
 }
 
 // Runs `action`, and returns its panic's message if it panics.

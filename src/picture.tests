@@ -1,6 +1,6 @@
 import ./garden { Plan }
 import ./notation
-import ./helpers { BuiltIns }
+import ./helpers { BuiltIns, MixedBeds, beds_of }
 
 // A pine turns by 25 degrees.
 fn draw_pine(list: Str, style: Style) -> Text {
@@ -145,6 +145,19 @@ test "skipping branches changes no dot and no color" (
   rows: SmallSpan,
 ) {
   grown = garden.grow(Plan { species: garden.built_in(kinds), seasons: 99, words, grafts, seed })
+  style = Style { columns, rows, in_color: true }
+  expect text(grown, style) == plain_text(grown, style)
+}
+
+test "species of any shape are drawn as the plain version draws them" (
+  row: MixedBeds,
+  seasons: u8,
+  words: u16,
+  grafts: garden.Percent,
+  columns: SmallSpan,
+  rows: SmallSpan,
+) {
+  grown = garden.grow(Plan { species: beds_of(row), seasons, words, grafts })
   style = Style { columns, rows, in_color: true }
   expect text(grown, style) == plain_text(grown, style)
 }
