@@ -138,17 +138,22 @@ pub fn grow(plan: Plan, pace: Pace = Pace {}) -> Garden {
   var gardeners =
     List.filled_by(plan.species.size, bed => { Gardener(plan, pace, bed, garden.plants[bed].root) })
 
+  // The beds whose plants can still change. The others cost a season nothing.
+  var growing = List.filled_by(plan.species.size, bed => bed)
   for season in 1..=plan.seasons {
     // The prover can do without this, but only by a long search.
     invariant garden.has_its_plants() and garden.is_counted() and garden.heap.capacity == plan.words
 
     reserve_ahead(edit garden.heap, garden.plants, plan.seasons - season + 1)
-    for bed, edit plant in garden.plants {
-      gardeners[bed].tend(edit garden.heap, edit plant, pace) catch heap.Full(_) {
+    for bed in growing {
+      gardeners[bed].tend(edit garden.heap, edit garden.plants[bed], pace) catch heap.Full(_) {
         garden.ending = :full_in_season(season)
         return garden
       }
     }
+
+    growing.retain(bed => gardeners[bed].has_work())
+    if growing.is_empty() { break }
   }
 
   garden
@@ -210,6 +215,13 @@ fn Gardener.new(plan: Plan, pace: Pace, bed: Size, root: Cell) -> Gardener {
       })
     }
     :own(kind) => :own(OwnGardener(kind, root, shoot_picks, graft_chance, graft_picks))
+  }
+}
+
+fn Gardener.has_work(self) -> Bool {
+  match self {
+    :built_in(_) => true  // Each of its rules has buds.
+    :own(gardener) => gardener.has_work()
   }
 }
 

@@ -29,6 +29,28 @@ test "endless seasons stop when the heap fills" {
   expect garden.ending is :full_in_season(_)
 }
 
+fn kind_with(lines: Str) -> Kind { own_kind(rules_file.parse("species ivy 30\n{lines}")[0]) }
+
+test "endless seasons take no time once nothing can change" {
+  (rule, grafts) = each(("F", 0.0), ("*", 100.0))
+  beds: Beds = [kind_with("A=+B\nB={rule}"), kind_with("A=-")]
+  garden = grow(Plan { species: beds, seasons: 1 << 56, words: 99, grafts })
+  expect garden.texts() == ["[+[{rule}]]", "[-]"] and garden.ending == :grown
+}
+
+test "a plant with no buds is still grafted, even after seasons with no graft" {
+  garden = grow(Plan { species: [kind_with("A=F")], seasons: 1 << 56, words: 99, grafts: 0.1 })
+  expect garden.ending is :full_in_season(season) and season > 1000
+}
+
+// Each of these would take hours, if a season cost anything for what can't change.
+test "a season only takes time for its buds, and for its stems if there are grafts" {
+  (rule, grafts) = each(("FA", 0.0), ("AF", 0.0), ("+A", 100.0))
+  beds: Beds = List.filled(100_000, kind_with("A=*")) + [kind_with("A={rule}")]
+  garden = grow(Plan { species: beds, seasons: 1 << 56, words: 1_200_001, grafts })
+  expect garden.ending == :full_in_season(500_001) and garden.walk().cells() == 1_200_001
+}
+
 // The plain version rewrites text from left to right, and counts the words that it would take. In
 // its text, a stem that has a link is an f, and a bud that came from a graft is in lower case too.
 type PlainGarden { texts: List<Text> = [], room: Int, ending: Ending = :grown }
@@ -199,8 +221,8 @@ test "a plant of one's own is intact at whichever word the heap fills" {
 
 test "grafted buds don't change which rules the other buds pick" (grafts: Percent, seed: Int) {
   // All that's grafted, and all that grows from it, is made of symbols that the rest doesn't have.
-  file = "species ivy 9\nA=F+A\nA=AF-A\nY=*\nY=1Y\nY=Y2Y\ngraft Y\ngraft [3Y]"
-  plan = Plan { species: [own_kind(rules_file.parse(file)[0])], seasons: 7, words: 99_999, seed }
+  kind = kind_with("A=F+A\nA=AF-A\nY=*\nY=1Y\nY=Y2Y\ngraft Y\ngraft [3Y]")
+  plan = Plan { species: [kind], seasons: 7, words: 99_999, seed }
   [plain, grafted] = [plan, Plan { ..plan, grafts }].map(sown => {
     grow(sown).texts()[0].bytes.filter(letter => letter is 'A' | 'F' | '+' | '-')
   }) else panic("there are two plans")
@@ -297,8 +319,7 @@ test "no garden of any species reserves over twice its own words" (
 }
 
 test "a plant that grows fast and then stops reserves little of the largest heap" {
-  file = "species ivy 9\nA={"B".repeat(200)}\nB={"C".repeat(200)}\nC=F"
-  beds: Beds = [own_kind(rules_file.parse(file)[0])]
-  store = grow(Plan { species: beds, seasons: 99, words: word.address_count }).heap
+  kind = kind_with("A={"B".repeat(200)}\nB={"C".repeat(200)}\nC=F")
+  store = grow(Plan { species: [kind], seasons: 99, words: word.address_count }).heap
   expect store.used() == 80_201 and store.reserved() <= 2 * store.used()
 }

@@ -133,6 +133,9 @@ pub fn OwnGardener.new(
   OwnGardener { species: kind, shoot_picks, graft_chance, graft_picks, sites }
 }
 
+// Whether the plant has a bud, or a stem that may be grafted.
+pub fn OwnGardener.has_work(self) -> Bool { not @sites.pins.is_empty() }
+
 // Gives the plant one season's growth. Fails with `heap.Full` at the first step that doesn't fit.
 pub fn OwnGardener.tend(edit self, edit store: Heap, edit counts: Census) {
   var due = replace(edit @sites.pins, @spare.take())
