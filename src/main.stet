@@ -1,37 +1,60 @@
 // The command: it reads its options, grows a garden and prints it.
 import cli
 import io
+import system
 import terminal
 import ./canvas { Span }
 import ./dump
-import ./garden { Garden, Percent, Plan }
+import ./garden { Beds, Garden, Kind, Percent, Plan }
 import ./heap { Capacity }
 import ./listing
+import ./own { OwnSpecies }
 import ./picture { Style }
 import ./report
+import ./rules_file { Definition, NoSpecies, WrongLine }
 import ./species { Species }
 
 // Grows fractal plants in a CDR-coded list heap, draws them, and reports what their lists cost.
 data Options {
-  species: List<Species>,  // any of oak, fern, pine, reed and yarrow (oak fern pine by default)
-  seasons: Size = 6,  // how many times to rewrite every bud
+  // any of oak, fern, pine, reed, yarrow and FILE's species (FILE's, or oak fern pine, by default)
+  species: List<Text>,
+  rules: cli.File?,              // read species of your own from this file
+  seasons: Size = 6,             // how many times to rewrite every bud
   words: Capacity = 16_777_216,  // the heap's size, in 32-bit words
-  grafts: Percent = 1.0,  // the percentage of stems that get a graft each season
-  seed: Int = 1,  // the same seed grows the same garden
-  show: View = :picture,  // what to print above the report
-  walk: Bool,  // read every cell from the heap, and check each plant's counts
-  width: Span?,  // the picture's columns (the terminal's, or 80, by default)
-  height: Span = 20,  // the most rows that a plant may take
+  grafts: Percent = 1.0,         // the percentage of stems that get a graft each season
+  seed: Int = 1,                 // the same seed grows the same garden
+  show: View = :picture,         // what to print above the report
+  walk: Bool,                    // read every cell from the heap, and check each plant's counts
+  width: Span?,                  // the picture's columns (the terminal's, or 80, by default)
+  height: Span = 20,             // the most rows that a plant may take
 }
 
 type View = picture | lists | words | nothing
 
 Options is cli.Cli {
-  species as "SPECIES", grafts as "--grafts PERCENT", show as "--show"
+  species as "SPECIES", rules as "--rules FILE", grafts as "--grafts PERCENT", show as "--show"
 }
 
-fn Options.plan(self) -> Plan {
-  beds = garden.built_in(if @species.is_empty() { [:oak, :fern, :pine] } else { @species })
+// Returns the beds that were asked for, or none if a name isn't known.
+fn Options.beds(self, definitions: [Definition]) -> Beds? {
+  written = definitions.map(definition => Kind.own(Frozen.of(OwnSpecies(definition))))
+  if @species.is_empty() {
+    return if written.is_empty() { garden.built_in([:oak, :fern, :pine]) } else { written }
+  }
+
+  by_name = Map.of(garden.built_in(Species.all) + written, kind => ("{kind.name()}", kind))
+  var beds = List<Kind>()
+  for name in @species { beds.push(try by_name.get(name)) }
+  beds
+}
+
+fn Options.unknown_species(self) -> cli.Error {
+  names = system.unquoted_line(Species.all.map(kind => kind.name).join(", "))
+  file = @rules else return cli.invalid("garden", "SPECIES has to be one of {names}")
+  cli.invalid("garden", "SPECIES has to be one of {names}, or a species in {file.text()}")
+}
+
+fn Options.plan(self, take beds: Beds) -> Plan {
   Plan { species: beds, seasons: @seasons, words: @words, grafts: @grafts, seed: @seed }
 }
 
@@ -74,7 +97,21 @@ fn show(grown: Garden, options: Options) {
 
 fn main() -> u8 {
   options = cli.read<Options>("garden") catch e { return cli.report(e) }
-  grown = garden.grow(options.plan())
+  var definitions = List<Definition>()
+  if options.rules is some(file) {
+    definitions = rules_file.parse(io.read(file.path())) catch e {
+      why = match e {
+        io.Error(error) => "it can't be read: {error.reason}"
+        NoSpecies(_) => "it has no species"
+        WrongLine { line, problem } => "line {line}: {problem.message()}"
+      }
+
+      return io.report(2, "garden: {system.unquoted_line("{file.text()}: {why}")}")
+    }
+  }
+
+  beds = options.beds(definitions) else return cli.report(options.unknown_species())
+  grown = garden.grow(options.plan(beds))
   show(grown, options) catch e { return io.report(1, "garden: the output is incomplete: {e}") }
 
   0

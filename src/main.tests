@@ -203,13 +203,14 @@ test "a species that's written as a built-in one is gives the same output in its
   (written, original) = (garden.grow(Plan { ..plan, species: beds }), garden.grow(plan))
   expect written.heap.words() == original.heap.words()
 
-  options = Options { species: [], show: view, walk: false, width: 80 }
+  options = Options { species: [], rules: none, show: view, walk: false, width: 80 }
   expect printed(written, options) == printed(original, options)
 }
 
 test "a walk's lists show a damaged atom, wherever it is" {
   options = Options {
-    species: [:oak],
+    species: [],
+    rules: none,
     seasons: 3,
     grafts: 100.0,
     show: :lists,
@@ -217,7 +218,7 @@ test "a walk's lists show a damaged atom, wherever it is" {
     width: 80,
   }
 
-  var grown = garden.grow(options.plan())
+  var grown = garden.grow(options.plan(garden.built_in([:oak])))
   healthy = printed(grown, options)
 
   cell = each(cells_of(grown.heap, grown.plants[0].root))
@@ -243,7 +244,7 @@ test "a list that's cut short stops a walk, and nothing is printed" {
   plant = Plant { species: :built_in(:oak), root, census: Census { next: 2, end: 1 } }
   damaged = Garden { heap: store, plants: [plant], ending: :grown }
 
-  options = Options { species: [], show: each(View.all), walk: true, width: 80 }
+  options = Options { species: [], rules: none, show: each(View.all), walk: true, width: 80 }
   with Stdout = Screen {}, Terminal = FakeTerminal { attached: false } {
     expect panic_of(() => {
       show(damaged, options) catch _ {}
@@ -317,6 +318,205 @@ test "bad options are refused" with scenarios {
   with_tool(() => {
     refused = run_command(arguments)
     expect refused.exit_code == 2 and refused.stdout == "" and refused.stderr != ""
+  })
+}
+
+// Runs the command with this file as own.txt.
+fn run_with_rules(file: Str, arguments: Str) -> CommandResult {
+  scenarios.write_file("own.txt", file)
+  run_command("--rules own.txt {arguments}")
+}
+
+test "with no SPECIES, the garden is the file's, with its own grafts" with scenarios {
+  file = """
+    # A climber.
+    species vine 22.5
+    A=F[+8B]9A
+    B=F*
+    graft [-6A]
+
+      species cane 0
+      graft F
+      A=F
+
+    """
+  expected = """
+    vine: [F[-6A][-6[F[+8B]9A]][+8[F[-6A]*]]9[F[-6A][+8[F*]]9[F[+8B]9A]]]
+    cane: [FFFF]
+    plant   cells  words  as two-word cells  saving
+    vine       49     59                 98   39.7%
+    cane        5     10                 10    0.0%
+    garden     54     69                108   36.1%
+
+    Tags: 27 next, 17 end, 5 linked, 5 moved.
+    Heap: 69 of 16,777,216 32-bit words used.
+    Walked: cells 54, forwarders 5, links 10.
+
+    """
+  with_tool(() => {
+    expect run_with_rules(file, "--seasons 3 --grafts 100 --show lists --walk")
+      == CommandResult { stdout: expected }
+  })
+}
+
+test "a graft may be one symbol, and the saving may be negative" with scenarios {
+  file = "species pole 0\nA=FFFF\ngraft *\n"
+  expected = """
+     0  end     list at 1
+     1  moved   to 7
+     2  moved   to 11
+     3  moved   to 15
+     4  moved   to 18
+     5  linked  *
+     6          link to 2
+     7  linked  F
+     8          link to 5
+     9  linked  *
+    10          link to 3
+    11  linked  F
+    12          link to 9
+    13  linked  *
+    14          link to 4
+    15  linked  F
+    16          link to 13
+    17  end     *
+    18  linked  F
+    19          link to 17
+    plant   cells  words  as two-word cells  saving
+    pole        9     20                 18  -11.2%
+    garden      9     20                 18  -11.2%
+
+    Tags: 0 next, 2 end, 3 linked, 4 moved.
+    Heap: 20 of 16,777,216 32-bit words used.
+    Walked: cells 9, forwarders 4, links 7.
+
+    """
+  with_tool(() => {
+    expect run_with_rules(file, "--seasons 2 --grafts 100 --show words --walk")
+      == CommandResult { stdout: expected }
+  })
+}
+
+test "a file's species grow beside built-in ones" with scenarios {
+  file = """
+    species elm 12
+    A=F[++7A][---7A]
+    A=F[+++7A][--7A]
+    A=F[+++6A][8A][---6A]
+
+    """
+  expected = """
+          ⢀⣤⡴⡖✿✿⣄⣀                ⡀⢠⣠⡦⣗⠋
+          ⣹⣿⣷✿⣿⣿⣶⣯⡇             ⣄⢰⣷⡯⣯⣿⡃
+        ⣀⣰✿⣿⣿✿⣿⣿✿⣿⣿⣦          ⢠ ⢿⡷⡽⢿⣿⣧
+       ⣼⣿⣿✿⠛⢿⢿⣿⡏✿✿✿⣾⡿         ⢿⣷⣿✿⣿⣾⣷⣦⡀
+       ⠸⢿✿⠛⠳⢼⡀⡇⣸⠮✿✿⣿⠇       ⣸⣄⡹⣿✿⣷⣮⣿⣵⣥⣀
+         ⠈   ⠱⡷⠁  ⠛⠁        ⢹⣿✿⣿⣿⠟✿⣿⢿⠛⠉⠁
+              ⡇             ⠈⢛⣿⣿⢼  ⠈
+              ⡇               ⠉⠉⢸
+    ▔▔▔▔▔▔▔▔▔▔▔▔▔▔▔▔▔▔▔▔▔▔▔▔▔▔▔▔▔▔▔▔▔▔▔▔▔▔▔▔
+    plant    cells   words  as two-word cells  saving
+    elm     13,257  13,363             26,514   49.6%
+    fern    76,296  76,799            152,592   49.6%
+    garden  89,553  90,162            179,106   49.6%
+
+    Tags: 75,827 next, 13,318 end, 207 linked, 201 moved.
+    Heap: 90,162 of 16,777,216 32-bit words used.
+
+    """
+  with_tool(() => {
+    expect run_with_rules(file, "elm fern --seasons 8 --grafts 5 --seed 7 --width 40 --height 8")
+      == CommandResult { stdout: expected }
+  })
+}
+
+test "growth stops at the first step that doesn't fit, however large" with scenarios {
+  file = """
+    species comb 90
+    A=FZ
+    Z=F[+F]F[+F]F[+F]F[+F]F[+F]F[+F]F[+F]F[+F]F[+F]F[+F]
+    graft *
+    species moss 45
+    A=*A
+
+    """
+  expected = """
+    moss: [*[*A]]
+    comb: [F*Z]
+    moss: [*A]
+    plant   cells  words  as two-word cells  saving
+    moss        5      5                 10   50.0%
+    comb        4      7                  8   12.5%
+    moss        3      3                  6   50.0%
+    garden     12     15                 24   37.5%
+
+    Tags: 3 next, 7 end, 1 linked, 1 moved.
+    Heap: 15 of 50 32-bit words used.
+    The heap filled in season 2, so growth stopped. Every plant is intact.
+    Cells held: 12, where two-word cells would allow 25.
+    Walked: cells 12, forwarders 1, links 2.
+
+    """
+  with_tool(() => {
+    expect run_with_rules(
+      file,
+      "moss comb moss --seasons 5 --grafts 100 --words 50 --show lists --walk",
+    ) == CommandResult { stdout: expected }
+  })
+}
+
+test "the seasons after the last bud has opened take no time" with scenarios {
+  file = "species daisy 60\r\nA=F[+B][-B]\r\nB=5F*\r\n"
+  expected = """
+    daisy: [F[+[5F*]][-[5F*]]]
+    plant   cells  words  as two-word cells  saving
+    daisy      14     14                 28   50.0%
+    garden     14     14                 28   50.0%
+
+    Tags: 8 next, 6 end, 0 linked, 0 moved.
+    Heap: 14 of 16,777,216 32-bit words used.
+
+    """
+  with_tool(() => {
+    expect run_with_rules(file, "--seasons 1000000000000 --grafts 0 --show lists")
+      == CommandResult { stdout: expected }
+  })
+}
+
+test "a wrong file is refused in one line, even for a species that isn't sown" with scenarios {
+  (file, why) = each(
+    (
+      "species ivy 30\nA=F[+B]A\nB=F\n\nspecies moss 45\nA=FA\ngraft [+B]\n",
+      "line 7: the bud B has no rule in this species",
+    ),
+    (
+      "# Nothing gives C a rule.\nspecies ivy 30\nA=F[+C]A\nB=F[]\nB=F[+A\n",
+      "line 4: a list can't be empty",
+    ),
+    ("# species ivy 30\n", "it has no species"),
+  )
+  with_tool(() => {
+    expect run_with_rules(file, each("", "oak", "cactus"))
+      == CommandResult { exit_code: 2, stderr: "garden: own.txt: {why}\n" }
+  })
+}
+
+test "a file that can't be read is refused" with scenarios {
+  with_tool(() => {
+    expect run_command("--rules gone.txt oak") == CommandResult {
+      exit_code: 2,
+      stderr: "garden: gone.txt: it can't be read: no such file or folder\n",
+    }
+  })
+}
+
+test "an unknown species is refused, with those that are known" with scenarios {
+  known = "garden: SPECIES has to be one of oak, fern, pine, reed, yarrow"
+  with_tool(() => {
+    expect run_command("oak ivy")
+      == CommandResult { exit_code: 2, stderr: "{known} (see --help)\n" }
+    expect run_with_rules("species ivy 30\nA=F", "ivy moss")
+      == CommandResult { exit_code: 2, stderr: "{known}, or a species in own.txt (see --help)\n" }
   })
 }
 
