@@ -31,7 +31,11 @@ pub fn text(grown: Garden, style: Style) -> Text {
         trunk = Branch(kind, plant.root, pen)
         trace(grown.heap, trunk, shortest, edit sheet, branch => outer.push(branch))
       }
-      :own(kind) => trace_all(grown.heap, plant.root, pen, Turn(kind.degrees), edit sheet)
+      :own(kind) => {
+        var drawing = Drawing { sheet }
+        trace_all(grown.heap, plant.root, pen, Turn(kind.degrees), edit drawing)
+        sheet = drawing.sheet
+      }
     }
   }
 
@@ -109,6 +113,27 @@ Canvas is Surface {
     Bounds { left, right, bottom, top } = branch.bounds()
     @is_covered(Point { x: left, y: bottom }, Point { x: right, y: top }, :shoot)
   }
+}
+
+// A sheet that remembers its latest long lines. A rule such as `A=AF` never moves or shortens the
+// pen between one stem and the next, so it would draw the same line millions of times.
+type Drawing { sheet: Canvas, lines: Set<(Mark, [u64; 4])> = Set() }
+
+const long_line_dots = 16.0  // A shorter line is about as quick to draw as to look up.
+const remembered_lines = 4096
+
+Drawing is Surface {
+  fn mark(edit self, mark: Mark, from: Pen) {
+    if mark != :bud and from.reaches(long_line_dots) {
+      if @lines.size == remembered_lines { @lines.clear() }
+      bits = [from.at.x.bits(), from.at.y.bits(), from.step.x.bits(), from.step.y.bits()]
+      if not @lines.add((mark, bits)) { return }
+    }
+
+    @sheet.mark(mark, from)
+  }
+
+  fn can_skip(self, branch: Branch) -> Bool { @sheet.can_skip(branch) }
 }
 
 // These start at the root.

@@ -1,6 +1,7 @@
 import ./garden { Plan }
 import ./notation
-import ./helpers { BuiltIns, MixedBeds, beds_of }
+import ./rules_file
+import ./helpers { BuiltIns, MixedBeds, beds_of, own_kind }
 
 // A pine turns by 25 degrees.
 fn draw_pine(list: Str, style: Style) -> Text {
@@ -159,6 +160,14 @@ test "species of any shape are drawn as the plain version draws them" (
 ) {
   grown = garden.grow(Plan { species: beds_of(row), seasons, words, grafts })
   style = Style { columns, rows, in_color: true }
+  expect text(grown, style) == plain_text(grown, style)
+}
+
+test "a long line that's drawn again changes no dot, and hides no other line" {
+  rule = each("AF", "[F][*]A", "A[+F][-F]F*", "[F]+A")
+  kind = own_kind(rules_file.parse("species ivy 0.7\nA={rule}")[0])
+  grown = garden.grow(Plan { species: [kind], seasons: 5000, words: 20_000 })
+  style = Style { columns: 60, rows: 30, in_color: true }
   expect text(grown, style) == plain_text(grown, style)
 }
 
