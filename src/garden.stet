@@ -75,6 +75,11 @@ spec fn Garden.is_counted(self) -> Bool {
   @plants.sum(plant => plant.census.words()) == @heap.used()
 }
 
+spec fn Garden.is_tended_by(self, gardeners: [Gardener]) -> Bool {
+  gardeners.size == @plants.size
+    and every bed, gardener in gardeners { gardener.suits(@plants[bed].species, @heap) }
+}
+
 // Walks every cell of every plant, and returns what it counted. If that isn't what a plant counted
 // as it grew, one of them has a bug, and this panics.
 pub fn Garden.walk(self) -> Census {
@@ -107,11 +112,13 @@ pub fn grow(plan: Plan, pace: Pace = Pace {}) -> Garden {
   claim result.has_its_plants() and result.heap.used() <= plan.words
   claim result.is_counted()
 
-  // It only stops early if the heap is too full for some step of one of the species.
-  claim if result.ending == :grown {
-    result.plants.size == plan.species.size
-  } else {
-    any kind in plan.species { kind.may_need_over(plan.words - result.heap.used()) }
+  // It only stops early if the heap is too full for a seed, or for some step of a sown species.
+  claim match result.ending {
+    :grown => result.plants.size == plan.species.size
+    :full_while_sowing => result.heap.used() == plan.words
+    :full_in_season(_) => any plant in result.plants {
+      plant.species.may_need_over(plan.words - result.heap.used())
+    }
   }
 
   // Once the seeds are sown, it changes the heap only by batches, and by the three single steps
@@ -143,9 +150,15 @@ pub fn grow(plan: Plan, pace: Pace = Pace {}) -> Garden {
   for season in 1..=plan.seasons {
     // The prover can do without this, but only by a long search.
     invariant garden.has_its_plants() and garden.is_counted() and garden.heap.capacity == plan.words
+    invariant garden.has_its_beds(plan) and garden.is_tended_by(gardeners)
 
     reserve_ahead(edit garden.heap, garden.plants, plan.seasons - season + 1)
     for bed in growing {
+      invariant garden.has_its_plants()
+        and garden.is_counted()
+        and garden.heap.capacity == plan.words
+      invariant garden.has_its_beds(plan) and garden.is_tended_by(gardeners)
+
       gardeners[bed].tend(edit garden.heap, edit garden.plants[bed], pace) catch heap.Full(_) {
         garden.ending = :full_in_season(season)
         return garden
@@ -218,6 +231,14 @@ fn Gardener.new(plan: Plan, pace: Pace, bed: Size, root: Cell) -> Gardener {
   }
 }
 
+// Whether it suits a plant of this species, and only refers to this heap's cells.
+spec fn Gardener.suits(self, kind: Kind, store: Heap) -> Bool {
+  match self {
+    :built_in(_) => kind is :built_in(_)
+    :own(gardener) => kind is :own(written) and gardener.suits(written.value, store)
+  }
+}
+
 fn Gardener.has_work(self) -> Bool {
   match self {
     :built_in(_) => true  // Each of its rules has buds.
@@ -226,7 +247,9 @@ fn Gardener.has_work(self) -> Bool {
 }
 
 fn Gardener.tend(edit self, edit store: Heap, edit plant: Plant, pace: Pace) {
-  proved require store.has(plant.root)
+  proved require store.has(plant.root) and @suits(plant.species, store)
+
+  claim @suits(plant.species, store)
 
   // However a plant is tended, and even if the heap fills, no reference to any plant is harmed.
   claim plant.root == old plant.root and identical(plant.species, old plant.species)

@@ -63,7 +63,11 @@ const grafted_bud: Label = 2  // It came with a graft, or has grown from one tha
 
 // A rule's or a twig's list, with its stems and buds in the order that they're read.
 type Sprig { cutting: Cutting, sites: List<Pin> }
-  claim every site in @sites { @cutting.words.has(Cell.at(site.address())) }
+  claim are_cells_of(@sites, @cutting.words)
+
+spec fn are_cells_of(sites: [Pin], store: Heap) -> Bool {
+  every site in sites { store.has(Cell.at(site.address())) }
+}
 
 // Returns none for a list that's too large for any heap.
 fn Sprig.of(text: Str) -> Sprig? {
@@ -72,7 +76,7 @@ fn Sprig.of(text: Str) -> Sprig? {
   packed = Cutting(text)
   var sites = List<Pin>()
   reading.each_cell(packed.words, packed.root, cell => {
-    invariant every site in sites { packed.words.has(Cell.at(site.address())) }
+    invariant are_cells_of(sites, packed.words)
 
     if packed.words.item(cell) is :atom(atom) and label_of(atom) is some(label) {
       sites.push(Pin.at(cell.address, label))
@@ -105,8 +109,14 @@ fn Sites.add(edit self, address: Address, label: Label, is_grafted: Bool) {
 }
 
 // Adds the sites of the copy that starts at this offset.
-fn Sites.add_copy(edit self, sprig: Sprig, offset: Size, is_grafted: Bool) {
+fn Sites.add_copy(edit self, sprig: Sprig, offset: Size, is_grafted: Bool, store: ProofOnly<Heap>) {
+  proved require store.has_copy(sprig.cutting.words, offset) and are_cells_of(@pins, store)
+
+  claim are_cells_of(@pins, store)
+
   for site in sprig.sites {
+    invariant are_cells_of(@pins, store)
+
     @add(Address(offset + site.address()), site.label(), is_grafted)
   }
 }
@@ -120,6 +130,12 @@ pub type OwnGardener {
   graft_picks: Rng,
   sites: Sites,
   spare: List<Pin> = [],  // An empty list, which is kept for its memory.
+}
+  claim @spare.is_empty()
+
+// Whether it grows this species, and only refers to this heap's cells.
+pub spec fn OwnGardener.suits(self, kind: OwnSpecies, store: Heap) -> Bool {
+  identical(@species.value, kind) and are_cells_of(@sites.pins, store)
 }
 
 pub fn OwnGardener.new(
@@ -138,8 +154,19 @@ pub fn OwnGardener.has_work(self) -> Bool { not @sites.pins.is_empty() }
 
 // Gives the plant one season's growth. Fails with `heap.Full` at the first step that doesn't fit.
 pub fn OwnGardener.tend(edit self, edit store: Heap, edit counts: Census) {
+  proved require are_cells_of(@sites.pins, store)
+
+  claim @suits((old self).species.value, store)
+  claim store.capacity == old store.capacity and store.has_grown_from(old store, species.buds)
+  claim if fails { @species.may_need_over(store.capacity - store.used()) }
+  claim counts.uncounted(store) == old counts.uncounted(store)
+
   var due = replace(edit @sites.pins, @spare.take())
   for site in due {
+    invariant @suits((old self).species.value, store)
+    invariant store.capacity == old store.capacity and store.has_grown_from(old store, species.buds)
+    invariant counts.uncounted(store) == old counts.uncounted(store)
+
     cell = Cell.at(site.address())
     if site.label() == stem {
       @sites.pins.push(site)
@@ -160,6 +187,13 @@ fn OwnGardener.open(
   is_grafted: Bool,
   edit counts: Census,
 ) {
+  proved require store.has(cell) and are_cells_of(@sites.pins, store)
+
+  claim @suits((old self).species.value, store)
+  claim store.capacity == old store.capacity and store.has_grown_from(old store, species.buds)
+  claim if fails { @species.may_need_over(store.capacity - store.used()) }
+  claim counts.uncounted(store) == old counts.uncounted(store)
+
   :atom(letter) = store.item(cell) else panic("a bud opens only once")
   if not species.is_bud(letter) { panic("a bud's site holds a bud") }
 
@@ -168,11 +202,18 @@ fn OwnGardener.open(
   sprig = choices[picks.below(choices.size)] else fail heap.Full {}
   offset = store.used()
   sprig.cutting.open_bud(edit store, cell, edit counts)
-  @sites.add_copy(sprig, offset, is_grafted)
+  @sites.add_copy(sprig, offset, is_grafted, proof_only(store))
 }
 
 // A graft is read just after its stem, so its sites go there too.
 fn OwnGardener.graft(edit self, edit store: Heap, stock: Cell, edit counts: Census) {
+  proved require store.has(stock) and are_cells_of(@sites.pins, store)
+
+  claim @suits((old self).species.value, store)
+  claim store.capacity == old store.capacity and store.has_grown_from(old store, species.buds)
+  claim if fails { @species.may_need_over(store.capacity - store.used()) }
+  claim counts.uncounted(store) == old counts.uncounted(store)
+
   match @species.grafts[@graft_picks.below(@species.grafts.size)] {
     :symbol(atom) => {
       scion = cutting.graft_symbol(edit store, stock, atom, edit counts)
@@ -182,7 +223,7 @@ fn OwnGardener.graft(edit self, edit store: Heap, stock: Cell, edit counts: Cens
       sprig = twig else fail heap.Full {}
       offset = store.used()
       sprig.cutting.graft_onto(edit store, stock, edit counts)
-      @sites.add_copy(sprig, offset, true)
+      @sites.add_copy(sprig, offset, true, proof_only(store))
     }
   }
 }

@@ -5,6 +5,10 @@ import ./heap { Cell, Heap }
 pub inline fn each_cell(store: Heap, first: Cell, visit: fn(Cell)) {
   var cell = first, later = List<Cell>()
   loop {
+    invariant if store.has(first) {
+      store.has(cell) and every after in later { store.has(after) }
+    }
+
     visit(cell)
     rest = store.next(cell)
     if store.item(cell) is :list(inner) {
