@@ -43,6 +43,7 @@ In a terminal it's in color. Each ✿ is a graft, though the smallest are drawn 
     out/garden oak --seasons 2 --grafts 100 --show lists  # the plant as nested lists
     out/garden oak --seasons 2 --grafts 100 --show words  # the heap, word by word
     out/garden --walk                                     # walk every cell, and check the counts
+    out/garden --rules own.txt                            # species of your own, as below
 
 These times are for the default garden with `--seasons 99`, on four cores of a busy machine, with the output thrown away. On a quiet one they can be half as long. The heap takes 4 bytes a word, which is nearly all of the memory.
 
@@ -56,6 +57,60 @@ These times are for the default garden with `--seasons 99`, on four cores of a b
 | The largest heap, 2^29 words | 0.35 s | 2.0 GiB |
 | Ten million cells with `--walk` | 0.08 s | 46 MiB |
 | The largest heap with `--walk --show lists` | 5 s | 2.0 GiB |
+
+## Species of your own
+
+`--rules FILE` reads species like this:
+
+    # A climber.
+    species vine 22.5
+    A=F[+8B]9A
+    B=F*
+    graft [-6A]
+
+SPECIES may mix the file's names with built-in ones. If none is named, the garden is the file's species, in order. White space around a line, blank lines and lines that start with `#` are ignored. The others are:
+
+- `species NAME ANGLE` begins a species, and the lines up to the next one are its own. NAME is letters a to z, and is neither built in nor repeated. ANGLE is 0 to 180 degrees, in digits, with any fraction after a point.
+- `X=LIST` is a rule for the bud X. A LIST has the symbols below and matched brackets, with no spaces and no empty list. A bud with several rules picks one at random, each as likely. The seed is `A`. It and every bud that's used need a rule. Rules may be of any number and size.
+- `graft ITEM` says what a graft splices in after this species' stems. ITEM is one symbol, which the new cell itself holds, or one LIST in brackets. With several such lines, each graft picks one at random. With none, it's the usual twigs, `[+++*]` and `[---*]`.
+
+| Symbol | What it does |
+|-|-|
+| `F` | A stem: the pen goes forward one length. |
+| `+` `-` | The pen turns left or right by the species' angle. |
+| `1` to `9` | The length becomes that many tenths of what it is. |
+| `*` | A blossom. |
+| Any other capital | A bud, which a rule turns into a branch next season. |
+| `[` `]` | A branch, after which the pen is put back as it was. |
+
+Grafted buds open, and grafted stems can be grafted, from the next season on. Grafts never change which rules the plant's other buds pick.
+
+If the file can't be read, has no species or is wrong anywhere, nothing is grown, one line on standard error says why, and the exit code is 2. It blames the first line that's wrong in itself or comes before any species, or else the first that uses a bud with no rule.
+
+### Where CDR-coding loses
+
+Against a two-word cell, a packed cell saves a word, a linked one saves none and a moved one costs one more. So the saving is gone once as many cells have moved as are packed. The usual twigs bring four packed cells with each graft, but a graft of one symbol needn't bring any:
+
+```
+$ cat pole.txt
+species pole 0
+A=FFFF
+graft *
+$ out/garden --rules pole.txt --seasons 2 --grafts 100 --show lists
+pole: [F*F*F*F*]
+plant   cells  words  as two-word cells  saving
+pole        9     20                 18  -11.2%
+garden      9     20                 18  -11.2%
+
+Tags: 0 next, 2 end, 3 linked, 4 moved.
+Heap: 20 of 16,777,216 32-bit words used.
+```
+
+### What they cost
+
+These plants grow on one core, from a list of their buds, and of their stems if there are grafts (src/own.stet). So a season's time follows those, and a plant that can't change takes none. `A=FA` with `--grafts 0` reaches ten million cells, five million lists deep, in under a second in any view. With grafts, each stem takes up to 10 ns in each season.
+
+The picture reads every cell and draws every stem, so millions of different stems that each cross a 1,000-character picture can take 20 s or more. Memory follows the garden, but with the scratch space it can be four or five times the heap's words.
 
 ## The heap
 
@@ -78,7 +133,7 @@ A plant is a list of pen instructions, and an inner list is a branch. Each seaso
 
 ## How it's fast
 
-None of this changes a word of the heap, or a byte of the output.
+None of this changes a word of the heap, or a byte of the output. The limbs, the forecast, the spreads and the copied text are only for built-in species, and one species of your own turns off the forecast and the copied text for its whole garden.
 
 - **Growing.** A small plant is tended a cell at a time. From 6,000 cells it's divided into limbs (src/limbs.stet). Each season's openings and grafts on a limb are listed as a batch, and all cores apply the batches to the heap (src/apply.stet). The random picks for grafts are drawn ahead (src/dice.stet).
 - **Memory.** From 16,384 words, the garden's final size is forecast from its rules and reserved in one go, so a large heap isn't copied as it grows. A heap that runs short doubles.
@@ -98,17 +153,17 @@ Apart from those on panics, these are about calls that return. src/terms.stet ha
 - A call fails only if its words wouldn't fit, and then it changes nothing.
 - When it runs short of memory, it reserves at most twice the words that it needs, however large its capacity. Reserving more changes no list.
 
-**Batches,** which grow plants from 6,000 cells (src/apply.stet)
+**Batches,** which grow built-in plants from 6,000 cells (src/apply.stet)
 
 - Each graft in a batch is such a splice, of a copy of its twig. Each opening puts a copy of its shoot in a bud. No other cell changes.
 - Each step is made whole or not at all. If the heap fills, the steps before the first that doesn't fit are all made, and none after it.
 
-**The garden** (src/garden.stet, src/shoots.stet)
+**The garden** (src/garden.stet, src/cutting.stet, src/own.stet), whatever its species
 
-- In a small plant too, a bud opens whole or not at all, and a twig and its graft fit together or not at all. Once the seeds are sown, growth never packs, copies, changes an item or grafts except by those steps and batches.
+- Outside batches too, a bud opens whole or not at all, a twig and its graft fit together or not at all, and a graft of one symbol is a plain splice or changes nothing. Once the seeds are sown, growth never packs, copies, changes an item or grafts except by those steps and batches.
 - The single calls that change a heap are given only its own references, and each plant's root is one. The plants are of the species that growth was asked for, in order, and no two share a root.
 - Tending a plant leaves every cell in the garden with its contents, except that a bud may become a branch. No cell moves twice. That holds if the heap fills, too.
-- Growth only reports a full heap if fewer than 28 words are free.
+- A seed is only left unsown if no word is free. After that, growth only reports a full heap if fewer words are free than some plant's largest step may take. That's 28 for a built-in species. For one of your own it's the largest rule, or the largest graft with four words for the splice.
 - The plants' counts of words add up to exactly the words in use.
 - Given the counts of each tag, the saving is never overstated, and is less than a tenth of a percent too low. It's 50.0% exactly when no cell is linked or moved, and is never more.
 
@@ -126,11 +181,14 @@ A check that fails stops the program with a panic.
 - **With `--walk`, each plant's counts of each tag,** against a walk of its cells from its root, before anything is printed. A list that's cut short or never ends fails this. It's proved that a walk which passes has cells, forwarders and links that add up to the words in use.
 - **Indexes and arithmetic,** wherever the compiler can't show that they're safe. Beyond the calls above, freedom from panics is only tested.
 
-The build checks that each rule's counts cover its words.
+Each rule's counts are checked to cover its words: a built-in one's by the build, and a file's before growth starts.
 
 ## What's only tested
 
 - Which steps growth picks: that every bud opens each season, and which shoots and stems the random numbers choose. So it's only tested that whole plants read the same as plain ones given the same grafts, at whichever word the heap fills. Gardens are compared with a version that rewrites text, and the heap with plain linked cells.
+- Reading a rules file: what's accepted, which line is blamed, and that a rule's text is packed as the lists that it spells. Species of any shape are compared with the version that rewrites text.
+- That a species with a built-in one's angle and rules gives the same output, that grafts don't change other buds' picks, and that a plant is only left alone once it can't change.
+- That no depth or size overflows the stack or takes too long. test/own.sh runs five million levels in every view. slow/own_largest.sh, which is run by hand, fills the largest heap and tries a rule that's too large for it.
 - That growth stops at the first step that doesn't fit, and says that the heap filled.
 - That growing in limbs leaves the same words as growing a cell at a time.
 - The forecast of a garden's size, and so that a whole run reserves at most twice its garden's words for the heap.
