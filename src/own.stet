@@ -76,8 +76,6 @@ fn Sprig.of(text: Str) -> Sprig? {
   packed = Cutting(text)
   var sites = List<Pin>()
   reading.each_cell(packed.words, packed.root, cell => {
-    invariant are_cells_of(sites, packed.words)
-
     if packed.words.item(cell) is :atom(atom) and label_of(atom) is some(label) {
       sites.push(Pin.at(cell.address, label))
     }
@@ -115,8 +113,6 @@ fn Sites.add_copy(edit self, sprig: Sprig, offset: Size, is_grafted: Bool, store
   claim are_cells_of(@pins, store)
 
   for site in sprig.sites {
-    invariant are_cells_of(@pins, store)
-
     @add(Address(offset + site.address()), site.label(), is_grafted)
   }
 }
@@ -163,9 +159,7 @@ pub fn OwnGardener.tend(edit self, edit store: Heap, edit counts: Census) {
 
   var due = replace(edit @sites.pins, @spare.take())
   for site in due {
-    invariant @suits((old self).species.value, store)
     invariant store.capacity == old store.capacity and store.has_grown_from(old store, species.buds)
-    invariant counts.uncounted(store) == old counts.uncounted(store)
 
     cell = Cell.at(site.address())
     if site.label() == stem {

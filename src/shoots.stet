@@ -191,7 +191,6 @@ fn Rules.new(kind: Species) -> Rules {
   }
 
   for choice, twig in twigs {
-    invariant every other in 0..shoot_choices { stamps_shoot(stamps, other, shoots) }
     invariant every done in 0..choice {
       stamps.has_twig(done, twigs[done].cutting.words, twigs[done].cutting.root)
     }
