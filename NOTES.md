@@ -1,26 +1,29 @@
 # Notes
 
 ## Open questions about the spec
-None.
+**Should `--share` share a twig that can still grow?** Its ticket has a plant's later grafts reuse any twig, but a `graft` line's twig may have a stem or a bud. Growth in one shared copy would then show at all of its grafts, and a twig that was grafted onto its own stem would hold itself. That breaks rules 1, 9 and 16, and giving a graft its own copy later on would break rule 2. So the rules win: if a plant's first copy of a twig has a stem or a bud, and there's a season still to come, each of its grafts of that twig gets a copy, as without `--share`. That's so even if the picks then happen to leave those copies alone, which isn't known when they're made.
 
 ## Rules that must always hold
-These hold of a rules file's species as of the built-in ones, whatever the file says.
+These hold of a rules file's species as of the built-in ones, whatever the file says, and with or without `--share`.
 
 1. Every plant reads the same as it would in plain linked lists given the same grafts.
 2. A reference taken before a graft still reaches the same cell's contents afterwards.
 3. A graft into a packed run moves exactly one cell, to a linked pair, and leaves a forwarder. No cell moves twice.
 4. When the heap fills, growth stops with every plant intact: each bud has opened completely or is still a bud, and each graft was made completely or not at all. The season isn't undone, so some buds end a season behind the others. The heap never uses more words than it was given.
-5. The report is honest: it counts every word in use, forwarders and links included. With no grafts, the saving is exactly half.
+5. The report is honest: it counts every word in use, forwarders and links included, and each cell once, however many grafts lead to it. With no grafts, the saving is exactly half.
 6. Growing and walking ten million cells takes seconds at most.
 7. A batch's step that doesn't suit its cell, counts that don't match the heap, or a plant whose walk disagrees with its counts of each tag, are a bug. The program panics, and prints no report.
 8. The memory and address space that a run needs follow the garden that it grows, however much larger `--words` is.
-9. `--walk` visits every cell of every plant from its root, by the heap's tags alone. Its cells, forwarders and links add up to the words in use. With it, `--show lists` prints only what it reads from the heap.
+9. `--walk` visits every cell of every plant from its root, by the heap's tags alone, and counts a shared one once. Its cells, forwarders and links add up to the words in use. With it, `--show lists` prints only what it reads from the heap.
 10. Without `--walk` the command needn't walk, and isn't slowed by it.
 11. A species that's written with a built-in one's angle and rules, in their order, grows just as that one would in its bed. Only the name differs in any output, with the padding for it.
 12. Grafts never change which rules a plant's other buds pick.
 13. No rules file makes the program crash, unless its garden outgrows the machine's memory. Plants and rules may nest to any depth.
 14. A season's time follows the buds that open in it, and the stems too if there are grafts. Once nothing in the garden can change, the remaining seasons take no time.
 15. A rules file that's wrong anywhere grows nothing. Standard output stays empty, one line on standard error says why, and the exit code is 2.
+16. `--share` changes no random pick. A garden that fits its heap without it has the same lists and picture with it, and never takes more words.
+17. No two plants share a word, and nor do two `graft` lines.
+18. Without `--share`, no twig is shared, and the command isn't slowed by it.
 
 ## Other rules that a user would notice
 - A full heap isn't an error, and the exit code is 0. A bad option exits with 2.
@@ -30,6 +33,7 @@ These hold of a rules file's species as of the built-in ones, whatever the file 
 - A plant's shape depends on its species, its place in the row and `--seed`. Until the heap fills, grafts only add their own cells to it, and what grows from those.
 - The program grafts stems picked at random. A graft splices in one new cell, which holds a flowering twig or one of its species' `graft` items, after the stem. Opening a bud only changes what its cell holds, so it isn't a graft.
 - A stem can first be grafted in the season after it grew or was grafted in, and again in each later one. A grafted bud opens in the next season. The usual twigs never grow.
+- With `--share`, a plant's later grafts of a twig hold its first copy, and take only the words for the new cell and the stem's move. So they may fit where a copy wouldn't.
 - The saving is rounded down to a tenth of a percent, so any graft brings it below 50.0%. It may be zero or negative.
 - Sizes count the heap's words only, and not the few that hold the rules and each plant's root, or the scratch space for growing and printing.
 - A large garden of built-in species uses every core, or as many as `STET_CORES` says. The output is the same on any number.
