@@ -1,4 +1,5 @@
 // Counts what lists cost.
+import bitset { BitSet }
 import ./heap { Cell, Heap }
 import ./reading
 import ./word { Tag }
@@ -9,20 +10,50 @@ pub data Census { next: Size = 0, end: Size = 0, linked: Size = 0, moved: Size =
 // Counts a list and all the lists inside it, by walking them. Any cells that were counted before
 // have to be other cells of the same heap, since more cells than words is how it notices a loop.
 pub fn Census.add_list(edit self, store: Heap, first: Cell) {
-  reading.each_cell(store, first, cell => {
-    if @cells() >= store.used() { panic("no list leads back into itself") }
-    match store.tag(cell) {
-      :next => @next += 1
-      :end => @end += 1
-      :linked => @linked += 1
-      :moved => {
-        // Other readers take the pair's tag on trust.
-        pair = store.words()[cell.address].value()
-        if store.words()[pair].tag() != :linked { panic("a forwarder leads to a linked pair") }
-        @moved += 1
-      }
+  reading.each_cell(store, first, cell => @add_cell(store, cell))
+}
+
+// The same, but a list that several cells hold is only counted the first time that it's met. Such a
+// list mustn't hold another that's shared.
+pub fn Census.add_sharing_list(edit self, store: Heap, first: Cell, edit met: Meetings) {
+  reading.each_cell_within(
+    store,
+    first,
+    inner => met.is_first(store, inner),
+    cell => @add_cell(store, cell),
+  )
+}
+
+inline fn Census.add_cell(edit self, store: Heap, cell: Cell) {
+  if @cells() >= store.used() { panic("no list leads back into itself") }
+  match store.tag(cell) {
+    :next => @next += 1
+    :end => @end += 1
+    :linked => @linked += 1
+    :moved => {
+      // Other readers take the pair's tag on trust.
+      pair = store.words()[cell.address].value()
+      if store.words()[pair].tag() != :linked { panic("a forwarder leads to a linked pair") }
+      @moved += 1
     }
-  })
+  }
+}
+
+// The inner lists that a walk of one heap has met, by their addresses.
+pub type Meetings { once: BitSet, twice: BitSet }
+
+pub fn Meetings.new() -> Meetings { Meetings { once: BitSet.new(), twice: BitSet.new() } }
+
+fn Meetings.is_first(edit self, store: Heap, list: Cell) -> Bool {
+  if @once.add(list.address) { return true }
+
+  // A list is met again if it's shared, but also if it holds itself. A plain walk panics at that.
+  if @twice.add(list.address) {
+    var alone = Census {}
+    alone.add_list(store, list)
+  }
+
+  false
 }
 
 pub fn Census.add(edit self, other: Census, times: Size = 1) {

@@ -3,6 +3,16 @@ import ./heap { Cell, Heap }
 
 // Calls `visit` with each cell of a list. A cell that holds a list comes just before that list's.
 pub inline fn each_cell(store: Heap, first: Cell, visit: fn(Cell)) {
+  each_cell_within(store, first, _ => true, visit)
+}
+
+// The same, but it passes over each inner list for whose first cell `enters` returns false.
+pub inline fn each_cell_within(
+  store: Heap,
+  first: Cell,
+  enters: fn(Cell) -> Bool,
+  visit: fn(Cell),
+) {
   var cell = first, later = List<Cell>()
   loop {
     invariant if store.has(first) {
@@ -11,7 +21,7 @@ pub inline fn each_cell(store: Heap, first: Cell, visit: fn(Cell)) {
 
     visit(cell)
     rest = store.next(cell)
-    if store.item(cell) is :list(inner) {
+    if store.item(cell) is :list(inner) and enters(inner) {
       if rest is some(after) { later.push(after) }
       cell = inner
     } else {
