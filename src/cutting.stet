@@ -1,7 +1,7 @@
 // The single steps by which a plant grows. Each either fits or changes nothing, so a full heap
 // can't leave a plant with half a branch.
 import ./census { Census }
-import ./heap { Cell, Heap }
+import ./heap { Cell, Heap, Item }
 import ./notation
 import ./species
 
@@ -44,7 +44,8 @@ pub fn Cutting.open_bud(self, edit store: Heap, bud: Cell, edit counts: Census) 
   counts.add(@census)
 }
 
-pub fn Cutting.graft_onto(self, edit store: Heap, stem: Cell, edit counts: Census) {
+// Grafts a new copy, and returns that copy.
+pub fn Cutting.graft_onto(self, edit store: Heap, stem: Cell, edit counts: Census) -> Cell {
   spec earlier = old store
   spec scion = earlier.used() + @words.used()
   proved require store.has(stem)
@@ -57,7 +58,9 @@ pub fn Cutting.graft_onto(self, edit store: Heap, stem: Cell, edit counts: Censu
   claim if succeeds {
     store.used() == scion + earlier.graft_words(stem)
       and store.has_copy(@words, earlier.used())
-      and store.has_spliced(earlier, stem, scion, earlier.used() + @root.address)
+      and store.has(result)
+      and result.address == earlier.used() + @root.address
+      and store.has_spliced(earlier, stem, scion, result.address)
       and store.keeps_all_but(earlier, stem)
   }
 
@@ -70,12 +73,14 @@ pub fn Cutting.graft_onto(self, edit store: Heap, stem: Cell, edit counts: Censu
   counts.add_graft(store.tag(stem))
   branch = @copy_to(edit store)
   _ = store.graft(stem, :list(branch))
+  branch
 }
 
-// Splices in a cell that holds the symbol itself, and returns that cell.
-pub fn graft_symbol(edit store: Heap, stem: Cell, atom: u8, edit counts: Census) -> Cell {
+// Splices in a cell that holds a symbol, or a list that's already in the heap, and returns that
+// cell.
+pub fn graft_item(edit store: Heap, stem: Cell, item: Item, edit counts: Census) -> Cell {
   spec earlier = old store
-  proved require store.has(stem)
+  proved require store.has(stem) and store.can_hold(item)
 
   claim never panics except [Census.add_graft]
 
@@ -86,7 +91,7 @@ pub fn graft_symbol(edit store: Heap, stem: Cell, atom: u8, edit counts: Census)
     store.has(result)
       and not earlier.has(result)
       and store.next(stem) == result
-      and store.item(result) == :atom(atom)
+      and store.item(result) == item
       and store.next(result) == earlier.next(stem)
       and store.keeps_all_but(earlier, stem)
   }
@@ -95,7 +100,7 @@ pub fn graft_symbol(edit store: Heap, stem: Cell, atom: u8, edit counts: Census)
   claim counts.uncounted(store) == old counts.uncounted(store)
 
   tag = store.tag(stem)
-  scion = store.graft(stem, :atom(atom))
+  scion = store.graft(stem, item)
   counts.add_graft(tag)
   scion
 }

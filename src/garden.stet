@@ -2,9 +2,10 @@
 // words. Only the item in the bud's cell changes, so growth moves nothing and leaves no garbage.
 // Grafts are the exception: each splices a new cell into a list that's already there.
 import random
-import ./census { Census }
+import ./census { Census, Meetings }
 import ./cutting { Cutting }
 import ./dice { Dice }
+import ./grafter { Grafter }
 import ./heap { Capacity, Cell, Heap }
 import ./limbs { Crown }
 import ./own { OwnGardener, OwnSpecies }
@@ -41,6 +42,7 @@ pub data Plan {
   words: Capacity,
   grafts: Percent = 0.0,  // Each stem's chance of a graft, in each season.
   seed: Int = 1,
+  shares_twigs: Bool = false,  // Whether a plant's grafts of a twig hold one copy of it.
 }
 
 pub data Plant {
@@ -55,7 +57,7 @@ pub type Ending =
   | full_while_sowing
   | full_in_season(Int)  // Seasons are counted from 1.
 
-pub data Garden { heap: Heap, plants: List<Plant>, ending: Ending }
+pub data Garden { heap: Heap, plants: List<Plant>, ending: Ending, shares_twigs: Bool = false }
 
 spec fn Garden.has_its_plants(self) -> Bool {
   every plant in @plants { @heap.has(plant.root) }
@@ -87,12 +89,17 @@ pub fn Garden.walk(self) -> Census {
     result.cells() + result.forwarders() + result.links() == @heap.used()
   }
 
-  var total = Census {}
+  var total = Census {}, met = Meetings()
   for bed, plant in @plants {
     invariant total.words() == @plants[..bed].sum(done => done.census.words())
 
     var walked = Census {}
-    walked.add_list(@heap, plant.root)
+    if @shares_twigs {
+      walked.add_sharing_list(@heap, plant.root, edit met)
+    } else {
+      walked.add_list(@heap, plant.root)
+    }
+
     if walked != plant.census { panic("each plant's walk agrees with its counts") }
     total.add(walked)
   }
@@ -127,12 +134,18 @@ pub fn grow(plan: Plan, pace: Pace = Pace {}) -> Garden {
   claim never uses Heap.pack
   claim never uses Heap.copy_in except [sow, Cutting.open_bud, Cutting.graft_onto]
   claim never uses Heap.set_item except [Cutting.open_bud]
-  claim never uses Heap.graft except [Cutting.graft_onto, cutting.graft_symbol]
+  claim never uses Heap.graft except [Cutting.graft_onto, cutting.graft_item]
 
   // Each plant is the one that was asked for, and still grows from its own seed.
   claim result.has_its_beds(plan)
 
-  var garden = Garden { heap: Heap.new(plan.words), plants: [], ending: :grown }
+  var garden = Garden {
+    heap: Heap.new(plan.words),
+    plants: [],
+    ending: :grown,
+    shares_twigs: plan.shares_twigs,
+  }
+
   for kind in plan.species {
     root = sow(edit garden.heap) catch heap.Full(_) {
       garden.ending = :full_while_sowing
@@ -208,6 +221,7 @@ type BuiltInGardener {
   shoot_picks: random.Rng,
   graft_chance: F64,
   graft_picks: random.Rng,
+  grafter: Grafter,
   limb_count: Size,
   crown: Crown? = none,  // This takes over the generators, once the plant is large.
 }
@@ -216,6 +230,7 @@ fn Gardener.new(plan: Plan, pace: Pace, bed: Size, root: Cell) -> Gardener {
   shoot_picks = random.stream(plan.seed, 2 * bed)
   graft_chance = plan.grafts / 100.0
   graft_picks = random.stream(plan.seed, 2 * bed + 1)
+  grafter = Grafter(plan.shares_twigs)
   match plan.species[bed] {
     :built_in(kind) => {
       limb_count = max(plan.words / plan.species.size / pace.limb_words, pace.least_limbs)
@@ -224,6 +239,7 @@ fn Gardener.new(plan: Plan, pace: Pace, bed: Size, root: Cell) -> Gardener {
         shoot_picks,
         graft_chance,
         graft_picks,
+        grafter,
         limb_count,
       })
     }
@@ -234,7 +250,7 @@ fn Gardener.new(plan: Plan, pace: Pace, bed: Size, root: Cell) -> Gardener {
 // Whether it suits a plant of this species, and only refers to this heap's cells.
 spec fn Gardener.suits(self, kind: Kind, store: Heap) -> Bool {
   match self {
-    :built_in(_) => kind is :built_in(_)
+    :built_in(gardener) => kind is :built_in(_) and gardener.grafter.suits(store)
     :own(gardener) => kind is :own(written) and gardener.suits(written.value, store)
   }
 }
@@ -268,14 +284,15 @@ fn Gardener.tend(edit self, edit store: Heap, edit plant: Plant, pace: Pace) {
 }
 
 fn BuiltInGardener.tend(edit self, edit store: Heap, root: Cell, pace: Pace, edit counts: Census) {
-  proved require store.has(root)
+  proved require store.has(root) and @grafter.suits(store)
 
+  claim @grafter.suits(store)
   claim store.capacity == old store.capacity and store.has_grown_from(old store, species.buds)
   claim if fails { store.capacity - store.used() < shoots.largest_step }
   claim counts.uncounted(store) == old counts.uncounted(store)
 
   rules = shoots.rules(@species)
-  if @crown is none and counts.cells() >= pace.crown_cells {
+  if @crown is none and counts.cells() >= pace.crown_cells and not @grafter.shares {
     @crown = Crown(store, root, rules, @limb_count, @shoot_picks, Dice(@graft_picks, @graft_chance))
   }
 
@@ -288,8 +305,9 @@ fn BuiltInGardener.tend(edit self, edit store: Heap, root: Cell, pace: Pace, edi
 
 // Gives a list and its branches one season's growth. What's added isn't visited until next season.
 fn BuiltInGardener.tend_list(edit self, edit store: Heap, first: Cell, edit counts: Census) {
-  proved require store.has(first)
+  proved require store.has(first) and @grafter.suits(store)
 
+  claim @grafter.suits(store)
   claim store.capacity == old store.capacity and store.has_grown_from(old store, species.buds)
   claim if fails { store.capacity - store.used() < shoots.largest_step }
   claim counts.uncounted(store) == old counts.uncounted(store)
@@ -298,6 +316,7 @@ fn BuiltInGardener.tend_list(edit self, edit store: Heap, first: Cell, edit coun
   while rest is some(cell) {
     invariant store.capacity == old store.capacity and store.has_grown_from(old store, species.buds)
     invariant if rest is some(due) { store.has(due) }
+    invariant @grafter.suits(store)
 
     rest = store.next(cell)
     match store.item(cell) {
@@ -310,7 +329,7 @@ fn BuiltInGardener.tend_list(edit self, edit store: Heap, first: Cell, edit coun
         }
         :stem => if @graft_picks.chance(@graft_chance) {
           twig = @graft_picks.below(shoots.twigs.size)
-          shoots.twigs[twig].cutting.graft_onto(edit store, cell, edit counts)
+          @grafter.graft(twig, shoots.twigs[twig].cutting, edit store, cell, edit counts)
         }
         :left | :right | :shorten(_) | :blossom => {}
       }

@@ -1,4 +1,5 @@
 import ./notation
+import ./reading
 import ./word
 import ./helpers { BuiltIns, MixedBeds, beds_of, definition_of, own_kind }
 import ./rules_file { Definition }
@@ -63,6 +64,9 @@ fn plain_grow(plan: Plan, definitions: [Definition]) -> PlainGarden {
 
   var shoot_picks = List.filled_by(plan.species.size, bed => random.stream(plan.seed, 2 * bed))
   var graft_picks = List.filled_by(plan.species.size, bed => random.stream(plan.seed, 2 * bed + 1))
+
+  // For each bed, the numbers of the twigs that it has a copy of to share.
+  var shared = List.filled(plan.species.size, Set<Int>())
   for season in 1..=plan.seasons {
     for bed in 0..garden.texts.size {
       before = copy garden.texts[bed]
@@ -73,11 +77,13 @@ fn plain_grow(plan: Plan, definitions: [Definition]) -> PlainGarden {
           if graft_picks[bed].chance(plan.grafts / 100.0) {
             own = definitions[bed].grafts
             items: List<Text> = if own.is_empty() { ["[+++*]", "[---*]"] } else { own }
-            item = items[graft_picks[bed].below(items.size)]
+            number = graft_picks[bed].below(items.size)
+            item = items[number]
+            is_reused = plan.shares_twigs and item.size > 1 and not shared[bed].add(number)
 
             // The new cell has a link unless it ends the list. A stem with none moves to a pair.
             is_last = before[at + 1] == ']'
-            words = cells_in(item)
+            words = (if is_reused { 1 } else { cells_in(item) })
               + (if is_last { 0 } else { 1 })
               + if letter == 'F' { 2 } else { 0 }
             if garden.pay(words, :full_in_season(season)) {
@@ -140,9 +146,20 @@ fn Garden.records(self) -> List<(Str, Cell, Census, Int)> {
 
 fn expect_census_as_walked(garden: Garden) {
   for plant in garden.plants {
-    var walked = Census {}
-    walked.add_list(garden.heap, plant.root)
-    expect plant.census == walked
+    var cells = Set<Cell>(), visits = 0
+    reading.each_cell(garden.heap, plant.root, cell => {
+      cells.add(cell)
+      visits += 1
+    })
+
+    tags = cells.map(cell => garden.heap.tag(cell))
+    expect garden.shares_twigs or visits == cells.size
+    expect plant.census == Census {
+      next: tags.count(tag => tag == :next),
+      end: tags.count(tag => tag == :end),
+      linked: tags.count(tag => tag == :linked),
+      moved: tags.count(tag => tag == :moved),
+    }
   }
 
   expect garden.plants.sum(plant => plant.census.words()) == garden.heap.used()
@@ -172,13 +189,15 @@ test "a garden reads as rewritten text, given the same grafts" (
   seed: Int,
 ) {
   plan = Plan { species: built_in(kinds), seasons, words, grafts: grafting.percent, seed }
-  expect_same_as_plain(plan, kinds.map(kind => definition_of(kind)))
+  for shares_twigs in [false, true] {
+    expect_same_as_plain(Plan { ..plan, shares_twigs }, kinds.map(kind => definition_of(kind)))
+  }
 }
 
 test "every plant is intact at whichever word the heap fills" {
-  grafts = each(Grafting.all).percent
+  (grafts, shares_twigs) = (each(Grafting.all).percent, each(false, true))
   for words in 0..300 {
-    plan = Plan { species: built_in([:oak, :pine]), seasons: 4, words, grafts }
+    plan = Plan { species: built_in([:oak, :pine]), seasons: 4, words, grafts, shares_twigs }
     expect_same_as_plain(plan, [definition_of(:oak), definition_of(:pine)])
   }
 }

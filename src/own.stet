@@ -210,13 +210,13 @@ fn OwnGardener.graft(edit self, edit store: Heap, stock: Cell, edit counts: Cens
 
   match @species.grafts[@graft_picks.below(@species.grafts.size)] {
     :symbol(atom) => {
-      scion = cutting.graft_symbol(edit store, stock, atom, edit counts)
+      scion = cutting.graft_item(edit store, stock, :atom(atom), edit counts)
       if label_of(atom) is some(label) { @sites.add(scion.address, label, true) }
     }
     :twig(twig) => {
       sprig = twig else fail heap.Full {}
       offset = store.used()
-      sprig.cutting.graft_onto(edit store, stock, edit counts)
+      _ = sprig.cutting.graft_onto(edit store, stock, edit counts)
       @sites.add_copy(sprig, offset, true, proof_only(store))
     }
   }

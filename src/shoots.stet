@@ -268,7 +268,7 @@ test "a copy is told from its species' other shoots, before and after it grows" 
     for site in find_sites(store, root, rules(kind).choices) {
       cell = Cell.at(site.address())
       if site.label() == stem_label {
-        twigs[0].cutting.graft_onto(edit store, cell, edit counts)
+        _ = twigs[0].cutting.graft_onto(edit store, cell, edit counts)
       } else {
         shoot.cutting.open_bud(edit store, cell, edit counts)
       }
