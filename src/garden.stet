@@ -166,13 +166,19 @@ pub fn grow(plan: Plan, pace: Pace = Pace {}) -> Garden {
     invariant garden.has_its_beds(plan) and garden.is_tended_by(gardeners)
 
     reserve_ahead(edit garden.heap, garden.plants, plan.seasons - season + 1)
+    is_last_season = season == plan.seasons
     for bed in growing {
       invariant garden.has_its_plants()
         and garden.is_counted()
         and garden.heap.capacity == plan.words
       invariant garden.has_its_beds(plan) and garden.is_tended_by(gardeners)
 
-      gardeners[bed].tend(edit garden.heap, edit garden.plants[bed], pace) catch heap.Full(_) {
+      gardeners[bed].tend(
+        edit garden.heap,
+        edit garden.plants[bed],
+        pace,
+        is_last_season,
+      ) catch heap.Full(_) {
         garden.ending = :full_in_season(season)
         return garden
       }
@@ -243,7 +249,7 @@ fn Gardener.new(plan: Plan, pace: Pace, bed: Size, root: Cell) -> Gardener {
         limb_count,
       })
     }
-    :own(kind) => :own(OwnGardener(kind, root, shoot_picks, graft_chance, graft_picks))
+    :own(kind) => :own(OwnGardener(kind, root, shoot_picks, graft_chance, graft_picks, grafter))
   }
 }
 
@@ -262,7 +268,7 @@ fn Gardener.has_work(self) -> Bool {
   }
 }
 
-fn Gardener.tend(edit self, edit store: Heap, edit plant: Plant, pace: Pace) {
+fn Gardener.tend(edit self, edit store: Heap, edit plant: Plant, pace: Pace, is_last_season: Bool) {
   proved require store.has(plant.root) and @suits(plant.species, store)
 
   claim @suits(plant.species, store)
@@ -279,7 +285,7 @@ fn Gardener.tend(edit self, edit store: Heap, edit plant: Plant, pace: Pace) {
   plant.untouched_from = store.used()
   match edit self {
     :built_in(gardener) => gardener.tend(edit store, plant.root, pace, edit plant.census)
-    :own(gardener) => gardener.tend(edit store, edit plant.census)
+    :own(gardener) => gardener.tend(edit store, is_last_season, edit plant.census)
   }
 }
 
@@ -329,7 +335,7 @@ fn BuiltInGardener.tend_list(edit self, edit store: Heap, first: Cell, edit coun
         }
         :stem => if @graft_picks.chance(@graft_chance) {
           twig = @graft_picks.below(shoots.twigs.size)
-          @grafter.graft(twig, shoots.twigs[twig].cutting, edit store, cell, edit counts)
+          @grafter.graft(twig, shoots.twigs[twig].cutting, false, edit store, cell, edit counts)
         }
         :left | :right | :shorten(_) | :blossom => {}
       }

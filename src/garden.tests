@@ -65,8 +65,8 @@ fn plain_grow(plan: Plan, definitions: [Definition]) -> PlainGarden {
   var shoot_picks = List.filled_by(plan.species.size, bed => random.stream(plan.seed, 2 * bed))
   var graft_picks = List.filled_by(plan.species.size, bed => random.stream(plan.seed, 2 * bed + 1))
 
-  // For each bed, the numbers of the twigs that it has a copy of to share.
-  var shared = List.filled(plan.species.size, Set<Int>())
+  // The season in which each bed first had each of its twigs.
+  var first_seasons = Map<(Int, Int), Int>()
   for season in 1..=plan.seasons {
     for bed in 0..garden.texts.size {
       before = copy garden.texts[bed]
@@ -79,7 +79,10 @@ fn plain_grow(plan: Plan, definitions: [Definition]) -> PlainGarden {
             items: List<Text> = if own.is_empty() { ["[+++*]", "[---*]"] } else { own }
             number = graft_picks[bed].below(items.size)
             item = items[number]
-            is_reused = plan.shares_twigs and item.size > 1 and not shared[bed].add(number)
+            is_reused = plan.shares_twigs
+              and first_seasons.get((bed, number)) is some(first)
+              and (first == plan.seasons or not item.bytes.any(byte => byte.is_letter()))
+            _ = first_seasons.get_or_insert((bed, number), season)
 
             // The new cell has a link unless it ends the list. A stem with none moves to a pair.
             is_last = before[at + 1] == ']'
@@ -210,7 +213,9 @@ test "a garden of any species reads as rewritten text, given the same grafts" (
   seed: Int,
 ) {
   plan = Plan { species: beds_of(row), seasons, words, grafts: grafting.percent, seed }
-  expect_same_as_plain(plan, row.map(sown => sown.definition()))
+  for shares_twigs in [false, true] {
+    expect_same_as_plain(Plan { ..plan, shares_twigs }, row.map(sown => sown.definition()))
+  }
 }
 
 // Its steps are of many sizes, and its grafts have stems and buds of their own.
@@ -236,6 +241,86 @@ test "a plant of one's own is intact at whichever word the heap fills" {
     plan = Plan { species: beds, seasons: 9, words, grafts, seed: words % 3 }
     expect_same_as_plain(plan, [definition, definition_of(:pine)])
   }
+}
+
+// Two of its twigs read alike, and two can grow.
+const holly = """
+  species holly 20
+  A=FF[+A]F
+  B=-*
+  graft [+[5*]-*]
+  graft [*]
+  graft [*]
+  graft [F*]
+  graft [+B]
+  graft F
+  """
+
+test "a plant of one's own that shares its twigs is intact at whichever word the heap fills" {
+  definition = rules_file.parse(holly)[0]
+  (kind, grafts, seasons) = (own_kind(definition), each(40.0, 100.0), each(2, 3, 9))
+  for words in 0..400 {
+    plan = Plan {
+      species: [kind, kind],
+      seasons,
+      words,
+      grafts,
+      seed: words % 7,
+      shares_twigs: true,
+    }
+
+    expect_same_as_plain(plan, [definition, definition])
+  }
+}
+
+fn expect_sharing_does_no_harm(plan: Plan) {
+  copied = grow(plan)
+  if copied.ending != :grown { return }
+
+  // It even fits in a heap that had no word to spare.
+  for words in [plan.words, copied.heap.used()] {
+    shared = grow(Plan { ..plan, words, shares_twigs: true })
+    expect shared.ending == :grown and shared.texts() == copied.texts()
+    expect shared.heap.used() <= copied.heap.used()
+    expect_census_as_walked(shared)
+  }
+}
+
+test "a garden that fits reads the same with its twigs shared, and takes no more words" (
+  row: MixedBeds,
+  seasons: Seasons,
+  grafting: Grafting,
+  seed: Int,
+) {
+  expect_sharing_does_no_harm(Plan {
+    species: beds_of(row),
+    seasons,
+    words: 20_000,
+    grafts: grafting.percent,
+    seed,
+  })
+}
+
+test "a twig that grows does so at each of its grafts by itself" {
+  twig = each("[F]", "[B]", "[+[*[F]]]", "[[-B]*]", "[FB]")
+  kind = kind_with("A=FF+F\nB=-\nB=+B\nB=F\ngraft {twig}")
+  for seasons in 0..=6 {
+    expect_sharing_does_no_harm(Plan {
+      species: [kind],
+      seasons,
+      words: 99_999,
+      grafts: each(30.0, 100.0),
+    })
+  }
+}
+
+test "a twig that could grow is only shared if its first copy has no season left" {
+  plan = Plan { species: [kind_with("A=FFF\ngraft [F*]")], seasons: 2, words: 999, grafts: 100.0 }
+  expect grow(plan).heap.used() == 21
+    and grow(Plan { ..plan, shares_twigs: true }).heap.used() == 17
+
+  longer = Plan { ..plan, seasons: 3 }
+  expect grow(Plan { ..longer, shares_twigs: true }).heap.words() == grow(longer).heap.words()
 }
 
 test "grafted buds don't change which rules the other buds pick" (grafts: Percent, seed: Int) {

@@ -4,10 +4,13 @@ import ./census { Census }
 import ./cutting { Cutting }
 import ./heap { Cell, Heap }
 
-pub type Grafter { pub readonly shares: Bool, copies: Map<Size, Cell> }
-  claim @shares or @copies.is_empty()
+pub type Grafter {
+  pub readonly shares: Bool,
+  copies: Map<Size, Cell>,
+  growing: Set<Size>,  // The twigs whose first copies could grow, and so aren't shared.
+}
 
-pub fn Grafter.new(shares: Bool) -> Grafter { Grafter { shares, copies: Map() } }
+pub fn Grafter.new(shares: Bool) -> Grafter { Grafter { shares, copies: Map(), growing: Set() } }
 
 // Returns the copy that the next graft of this twig would hold, or none if it would make its own.
 pub fn Grafter.copy_of(self, number: Size) -> Cell? {
@@ -21,14 +24,17 @@ pub spec fn Grafter.suits(self, store: Heap) -> Bool {
   }
 }
 
+// Returns whether it made a copy. `can_grow` says whether growth may change one that's made now.
+// That would show at every graft that held it, so it's never shared.
 pub fn Grafter.graft(
   edit self,
   number: Size,
   twig: Cutting,
+  can_grow: Bool,
   edit store: Heap,
   stem: Cell,
   edit counts: Census,
-) {
+) -> ignorable Bool {
   spec earlier = old store
   spec shared = (old self).copy_of(number)
   spec scion = earlier.used() + if shared is none { twig.words.used() } else { 0 }
@@ -47,14 +53,25 @@ pub fn Grafter.graft(
   }
 
   claim if succeeds {
-    store.used() == scion + earlier.graft_words(stem)
+    result == (shared is none)
+      and store.used() == scion + earlier.graft_words(stem)
       and (shared is not none or store.has_copy(twig.words, earlier.used()))
       and store.has_spliced(earlier, stem, scion, root)
       and store.keeps_all_but(earlier, stem)
   }
 
-  // The next graft of this twig will hold the same list, and no other twig's will change.
-  claim if succeeds and @shares { @copy_of(number) is some(kept) and kept.address == root }
+  // The next graft of this twig will hold the same list, unless the first copy could grow. No other
+  // twig is affected.
+  spec is_kept =
+    shared is not none or (old @shares and not can_grow and not (old @growing).has(number))
+  claim if succeeds {
+    if is_kept {
+      @copy_of(number) is some(kept) and kept.address == root
+    } else {
+      @copy_of(number) is none
+    }
+  }
+
   claim every other: Size {
     other == number or @copy_of(other) == (old self).copy_of(other)
   }
@@ -64,9 +81,12 @@ pub fn Grafter.graft(
 
   if @copy_of(number) is some(first) {
     _ = cutting.graft_item(edit store, stem, :list(first), edit counts)
-    return
+    return false
   }
 
   branch = twig.graft_onto(edit store, stem, edit counts)
-  if @shares { @copies[number] = branch }
+  if not @shares { return true }
+  if can_grow { @growing.add(number) }
+  if not @growing.has(number) { @copies[number] = branch }
+  true
 }

@@ -4,6 +4,7 @@
 import random { Rng }
 import ./census { Census }
 import ./cutting { Cutting }
+import ./grafter { Grafter }
 import ./heap { Cell, Heap }
 import ./pins { Label, Pin }
 import ./reading
@@ -124,6 +125,7 @@ pub type OwnGardener {
   shoot_picks: Rng,
   graft_chance: F64,
   graft_picks: Rng,
+  grafter: Grafter,
   sites: Sites,
   spare: List<Pin> = [],  // An empty list, which is kept for its memory.
 }
@@ -131,7 +133,11 @@ pub type OwnGardener {
 
 // Whether it grows this species, and only refers to this heap's cells.
 pub spec fn OwnGardener.suits(self, kind: OwnSpecies, store: Heap) -> Bool {
-  identical(@species.value, kind) and are_cells_of(@sites.pins, store)
+  identical(@species.value, kind) and @refers_to(store)
+}
+
+spec fn OwnGardener.refers_to(self, store: Heap) -> Bool {
+  are_cells_of(@sites.pins, store) and @grafter.suits(store)
 }
 
 pub fn OwnGardener.new(
@@ -140,17 +146,18 @@ pub fn OwnGardener.new(
   take shoot_picks: Rng,
   graft_chance: F64,
   take graft_picks: Rng,
+  take grafter: Grafter,
 ) -> OwnGardener {
   sites = Sites { pins: [Pin.at(seed.address, bud)], has_stems: graft_chance > 0.0 }
-  OwnGardener { species: kind, shoot_picks, graft_chance, graft_picks, sites }
+  OwnGardener { species: kind, shoot_picks, graft_chance, graft_picks, grafter, sites }
 }
 
 // Whether the plant has a bud, or a stem that may be grafted.
 pub fn OwnGardener.has_work(self) -> Bool { not @sites.pins.is_empty() }
 
 // Gives the plant one season's growth. Fails with `heap.Full` at the first step that doesn't fit.
-pub fn OwnGardener.tend(edit self, edit store: Heap, edit counts: Census) {
-  proved require are_cells_of(@sites.pins, store)
+pub fn OwnGardener.tend(edit self, edit store: Heap, is_last_season: Bool, edit counts: Census) {
+  proved require @refers_to(store)
 
   claim @suits((old self).species.value, store)
   claim store.capacity == old store.capacity and store.has_grown_from(old store, species.buds)
@@ -164,7 +171,9 @@ pub fn OwnGardener.tend(edit self, edit store: Heap, edit counts: Census) {
     cell = Cell.at(site.address())
     if site.label() == stem {
       @sites.pins.push(site)
-      if @graft_picks.chance(@graft_chance) { @graft(edit store, cell, edit counts) }
+      if @graft_picks.chance(@graft_chance) {
+        @graft(edit store, cell, is_last_season, edit counts)
+      }
     } else {
       @open(edit store, cell, site.label() == grafted_bud, edit counts)
     }
@@ -181,7 +190,7 @@ fn OwnGardener.open(
   is_grafted: Bool,
   edit counts: Census,
 ) {
-  proved require store.has(cell) and are_cells_of(@sites.pins, store)
+  proved require store.has(cell) and @refers_to(store)
 
   claim @suits((old self).species.value, store)
   claim store.capacity == old store.capacity and store.has_grown_from(old store, species.buds)
@@ -200,15 +209,22 @@ fn OwnGardener.open(
 }
 
 // A graft is read just after its stem, so its sites go there too.
-fn OwnGardener.graft(edit self, edit store: Heap, stock: Cell, edit counts: Census) {
-  proved require store.has(stock) and are_cells_of(@sites.pins, store)
+fn OwnGardener.graft(
+  edit self,
+  edit store: Heap,
+  stock: Cell,
+  is_last_season: Bool,
+  edit counts: Census,
+) {
+  proved require store.has(stock) and @refers_to(store)
 
   claim @suits((old self).species.value, store)
   claim store.capacity == old store.capacity and store.has_grown_from(old store, species.buds)
   claim if fails { @species.may_need_over(store.capacity - store.used()) }
   claim counts.uncounted(store) == old counts.uncounted(store)
 
-  match @species.grafts[@graft_picks.below(@species.grafts.size)] {
+  number = @graft_picks.below(@species.grafts.size)
+  match @species.grafts[number] {
     :symbol(atom) => {
       scion = cutting.graft_item(edit store, stock, :atom(atom), edit counts)
       if label_of(atom) is some(label) { @sites.add(scion.address, label, true) }
@@ -216,8 +232,10 @@ fn OwnGardener.graft(edit self, edit store: Heap, stock: Cell, edit counts: Cens
     :twig(twig) => {
       sprig = twig else fail heap.Full {}
       offset = store.used()
-      _ = sprig.cutting.graft_onto(edit store, stock, edit counts)
-      @sites.add_copy(sprig, offset, true, proof_only(store))
+      can_grow = not is_last_season and not sprig.sites.is_empty()
+      if @grafter.graft(number, sprig.cutting, can_grow, edit store, stock, edit counts) {
+        @sites.add_copy(sprig, offset, true, proof_only(store))
+      }
     }
   }
 }

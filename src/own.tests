@@ -5,9 +5,10 @@ fn seasons_of(lines: Str) -> List<Text> {
   kind = OwnSpecies(rules_file.parse("species ivy 30\n{lines}")[0])
   var store = Heap.new(999), counts = Census { end: 1 }
   root = store.pack([:atom('A')])
-  var gardener = OwnGardener(Frozen.of(kind), root, random.new(1), 1.0, random.new(2))
+  var gardener =
+    OwnGardener(Frozen.of(kind), root, random.new(1), 1.0, random.new(2), Grafter(false))
   List.filled_by(3, _ => {
-    gardener.tend(edit store, edit counts)
+    gardener.tend(edit store, false, edit counts)
     var walked = Census {}
     walked.add_list(store, root)
     expect counts == walked and counts.words() == store.used()
