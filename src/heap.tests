@@ -85,17 +85,18 @@ test "a heap keeps its words when it takes more memory" {
 }
 
 // These damage a garden as no call could, so they're here, where its words can be written.
-fn grafted_garden() -> garden.Garden {
+fn grafted_garden(shares_twigs: Bool) -> garden.Garden {
   garden.grow(garden.Plan {
     species: garden.built_in([:oak, :pine]),
     seasons: 3,
     words: 999,
     grafts: 100.0,
+    shares_twigs,
   })
 }
 
 test "a walk catches a list that's cut short at any word" {
-  var grown = grafted_garden()
+  var grown = grafted_garden(each(false, true))
   at = each(0..grown.heap.used())
   held = grown.heap.memory[at]
   if held.tag() == :end { return }
@@ -110,7 +111,7 @@ test "a walk catches a list that's cut short at any word" {
 }
 
 test "a walk catches a list that never ends" {
-  var grown = grafted_garden()
+  var grown = grafted_garden(each(false, true))
   at = grown.heap.tags().find(:linked) else panic("it has grafts")
   grown.heap.memory[at + 1] = link_to(Cell.at(Address(at)))
   expect panic_of(() => { _ = grown.walk() }) == "no list leads back into itself"

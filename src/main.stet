@@ -22,6 +22,7 @@ data Options {
   seasons: Size = 6,             // how many times to rewrite every bud
   words: Capacity = 16_777_216,  // the heap's size, in 32-bit words
   grafts: Percent = 1.0,         // the percentage of stems that get a graft each season
+  share: Bool,                   // let a plant's grafts share one copy of each twig that can't grow
   seed: Int = 1,                 // the same seed grows the same garden
   show: View = :picture,         // what to print above the report
   walk: Bool,                    // read every cell from the heap, and check each plant's counts
@@ -55,7 +56,14 @@ fn Options.unknown_species(self) -> cli.Error {
 }
 
 fn Options.plan(self, take beds: Beds) -> Plan {
-  Plan { species: beds, seasons: @seasons, words: @words, grafts: @grafts, seed: @seed }
+  Plan {
+    species: beds,
+    seasons: @seasons,
+    words: @words,
+    grafts: @grafts,
+    seed: @seed,
+    shares_twigs: @share,
+  }
 }
 
 fn Options.style(self) -> Style {

@@ -5,7 +5,7 @@ import server/scenarios { CommandResult, run_command }
 import ./census { Census }
 import ./garden { Plant }
 import ./heap { Cell, Heap }
-import ./helpers { BuiltIns, definition_of, own_kind, panic_of }
+import ./helpers { BuiltIns, MixedBeds, beds_of, definition_of, own_kind, panic_of }
 
 fn with_tool(scene: fn()) { scenarios.run(main, autostart: false, scene) }
 
@@ -192,9 +192,10 @@ test "a species that's written as a built-in one is gives the same output in its
   words: u16,
   grafts: Percent,
   seed: Int,
+  shares_twigs: Bool,
   view: View,
 ) {
-  plan = Plan { species: garden.built_in(kinds), seasons, words, grafts, seed }
+  plan = Plan { species: garden.built_in(kinds), seasons, words, grafts, seed, shares_twigs }
   var beds = copy plan.species
   for bed, kind in kinds {
     if ((written_beds >> (bed % 8)) & 1) == 0 { beds[bed] = own_kind(definition_of(kind)) }
@@ -203,7 +204,7 @@ test "a species that's written as a built-in one is gives the same output in its
   (written, original) = (garden.grow(Plan { ..plan, species: beds }), garden.grow(plan))
   expect written.heap.words() == original.heap.words()
 
-  options = Options { species: [], rules: none, show: view, walk: false, width: 80 }
+  options = Options { species: [], rules: none, share: false, show: view, walk: false, width: 80 }
   expect printed(written, options) == printed(original, options)
 }
 
@@ -213,6 +214,7 @@ test "a walk's lists show a damaged atom, wherever it is" {
     rules: none,
     seasons: 3,
     grafts: 100.0,
+    share: false,
     show: :lists,
     walk: true,
     width: 80,
@@ -244,7 +246,15 @@ test "a list that's cut short stops a walk, and nothing is printed" {
   plant = Plant { species: :built_in(:oak), root, census: Census { next: 2, end: 1 } }
   damaged = Garden { heap: store, plants: [plant], ending: :grown }
 
-  options = Options { species: [], rules: none, show: each(View.all), walk: true, width: 80 }
+  options = Options {
+    species: [],
+    rules: none,
+    share: false,
+    show: each(View.all),
+    walk: true,
+    width: 80,
+  }
+
   with Stdout = Screen {}, Terminal = FakeTerminal { attached: false } {
     expect panic_of(() => {
       show(damaged, options) catch _ {}
@@ -314,6 +324,7 @@ test "bad options are refused" with scenarios {
     "--width 0",
     "--height 1001",
     "--walk=yes",
+    "--share=yes",
   )
   with_tool(() => {
     refused = run_command(arguments)
@@ -519,6 +530,195 @@ test "an unknown species is refused, with those that are known" with scenarios {
       == CommandResult { exit_code: 2, stderr: "{known}, or a species in own.txt (see --help)\n" }
   })
 }
+
+test "a shared twig's words are shown once" with scenarios {
+  file = "species pole 20\nA=FFF\ngraft [+*]\n"
+  expected = """
+     0  end     list at 1
+     1  moved   to 8
+     2  moved   to 12
+     3  moved   to 15
+     4  next    +
+     5  end     *
+     6  linked  list at 4
+     7          link to 2
+     8  linked  F
+     9          link to 6
+    10  linked  list at 4
+    11          link to 3
+    12  linked  F
+    13          link to 10
+    14  end     list at 4
+    15  linked  F
+    16          link to 14
+    plant   cells  words  as two-word cells  saving
+    pole        9     17                 18    5.5%
+    garden      9     17                 18    5.5%
+
+    Tags: 1 next, 3 end, 2 linked, 3 moved.
+    Heap: 17 of 16,777,216 32-bit words used.
+    Walked: cells 9, forwarders 3, links 5.
+
+    """
+  with_tool(() => {
+    expect run_with_rules(file, "--seasons 2 --grafts 100 --show words --walk --share")
+      == CommandResult { stdout: expected }
+  })
+}
+
+test "each plant has its own copies, and a graft of one symbol has none" with scenarios {
+  file = "species ivy 30\nA=F[+B]A\nB=F\ngraft [+[5*]-*]\n\nspecies cane 0\nA=FF\ngraft *\n"
+  expected = """
+    ivy: [F[+[5*]-*][+[5*]-*][+[F[+[5*]-*]]][F[+[5*]-*][+[F]][F[+B]A]]]
+    cane: [F**F**]
+    ivy: [F[+[5*]-*][+[5*]-*][+[F[+[5*]-*]]][F[+[5*]-*][+[F]][F[+B]A]]]
+    plant   cells  words  as two-word cells  saving
+    ivy        28     37                 56   33.9%
+    cane        7     14                 14    0.0%
+    ivy        28     37                 56   33.9%
+    garden     63     88                126   30.1%
+
+    Tags: 22 next, 24 end, 9 linked, 8 moved.
+    Heap: 88 of 16,777,216 32-bit words used.
+    Walked: cells 63, forwarders 8, links 17.
+
+    """
+  with_tool(() => {
+    expect run_with_rules(file, "ivy cane ivy --seasons 3 --grafts 100 --show lists --walk --share")
+      == CommandResult { stdout: expected }
+  })
+}
+
+test "a graft that shares may fit where a copy wouldn't" with scenarios {
+  file = "species pole 20\nA=FFFF\ngraft [++++++++*]\n"
+  expected = """
+    pole: [F[++++++++*][++++++++*]F[++++++++*]F[++++++++*]F[++++++++*]]
+    plant   cells  words  as two-word cells  saving
+    pole       19     31                 38   18.4%
+    garden     19     31                 38   18.4%
+
+    Tags: 8 next, 3 end, 4 linked, 4 moved.
+    Heap: 31 of 32 32-bit words used.
+    The heap filled in season 3, so growth stopped. Every plant is intact.
+    Cells held: 19, where two-word cells would allow 16.
+    Walked: cells 19, forwarders 4, links 8.
+
+    """
+  with_tool(() => {
+    expect run_with_rules(file, "--seasons 3 --grafts 100 --words 32 --show lists --walk --share")
+      == CommandResult { stdout: expected }
+  })
+}
+
+test "the lists show a shared twig at each of its grafts" with scenarios {
+  expected = """
+    pine: [F[+++*][---*][++++5[F[---*][++4[F[++4B][--4B]7B]][--4[F[++4B][--4B]7B]]7[F[++4B][--4B]7B]]][----5[F[---*][++4[F[++4B][--4B]7B]][--4[F[++4B][--4B]7B]]7[F[++4B][--4B]7B]]]8[F[+++*][++++5[F[++4B][--4B]7B]][----5[F[++4B][--4B]7B]]8[F[++++5B][----5B]8A]]]
+    oak: [F[---*][+++*][+++7[F[+++*][+++7[F[+++6A][8A][---6A]]][--7[F[++7A][---7A]]]]][--7[F[---*][+++6[F[+++7A][--7A]]][8[F[+++7A][--7A]]][---6[F[++7A][---7A]]]]]]
+    plant   cells  words  as two-word cells  saving
+    pine      195    208                390   46.6%
+    oak       117    127                234   45.7%
+    garden    312    335                624   46.3%
+
+    Tags: 225 next, 71 end, 9 linked, 7 moved.
+    Heap: 335 of 16,777,216 32-bit words used.
+    Walked: cells 312, forwarders 7, links 16.
+
+    """
+  with_tool(() => {
+    expect run_command("pine oak --seasons 3 --grafts 100 --show lists --walk --share")
+      == CommandResult { stdout: expected }
+  })
+}
+
+test "the picture shows a shared twig at each of its grafts" with scenarios {
+  expected = """
+         ⣢⣆⢳⠑⡷⢀⠄              ✿✿⠁          ⣀⣇
+        ⢠⣔✿✿⢾⣟⣯✿⡀         ⢀ ⠸✿✿⠒          ⣠⠤⡧✿
+     ⢀⢀✿✿✿✿✿✿✿✿✿✿⠆⡀     ⢀ ⠘⣻✿⠛⠞⠒         ⣠✿⣀⣧✿⣄
+     ✿⣿⡯✿⠈⢺⠱⡷✿✿✿⢿✿⡃     ⠐⣷⣤⢠✿✿⡳⠳⠂        ⣉✿⡀⣇✿✿
+      ⠛⠋⠁✿⠺⡀⡇⡜⠓⠙⢻✿⠂   ⠠⡄⡀⠸✿✿✿⣴✿⣦⣄⡀     ⠐✿✿⠏⠉⡏✿✿⠷⠂
+           ⠘⡟          ⠽✿⣴✿✿✿✿⡞⠊      ⢀⣤⣶✿⣀⣀⣧✿✿⣶✿⡀
+            ⡇          ⠈⣹✿✿⡇          ✿⠻⢿✿  ⡇ ⢷⡿⠟✿
+            ⡇              ⡇                ⡇
+    ▔▔▔▔▔▔▔▔▔▔▔▔▔▔▔▔▔▔▔▔▔▔▔▔▔▔▔▔▔▔▔▔▔▔▔▔▔▔▔▔▔▔▔▔▔▔▔▔
+    plant    cells   words  as two-word cells  saving
+    oak      2,429   2,515              4,858   48.2%
+    fern     8,493   8,807             16,986   48.1%
+    pine     4,817   4,957              9,634   48.5%
+    garden  15,739  16,279             31,478   48.2%
+
+    Tags: 12,581 next, 2,790 end, 196 linked, 172 moved.
+    Heap: 16,279 of 16,777,216 32-bit words used.
+
+    """
+  with_tool(() => {
+    expect run_command("--seasons 6 --grafts 30 --seed 7 --width 48 --height 8 --share")
+      == CommandResult { stdout: expected }
+  })
+}
+
+test "a large garden's walk counts each shared cell once" with scenarios {
+  expected = """
+    plant     cells    words  as two-word cells  saving
+    oak      23,532   26,229             47,064   44.2%
+    fern    236,184  259,136            472,368   45.1%
+    pine    132,894  144,370            265,788   45.6%
+    garden  392,610  429,735            785,220   45.2%
+
+    Tags: 301,423 next, 64,621 end, 16,007 linked, 10,559 moved.
+    Heap: 429,735 of 16,777,216 32-bit words used.
+    Walked: cells 392,610, forwarders 10,559, links 26,566.
+
+    """
+  with_tool(() => {
+    expect run_command("--seasons 9 --grafts 100 --show nothing --walk --share")
+      == CommandResult { stdout: expected }
+  })
+}
+
+test "two graft lines are two twigs, even if they read alike" with scenarios {
+  file = "species pole 20\nA=FFFFFFFF\ngraft [+*]\ngraft [+*]\n"
+  expected = """
+    pole: [F[+*]F[+*]F[+*]F[+*]F[+*]F[+*]F[+*]F[+*]]
+    plant   cells  words  as two-word cells  saving
+    pole       21     44                 42   -4.8%
+    garden     21     44                 42   -4.8%
+
+    Tags: 2 next, 4 end, 7 linked, 8 moved.
+    Heap: 44 of 16,777,216 32-bit words used.
+
+    """
+  with_tool(() => {
+    expect run_with_rules(file, "--seasons 2 --grafts 100 --show lists --share")
+      == CommandResult { stdout: expected }
+  })
+}
+
+test "the help describes --share" with scenarios {
+  with_tool(() => {
+    expect run_command("--help").stdout
+      .lines()
+      .any(line => line.starts_with("  --share ") and line.contains("twig"))
+  })
+}
+
+test "a garden that fits has the same picture and lists with its twigs shared" (
+  row: MixedBeds,
+  seasons: Seasons,
+  grafts: Percent,
+  seed: Int,
+) {
+  plan = Plan { species: beds_of(row), seasons, words: 50_000, grafts, seed }
+  (copied, shared) = (garden.grow(plan), garden.grow(Plan { ..plan, shares_twigs: true }))
+  if copied.ending != :grown { return }
+  for view in [View.picture, :lists] {
+    options = Options { species: [], rules: none, share: false, show: view, walk: false, width: 80 }
+    expect printed(shared, options).strip_suffix(report.text(shared))
+      == printed(copied, options).trim_suffix(report.text(copied))
+  }
+}
+
+type Seasons = Int where 0 <= it <= 6
 
 // Standard output on a disk that has room for this many bytes.
 shared type SmallDisk { room: Int, late_writes: Size = 0 }
