@@ -5,6 +5,8 @@ part of heap
 // Makes the batches' changes, in order. If one doesn't fit, this stops there and returns false, and
 // the batches are left with just the steps that were made.
 pub fn Heap.apply(edit self, stamps: Stamps, edit batches: [Batch]) -> Bool {
+  proved require stamps.are_for(self)
+
   // It only panics if a step doesn't suit its word, or two steps have the same word.
   claim never panics except [refuse_step]
   claim if (old self).can_apply(stamps, old batches) { refuse_step never called }
@@ -126,12 +128,12 @@ spec fn Stamps.place_of(self, batches: [Batch], k: Int, index: Int) -> Int {
 }
 
 // Whether the step is on one of the earlier heap's cells, its list has been copied to `offset`, and
-// that copy has been put in the cell or grafted after it.
+// that copy has been put in the cell or grafted after it. A shared twig is grafted with no copy.
 spec fn Heap.has_made(self, earlier: Heap, stamps: Stamps, step: Pin, offset: Int) -> Bool {
   opaque
 
   stamp = stamps.by_action[step.label()]
-  root = offset + stamp.root.address
+  root = stamp.list_at(offset)
   @has_copy(stamp.source, offset) and any cell: Cell {
     earlier.is_step_on(step, cell)
       and @has(cell)

@@ -28,7 +28,7 @@ pub inline fn Steps.open(edit self, cell: Cell, shoot: ShootChoice) {
 }
 
 // Lists a `copy_in` of a twig, and a `graft` of the copy after a cell. If that's packed, it has
-// to hold the stamps' `stock`, and mustn't end its list.
+// to hold the stamps' `stock`, and mustn't end its list. If they share the twig, it isn't copied.
 pub inline fn Steps.graft(edit self, store: Heap, stock: Cell, twig: TwigChoice) {
   // It adds one step, which is a graft of that twig on that cell, however the cell is stored.
   claim @pins.all().last() is some(step)

@@ -219,7 +219,7 @@ fn sample_stamps() -> Stamps {
 }
 
 // The plain version of a batch's step.
-fn Heap.obey(edit self, cell: Cell, order: Order) {
+fn Heap.obey(edit self, cell: Cell, order: Order, shared: [Cell?]) {
   match order {
     :leave => {}
     :open(choice) => {
@@ -227,6 +227,7 @@ fn Heap.obey(edit self, cell: Cell, order: Order) {
       branch = @copy_in(source, root)
       @set_item(cell, :list(branch))
     }
+    :graft(choice) if shared[choice] is some(twig) => _ = @graft(cell, :list(twig))
     :graft(choice) => {
       (source, root) = packed(twig_texts[choice])
       @check_room(source.used() + @graft_words(cell))
@@ -240,10 +241,21 @@ fn Heap.obey(edit self, cell: Cell, order: Order) {
 test "batches leave the same words as their calls do, one at a time" (
   spare: u8,
   is_roomy: Bool,
+  is_shared: [Bool; twig_choices],
   rounds: List<List<List<(u8, Order)>>>,
 ) {
   var plain = Heap.new(16 + if is_roomy { 99_999 } else { Int(spare) })
   first = plain.pack(atoms("FFFFFFFFFFFFFFFF"))
+
+  // Any list in the heap will do for a shared twig.
+  var stamps = sample_stamps(), shared: [Cell?; twig_choices] = [none; twig_choices]
+  for choice in 0..twig_choices {
+    if not is_shared[choice] { continue }
+    twig = Cell { address: first.address + Address(7 + choice) }
+    stamps.share_twig(choice, twig)
+    shared[choice] = twig
+  }
+
   var fast = copy plain
   var cells = List.filled_by(16, k => Cell { address: first.address + Address(k) })
   for round in rounds {
@@ -265,7 +277,7 @@ test "batches leave the same words as their calls do, one at a time" (
 
           named.add(index)
           if all_fit {
-            plain.obey(cell, order) catch _ { all_fit = false }
+            plain.obey(cell, order, shared) catch _ { all_fit = false }
           }
 
           if all_fit { made += 1 }
@@ -278,7 +290,7 @@ test "batches leave the same words as their calls do, one at a time" (
       batches.push(batch)
     }
 
-    expect fast.apply(sample_stamps(), edit batches) == all_fit
+    expect fast.apply(stamps, edit batches) == all_fit
     expect fast.words() == plain.words()
     expect batches.sum(batch => batch.steps.all().size) == made
     expect batches.sum(batch => batch.counts.sum()) == made

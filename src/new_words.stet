@@ -105,6 +105,8 @@ inline fn write_step(
   part.prefetch(at + 528)
   write_row(row, edit part, at, start)
 
+  if stamps.by_action[action].shared is some(twig) { part[at] = encode(:linked, :list(twig)) }
+
   // A graft's new cell links to whatever followed the stock.
   if action >= regraft {
     part[at + row.size - 1] = earlier[step.address()]

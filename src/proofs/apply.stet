@@ -90,6 +90,7 @@ spec fn Layout.has_step(self, before: Heap, stamps: Stamps, step: Pin, offset: I
   opaque
 
   before.size <= offset
+    and stamps.are_for(before)
     and stamps.is_stamped(step, offset, before.words(), @memory)
     and stamps.has_distances(step, offset, @cell_distances)
 }
@@ -170,7 +171,7 @@ proof fn step_spelled_out(before: Heap, after: Layout, stamps: Stamps, step: Pin
 
   spec stamp = stamps.by_action[step.label()]
   spec at = Int(step.address())
-  spec root = offset + stamp.root.address
+  spec root = stamp.list_at(offset)
   spec scion = offset + stamp.source.size
   spec end = offset + stamps.size_of(step)
   claim at < before.size <= offset < end <= after.size
@@ -309,7 +310,7 @@ proof fn step_is_made(before: Heap, after: Heap, stamps: Stamps, step: Pin, offs
   copied_words_are_a_copy(stamp.source, after, offset)
 
   cell = Cell { address: Address(step.address() - before.cell_distances[step.address()]) }
-  root = offset + stamp.root.address
+  root = stamp.list_at(offset)
   prove before.is_step_on(step, cell) and after.has(cell)
   prove if step.label() < first_graft {
     after.has_opened(before, cell, stamp.site, root)

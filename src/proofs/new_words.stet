@@ -69,6 +69,8 @@ spec fn Stamps.is_new_word(
     earlier.get(step.address()) == held
   } else if first_graft <= step.label() < regraft and k == row.size - 3 {
     held.has_address(:end, step.address() + 1)
+  } else if k == 0 and @by_action[step.label()].shared is some(twig) {
+    held.has_address(:linked, twig.address)
   } else {
     0 <= k < row.size and held.is_relocated(row.word(k), start)
   }
