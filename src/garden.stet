@@ -298,15 +298,26 @@ fn BuiltInGardener.tend(edit self, edit store: Heap, root: Cell, pace: Pace, edi
   claim counts.uncounted(store) == old counts.uncounted(store)
 
   rules = shoots.rules(@species)
-  if @crown is none and counts.cells() >= pace.crown_cells and not @grafter.shares {
+  if @crown is none and counts.cells() >= pace.crown_cells and @has_its_twigs() {
     @crown = Crown(store, root, rules, @limb_count, @shoot_picks, Dice(@graft_picks, @graft_chance))
   }
 
   if edit @crown is some(crown) {
-    crown.tend(edit store, rules, pace.wave_buds, edit counts)
+    crown.tend(edit store, rules, @grafter, pace.wave_buds, edit counts)
   } else {
     @tend_list(edit store, root, edit counts)
   }
+}
+
+// A batch makes a copy for all of a twig's grafts or for none. So a plant that shares its twigs
+// isn't divided until it has each one that it's going to need.
+fn BuiltInGardener.has_its_twigs(self) -> Bool {
+  if not @grafter.shares or @graft_chance == 0.0 { return true }
+  for twig in 0..shoots.twigs.size {
+    if @grafter.copy_of(twig) is none { return false }
+  }
+
+  true
 }
 
 // Gives a list and its branches one season's growth. What's added isn't visited until next season.

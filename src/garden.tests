@@ -350,16 +350,34 @@ test "growing in limbs gives the same words as growing a cell at a time" (
   limbs: u8,
   wave_buds: u8,
 ) {
-  plan = Plan { species: built_in(kinds), seasons: 99, words, grafts, seed }
-  expect_same_in_limbs(plan, Pace { crown_cells, least_limbs: 1 + Int(limbs), wave_buds })
+  for shares_twigs in [false, true] {
+    plan = Plan { species: built_in(kinds), seasons: 99, words, grafts, seed, shares_twigs }
+    expect_same_in_limbs(plan, Pace { crown_cells, least_limbs: 1 + Int(limbs), wave_buds })
+  }
 }
 
 test "a large garden gives the same words at the usual pace" {
-  grafts = each(Grafting.all).percent
+  (grafts, shares_twigs) = (each(Grafting.all).percent, each(false, true))
   expect_same_in_limbs(
-    Plan { species: built_in(Species.all), seasons: 99, words: 1_500_000, grafts },
+    Plan { species: built_in(Species.all), seasons: 99, words: 1_500_000, grafts, shares_twigs },
     Pace {},
   )
+}
+
+test "a large plant makes one copy of each twig, however late its first grafts come" {
+  plan = Plan {
+    species: built_in([:fern, :fern]),
+    seasons: 9,
+    words: 999_999,
+    grafts: each(0.01, 0.03, 0.1, 100.0),
+    seed: each(1..=3),
+    shares_twigs: true,
+  }
+
+  garden = grow(plan)
+  twigs = garden.texts().sum(text => ["[+++*]", "[---*]"].count(twig => text.contains(twig)))
+  expect garden.heap.words().count(held => held == word.of_atom(:end, '*')) == twigs
+  expect_same_in_limbs(plan, Pace {})
 }
 
 test "a small garden in the largest heap reserves little of it" {
@@ -385,8 +403,11 @@ test "no garden reserves over twice its own words, whatever its heap's size" (
   seed: Int,
 ) {
   for capacity in [words, word.address_count] {
-    store = grow(Plan { species: built_in(kinds), seasons, words: capacity, grafts, seed }).heap
-    expect store.reserved() <= 2 * store.used()
+    plan = Plan { species: built_in(kinds), seasons, words: capacity, grafts, seed }
+    for shares_twigs in [false, true] {
+      store = grow(Plan { ..plan, shares_twigs }).heap
+      expect store.reserved() <= 2 * store.used()
+    }
   }
 }
 
@@ -406,6 +427,7 @@ test "a large garden's words are reserved ahead, with little to spare" {
     seasons,
     words: word.address_count,
     grafts: each(0.0, 100.0),
+    shares_twigs: each(false, true),
   }
 
   store = grow(plan).heap

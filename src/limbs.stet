@@ -5,6 +5,7 @@ import parallel
 import random { Rng }
 import ./census { Census }
 import ./dice { Dice, no_twig }
+import ./grafter { Grafter }
 import ./heap { Batch, Cell, Heap }
 import ./pins { Pin, Pins }
 import ./shoots { Rules, stem_label }
@@ -56,11 +57,21 @@ pub fn Crown.new(
 
 // Gives the plant one season's growth, in waves of limbs that have about `wave_buds` buds together.
 // Fails with `heap.Full` at the first bud or graft that doesn't fit.
-pub fn Crown.tend(edit self, edit store: Heap, rules: Rules, wave_buds: Size, edit counts: Census) {
+pub fn Crown.tend(
+  edit self,
+  edit store: Heap,
+  rules: Rules,
+  grafter: Grafter,
+  wave_buds: Size,
+  edit counts: Census,
+) {
+  proved require grafter.suits(store)
+
   claim store.capacity == old store.capacity and store.has_grown_from(old store, species.buds)
   claim if fails { store.capacity - store.used() < shoots.largest_step }
   claim counts.uncounted(store) == old counts.uncounted(store)
 
+  stamps = rules.stamps_for(grafter)
   var first = 0
   while first < @limbs.size {
     invariant store.capacity == old store.capacity and store.has_grown_from(old store, species.buds)
@@ -73,13 +84,13 @@ pub fn Crown.tend(edit self, edit store: Heap, rules: Rules, wave_buds: Size, ed
     }
 
     var wave = @survey(store, rules, first, end)
-    all_fit = store.apply(rules.stamps, edit wave)
+    all_fit = store.apply(stamps, edit wave)
     for k, batch in wave {
       invariant counts.uncounted(store)
-        == old counts.uncounted(store) + rules.stamps.words_for_all(wave[k..])
+        == old counts.uncounted(store) + stamps.words_for_all(wave[k..])
 
       @limbs[first + k].record(batch, rules)
-      rules.count(batch, edit counts)
+      rules.count(stamps, batch, edit counts)
     }
 
     if not all_fit { fail heap.Full {} }

@@ -22,8 +22,10 @@ test "the text is that of reading every cell, wherever it's cut" (
   seed: Int,
   passage_words: u16,
 ) {
-  grown = garden.grow(Plan { species: garden.built_in(kinds), seasons, words, grafts, seed })
-  expect_plain_text(grown, 1 + Int(passage_words))
+  for shares_twigs in [false, true] {
+    plan = Plan { species: garden.built_in(kinds), seasons, words, grafts, seed, shares_twigs }
+    expect_plain_text(garden.grow(plan), 1 + Int(passage_words))
+  }
 }
 
 test "the text is that of reading every cell, at whichever word the heap fills" {
@@ -42,6 +44,7 @@ test "a large garden's passages come in order" {
     seasons: 99,
     words: 400_000,
     grafts: each(1.0, 100.0),
+    shares_twigs: each(false, true),
   }
 
   expect_plain_text(garden.grow(plan), each(1000, 1 << 17))

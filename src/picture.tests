@@ -222,6 +222,7 @@ test "large and small plants look the same side by side, in a heap that filled" 
     seasons: 99,
     words: 600_000,
     grafts: each(1.0, 100.0),
+    shares_twigs: each(false, true),
   }
 
   grown = garden.grow(plan)

@@ -2,6 +2,7 @@
 import ./census { Census }
 import ./cutting { Cutting }
 import ./dice { no_twig }
+import ./grafter { Grafter }
 import ./heap { Batch, Cell, Heap, Routine, ShootChoice, Stamps, shoot_choices, twig_choices }
 import ./pins { Pin, PinRow }
 import ./species { Species }
@@ -156,7 +157,7 @@ pub const twigs = species.twigs.map(text => Shoot(text))
 pub type Rules {
   pub readonly shoots: List<Shoot>,
   pub readonly choices: Size,
-  pub readonly stamps: Stamps,  // The shoots and the twigs, for batches.
+  stamps: Stamps,  // The shoots and the twigs, for batches.
 }
   // Batches copy the same lists as single calls do.
   claim @shoots.size <= shoot_choices
@@ -201,30 +202,62 @@ fn Rules.new(kind: Species) -> Rules {
   Rules { shoots, choices, stamps }
 }
 
-// Counts the cells that a batch has added.
-pub fn Rules.count(self, batch: Batch, edit counts: Census) {
-  claim counts.words() == old counts.words() + @stamps.words_for_all([batch])
+// Returns the stamps for one plant, whose grafts hold any copies that it has to share.
+pub fn Rules.stamps_for(self, grafter: Grafter) -> Stamps {
+  claim @are_stamped_by(result)
+  claim every choice in 0..twig_choices {
+    match grafter.copy_of(choice) {
+      some(root) => result.has_shared_twig(choice, root)
+      none => not result.shares_twig(choice)
+    }
+  }
+
+  var stamps = @stamps
+  for choice in 0..twig_choices {
+    if grafter.copy_of(choice) is some(root) { stamps.share_twig(choice, root) }
+  }
+
+  stamps
+}
+
+// Whether the stamps copy its shoots, and either copy or share each twig.
+pub spec fn Rules.are_stamped_by(self, stamps: Stamps) -> Bool {
+  (every choice in 0..shoot_choices { stamps_shoot(stamps, choice, @shoots) })
+    and every choice in 0..twig_choices {
+      stamps.has_twig(choice, twigs[choice].cutting.words, twigs[choice].cutting.root)
+        or any root: Cell { stamps.has_shared_twig(choice, root) }
+    }
+}
+
+// Counts the cells that a batch has added, with these stamps.
+pub fn Rules.count(self, stamps: Stamps, batch: Batch, edit counts: Census) {
+  proved require @are_stamped_by(stamps)
+
+  claim counts.words() == old counts.words() + stamps.words_for_all([batch])
 
   for choice, shoot in @shoots {
-    invariant counts.words() == old counts.words() + batch.shoot_words(@stamps, choice)
+    invariant counts.words() == old counts.words() + batch.shoot_words(stamps, choice)
 
     counts.add(shoot.cutting.census, batch.openings(choice))
   }
 
-  spec opened = batch.shoot_words(@stamps, shoot_choices)
+  spec opened = batch.shoot_words(stamps, shoot_choices)
   prove every end in @shoots.size..=shoot_choices {
-    batch.shoot_words(@stamps, end) == batch.shoot_words(@stamps, @shoots.size)
+    batch.shoot_words(stamps, end) == batch.shoot_words(stamps, @shoots.size)
   }
 
   for choice in 0..twig_choices {
-    invariant counts.words() == old counts.words() + opened + batch.twig_words(@stamps, choice)
+    invariant counts.words() == old counts.words() + opened + batch.twig_words(stamps, choice)
 
-    counts.add(twigs[choice].cutting.census, batch.first_grafts(choice) + batch.regrafts(choice))
+    if not stamps.shares_twig(choice) {
+      counts.add(twigs[choice].cutting.census, batch.first_grafts(choice) + batch.regrafts(choice))
+    }
+
     counts.add_graft(:next, batch.first_grafts(choice))
     counts.add_graft(:moved, batch.regrafts(choice))
   }
 
-  proof heap.words_by_choice(@stamps, batch)
+  proof heap.words_by_choice(stamps, batch)
 }
 
 pub fn Rules.first_choice(self, bud: u8) -> ShootChoice { first_choice(bud, @choices) }
