@@ -72,10 +72,12 @@ pub fn Crown.tend(
   claim counts.uncounted(store) == old counts.uncounted(store)
 
   stamps = rules.stamps_for(grafter)
+  prove stamps.are_for(store) and every bud in stamps.buds() { species.buds.has(bud) }
+
   var first = 0
   while first < @limbs.size {
     invariant store.capacity == old store.capacity and store.has_grown_from(old store, species.buds)
-    invariant counts.uncounted(store) == old counts.uncounted(store)
+    invariant counts.uncounted(store) == old counts.uncounted(store) and stamps.are_for(store)
 
     var end = first + 1, buds = @limbs[first].buds
     while end < @limbs.size and buds < wave_buds {

@@ -143,7 +143,7 @@ pub spec fn Stamps.has_shared_twig(self, choice: TwigChoice, list: Cell) -> Bool
 
 // Whether each list that its grafts share is in this heap.
 pub spec fn Stamps.are_for(self, store: Heap) -> Bool {
-  every action in 0..label_count {
+  every action in first_graft..label_count {
     if @by_action[action].shared is some(list) { store.has(list) }
   }
 }
