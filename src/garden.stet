@@ -50,6 +50,7 @@ pub data Plant {
   root: Cell,
   census: Census = Census {},  // This is kept up as it grows, so the report needn't walk it.
   untouched_from: Size = 0,    // Its shoots from this address on are from its latest season.
+  shares_twigs: Bool = false,
 }
 
 pub type Ending =
@@ -57,7 +58,7 @@ pub type Ending =
   | full_while_sowing
   | full_in_season(Int)  // Seasons are counted from 1.
 
-pub data Garden { heap: Heap, plants: List<Plant>, ending: Ending, shares_twigs: Bool = false }
+pub data Garden { heap: Heap, plants: List<Plant>, ending: Ending }
 
 spec fn Garden.has_its_plants(self) -> Bool {
   every plant in @plants { @heap.has(plant.root) }
@@ -94,7 +95,7 @@ pub fn Garden.walk(self) -> Census {
     invariant total.words() == @plants[..bed].sum(done => done.census.words())
 
     var walked = Census {}
-    if @shares_twigs {
+    if plant.shares_twigs {
       walked.add_sharing_list(@heap, plant.root, edit met)
     } else {
       walked.add_list(@heap, plant.root)
@@ -139,20 +140,19 @@ pub fn grow(plan: Plan, pace: Pace = Pace {}) -> Garden {
   // Each plant is the one that was asked for, and still grows from its own seed.
   claim result.has_its_beds(plan)
 
-  var garden = Garden {
-    heap: Heap.new(plan.words),
-    plants: [],
-    ending: :grown,
-    shares_twigs: plan.shares_twigs,
-  }
-
+  var garden = Garden { heap: Heap.new(plan.words), plants: [], ending: :grown }
   for kind in plan.species {
     root = sow(edit garden.heap) catch heap.Full(_) {
       garden.ending = :full_while_sowing
       return garden
     }
 
-    garden.plants.push(Plant { species: kind, root, census: shoots.seed.census })
+    garden.plants.push(Plant {
+      species: kind,
+      root,
+      census: shoots.seed.census,
+      shares_twigs: plan.shares_twigs,
+    })
   }
 
   var gardeners =

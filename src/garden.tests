@@ -156,7 +156,7 @@ fn expect_census_as_walked(garden: Garden) {
     })
 
     tags = cells.map(cell => garden.heap.tag(cell))
-    expect garden.shares_twigs or visits == cells.size
+    expect plant.shares_twigs or visits == cells.size
     expect plant.census == Census {
       next: tags.count(tag => tag == :next),
       end: tags.count(tag => tag == :end),

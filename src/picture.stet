@@ -33,7 +33,7 @@ pub fn text(grown: Garden, style: Style) -> Text {
       }
       :own(kind) => {
         var drawing = Drawing { sheet }
-        trace_all(grown.heap, plant.root, pen, Turn(kind.degrees), edit drawing)
+        trace_all(grown.heap, plant, pen, Turn(kind.degrees), edit drawing)
         sheet = drawing.sheet
       }
     }
@@ -126,8 +126,7 @@ Drawing is Surface {
   fn mark(edit self, mark: Mark, from: Pen) {
     if mark != :bud and from.reaches(long_line_dots) {
       if @lines.size == remembered_lines { @lines.clear() }
-      bits = [from.at.x.bits(), from.at.y.bits(), from.step.x.bits(), from.step.y.bits()]
-      if not @lines.add((mark, bits)) { return }
+      if not @lines.add((mark, from.bits())) { return }
     }
 
     @sheet.mark(mark, from)
@@ -167,7 +166,7 @@ fn measure(store: Heap, plant: Plant) -> Bounds {
 
       trace(store, trunk, 0.0, edit bounds, _ => {})
     }
-    :own(kind) => trace_all(store, plant.root, pen, Turn(kind.degrees), edit bounds)
+    :own(kind) => trace_all(store, plant, pen, Turn(kind.degrees), edit bounds)
   }
 
   bounds
@@ -177,6 +176,8 @@ fn measure(store: Heap, plant: Plant) -> Bounds {
 type Pen { at: Point, step: Point }
 
 fn Pen.ahead(self) -> Point { Point { x: @at.x + @step.x, y: @at.y + @step.y } }
+
+fn Pen.bits(self) -> [u64; 4] { [@at.x.bits(), @at.y.bits(), @step.x.bits(), @step.y.bits()] }
 
 fn Pen.reaches(self, length: F64) -> Bool {
   @step.x * @step.x + @step.y * @step.y >= length * length
@@ -264,19 +265,34 @@ fn trace<S: Surface>(
 
 // Follows every instruction of a plant, however deep. The order of the marks doesn't matter, so
 // each inner list waits until the list that holds it is done.
-fn trace_all<S: Surface>(store: Heap, root: Cell, start: Pen, turn: Turn, edit surface: S) {
-  var waiting: List<(Cell, Pen)> = [(root, start)]
+fn trace_all<S: Surface>(store: Heap, plant: Plant, start: Pen, turn: Turn, edit surface: S) {
+  var waiting: List<(Cell, Pen)> = [(plant.root, start)], twigs = RecentTwigs {}
   while waiting.pop() is some((first, from)) {
     var pen = from, rest: Cell? = first
     while rest is some(cell) {
       match store.item(cell) {
-        :list(inner) => waiting.push((inner, pen))
+        :list(inner) => {
+          may_repeat = plant.shares_twigs and store.tag(cell) == :linked
+          if not may_repeat or twigs.add(inner, pen) { waiting.push((inner, pen)) }
+        }
         :atom(atom) => pen.follow(species.symbol(atom), turn, edit surface)
       }
 
       rest = store.next(cell)
     }
   }
+}
+
+// The latest twigs that were met, with their pens. One stem may have millions of grafts of a large
+// shared twig, and they all make the same marks.
+type RecentTwigs { met: Set<(Cell, [u64; 4])> = Set() }
+
+const remembered_twigs = 4096
+
+// Returns false if it has just met this twig with this pen.
+fn RecentTwigs.add(edit self, twig: Cell, pen: Pen) -> Bool {
+  if @met.size == remembered_twigs { @met.clear() }
+  @met.add((twig, pen.bits()))
 }
 
 inline fn Pen.follow<S: Surface>(edit self, symbol: Symbol, turn: Turn, edit surface: S) {

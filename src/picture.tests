@@ -158,8 +158,20 @@ test "species of any shape are drawn as the plain version draws them" (
   columns: SmallSpan,
   rows: SmallSpan,
 ) {
-  grown = garden.grow(Plan { species: beds_of(row), seasons, words, grafts })
-  style = Style { columns, rows, in_color: true }
+  for shares_twigs in [false, true] {
+    grown = garden.grow(Plan { species: beds_of(row), seasons, words, grafts, shares_twigs })
+    style = Style { columns, rows, in_color: true }
+    expect text(grown, style) == plain_text(grown, style)
+  }
+}
+
+test "a shared twig is drawn wherever a graft has another pen, and hides no other twig" {
+  between = each("*", "+", "8", "F")
+  file = "species ivy 25\nA=F[+F]-FF\ngraft [++*]\ngraft [-[-*]*]\ngraft {between}"
+  kind = own_kind(rules_file.parse(file)[0])
+  (seasons, grafts) = (each(4, 9, 999), 100.0)
+  grown = garden.grow(Plan { species: [kind], seasons, words: 50_000, grafts, shares_twigs: true })
+  style = Style { columns: 60, rows: 30, in_color: true }
   expect text(grown, style) == plain_text(grown, style)
 }
 
