@@ -36,7 +36,7 @@ These hold of a rules file's species as of the built-in ones, whatever the file 
 - With `--share`, a plant's later grafts of a twig hold its first copy, and take only the words for the new cell and the stem's move. So they may fit where a copy wouldn't.
 - The saving is rounded down to a tenth of a percent, so any graft brings it below 50.0%. It may be zero or negative.
 - Sizes count the heap's words only, and not the few that hold the rules and each plant's root, or the scratch space for growing and printing.
-- A large garden of built-in species uses every core, or as many as `STET_CORES` says. The output is the same on any number.
+- A large garden of built-in species uses every core, or as many as `STET_CORES` says. The output is the same on any number. With `--share` and any chance of a graft, a plant grows on one core until it has both twigs.
 - A large garden of built-in species asks the system early for address space for the size that it's likely to reach, and a quarter more. Any other garden's heap doubles as it runs short. Only the words in use take memory.
 - The walk comes before any output, so one that finds a bug prints no view either. Its line ends the report in every view, and has the same wording for 0 and 1.
 - If the picture has fewer than four columns for each plant that was sown, one line on standard error follows the report. It gives the `--width` that would do, or with over 250 plants asks for 250 or fewer. The exit code stays 0. The other views never give it, and nor does a run whose output was lost.

@@ -39,6 +39,7 @@ In a terminal it's in color. Each ✿ is a graft, though the smallest are drawn 
 
     out/garden reed yarrow --seasons 5 --seed 7           # other species
     out/garden --grafts 100                               # graft every stem, every season
+    out/garden --grafts 100 --share                       # keep one copy of each twig for a plant
     out/garden --seasons 99 --words 10500000              # fill the heap with ten million cells
     out/garden oak --seasons 2 --grafts 100 --show lists  # the plant as nested lists
     out/garden oak --seasons 2 --grafts 100 --show words  # the heap, word by word
@@ -112,6 +113,19 @@ These plants grow on one core, from a list of their buds, and of their stems if 
 
 The picture reads every cell and draws every stem, so millions of different stems that each cross a 1,000-character picture can take 20 s or more. Memory follows the garden, but with the scratch space it can be four or five times the heap's words.
 
+## Sharing twigs
+
+Every graft copies its twig, so with `--grafts 100` the default garden holds 633 copies of two twigs, and takes 19,541 words. With `--share` it holds six, and takes 17,033.
+
+A plant's first graft of a twig copies it as usual. Its later grafts of that twig point at the copy, and take only the two to four words for the new cell and the stem's move. So one may fit where a copy wouldn't.
+
+- A twig is either of the usual two, or the list on one `graft` line. Two lines are two twigs, even if they read alike, and a graft of one symbol has none. Each plant has its own copies.
+- **A twig that can still grow isn't shared,** since its growth would show at all of its grafts. If it has a stem or a bud, each graft gets a copy as usual, unless the plant first gets that twig in the last season.
+- The random picks are the same. A garden that fits without `--share` has the same lists and picture with it, and never takes more words. `--show words` shows a shared twig's words once.
+- The report and `--walk` count each cell once. Two-word cells could be shared too, so that column is still twice the cells. The saving can therefore fall while the heap shrinks, as it does above from 45.9% to 45.2%: the cells that go are all packed ones.
+
+The lists spell a twig out at each graft, and the picture traces it for each stem that has it. So with a large twig their time follows the plant as it reads, which may be far larger than its heap.
+
 ## The heap
 
 A word has 32 bits: a two-bit tag, a bit that tells an address from an atom, and a 29-bit value.
@@ -135,7 +149,7 @@ A plant is a list of pen instructions, and an inner list is a branch. Each seaso
 
 None of this changes a word of the heap, or a byte of the output. The limbs, the forecast, the spreads and the copied text are only for built-in species, and one species of your own turns off the forecast and the copied text for its whole garden.
 
-- **Growing.** A small plant is tended a cell at a time. From 6,000 cells it's divided into limbs (src/limbs.stet). Each season's openings and grafts on a limb are listed as a batch, and all cores apply the batches to the heap (src/apply.stet). The random picks for grafts are drawn ahead (src/dice.stet).
+- **Growing.** A small plant is tended a cell at a time. From 6,000 cells it's divided into limbs (src/limbs.stet). Each season's openings and grafts on a limb are listed as a batch, and all cores apply the batches to the heap (src/apply.stet). The random picks for grafts are drawn ahead (src/dice.stet). With `--share` and any chance of a graft, a plant is only divided once it has both twigs, so very rare grafts can make the largest heap take 2 s.
 - **Memory.** From 16,384 words, the garden's final size is forecast from its rules and reserved in one go, so a large heap isn't copied as it grows. A heap that runs short doubles.
 - **Drawing.** Each species has a known spread (src/spread.stet), so a branch is skipped if it can't change a dot.
 - **Reporting.** Cells are counted as they're added. Only `--walk` visits them all.
@@ -155,12 +169,13 @@ Apart from those on panics, these are about calls that return. src/terms.stet ha
 
 **Batches,** which grow built-in plants from 6,000 cells (src/apply.stet)
 
-- Each graft in a batch is such a splice, of a copy of its twig. Each opening puts a copy of its shoot in a bud. No other cell changes.
+- Each graft in a batch is such a splice, of a copy of its twig, or of the list that the batch was given to share, which takes no words. Each opening puts a copy of its shoot in a bud. No other cell changes.
 - Each step is made whole or not at all. If the heap fills, the steps before the first that doesn't fit are all made, and none after it.
 
-**The garden** (src/garden.stet, src/cutting.stet, src/own.stet), whatever its species
+**The garden** (src/garden.stet, src/cutting.stet, src/grafter.stet, src/own.stet), whatever its species
 
 - Outside batches too, a bud opens whole or not at all, a twig and its graft fit together or not at all, and a graft of one symbol is a plain splice or changes nothing. Once the seeds are sown, growth never packs, copies, changes an item or grafts except by those steps and batches.
+- A single graft of a twig that its plant has a shared copy of is a plain splice of a cell that holds that copy. It takes no words for the twig, and only fails if the splice's own don't fit. That the copy still reads as the twig is only tested.
 - The single calls that change a heap are given only its own references, and each plant's root is one. The plants are of the species that growth was asked for, in order, and no two share a root.
 - Tending a plant leaves every cell in the garden with its contents, except that a bud may become a branch. No cell moves twice. That holds if the heap fills, too.
 - A seed is only left unsown if no word is free. After that, growth only reports a full heap if fewer words are free than some plant's largest step may take. That's 28 for a built-in species. For one of your own it's the largest rule, or the largest graft with four words for the splice.
@@ -178,7 +193,7 @@ A check that fails stops the program with a panic.
 
 - **Each step of a batch.** An opening has to be on a packed cell that holds its shoot's bud. A graft has to be on a packed stem that doesn't end its list, or on a cell's link. Its shoot or twig has to exist, and no two steps may be on the same word. That a plant's limbs list only such steps isn't proved. The checks add up to about 3% to a large garden's time.
 - **The report's total,** against the words in use, before it's printed.
-- **With `--walk`, each plant's counts of each tag,** against a walk of its cells from its root, before anything is printed. A list that's cut short or never ends fails this. It's proved that a walk which passes has cells, forwarders and links that add up to the words in use.
+- **With `--walk`, each plant's counts of each tag,** against a walk of its cells from its root, before anything is printed. A list that's cut short or never ends fails this. With `--share` the walk finds the shared lists by meeting them again, and checks that none holds itself. It's proved that a walk which passes has cells, forwarders and links that add up to the words in use.
 - **Indexes and arithmetic,** wherever the compiler can't show that they're safe. Beyond the calls above, freedom from panics is only tested.
 
 Each rule's counts are checked to cover its words: a built-in one's by the build, and a file's before growth starts.
@@ -188,6 +203,7 @@ Each rule's counts are checked to cover its words: a built-in one's by the build
 - Which steps growth picks: that every bud opens each season, and which shoots and stems the random numbers choose. So it's only tested that whole plants read the same as plain ones given the same grafts, at whichever word the heap fills. Gardens are compared with a version that rewrites text, and the heap with plain linked cells.
 - Reading a rules file: what's accepted, which line is blamed, and that a rule's text is packed as the lists that it spells. Species of any shape are compared with the version that rewrites text.
 - That a species with a built-in one's angle and rules gives the same output, that grafts don't change other buds' picks, and that a plant is only left alone once it can't change.
+- With `--share`: which twigs are shared, that growth never changes a shared copy, and that a garden which fits reads and looks the same and takes no more words. Gardens of any species are compared with themselves unshared, and with the version that rewrites text. test/share.sh runs the largest heap, and five million grafts of one huge twig.
 - That no depth or size overflows the stack or takes too long. test/own.sh runs five million levels in every view. slow/own_largest.sh, which is run by hand, fills the largest heap and tries a rule that's too large for it.
 - That growth stops at the first step that doesn't fit, and says that the heap filled.
 - That growing in limbs leaves the same words as growing a cell at a time.
