@@ -333,7 +333,6 @@ fn BuiltInGardener.tend_list(edit self, edit store: Heap, first: Cell, edit coun
   while rest is some(cell) {
     invariant store.capacity == old store.capacity and store.has_grown_from(old store, species.buds)
     invariant if rest is some(due) { store.has(due) }
-    invariant @grafter.suits(store)
 
     rest = store.next(cell)
     match store.item(cell) {

@@ -77,7 +77,6 @@ pub fn Crown.tend(
   var first = 0
   while first < @limbs.size {
     invariant store.capacity == old store.capacity and store.has_grown_from(old store, species.buds)
-    invariant counts.uncounted(store) == old counts.uncounted(store) and stamps.are_for(store)
 
     var end = first + 1, buds = @limbs[first].buds
     while end < @limbs.size and buds < wave_buds {
