@@ -157,35 +157,37 @@ None of this changes a word of the heap, or a byte of the output. The limbs, the
 
 ## What's proved
 
-Apart from those on panics, these are about calls that return. src/terms.stet has the terms that the claims use.
+Growth is made of steps: opening a bud, or making a graft. The proofs cover what each step does to the heap. They don't cover which steps growth picks, so **it's only tested that a whole plant reads the same as a plain one given the same grafts.**
+
+Apart from those under Panics, the rules are about calls that return. None rules out running out of the machine's memory. src/terms.stet has the terms that the claims use.
 
 **The heap** (src/heap.stet, src/layout.stet)
 
-- It's always well formed, after single calls and batches alike. Each word in use belongs to just one cell, and every list, link and forwarder leads where it should. It never uses more words than its capacity.
+- It never uses more words than its capacity, and each word in use belongs to just one cell. Every link and inner list leads to a cell, and every forwarder to its own cell's pair.
 - A graft does just what a splice does to plain linked lists, and every earlier reference still reaches the same contents. It moves the cell that it follows if that was packed, and moves no other.
-- A packed run reads as the items that it was made from, and a copy reads as its source's list, to any depth. Changing a cell's item changes nothing else, and adding lists leaves the old ones as they were.
-- A call fails only if its words wouldn't fit, and then it changes nothing.
-- When it runs short of memory, it reserves at most twice the words that it needs, however large its capacity. Reserving more changes no list.
+- A packed run reads as the items that it was made from, and a copy reads as its source, to any depth. Changing a cell's item changes nothing else, and adding lists leaves the old ones as they were.
+- Packing, copying and grafting only fail if their words wouldn't fit, and then they change nothing.
+- When it needs more memory for a step, it reserves at most twice the words that it will then hold, however large its capacity. Reserving more changes no list.
 
-**Batches,** which grow built-in plants from 6,000 cells (src/apply.stet)
+**Batches** (src/apply.stet), which make many steps at once for a large built-in plant
 
-- Each graft in a batch is such a splice, of a copy of its twig, or of the list that the batch was given to share, which takes no words. Each opening puts a copy of its shoot in a bud. No other cell changes.
-- Each step is made whole or not at all. If the heap fills, the steps before the first that doesn't fit are all made, and none after it.
+- Each opening puts a copy of its shoot, the list from its rule, in a bud. Each graft splices in a cell that holds a copy of its twig, or else a shared twig, which takes no more words. No other cell changes.
+- Each step is made whole or not at all. If the heap fills, the batch stops at the first step that doesn't fit.
 
 **The garden** (src/garden.stet, src/cutting.stet, src/grafter.stet, src/own.stet), whatever its species
 
-- Outside batches too, a bud opens whole or not at all, a twig and its graft fit together or not at all, and a graft of one symbol is a plain splice or changes nothing. Once the seeds are sown, growth never packs, copies, changes an item or grafts except by those steps and batches.
-- A single graft of a twig that its plant has a shared copy of is a plain splice of a cell that holds that copy. It takes no words for the twig, and only fails if the splice's own don't fit. That the copy still reads as the twig is only tested.
-- The single calls that change a heap are given only its own references, and each plant's root is one. The plants are of the species that growth was asked for, in order, and no two share a root.
-- Tending a plant leaves every cell in the garden with its contents, except that a bud may become a branch. No cell moves twice. That holds if the heap fills, too.
-- A seed is only left unsown if no word is free. After that, growth only reports a full heap if fewer words are free than some plant's largest step may take. That's 28 for a built-in species. For one of your own it's the largest rule, or the largest graft with four words for the splice.
+- Once the seeds are sown, only openings and grafts change the lists. Outside batches too, each is made whole or not at all, and a graft is a plain splice.
+- Outside batches, a graft of a shared twig holds the plant's first copy of it. It takes no words for the twig, and only fails if the splice itself doesn't fit.
+- Growth leaves every cell holding what it held, except that a bud may become a branch. No cell moves twice. That holds if the heap fills, too.
+- The plants are of the species that growth was asked for, in order. Each has a root of its own, which is a cell of the heap. Outside batches, growth never changes the heap through a reference that isn't to one of its cells.
+- Sowing only reports a full heap if no word is free. Growth only reports one if the free words are too few for the largest step that some plant may take. For a built-in species the proof allows 28 words for that. For one of your own it allows the largest rule, or the largest graft and four words for its splice.
 - The plants' counts of words add up to exactly the words in use.
-- Given the counts of each tag, the saving is never overstated, and is less than a tenth of a percent too low. It's 50.0% exactly when no cell is linked or moved, and is never more.
+- If the counts of each tag are right, the saving is never overstated, and is less than a tenth of a percent too low. It's 50.0% exactly when no cell is linked or moved, and is never more.
 
 **Panics**
 
-- Packing a run of one item or more, copying, changing an item and grafting never panic, and nor does reading one of the heap's own cells.
-- Applying batches only panics to refuse a step, as below, and never if all the steps are valid.
+- The heap's own calls to pack one item or more, copy, change an item and graft never panic. Nor does reading one of its cells.
+- Applying batches never panics if all the steps are valid. Otherwise it only panics to refuse a step, as below.
 
 ## What's checked as it runs
 
@@ -200,10 +202,12 @@ Each rule's counts are checked to cover its words: a built-in one's by the build
 
 ## What's only tested
 
-- Which steps growth picks: that every bud opens each season, and which shoots and stems the random numbers choose. So it's only tested that whole plants read the same as plain ones given the same grafts, at whichever word the heap fills. Gardens are compared with a version that rewrites text, and the heap with plain linked cells.
-- Reading a rules file: what's accepted, which line is blamed, and that a rule's text is packed as the lists that it spells. Species of any shape are compared with the version that rewrites text.
+- Which steps growth picks: that every bud opens each season, and which shoots and stems the random numbers choose. Gardens are compared with a version that rewrites text, at whichever word the heap fills, and the heap with plain linked cells.
+- That no list leads back into itself, that no two plants share a word, and that one plant's growth leaves the others alone.
+- That a rule's or a twig's text, built in or not, is packed as the lists that it spells.
+- Reading a rules file: what's accepted, and which line is blamed. Species of any shape are compared with the version that rewrites text.
 - That a species with a built-in one's angle and rules gives the same output, that grafts don't change other buds' picks, and that a plant is only left alone once it can't change.
-- With `--share`: which twigs are shared, that growth never changes a shared copy, and that a garden which fits reads and looks the same and takes no more words. Gardens of any species are compared with themselves unshared, and with the version that rewrites text. test/share.sh runs the largest heap, and five million grafts of one huge twig.
+- With `--share`: which twigs are shared, that growth never changes a shared copy, so that it still reads as its twig, and that a garden which fits reads and looks the same and takes no more words. Gardens of any species are compared with themselves unshared, and with the version that rewrites text. test/share.sh runs the largest heap, and five million grafts of one huge twig.
 - That no depth or size overflows the stack or takes too long. test/own.sh runs five million levels in every view. slow/own_largest.sh, which is run by hand, fills the largest heap and tries a rule that's too large for it.
 - That growth stops at the first step that doesn't fit, and says that the heap filled.
 - That growing in limbs leaves the same words as growing a cell at a time.
