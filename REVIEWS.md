@@ -37,3 +37,30 @@ README.md or NOTES.md names the first four gaps, so I haven't counted them as bu
 - **Rules files** with CR LF, a bare CR, a NUL, odd spaces and names such as `species`. One was cut short at every byte, replaced during a run, and reached through a link and a slow pipe. I also gave the program its own output.
 - **Output** to a full disk, a closed descriptor and a reader that waits a minute.
 - All 22 cases in examples.jsonl and ticket.jsonl match.
+
+## 2027-01-07, a second look, of 6d3e14d
+
+One very small bug, in an exit code. I found no wrong list, word, count or picture, and no panic. The code hasn't changed since the review above, so its bug and its five gaps are still open.
+
+### Bug
+
+**`--help` exits with a panic's code if its output can't be written.** Run `garden --help > /dev/full`.
+
+- **The right answer** is exit code 1, with the reason. NOTES.md says "If output can't be written, as on a full disk, printing stops there, and the command says why and exits with 1." `garden > /dev/full` does that.
+- **The program** says "The program couldn't write its standard output.", with no reason, and exits with 101. It does the same with a closed descriptor.
+
+### For the owner to decide
+
+1. **With `--share`, asking for one more season can stop growth a season sooner.** Take `species pole 30`, `A=FFFFFFFF` and `graft [+F+F+F]`, with `--share --grafts 100 --words 50`. `--seasons 2` makes all eight grafts, in 46 words. `--seasons 3` makes only four, and says "The heap filled in season 2". So with such a twig, a longer run isn't a shorter one continued, and its sizes can't be compared season by season. This follows from README.md's exception for the last season, and belongs with the open question in NOTES.md.
+2. **The picture can take six times the heap's memory,** where README.md says four or five. With `species a 10`, and a rule for `A` that's `[F]` 50 times and then `A`, `--seasons 99999999 --words 200000000 --grafts 0` takes 4,544 MiB for 763 MiB of words. With `--show nothing` it takes 811 MiB.
+
+### What I tried
+
+The first review mostly compared the program with itself, so I compared it with versions of my own.
+
+- **4,149 random gardens** of up to 316,000 words, against plain linked lists in Python with the same random numbers. They mixed built-in and random species, with and without `--share`, and about half filled their heaps. The lists, the counts of each tag, the words used, the season that filled the heap and the picture, in color on a terminal, all matched.
+- **49,059 rules files,** most with a slip or two, against a parser written from the ticket for `--rules`. Both accepted the same files, and blamed the same lines.
+- **The largest heap, word by word.** For three gardens of 2^29 words, two of them shared, a reader of my own rebuilt the lists and counts from `--show words`. In 30 gardens of 10 to 100 million words, built-in species had the same color picture as their rules from a file.
+- **The build from before `--share`** (8d6bbdf). Without the option, 400 gardens were byte for byte the same in it, in today's build and in a release from a clean clone. On five large gardens, today's build was as fast.
+- **Time and memory** with 1 to 100,000 built-in plants in 100 million words, each species alone in the largest heap, and pens that shrink for millions of levels. The slowest took 6 s.
+- **The surroundings.** Signals while it reads, grows and prints, and output to a nonblocking pipe or socket while it's stopped and continued. A limit on file size, lost standard error, a small stack, and 1 to 256 cores with little address space. Rules typed at a terminal, from a pipe that stalls for 200 s and from a FIFO that's opened late, and about 25 odd file names.
