@@ -694,6 +694,48 @@ test "two graft lines are two twigs, even if they read alike" with scenarios {
   })
 }
 
+test "a twig with a stem isn't shared, even in the last season" with scenarios {
+  file = "species pole 30\nA=FFFFFFFF\ngraft [+F+F+F]\n"
+  options = "pole --share --grafts 100 --words 50 --seasons {each(2, 3)} --show lists --walk"
+  expected = """
+    pole: [F[+F+F+F]F[+F+F+F]F[+F+F+F]F[+F+F+F]FFFF]
+    plant   cells  words  as two-word cells  saving
+    pole       37     49                 74   33.7%
+    garden     37     49                 74   33.7%
+
+    Tags: 23 next, 6 end, 4 linked, 4 moved.
+    Heap: 49 of 50 32-bit words used.
+    The heap filled in season 2, so growth stopped. Every plant is intact.
+    Cells held: 37, where two-word cells would allow 25.
+    Walked: cells 37, forwarders 4, links 8.
+
+    """
+  with_tool(() => {
+    expect run_with_rules(file, options) == CommandResult { stdout: expected }
+  })
+}
+
+test "nor is a twig with a bud, though one with neither is" with scenarios {
+  file = "species budded 30\nA=FFF\nB=F\ngraft [+B]\nspecies plain 30\nA=FFF\ngraft [+*]\n"
+  options = "budded plain --share --grafts 100 --words 100 --seasons 2 --show lists --walk"
+  expected = """
+    budded: [F[+B]F[+B]F[+B]]
+    plain: [F[+*]F[+*]F[+*]]
+    plant   cells  words  as two-word cells  saving
+    budded     13     21                 26   19.2%
+    plain       9     17                 18    5.5%
+    garden     22     38                 44   13.6%
+
+    Tags: 4 next, 8 end, 4 linked, 6 moved.
+    Heap: 38 of 100 32-bit words used.
+    Walked: cells 22, forwarders 6, links 10.
+
+    """
+  with_tool(() => {
+    expect run_with_rules(file, options) == CommandResult { stdout: expected }
+  })
+}
+
 test "the help describes --share" with scenarios {
   with_tool(() => {
     expect run_command("--help").stdout
