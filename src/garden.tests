@@ -323,6 +323,33 @@ test "a twig that could grow is only shared if its first copy has no season left
   expect grow(Plan { ..longer, shares_twigs: true }).heap.words() == grow(longer).heap.words()
 }
 
+// The longer run has just the words that the shorter one took, which stops it where that ended.
+fn expect_continued(plan: Plan, more_seasons: Size) {
+  shorter = grow(plan)
+  words = if shorter.ending == :grown { shorter.heap.used() } else { plan.words }
+  longer = grow(Plan { ..plan, words, seasons: plan.seasons + more_seasons })
+  expect longer.heap.words() == shorter.heap.words()
+  if longer.ending is :full_in_season(season) and season > plan.seasons {
+    expect shorter.ending == :grown
+  } else {
+    expect longer.ending == shorter.ending
+  }
+}
+
+test "a run with more seasons is the shorter run continued" (
+  row: MixedBeds,
+  more_seasons: u8,
+  grafting: Grafting,
+  seed: Int,
+) {
+  plan = Plan { species: beds_of(row), seasons: 0, words: 3000, grafts: grafting.percent, seed }
+  for seasons in 0..=6 {
+    for shares_twigs in [false, true] {
+      expect_continued(Plan { ..plan, seasons, shares_twigs }, 1 + Int(more_seasons))
+    }
+  }
+}
+
 test "grafted buds don't change which rules the other buds pick" (grafts: Percent, seed: Int) {
   // All that's grafted, and all that grows from it, is made of symbols that the rest doesn't have.
   kind = kind_with("A=F+A\nA=AF-A\nY=*\nY=1Y\nY=Y2Y\ngraft Y\ngraft [3Y]")
