@@ -1,7 +1,7 @@
 # Notes
 
 ## Open questions about the spec
-**Should `--share` share a twig that can still grow?** Its ticket has a plant's later grafts reuse any twig, but a `graft` line's twig may have a stem or a bud. Growth in one shared copy would then show at all of its grafts, and a twig that was grafted onto its own stem would hold itself. That breaks rules 1, 9 and 16, and giving a graft its own copy later on would break rule 2. So the rules win: if a plant's first copy of a twig has a stem or a bud, and there's a season still to come, each of its grafts of that twig gets a copy, as without `--share`. That's so even if the picks then happen to leave those copies alone, which isn't known when they're made.
+None.
 
 ## Rules that must always hold
 These hold of a rules file's species as of the built-in ones, whatever the file says, and with or without `--share`.
@@ -23,7 +23,8 @@ These hold of a rules file's species as of the built-in ones, whatever the file 
 15. A rules file that's wrong anywhere grows nothing. Standard output stays empty, one line on standard error says why, and the exit code is 2.
 16. `--share` changes no random pick. A garden that fits its heap without it has the same lists and picture with it, and never takes more words.
 17. No two plants share a word, and nor do two `graft` lines.
-18. Without `--share`, no twig is shared, and the command isn't slowed by it.
+18. Without `--share`, no twig is shared, and the command isn't slowed by it. With it, a twig that has a stem or a bud is never shared, even in the last season.
+19. A run with more seasons is the shorter run continued, however rare the grafts.
 
 ## Other rules that a user would notice
 - A full heap isn't an error, and the exit code is 0. A bad option exits with 2.

@@ -120,7 +120,7 @@ Every graft copies its twig, so with `--grafts 100` the default garden holds 633
 A plant's first graft of a twig copies it as usual. Its later grafts of that twig point at the copy, and take only the two to four words for the new cell and the stem's move. So one may fit where a copy wouldn't.
 
 - A twig is either of the usual two, or the list on one `graft` line. Two lines are two twigs, even if they read alike, and a graft of one symbol has none. Each plant has its own copies.
-- **A twig that can still grow isn't shared,** since its growth would show at all of its grafts. If it has a stem or a bud, each graft gets a copy as usual, unless the plant first gets that twig in the last season.
+- **A twig that can still grow isn't shared,** since its growth would show at all of its grafts. If it has a stem or a bud, each graft gets a copy as usual, even in the last season.
 - The random picks are the same. A garden that fits without `--share` has the same lists and picture with it, and never takes more words. `--show words` shows a shared twig's words once.
 - The report and `--walk` count each cell once. Two-word cells could be shared too, so that column is still twice the cells. The saving can therefore fall while the heap shrinks, as it does above from 45.9% to 45.2%: the cells that go are all packed ones.
 
@@ -209,6 +209,7 @@ Each rule's counts are checked to cover its words: a built-in one's by the build
 - That a species with a built-in one's angle and rules gives the same output, that grafts don't change other buds' picks, and that a plant is only left alone once it can't change.
 - With `--share`: which twigs are shared, that growth never changes a shared copy, so that it still reads as its twig, and that a garden which fits reads and looks the same and takes no more words. Gardens of any species are compared with themselves unshared, and with the version that rewrites text. test/share.sh runs the largest heap, and five million grafts of one huge twig.
 - That no depth or size overflows the stack or takes too long. test/own.sh runs five million levels in every view. slow/own_largest.sh, which is run by hand, fills the largest heap and tries a rule that's too large for it.
+- That a run with more seasons is the shorter run continued, word for word.
 - That growth stops at the first step that doesn't fit, and says that the heap filled.
 - That growing in limbs leaves the same words as growing a cell at a time.
 - The forecast of a garden's size, and so that a whole run reserves at most twice its garden's words for the heap.

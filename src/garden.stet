@@ -166,19 +166,13 @@ pub fn grow(plan: Plan, pace: Pace = Pace {}) -> Garden {
     invariant garden.has_its_beds(plan) and garden.is_tended_by(gardeners)
 
     reserve_ahead(edit garden.heap, garden.plants, plan.seasons - season + 1)
-    is_last_season = season == plan.seasons
     for bed in growing {
       invariant garden.has_its_plants()
         and garden.is_counted()
         and garden.heap.capacity == plan.words
       invariant garden.has_its_beds(plan) and garden.is_tended_by(gardeners)
 
-      gardeners[bed].tend(
-        edit garden.heap,
-        edit garden.plants[bed],
-        pace,
-        is_last_season,
-      ) catch heap.Full(_) {
+      gardeners[bed].tend(edit garden.heap, edit garden.plants[bed], pace) catch heap.Full(_) {
         garden.ending = :full_in_season(season)
         return garden
       }
@@ -268,7 +262,7 @@ fn Gardener.has_work(self) -> Bool {
   }
 }
 
-fn Gardener.tend(edit self, edit store: Heap, edit plant: Plant, pace: Pace, is_last_season: Bool) {
+fn Gardener.tend(edit self, edit store: Heap, edit plant: Plant, pace: Pace) {
   proved require store.has(plant.root) and @suits(plant.species, store)
 
   claim @suits(plant.species, store)
@@ -285,7 +279,7 @@ fn Gardener.tend(edit self, edit store: Heap, edit plant: Plant, pace: Pace, is_
   plant.untouched_from = store.used()
   match edit self {
     :built_in(gardener) => gardener.tend(edit store, plant.root, pace, edit plant.census)
-    :own(gardener) => gardener.tend(edit store, is_last_season, edit plant.census)
+    :own(gardener) => gardener.tend(edit store, edit plant.census)
   }
 }
 

@@ -65,8 +65,7 @@ fn plain_grow(plan: Plan, definitions: [Definition]) -> PlainGarden {
   var shoot_picks = List.filled_by(plan.species.size, bed => random.stream(plan.seed, 2 * bed))
   var graft_picks = List.filled_by(plan.species.size, bed => random.stream(plan.seed, 2 * bed + 1))
 
-  // The season in which each bed first had each of its twigs.
-  var first_seasons = Map<(Int, Int), Int>()
+  var twigs_had = Set<(Int, Int)>()  // By bed and number.
   for season in 1..=plan.seasons {
     for bed in 0..garden.texts.size {
       before = copy garden.texts[bed]
@@ -79,10 +78,9 @@ fn plain_grow(plan: Plan, definitions: [Definition]) -> PlainGarden {
             items: List<Text> = if own.is_empty() { ["[+++*]", "[---*]"] } else { own }
             number = graft_picks[bed].below(items.size)
             item = items[number]
-            is_reused = plan.shares_twigs
-              and first_seasons.get((bed, number)) is some(first)
-              and (first == plan.seasons or not item.bytes.any(byte => byte.is_letter()))
-            _ = first_seasons.get_or_insert((bed, number), season)
+            is_first = twigs_had.add((bed, number))
+            is_reused =
+              plan.shares_twigs and not is_first and not item.bytes.any(byte => byte.is_letter())
 
             // The new cell has a link unless it ends the list. A stem with none moves to a pair.
             is_last = before[at + 1] == ']'
@@ -314,13 +312,10 @@ test "a twig that grows does so at each of its grafts by itself" {
   }
 }
 
-test "a twig that could grow is only shared if its first copy has no season left" {
-  plan = Plan { species: [kind_with("A=FFF\ngraft [F*]")], seasons: 2, words: 999, grafts: 100.0 }
-  expect grow(plan).heap.used() == 21
-    and grow(Plan { ..plan, shares_twigs: true }).heap.used() == 17
-
-  longer = Plan { ..plan, seasons: 3 }
-  expect grow(Plan { ..longer, shares_twigs: true }).heap.words() == grow(longer).heap.words()
+test "a twig that can grow is never shared, however few seasons are left" {
+  kind = kind_with("A=FFF\nB=+\ngraft {each("[F*]", "[B*]")}")
+  plan = Plan { species: [kind], seasons: each(2, 3), words: 999, grafts: 100.0 }
+  expect grow(Plan { ..plan, shares_twigs: true }).heap.words() == grow(plan).heap.words()
 }
 
 // The longer run has just the words that the shorter one took, which stops it where that ended.

@@ -4,13 +4,9 @@ import ./census { Census }
 import ./cutting { Cutting }
 import ./heap { Cell, Heap }
 
-pub type Grafter {
-  pub readonly shares: Bool,
-  copies: Map<Size, Cell>,
-  growing: Set<Size>,  // The twigs whose first copies could grow, and so aren't shared.
-}
+pub type Grafter { pub readonly shares: Bool, copies: Map<Size, Cell> }
 
-pub fn Grafter.new(shares: Bool) -> Grafter { Grafter { shares, copies: Map(), growing: Set() } }
+pub fn Grafter.new(shares: Bool) -> Grafter { Grafter { shares, copies: Map() } }
 
 // Returns the copy that the next graft of this twig would hold, or none if it would make its own.
 pub fn Grafter.copy_of(self, number: Size) -> Cell? {
@@ -24,8 +20,8 @@ pub spec fn Grafter.suits(self, store: Heap) -> Bool {
   }
 }
 
-// Returns whether it made a copy. `can_grow` says whether growth may change one that's made now.
-// That would show at every graft that held it, so it's never shared.
+// Returns whether it made a copy. `can_grow` says whether the twig has a stem or a bud. Its growth
+// would show at every graft that held it, so it's never shared.
 pub fn Grafter.graft(
   edit self,
   number: Size,
@@ -60,10 +56,9 @@ pub fn Grafter.graft(
       and store.keeps_all_but(earlier, stem)
   }
 
-  // The next graft of this twig will hold the same list, unless the first copy could grow. No other
-  // twig is affected.
-  spec is_kept =
-    shared is not none or (old @shares and not can_grow and not (old @growing).has(number))
+  // The next graft of this twig will hold the same list, unless it can grow. No other twig is
+  // affected.
+  spec is_kept = shared is not none or (old @shares and not can_grow)
   claim if succeeds {
     if is_kept {
       @copy_of(number) is some(kept) and kept.address == root
@@ -85,8 +80,6 @@ pub fn Grafter.graft(
   }
 
   branch = twig.graft_onto(edit store, stem, edit counts)
-  if not @shares { return true }
-  if can_grow { @growing.add(number) }
-  if not @growing.has(number) { @copies[number] = branch }
+  if @shares and not can_grow { @copies[number] = branch }
   true
 }

@@ -156,7 +156,7 @@ pub fn OwnGardener.new(
 pub fn OwnGardener.has_work(self) -> Bool { not @sites.pins.is_empty() }
 
 // Gives the plant one season's growth. Fails with `heap.Full` at the first step that doesn't fit.
-pub fn OwnGardener.tend(edit self, edit store: Heap, is_last_season: Bool, edit counts: Census) {
+pub fn OwnGardener.tend(edit self, edit store: Heap, edit counts: Census) {
   proved require @refers_to(store)
 
   claim @suits((old self).species.value, store)
@@ -171,9 +171,7 @@ pub fn OwnGardener.tend(edit self, edit store: Heap, is_last_season: Bool, edit 
     cell = Cell.at(site.address())
     if site.label() == stem {
       @sites.pins.push(site)
-      if @graft_picks.chance(@graft_chance) {
-        @graft(edit store, cell, is_last_season, edit counts)
-      }
+      if @graft_picks.chance(@graft_chance) { @graft(edit store, cell, edit counts) }
     } else {
       @open(edit store, cell, site.label() == grafted_bud, edit counts)
     }
@@ -209,13 +207,7 @@ fn OwnGardener.open(
 }
 
 // A graft is read just after its stem, so its sites go there too.
-fn OwnGardener.graft(
-  edit self,
-  edit store: Heap,
-  stock: Cell,
-  is_last_season: Bool,
-  edit counts: Census,
-) {
+fn OwnGardener.graft(edit self, edit store: Heap, stock: Cell, edit counts: Census) {
   proved require store.has(stock) and @refers_to(store)
 
   claim @suits((old self).species.value, store)
@@ -232,7 +224,7 @@ fn OwnGardener.graft(
     :twig(twig) => {
       sprig = twig else fail heap.Full {}
       offset = store.used()
-      can_grow = not is_last_season and not sprig.sites.is_empty()
+      can_grow = not sprig.sites.is_empty()
       if @grafter.graft(number, sprig.cutting, can_grow, edit store, stock, edit counts) {
         @sites.add_copy(sprig, offset, true, proof_only(store))
       }

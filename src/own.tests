@@ -8,7 +8,7 @@ fn seasons_of(lines: Str) -> List<Text> {
   var gardener =
     OwnGardener(Frozen.of(kind), root, random.new(1), 1.0, random.new(2), Grafter(false))
   List.filled_by(3, _ => {
-    gardener.tend(edit store, false, edit counts)
+    gardener.tend(edit store, edit counts)
     var walked = Census {}
     walked.add_list(store, root)
     expect counts == walked and counts.words() == store.used()
