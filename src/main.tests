@@ -494,6 +494,23 @@ test "the seasons after the last bud has opened take no time" with scenarios {
   })
 }
 
+test "rare grafts keep their picks for the first hundred seasons" with scenarios {
+  options = "--seasons 100 --show nothing --walk --grafts 0.5"
+  expected = """
+    plant   cells  words  as two-word cells  saving
+    rope      311    373                622   40.0%
+    garden    311    373                622   40.0%
+
+    Tags: 146 next, 123 end, 22 linked, 20 moved.
+    Heap: 373 of 16,777,216 32-bit words used.
+    Walked: cells 311, forwarders 20, links 42.
+
+    """
+  with_tool(() => {
+    expect run_with_rules("species rope 0\nA=FA\n", options) == CommandResult { stdout: expected }
+  })
+}
+
 test "a wrong file is refused in one line, even for a species that isn't sown" with scenarios {
   (file, why) = each(
     (
