@@ -1,7 +1,7 @@
 import ./notation
 import ./reading
 import ./word
-import ./helpers { BuiltIns, MixedBeds, beds_of, definition_of, own_kind }
+import ./helpers { BuiltIns, MixedBeds, Sketch, beds_of, definition_of, own_kind }
 import ./rules_file { Definition }
 
 fn Garden.texts(self) -> List<Text> { @plants.map(plant => notation.text(@heap, plant.root)) }
@@ -50,6 +50,26 @@ test "a season only takes time for its buds, and for its stems if there are graf
   beds: Beds = List.filled(100_000, kind_with("A=*")) + [kind_with("A={rule}")]
   garden = grow(Plan { species: beds, seasons: 1 << 56, words: 1_200_001, grafts })
   expect garden.ending == :full_in_season(500_001) and garden.walk().cells() == 1_200_001
+}
+
+type Sketches = List<Sketch> where 1 <= it.size <= 4
+
+fn slow_beds(row: Sketches) -> Beds { row.map(sketch => own_kind(sketch.slow_definition())) }
+
+type Zeros = Int where 0 <= it <= 24
+
+// Returns a percentage that has this many zeros after its point, and then a 9.
+fn rare_grafts(zeros: Zeros) -> Percent { 0.9 * F64(0.1).powi(zeros) }
+
+// A small heap has room for few steps, so this only ends if nothing else takes time.
+test "a run only takes time for its buds and its grafts, however rare those are" (
+  row: Sketches,
+  words: Words,
+  zeros: Zeros,
+  seed: Int,
+) {
+  plan = Plan { species: slow_beds(row), seasons: 1 << 56, words, grafts: rare_grafts(zeros), seed }
+  expect_census_as_walked(grow(plan))
 }
 
 // The plain version rewrites text from left to right, and counts the words that it would take. In

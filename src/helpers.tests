@@ -64,6 +64,19 @@ pub fn Sketch.definition(self) -> Definition {
   definitions[0]
 }
 
+// Each rule keeps only its first bud, and has stems for the rest. So the plant may grow for many
+// seasons before it fills a heap, or else stop.
+pub fn Sketch.slow_definition(self) -> Definition {
+  var slow = @definition()
+  for edit rule in slow.rules {
+    first = rule.list.bytes.find_where(byte => species.is_bud(byte)) else continue
+    rest = rule.list[first + 1..].replace("A", "F").replace("B", "F").replace("Z", "F")
+    rule.list = "{rule.list[..first + 1]}{rest}"
+  }
+
+  slow
+}
+
 pub type Sown = built_in(Species) | own(Sketch)
 pub type MixedBeds = List<Sown> where it.size > 0
 
