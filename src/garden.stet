@@ -2,6 +2,7 @@
 // words. Only the item in the bud's cell changes, so growth moves nothing and leaves no garbage.
 // Grafts are the exception: each splices a new cell into a list that's already there.
 import random
+import ./calendar { Calendar }
 import ./census { Census, Meetings }
 import ./cutting { Cutting }
 import ./dice { Dice }
@@ -158,15 +159,15 @@ pub fn grow(plan: Plan, pace: Pace = Pace {}) -> Garden {
   var gardeners =
     List.filled_by(plan.species.size, bed => { Gardener(plan, pace, bed, garden.plants[bed].root) })
 
-  // The beds whose plants can still change. The others cost a season nothing.
-  var growing = List.filled_by(plan.species.size, bed => bed)
-  for season in 1..=plan.seasons {
+  var calendar = Calendar(plan.species.size)
+  while calendar.season <= plan.seasons and not calendar.due.is_empty() {
     // The prover can do without this, but only by a long search.
     invariant garden.has_its_plants() and garden.is_counted() and garden.heap.capacity == plan.words
     invariant garden.has_its_beds(plan) and garden.is_tended_by(gardeners)
 
+    season = calendar.season
     reserve_ahead(edit garden.heap, garden.plants, plan.seasons - season + 1)
-    for bed in growing {
+    for bed in calendar.due {
       invariant garden.has_its_plants()
         and garden.is_counted()
         and garden.heap.capacity == plan.words
@@ -178,8 +179,7 @@ pub fn grow(plan: Plan, pace: Pace = Pace {}) -> Garden {
       }
     }
 
-    growing.retain(bed => gardeners[bed].has_work())
-    if growing.is_empty() { break }
+    calendar.advance(bed => gardeners[bed].rest())
   }
 
   garden
@@ -255,10 +255,11 @@ spec fn Gardener.suits(self, kind: Kind, store: Heap) -> Bool {
   }
 }
 
-fn Gardener.has_work(self) -> Bool {
+// Returns how many seasons it can now miss, or none if its plant will never change.
+fn Gardener.rest(self) -> Size? {
   match self {
-    :built_in(_) => true  // Each of its rules has buds.
-    :own(gardener) => gardener.has_work()
+    :built_in(_) => 0  // Each of its rules has buds.
+    :own(gardener) => gardener.rest()
   }
 }
 

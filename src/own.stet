@@ -152,8 +152,10 @@ pub fn OwnGardener.new(
   OwnGardener { species: kind, shoot_picks, graft_chance, graft_picks, grafter, sites }
 }
 
-// Whether the plant has a bud, or a stem that may be grafted.
-pub fn OwnGardener.has_work(self) -> Bool { not @sites.pins.is_empty() }
+// Returns how many seasons it can now miss, or none if the plant will never change.
+pub fn OwnGardener.rest(self) -> Size? {
+  if @sites.pins.is_empty() { none } else { 0 }
+}
 
 // Gives the plant one season's growth. Fails with `heap.Full` at the first step that doesn't fit.
 pub fn OwnGardener.tend(edit self, edit store: Heap, edit counts: Census) {
