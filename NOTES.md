@@ -19,17 +19,19 @@ These hold of a rules file's species as of the built-in ones, whatever the file 
 11. A species that's written with a built-in one's angle and rules, in their order, grows just as that one would in its bed. Only the name differs in any output, with the padding for it.
 12. Grafts never change which rules a plant's other buds pick.
 13. No rules file makes the program crash, unless its garden outgrows the machine's memory. Plants and rules may nest to any depth.
-14. A season's time follows the buds that open in it, and the stems too if there are grafts. Once nothing in the garden can change, the remaining seasons take no time.
+14. Time follows the buds that open and the grafts that are made, however rare those are. Stems that are passed over, and seasons in which nothing happens to a plant, only take time in the first 100 seasons or with `--grafts` of 1 or more.
 15. A rules file that's wrong anywhere grows nothing. Standard output stays empty, one line on standard error says why, and the exit code is 2.
 16. `--share` changes no random pick. A garden that fits its heap without it has the same lists and picture with it, and never takes more words.
 17. No two plants share a word, and nor do two `graft` lines.
 18. Without `--share`, no twig is shared, and the command isn't slowed by it. With it, a twig that has a stem or a bud is never shared, even in the last season.
 19. A run with more seasons is the shorter run continued, however rare the grafts.
+20. Each stem has the given chance of a graft in every season, independently, however small that chance is. The same options grow the same garden.
 
 ## Other rules that a user would notice
 - A full heap isn't an error, and the exit code is 0. A bad option exits with 2.
 - If output can't be written, as on a full disk, printing stops there, and the command says why and exits with 1. A closed pipe ends it quietly, with 141.
 - Growth stops at the first seed, bud or graft that doesn't fit, however large it is, and even if a smaller one would. Plants are tended from left to right, each in the order that it's read.
+- With `--grafts` under 1, from season 101 on, a plant's grafts come after its buds in each season. The buds that come with those grafts, and all that grow from them, open after the plant's other buds, in the order of their grafts.
 - A seed that doesn't fit isn't sown, and is left out of the picture and the report.
 - A plant's shape depends on its species, its place in the row and `--seed`. Until the heap fills, grafts only add their own cells to it, and what grows from those.
 - The program grafts stems picked at random. A graft splices in one new cell, which holds a flowering twig or one of its species' `graft` items, after the stem. Opening a bud only changes what its cell holds, so it isn't a graft.

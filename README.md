@@ -109,7 +109,11 @@ Heap: 20 of 16,777,216 32-bit words used.
 
 ### What they cost
 
-These plants grow on one core, from a list of their buds, and of their stems if there are grafts (src/own.stet). So a season's time follows those, and a plant that can't change takes none. `A=FA` with `--grafts 0` reaches ten million cells, five million lists deep, in under a second in any view. With grafts, each stem takes up to 10 ns in each season.
+These plants grow on one core, from a list of their buds, and of their stems if there are grafts (src/own.stet). Their time follows the buds that open and the grafts that are made. `A=FA` with `--grafts 0` reaches ten million cells, five million lists deep, in under a second in any view, and it grows as many in about a second with grafts of any rarity.
+
+- Each stem is tried in each season, which takes up to 10 ns. With `--grafts` of 1 or more, that's about a hundred tries for a graft at worst.
+- With `--grafts` under 1, that only goes on for the first 100 seasons. Ten million cells that are all stems by then can spend a few seconds on them.
+- After those, the plant draws how many tries will miss before its next graft (src/countdown.stet). Each stem has the same chance as before, however small. The stems that are passed over take no time, and nor do the seasons in which nothing happens to the plant (src/calendar.stet).
 
 The picture reads every cell and draws every stem, so millions of different stems that each cross a 1,000-character picture can take 20 s or more. Memory follows the garden, but with the scratch space it can be four or five times the heap's words.
 

@@ -159,6 +159,8 @@ pub fn grow(plan: Plan, pace: Pace = Pace {}) -> Garden {
   var gardeners =
     List.filled_by(plan.species.size, bed => { Gardener(plan, pace, bed, garden.plants[bed].root) })
 
+  // A rules file's plant may slow down or stop at any time, so its garden has no forecast.
+  has_forecast = plan.species.all(kind => kind is :built_in(_))
   var calendar = Calendar(plan.species.size)
   while calendar.season <= plan.seasons and not calendar.due.is_empty() {
     // The prover can do without this, but only by a long search.
@@ -166,14 +168,22 @@ pub fn grow(plan: Plan, pace: Pace = Pace {}) -> Garden {
     invariant garden.has_its_beds(plan) and garden.is_tended_by(gardeners)
 
     season = calendar.season
-    reserve_ahead(edit garden.heap, garden.plants, plan.seasons - season + 1)
+    if has_forecast {
+      reserve_ahead(edit garden.heap, garden.plants, plan.seasons - season + 1)
+    }
+
     for bed in calendar.due {
       invariant garden.has_its_plants()
         and garden.is_counted()
         and garden.heap.capacity == plan.words
       invariant garden.has_its_beds(plan) and garden.is_tended_by(gardeners)
 
-      gardeners[bed].tend(edit garden.heap, edit garden.plants[bed], pace) catch heap.Full(_) {
+      gardeners[bed].tend(
+        edit garden.heap,
+        edit garden.plants[bed],
+        pace,
+        season,
+      ) catch heap.Full(_) {
         garden.ending = :full_in_season(season)
         return garden
       }
@@ -195,10 +205,9 @@ const least_words_to_forecast = 1 << 14
 fn reserve_ahead(edit store: Heap, plants: [Plant], seasons: Size) {
   if store.used() < least_words_to_forecast { return }
 
-  // A rules file's plant may slow down or stop at any time, so its garden has no forecast.
   var forecast = 0.0
   for plant in plants {
-    :built_in(kind) = plant.species else return
+    :built_in(kind) = plant.species else panic("only built-in species have a forecast")
     forecast += shoots.rules(kind).forecast(plant.census.words(), seasons)
   }
 
@@ -256,14 +265,14 @@ spec fn Gardener.suits(self, kind: Kind, store: Heap) -> Bool {
 }
 
 // Returns how many seasons it can now miss, or none if its plant will never change.
-fn Gardener.rest(self) -> Size? {
-  match self {
+fn Gardener.rest(edit self) -> Size? {
+  match edit self {
     :built_in(_) => 0  // Each of its rules has buds.
     :own(gardener) => gardener.rest()
   }
 }
 
-fn Gardener.tend(edit self, edit store: Heap, edit plant: Plant, pace: Pace) {
+fn Gardener.tend(edit self, edit store: Heap, edit plant: Plant, pace: Pace, season: Int) {
   proved require store.has(plant.root) and @suits(plant.species, store)
 
   claim @suits(plant.species, store)
@@ -280,7 +289,7 @@ fn Gardener.tend(edit self, edit store: Heap, edit plant: Plant, pace: Pace) {
   plant.untouched_from = store.used()
   match edit self {
     :built_in(gardener) => gardener.tend(edit store, plant.root, pace, edit plant.census)
-    :own(gardener) => gardener.tend(edit store, edit plant.census)
+    :own(gardener) => gardener.tend(edit store, season, edit plant.census)
   }
 }
 

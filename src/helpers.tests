@@ -100,3 +100,9 @@ pub fn panic_of(action: concurrent fn()) -> Text? {
   tasks.isolated(action) catch _ { return runtime.last_stop()?.message }
   none
 }
+
+// Expects the hits to be within five standard deviations of what that chance gives on average.
+pub fn expect_share(hits: Int, tries: Int, chance: F64) {
+  mean = F64(tries) * chance
+  expect (F64(hits) - mean).abs() <= 5.0 * (mean * (1.0 - chance)).sqrt()
+}

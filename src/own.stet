@@ -3,6 +3,7 @@
 // isn't walked each season either: its gardener keeps a list of the cells that can change.
 import random { Rng }
 import ./census { Census }
+import ./countdown { Countdown }
 import ./cutting { Cutting }
 import ./grafter { Grafter }
 import ./heap { Cell, Heap }
@@ -93,7 +94,7 @@ fn label_of(atom: u8) -> Label? {
   }
 }
 
-// The sites of a plant, in the order that they're read.
+// The sites of a plant, in the order that they're tended.
 type Sites {
   pins: List<Pin> = [],
   has_stems: Bool,  // Without grafts a stem never changes, so it's left out.
@@ -118,6 +119,11 @@ fn Sites.add_copy(edit self, sprig: Sprig, offset: Size, is_grafted: Bool, store
   }
 }
 
+// From this season on, grafts with less than this chance are picked by a countdown. No built-in
+// plant lives so long. With a higher chance, a graft comes in about every hundred tries at worst.
+const first_countdown_season = 101
+const rare_chance = 0.01
+
 // Looks after one plant. It makes the same draws as a built-in plant's gardener would, and grafted
 // buds take theirs from the grafts' generator, so that they don't change any other bud's.
 pub type OwnGardener {
@@ -128,6 +134,9 @@ pub type OwnGardener {
   grafter: Grafter,
   sites: Sites,
   spare: List<Pin> = [],  // An empty list, which is kept for its memory.
+  has_rare_grafts: Bool,
+  countdown: Countdown,
+  counted_stems: List<Pin> = [],  // The countdown's, which are no longer among the sites.
 }
   claim @spare.is_empty()
 
@@ -137,7 +146,7 @@ pub spec fn OwnGardener.suits(self, kind: OwnSpecies, store: Heap) -> Bool {
 }
 
 spec fn OwnGardener.refers_to(self, store: Heap) -> Bool {
-  are_cells_of(@sites.pins, store) and @grafter.suits(store)
+  are_cells_of(@sites.pins, store) and are_cells_of(@counted_stems, store) and @grafter.suits(store)
 }
 
 pub fn OwnGardener.new(
@@ -149,16 +158,28 @@ pub fn OwnGardener.new(
   take grafter: Grafter,
 ) -> OwnGardener {
   sites = Sites { pins: [Pin.at(seed.address, bud)], has_stems: graft_chance > 0.0 }
-  OwnGardener { species: kind, shoot_picks, graft_chance, graft_picks, grafter, sites }
+  OwnGardener {
+    species: kind,
+    shoot_picks,
+    graft_chance,
+    graft_picks,
+    grafter,
+    sites,
+    has_rare_grafts: 0.0 < graft_chance < rare_chance,
+    countdown: Countdown(graft_chance),
+  }
 }
 
-// Returns how many seasons it can now miss, or none if the plant will never change.
-pub fn OwnGardener.rest(self) -> Size? {
-  if @sites.pins.is_empty() { none } else { 0 }
+// Passes over the coming seasons in which nothing would happen to the plant, so it mustn't be
+// tended in those. Returns how many there are, or none if it will never change.
+pub fn OwnGardener.rest(edit self) -> Size? {
+  if not @sites.pins.is_empty() { return 0 }
+  if @counted_stems.is_empty() { return none }
+  @countdown.skip_seasons(@counted_stems.size)
 }
 
 // Gives the plant one season's growth. Fails with `heap.Full` at the first step that doesn't fit.
-pub fn OwnGardener.tend(edit self, edit store: Heap, edit counts: Census) {
+pub inline fn OwnGardener.tend(edit self, edit store: Heap, season: Int, edit counts: Census) {
   proved require @refers_to(store)
 
   claim @suits((old self).species.value, store)
@@ -166,21 +187,73 @@ pub fn OwnGardener.tend(edit self, edit store: Heap, edit counts: Census) {
   claim if fails { @species.may_need_over(store.capacity - store.used()) }
   claim counts.uncounted(store) == old counts.uncounted(store)
 
-  var due = replace(edit @sites.pins, @spare.take())
-  for site in due {
+  if season >= first_countdown_season and @has_rare_grafts {
+    if season == first_countdown_season { @countdown.start(edit @graft_picks) }
+    @tend_by_countdown(edit store, edit counts)
+  } else {
+    @tend_sites(edit store, edit counts)
+  }
+}
+
+fn OwnGardener.tend_sites(edit self, edit store: Heap, edit counts: Census) {
+  proved require @refers_to(store)
+
+  claim @suits((old self).species.value, store)
+  claim store.capacity == old store.capacity and store.has_grown_from(old store, species.buds)
+  claim if fails { @species.may_need_over(store.capacity - store.used()) }
+  claim counts.uncounted(store) == old counts.uncounted(store)
+
+  var due = replace(edit @sites.pins, @spare.take()), at = 0
+  while at < due.size {
     invariant store.capacity == old store.capacity and store.has_grown_from(old store, species.buds)
 
+    // Most stems miss, so this is a loop of its own, which stays in registers.
+    while at < due.size and due[at].label() == stem and not @graft_picks.chance(@graft_chance) {
+      @sites.pins.push(due[at])
+      at += 1
+    }
+
+    site = due.get(at) else break
     cell = Cell.at(site.address())
     if site.label() == stem {
       @sites.pins.push(site)
-      if @graft_picks.chance(@graft_chance) { @graft(edit store, cell, edit counts) }
+      @graft(edit store, cell, edit counts)
     } else {
       @open(edit store, cell, site.label() == grafted_bud, edit counts)
     }
+
+    at += 1
   }
 
   due.clear()
   @spare = due
+}
+
+// Moves the stems out of the sites, opens the buds that are left, and then makes the grafts. A new
+// stem stays among the sites until the next season, so it isn't tried in the one that it grew in.
+fn OwnGardener.tend_by_countdown(edit self, edit store: Heap, edit counts: Census) {
+  proved require @refers_to(store)
+
+  claim @suits((old self).species.value, store)
+  claim store.capacity == old store.capacity and store.has_grown_from(old store, species.buds)
+  claim if fails { @species.may_need_over(store.capacity - store.used()) }
+  claim counts.uncounted(store) == old counts.uncounted(store)
+
+  for site in @sites.pins {
+    if site.label() == stem { @counted_stems.push(site) }
+  }
+
+  @sites.pins.retain(site => site.label() != stem)
+  @tend_sites(edit store, edit counts)
+
+  var untried = 0
+  loop {
+    invariant store.capacity == old store.capacity and store.has_grown_from(old store, species.buds)
+
+    hit = @countdown.next_hit(untried, @counted_stems.size, edit @graft_picks) else return
+    @graft(edit store, Cell.at(@counted_stems[hit].address()), edit counts)
+    untried = hit + 1
+  }
 }
 
 fn OwnGardener.open(
@@ -208,7 +281,7 @@ fn OwnGardener.open(
   @sites.add_copy(sprig, offset, is_grafted, proof_only(store))
 }
 
-// A graft is read just after its stem, so its sites go there too.
+// A graft's sites come next. That's where they're read, unless a countdown picked the stem.
 fn OwnGardener.graft(edit self, edit store: Heap, stock: Cell, edit counts: Census) {
   proved require store.has(stock) and @refers_to(store)
 

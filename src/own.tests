@@ -2,13 +2,28 @@ import ./notation
 
 // Returns a plant's text after each of three seasons, in which every stem is grafted.
 fn seasons_of(lines: Str) -> List<Text> {
-  kind = OwnSpecies(rules_file.parse("species ivy 30\n{lines}")[0])
-  var store = Heap.new(999), counts = Census { end: 1 }
+  grafted_texts(rules_file.parse("species ivy 30\n{lines}")[0], 3)
+}
+
+// From `countdown_season` on, it's a countdown that picks every stem.
+fn grafted_texts(
+  definition: Definition,
+  seasons: Size,
+  countdown_season: Int? = none,
+) -> List<Text> {
+  kind = OwnSpecies(definition)
+  var store = Heap.new(99_999), counts = Census { end: 1 }
   root = store.pack([:atom('A')])
   var gardener =
     OwnGardener(Frozen.of(kind), root, random.new(1), 1.0, random.new(2), Grafter(false))
-  List.filled_by(3, _ => {
-    gardener.tend(edit store, edit counts)
+  List.filled_by(seasons, done => {
+    if countdown_season is some(first) and done + 1 >= first {
+      gardener.countdown.start(edit gardener.graft_picks)
+      gardener.tend_by_countdown(edit store, edit counts)
+    } else {
+      gardener.tend(edit store, done + 1, edit counts)
+    }
+
     var walked = Census {}
     walked.add_list(store, root)
     expect counts == walked and counts.words() == store.used()
@@ -26,4 +41,12 @@ test seasons_of {
 
 test "with no graft lines, a stem gets the usual twigs" {
   expect seasons_of("A=F")[2].replace("-", "+") == "[F[+++*][+++*]]"
+}
+
+test "a countdown tries each stem once in each season, from the one after it grew" {
+  // The grafts and their buds are given no choice, since their picks may differ.
+  rules = each("A=F", "A=FA", "A=F[+A]AF\nA=-A\nA=F")
+  graft = each("*", "F", "B", "[+*]", "[F+B]")
+  definition = rules_file.parse("species ivy 30\n{rules}\nB=F-B\ngraft {graft}")[0]
+  expect grafted_texts(definition, 6, each(1..=4)) == grafted_texts(definition, 6)
 }
