@@ -9,7 +9,7 @@ test "a wait is as long as it would be if each try were made" {
   for hits_expected in [0.01, 0.1, 0.5, 1.0, 2.0, 5.0] {
     tries = (hits_expected / chance).ceil()
     all_miss = (tries * (-chance).log1p()).exp()
-    expect_share(waits.count(wait => wait >= tries), draws, all_miss)
+    expect_share(waits.count(wait => wait >= tries), F64(draws), all_miss)
   }
 }
 
@@ -18,7 +18,7 @@ test "no stem is favored, however long the wait" {
   var picks = random.new(2)
   hits = List.filled_by(draws, _ => draw_misses(chance, edit picks) % stems)
   for stem in 0..stems {
-    expect_share(hits.count(hit => hit == stem), draws, 1.0 / F64(stems))
+    expect_share(hits.count(hit => hit == stem), F64(draws), 1.0 / F64(stems))
   }
 }
 

@@ -1,7 +1,7 @@
 import ./notation
 import ./reading
 import ./word
-import ./helpers { BuiltIns, MixedBeds, Sketch, beds_of, definition_of, own_kind }
+import ./helpers { BuiltIns, MixedBeds, Sketch, beds_of, definition_of, expect_share, own_kind }
 import ./rules_file { Definition }
 
 fn Garden.texts(self) -> List<Text> { @plants.map(plant => notation.text(@heap, plant.root)) }
@@ -236,6 +236,75 @@ test "a garden of any species reads as rewritten text, given the same grafts" (
   }
 }
 
+test "a slow garden reads as rewritten text for 100 seasons, or more if grafts aren't rare" (
+  row: Sketches,
+  words: Words,
+  seed: Int,
+) {
+  (grafts, seasons) = each((0.99, 100), (0.1, 100), (1.0, 130))
+  plan = Plan { species: slow_beds(row), seasons, words, grafts, seed }
+  expect_same_as_plain(plan, row.map(sketch => sketch.slow_definition()))
+}
+
+// Returns how many blossoms follow each stem.
+fn grafts_by_stem(plant: Str) -> List<Int> {
+  plant.split('F').list()[1..].map(after => after.count("*"))
+}
+
+test "each stem has its chance in every season, whatever the others get and however rare it is" {
+  (grafts, seasons) = each((0.9, 300), (0.001, 200_000), (1e-14, 2 * Int(10).pow(16)))
+  kind = kind_with("A=FF[+FF]FFFF\ngraft *")
+  plan = Plan { species: List.filled(500, kind), seasons, words: 99_999, grafts }
+  plants = grow(plan).texts().map(text => grafts_by_stem(text))
+  (tries, chance) = (F64(seasons - 1), grafts / 100.0)
+  never_grafted = (tries * (-chance).log1p()).exp()
+  for stem in 0..8 {
+    expect_share(plants.sum(counts => counts[stem]), 500.0 * tries, chance)
+    expect_share(plants.count(counts => counts[stem] == 0), 500.0, never_grafted)
+    neither = plants.count(counts => counts[stem] + counts[(stem + 1) % 8] == 0)
+    expect_share(neither, 500.0, never_grafted * never_grafted)
+  }
+}
+
+test "a stem that grows late has the same chance in each season that's left" {
+  plan = Plan { species: [kind_with("A=FA\ngraft *")], seasons: 5000, words: 999_999, grafts: 0.1 }
+  counts = grafts_by_stem(grow(plan).texts()[0])
+  for first in 0..5000 by 500 {
+    tries = List.filled_by(500, k => 4999 - (first + k)).sum()
+    expect_share(counts[first..first + 500].sum(), F64(tries), 0.001)
+  }
+}
+
+// The plain version tends every bed in every season.
+fn grow_without_rests(plan: Plan) -> Garden {
+  var garden = grow(Plan { ..plan, seasons: 0 })
+  if garden.ending != :grown { return garden }
+
+  var gardeners =
+    List.filled_by(plan.species.size, bed => Gardener(plan, Pace {}, bed, garden.plants[bed].root))
+  for season in 1..=plan.seasons {
+    for bed, edit gardener in gardeners {
+      gardener.tend(edit garden.heap, edit garden.plants[bed], Pace {}, season) catch _ {
+        garden.ending = :full_in_season(season)
+        return garden
+      }
+    }
+  }
+
+  garden
+}
+
+test "passing over the seasons in which nothing happens changes no word" (
+  row: Sketches,
+  words: Words,
+  seed: Int,
+) {
+  beds: Beds = [kind_with("A=FF")] + slow_beds(row) + [kind_with("A=F\nB=F+\ngraft B\ngraft *")]
+  plan = Plan { species: beds, seasons: 2000, words, grafts: each(0.9, 0.05), seed }
+  (fast, plain) = (grow(plan), grow_without_rests(plan))
+  expect fast.heap.words() == plain.heap.words() and fast.ending == plain.ending
+}
+
 // Its steps are of many sizes, and its grafts have stems and buds of their own.
 const bramble = """
   species bramble 20
@@ -365,15 +434,41 @@ test "a run with more seasons is the shorter run continued" (
   }
 }
 
-test "grafted buds don't change which rules the other buds pick" (grafts: Percent, seed: Int) {
-  // All that's grafted, and all that grows from it, is made of symbols that the rest doesn't have.
-  kind = kind_with("A=F+A\nA=AF-A\nY=*\nY=1Y\nY=Y2Y\ngraft Y\ngraft [3Y]")
-  plan = Plan { species: [kind], seasons: 7, words: 99_999, seed }
+test "with rare grafts too, a longer run continues a shorter one, and sharing does no harm" (
+  row: Sketches,
+  more_seasons: u16,
+  zeros: Zeros,
+  seed: Int,
+) {
+  // This many seasons give each stem about one graft, if a run can be so long.
+  grafts = rare_grafts(zeros)
+  about_one = (100.0 / grafts).to_int_clamped(0, 1 << 55)
+  for seasons in [99, 100, 101, about_one, about_one + 1] {
+    plan = Plan { species: slow_beds(row), seasons, words: 3000, grafts, seed }
+    expect_continued(plan, 1 + Int(more_seasons))
+    expect_continued(Plan { ..plan, shares_twigs: true }, 1 + Int(more_seasons))
+    expect_sharing_does_no_harm(plan)
+  }
+}
+
+// All that's grafted, and all that grows from it, has to be made of symbols that the rest doesn't
+// have.
+fn expect_same_other_picks(plan: Plan, grafts: Percent) {
   [plain, grafted] = [plan, Plan { ..plan, grafts }].map(sown => {
     grow(sown).texts()[0].bytes.filter(letter => letter is 'A' | 'F' | '+' | '-')
   }) else panic("there are two plans")
 
   expect grafted == plain
+}
+
+test "grafted buds don't change which rules the other buds pick" (grafts: Percent, seed: Int) {
+  kind = kind_with("A=F+A\nA=AF-A\nY=*\nY=1Y\nY=Y2Y\ngraft Y\ngraft [3Y]")
+  expect_same_other_picks(Plan { species: [kind], seasons: 7, words: 99_999, seed }, grafts)
+}
+
+test "nor do rare grafts, however late they come" (seed: Int) {
+  kind = kind_with("A=BB\nB=F+B\nB=BF-\nY=*\nY=1Y\ngraft Y\ngraft [3Y]")
+  expect_same_other_picks(Plan { species: [kind], seasons: 200, words: 99_999, seed }, 0.5)
 }
 
 test "grafts add twigs to a plant, and change nothing else" {

@@ -102,7 +102,7 @@ pub fn panic_of(action: concurrent fn()) -> Text? {
 }
 
 // Expects the hits to be within five standard deviations of what that chance gives on average.
-pub fn expect_share(hits: Int, tries: Int, chance: F64) {
-  mean = F64(tries) * chance
+pub fn expect_share(hits: Int, tries: F64, chance: F64) {
+  mean = tries * chance
   expect (F64(hits) - mean).abs() <= 5.0 * (mean * (1.0 - chance)).sqrt()
 }

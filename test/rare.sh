@@ -26,3 +26,9 @@ The heap filled in season 5250000, so growth stopped. Every plant is intact.
 Cells held: 10,499,999, where two-word cells would allow 5,250,000.
 Walked: cells 10,499,999, forwarders 0, links 0.
 END
+
+# It takes seconds for 20,000 poles too, though each has a graft only once in a trillion seasons.
+printf 'species pole 0\nA=F\n' > own.txt
+timeout 20 "$PROGRAM" --rules own.txt $(yes pole | head -n 20000) --seasons 72057594037927936 \
+  --words 10500000 --grafts 0.0000000001 --show nothing --walk > out
+grep -q '^The heap filled in season' out || { tail out; exit 1; }
