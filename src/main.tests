@@ -441,6 +441,62 @@ test "a file's species grow beside built-in ones" with scenarios {
   })
 }
 
+test "a plant of short stems is scaled to its bed" with scenarios {
+  file = "species big 25\nA=B\nB=F[+7B][-7B]\nspecies small 25\nA=555555B\nB=F[+7B][-7B]\n"
+  expected = """
+            ⢀⣠⣴⣾⣿⣿⣿⣿⣿⣿⣷⣦⣄⡀                ⢀⣠⣴⣾⣿⣿⣿⣿⣿⣿⣷⣦⣄⡀
+          ⢀⣴⣿⣿⣿⠟⢿⡟⡷⢾⢻⡿⠻⣿⣿⣿⣦⡀            ⢀⣴⣿⣿⣿⠟⢿⡟⡷⢾⢻⡿⠻⣿⣿⣿⣦⡀
+          ⢸⣿⣛⣢⣘⢆ ⢳⠁⠈⡞ ⡰⣃⣔⣛⣿⡇            ⢸⣿⣛⣢⣘⢆ ⢳⠁⠈⡞ ⡰⣃⣔⣛⣿⡇
+          ⠸⣿⡋  ⠉⠒⢼  ⡧⠒⠉  ⢙⣿⠇            ⠸⣿⡋  ⠉⠒⢼  ⡧⠒⠉  ⢙⣿⠇
+                 ⠘⢄⡠⠃                          ⠘⢄⡠⠃
+                  ⠈⡇                            ⠈⡇
+                   ⡇                             ⡇
+                   ⡇                             ⡇
+    ▔▔▔▔▔▔▔▔▔▔▔▔▔▔▔▔▔▔▔▔▔▔▔▔▔▔▔▔▔▔▔▔▔▔▔▔▔▔▔▔▔▔▔▔▔▔▔▔▔▔▔▔▔▔▔▔▔▔▔▔
+    plant    cells   words  as two-word cells  saving
+    big     18,425  18,425             36,850   50.0%
+    small   18,431  18,431             36,862   50.0%
+    garden  36,856  36,856             73,712   50.0%
+
+    Tags: 24,570 next, 12,286 end, 0 linked, 0 moved.
+    Heap: 36,856 of 16,777,216 32-bit words used.
+
+    """
+  with_tool(() => {
+    expect run_with_rules(file, "--grafts 0 --seasons 12 --height 8 --width 60")
+      == CommandResult { stdout: expected }
+  })
+}
+
+test "a short plant is drawn no wider than one of full length would be" with scenarios {
+  file = "species bush 25\nA=5F[+A][-A]\nspecies stick 30\nA=555F\n"
+  expected = """
+      ⢠ ⠘⡼✿  ⢣✿ ⡄
+     ⠈✿⠱⢄⣇✿ ✿⣸⡠⠎✿⠁
+       ✿⠉⢣   ⡜⠉✿
+       ✿  ⢣ ⡜  ✿     ✿⠉⠉⠉⠉⢹⠉⠉⠉⠉✿
+       ⠈⠉⠑⠒⢻⠒⠊⠉⠁          ⢸
+           ⢸              ⢸
+           ⢸              ⢸
+           ⢸              ⢸
+           ⢸              ⢸
+           ⢸              ⢸
+    ▔▔▔▔▔▔▔▔▔▔▔▔▔▔▔▔▔▔▔▔▔▔▔▔▔▔▔▔▔▔
+    plant   cells  words  as two-word cells  saving
+    bush      176    201                352   42.8%
+    stick      20     24                 40   40.0%
+    garden    196    225                392   42.6%
+
+    Tags: 113 next, 62 end, 13 linked, 8 moved.
+    Heap: 225 of 16,777,216 32-bit words used.
+
+    """
+  with_tool(() => {
+    expect run_with_rules(file, "--grafts 100 --seasons 4 --height 10 --width 30")
+      == CommandResult { stdout: expected }
+  })
+}
+
 test "growth stops at the first step that doesn't fit, however large" with scenarios {
   file = """
     species comb 90
