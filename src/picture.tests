@@ -1,7 +1,7 @@
 import ./garden { Plan }
 import ./notation
 import ./rules_file
-import ./helpers { BuiltIns, MixedBeds, beds_of, own_kind }
+import ./helpers { BuiltIns, MixedBeds, Sketch, beds_of, own_kind }
 
 // A pine turns by 25 degrees.
 fn draw_pine(list: Str, style: Style) -> Text {
@@ -44,6 +44,52 @@ test "a picture fits the size that was asked for" (
   expect drawn.lines().size <= rows + 1  // The last line is the ground.
   expect drawn.lines().all(line => line.char_count() <= columns)
   expect (drawn.lines().size > 1) == (words > 0)
+}
+
+fn grow_sketch(sketch: Sketch, seasons: Seasons) -> Garden {
+  garden.grow(Plan { species: [own_kind(sketch.definition())], seasons, words: 2000, grafts: 20.0 })
+}
+
+// Returns the same plant, but with these digits before it.
+fn shortened(grown: Garden, digits: Str) -> Garden {
+  plant = grown.plants[0]
+  (store, root) = notation.packed("{digits}{notation.text(grown.heap, plant.root)}")
+  Garden { heap: store, plants: [Plant { species: plant.species, root }], ending: :grown }
+}
+
+type Halvings = Int where 1 <= it <= 500
+
+// Halving a length never rounds it.
+test "shortening a whole plant doesn't change its picture" (
+  sketch: Sketch,
+  seasons: Seasons,
+  halvings: Halvings,
+  columns: SmallSpan,
+  rows: SmallSpan,
+) {
+  grown = grow_sketch(sketch, seasons)
+  style = Style { columns, rows, in_color: true }
+  expect text(shortened(grown, "5".repeat(halvings)), style) == text(grown, style)
+}
+
+type Tenths = Int where 1 <= it <= 9
+type Shortenings = List<Tenths> where it.size <= 200
+
+test "a plant with any stem or blossom reaches across most of a square bed" (
+  sketch: Sketch,
+  seasons: Seasons,
+  shortenings: Shortenings,
+) {
+  grown = shortened(grow_sketch(sketch, seasons), shortenings.map(tenths => "{tenths}").join(""))
+  if not notation.text(grown.heap, grown.plants[0].root).bytes.any(byte => byte is 'F' | '*') {
+    return
+  }
+
+  // The least is one slanting line, which goes 0.7 of the way across and up.
+  drawn = text(grown, Style { columns: 41, rows: 20 })
+  rows = drawn.lines().filter(row => not row.starts_with("▔"))
+  left = rows.map(row => row.size - row.trim_start().size).min() else panic("something is drawn")
+  expect rows.size >= 14 or rows.any(row => row.char_count() - left >= 28)
 }
 
 // Checks one list of a rule, and those inside it, given that each bud keeps within the reach.
