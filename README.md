@@ -115,7 +115,9 @@ These plants grow on one core, from a list of their buds, and of their stems if 
 - With `--grafts` under 1, that only goes on for the first 100 seasons. Ten million cells that are all stems by then can spend a few seconds on them.
 - After those, the plant draws how many tries will miss before its next graft (src/countdown.stet). Each stem has the same chance as before, however small. The stems that are passed over take no time, and nor do the seasons in which nothing happens to the plant (src/calendar.stet).
 
-The picture reads every cell and draws every stem, so millions of different stems that each cross a 1,000-character picture can take 20 s or more. Memory follows the garden, but with the scratch space it can be four or five times the heap's words.
+Each plant is scaled to its bed, so shortening a whole plant doesn't change its picture, apart from rounding. That holds until its longest stem or stalk is 10^-300 of a full stem, as after 300 `1`s. A plant that's shorter still shrinks to a dot.
+
+The picture reads every cell and draws every stem, so millions of different stems that each cross a 1,000-character picture can take 20 s or more. Memory follows the garden, but with the scratch space it can be up to about six times the heap's words.
 
 ## Sharing twigs
 
@@ -220,4 +222,5 @@ Each rule's counts are checked to cover its words: a built-in one's by the build
 - The forecast of a garden's size, and so that a whole run reserves at most twice its garden's words for the heap.
 - That every cell can be reached from a plant's root, and that the counts of cells and of each tag are those of a walk, so that `--walk` finds nothing wrong.
 - That the picture, the lists and the words are those of plain versions that read every cell. That includes giving the heap only its own references to read.
-- How those and the report look, the options, the line about narrow beds, what happens when output is lost, and the speed. test/run.sh and test/walk.stet time growing over ten million cells and walking them all.
+- That a plant fills its bed, and looks the same however it's shortened.
+- How the views and the report look, the options, the line about narrow beds, what happens when output is lost, and the speed. test/run.sh and test/walk.stet time growing over ten million cells and walking them all.

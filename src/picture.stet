@@ -74,17 +74,35 @@ fn with_branches(sheet: Canvas, store: Heap, branches: [Branch], shortest: F64) 
 // Returns the pen that makes the plant fit its bed.
 fn first_pen(store: Heap, plant: Plant, bed_left: F64, bed_width: F64, rows: Span) -> Pen {
   bounds = measure(store, plant)
-
-  // The first stem is one unit long, and a seed is given that much room too.
-  width = max(bounds.right - bounds.left, 1.0)
-  height = max(bounds.top - bounds.bottom, 1.0)
   room_across = max(bed_width - 3.0, 0.0)  // This leaves a gap between neighbors.
   room_up = F64(rows * canvas.dots_per_row - 1)
-  scale = min(room_across / width, room_up / height)
+  var scale = bounds.scale_for(room_across, room_up, 1.0)
+
+  // It takes another walk to find the longest line, so that's only done if it may matter.
+  if not bounds.has_full_stem and scale == min(room_across, room_up) {
+    scale = bounds.scale_for(room_across, room_up, longest_line(store, plant))
+  }
 
   bed_middle = bed_left + (bed_width - 1.0) / 2.0
   x = bed_middle - scale * (bounds.left + bounds.right) / 2.0
   Pen { at: Point { x, y: -scale * bounds.bottom }, step: Point { x: 0.0, y: scale } }
+}
+
+// Returns the scale at which the plant fits that room. It's taken to be at least as wide and as
+// high as its longest line, so a plant that's flat or thin, or only a seed, has a size too.
+fn Bounds.scale_for(self, room_across: F64, room_up: F64, longest: F64) -> F64 {
+  min(room_across / max(@right - @left, longest), room_up / max(@top - @bottom, longest))
+}
+
+// A pen that scaled up a shorter line could be too long for a float.
+const shortest_scaled_line = 1e-300
+
+// Returns the length of the plant's longest stem or stalk. A turn would round the pen's length, so
+// this makes none.
+fn longest_line(store: Heap, plant: Plant) -> F64 {
+  var ruler = Ruler { longest: shortest_scaled_line }
+  trace_all(store, plant, unit_pen, Turn(0.0), edit ruler)
+  ruler.longest
 }
 
 // What a plant is traced onto.
@@ -110,7 +128,7 @@ Canvas is Surface {
   // A pen never gets longer, so one of under a dot draws neither wood nor blossoms.
   fn can_skip(self, branch: Branch) -> Bool {
     if branch.pen.reaches(1.0) { return false }
-    Bounds { left, right, bottom, top } = branch.bounds()
+    Bounds { left, right, bottom, top, .. } = branch.bounds()
     @is_covered(Point { x: left, y: bottom }, Point { x: right, y: top }, :shoot)
   }
 }
@@ -136,11 +154,20 @@ Drawing is Surface {
 }
 
 // These start at the root.
-type Bounds { left: F64 = 0.0, right: F64 = 0.0, bottom: F64 = 0.0, top: F64 = 0.0 }
+type Bounds {
+  left: F64 = 0.0,
+  right: F64 = 0.0,
+  bottom: F64 = 0.0,
+  top: F64 = 0.0,
+  has_full_stem: Bool = false,
+}
 
 Bounds is Surface {
   fn mark(edit self, mark: Mark, from: Pen) {
     if mark == :bud { return }
+
+    // A pen that has been shortened at all is 0.9 long at most.
+    @has_full_stem = @has_full_stem or from.reaches(0.95)
     tip = from.ahead()
     @left = min(@left, tip.x)
     @right = max(@right, tip.x)
@@ -149,24 +176,36 @@ Bounds is Surface {
   }
 
   fn can_skip(self, branch: Branch) -> Bool {
-    Bounds { left, right, bottom, top } = branch.bounds()
+    Bounds { left, right, bottom, top, .. } = branch.bounds()
     @left <= left and right <= @right and @bottom <= bottom and top <= @top
   }
 }
 
+// It only measures lines that go straight up.
+type Ruler { longest: F64 }
+
+Ruler is Surface {
+  fn mark(edit self, mark: Mark, from: Pen) {
+    if mark != :bud { @longest = max(@longest, from.step.y) }
+  }
+
+  fn can_skip(self, branch: Branch) -> Bool { false }
+}
+
+const unit_pen = Pen { at: Point { x: 0.0, y: 0.0 }, step: Point { x: 0.0, y: 1.0 } }
+
 fn measure(store: Heap, plant: Plant) -> Bounds {
   var bounds = Bounds {}
-  pen = Pen { at: Point { x: 0.0, y: 0.0 }, step: Point { x: 0.0, y: 1.0 } }
   match plant.species {
     :built_in(kind) => {
-      trunk = Branch(kind, plant.root, pen)
+      trunk = Branch(kind, plant.root, unit_pen)
       if plant.census.cells() >= large_plant {
         trace(store, trunk, 0.1, edit bounds, _ => {})
       }
 
       trace(store, trunk, 0.0, edit bounds, _ => {})
     }
-    :own(kind) => trace_all(store, plant, pen, Turn(kind.degrees), edit bounds)
+    :own(kind) => trace_all(store, plant, unit_pen, Turn(kind.degrees), edit bounds)
   }
 
   bounds

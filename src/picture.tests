@@ -92,6 +92,17 @@ test "a plant with any stem or blossom reaches across most of a square bed" (
   expect rows.size >= 14 or rows.any(row => row.char_count() - left >= 28)
 }
 
+test "a plant is scaled up from 10^-300 of a full stem, and a shorter one shrinks to a dot" {
+  (tenths, expected) = each((299, "⢸"), (300, "⢸"), (301, "⢀"), (320, "⢀"), (400, "⢀"))
+  grown = garden.grow(Plan {
+    species: [own_kind(rules_file.parse("species ivy 30\nA={"1".repeat(tenths)}F")[0])],
+    seasons: 1,
+    words: 999,
+  })
+
+  expect text(grown, Style { columns: 7, rows: 1 }) == "   {expected}\n▔▔▔▔▔▔▔\n"
+}
+
 // Checks one list of a rule, and those inside it, given that each bud keeps within the reach.
 // Returns the length of the longest path, in lengths of the pen at the list's start.
 fn longest_path(store: Heap, first: Cell, reach: F64) -> F64 {
@@ -144,8 +155,9 @@ fn plain_text(grown: Garden, style: Style) -> Text {
     })
 
     bed_width = F64(style.columns * 2) / F64(grown.plants.size)
-    scale_across = max(bed_width - 3.0, 0.0) / max(right - left, 1.0)
-    scale = min(scale_across, F64(style.rows * 4 - 1) / max(top - bottom, 1.0))
+    longest = max(plain_longest(grown.heap, plant.root, 1.0), 1e-300)
+    scale_across = max(bed_width - 3.0, 0.0) / max(right - left, longest)
+    scale = min(scale_across, F64(style.rows * 4 - 1) / max(top - bottom, longest))
     x = F64(bed) * bed_width + (bed_width - 1.0) / 2.0 - scale * (left + right) / 2.0
     pen = Pen { at: Point { x, y: -scale * bottom }, step: Point { x: 0.0, y: scale } }
     plain_trace(grown.heap, plant.root, pen, angle, (mark, from) => match mark {
@@ -159,6 +171,26 @@ fn plain_text(grown: Garden, style: Style) -> Text {
   }
 
   "{sheet.text(style.in_color)}{"▔".repeat(style.columns)}\n"
+}
+
+// Returns the length of the longest stem or stalk in a list, given the pen's length at its start.
+fn plain_longest(store: Heap, first: Cell, start: F64) -> F64 {
+  var length = start, longest = 0.0, rest: Cell? = first
+  while rest is some(cell) {
+    match store.item(cell) {
+      :list(branch) => longest = max(longest, plain_longest(store, branch, length))
+      :atom(atom) => match species.symbol(atom) {
+        :stem => longest = max(longest, length)
+        :blossom => longest = max(longest, length * 0.4)
+        :shorten(tenths) => length *= F64(tenths) / 10.0
+        :left | :right | :bud => {}
+      }
+    }
+
+    rest = store.next(cell)
+  }
+
+  longest
 }
 
 fn plain_trace(store: Heap, first: Cell, start: Pen, angle: F64, visit: fn(Mark, Pen)) {
