@@ -31,6 +31,42 @@ test "white space, comments and a byte order mark change nothing" {
   expect parse(file) == parse("species ivy 30\nA=F")
 }
 
+const mark = "\u{feff}"
+
+// Between them, these make right files and wrong ones.
+table Line | text: Str {
+  ivy      | "species ivy 30"
+  seed     | "A=F[+A]"
+  moss     | "  species moss 1.5\r"
+  graft    | "graft [+*] "
+  comment  | " # A=B"
+  blank    | ""
+  no_rule  | "A=B"
+  unknown  | "FA"
+}
+
+type Marks = Int where 0 <= it <= 3
+
+test "byte order marks at the start of any line change nothing" (lines: List<(Marks, Line)>) {
+  var plain = "species cane 0\nA=F", marked = "{mark.repeat(each(0..=2))}{plain}"
+  for (marks, line) in lines {
+    plain.add("\n{line.text}")
+    marked.add("\n{mark.repeat(marks)}{line.text}")
+  }
+
+  expect blame(marked) == blame(plain)
+  if blame(plain) is none { expect parse(marked) == parse(plain) }
+}
+
+test "one anywhere else is refused, unless it's in a comment" {
+  text = each(Line.all).text
+  for at in 1..=text.size {
+    (head, tail) = (text[..at], text[at..])
+    blamed = blame("species cane 0\nA=F\n{head}{mark}{tail}")
+    expect blamed.map(((line, _)) => line) == if head.has('#') { none } else { 3 }
+  }
+}
+
 test "a file needs a species" { expect parse(each("", "\n \n", "# A=F")) fails NoSpecies {} }
 
 fn blame(file: Str) -> (Int, Problem)? {
