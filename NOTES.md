@@ -45,7 +45,8 @@ These hold of a rules file's species as of the built-in ones, whatever the file 
 - If the picture has fewer than four columns for each plant that was sown, one line on standard error follows the report. It gives the `--width` that would do, or with over 250 plants asks for 250 or fewer. The exit code stays 0. The other views never give it, and nor does a run whose output was lost.
 - Each plant is scaled to fit its own bed, so heights in the picture can't be compared. It's taken to be at least as wide and as high as its longest line, which is a stem or a blossom's stalk. So a plant with only blossoms fills its bed too.
 - The picture is at most 1,000 characters each way, even in a wider terminal. A heap has at most 2^29 words, since that's what an address can reach.
-- In a rules file, any spaces or tabs may separate the words of a `species` or `graft` line. A byte order mark is ignored, and a comment needn't be UTF-8.
+- In a rules file, any spaces or tabs may separate the words of a `species` or `graft` line. A comment needn't be UTF-8.
+- Any number of byte order marks at the very start of a line are ignored. Anywhere else outside a comment, even after white space, one is refused.
 - An angle's point needs a digit on each side, so `.5` and `5.` are refused. So is anything over 180, by however little.
 - A bud needs a rule in the species that uses it, even if the line that uses it can never be reached. A rule for a bud that's never used is allowed.
 - If the rules file is wrong and a SPECIES is unknown too, the file's problem is the one that's reported.

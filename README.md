@@ -69,7 +69,7 @@ These times are for the default garden with `--seasons 99`, on four cores of a b
     B=F*
     graft [-6A]
 
-SPECIES may mix the file's names with built-in ones. If none is named, the garden is the file's species, in order. White space around a line, blank lines and lines that start with `#` are ignored. The others are:
+SPECIES may mix the file's names with built-in ones. If none is named, the garden is the file's species, in order. Byte order marks at the very start of a line, white space around it, blank lines and lines that start with `#` are ignored. The others are:
 
 - `species NAME ANGLE` begins a species, and the lines up to the next one are its own. NAME is letters a to z, and is neither built in nor repeated. ANGLE is 0 to 180 degrees, in digits, with any fraction after a point.
 - `X=LIST` is a rule for the bud X. A LIST has the symbols below and matched brackets, with no spaces and no empty list. A bud with several rules picks one at random, each as likely. The seed is `A`. It and every bud that's used need a rule. Rules may be of any number and size.

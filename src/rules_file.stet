@@ -57,7 +57,7 @@ pub fn parse(file: [u8]) -> List<Definition> {
 
   var parser = Parser {}
   for index, spaced in file.utf8_lossy().lines() {
-    line = unicode.trim(spaced)
+    line = unicode.trim(without_byte_order_marks(spaced))
     if line.is_empty() or line.starts_with("#") { continue }
     parser.add_line(line, index + 1) catch problem { fail WrongLine { line: index + 1, problem } }
   }
@@ -68,6 +68,13 @@ pub fn parse(file: [u8]) -> List<Definition> {
   }
 
   parser.definitions
+}
+
+// Files that were joined may have brought one each.
+fn without_byte_order_marks(line: Str) -> Str {
+  var rest = line
+  while rest.strip_prefix("\u{feff}") is some(after) { rest = after }
+  rest
 }
 
 type Parser {
