@@ -31,3 +31,20 @@ done
 # The line about narrow beds comes after the report, even if both go to one file.
 "$PROGRAM" --width 11 > out 2>&1
 [ "$(tail -n 1 out)" = 'garden: the beds are too narrow; try --width 12' ] || { cat out; exit 1; }
+
+# Help that can't be written says why, and exits with 1, as a garden does.
+expect_lost() {
+  [ "$1" = 1 ] || { echo "$2: exit $1"; cat out; exit 1; }
+  expect_line '^garden: the output is incomplete: "standard output": .'
+}
+
+for option in --help -h; do
+  code=0
+  "$PROGRAM" $option >&- 2> out || code=$?
+  expect_lost $code "$option, with standard output closed"
+  if [ -e /dev/full ]; then
+    code=0
+    "$PROGRAM" $option > /dev/full 2> out || code=$?
+    expect_lost $code "$option, on a full disk"
+  fi
+done
