@@ -887,6 +887,12 @@ SmallDisk is Stdout {
   }
 }
 
+SmallDisk is Console {
+  fn print(edit self, text: Str) { @write("{text}\n") }
+
+  fn line(edit self, text: LogLine) { @write("{text}\n") }
+}
+
 type Words = Int where 0 <= it <= 500_000
 type Room = Int where 0 <= it <= 1_000_000
 
@@ -905,5 +911,31 @@ test "printing stops where the disk fills, and says why" (view: View, words: Wor
       expect exit_code == 1
         and Log.lines == [`garden: the output is incomplete: "standard output": the disk is full`]
     }
+  }
+}
+
+table Argument | words: Str {
+  help         | "--help"
+  short_help   | "-h"
+  oak          | "oak"
+  walk         | "--walk"
+  lists        | "--show lists"
+  nothing      | "--show nothing"
+  narrow       | "--width 1"
+  no_heap      | "--words 0"
+}
+
+test "whatever is asked for, lost output exits with 1 and says why" (
+  asked: List<Argument>,
+  room: u8,
+) {
+  // Each of these prints more than the disk has room for.
+  line = "--seasons 2 {asked.map(argument => argument.words).join(" ")}"
+  with Env = FakeEnv { arguments: line.words().map(word => "{word}"), trusts_arguments: true },
+      Stdout, Console = SmallDisk { room: Int(room) / 2 },
+      Log = FakeLog {},
+      Terminal = FakeTerminal { attached: false } {
+    expect main() == 1
+      and Log.lines == [`garden: the output is incomplete: "standard output": the disk is full`]
   }
 }
