@@ -29,7 +29,7 @@ These hold of a rules file's species as of the built-in ones, whatever the file 
 
 ## Other rules that a user would notice
 - A full heap isn't an error, and the exit code is 0. A bad option exits with 2.
-- If output can't be written, as on a full disk, printing stops there, and the command says why and exits with 1. A closed pipe ends it quietly, with 141.
+- If output can't be written, as on a full disk, and even if it's only the help, printing stops there, and the command says why and exits with 1. A closed pipe ends it quietly, with 141.
 - Growth stops at the first seed, bud or graft that doesn't fit, however large it is, and even if a smaller one would. Plants are tended from left to right, each in the order that it's read.
 - With `--grafts` under 1, from season 101 on, a plant's grafts come after its buds in each season. The buds that come with those grafts, and all that grow from them, open after the plant's other buds, in the order of their grafts.
 - A seed that doesn't fit isn't sown, and is left out of the picture and the report.

@@ -103,8 +103,18 @@ fn show(grown: Garden, options: Options) {
   if advice is some(text) { io.print_error("garden: the beds are too narrow; {text}") }
 }
 
+fn report_lost_output(error: io.Error) -> u8 {
+  io.report(1, "garden: the output is incomplete: {error}")
+}
+
 fn main() -> u8 {
-  options = cli.read<Options>("garden") catch e { return cli.report(e) }
+  // If cli printed the help, it wouldn't say why that was lost.
+  options = cli.read<Options>("garden", prints_help: false) catch stop {
+    if stop.reason != :help { return cli.report(stop) }
+    print(stop.help.map(line => "{line}\n").join("")) catch e { return report_lost_output(e) }
+    return 0
+  }
+
   var definitions = List<Definition>()
   if options.rules is some(file) {
     definitions = rules_file.parse(io.read(file.path())) catch e {
@@ -120,7 +130,7 @@ fn main() -> u8 {
 
   beds = options.beds(definitions) else return cli.report(options.unknown_species())
   grown = garden.grow(options.plan(beds))
-  show(grown, options) catch e { return io.report(1, "garden: the output is incomplete: {e}") }
+  show(grown, options) catch e { return report_lost_output(e) }
 
   0
 }
