@@ -189,7 +189,11 @@ pub fn grow(plan: Plan, pace: Pace = Pace {}) -> Garden {
       }
     }
 
-    calendar.advance(bed => gardeners[bed].rest())
+    calendar.advance(bed => {
+      invariant garden.is_tended_by(gardeners)
+
+      gardeners[bed].rest()
+    })
   }
 
   garden
@@ -266,6 +270,10 @@ spec fn Gardener.suits(self, kind: Kind, store: Heap) -> Bool {
 
 // Returns how many seasons it can now miss, or none if its plant will never change.
 fn Gardener.rest(edit self) -> Size? {
+  claim every kind: Kind {
+    every store: Heap { @suits(kind, store) == (old self).suits(kind, store) }
+  }
+
   match edit self {
     :built_in(_) => 0  // Each of its rules has buds.
     :own(gardener) => gardener.rest()
