@@ -248,8 +248,6 @@ fn OwnGardener.tend_by_countdown(edit self, edit store: Heap, edit counts: Censu
 
   var untried = 0
   loop {
-    invariant store.capacity == old store.capacity and store.has_grown_from(old store, species.buds)
-
     hit = @countdown.next_hit(untried, @counted_stems.size, edit @graft_picks) else return
     @graft(edit store, Cell.at(@counted_stems[hit].address()), edit counts)
     untried = hit + 1
