@@ -207,22 +207,24 @@ fn OwnGardener.tend_sites(edit self, edit store: Heap, edit counts: Census) {
   while at < due.size {
     invariant store.capacity == old store.capacity and store.has_grown_from(old store, species.buds)
 
+    label = due[at].label()
+    if label != stem {
+      @open(edit store, Cell.at(due[at].address()), label == grafted_bud, edit counts)
+      at += 1
+      continue
+    }
+
     // Most stems miss, so this is a loop of its own, which stays in registers.
     while at < due.size and due[at].label() == stem and not @graft_picks.chance(@graft_chance) {
       @sites.pins.push(due[at])
       at += 1
     }
 
-    site = due.get(at) else break
-    cell = Cell.at(site.address())
-    if site.label() == stem {
+    if due.get(at) is some(site) and site.label() == stem {
       @sites.pins.push(site)
-      @graft(edit store, cell, edit counts)
-    } else {
-      @open(edit store, cell, site.label() == grafted_bud, edit counts)
+      @graft(edit store, Cell.at(site.address()), edit counts)
+      at += 1
     }
-
-    at += 1
   }
 
   due.clear()
