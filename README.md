@@ -214,7 +214,7 @@ Each rule's counts are checked to cover its words: a built-in one's by the build
 - Reading a rules file: what's accepted, and which line is blamed. Species of any shape are compared with the version that rewrites text.
 - That a species with a built-in one's angle and rules gives the same output, that grafts don't change other buds' picks, and that a plant is only left alone once it can't change.
 - With `--share`: which twigs are shared, that growth never changes a shared copy, so that it still reads as its twig, and that a garden which fits reads and looks the same and takes no more words. Gardens of any species are compared with themselves unshared, and with the version that rewrites text. test/share.sh runs the largest heap, and five million grafts of one huge twig.
-- That no depth or size overflows the stack or takes too long. test/own.sh runs five million levels in every view. slow/own_largest.sh, which is run by hand, fills the largest heap and tries a rule that's too large for it.
+- That no depth or size overflows the stack or takes too long. test/own.sh runs five million levels in every view. slow/own_largest.sh, which is run by hand, fills the largest heap, with rare grafts and with none, and tries a rule that's too large for it.
 - That each stem has its chance in every season, which is tested by counting grafts, for chances down to 10^-23. That passing over seasons changes no word, and that time follows the buds and the grafts. test/rare.sh grows ten million cells with rare grafts.
 - That a run with more seasons is the shorter run continued, word for word.
 - That growth stops at the first step that doesn't fit, and says that the heap filled.
