@@ -1,7 +1,7 @@
 # Notes
 
 ## Open questions about the spec
-None.
+**Do the buds of late, rare grafts have to open in the order that they're read?** With `--grafts` under 1, the ticket lets grafts after season 100 come anywhere in a plant's season, but doesn't speak of the buds that they bring. Those are taken to go with their grafts, and open after the plant's other buds. It only shows in the words' addresses, and in which buds had opened when the heap filled.
 
 ## Rules that must always hold
 These hold of a rules file's species as of the built-in ones, whatever the file says, and with or without `--share`.
@@ -31,7 +31,7 @@ These hold of a rules file's species as of the built-in ones, whatever the file 
 - A full heap isn't an error, and the exit code is 0. A bad option exits with 2.
 - If output can't be written, as on a full disk, and even if it's only the help, printing stops there, and the command says why and exits with 1. A closed pipe ends it quietly, with 141.
 - Growth stops at the first seed, bud or graft that doesn't fit, however large it is, and even if a smaller one would. Plants are tended from left to right, each in the order that it's read.
-- With `--grafts` under 1, from season 101 on, a plant's grafts come after its buds in each season. The buds that come with those grafts, and all that grow from them, open after the plant's other buds, in the order of their grafts.
+- With `--grafts` under 1, from season 101 on, a plant's grafts come after its buds in each season. The buds that come with those grafts, and all that grow from them, open after the plant's other buds, in the order of their grafts. Grafted buds share the grafts' random numbers, so their picks depend on the grafts.
 - A seed that doesn't fit isn't sown, and is left out of the picture and the report.
 - A plant's shape depends on its species, its place in the row and `--seed`. Until the heap fills, grafts only add their own cells to it, and what grows from those.
 - The program grafts stems picked at random. A graft splices in one new cell, which holds a flowering twig or one of its species' `graft` items, after the stem. Opening a bud only changes what its cell holds, so it isn't a graft.
