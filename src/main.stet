@@ -30,7 +30,7 @@ data Options {
   height: Span = 20,             // the most rows that a plant may take
 }
 
-type View = picture | lists | words | nothing
+pub type View = picture | lists | words | nothing
 
 Options is cli.Cli {
   species as "SPECIES", rules as "--rules FILE", grafts as "--grafts PERCENT", show as "--show"
