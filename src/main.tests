@@ -74,11 +74,12 @@ test "bad options are refused" with scenarios {
 }
 
 test "an unknown species is refused, with those that are known" with scenarios {
+  file = each("species ivy 30\nA=F", "species ivy 30\nA=F[+B]A\nB=F\ngraft [+*]\n")
   known = "garden: SPECIES has to be one of oak, fern, pine, reed, yarrow"
   with_tool(() => {
     expect run_command("oak ivy")
       == CommandResult { exit_code: 2, stderr: "{known} (see --help)\n" }
-    expect run_with_rules("species ivy 30\nA=F", "ivy moss")
+    expect run_with_rules(file, "ivy moss")
       == CommandResult { exit_code: 2, stderr: "{known}, or a species in own.txt (see --help)\n" }
   })
 }

@@ -198,3 +198,45 @@ test "rare grafts keep their picks for the first hundred seasons" with scenarios
     expect run_with_rules("species rope 0\nA=FA\n", options) == CommandResult { stdout: expected }
   })
 }
+
+test "late, rare grafts are picked the same way in every run" with scenarios {
+  file = "species post 10\nA=FFF\nB=*\nB=+\ngraft B\ngraft [-*]\nspecies stub 10\nA=F\ngraft *\n"
+  options = "--seasons 4000000 --grafts 0.00005 --share --show lists --walk"
+  expected = """
+    post: [F[*][-*][*]F[*][+]F]
+    stub: [F**]
+    plant   cells  words  as two-word cells  saving
+    post       15     24                 30   20.0%
+    stub        4      7                  8   12.5%
+    garden     19     31                 38   18.4%
+
+    Tags: 1 next, 9 end, 6 linked, 3 moved.
+    Heap: 31 of 16,777,216 32-bit words used.
+    Walked: cells 19, forwarders 3, links 9.
+
+    """
+  with_tool(() => {
+    expect run_with_rules(file, options) == CommandResult { stdout: expected }
+  })
+}
+
+test "the buds of late, rare grafts open after the plant's other buds" with scenarios {
+  file = "species vine 10\nA=F+C\nC=-C\nB=*B\ngraft B\n"
+  options = "--seasons 999 --grafts 0.9 --seed 21 --words 221 --show lists --walk"
+  expected = """
+    vine: [F[*[*B]]+{"[-".repeat(104)}C{"]".repeat(105)}
+    plant   cells  words  as two-word cells  saving
+    vine      217    220                434   49.3%
+    garden    217    220                434   49.3%
+
+    Tags: 107 next, 108 end, 1 linked, 1 moved.
+    Heap: 220 of 221 32-bit words used.
+    The heap filled in season 105, so growth stopped. Every plant is intact.
+    Cells held: 217, where two-word cells would allow 110.
+    Walked: cells 217, forwarders 1, links 2.
+
+    """
+  with_tool(() => {
+    expect run_with_rules(file, options) == CommandResult { stdout: expected }
+  })
+}

@@ -104,3 +104,58 @@ test "a short plant is drawn no wider than one of full length would be" with sce
       == CommandResult { stdout: expected }
   })
 }
+
+test "every built-in species is drawn side by side, in a heap that filled" with scenarios {
+  options =
+    "oak fern pine reed yarrow --seasons 99 --words 900000 --grafts 10 --width 60 --height 8"
+  expected = """
+                                 ⢀⡄          ⠴⣿⣦⣀⡀       ⢠⣴⡶⣶⣶⣦⡀
+                     ⢠⣠⣦⣿⡿⡋⠁    ⢠⡯⣿⡄     ⢀⣰⣾⣿⣾✿⣿⣿⣷   ⣀⣼⣿⠏⣾✿✿✿⠉ ⠁
+        ⣀⣀⣠⣄⣀      ⢀⣦⣾✿✿⣿⣍     ⢀⣾⣋⣟⣷⡀    ⠸⡿✿✿⣿⣿✿    ⢰⣿⣾✿⣶⣻✿✿
+     ⢀⣿⣾✿✿⣿⣯✿⣿⡄   ⣼⣖⣿⣿✿⣿⡿⠆    ⢀⣨✿⣁✿⣿⣅⡀      ✿✿⡿⣿⣿⣿⠇ ⢈⣿✿✿⣿✿⡛⠁
+    ⢀⣬✿✿⢿⣿✿✿⢿✿⣷⡀⢀⣄⢽⣿⡿✿⣿⣿⣿⡳    ⣨⣿⣟⣀⣇✿✿✿       ⢱⠁⣿✿⣟  ⠘⣿✿✿✿✿
+    ⠈⢻⣿⡿⠢⢇⡇✿⠚⠚⣿⠆⢸⣿⣿⣿✿⡿⣿⣿⣿⠿⠦  ⠈⣻⣿⡗ ⡇⢺⣿⣟⠁      ⢸✿✿✿⠁   ⠙✿⠻✿
+     ⠈⠉⠉  ⡏      ⢻⣿✿⣽✿⠉⠛⠁   ⠠⣾✿✿✿⠋⡗✿⣿⣿⣷⠄     ⢸⠁         ⡇
+          ⡇       ⠉⠉⢸         ⠉⠉  ⡇ ⠉⠉       ⢸          ⡇
+    ▔▔▔▔▔▔▔▔▔▔▔▔▔▔▔▔▔▔▔▔▔▔▔▔▔▔▔▔▔▔▔▔▔▔▔▔▔▔▔▔▔▔▔▔▔▔▔▔▔▔▔▔▔▔▔▔▔▔▔▔
+    plant     cells    words  as two-word cells  saving
+    oak      22,885   23,249             45,770   49.2%
+    fern    231,229  234,060            462,458   49.3%
+    pine    130,425  131,860            260,850   49.4%
+    reed     76,956   78,407            153,912   49.0%
+    yarrow  425,986  432,412            851,972   49.2%
+    garden  887,481  899,988          1,774,962   49.2%
+
+    Tags: 707,923 next, 171,166 end, 4,277 linked, 4,115 moved.
+    Heap: 899,988 of 900,000 32-bit words used.
+    The heap filled in season 9, so growth stopped. Every plant is intact.
+    Cells held: 887,481, where two-word cells would allow 450,000.
+
+    """
+  with_tool(() => {
+    expect run_command(options) == CommandResult { stdout: expected }
+  })
+}
+
+test "a plant with only blossoms fills its bed" with scenarios {
+  file = "species star 72\nA=*+*+*+*+*\n"
+  options = "--seasons 1 --width 21 --height 5"
+  expected = """
+              ✿
+         ✿    ⢸    ✿
+          ⠉⠑⠒⠤⣼⠤⠒⠊⠉
+            ⢀⠎ ⠱⡀
+           ✿⠃   ⠘✿
+    ▔▔▔▔▔▔▔▔▔▔▔▔▔▔▔▔▔▔▔▔▔
+    plant   cells  words  as two-word cells  saving
+    star       10     10                 20   50.0%
+    garden     10     10                 20   50.0%
+
+    Tags: 8 next, 2 end, 0 linked, 0 moved.
+    Heap: 10 of 16,777,216 32-bit words used.
+
+    """
+  with_tool(() => {
+    expect run_with_rules(file, options) == CommandResult { stdout: expected }
+  })
+}

@@ -61,3 +61,13 @@ test "a file that can't be read is refused" with scenarios {
     }
   })
 }
+
+test "an angle of 180 is accepted, and one that's over by however little is refused"
+    with scenarios {
+  file = "species flat 180.0\nA=F+F\nspecies over 180.00000000000000000001\nA=F\n"
+  why = "line 3: an angle is 0 to 180 degrees, in digits, with any fraction after a point"
+  with_tool(() => {
+    expect run_with_rules(file, "")
+      == CommandResult { exit_code: 2, stderr: "garden: own.txt: {why}\n" }
+  })
+}

@@ -104,3 +104,23 @@ test "a list that's cut short stops a walk, and nothing is printed" {
     expect Stdout.bytes.is_empty()
   }
 }
+
+test "a walk's lists show a reed's and a yarrow's shoots" with scenarios {
+  options = "reed yarrow --seasons 2 --grafts 50 --seed 4 --show lists --walk"
+  expected = """
+    reed: [F[+++*][++5[F[--5A]F[++5A]-6A]]F[--5[F[++5A]F[--5A]+6A]]+6[F[--5A]F[++5A]-6A]]
+    yarrow: [F[+++*]+[[5[F+[[5A]-5A]-F[-F5A]+5A]]-5[F+[[5A]-5A]-F[-F5A]+5A]]-F[-F[+++*]5[F+[[5A]-5A]-F[-F5A]+5A]]+5[F+[[5A]-5A]-F[-F5A]+5A]]
+    plant   cells  words  as two-word cells  saving
+    reed       66     69                132   47.7%
+    yarrow    106    112                212   47.1%
+    garden    172    181                344   47.3%
+
+    Tags: 129 next, 37 end, 3 linked, 3 moved.
+    Heap: 181 of 16,777,216 32-bit words used.
+    Walked: cells 172, forwarders 3, links 6.
+
+    """
+  with_tool(() => {
+    expect run_command(options) == CommandResult { stdout: expected }
+  })
+}
