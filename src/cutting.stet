@@ -3,7 +3,7 @@
 import ./census { Census }
 import ./heap { Cell, Heap, Item }
 import ./notation
-import ./species
+import ./symbols
 
 // A list that's packed ahead of time, so that adding it to a plant is one copy.
 pub type Cutting { pub readonly words: Heap, pub readonly root: Cell, pub readonly census: Census }
@@ -21,7 +21,7 @@ pub fn Cutting.copy_to(self, edit store: Heap) -> Cell { store.copy_in(@words, @
 
 pub fn Cutting.open_bud(self, edit store: Heap, bud: Cell, edit counts: Census) {
   spec earlier = old store
-  proved require store.has(bud) and store.item(bud) is :atom(atom) and species.buds.has(atom)
+  proved require store.has(bud) and store.item(bud) is :atom(atom) and symbols.buds.has(atom)
 
   claim never panics except [Census.add]
 
@@ -36,7 +36,7 @@ pub fn Cutting.open_bud(self, edit store: Heap, bud: Cell, edit counts: Census) 
       and store.keeps_all_but(earlier, bud)
   }
 
-  claim store.has_grown_from(earlier, species.buds)
+  claim store.has_grown_from(earlier, symbols.buds)
   claim counts.uncounted(store) == old counts.uncounted(store)
 
   branch = @copy_to(edit store)

@@ -2,6 +2,7 @@
 // words. Only the item in the bud's cell changes, so growth moves nothing and leaves no garbage.
 // Grafts are the exception: each splices a new cell into a list that's already there.
 import random
+import ./built_in_species { BuiltInSpecies }
 import ./calendar { Calendar }
 import ./census { Census, Meetings }
 import ./cutting { Cutting }
@@ -11,10 +12,10 @@ import ./heap { Capacity, Cell, Heap }
 import ./limbs { Crown }
 import ./own { OwnGardener, OwnSpecies }
 import ./shoots
-import ./species { Species }
+import ./symbols
 
 // A species that can be sown. The beds that have the same one from a rules file share its rules.
-pub type Kind = built_in(Species) | own(Frozen<OwnSpecies>)
+pub type Kind = built_in(BuiltInSpecies) | own(Frozen<OwnSpecies>)
 
 pub fn Kind.name(self) -> Str {
   match self {
@@ -33,7 +34,7 @@ spec fn Kind.may_need_over(self, room: Int) -> Bool {
 
 pub type Beds = List<Kind> where it.size > 0
 
-pub fn built_in(kinds: [Species]) -> Beds { kinds.map(kind => Kind.built_in(kind)) }
+pub fn built_in(kinds: [BuiltInSpecies]) -> Beds { kinds.map(kind => Kind.built_in(kind)) }
 
 pub type Percent = F64 where 0.0 <= it <= 100.0, "must be 0 to 100"
 
@@ -230,7 +231,7 @@ fn reserve_ahead(edit store: Heap, plants: [Plant], seasons: Size) {
 type Gardener = built_in(BuiltInGardener) | own(OwnGardener)
 
 type BuiltInGardener {
-  species: Species,
+  species: BuiltInSpecies,
   shoot_picks: random.Rng,
   graft_chance: F64,
   graft_picks: random.Rng,
@@ -287,7 +288,7 @@ fn Gardener.tend(edit self, edit store: Heap, edit plant: Plant, pace: Pace, sea
 
   // However a plant is tended, and even if the heap fills, no reference to any plant is harmed.
   claim plant.root == old plant.root and identical(plant.species, old plant.species)
-  claim store.has_grown_from(old store, species.buds)
+  claim store.has_grown_from(old store, symbols.buds)
   claim store.capacity == old store.capacity
   claim if fails { plant.species.may_need_over(store.capacity - store.used()) }
 
@@ -305,7 +306,7 @@ fn BuiltInGardener.tend(edit self, edit store: Heap, root: Cell, pace: Pace, edi
   proved require store.has(root) and @grafter.suits(store)
 
   claim @grafter.suits(store)
-  claim store.capacity == old store.capacity and store.has_grown_from(old store, species.buds)
+  claim store.capacity == old store.capacity and store.has_grown_from(old store, symbols.buds)
   claim if fails { store.capacity - store.used() < shoots.largest_step }
   claim counts.uncounted(store) == old counts.uncounted(store)
 
@@ -337,19 +338,19 @@ fn BuiltInGardener.tend_list(edit self, edit store: Heap, first: Cell, edit coun
   proved require store.has(first) and @grafter.suits(store)
 
   claim @grafter.suits(store)
-  claim store.capacity == old store.capacity and store.has_grown_from(old store, species.buds)
+  claim store.capacity == old store.capacity and store.has_grown_from(old store, symbols.buds)
   claim if fails { store.capacity - store.used() < shoots.largest_step }
   claim counts.uncounted(store) == old counts.uncounted(store)
 
   var rest: Cell? = first
   while rest is some(cell) {
-    invariant store.capacity == old store.capacity and store.has_grown_from(old store, species.buds)
+    invariant store.capacity == old store.capacity and store.has_grown_from(old store, symbols.buds)
     invariant if rest is some(due) { store.has(due) }
 
     rest = store.next(cell)
     match store.item(cell) {
       :list(branch) => @tend_list(edit store, branch, edit counts)
-      :atom(atom) => match species.symbol(atom) {
+      :atom(atom) => match symbols.symbol(atom) {
         :bud => {
           rules = shoots.rules(@species)
           choice = rules.first_choice(atom) + @shoot_picks.below(rules.choices)

@@ -1,8 +1,8 @@
+import ./helpers { BuiltIns, MixedBeds, Sketch, beds_of, definition_of, expect_share, own_kind }
 import ./notation
 import ./reading
-import ./word
-import ./helpers { BuiltIns, MixedBeds, Sketch, beds_of, definition_of, expect_share, own_kind }
 import ./rules_file { Definition }
+import ./word
 
 fn Garden.texts(self) -> List<Text> { @plants.map(plant => notation.text(@heap, plant.root)) }
 
@@ -26,7 +26,8 @@ test "seeds that don't fit aren't sown" {
 }
 
 test "endless seasons stop when the heap fills" {
-  garden = grow(Plan { species: built_in([each(Species.all)]), seasons: 1 << 56, words: 5000 })
+  garden =
+    grow(Plan { species: built_in([each(BuiltInSpecies.all)]), seasons: 1 << 56, words: 5000 })
   expect garden.ending is :full_in_season(_)
 }
 
@@ -472,7 +473,7 @@ test "nor do rare grafts, however late they come" (seed: Int) {
 }
 
 test "grafts add twigs to a plant, and change nothing else" {
-  plan = Plan { species: built_in([each(Species.all)]), seasons: 4, words: 99_999 }
+  plan = Plan { species: built_in([each(BuiltInSpecies.all)]), seasons: 4, words: 99_999 }
   grafted = grow(Plan { ..plan, grafts: 50.0 }).texts()[0]
   expect grafted.contains("*")
   expect grafted.replace("[+++*]", "").replace("[---*]", "") == grow(plan).texts()[0]
@@ -496,7 +497,13 @@ test "growing in limbs gives the same words as growing a cell at a time" (
 test "a large garden gives the same words at the usual pace" {
   (grafts, shares_twigs) = (each(Grafting.all).percent, each(false, true))
   expect_same_in_limbs(
-    Plan { species: built_in(Species.all), seasons: 99, words: 1_500_000, grafts, shares_twigs },
+    Plan {
+      species: built_in(BuiltInSpecies.all),
+      seasons: 99,
+      words: 1_500_000,
+      grafts,
+      shares_twigs,
+    },
     Pace {},
   )
 }
@@ -556,8 +563,8 @@ test "a large garden's words are reserved ahead, with little to spare" {
     ([:pine], 9),
     ([:reed], 9),
     ([:yarrow], 8),
-    (Species.all.list(), 8),
-    (List.filled(1000, Species.fern), 4),
+    (BuiltInSpecies.all.list(), 8),
+    (List.filled(1000, BuiltInSpecies.fern), 4),
   )
   plan = Plan {
     species: built_in(kinds),

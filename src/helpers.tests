@@ -1,17 +1,18 @@
 import runtime
 import sim
 import tasks
+import ./built_in_species { BuiltInSpecies }
 import ./garden { Beds, Kind }
 import ./own { OwnSpecies }
 import ./rules_file { Definition }
-import ./species { Species }
+import ./symbols
 
-pub type BuiltIns = List<Species> where it.size > 0
+pub type BuiltIns = List<BuiltInSpecies> where it.size > 0
 
 pub fn own_kind(definition: Definition) -> Kind { :own(Frozen.of(OwnSpecies(definition))) }
 
 // Returns a built-in species as a rules file would give it, but with its own name.
-pub fn definition_of(kind: Species) -> Definition {
+pub fn definition_of(kind: BuiltInSpecies) -> Definition {
   file = "species twin {kind.degrees}\n{kind.rules.replace(" ", "\n")}"
   definitions = rules_file.parse(file) catch _ { panic("the built-in rules are right") }
   Definition { ..definitions[0], name: kind.name }
@@ -69,7 +70,7 @@ pub fn Sketch.definition(self) -> Definition {
 pub fn Sketch.slow_definition(self) -> Definition {
   var slow = @definition()
   for edit rule in slow.rules {
-    first = rule.list.bytes.find_where(byte => species.is_bud(byte)) else continue
+    first = rule.list.bytes.find_where(byte => symbols.is_bud(byte)) else continue
     rest = rule.list[first + 1..].replace("A", "F").replace("B", "F").replace("Z", "F")
     rule.list = "{rule.list[..first + 1]}{rest}"
   }
@@ -77,7 +78,7 @@ pub fn Sketch.slow_definition(self) -> Definition {
   slow
 }
 
-pub type Sown = built_in(Species) | own(Sketch)
+pub type Sown = built_in(BuiltInSpecies) | own(Sketch)
 pub type MixedBeds = List<Sown> where it.size > 0
 
 pub fn Sown.definition(self) -> Definition {

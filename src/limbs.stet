@@ -9,7 +9,7 @@ import ./grafter { Grafter }
 import ./heap { Batch, Cell, Heap }
 import ./pins { Pin, Pins }
 import ./shoots { Rules, stem_label }
-import ./species
+import ./symbols
 
 // All that has grown from a few sites in a row.
 type Limb {
@@ -67,16 +67,16 @@ pub fn Crown.tend(
 ) {
   proved require grafter.suits(store)
 
-  claim store.capacity == old store.capacity and store.has_grown_from(old store, species.buds)
+  claim store.capacity == old store.capacity and store.has_grown_from(old store, symbols.buds)
   claim if fails { store.capacity - store.used() < shoots.largest_step }
   claim counts.uncounted(store) == old counts.uncounted(store)
 
   stamps = rules.stamps_for(grafter)
-  prove stamps.are_for(store) and every bud in stamps.buds() { species.buds.has(bud) }
+  prove stamps.are_for(store) and every bud in stamps.buds() { symbols.buds.has(bud) }
 
   var first = 0
   while first < @limbs.size {
-    invariant store.capacity == old store.capacity and store.has_grown_from(old store, species.buds)
+    invariant store.capacity == old store.capacity and store.has_grown_from(old store, symbols.buds)
 
     var end = first + 1, buds = @limbs[first].buds
     while end < @limbs.size and buds < wave_buds {

@@ -2,12 +2,13 @@
 // passages, which all cores write. Growth only changes a shoot at its sites, so the text between
 // those is copied from its rule, except by `write_walked`. Only the built-in species' rules suit
 // that.
+import ./built_in_species { BuiltInSpecies }
 import ./garden { Garden, Plant }
 import ./heap { Cell, Heap, ShootChoice }
 import ./notation
 import ./pages { Page }
 import ./shoots { Rules, stem_label }
-import ./species { Species }
+import ./symbols
 import ./word { Address }
 
 // Calls `add` with the text, in passages of very roughly `passage_words` words each.
@@ -153,7 +154,7 @@ fn Script.new(text: Str, choices: Size) -> Script {
   whole = "[{text}]".bytes
   var parts = List<Part>(), start = 0
   for at, byte in whole {
-    if byte is '[' | ']' or species.symbol(byte) is not :stem | :bud { continue }
+    if byte is '[' | ']' or symbols.symbol(byte) is not :stem | :bud { continue }
     site = sites[parts.size]
     parts.push(Part {
       lead: Snippet(whole[start..if site.label() == stem_label { at + 1 } else { at }]),
@@ -167,9 +168,9 @@ fn Script.new(text: Str, choices: Size) -> Script {
   Script { whole: Snippet(whole), parts, ending: Snippet(whole[start..]) }
 }
 
-const scripts = Species.all.map(kind => {
-  (kind.shoots('A') + kind.shoots('B')).map(text => Script(text, shoots.rules(kind).choices))
+const scripts = BuiltInSpecies.all.map(kind => {
+  kind.all_shoots().map(text => Script(text, shoots.rules(kind).choices))
 })
 
 // The two twigs differ in their first symbol.
-const twig_texts = species.twigs.map(text => Snippet("[{text}]"))
+const twig_texts = symbols.twigs.map(text => Snippet("[{text}]"))

@@ -40,7 +40,7 @@ test "the text is that of reading every cell, at whichever word the heap fills" 
 
 test "a large garden's passages come in order" {
   plan = Plan {
-    species: garden.built_in(Species.all),
+    species: garden.built_in(BuiltInSpecies.all),
     seasons: 99,
     words: 400_000,
     grafts: each(1.0, 100.0),

@@ -3,6 +3,7 @@ import cli
 import io
 import system
 import terminal
+import ./built_in_species { BuiltInSpecies }
 import ./canvas { Span }
 import ./dump
 import ./garden { Beds, Garden, Kind, Percent, Plan }
@@ -12,7 +13,6 @@ import ./own { OwnSpecies }
 import ./picture { Style }
 import ./report
 import ./rules_file { Definition, NoSpecies, WrongLine }
-import ./species { Species }
 
 // Grows fractal plants in a CDR-coded list heap, draws them, and reports what their lists cost.
 data Options {
@@ -43,14 +43,14 @@ fn Options.beds(self, definitions: [Definition]) -> Beds? {
     return if written.is_empty() { garden.built_in([:oak, :fern, :pine]) } else { written }
   }
 
-  by_name = Map.of(garden.built_in(Species.all) + written, kind => ("{kind.name()}", kind))
+  by_name = Map.of(garden.built_in(BuiltInSpecies.all) + written, kind => ("{kind.name()}", kind))
   var beds = List<Kind>()
   for name in @species { beds.push(try by_name.get(name)) }
   beds
 }
 
 fn Options.unknown_species(self) -> cli.Error {
-  names = system.unquoted_line(Species.all.map(kind => kind.name).join(", "))
+  names = system.unquoted_line(BuiltInSpecies.all.map(kind => kind.name).join(", "))
   file = @rules else return cli.invalid("garden", "SPECIES has to be one of {names}")
   cli.invalid("garden", "SPECIES has to be one of {names}, or a species in {file.text()}")
 }

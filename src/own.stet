@@ -10,7 +10,7 @@ import ./heap { Cell, Heap }
 import ./pins { Label, Pin }
 import ./reading
 import ./rules_file { Definition }
-import ./species
+import ./symbols
 import ./word { Address }
 
 pub type OwnSpecies {
@@ -27,7 +27,7 @@ pub fn OwnSpecies.new(definition: Definition) -> OwnSpecies {
   for rule in definition.rules { rules[rule.bud - 'A'].push(Sprig.of(rule.list)) }
 
   grafts: List<Graft> = if definition.grafts.is_empty() {
-    species.twigs.map(twig => Graft.twig(Sprig.of(twig)))
+    symbols.twigs.map(twig => Graft.twig(Sprig.of(twig)))
   } else {
     definition.grafts.map(item => Graft.of(item))
   }
@@ -87,7 +87,7 @@ fn Sprig.of(text: Str) -> Sprig? {
 }
 
 fn label_of(atom: u8) -> Label? {
-  match species.symbol(atom) {
+  match symbols.symbol(atom) {
     :stem => stem
     :bud => bud
     :left | :right | :shorten(_) | :blossom => none
@@ -183,7 +183,7 @@ pub inline fn OwnGardener.tend(edit self, edit store: Heap, season: Int, edit co
   proved require @refers_to(store)
 
   claim @suits((old self).species.value, store)
-  claim store.capacity == old store.capacity and store.has_grown_from(old store, species.buds)
+  claim store.capacity == old store.capacity and store.has_grown_from(old store, symbols.buds)
   claim if fails { @species.may_need_over(store.capacity - store.used()) }
   claim counts.uncounted(store) == old counts.uncounted(store)
 
@@ -199,13 +199,13 @@ fn OwnGardener.tend_sites(edit self, edit store: Heap, edit counts: Census) {
   proved require @refers_to(store)
 
   claim @suits((old self).species.value, store)
-  claim store.capacity == old store.capacity and store.has_grown_from(old store, species.buds)
+  claim store.capacity == old store.capacity and store.has_grown_from(old store, symbols.buds)
   claim if fails { @species.may_need_over(store.capacity - store.used()) }
   claim counts.uncounted(store) == old counts.uncounted(store)
 
   var due = replace(edit @sites.pins, @spare.take()), at = 0
   while at < due.size {
-    invariant store.capacity == old store.capacity and store.has_grown_from(old store, species.buds)
+    invariant store.capacity == old store.capacity and store.has_grown_from(old store, symbols.buds)
 
     label = due[at].label()
     if label != stem {
@@ -237,7 +237,7 @@ fn OwnGardener.tend_by_countdown(edit self, edit store: Heap, edit counts: Censu
   proved require @refers_to(store)
 
   claim @suits((old self).species.value, store)
-  claim store.capacity == old store.capacity and store.has_grown_from(old store, species.buds)
+  claim store.capacity == old store.capacity and store.has_grown_from(old store, symbols.buds)
   claim if fails { @species.may_need_over(store.capacity - store.used()) }
   claim counts.uncounted(store) == old counts.uncounted(store)
 
@@ -266,12 +266,12 @@ fn OwnGardener.open(
   proved require store.has(cell) and @refers_to(store)
 
   claim @suits((old self).species.value, store)
-  claim store.capacity == old store.capacity and store.has_grown_from(old store, species.buds)
+  claim store.capacity == old store.capacity and store.has_grown_from(old store, symbols.buds)
   claim if fails { @species.may_need_over(store.capacity - store.used()) }
   claim counts.uncounted(store) == old counts.uncounted(store)
 
   :atom(letter) = store.item(cell) else panic("a bud opens only once")
-  if not species.is_bud(letter) { panic("a bud's site holds a bud") }
+  if not symbols.is_bud(letter) { panic("a bud's site holds a bud") }
 
   choices = @species.rules[letter - 'A']
   edit picks = if is_grafted { @graft_picks } else { @shoot_picks }
@@ -286,7 +286,7 @@ fn OwnGardener.graft(edit self, edit store: Heap, stock: Cell, edit counts: Cens
   proved require store.has(stock) and @refers_to(store)
 
   claim @suits((old self).species.value, store)
-  claim store.capacity == old store.capacity and store.has_grown_from(old store, species.buds)
+  claim store.capacity == old store.capacity and store.has_grown_from(old store, symbols.buds)
   claim if fails { @species.may_need_over(store.capacity - store.used()) }
   claim counts.uncounted(store) == old counts.uncounted(store)
 

@@ -2,11 +2,12 @@
 // walks skip any branch that can't change their result, which in a large plant is nearly all of
 // them. No spread is known for a rules file's species, so its plants are read in full.
 import parallel
+import ./built_in_species { BuiltInSpecies }
 import ./canvas { Canvas, Point, Span }
 import ./garden { Garden, Plant }
 import ./heap { Cell, Heap }
-import ./species { Species, Symbol, stalk_length }
 import ./spread { Heading }
+import ./symbols { Symbol, stalk_length }
 
 pub data Style { columns: Span, rows: Span, in_color: Bool = false }
 
@@ -241,12 +242,12 @@ fn Turn.new(degrees: F64) -> Turn {
   Turn { cos: angle.cos(), sin: angle.sin() }
 }
 
-const turns = Species.all.map(kind => Turn(F64(kind.degrees)))
+const turns = BuiltInSpecies.all.map(kind => Turn(F64(kind.degrees)))
 
 // A list, and the pen that it starts with.
-type Branch { species: Species, first: Cell, pen: Pen, heading: Heading }
+type Branch { species: BuiltInSpecies, first: Cell, pen: Pen, heading: Heading }
 
-fn Branch.new(kind: Species, root: Cell, pen: Pen) -> Branch {
+fn Branch.new(kind: BuiltInSpecies, root: Cell, pen: Pen) -> Branch {
   Branch { species: kind, first: root, pen, heading: 0 }
 }
 
@@ -291,7 +292,7 @@ fn trace<S: Surface>(
         }
       }
       :atom(atom) => {
-        symbol = species.symbol(atom)
+        symbol = symbols.symbol(atom)
         pen.follow(symbol, turn, edit surface)
         if symbol is :left { heading = spread.turned(heading, degrees) }
         if symbol is :right { heading = spread.turned(heading, -degrees) }
@@ -314,7 +315,7 @@ fn trace_all<S: Surface>(store: Heap, plant: Plant, start: Pen, turn: Turn, edit
           may_repeat = plant.shares_twigs and store.tag(cell) == :linked
           if not may_repeat or twigs.add(inner, pen) { waiting.push((inner, pen)) }
         }
-        :atom(atom) => pen.follow(species.symbol(atom), turn, edit surface)
+        :atom(atom) => pen.follow(symbols.symbol(atom), turn, edit surface)
       }
 
       rest = store.next(cell)

@@ -1,7 +1,7 @@
 import ./garden { Plan }
+import ./helpers { BuiltIns, MixedBeds, Sketch, beds_of, own_kind }
 import ./notation
 import ./rules_file
-import ./helpers { BuiltIns, MixedBeds, Sketch, beds_of, own_kind }
 
 // A pine turns by 25 degrees.
 fn draw_pine(list: Str, style: Style) -> Text {
@@ -110,7 +110,7 @@ fn longest_path(store: Heap, first: Cell, reach: F64) -> F64 {
   while rest is some(cell) {
     match store.item(cell) {
       :list(inner) => longest = max(longest, traveled + length * longest_path(store, inner, reach))
-      :atom(atom) => match species.symbol(atom) {
+      :atom(atom) => match symbols.symbol(atom) {
         :stem => {
           traveled += length
           longest = max(longest, traveled + length * stalk_length)
@@ -129,8 +129,8 @@ fn longest_path(store: Heap, first: Cell, reach: F64) -> F64 {
 }
 
 test "every rule keeps within its species' reach" {
-  kind = each(Species.all)
-  for shoot in kind.shoots('A') + kind.shoots('B') {
+  kind = each(BuiltInSpecies.all)
+  for shoot in kind.all_shoots() {
     var store = Heap.new(99)
     root = notation.pack(edit store, shoot)
     _ = longest_path(store, root, kind.reach)
@@ -179,7 +179,7 @@ fn plain_longest(store: Heap, first: Cell, start: F64) -> F64 {
   while rest is some(cell) {
     match store.item(cell) {
       :list(branch) => longest = max(longest, plain_longest(store, branch, length))
-      :atom(atom) => match species.symbol(atom) {
+      :atom(atom) => match symbols.symbol(atom) {
         :stem => longest = max(longest, length)
         :blossom => longest = max(longest, length * 0.4)
         :shorten(tenths) => length *= F64(tenths) / 10.0
@@ -198,7 +198,7 @@ fn plain_trace(store: Heap, first: Cell, start: Pen, angle: F64, visit: fn(Mark,
   while rest is some(cell) {
     match store.item(cell) {
       :list(branch) => plain_trace(store, branch, pen, angle, visit)
-      :atom(atom) => match species.symbol(atom) {
+      :atom(atom) => match symbols.symbol(atom) {
         :stem => {
           visit(:stem, pen)
           pen.at = pen.ahead()
@@ -263,7 +263,7 @@ test "a long line that's drawn again changes no dot, and hides no other line" {
 
 test "a large plant looks the same with branches skipped" {
   plan = Plan {
-    species: garden.built_in([each(Species.all)]),
+    species: garden.built_in([each(BuiltInSpecies.all)]),
     seasons: 99,
     words: 300_000,
     grafts: 10.0,
@@ -275,7 +275,7 @@ test "a large plant looks the same with branches skipped" {
 }
 
 // Checks that each branch, at every depth, keeps within the bounds that would let it be skipped.
-fn expect_within_bounds(store: Heap, first: Cell, kind: Species, heading: Heading) {
+fn expect_within_bounds(store: Heap, first: Cell, kind: BuiltInSpecies, heading: Heading) {
   angle = F64(heading).to_radians()
   pen = Pen { at: Point { x: 0.0, y: 0.0 }, step: Point { x: -angle.sin(), y: angle.cos() } }
   bounds = Branch { species: kind, first, pen, heading }.bounds()
@@ -294,7 +294,7 @@ fn expect_within_bounds(store: Heap, first: Cell, kind: Species, heading: Headin
   }
 }
 
-test "no branch leaves its species' spread" (kind: Species, heading: Heading, seed: Int) {
+test "no branch leaves its species' spread" (kind: BuiltInSpecies, heading: Heading, seed: Int) {
   grown = garden.grow(Plan {
     species: garden.built_in([kind]),
     seasons: 99,

@@ -1,6 +1,7 @@
 // Reads a file of species of one's own. README.md gives the format.
 import unicode
-import ./species { Species }
+import ./built_in_species { BuiltInSpecies }
+import ./symbols
 
 // A species as the file gives it. Its lists are well formed, and each bud that it uses has a rule.
 pub data Definition {
@@ -93,7 +94,7 @@ fn Parser.add_line(edit self, line: Str, number: Int) {
       check_name(name)
       if not @names.add(name) { fail Problem.repeated_name }
       @definitions.push(Definition { name, degrees: parse_angle(angle) })
-      @note_uses(species.seed, number)
+      @note_uses(symbols.seed, number)
     }
     ["species", ..] => fail Problem.bad_species
     ["graft", item] => {
@@ -106,7 +107,7 @@ fn Parser.add_line(edit self, line: Str, number: Int) {
     else => {
       (head, some(list)) = line.cut('=') else fail Problem.unknown_line
       edit current = @definitions.last() else fail Problem.before_species
-      if head.size != 1 or not species.is_bud(head[0]) { fail Problem.bad_bud }
+      if head.size != 1 or not symbols.is_bud(head[0]) { fail Problem.bad_bud }
       check_list(list)
       current.rules.push(Rule { bud: head[0], list })
       @ruled.add(@bud(head[0]))
@@ -118,9 +119,9 @@ fn Parser.add_line(edit self, line: Str, number: Int) {
 // Returns that bud of the latest species.
 fn Parser.bud(self, letter: u8) -> Bud { Bud { species: @definitions.size - 1, letter } }
 
-fn Parser.note_uses(edit self, symbols: Str, line: Int) {
-  for letter in symbols.bytes {
-    if species.is_bud(letter) and not @first_uses.has(@bud(letter)) {
+fn Parser.note_uses(edit self, list: Str, line: Int) {
+  for letter in list.bytes {
+    if symbols.is_bud(letter) and not @first_uses.has(@bud(letter)) {
       @first_uses[@bud(letter)] = line
     }
   }
@@ -128,7 +129,7 @@ fn Parser.note_uses(edit self, symbols: Str, line: Int) {
 
 fn check_name(name: Str) {
   if not name.bytes.all(letter => letter is 'a'..='z') { fail Problem.bad_name }
-  if Species.from_name(name) is not none { fail Problem.built_in_name }
+  if BuiltInSpecies.from_name(name) is not none { fail Problem.built_in_name }
 }
 
 fn parse_angle(text: Str) -> F64 {
@@ -164,7 +165,7 @@ fn check_list(list: Str) {
     match byte {
       '[' => depth += 1
       ']' => depth -= 1
-      else => if species.symbol_of(byte) is none { fail Problem.unknown_symbol }
+      else => if symbols.symbol_of(byte) is none { fail Problem.unknown_symbol }
     }
 
     if depth < 0 { fail Problem.unmatched_bracket }

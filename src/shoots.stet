@@ -1,11 +1,12 @@
 // The lists that plants are made of, packed when the program is built.
+import ./built_in_species { BuiltInSpecies }
 import ./census { Census }
 import ./cutting { Cutting }
 import ./dice { no_twig }
 import ./grafter { Grafter }
 import ./heap { Batch, Cell, Heap, Routine, ShootChoice, Stamps, shoot_choices, twig_choices }
 import ./pins { Pin, PinRow }
-import ./species { Species }
+import ./symbols
 import ./word { Row, RowOffset, row_words }
 
 // A site is a cell that growth can change. Its pin has this label if it's a stem, and a bud's has
@@ -62,7 +63,7 @@ fn Outcomes.new(root: Cell, sites: [Pin], choices: Size) -> Outcomes {
     weights.push(u8(routines.size))
 
     var longer = List<Routine>()
-    for pick in 0..(if is_stem { 1 + species.twigs.size } else { choices }) {
+    for pick in 0..(if is_stem { 1 + symbols.twigs.size } else { choices }) {
       for earlier in routines {
         var routine = earlier
         if not is_stem {
@@ -113,7 +114,7 @@ fn add_sites(words: Heap, first: Cell, choices: Size, edit sites: List<Pin>) {
   while rest is some(cell) {
     match words.item(cell) {
       :list(inner) => add_sites(words, inner, choices, edit sites)
-      :atom(atom) => match species.symbol(atom) {
+      :atom(atom) => match symbols.symbol(atom) {
         :stem => sites.push(Pin.at(cell.address, stem_label))
         :bud => sites.push(Pin.at(cell.address, first_choice(atom, choices)))
         :left | :right | :shorten(_) | :blossom => {}
@@ -150,8 +151,8 @@ inline fn Shoot.is_copied_at(self, store: Heap, root: Cell) -> Bool {
 // No opening or graft of these shoots and twigs takes more words than this.
 pub const largest_step = row_words + 4
 
-pub const seed = Cutting(species.seed)
-pub const twigs = species.twigs.map(text => Shoot(text))
+pub const seed = Cutting(symbols.seed)
+pub const twigs = symbols.twigs.map(text => Shoot(text))
 
 // A species' shoots: the choices for bud A, and then as many for bud B, if it has one.
 pub type Rules {
@@ -170,15 +171,15 @@ pub type Rules {
 // stamp.
 spec fn stamps_shoot(stamps: Stamps, choice: ShootChoice, shoots: [Shoot]) -> Bool {
   shoot = shoots.get(choice) else return stamps.lacks_shoot(choice)
-  any bud in species.buds {
+  any bud in symbols.buds {
     stamps.has_shoot(choice, bud, shoot.cutting.words, shoot.cutting.root)
   }
 }
 
-fn Rules.new(kind: Species) -> Rules {
+fn Rules.new(kind: BuiltInSpecies) -> Rules {
   choices = kind.shoots('A').size
-  shoots = (kind.shoots('A') + kind.shoots('B')).map(text => Shoot(text, choices))
-  var stamps = Stamps.new(species.stem)
+  shoots = kind.all_shoots().map(text => Shoot(text, choices))
+  var stamps = Stamps.new(symbols.stem)
   for choice, shoot in shoots {
     invariant choice <= shoot_choices
     invariant every other in 0..shoot_choices { stamps_shoot(stamps, other, shoots[..choice]) }
@@ -282,17 +283,17 @@ pub inline fn Rules.identify(self, store: Heap, root: Cell, first: ShootChoice) 
   last
 }
 
-const rules_by_species = Species.all.map(kind => Rules(kind))
+const rules_by_species = BuiltInSpecies.all.map(kind => Rules(kind))
 
-pub fn rules(kind: Species) -> read Rules { rules_by_species[Int(kind)] }
+pub fn rules(kind: BuiltInSpecies) -> read Rules { rules_by_species[Int(kind)] }
 
 test "each of a species' buds has as many choices" {
-  kind = each(Species.all)
+  kind = each(BuiltInSpecies.all)
   expect kind.shoots('B').size is 0 or kind.shoots('B').size == rules(kind).choices
 }
 
 test "a copy is told from its species' other shoots, before and after it grows" {
-  kind = each(Species.all)
+  kind = each(BuiltInSpecies.all)
   for choice, shoot in rules(kind).shoots {
     var store = Heap.new(999), counts = Census {}
     for _ in 0..each(0, 30) { _ = seed.copy_to(edit store) }

@@ -1,8 +1,9 @@
 // How far a species' branches can spread in each direction, however long they grow and whichever
 // shoots and grafts they get. It's worked out when the program is built.
+import ./built_in_species { BuiltInSpecies }
 import ./heap { Cell, Heap }
 import ./notation
-import ./species { Species, stalk_length }
+import ./symbols { stalk_length }
 
 // Whole degrees to the left of straight up.
 pub type Heading = Int where 0 <= it < 360
@@ -13,9 +14,9 @@ pub fn turned(heading: Heading, degrees: Int) -> Heading { (heading + degrees).f
 pub data Spread { up: F64, left: F64, down: F64, right: F64 }
 
 // Returns the spread of any branch or twig of the species, for each heading that it may start with.
-pub fn by_heading(kind: Species) -> [Spread] { spreads[Int(kind)] }
+pub fn by_heading(kind: BuiltInSpecies) -> [Spread] { spreads[Int(kind)] }
 
-const spreads = Species.all.map(kind => {
+const spreads = BuiltInSpecies.all.map(kind => {
   far = reach_of_branches(kind)
   List.filled_by(360, heading => Spread {
     up: far[turned(0, -heading)],
@@ -31,14 +32,14 @@ type Reach = List<F64>
 // Each round leaves at most 0.8 of what the last one overstated.
 const rounds = 30
 
-fn reach_of_branches(kind: Species) -> Reach {
+fn reach_of_branches(kind: BuiltInSpecies) -> Reach {
   // If every bud keeps within some reach, then so do the shoots, within what a round works out. So
   // each round's answer is safe, and closer than the last.
   var buds = List.filled(2, List.filled(360, kind.reach))
   shoots = "AB".bytes.map(bud => kind.shoots(bud).flat_map(text => lists_in(text, kind)[0].list()))
   for _ in 0..rounds { buds = shoots.map(points => reach_of(points, buds)) }
 
-  texts = kind.shoots('A') + kind.shoots('B') + species.twigs
+  texts = kind.all_shoots() + symbols.twigs
   reach_of(texts.flat_map(text => lists_in(text, kind).flatten()), buds)
 }
 
@@ -69,22 +70,22 @@ fn reach_of(points: [Point], buds: [Reach]) -> Reach {
 }
 
 // Returns the points of the whole text, and then those of each inner list as if it stood alone.
-fn lists_in(text: Str, kind: Species) -> List<List<Point>> {
+fn lists_in(text: Str, kind: BuiltInSpecies) -> List<List<Point>> {
   (store, root) = notation.packed(text)
   inner = store.words().filter(held => held.is_address()).map(held => Cell.at(held.value()))
   ([root] + inner).map(first => points_of(store, first, Point { up: 0.0, left: 0.0 }, kind))
 }
 
-fn points_of(store: Heap, first: Cell, start: Point, kind: Species) -> List<Point> {
+fn points_of(store: Heap, first: Cell, start: Point, kind: BuiltInSpecies) -> List<Point> {
   var points = List<Point>(), pen = start, rest: Cell? = first
   while rest is some(cell) {
     match store.item(cell) {
       :list(inner) => points.append(points_of(store, inner, pen, kind))
-      :atom(atom) => match species.symbol(atom) {
+      :atom(atom) => match symbols.symbol(atom) {
         :stem => {
           pen = pen.moved(pen.length)
           points.push(pen)
-          for twig in species.twigs { points.append(twig_points(twig, pen, kind)) }
+          for twig in symbols.twigs { points.append(twig_points(twig, pen, kind)) }
         }
         :left => pen.heading = turned(pen.heading, kind.degrees)
         :right => pen.heading = turned(pen.heading, -kind.degrees)
@@ -100,7 +101,7 @@ fn points_of(store: Heap, first: Cell, start: Point, kind: Species) -> List<Poin
   points
 }
 
-fn twig_points(twig: Str, pen: Point, kind: Species) -> List<Point> {
+fn twig_points(twig: Str, pen: Point, kind: BuiltInSpecies) -> List<Point> {
   (store, root) = notation.packed(twig)
   points_of(store, root, pen, kind)
 }
