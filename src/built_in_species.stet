@@ -31,9 +31,9 @@ expect BuiltInSpecies.pine.shoots('B') == ["F[++4B][--4B]7B"]
 expect BuiltInSpecies.oak.shoots('A').size == 3 and BuiltInSpecies.oak.shoots('B').is_empty()
 
 test "every rule has at least two buds, and each of those has a rule" {
-  kind = each(BuiltInSpecies.all)
-  for shoot in kind.shoots('A') + kind.shoots('B') {
+  built_in = each(BuiltInSpecies.all)
+  for shoot in built_in.all_shoots() {
     own = shoot.bytes.filter(byte => byte is not '[' | ']' and symbol(byte) == :bud)
-    expect own.size >= 2 and own.all(bud => not kind.shoots(bud).is_empty())
+    expect own.size >= 2 and own.all(bud => not built_in.shoots(bud).is_empty())
   }
 }

@@ -1,5 +1,6 @@
 import ./garden { Plan }
 import ./helpers { MixedBeds, beds_of }
+import ./species { built_in_beds }
 
 fn expect_plain_lines(store: Heap) {
   var out = List<u8>(), plain = Page {}
@@ -14,25 +15,19 @@ test "every page has the lines that are written plainly" (
   words: u16,
 ) {
   expect_plain_lines(
-    garden.grow(Plan {
-      species: garden.built_in([:oak, :fern]),
-      seasons: 99,
-      words,
-      grafts,
-      seed,
-    }).heap
+    garden.grow(Plan { beds: built_in_beds([:oak, :fern]), seasons: 99, words, grafts, seed }).heap
   )
 }
 
 test "so has every page of a garden of any species" (row: MixedBeds, grafts: garden.Percent) {
-  plan = Plan { species: beds_of(row), seasons: 200, words: 25_000, grafts }
+  plan = Plan { beds: beds_of(row), seasons: 200, words: 25_000, grafts }
   expect_plain_lines(garden.grow(plan).heap)
 }
 
 test "pages come in order, in a heap with longer addresses" {
   words = each(10_000, 100_007, 250_000)
   expect_plain_lines(
-    garden.grow(Plan { species: garden.built_in([:pine]), seasons: 99, words, grafts: 100.0 }).heap
+    garden.grow(Plan { beds: built_in_beds([:pine]), seasons: 99, words, grafts: 100.0 }).heap
   )
 }
 

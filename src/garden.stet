@@ -10,36 +10,15 @@ import ./dice { Dice }
 import ./grafter { Grafter }
 import ./heap { Capacity, Cell, Heap }
 import ./limbs { Crown }
-import ./own { OwnGardener, OwnSpecies }
+import ./own { OwnGardener }
 import ./shoots
+import ./species { Beds, Species }
 import ./symbols
-
-// A species that can be sown. The beds that have the same one from a rules file share its rules.
-pub type Kind = built_in(BuiltInSpecies) | own(Frozen<OwnSpecies>)
-
-pub fn Kind.name(self) -> Str {
-  match self {
-    :built_in(kind) => kind.name
-    :own(kind) => kind.name
-  }
-}
-
-// Whether one of its openings or grafts may take more than this many words.
-spec fn Kind.may_need_over(self, room: Int) -> Bool {
-  match self {
-    :built_in(_) => room < 28
-    :own(kind) => kind.may_need_over(room)
-  }
-}
-
-pub type Beds = List<Kind> where it.size > 0
-
-pub fn built_in(kinds: [BuiltInSpecies]) -> Beds { kinds.map(kind => Kind.built_in(kind)) }
 
 pub type Percent = F64 where 0.0 <= it <= 100.0, "must be 0 to 100"
 
 pub data Plan {
-  species: Beds,
+  beds: Beds,
   seasons: Size,
   words: Capacity,
   grafts: Percent = 0.0,  // Each stem's chance of a graft, in each season.
@@ -48,7 +27,7 @@ pub data Plan {
 }
 
 pub data Plant {
-  species: Kind,
+  species: Species,
   root: Cell,
   census: Census = Census {},  // This is kept up as it grows, so the report needn't walk it.
   untouched_from: Size = 0,    // Its shoots from this address on are from its latest season.
@@ -69,8 +48,8 @@ spec fn Garden.has_its_plants(self) -> Bool {
 // Whether the plants are the plan's, in order, and each has a root of its own.
 spec fn Garden.has_its_beds(self, plan: Plan) -> Bool {
   every bed, plant in @plants {
-    bed < plan.species.size
-      and identical(plan.species[bed], plant.species)
+    bed < plan.beds.size
+      and identical(plan.beds[bed], plant.species)
       and every left in 0..bed { @plants[left].root.address < plant.root.address }
   }
 }
@@ -124,7 +103,7 @@ pub fn grow(plan: Plan, pace: Pace = Pace {}) -> Garden {
 
   // It only stops early if the heap is too full for a seed, or for some step of a sown species.
   claim match result.ending {
-    :grown => result.plants.size == plan.species.size
+    :grown => result.plants.size == plan.beds.size
     :full_while_sowing => result.heap.used() == plan.words
     :full_in_season(_) => any plant in result.plants {
       plant.species.may_need_over(plan.words - result.heap.used())
@@ -143,14 +122,14 @@ pub fn grow(plan: Plan, pace: Pace = Pace {}) -> Garden {
   claim result.has_its_beds(plan)
 
   var garden = Garden { heap: Heap.new(plan.words), plants: [], ending: :grown }
-  for kind in plan.species {
+  for species in plan.beds {
     root = sow(edit garden.heap) catch heap.Full(_) {
       garden.ending = :full_while_sowing
       return garden
     }
 
     garden.plants.push(Plant {
-      species: kind,
+      species,
       root,
       census: shoots.seed.census,
       shares_twigs: plan.shares_twigs,
@@ -158,11 +137,11 @@ pub fn grow(plan: Plan, pace: Pace = Pace {}) -> Garden {
   }
 
   var gardeners =
-    List.filled_by(plan.species.size, bed => { Gardener(plan, pace, bed, garden.plants[bed].root) })
+    List.filled_by(plan.beds.size, bed => { Gardener(plan, pace, bed, garden.plants[bed].root) })
 
   // A rules file's plant may slow down or stop at any time, so its garden has no forecast.
-  has_forecast = plan.species.all(kind => kind is :built_in(_))
-  var calendar = Calendar(plan.species.size)
+  has_forecast = plan.beds.all(species => species is :built_in(_))
+  var calendar = Calendar(plan.beds.size)
   while calendar.season <= plan.seasons and not calendar.due.is_empty() {
     // The prover can do without this, but only by a long search.
     invariant garden.has_its_plants() and garden.is_counted() and garden.heap.capacity == plan.words
@@ -212,8 +191,8 @@ fn reserve_ahead(edit store: Heap, plants: [Plant], seasons: Size) {
 
   var forecast = 0.0
   for plant in plants {
-    :built_in(kind) = plant.species else panic("only built-in species have a forecast")
-    forecast += shoots.rules(kind).forecast(plant.census.words(), seasons)
+    :built_in(built_in) = plant.species else panic("only built-in species have a forecast")
+    forecast += shoots.rules(built_in).forecast(plant.census.words(), seasons)
   }
 
   // Growth stops at the capacity, however many seasons are left.
@@ -245,11 +224,11 @@ fn Gardener.new(plan: Plan, pace: Pace, bed: Size, root: Cell) -> Gardener {
   graft_chance = plan.grafts / 100.0
   graft_picks = random.stream(plan.seed, 2 * bed + 1)
   grafter = Grafter(plan.shares_twigs)
-  match plan.species[bed] {
-    :built_in(kind) => {
-      limb_count = max(plan.words / plan.species.size / pace.limb_words, pace.least_limbs)
+  match plan.beds[bed] {
+    :built_in(built_in) => {
+      limb_count = max(plan.words / plan.beds.size / pace.limb_words, pace.least_limbs)
       :built_in(BuiltInGardener {
-        species: kind,
+        species: built_in,
         shoot_picks,
         graft_chance,
         graft_picks,
@@ -257,22 +236,22 @@ fn Gardener.new(plan: Plan, pace: Pace, bed: Size, root: Cell) -> Gardener {
         limb_count,
       })
     }
-    :own(kind) => :own(OwnGardener(kind, root, shoot_picks, graft_chance, graft_picks, grafter))
+    :own(own) => :own(OwnGardener(own, root, shoot_picks, graft_chance, graft_picks, grafter))
   }
 }
 
 // Whether it suits a plant of this species, and only refers to this heap's cells.
-spec fn Gardener.suits(self, kind: Kind, store: Heap) -> Bool {
+spec fn Gardener.suits(self, species: Species, store: Heap) -> Bool {
   match self {
-    :built_in(gardener) => kind is :built_in(_) and gardener.grafter.suits(store)
-    :own(gardener) => kind is :own(written) and gardener.suits(written.value, store)
+    :built_in(gardener) => species is :built_in(_) and gardener.grafter.suits(store)
+    :own(gardener) => species is :own(own) and gardener.suits(own.value, store)
   }
 }
 
 // Returns how many seasons it can now miss, or none if its plant will never change.
 fn Gardener.rest(edit self) -> Size? {
-  claim every kind: Kind {
-    every store: Heap { @suits(kind, store) == (old self).suits(kind, store) }
+  claim every species: Species {
+    every store: Heap { @suits(species, store) == (old self).suits(species, store) }
   }
 
   match edit self {

@@ -1,13 +1,16 @@
-import ./helpers { BuiltIns, MixedBeds, Sketch, beds_of, definition_of, expect_share, own_kind }
+import ./helpers {
+  BuiltIns, MixedBeds, Sketch, beds_of, definition_of, expect_share, ivy_with, own_species,
+}
 import ./notation
 import ./reading
 import ./rules_file { Definition }
+import ./species { built_in_beds }
 import ./word
 
 fn Garden.texts(self) -> List<Text> { @plants.map(plant => notation.text(@heap, plant.root)) }
 
 test "each bud turns into a branch" {
-  garden = grow(Plan { species: built_in([:pine]), seasons: 2, words: 999 })
+  garden = grow(Plan { beds: built_in_beds([:pine]), seasons: 2, words: 999 })
   side = "[F[++4B][--4B]7B]"
   expect garden.texts() == ["[F[++++5{side}][----5{side}]8[F[++++5B][----5B]8A]]"]
   expect garden.ending == :grown
@@ -15,47 +18,45 @@ test "each bud turns into a branch" {
 
 test "a bud that doesn't fit stays a bud" {
   // The seeds take 2 words, and a pine's first shoot takes 17.
-  garden = grow(Plan { species: built_in([:pine, :pine]), seasons: 9, words: 2 + 17 + 16 })
+  garden = grow(Plan { beds: built_in_beds([:pine, :pine]), seasons: 9, words: 2 + 17 + 16 })
   expect garden.texts() == ["[F[++++5B][----5B]8A]", "A"]
   expect garden.ending == :full_in_season(1)
 }
 
 test "seeds that don't fit aren't sown" {
-  garden = grow(Plan { species: built_in([:oak, :fern]), seasons: 9, words: 1 })
+  garden = grow(Plan { beds: built_in_beds([:oak, :fern]), seasons: 9, words: 1 })
   expect garden.texts() == ["A"] and garden.ending == :full_while_sowing
 }
 
 test "endless seasons stop when the heap fills" {
   garden =
-    grow(Plan { species: built_in([each(BuiltInSpecies.all)]), seasons: 1 << 56, words: 5000 })
+    grow(Plan { beds: built_in_beds([each(BuiltInSpecies.all)]), seasons: 1 << 56, words: 5000 })
   expect garden.ending is :full_in_season(_)
 }
 
-fn kind_with(lines: Str) -> Kind { own_kind(rules_file.parse("species ivy 30\n{lines}")[0]) }
-
 test "endless seasons take no time once nothing can change" {
   (rule, grafts) = each(("F", 0.0), ("*", 100.0))
-  beds: Beds = [kind_with("A=+B\nB={rule}"), kind_with("A=-")]
-  garden = grow(Plan { species: beds, seasons: 1 << 56, words: 99, grafts })
+  beds: Beds = [ivy_with("A=+B\nB={rule}"), ivy_with("A=-")]
+  garden = grow(Plan { beds, seasons: 1 << 56, words: 99, grafts })
   expect garden.texts() == ["[+[{rule}]]", "[-]"] and garden.ending == :grown
 }
 
 test "a plant with no buds is still grafted, even after seasons with no graft" {
-  garden = grow(Plan { species: [kind_with("A=F")], seasons: 1 << 56, words: 99, grafts: 0.1 })
+  garden = grow(Plan { beds: [ivy_with("A=F")], seasons: 1 << 56, words: 99, grafts: 0.1 })
   expect garden.ending is :full_in_season(season) and season > 1000
 }
 
 // Each of these would take hours, if a season cost anything for what can't change.
 test "a season only takes time for its buds, and for its stems if there are grafts" {
   (rule, grafts) = each(("FA", 0.0), ("AF", 0.0), ("+A", 100.0))
-  beds: Beds = List.filled(100_000, kind_with("A=*")) + [kind_with("A={rule}")]
-  garden = grow(Plan { species: beds, seasons: 1 << 56, words: 1_200_001, grafts })
+  beds: Beds = List.filled(100_000, ivy_with("A=*")) + [ivy_with("A={rule}")]
+  garden = grow(Plan { beds, seasons: 1 << 56, words: 1_200_001, grafts })
   expect garden.ending == :full_in_season(500_001) and garden.walk().cells() == 1_200_001
 }
 
 type Sketches = List<Sketch> where 1 <= it.size <= 4
 
-fn slow_beds(row: Sketches) -> Beds { row.map(sketch => own_kind(sketch.slow_definition())) }
+fn slow_beds(row: Sketches) -> Beds { row.map(sketch => own_species(sketch.slow_definition())) }
 
 type Zeros = Int where 0 <= it <= 24
 
@@ -69,7 +70,7 @@ test "a run only takes time for its buds and its grafts, however rare those are"
   zeros: Zeros,
   seed: Int,
 ) {
-  plan = Plan { species: slow_beds(row), seasons: 1 << 56, words, grafts: rare_grafts(zeros), seed }
+  plan = Plan { beds: slow_beds(row), seasons: 1 << 56, words, grafts: rare_grafts(zeros), seed }
   expect_census_as_walked(grow(plan))
 }
 
@@ -79,12 +80,12 @@ type PlainGarden { texts: List<Text> = [], room: Int, ending: Ending = :grown }
 
 fn plain_grow(plan: Plan, definitions: [Definition]) -> PlainGarden {
   var garden = PlainGarden { room: plan.words }
-  for _ in plan.species {
+  for _ in plan.beds {
     if garden.pay(1, :full_while_sowing) { garden.texts.push("A") }
   }
 
-  var shoot_picks = List.filled_by(plan.species.size, bed => random.stream(plan.seed, 2 * bed))
-  var graft_picks = List.filled_by(plan.species.size, bed => random.stream(plan.seed, 2 * bed + 1))
+  var shoot_picks = List.filled_by(plan.beds.size, bed => random.stream(plan.seed, 2 * bed))
+  var graft_picks = List.filled_by(plan.beds.size, bed => random.stream(plan.seed, 2 * bed + 1))
 
   var twigs_had = Set<(Int, Int)>()  // By bed and number.
   for season in 1..=plan.seasons {
@@ -204,22 +205,25 @@ table Grafting | percent: Percent {
 }
 
 test "a garden reads as rewritten text, given the same grafts" (
-  kinds: BuiltIns,
+  built_ins: BuiltIns,
   seasons: Seasons,
   words: Words,
   grafting: Grafting,
   seed: Int,
 ) {
-  plan = Plan { species: built_in(kinds), seasons, words, grafts: grafting.percent, seed }
+  plan = Plan { beds: built_in_beds(built_ins), seasons, words, grafts: grafting.percent, seed }
   for shares_twigs in [false, true] {
-    expect_same_as_plain(Plan { ..plan, shares_twigs }, kinds.map(kind => definition_of(kind)))
+    expect_same_as_plain(
+      Plan { ..plan, shares_twigs },
+      built_ins.map(built_in => definition_of(built_in)),
+    )
   }
 }
 
 test "every plant is intact at whichever word the heap fills" {
   (grafts, shares_twigs) = (each(Grafting.all).percent, each(false, true))
   for words in 0..300 {
-    plan = Plan { species: built_in([:oak, :pine]), seasons: 4, words, grafts, shares_twigs }
+    plan = Plan { beds: built_in_beds([:oak, :pine]), seasons: 4, words, grafts, shares_twigs }
     expect_same_as_plain(plan, [definition_of(:oak), definition_of(:pine)])
   }
 }
@@ -231,7 +235,7 @@ test "a garden of any species reads as rewritten text, given the same grafts" (
   grafting: Grafting,
   seed: Int,
 ) {
-  plan = Plan { species: beds_of(row), seasons, words, grafts: grafting.percent, seed }
+  plan = Plan { beds: beds_of(row), seasons, words, grafts: grafting.percent, seed }
   for shares_twigs in [false, true] {
     expect_same_as_plain(Plan { ..plan, shares_twigs }, row.map(sown => sown.definition()))
   }
@@ -243,7 +247,7 @@ test "a slow garden reads as rewritten text for 100 seasons, or more if grafts a
   seed: Int,
 ) {
   (grafts, seasons) = each((0.99, 100), (0.1, 100), (1.0, 130))
-  plan = Plan { species: slow_beds(row), seasons, words, grafts, seed }
+  plan = Plan { beds: slow_beds(row), seasons, words, grafts, seed }
   expect_same_as_plain(plan, row.map(sketch => sketch.slow_definition()))
 }
 
@@ -254,8 +258,8 @@ fn grafts_by_stem(plant: Str) -> List<Int> {
 
 test "each stem has its chance in every season, whatever the others get and however rare it is" {
   (grafts, seasons) = each((0.9, 300), (0.001, 200_000), (1e-14, 2 * Int(10).pow(16)))
-  kind = kind_with("A=FF[+FF]FFFF\ngraft *")
-  plan = Plan { species: List.filled(500, kind), seasons, words: 99_999, grafts }
+  species = ivy_with("A=FF[+FF]FFFF\ngraft *")
+  plan = Plan { beds: List.filled(500, species), seasons, words: 99_999, grafts }
   plants = grow(plan).texts().map(text => grafts_by_stem(text))
   (tries, chance) = (F64(seasons - 1), grafts / 100.0)
   never_grafted = (tries * (-chance).log1p()).exp()
@@ -268,7 +272,7 @@ test "each stem has its chance in every season, whatever the others get and howe
 }
 
 test "a stem that grows late has the same chance in each season that's left" {
-  plan = Plan { species: [kind_with("A=FA\ngraft *")], seasons: 5000, words: 999_999, grafts: 0.1 }
+  plan = Plan { beds: [ivy_with("A=FA\ngraft *")], seasons: 5000, words: 999_999, grafts: 0.1 }
   counts = grafts_by_stem(grow(plan).texts()[0])
   for first in 0..5000 by 500 {
     tries = List.filled_by(500, k => 4999 - (first + k)).sum()
@@ -282,7 +286,7 @@ fn grow_without_rests(plan: Plan) -> Garden {
   if garden.ending != :grown { return garden }
 
   var gardeners =
-    List.filled_by(plan.species.size, bed => Gardener(plan, Pace {}, bed, garden.plants[bed].root))
+    List.filled_by(plan.beds.size, bed => Gardener(plan, Pace {}, bed, garden.plants[bed].root))
   for season in 1..=plan.seasons {
     for bed, edit gardener in gardeners {
       gardener.tend(edit garden.heap, edit garden.plants[bed], Pace {}, season) catch _ {
@@ -300,8 +304,8 @@ test "passing over the seasons in which nothing happens changes no word" (
   words: Words,
   seed: Int,
 ) {
-  beds: Beds = [kind_with("A=FF")] + slow_beds(row) + [kind_with("A=F\nB=F+\ngraft B\ngraft *")]
-  plan = Plan { species: beds, seasons: 2000, words, grafts: each(0.9, 0.05), seed }
+  beds: Beds = [ivy_with("A=FF")] + slow_beds(row) + [ivy_with("A=F\nB=F+\ngraft B\ngraft *")]
+  plan = Plan { beds, seasons: 2000, words, grafts: each(0.9, 0.05), seed }
   (fast, plain) = (grow(plan), grow_without_rests(plan))
   expect fast.heap.words() == plain.heap.words() and fast.ending == plain.ending
 }
@@ -324,9 +328,9 @@ const bramble = """
 
 test "a plant of one's own is intact at whichever word the heap fills" {
   definition = rules_file.parse(bramble)[0]
-  (beds, grafts) = ([own_kind(definition), :built_in(:pine)], each(Grafting.all).percent)
+  (beds, grafts) = ([own_species(definition), :built_in(:pine)], each(Grafting.all).percent)
   for words in 0..400 {
-    plan = Plan { species: beds, seasons: 9, words, grafts, seed: words % 3 }
+    plan = Plan { beds, seasons: 9, words, grafts, seed: words % 3 }
     expect_same_as_plain(plan, [definition, definition_of(:pine)])
   }
 }
@@ -346,10 +350,10 @@ const holly = """
 
 test "a plant of one's own that shares its twigs is intact at whichever word the heap fills" {
   definition = rules_file.parse(holly)[0]
-  (kind, grafts, seasons) = (own_kind(definition), each(40.0, 100.0), each(2, 3, 9))
+  (species, grafts, seasons) = (own_species(definition), each(40.0, 100.0), each(2, 3, 9))
   for words in 0..400 {
     plan = Plan {
-      species: [kind, kind],
+      beds: [species, species],
       seasons,
       words,
       grafts,
@@ -381,7 +385,7 @@ test "a garden that fits reads the same with its twigs shared, and takes no more
   seed: Int,
 ) {
   expect_sharing_does_no_harm(Plan {
-    species: beds_of(row),
+    beds: beds_of(row),
     seasons,
     words: 20_000,
     grafts: grafting.percent,
@@ -391,10 +395,10 @@ test "a garden that fits reads the same with its twigs shared, and takes no more
 
 test "a twig that grows does so at each of its grafts by itself" {
   twig = each("[F]", "[B]", "[+[*[F]]]", "[[-B]*]", "[FB]")
-  kind = kind_with("A=FF+F\nB=-\nB=+B\nB=F\ngraft {twig}")
+  species = ivy_with("A=FF+F\nB=-\nB=+B\nB=F\ngraft {twig}")
   for seasons in 0..=6 {
     expect_sharing_does_no_harm(Plan {
-      species: [kind],
+      beds: [species],
       seasons,
       words: 99_999,
       grafts: each(30.0, 100.0),
@@ -403,8 +407,8 @@ test "a twig that grows does so at each of its grafts by itself" {
 }
 
 test "a twig that can grow is never shared, however few seasons are left" {
-  kind = kind_with("A=FFF\nB=+\ngraft {each("[F*]", "[B*]")}")
-  plan = Plan { species: [kind], seasons: each(2, 3), words: 999, grafts: 100.0 }
+  species = ivy_with("A=FFF\nB=+\ngraft {each("[F*]", "[B*]")}")
+  plan = Plan { beds: [species], seasons: each(2, 3), words: 999, grafts: 100.0 }
   expect grow(Plan { ..plan, shares_twigs: true }).heap.words() == grow(plan).heap.words()
 }
 
@@ -427,7 +431,7 @@ test "a run with more seasons is the shorter run continued" (
   grafting: Grafting,
   seed: Int,
 ) {
-  plan = Plan { species: beds_of(row), seasons: 0, words: 3000, grafts: grafting.percent, seed }
+  plan = Plan { beds: beds_of(row), seasons: 0, words: 3000, grafts: grafting.percent, seed }
   for seasons in 0..=6 {
     for shares_twigs in [false, true] {
       expect_continued(Plan { ..plan, seasons, shares_twigs }, 1 + Int(more_seasons))
@@ -445,7 +449,7 @@ test "with rare grafts too, a longer run continues a shorter one, and sharing do
   grafts = rare_grafts(zeros)
   about_one = (100.0 / grafts).to_int_clamped(0, 1 << 55)
   for seasons in [99, 100, 101, about_one, about_one + 1] {
-    plan = Plan { species: slow_beds(row), seasons, words: 3000, grafts, seed }
+    plan = Plan { beds: slow_beds(row), seasons, words: 3000, grafts, seed }
     expect_continued(plan, 1 + Int(more_seasons))
     expect_continued(Plan { ..plan, shares_twigs: true }, 1 + Int(more_seasons))
     expect_sharing_does_no_harm(plan)
@@ -463,24 +467,24 @@ fn expect_same_other_picks(plan: Plan, grafts: Percent) {
 }
 
 test "grafted buds don't change which rules the other buds pick" (grafts: Percent, seed: Int) {
-  kind = kind_with("A=F+A\nA=AF-A\nY=*\nY=1Y\nY=Y2Y\ngraft Y\ngraft [3Y]")
-  expect_same_other_picks(Plan { species: [kind], seasons: 7, words: 99_999, seed }, grafts)
+  species = ivy_with("A=F+A\nA=AF-A\nY=*\nY=1Y\nY=Y2Y\ngraft Y\ngraft [3Y]")
+  expect_same_other_picks(Plan { beds: [species], seasons: 7, words: 99_999, seed }, grafts)
 }
 
 test "nor do rare grafts, however late they come" (seed: Int) {
-  kind = kind_with("A=BB\nB=F+B\nB=BF-\nY=*\nY=1Y\ngraft Y\ngraft [3Y]")
-  expect_same_other_picks(Plan { species: [kind], seasons: 200, words: 99_999, seed }, 0.5)
+  species = ivy_with("A=BB\nB=F+B\nB=BF-\nY=*\nY=1Y\ngraft Y\ngraft [3Y]")
+  expect_same_other_picks(Plan { beds: [species], seasons: 200, words: 99_999, seed }, 0.5)
 }
 
 test "grafts add twigs to a plant, and change nothing else" {
-  plan = Plan { species: built_in([each(BuiltInSpecies.all)]), seasons: 4, words: 99_999 }
+  plan = Plan { beds: built_in_beds([each(BuiltInSpecies.all)]), seasons: 4, words: 99_999 }
   grafted = grow(Plan { ..plan, grafts: 50.0 }).texts()[0]
   expect grafted.contains("*")
   expect grafted.replace("[+++*]", "").replace("[---*]", "") == grow(plan).texts()[0]
 }
 
 test "growing in limbs gives the same words as growing a cell at a time" (
-  kinds: BuiltIns,
+  built_ins: BuiltIns,
   words: u16,
   grafts: Percent,
   seed: Int,
@@ -489,7 +493,7 @@ test "growing in limbs gives the same words as growing a cell at a time" (
   wave_buds: u8,
 ) {
   for shares_twigs in [false, true] {
-    plan = Plan { species: built_in(kinds), seasons: 99, words, grafts, seed, shares_twigs }
+    plan = Plan { beds: built_in_beds(built_ins), seasons: 99, words, grafts, seed, shares_twigs }
     expect_same_in_limbs(plan, Pace { crown_cells, least_limbs: 1 + Int(limbs), wave_buds })
   }
 }
@@ -498,7 +502,7 @@ test "a large garden gives the same words at the usual pace" {
   (grafts, shares_twigs) = (each(Grafting.all).percent, each(false, true))
   expect_same_in_limbs(
     Plan {
-      species: built_in(BuiltInSpecies.all),
+      beds: built_in_beds(BuiltInSpecies.all),
       seasons: 99,
       words: 1_500_000,
       grafts,
@@ -510,7 +514,7 @@ test "a large garden gives the same words at the usual pace" {
 
 test "a large plant makes one copy of each twig, however late its first grafts come" {
   plan = Plan {
-    species: built_in([:fern, :fern]),
+    beds: built_in_beds([:fern, :fern]),
     seasons: 9,
     words: 999_999,
     grafts: each(0.01, 0.03, 0.1, 100.0),
@@ -526,7 +530,7 @@ test "a large plant makes one copy of each twig, however late its first grafts c
 
 test "a small garden in the largest heap reserves little of it" {
   plan = Plan {
-    species: built_in([:oak, :fern, :pine]),
+    beds: built_in_beds([:oak, :fern, :pine]),
     seasons: 8,
     words: word.address_count,
     grafts: 1.0,
@@ -540,14 +544,14 @@ test "a small garden in the largest heap reserves little of it" {
 type LongSeasons = Int where 0 <= it <= 9
 
 test "no garden reserves over twice its own words, whatever its heap's size" (
-  kinds: BuiltIns,
+  built_ins: BuiltIns,
   seasons: LongSeasons,
   words: Capacity,
   grafts: Percent,
   seed: Int,
 ) {
   for capacity in [words, word.address_count] {
-    plan = Plan { species: built_in(kinds), seasons, words: capacity, grafts, seed }
+    plan = Plan { beds: built_in_beds(built_ins), seasons, words: capacity, grafts, seed }
     for shares_twigs in [false, true] {
       store = grow(Plan { ..plan, shares_twigs }).heap
       expect store.reserved() <= 2 * store.used()
@@ -557,7 +561,7 @@ test "no garden reserves over twice its own words, whatever its heap's size" (
 
 // A heap that had to double in the last season would have more to spare than this.
 test "a large garden's words are reserved ahead, with little to spare" {
-  (kinds, seasons): (BuiltIns, Size) = each(
+  (built_ins, seasons): (BuiltIns, Size) = each(
     ([:oak], 12),
     ([:fern], 9),
     ([:pine], 9),
@@ -567,7 +571,7 @@ test "a large garden's words are reserved ahead, with little to spare" {
     (List.filled(1000, BuiltInSpecies.fern), 4),
   )
   plan = Plan {
-    species: built_in(kinds),
+    beds: built_in_beds(built_ins),
     seasons,
     words: word.address_count,
     grafts: each(0.0, 100.0),
@@ -584,12 +588,12 @@ test "no garden of any species reserves over twice its own words" (
   words: u16,
   grafts: Percent,
 ) {
-  store = grow(Plan { species: beds_of(row), seasons, words: 8 * Int(words), grafts }).heap
+  store = grow(Plan { beds: beds_of(row), seasons, words: 8 * Int(words), grafts }).heap
   expect store.reserved() <= 2 * store.used()
 }
 
 test "a plant that grows fast and then stops reserves little of the largest heap" {
-  kind = kind_with("A={"B".repeat(200)}\nB={"C".repeat(200)}\nC=F")
-  store = grow(Plan { species: [kind], seasons: 99, words: word.address_count }).heap
+  species = ivy_with("A={"B".repeat(200)}\nB={"C".repeat(200)}\nC=F")
+  store = grow(Plan { beds: [species], seasons: 99, words: word.address_count }).heap
   expect store.used() == 80_201 and store.reserved() <= 2 * store.used()
 }

@@ -1,6 +1,7 @@
 import ./garden
 import ./helpers { panic_of }
 import ./notation { packed }
+import ./species { built_in_beds }
 
 fn atoms(text: Str) -> List<Item> { text.bytes.map(byte => Item.atom(byte)) }
 
@@ -87,7 +88,7 @@ test "a heap keeps its words when it takes more memory" {
 // These damage a garden as no call could, so they're here, where its words can be written.
 fn grafted_garden(shares_twigs: Bool) -> garden.Garden {
   garden.grow(garden.Plan {
-    species: garden.built_in([:oak, :pine]),
+    beds: built_in_beds([:oak, :pine]),
     seasons: 3,
     words: 999,
     grafts: 100.0,

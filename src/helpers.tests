@@ -2,20 +2,29 @@ import runtime
 import sim
 import tasks
 import ./built_in_species { BuiltInSpecies }
-import ./garden { Beds, Kind }
 import ./own { OwnSpecies }
 import ./rules_file { Definition }
+import ./species { Beds, Species }
 import ./symbols
 
 pub type BuiltIns = List<BuiltInSpecies> where it.size > 0
 
-pub fn own_kind(definition: Definition) -> Kind { :own(Frozen.of(OwnSpecies(definition))) }
+pub fn own_species(definition: Definition) -> Species { :own(Frozen.of(OwnSpecies(definition))) }
+
+// Returns a species that has these lines in a rules file.
+pub fn ivy_with(lines: Str, degrees: F64 = 30.0) -> Species {
+  own_species(ivy_definition(lines, degrees))
+}
+
+pub fn ivy_definition(lines: Str, degrees: F64 = 30.0) -> Definition {
+  rules_file.parse("species ivy {degrees}\n{lines}")[0]
+}
 
 // Returns a built-in species as a rules file would give it, but with its own name.
-pub fn definition_of(kind: BuiltInSpecies) -> Definition {
-  file = "species twin {kind.degrees}\n{kind.rules.replace(" ", "\n")}"
+pub fn definition_of(built_in: BuiltInSpecies) -> Definition {
+  file = "species twin {built_in.degrees}\n{built_in.rules.replace(" ", "\n")}"
   definitions = rules_file.parse(file) catch _ { panic("the built-in rules are right") }
-  Definition { ..definitions[0], name: kind.name }
+  Definition { ..definitions[0], name: built_in.name }
 }
 
 // Generated values from which a species of any shape is written. Few buds make its rules meet.
@@ -83,15 +92,15 @@ pub type MixedBeds = List<Sown> where it.size > 0
 
 pub fn Sown.definition(self) -> Definition {
   match self {
-    :built_in(kind) => definition_of(kind)
+    :built_in(built_in) => definition_of(built_in)
     :own(sketch) => sketch.definition()
   }
 }
 
 pub fn beds_of(row: [Sown]) -> Beds {
   row.map(sown => match sown {
-    :built_in(kind) => Kind.built_in(kind)
-    :own(sketch) => own_kind(sketch.definition())
+    :built_in(built_in) => Species.built_in(built_in)
+    :own(sketch) => own_species(sketch.definition())
   })
 }
 

@@ -58,11 +58,11 @@ type Writer { store: read Heap, rules: read Rules, scripts: [Script], untouched_
 fn Writer.new(store: Heap, plant: Plant) -> Writer {
   from store
 
-  :built_in(kind) = plant.species else panic("only built-in species have scripts")
+  :built_in(built_in) = plant.species else panic("only built-in species have scripts")
   Writer {
     store,
-    rules: shoots.rules(kind),
-    scripts: scripts[Int(kind)],
+    rules: shoots.rules(built_in),
+    scripts: scripts[Int(built_in)],
     untouched_from: plant.untouched_from,
   }
 }
@@ -168,8 +168,8 @@ fn Script.new(text: Str, choices: Size) -> Script {
   Script { whole: Snippet(whole), parts, ending: Snippet(whole[start..]) }
 }
 
-const scripts = BuiltInSpecies.all.map(kind => {
-  kind.all_shoots().map(text => Script(text, shoots.rules(kind).choices))
+const scripts = BuiltInSpecies.all.map(built_in => {
+  built_in.all_shoots().map(text => Script(text, shoots.rules(built_in).choices))
 })
 
 // The two twigs differ in their first symbol.

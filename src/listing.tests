@@ -1,5 +1,6 @@
 import ./garden { Percent, Plan }
 import ./helpers { BuiltIns }
+import ./species { built_in_beds }
 
 // The plain version reads every cell.
 fn expect_plain_text(grown: Garden, passage_words: Size) {
@@ -15,7 +16,7 @@ fn expect_plain_text(grown: Garden, passage_words: Size) {
 }
 
 test "the text is that of reading every cell, wherever it's cut" (
-  kinds: BuiltIns,
+  built_ins: BuiltIns,
   seasons: u8,
   words: u16,
   grafts: Percent,
@@ -23,7 +24,7 @@ test "the text is that of reading every cell, wherever it's cut" (
   passage_words: u16,
 ) {
   for shares_twigs in [false, true] {
-    plan = Plan { species: garden.built_in(kinds), seasons, words, grafts, seed, shares_twigs }
+    plan = Plan { beds: built_in_beds(built_ins), seasons, words, grafts, seed, shares_twigs }
     expect_plain_text(garden.grow(plan), 1 + Int(passage_words))
   }
 }
@@ -32,7 +33,7 @@ test "the text is that of reading every cell, at whichever word the heap fills" 
   grafts = each(0.0, 40.0, 100.0)
   for words in 0..400 {
     expect_plain_text(
-      garden.grow(Plan { species: garden.built_in([:reed, :pine]), seasons: 9, words, grafts }),
+      garden.grow(Plan { beds: built_in_beds([:reed, :pine]), seasons: 9, words, grafts }),
       100,
     )
   }
@@ -40,7 +41,7 @@ test "the text is that of reading every cell, at whichever word the heap fills" 
 
 test "a large garden's passages come in order" {
   plan = Plan {
-    species: garden.built_in(BuiltInSpecies.all),
+    beds: built_in_beds(BuiltInSpecies.all),
     seasons: 99,
     words: 400_000,
     grafts: each(1.0, 100.0),

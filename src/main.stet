@@ -6,13 +6,14 @@ import terminal
 import ./built_in_species { BuiltInSpecies }
 import ./canvas { Span }
 import ./dump
-import ./garden { Beds, Garden, Kind, Percent, Plan }
+import ./garden { Garden, Percent, Plan }
 import ./heap { Capacity }
 import ./listing
 import ./own { OwnSpecies }
 import ./picture { Style }
 import ./report
 import ./rules_file { Definition, NoSpecies, WrongLine }
+import ./species { Beds, Species, built_in_beds }
 
 // Grows fractal plants in a CDR-coded list heap, draws them, and reports what their lists cost.
 data Options {
@@ -38,26 +39,27 @@ Options is cli.Cli {
 
 // Returns the beds that were asked for, or none if a name isn't known.
 fn Options.beds(self, definitions: [Definition]) -> Beds? {
-  written = definitions.map(definition => Kind.own(Frozen.of(OwnSpecies(definition))))
+  written = definitions.map(definition => Species.own(Frozen.of(OwnSpecies(definition))))
   if @species.is_empty() {
-    return if written.is_empty() { garden.built_in([:oak, :fern, :pine]) } else { written }
+    return if written.is_empty() { built_in_beds([:oak, :fern, :pine]) } else { written }
   }
 
-  by_name = Map.of(garden.built_in(BuiltInSpecies.all) + written, kind => ("{kind.name()}", kind))
-  var beds = List<Kind>()
+  known = built_in_beds(BuiltInSpecies.all) + written
+  by_name = Map.of(known, species => ("{species.name()}", species))
+  var beds = List<Species>()
   for name in @species { beds.push(try by_name.get(name)) }
   beds
 }
 
 fn Options.unknown_species(self) -> cli.Error {
-  names = system.unquoted_line(BuiltInSpecies.all.map(kind => kind.name).join(", "))
+  names = system.unquoted_line(BuiltInSpecies.all.map(built_in => built_in.name).join(", "))
   file = @rules else return cli.invalid("garden", "SPECIES has to be one of {names}")
   cli.invalid("garden", "SPECIES has to be one of {names}, or a species in {file.text()}")
 }
 
 fn Options.plan(self, take beds: Beds) -> Plan {
   Plan {
-    species: beds,
+    beds,
     seasons: @seasons,
     words: @words,
     grafts: @grafts,

@@ -141,8 +141,8 @@ pub type OwnGardener {
   claim @spare.is_empty()
 
 // Whether it grows this species, and only refers to this heap's cells.
-pub spec fn OwnGardener.suits(self, kind: OwnSpecies, store: Heap) -> Bool {
-  identical(@species.value, kind) and @refers_to(store)
+pub spec fn OwnGardener.suits(self, own: OwnSpecies, store: Heap) -> Bool {
+  identical(@species.value, own) and @refers_to(store)
 }
 
 spec fn OwnGardener.refers_to(self, store: Heap) -> Bool {
@@ -150,7 +150,7 @@ spec fn OwnGardener.refers_to(self, store: Heap) -> Bool {
 }
 
 pub fn OwnGardener.new(
-  take kind: Frozen<OwnSpecies>,
+  take own: Frozen<OwnSpecies>,
   seed: Cell,
   take shoot_picks: Rng,
   graft_chance: F64,
@@ -159,7 +159,7 @@ pub fn OwnGardener.new(
 ) -> OwnGardener {
   sites = Sites { pins: [Pin.at(seed.address, bud)], has_stems: graft_chance > 0.0 }
   OwnGardener {
-    species: kind,
+    species: own,
     shoot_picks,
     graft_chance,
     graft_picks,

@@ -1,9 +1,8 @@
+import ./helpers { ivy_definition }
 import ./notation
 
 // Returns a plant's text after each of three seasons, in which every stem is grafted.
-fn seasons_of(lines: Str) -> List<Text> {
-  grafted_texts(rules_file.parse("species ivy 30\n{lines}")[0], 3)
-}
+fn seasons_of(lines: Str) -> List<Text> { grafted_texts(ivy_definition(lines), 3) }
 
 // From `countdown_season` on, it's a countdown that picks every stem.
 fn grafted_texts(
@@ -11,11 +10,11 @@ fn grafted_texts(
   seasons: Size,
   countdown_season: Int? = none,
 ) -> List<Text> {
-  kind = OwnSpecies(definition)
+  own = OwnSpecies(definition)
   var store = Heap.new(99_999), counts = Census { end: 1 }
   root = store.pack([:atom('A')])
   var gardener =
-    OwnGardener(Frozen.of(kind), root, random.new(1), 1.0, random.new(2), Grafter(false))
+    OwnGardener(Frozen.of(own), root, random.new(1), 1.0, random.new(2), Grafter(false))
   List.filled_by(seasons, done => {
     if countdown_season is some(first) and done + 1 >= first {
       gardener.countdown.start(edit gardener.graft_picks)
@@ -47,6 +46,6 @@ test "a countdown tries each stem once in each season, from the one after it gre
   // The grafts and their buds are given no choice, since their picks may differ.
   rules = each("A=F", "A=FA", "A=F[+A]AF\nA=-A\nA=F")
   graft = each("*", "F", "B", "[+*]", "[F+B]")
-  definition = rules_file.parse("species ivy 30\n{rules}\nB=F-B\ngraft {graft}")[0]
+  definition = ivy_definition("{rules}\nB=F-B\ngraft {graft}")
   expect grafted_texts(definition, 6, each(1..=4)) == grafted_texts(definition, 6)
 }

@@ -27,14 +27,14 @@ pub fn text(grown: Garden, style: Style) -> Text {
     bed_width = F64(style.columns * canvas.dots_per_column) / F64(grown.plants.size)
     pen = first_pen(grown.heap, plant, F64(bed) * bed_width, bed_width, sheet.rows)
     match plant.species {
-      :built_in(kind) => {
+      :built_in(built_in) => {
         shortest = if plant.census.cells() < large_plant { 0.0 } else { pen.step.y / 16.0 }
-        trunk = Branch(kind, plant.root, pen)
+        trunk = Branch(built_in, plant.root, pen)
         trace(grown.heap, trunk, shortest, edit sheet, branch => outer.push(branch))
       }
-      :own(kind) => {
+      :own(own) => {
         var drawing = Drawing { sheet }
-        trace_all(grown.heap, plant, pen, Turn(kind.degrees), edit drawing)
+        trace_all(grown.heap, plant, pen, Turn(own.degrees), edit drawing)
         sheet = drawing.sheet
       }
     }
@@ -198,15 +198,15 @@ const unit_pen = Pen { at: Point { x: 0.0, y: 0.0 }, step: Point { x: 0.0, y: 1.
 fn measure(store: Heap, plant: Plant) -> Bounds {
   var bounds = Bounds {}
   match plant.species {
-    :built_in(kind) => {
-      trunk = Branch(kind, plant.root, unit_pen)
+    :built_in(built_in) => {
+      trunk = Branch(built_in, plant.root, unit_pen)
       if plant.census.cells() >= large_plant {
         trace(store, trunk, 0.1, edit bounds, _ => {})
       }
 
       trace(store, trunk, 0.0, edit bounds, _ => {})
     }
-    :own(kind) => trace_all(store, plant, unit_pen, Turn(kind.degrees), edit bounds)
+    :own(own) => trace_all(store, plant, unit_pen, Turn(own.degrees), edit bounds)
   }
 
   bounds
@@ -242,13 +242,13 @@ fn Turn.new(degrees: F64) -> Turn {
   Turn { cos: angle.cos(), sin: angle.sin() }
 }
 
-const turns = BuiltInSpecies.all.map(kind => Turn(F64(kind.degrees)))
+const turns = BuiltInSpecies.all.map(built_in => Turn(F64(built_in.degrees)))
 
 // A list, and the pen that it starts with.
 type Branch { species: BuiltInSpecies, first: Cell, pen: Pen, heading: Heading }
 
-fn Branch.new(kind: BuiltInSpecies, root: Cell, pen: Pen) -> Branch {
-  Branch { species: kind, first: root, pen, heading: 0 }
+fn Branch.new(built_in: BuiltInSpecies, root: Cell, pen: Pen) -> Branch {
+  Branch { species: built_in, first: root, pen, heading: 0 }
 }
 
 // This is far more than rounding can move a pen, in a hundred branches on the largest canvas.

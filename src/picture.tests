@@ -1,7 +1,7 @@
 import ./garden { Plan }
-import ./helpers { BuiltIns, MixedBeds, Sketch, beds_of, own_kind }
+import ./helpers { BuiltIns, MixedBeds, Sketch, beds_of, ivy_with, own_species }
 import ./notation
-import ./rules_file
+import ./species { built_in_beds }
 
 // A pine turns by 25 degrees.
 fn draw_pine(list: Str, style: Style) -> Text {
@@ -33,13 +33,13 @@ type Seasons = Int where 0 <= it <= 4
 type SmallSpan = Int where 1 <= it <= 40
 
 test "a picture fits the size that was asked for" (
-  kinds: BuiltIns,
+  built_ins: BuiltIns,
   seasons: Seasons,
   words: u16,
   columns: SmallSpan,
   rows: SmallSpan,
 ) {
-  grown = garden.grow(Plan { species: garden.built_in(kinds), seasons, words, grafts: 20.0 })
+  grown = garden.grow(Plan { beds: built_in_beds(built_ins), seasons, words, grafts: 20.0 })
   drawn = text(grown, Style { columns, rows })
   expect drawn.lines().size <= rows + 1  // The last line is the ground.
   expect drawn.lines().all(line => line.char_count() <= columns)
@@ -47,7 +47,7 @@ test "a picture fits the size that was asked for" (
 }
 
 fn grow_sketch(sketch: Sketch, seasons: Seasons) -> Garden {
-  garden.grow(Plan { species: [own_kind(sketch.definition())], seasons, words: 2000, grafts: 20.0 })
+  garden.grow(Plan { beds: [own_species(sketch.definition())], seasons, words: 2000, grafts: 20.0 })
 }
 
 // Returns the same plant, but with these digits before it.
@@ -94,11 +94,7 @@ test "a plant with any stem or blossom reaches across most of a square bed" (
 
 test "a plant is scaled up from 10^-300 of a full stem, and a shorter one shrinks to a dot" {
   (tenths, expected) = each((299, "⢸"), (300, "⢸"), (301, "⢀"), (320, "⢀"), (400, "⢀"))
-  grown = garden.grow(Plan {
-    species: [own_kind(rules_file.parse("species ivy 30\nA={"1".repeat(tenths)}F")[0])],
-    seasons: 1,
-    words: 999,
-  })
+  grown = garden.grow(Plan { beds: [ivy_with("A={"1".repeat(tenths)}F")], seasons: 1, words: 999 })
 
   expect text(grown, Style { columns: 7, rows: 1 }) == "   {expected}\n▔▔▔▔▔▔▔\n"
 }
@@ -129,11 +125,11 @@ fn longest_path(store: Heap, first: Cell, reach: F64) -> F64 {
 }
 
 test "every rule keeps within its species' reach" {
-  kind = each(BuiltInSpecies.all)
-  for shoot in kind.all_shoots() {
+  built_in = each(BuiltInSpecies.all)
+  for shoot in built_in.all_shoots() {
     var store = Heap.new(99)
     root = notation.pack(edit store, shoot)
-    _ = longest_path(store, root, kind.reach)
+    _ = longest_path(store, root, built_in.reach)
   }
 }
 
@@ -144,8 +140,8 @@ fn plain_text(grown: Garden, style: Style) -> Text {
     var left = 0.0, right = 0.0, bottom = 0.0, top = 0.0
     unit = Pen { at: Point { x: 0.0, y: 0.0 }, step: Point { x: 0.0, y: 1.0 } }
     angle = match plant.species {
-      :built_in(kind) => F64(kind.degrees).to_radians()
-      :own(kind) => kind.degrees.to_radians()
+      :built_in(built_in) => F64(built_in.degrees).to_radians()
+      :own(own) => own.degrees.to_radians()
     }
 
     plain_trace(grown.heap, plant.root, unit, angle, (mark, from) => if mark != :bud {
@@ -216,14 +212,14 @@ fn plain_trace(store: Heap, first: Cell, start: Pen, angle: F64, visit: fn(Mark,
 }
 
 test "skipping branches changes no dot and no color" (
-  kinds: BuiltIns,
+  built_ins: BuiltIns,
   words: u16,
   grafts: garden.Percent,
   seed: Int,
   columns: SmallSpan,
   rows: SmallSpan,
 ) {
-  grown = garden.grow(Plan { species: garden.built_in(kinds), seasons: 99, words, grafts, seed })
+  grown = garden.grow(Plan { beds: built_in_beds(built_ins), seasons: 99, words, grafts, seed })
   style = Style { columns, rows, in_color: true }
   expect text(grown, style) == plain_text(grown, style)
 }
@@ -237,7 +233,7 @@ test "species of any shape are drawn as the plain version draws them" (
   rows: SmallSpan,
 ) {
   for shares_twigs in [false, true] {
-    grown = garden.grow(Plan { species: beds_of(row), seasons, words, grafts, shares_twigs })
+    grown = garden.grow(Plan { beds: beds_of(row), seasons, words, grafts, shares_twigs })
     style = Style { columns, rows, in_color: true }
     expect text(grown, style) == plain_text(grown, style)
   }
@@ -245,25 +241,24 @@ test "species of any shape are drawn as the plain version draws them" (
 
 test "a shared twig is drawn wherever a graft has another pen, and hides no other twig" {
   between = each("*", "+", "8", "F")
-  file = "species ivy 25\nA=F[+F]-FF\ngraft [++*]\ngraft [-[-*]*]\ngraft {between}"
-  kind = own_kind(rules_file.parse(file)[0])
+  species = ivy_with("A=F[+F]-FF\ngraft [++*]\ngraft [-[-*]*]\ngraft {between}", degrees: 25.0)
   (seasons, grafts) = (each(4, 9, 999), 100.0)
-  grown = garden.grow(Plan { species: [kind], seasons, words: 50_000, grafts, shares_twigs: true })
+  grown = garden.grow(Plan { beds: [species], seasons, words: 50_000, grafts, shares_twigs: true })
   style = Style { columns: 60, rows: 30, in_color: true }
   expect text(grown, style) == plain_text(grown, style)
 }
 
 test "a long line that's drawn again changes no dot, and hides no other line" {
   rule = each("AF", "[F][*]A", "A[+F][-F]F*", "[F]+A")
-  kind = own_kind(rules_file.parse("species ivy 0.7\nA={rule}")[0])
-  grown = garden.grow(Plan { species: [kind], seasons: 5000, words: 20_000 })
+  species = ivy_with("A={rule}", degrees: 0.7)
+  grown = garden.grow(Plan { beds: [species], seasons: 5000, words: 20_000 })
   style = Style { columns: 60, rows: 30, in_color: true }
   expect text(grown, style) == plain_text(grown, style)
 }
 
 test "a large plant looks the same with branches skipped" {
   plan = Plan {
-    species: garden.built_in([each(BuiltInSpecies.all)]),
+    beds: built_in_beds([each(BuiltInSpecies.all)]),
     seasons: 99,
     words: 300_000,
     grafts: 10.0,
@@ -275,11 +270,11 @@ test "a large plant looks the same with branches skipped" {
 }
 
 // Checks that each branch, at every depth, keeps within the bounds that would let it be skipped.
-fn expect_within_bounds(store: Heap, first: Cell, kind: BuiltInSpecies, heading: Heading) {
+fn expect_within_bounds(store: Heap, first: Cell, built_in: BuiltInSpecies, heading: Heading) {
   angle = F64(heading).to_radians()
   pen = Pen { at: Point { x: 0.0, y: 0.0 }, step: Point { x: -angle.sin(), y: angle.cos() } }
-  bounds = Branch { species: kind, first, pen, heading }.bounds()
-  plain_trace(store, first, pen, F64(kind.degrees).to_radians(), (mark, from) => {
+  bounds = Branch { species: built_in, first, pen, heading }.bounds()
+  plain_trace(store, first, pen, F64(built_in.degrees).to_radians(), (mark, from) => {
     point = if mark == :bud { from.at } else { from.ahead() }
     expect bounds.left <= point.x <= bounds.right and bounds.bottom <= point.y <= bounds.top
   })
@@ -287,28 +282,32 @@ fn expect_within_bounds(store: Heap, first: Cell, kind: BuiltInSpecies, heading:
   var rest: Cell? = first
   while rest is some(cell) {
     if store.item(cell) is :list(inner) {
-      expect_within_bounds(store, inner, kind, spread.turned(heading, 77))
+      expect_within_bounds(store, inner, built_in, spread.turned(heading, 77))
     }
 
     rest = store.next(cell)
   }
 }
 
-test "no branch leaves its species' spread" (kind: BuiltInSpecies, heading: Heading, seed: Int) {
+test "no branch leaves its species' spread" (
+  built_in: BuiltInSpecies,
+  heading: Heading,
+  seed: Int,
+) {
   grown = garden.grow(Plan {
-    species: garden.built_in([kind]),
+    beds: built_in_beds([built_in]),
     seasons: 99,
     words: 30_000,
     grafts: 90.0,
     seed,
   })
 
-  expect_within_bounds(grown.heap, grown.plants[0].root, kind, heading)
+  expect_within_bounds(grown.heap, grown.plants[0].root, built_in, heading)
 }
 
 test "large and small plants look the same side by side, in a heap that filled" {
   plan = Plan {
-    species: garden.built_in([:oak, :fern, :pine, :reed, :yarrow]),
+    beds: built_in_beds([:oak, :fern, :pine, :reed, :yarrow]),
     seasons: 99,
     words: 600_000,
     grafts: each(1.0, 100.0),

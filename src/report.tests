@@ -1,7 +1,8 @@
 import ./helpers { panic_of }
+import ./species { built_in_beds }
 
 test "a report that would leave out a word isn't printed" {
-  var grown = garden.grow(garden.Plan { species: garden.built_in([:oak]), seasons: 2, words: 999 })
+  var grown = garden.grow(garden.Plan { beds: built_in_beds([:oak]), seasons: 2, words: 999 })
   expect panic_of(() => { _ = text(grown) }) is none
 
   _ = grown.heap.pack([:atom('F')])

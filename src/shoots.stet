@@ -176,9 +176,9 @@ spec fn stamps_shoot(stamps: Stamps, choice: ShootChoice, shoots: [Shoot]) -> Bo
   }
 }
 
-fn Rules.new(kind: BuiltInSpecies) -> Rules {
-  choices = kind.shoots('A').size
-  shoots = kind.all_shoots().map(text => Shoot(text, choices))
+fn Rules.new(built_in: BuiltInSpecies) -> Rules {
+  choices = built_in.shoots('A').size
+  shoots = built_in.all_shoots().map(text => Shoot(text, choices))
   var stamps = Stamps.new(symbols.stem)
   for choice, shoot in shoots {
     invariant choice <= shoot_choices
@@ -283,23 +283,24 @@ pub inline fn Rules.identify(self, store: Heap, root: Cell, first: ShootChoice) 
   last
 }
 
-const rules_by_species = BuiltInSpecies.all.map(kind => Rules(kind))
+const rules_by_species = BuiltInSpecies.all.map(built_in => Rules(built_in))
 
-pub fn rules(kind: BuiltInSpecies) -> read Rules { rules_by_species[Int(kind)] }
+pub fn rules(built_in: BuiltInSpecies) -> read Rules { rules_by_species[Int(built_in)] }
 
 test "each of a species' buds has as many choices" {
-  kind = each(BuiltInSpecies.all)
-  expect kind.shoots('B').size is 0 or kind.shoots('B').size == rules(kind).choices
+  built_in = each(BuiltInSpecies.all)
+  expect built_in.shoots('B').size is 0 or built_in.shoots('B').size == rules(built_in).choices
 }
 
 test "a copy is told from its species' other shoots, before and after it grows" {
-  kind = each(BuiltInSpecies.all)
-  for choice, shoot in rules(kind).shoots {
+  built_in = each(BuiltInSpecies.all)
+  for choice, shoot in rules(built_in).shoots {
     var store = Heap.new(999), counts = Census {}
     for _ in 0..each(0, 30) { _ = seed.copy_to(edit store) }
     root = shoot.cutting.copy_to(edit store)
-    expect rules(kind).identify(store, root, choice - choice % rules(kind).choices) == choice
-    for site in find_sites(store, root, rules(kind).choices) {
+    expect rules(built_in).identify(store, root, choice - choice % rules(built_in).choices)
+      == choice
+    for site in find_sites(store, root, rules(built_in).choices) {
       cell = Cell.at(site.address())
       if site.label() == stem_label {
         _ = twigs[0].cutting.graft_onto(edit store, cell, edit counts)
@@ -307,7 +308,7 @@ test "a copy is told from its species' other shoots, before and after it grows" 
         shoot.cutting.open_bud(edit store, cell, edit counts)
       }
 
-      for index, other in rules(kind).shoots {
+      for index, other in rules(built_in).shoots {
         expect other.is_copied_at(store, root) == (index == choice)
       }
     }

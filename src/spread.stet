@@ -14,10 +14,10 @@ pub fn turned(heading: Heading, degrees: Int) -> Heading { (heading + degrees).f
 pub data Spread { up: F64, left: F64, down: F64, right: F64 }
 
 // Returns the spread of any branch or twig of the species, for each heading that it may start with.
-pub fn by_heading(kind: BuiltInSpecies) -> [Spread] { spreads[Int(kind)] }
+pub fn by_heading(built_in: BuiltInSpecies) -> [Spread] { spreads[Int(built_in)] }
 
-const spreads = BuiltInSpecies.all.map(kind => {
-  far = reach_of_branches(kind)
+const spreads = BuiltInSpecies.all.map(built_in => {
+  far = reach_of_branches(built_in)
   List.filled_by(360, heading => Spread {
     up: far[turned(0, -heading)],
     left: far[turned(90, -heading)],
@@ -32,15 +32,16 @@ type Reach = List<F64>
 // Each round leaves at most 0.8 of what the last one overstated.
 const rounds = 30
 
-fn reach_of_branches(kind: BuiltInSpecies) -> Reach {
+fn reach_of_branches(built_in: BuiltInSpecies) -> Reach {
   // If every bud keeps within some reach, then so do the shoots, within what a round works out. So
   // each round's answer is safe, and closer than the last.
-  var buds = List.filled(2, List.filled(360, kind.reach))
-  shoots = "AB".bytes.map(bud => kind.shoots(bud).flat_map(text => lists_in(text, kind)[0].list()))
+  var buds = List.filled(2, List.filled(360, built_in.reach))
+  shoots =
+    "AB".bytes.map(bud => built_in.shoots(bud).flat_map(text => lists_in(text, built_in)[0].list()))
   for _ in 0..rounds { buds = shoots.map(points => reach_of(points, buds)) }
 
-  texts = kind.all_shoots() + symbols.twigs
-  reach_of(texts.flat_map(text => lists_in(text, kind).flatten()), buds)
+  texts = built_in.all_shoots() + symbols.twigs
+  reach_of(texts.flat_map(text => lists_in(text, built_in).flatten()), buds)
 }
 
 // A place that a list's pen gets to, with the pen's heading and length if there's a bud there.
@@ -70,25 +71,25 @@ fn reach_of(points: [Point], buds: [Reach]) -> Reach {
 }
 
 // Returns the points of the whole text, and then those of each inner list as if it stood alone.
-fn lists_in(text: Str, kind: BuiltInSpecies) -> List<List<Point>> {
+fn lists_in(text: Str, built_in: BuiltInSpecies) -> List<List<Point>> {
   (store, root) = notation.packed(text)
   inner = store.words().filter(held => held.is_address()).map(held => Cell.at(held.value()))
-  ([root] + inner).map(first => points_of(store, first, Point { up: 0.0, left: 0.0 }, kind))
+  ([root] + inner).map(first => points_of(store, first, Point { up: 0.0, left: 0.0 }, built_in))
 }
 
-fn points_of(store: Heap, first: Cell, start: Point, kind: BuiltInSpecies) -> List<Point> {
+fn points_of(store: Heap, first: Cell, start: Point, built_in: BuiltInSpecies) -> List<Point> {
   var points = List<Point>(), pen = start, rest: Cell? = first
   while rest is some(cell) {
     match store.item(cell) {
-      :list(inner) => points.append(points_of(store, inner, pen, kind))
+      :list(inner) => points.append(points_of(store, inner, pen, built_in))
       :atom(atom) => match symbols.symbol(atom) {
         :stem => {
           pen = pen.moved(pen.length)
           points.push(pen)
-          for twig in symbols.twigs { points.append(twig_points(twig, pen, kind)) }
+          for twig in symbols.twigs { points.append(twig_points(twig, pen, built_in)) }
         }
-        :left => pen.heading = turned(pen.heading, kind.degrees)
-        :right => pen.heading = turned(pen.heading, -kind.degrees)
+        :left => pen.heading = turned(pen.heading, built_in.degrees)
+        :right => pen.heading = turned(pen.heading, -built_in.degrees)
         :shorten(tenths) => pen.length *= F64(tenths) / 10.0
         :bud => points.push(Point { ..pen, bud: atom - 'A' })
         :blossom => points.push(pen.moved(pen.length * stalk_length))
@@ -101,7 +102,7 @@ fn points_of(store: Heap, first: Cell, start: Point, kind: BuiltInSpecies) -> Li
   points
 }
 
-fn twig_points(twig: Str, pen: Point, kind: BuiltInSpecies) -> List<Point> {
+fn twig_points(twig: Str, pen: Point, built_in: BuiltInSpecies) -> List<Point> {
   (store, root) = notation.packed(twig)
-  points_of(store, root, pen, kind)
+  points_of(store, root, pen, built_in)
 }

@@ -1,6 +1,7 @@
 // Grows ten million cells and walks every one of them, as the spec says should take seconds. It
 // has every species, and run.sh times the command's own `--walk`.
 import io
+import /src/species { built_in_beds }
 import /src/census { Census }
 import /src/garden { Plan }
 
@@ -10,7 +11,7 @@ fn main() -> u8 {
   for grafts in [0.0, 1.0, 100.0] {
     start = Clock.monotonic()
     plan = Plan {
-      species: garden.built_in([:oak, :fern, :pine, :reed, :yarrow]),
+      beds: built_in_beds([:oak, :fern, :pine, :reed, :yarrow]),
       seasons: 99,
       words: 12_000_000,
       grafts,

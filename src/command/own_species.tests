@@ -1,8 +1,9 @@
 // How the species of a rules file grow.
 import server/scenarios { CommandResult }
 import /src/garden { Percent, Plan }
-import /src/helpers { BuiltIns, definition_of, own_kind }
+import /src/helpers { BuiltIns, definition_of, own_species }
 import /src/main { View, printed, run_with_rules, with_tool }
+import /src/species { built_in_beds }
 
 test "with no SPECIES, the garden is the file's, with its own grafts" with scenarios {
   file = """
@@ -108,7 +109,7 @@ test "a file's species grow beside built-in ones" with scenarios {
 }
 
 test "a species that's written as a built-in one is gives the same output in its bed" (
-  kinds: BuiltIns,
+  built_ins: BuiltIns,
   written_beds: u8,
   seasons: u8,
   words: u16,
@@ -117,13 +118,13 @@ test "a species that's written as a built-in one is gives the same output in its
   shares_twigs: Bool,
   view: View,
 ) {
-  plan = Plan { species: garden.built_in(kinds), seasons, words, grafts, seed, shares_twigs }
-  var beds = copy plan.species
-  for bed, kind in kinds {
-    if ((written_beds >> (bed % 8)) & 1) == 0 { beds[bed] = own_kind(definition_of(kind)) }
+  plan = Plan { beds: built_in_beds(built_ins), seasons, words, grafts, seed, shares_twigs }
+  var beds = copy plan.beds
+  for bed, built_in in built_ins {
+    if ((written_beds >> (bed % 8)) & 1) == 0 { beds[bed] = own_species(definition_of(built_in)) }
   }
 
-  (written, original) = (garden.grow(Plan { ..plan, species: beds }), garden.grow(plan))
+  (written, original) = (garden.grow(Plan { ..plan, beds }), garden.grow(plan))
   expect written.heap.words() == original.heap.words()
 
   expect printed(written, view) == printed(original, view)

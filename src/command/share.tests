@@ -226,7 +226,7 @@ test "a garden that fits has the same picture and lists with its twigs shared" (
   grafts: Percent,
   seed: Int,
 ) {
-  plan = Plan { species: beds_of(row), seasons, words: 50_000, grafts, seed }
+  plan = Plan { beds: beds_of(row), seasons, words: 50_000, grafts, seed }
   (copied, shared) = (garden.grow(plan), garden.grow(Plan { ..plan, shares_twigs: true }))
   if copied.ending != :grown { return }
   for view in [View.picture, :lists] {

@@ -7,6 +7,7 @@ import /src/heap { Cell, Heap }
 import /src/helpers { panic_of }
 import /src/main { Screen, View, default_report, printed, show_view, with_tool }
 import /src/reading
+import /src/species { built_in_beds }
 
 test "a walk adds a last line to the report, in every view" with scenarios {
   view = each(View.all).name
@@ -74,7 +75,7 @@ test "a walk's lists are whole when the heap fills" with scenarios {
 }
 
 test "a walk's lists show a damaged atom, wherever it is" {
-  plan = Plan { species: garden.built_in([:oak]), seasons: 3, words: 16_777_216, grafts: 100.0 }
+  plan = Plan { beds: built_in_beds([:oak]), seasons: 3, words: 16_777_216, grafts: 100.0 }
   var grown = garden.grow(plan), cells = List<Cell>()
   healthy = printed(grown, :lists, walk: true)
   reading.each_cell(grown.heap, grown.plants[0].root, cell => cells.push(cell))

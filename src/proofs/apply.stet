@@ -165,7 +165,7 @@ proof fn copied_words_are_sound(source: Heap, after: Layout, offset: Int) {
   claim after.are_sound(offset, offset + source.size)
 }
 
-// What each kind of step finds and leaves, word by word.
+// What each built_in of step finds and leaves, word by word.
 proof fn step_spelled_out(before: Heap, after: Layout, stamps: Stamps, step: Pin, offset: Int) {
   require after.extends(before), after.has_step(before, stamps, step, offset)
 
