@@ -8,7 +8,8 @@ import ./dice { Dice, no_twig }
 import ./grafter { Grafter }
 import ./heap { Batch, Cell, Heap }
 import ./pins { Pin, Pins }
-import ./shoots { Rules, stem_label }
+import ./shoots { Rules }
+import ./sites { stem_label }
 import ./symbols
 
 // All that has grown from a few sites in a row.
@@ -38,7 +39,7 @@ pub fn Crown.new(
   take shoot_picks: Rng,
   take dice: Dice,
 ) -> Crown {
-  sites = shoots.find_sites(store, root, rules.choices)
+  sites = rules.sites_in(store, root)
   size = sites.size.ceil_div(limb_count)
   limbs = List.filled_by(sites.size.ceil_div(size), k => {
     own = sites.chunk_up_to(k, size)

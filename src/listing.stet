@@ -7,7 +7,8 @@ import ./garden { Garden, Plant }
 import ./heap { Cell, Heap, ShootChoice }
 import ./notation
 import ./pages { Page }
-import ./shoots { Rules, stem_label }
+import ./shoots { Rules }
+import ./sites { label_of, stem_label }
 import ./symbols
 import ./word { Address }
 
@@ -148,18 +149,18 @@ type Script { whole: Snippet, parts: List<Part>, ending: Snippet }
 // The text up to a bud or through a stem, and how far that site is from the shoot's root.
 type Part { lead: Snippet, distance: i8, label: u8 }
 
-fn Script.new(text: Str, choices: Size) -> Script {
+fn Script.new(text: Str, rules: Rules) -> Script {
   (store, root) = notation.packed(text)
-  sites = shoots.find_sites(store, root, choices)
+  sites = rules.sites_in(store, root)
   whole = "[{text}]".bytes
   var parts = List<Part>(), start = 0
   for at, byte in whole {
-    if byte is '[' | ']' or symbols.symbol(byte) is not :stem | :bud { continue }
-    site = sites[parts.size]
+    if byte is '[' | ']' { continue }
+    label = label_of(byte, bud => rules.first_choice(bud)) else continue
     parts.push(Part {
-      lead: Snippet(whole[start..if site.label() == stem_label { at + 1 } else { at }]),
-      distance: i8(Int(site.address()) - Int(root.address)),
-      label: u8(site.label()),
+      lead: Snippet(whole[start..if label == stem_label { at + 1 } else { at }]),
+      distance: i8(Int(sites[parts.size].address()) - Int(root.address)),
+      label: u8(label),
     })
 
     start = at + 1
@@ -169,7 +170,7 @@ fn Script.new(text: Str, choices: Size) -> Script {
 }
 
 const scripts = BuiltInSpecies.all.map(built_in => {
-  built_in.all_shoots().map(text => Script(text, shoots.rules(built_in).choices))
+  built_in.all_shoots().map(text => Script(text, shoots.rules(built_in)))
 })
 
 // The two twigs differ in their first symbol.

@@ -8,8 +8,8 @@ import ./cutting { Cutting }
 import ./grafter { Grafter }
 import ./heap { Cell, Heap }
 import ./pins { Label, Pin }
-import ./reading
 import ./rules_file { Definition }
+import ./sites { are_cells_of, find_sites, label_of, stem_label }
 import ./symbols
 import ./word { Address }
 
@@ -58,40 +58,20 @@ spec fn is_over(list: Sprig?, room: Int) -> Bool {
   sprig.cutting.words.used() > room
 }
 
-// A site is a cell that growth can change, and its pin has one of these labels.
-const stem: Label = 0
-const bud: Label = 1
-const grafted_bud: Label = 2  // It came with a graft, or has grown from one that did.
+// The labels of a bud's site.
+const bud_label: Label = 0
+const grafted_bud_label: Label = 1  // It came with a graft, or has grown from one that did.
 
 // A rule's or a twig's list, with its stems and buds in the order that they're read.
 type Sprig { cutting: Cutting, sites: List<Pin> }
   claim are_cells_of(@sites, @cutting.words)
-
-spec fn are_cells_of(sites: [Pin], store: Heap) -> Bool {
-  every site in sites { store.has(Cell.at(site.address())) }
-}
 
 // Returns none for a list that's too large for any heap.
 fn Sprig.of(text: Str) -> Sprig? {
   if text.size - text.count("]") > word.address_count { return none }
 
   packed = Cutting(text)
-  var sites = List<Pin>()
-  reading.each_cell(packed.words, packed.root, cell => {
-    if packed.words.item(cell) is :atom(atom) and label_of(atom) is some(label) {
-      sites.push(Pin.at(cell.address, label))
-    }
-  })
-
-  Sprig { cutting: packed, sites }
-}
-
-fn label_of(atom: u8) -> Label? {
-  match symbols.symbol(atom) {
-    :stem => stem
-    :bud => bud
-    :left | :right | :shorten(_) | :blossom => none
-  }
+  Sprig { cutting: packed, sites: find_sites(packed.words, packed.root, _ => bud_label) }
 }
 
 // The sites of a plant, in the order that they're tended.
@@ -101,10 +81,10 @@ type Sites {
 }
 
 fn Sites.add(edit self, address: Address, label: Label, is_grafted: Bool) {
-  if label != stem {
-    @pins.push(Pin.at(address, if is_grafted { grafted_bud } else { bud }))
+  if label != stem_label {
+    @pins.push(Pin.at(address, if is_grafted { grafted_bud_label } else { bud_label }))
   } else if @has_stems {
-    @pins.push(Pin.at(address, stem))
+    @pins.push(Pin.at(address, stem_label))
   }
 }
 
@@ -157,7 +137,7 @@ pub fn OwnGardener.new(
   take graft_picks: Rng,
   take grafter: Grafter,
 ) -> OwnGardener {
-  sites = Sites { pins: [Pin.at(seed.address, bud)], has_stems: graft_chance > 0.0 }
+  sites = Sites { pins: [Pin.at(seed.address, bud_label)], has_stems: graft_chance > 0.0 }
   OwnGardener {
     species: own,
     shoot_picks,
@@ -208,19 +188,21 @@ fn OwnGardener.tend_sites(edit self, edit store: Heap, edit counts: Census) {
     invariant store.capacity == old store.capacity and store.has_grown_from(old store, symbols.buds)
 
     label = due[at].label()
-    if label != stem {
-      @open(edit store, Cell.at(due[at].address()), label == grafted_bud, edit counts)
+    if label != stem_label {
+      @open(edit store, Cell.at(due[at].address()), label == grafted_bud_label, edit counts)
       at += 1
       continue
     }
 
     // Most stems miss, so this is a loop of its own, which stays in registers.
-    while at < due.size and due[at].label() == stem and not @graft_picks.chance(@graft_chance) {
+    while at < due.size
+        and due[at].label() == stem_label
+        and not @graft_picks.chance(@graft_chance) {
       @sites.pins.push(due[at])
       at += 1
     }
 
-    if due.get(at) is some(site) and site.label() == stem {
+    if due.get(at) is some(site) and site.label() == stem_label {
       @sites.pins.push(site)
       @graft(edit store, Cell.at(site.address()), edit counts)
       at += 1
@@ -242,10 +224,10 @@ fn OwnGardener.tend_by_countdown(edit self, edit store: Heap, edit counts: Censu
   claim counts.uncounted(store) == old counts.uncounted(store)
 
   for site in @sites.pins {
-    if site.label() == stem { @counted_stems.push(site) }
+    if site.label() == stem_label { @counted_stems.push(site) }
   }
 
-  @sites.pins.retain(site => site.label() != stem)
+  @sites.pins.retain(site => site.label() != stem_label)
   @tend_sites(edit store, edit counts)
 
   var untried = 0
@@ -294,7 +276,7 @@ fn OwnGardener.graft(edit self, edit store: Heap, stock: Cell, edit counts: Cens
   match @species.grafts[number] {
     :symbol(atom) => {
       scion = cutting.graft_item(edit store, stock, :atom(atom), edit counts)
-      if label_of(atom) is some(label) { @sites.add(scion.address, label, true) }
+      if label_of(atom, _ => bud_label) is some(label) { @sites.add(scion.address, label, true) }
     }
     :twig(twig) => {
       sprig = twig else fail heap.Full {}

@@ -6,12 +6,9 @@ import ./dice { no_twig }
 import ./grafter { Grafter }
 import ./heap { Batch, Cell, Heap, Routine, ShootChoice, Stamps, shoot_choices, twig_choices }
 import ./pins { Pin, PinRow }
+import ./sites { find_sites, stem_label }
 import ./symbols
 import ./word { Row, RowOffset, row_words }
-
-// A site is a cell that growth can change. Its pin has this label if it's a stem, and a bud's has
-// the first of its choices.
-pub const stem_label = 4
 
 // A cutting that's small enough for batches, with all that they need to know of it.
 pub type Shoot {
@@ -29,7 +26,7 @@ pub type Shoot {
 fn Shoot.new(text: Str, choices: Size = 1) -> Shoot {
   packed = Cutting(text)
   Cutting { words, root, .. } = packed
-  found = find_sites(words, root, choices)
+  found = find_sites(words, root, bud => first_choice(bud, choices))
   var sites = PinRow(root.address), lasting_bits = [u32(0); row_words]
   lasting_bits[..words.used()].fill(u32.max_value())
   for site in found {
@@ -102,29 +99,7 @@ pub inline fn Outcomes.routine(self, stem_picks: u32, bud_picks: u32) -> read Ro
   @routines[Int(by_stems & 0xff) + Int(by_buds & 0xff)]
 }
 
-// Returns the sites of a list and of those inside it, in the order that they're read.
-pub fn find_sites(words: Heap, root: Cell, choices: Size) -> List<Pin> {
-  var sites = List<Pin>()
-  add_sites(words, root, choices, edit sites)
-  sites
-}
-
-fn add_sites(words: Heap, first: Cell, choices: Size, edit sites: List<Pin>) {
-  var rest: Cell? = first
-  while rest is some(cell) {
-    match words.item(cell) {
-      :list(inner) => add_sites(words, inner, choices, edit sites)
-      :atom(atom) => match symbols.symbol(atom) {
-        :stem => sites.push(Pin.at(cell.address, stem_label))
-        :bud => sites.push(Pin.at(cell.address, first_choice(atom, choices)))
-        :left | :right | :shorten(_) | :blossom => {}
-      }
-    }
-
-    rest = words.next(cell)
-  }
-}
-
+// This is the label of a built-in bud's site.
 fn first_choice(bud: u8, choices: Size) -> ShootChoice { Int(bud - 'A') * choices }
 
 // Whether the list is a copy of this shoot, however its sites have changed since.
@@ -263,6 +238,11 @@ pub fn Rules.count(self, stamps: Stamps, batch: Batch, edit counts: Census) {
 
 pub fn Rules.first_choice(self, bud: u8) -> ShootChoice { first_choice(bud, @choices) }
 
+// Returns the sites of a plant or a branch, with each bud labeled by the first of its choices.
+pub fn Rules.sites_in(self, store: Heap, root: Cell) -> List<Pin> {
+  find_sites(store, root, bud => @first_choice(bud))
+}
+
 // Returns about how many words a plant of this many will have, after that many more seasons. Each
 // season multiplies its buds by a shoot's average, and its words too, but for a fixed lag.
 pub fn Rules.forecast(self, words: Int, seasons: Size) -> F64 {
@@ -300,7 +280,7 @@ test "a copy is told from its species' other shoots, before and after it grows" 
     root = shoot.cutting.copy_to(edit store)
     expect rules(built_in).identify(store, root, choice - choice % rules(built_in).choices)
       == choice
-    for site in find_sites(store, root, rules(built_in).choices) {
+    for site in rules(built_in).sites_in(store, root) {
       cell = Cell.at(site.address())
       if site.label() == stem_label {
         _ = twigs[0].cutting.graft_onto(edit store, cell, edit counts)
