@@ -10,7 +10,7 @@ import ./dice { Dice }
 import ./grafter { Grafter }
 import ./heap { Capacity, Cell, Heap }
 import ./limbs { Crown }
-import ./own { OwnGardener }
+import ./own_gardener { OwnGardener }
 import ./shoots
 import ./species { Beds, Species }
 import ./symbols

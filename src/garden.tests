@@ -1,5 +1,5 @@
 import ./helpers {
-  BuiltIns, MixedBeds, Sketch, beds_of, definition_of, expect_share, ivy_with, own_species,
+  BuiltIns, MixedBeds, Sketch, beds_of, definition_of, expect_share, ivy_with, species_of,
 }
 import ./notation
 import ./reading
@@ -56,7 +56,7 @@ test "a season only takes time for its buds, and for its stems if there are graf
 
 type Sketches = List<Sketch> where 1 <= it.size <= 4
 
-fn slow_beds(row: Sketches) -> Beds { row.map(sketch => own_species(sketch.slow_definition())) }
+fn slow_beds(row: Sketches) -> Beds { row.map(sketch => species_of(sketch.slow_definition())) }
 
 type Zeros = Int where 0 <= it <= 24
 
@@ -328,7 +328,7 @@ const bramble = """
 
 test "a plant of one's own is intact at whichever word the heap fills" {
   definition = rules_file.parse(bramble)[0]
-  (beds, grafts) = ([own_species(definition), :built_in(:pine)], each(Grafting.all).percent)
+  (beds, grafts) = ([species_of(definition), :built_in(:pine)], each(Grafting.all).percent)
   for words in 0..400 {
     plan = Plan { beds, seasons: 9, words, grafts, seed: words % 3 }
     expect_same_as_plain(plan, [definition, definition_of(:pine)])
@@ -350,7 +350,7 @@ const holly = """
 
 test "a plant of one's own that shares its twigs is intact at whichever word the heap fills" {
   definition = rules_file.parse(holly)[0]
-  (species, grafts, seasons) = (own_species(definition), each(40.0, 100.0), each(2, 3, 9))
+  (species, grafts, seasons) = (species_of(definition), each(40.0, 100.0), each(2, 3, 9))
   for words in 0..400 {
     plan = Plan {
       beds: [species, species],

@@ -2,18 +2,18 @@ import runtime
 import sim
 import tasks
 import ./built_in_species { BuiltInSpecies }
-import ./own { OwnSpecies }
+import ./own_species { OwnSpecies }
 import ./rules_file { Definition }
 import ./species { Beds, Species }
 import ./symbols
 
 pub type BuiltIns = List<BuiltInSpecies> where it.size > 0
 
-pub fn own_species(definition: Definition) -> Species { :own(Frozen.of(OwnSpecies(definition))) }
+pub fn species_of(definition: Definition) -> Species { :own(Frozen.of(OwnSpecies(definition))) }
 
 // Returns a species that has these lines in a rules file.
 pub fn ivy_with(lines: Str, degrees: F64 = 30.0) -> Species {
-  own_species(ivy_definition(lines, degrees))
+  species_of(ivy_definition(lines, degrees))
 }
 
 pub fn ivy_definition(lines: Str, degrees: F64 = 30.0) -> Definition {
@@ -100,7 +100,7 @@ pub fn Sown.definition(self) -> Definition {
 pub fn beds_of(row: [Sown]) -> Beds {
   row.map(sown => match sown {
     :built_in(built_in) => Species.built_in(built_in)
-    :own(sketch) => own_species(sketch.definition())
+    :own(sketch) => species_of(sketch.definition())
   })
 }
 

@@ -9,7 +9,7 @@ import ./dump
 import ./garden { Garden, Percent, Plan }
 import ./heap { Capacity }
 import ./listing
-import ./own { OwnSpecies }
+import ./own_species { OwnSpecies }
 import ./picture { Style }
 import ./report
 import ./rules_file { Definition, NoSpecies, WrongLine }

@@ -1,5 +1,5 @@
 import ./garden { Plan }
-import ./helpers { BuiltIns, MixedBeds, Sketch, beds_of, ivy_with, own_species }
+import ./helpers { BuiltIns, MixedBeds, Sketch, beds_of, ivy_with, species_of }
 import ./notation
 import ./species { built_in_beds }
 
@@ -47,7 +47,7 @@ test "a picture fits the size that was asked for" (
 }
 
 fn grow_sketch(sketch: Sketch, seasons: Seasons) -> Garden {
-  garden.grow(Plan { beds: [own_species(sketch.definition())], seasons, words: 2000, grafts: 20.0 })
+  garden.grow(Plan { beds: [species_of(sketch.definition())], seasons, words: 2000, grafts: 20.0 })
 }
 
 // Returns the same plant, but with these digits before it.

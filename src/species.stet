@@ -1,6 +1,6 @@
 // The species that can be sown, which are the built-in ones and those of a rules file.
 import ./built_in_species { BuiltInSpecies }
-import ./own { OwnSpecies }
+import ./own_species { OwnSpecies }
 
 // The beds that have the same species from a rules file share its rules.
 pub type Species = built_in(BuiltInSpecies) | own(Frozen<OwnSpecies>)

@@ -1,7 +1,7 @@
 // How the species of a rules file grow.
 import server/scenarios { CommandResult }
 import /src/garden { Percent, Plan }
-import /src/helpers { BuiltIns, definition_of, own_species }
+import /src/helpers { BuiltIns, definition_of, species_of }
 import /src/main { View, printed, run_with_rules, with_tool }
 import /src/species { built_in_beds }
 
@@ -121,7 +121,7 @@ test "a species that's written as a built-in one is gives the same output in its
   plan = Plan { beds: built_in_beds(built_ins), seasons, words, grafts, seed, shares_twigs }
   var beds = copy plan.beds
   for bed, built_in in built_ins {
-    if ((written_beds >> (bed % 8)) & 1) == 0 { beds[bed] = own_species(definition_of(built_in)) }
+    if ((written_beds >> (bed % 8)) & 1) == 0 { beds[bed] = species_of(definition_of(built_in)) }
   }
 
   (written, original) = (garden.grow(Plan { ..plan, beds }), garden.grow(plan))

@@ -1,5 +1,6 @@
 import ./helpers { ivy_definition }
 import ./notation
+import ./rules_file { Definition }
 
 // Returns a plant's text after each of three seasons, in which every stem is grafted.
 fn seasons_of(lines: Str) -> List<Text> { grafted_texts(ivy_definition(lines), 3) }
