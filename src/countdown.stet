@@ -10,10 +10,9 @@ type Tries = i128 where it >= 0
 
 pub type Countdown { chance: F64, misses: Tries }
 
-// It has no hits until it's started.
-pub fn Countdown.new(chance: F64) -> Countdown { Countdown { chance, misses: endless } }
-
-pub fn Countdown.start(edit self, edit picks: Rng) { @misses = draw_misses(@chance, edit picks) }
+pub fn Countdown.new(chance: F64, edit picks: Rng) -> Countdown {
+  Countdown { chance, misses: draw_misses(chance, edit picks) }
+}
 
 // Tries the stems from `first` up to `end`, and stops at the first hit.
 pub fn Countdown.next_hit(edit self, first: Size, end: Size, edit picks: Rng) -> Size? {
@@ -30,7 +29,7 @@ pub fn Countdown.next_hit(edit self, first: Size, end: Size, edit picks: Rng) ->
   }
 
   hit = first + Int(@misses)
-  @start(edit picks)
+  @misses = draw_misses(@chance, edit picks)
   hit
 }
 

@@ -23,7 +23,6 @@ test "no stem is favored, however long the wait" {
 }
 
 test "a chance that's too small for any run to see never comes up" (seed: Int) {
-  var picks = random.new(seed), countdown = Countdown(each(1e-40, 1e-300, 5e-324))
-  countdown.start(edit picks)
+  var picks = random.new(seed), countdown = Countdown(each(1e-40, 1e-300, 5e-324), edit picks)
   expect countdown.skip_seasons(each(1, 1 << 29)) is none
 }

@@ -19,7 +19,7 @@ pub fn Cutting.new(text: Str) -> Cutting {
 
 pub fn Cutting.copy_to(self, edit store: Heap) -> Cell { store.copy_in(@words, @root) }
 
-pub fn Cutting.open_bud(self, edit store: Heap, bud: Cell, edit counts: Census) {
+pub inline fn Cutting.open_bud(self, edit store: Heap, bud: Cell, edit counts: Census) {
   spec earlier = old store
   proved require store.has(bud) and store.item(bud) is :atom(atom) and symbols.buds.has(atom)
 

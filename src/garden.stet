@@ -260,7 +260,7 @@ fn Gardener.rest(edit self) -> Size? {
   }
 }
 
-fn Gardener.tend(edit self, edit store: Heap, edit plant: Plant, pace: Pace, season: Int) {
+inline fn Gardener.tend(edit self, edit store: Heap, edit plant: Plant, pace: Pace, season: Int) {
   proved require store.has(plant.root) and @suits(plant.species, store)
 
   claim @suits(plant.species, store)

@@ -22,7 +22,7 @@ pub spec fn Grafter.suits(self, store: Heap) -> Bool {
 
 // Returns whether it made a copy. `can_grow` says whether the twig has a stem or a bud. Its growth
 // would show at every graft that held it, so it's never shared.
-pub fn Grafter.graft(
+pub inline fn Grafter.graft(
   edit self,
   number: Size,
   twig: Cutting,

@@ -16,13 +16,10 @@ fn grafted_texts(
   root = store.pack([:atom('A')])
   var gardener =
     OwnGardener(Frozen.of(own), root, random.new(1), 1.0, random.new(2), Grafter(false))
+  if countdown_season is not none { agenda.treat_grafts_as_rare(edit gardener.agenda) }
+  first_season = if countdown_season is some(season) { 102 - season } else { 1 }
   List.filled_by(seasons, done => {
-    if countdown_season is some(first) and done + 1 >= first {
-      gardener.countdown.start(edit gardener.graft_picks)
-      gardener.tend_by_countdown(edit store, edit counts)
-    } else {
-      gardener.tend(edit store, done + 1, edit counts)
-    }
+    gardener.tend(edit store, first_season + done, edit counts)
 
     var walked = Census {}
     walked.add_list(store, root)
