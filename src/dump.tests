@@ -1,5 +1,6 @@
-import ./garden { Plan }
+import ./growth { grow }
 import ./helpers { MixedBeds, beds_of }
+import ./plan { Percent, Plan }
 import ./species { built_in_beds }
 
 fn expect_plain_lines(store: Heap) {
@@ -9,25 +10,21 @@ fn expect_plain_lines(store: Heap) {
   expect out == plain.bytes[..plain.size]
 }
 
-test "every page has the lines that are written plainly" (
-  seed: Int,
-  grafts: garden.Percent,
-  words: u16,
-) {
+test "every page has the lines that are written plainly" (seed: Int, grafts: Percent, words: u16) {
   expect_plain_lines(
-    garden.grow(Plan { beds: built_in_beds([:oak, :fern]), seasons: 99, words, grafts, seed }).heap
+    grow(Plan { beds: built_in_beds([:oak, :fern]), seasons: 99, words, grafts, seed }).heap
   )
 }
 
-test "so has every page of a garden of any species" (row: MixedBeds, grafts: garden.Percent) {
+test "so has every page of a garden of any species" (row: MixedBeds, grafts: Percent) {
   plan = Plan { beds: beds_of(row), seasons: 200, words: 25_000, grafts }
-  expect_plain_lines(garden.grow(plan).heap)
+  expect_plain_lines(grow(plan).heap)
 }
 
 test "pages come in order, in a heap with longer addresses" {
   words = each(10_000, 100_007, 250_000)
   expect_plain_lines(
-    garden.grow(Plan { beds: built_in_beds([:pine]), seasons: 99, words, grafts: 100.0 }).heap
+    grow(Plan { beds: built_in_beds([:pine]), seasons: 99, words, grafts: 100.0 }).heap
   )
 }
 

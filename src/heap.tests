@@ -1,6 +1,8 @@
-import ./garden
+import ./garden { Garden }
+import ./growth { grow }
 import ./helpers { panic_of }
 import ./notation { packed }
+import ./plan { Plan }
 import ./species { built_in_beds }
 
 fn atoms(text: Str) -> List<Item> { text.bytes.map(byte => Item.atom(byte)) }
@@ -86,8 +88,8 @@ test "a heap keeps its words when it takes more memory" {
 }
 
 // These damage a garden as no call could, so they're here, where its words can be written.
-fn grafted_garden(shares_twigs: Bool) -> garden.Garden {
-  garden.grow(garden.Plan {
+fn grafted_garden(shares_twigs: Bool) -> Garden {
+  grow(Plan {
     beds: built_in_beds([:oak, :pine]),
     seasons: 3,
     words: 999,

@@ -1,5 +1,6 @@
-import ./garden { Percent, Plan }
+import ./growth { grow }
 import ./helpers { BuiltIns }
+import ./plan { Percent, Plan }
 import ./species { built_in_beds }
 
 // The plain version reads every cell.
@@ -25,7 +26,7 @@ test "the text is that of reading every cell, wherever it's cut" (
 ) {
   for shares_twigs in [false, true] {
     plan = Plan { beds: built_in_beds(built_ins), seasons, words, grafts, seed, shares_twigs }
-    expect_plain_text(garden.grow(plan), 1 + Int(passage_words))
+    expect_plain_text(grow(plan), 1 + Int(passage_words))
   }
 }
 
@@ -33,7 +34,7 @@ test "the text is that of reading every cell, at whichever word the heap fills" 
   grafts = each(0.0, 40.0, 100.0)
   for words in 0..400 {
     expect_plain_text(
-      garden.grow(Plan { beds: built_in_beds([:reed, :pine]), seasons: 9, words, grafts }),
+      grow(Plan { beds: built_in_beds([:reed, :pine]), seasons: 9, words, grafts }),
       100,
     )
   }
@@ -48,5 +49,5 @@ test "a large garden's passages come in order" {
     shares_twigs: each(false, true),
   }
 
-  expect_plain_text(garden.grow(plan), each(1000, 1 << 17))
+  expect_plain_text(grow(plan), each(1000, 1 << 17))
 }

@@ -6,11 +6,13 @@ import terminal
 import ./built_in_species { BuiltInSpecies }
 import ./canvas { Span }
 import ./dump
-import ./garden { Garden, Percent, Plan }
+import ./garden { Garden }
+import ./growth { grow }
 import ./heap { Capacity }
 import ./listing
 import ./own_species { OwnSpecies }
 import ./picture { Style }
+import ./plan { Percent, Plan }
 import ./report
 import ./rules_file { Definition, NoSpecies, WrongLine }
 import ./species { Beds, Species, built_in_beds }
@@ -131,7 +133,7 @@ fn main() -> u8 {
   }
 
   beds = options.beds(definitions) else return cli.report(options.unknown_species())
-  grown = garden.grow(options.plan(beds))
+  grown = grow(options.plan(beds))
   show(grown, options) catch e { return report_lost_output(e) }
 
   0

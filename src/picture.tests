@@ -1,6 +1,7 @@
-import ./garden { Plan }
+import ./growth { grow }
 import ./helpers { BuiltIns, MixedBeds, Sketch, beds_of, ivy_with, species_of }
 import ./notation
+import ./plan { Percent, Plan }
 import ./species { built_in_beds }
 
 // A pine turns by 25 degrees.
@@ -39,7 +40,7 @@ test "a picture fits the size that was asked for" (
   columns: SmallSpan,
   rows: SmallSpan,
 ) {
-  grown = garden.grow(Plan { beds: built_in_beds(built_ins), seasons, words, grafts: 20.0 })
+  grown = grow(Plan { beds: built_in_beds(built_ins), seasons, words, grafts: 20.0 })
   drawn = text(grown, Style { columns, rows })
   expect drawn.lines().size <= rows + 1  // The last line is the ground.
   expect drawn.lines().all(line => line.char_count() <= columns)
@@ -47,7 +48,7 @@ test "a picture fits the size that was asked for" (
 }
 
 fn grow_sketch(sketch: Sketch, seasons: Seasons) -> Garden {
-  garden.grow(Plan { beds: [species_of(sketch.definition())], seasons, words: 2000, grafts: 20.0 })
+  grow(Plan { beds: [species_of(sketch.definition())], seasons, words: 2000, grafts: 20.0 })
 }
 
 // Returns the same plant, but with these digits before it.
@@ -94,7 +95,7 @@ test "a plant with any stem or blossom reaches across most of a square bed" (
 
 test "a plant is scaled up from 10^-300 of a full stem, and a shorter one shrinks to a dot" {
   (tenths, expected) = each((299, "⢸"), (300, "⢸"), (301, "⢀"), (320, "⢀"), (400, "⢀"))
-  grown = garden.grow(Plan { beds: [ivy_with("A={"1".repeat(tenths)}F")], seasons: 1, words: 999 })
+  grown = grow(Plan { beds: [ivy_with("A={"1".repeat(tenths)}F")], seasons: 1, words: 999 })
 
   expect text(grown, Style { columns: 7, rows: 1 }) == "   {expected}\n▔▔▔▔▔▔▔\n"
 }
@@ -214,12 +215,12 @@ fn plain_trace(store: Heap, first: Cell, start: Pen, angle: F64, visit: fn(Mark,
 test "skipping branches changes no dot and no color" (
   built_ins: BuiltIns,
   words: u16,
-  grafts: garden.Percent,
+  grafts: Percent,
   seed: Int,
   columns: SmallSpan,
   rows: SmallSpan,
 ) {
-  grown = garden.grow(Plan { beds: built_in_beds(built_ins), seasons: 99, words, grafts, seed })
+  grown = grow(Plan { beds: built_in_beds(built_ins), seasons: 99, words, grafts, seed })
   style = Style { columns, rows, in_color: true }
   expect text(grown, style) == plain_text(grown, style)
 }
@@ -228,12 +229,12 @@ test "species of any shape are drawn as the plain version draws them" (
   row: MixedBeds,
   seasons: u8,
   words: u16,
-  grafts: garden.Percent,
+  grafts: Percent,
   columns: SmallSpan,
   rows: SmallSpan,
 ) {
   for shares_twigs in [false, true] {
-    grown = garden.grow(Plan { beds: beds_of(row), seasons, words, grafts, shares_twigs })
+    grown = grow(Plan { beds: beds_of(row), seasons, words, grafts, shares_twigs })
     style = Style { columns, rows, in_color: true }
     expect text(grown, style) == plain_text(grown, style)
   }
@@ -243,7 +244,7 @@ test "a shared twig is drawn wherever a graft has another pen, and hides no othe
   between = each("*", "+", "8", "F")
   species = ivy_with("A=F[+F]-FF\ngraft [++*]\ngraft [-[-*]*]\ngraft {between}", degrees: 25.0)
   (seasons, grafts) = (each(4, 9, 999), 100.0)
-  grown = garden.grow(Plan { beds: [species], seasons, words: 50_000, grafts, shares_twigs: true })
+  grown = grow(Plan { beds: [species], seasons, words: 50_000, grafts, shares_twigs: true })
   style = Style { columns: 60, rows: 30, in_color: true }
   expect text(grown, style) == plain_text(grown, style)
 }
@@ -251,7 +252,7 @@ test "a shared twig is drawn wherever a graft has another pen, and hides no othe
 test "a long line that's drawn again changes no dot, and hides no other line" {
   rule = each("AF", "[F][*]A", "A[+F][-F]F*", "[F]+A")
   species = ivy_with("A={rule}", degrees: 0.7)
-  grown = garden.grow(Plan { beds: [species], seasons: 5000, words: 20_000 })
+  grown = grow(Plan { beds: [species], seasons: 5000, words: 20_000 })
   style = Style { columns: 60, rows: 30, in_color: true }
   expect text(grown, style) == plain_text(grown, style)
 }
@@ -264,7 +265,7 @@ test "a large plant looks the same with branches skipped" {
     grafts: 10.0,
   }
 
-  grown = garden.grow(plan)
+  grown = grow(plan)
   style = Style { columns: each(1, 27, 200), rows: 50, in_color: true }
   expect text(grown, style) == plain_text(grown, style)
 }
@@ -294,13 +295,8 @@ test "no branch leaves its species' spread" (
   heading: Heading,
   seed: Int,
 ) {
-  grown = garden.grow(Plan {
-    beds: built_in_beds([built_in]),
-    seasons: 99,
-    words: 30_000,
-    grafts: 90.0,
-    seed,
-  })
+  grown =
+    grow(Plan { beds: built_in_beds([built_in]), seasons: 99, words: 30_000, grafts: 90.0, seed })
 
   expect_within_bounds(grown.heap, grown.plants[0].root, built_in, heading)
 }
@@ -314,7 +310,7 @@ test "large and small plants look the same side by side, in a heap that filled" 
     shares_twigs: each(false, true),
   }
 
-  grown = garden.grow(plan)
+  grown = grow(plan)
   style = Style { columns: 120, rows: 20, in_color: true }
   expect text(grown, style) == plain_text(grown, style)
 }

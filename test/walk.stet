@@ -3,7 +3,8 @@
 import io
 import /src/species { built_in_beds }
 import /src/census { Census }
-import /src/garden { Plan }
+import /src/growth { grow }
+import /src/plan { Plan }
 
 const time_limit = 10s
 
@@ -17,7 +18,7 @@ fn main() -> u8 {
       grafts,
     }
 
-    grown = garden.grow(plan)
+    grown = grow(plan)
 
     var cells = 0
     for plant in grown.plants {

@@ -1,8 +1,9 @@
 // How the species of a rules file grow.
 import server/scenarios { CommandResult }
-import /src/garden { Percent, Plan }
+import /src/growth { grow }
 import /src/helpers { BuiltIns, definition_of, species_of }
 import /src/main { View, printed, run_with_rules, with_tool }
+import /src/plan { Percent, Plan }
 import /src/species { built_in_beds }
 
 test "with no SPECIES, the garden is the file's, with its own grafts" with scenarios {
@@ -124,7 +125,7 @@ test "a species that's written as a built-in one is gives the same output in its
     if ((written_beds >> (bed % 8)) & 1) == 0 { beds[bed] = species_of(definition_of(built_in)) }
   }
 
-  (written, original) = (garden.grow(Plan { ..plan, beds }), garden.grow(plan))
+  (written, original) = (grow(Plan { ..plan, beds }), grow(plan))
   expect written.heap.words() == original.heap.words()
 
   expect printed(written, view) == printed(original, view)

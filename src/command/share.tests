@@ -1,8 +1,9 @@
 // The option --share.
 import server/scenarios { CommandResult, run_command }
-import /src/garden { Percent, Plan }
+import /src/growth { grow }
 import /src/helpers { MixedBeds, beds_of }
 import /src/main { View, printed, run_with_rules, with_tool }
+import /src/plan { Percent, Plan }
 import /src/report
 
 test "a shared twig's words are shown once" with scenarios {
@@ -227,7 +228,7 @@ test "a garden that fits has the same picture and lists with its twigs shared" (
   seed: Int,
 ) {
   plan = Plan { beds: beds_of(row), seasons, words: 50_000, grafts, seed }
-  (copied, shared) = (garden.grow(plan), garden.grow(Plan { ..plan, shares_twigs: true }))
+  (copied, shared) = (grow(plan), grow(Plan { ..plan, shares_twigs: true }))
   if copied.ending != :grown { return }
   for view in [View.picture, :lists] {
     expect printed(shared, view).strip_suffix(report.text(shared))

@@ -2,10 +2,12 @@
 import unix { FakeTerminal }
 import server/scenarios { CommandResult, run_command }
 import /src/census { Census }
-import /src/garden { Garden, Plan, Plant }
+import /src/garden { Garden, Plant }
+import /src/growth { grow }
 import /src/heap { Cell, Heap }
 import /src/helpers { panic_of }
 import /src/main { Screen, View, default_report, printed, show_view, with_tool }
+import /src/plan { Plan }
 import /src/reading
 import /src/species { built_in_beds }
 
@@ -76,7 +78,7 @@ test "a walk's lists are whole when the heap fills" with scenarios {
 
 test "a walk's lists show a damaged atom, wherever it is" {
   plan = Plan { beds: built_in_beds([:oak]), seasons: 3, words: 16_777_216, grafts: 100.0 }
-  var grown = garden.grow(plan), cells = List<Cell>()
+  var grown = grow(plan), cells = List<Cell>()
   healthy = printed(grown, :lists, walk: true)
   reading.each_cell(grown.heap, grown.plants[0].root, cell => cells.push(cell))
 

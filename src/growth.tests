@@ -1,10 +1,16 @@
+import random
+import ./built_in_species { BuiltInSpecies }
+import ./census { Census }
+import ./garden { Ending }
+import ./heap { Capacity }
+import ./plan { Percent }
+import ./species { Beds, built_in_beds }
 import ./helpers {
   BuiltIns, MixedBeds, Sketch, beds_of, definition_of, expect_share, ivy_with, species_of,
 }
 import ./notation
 import ./reading
 import ./rules_file { Definition }
-import ./species { built_in_beds }
 import ./word
 
 fn Garden.texts(self) -> List<Text> { @plants.map(plant => notation.text(@heap, plant.root)) }
