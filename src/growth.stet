@@ -3,6 +3,7 @@
 // Grafts are the exception: each splices a new cell into a list that's already there.
 import ./calendar { Calendar }
 import ./cutting { Cutting }
+import ./forecast { Forecast }
 import ./garden { Garden, Plant }
 import ./gardener { Gardener }
 import ./heap { Cell, Heap }
@@ -65,8 +66,7 @@ pub fn grow(plan: Plan, pace: Pace = Pace {}) -> Garden {
   var gardeners =
     List.filled_by(plan.beds.size, bed => { Gardener(plan, pace, bed, garden.plants[bed].root) })
 
-  // A rules file's plant may slow down or stop at any time, so its garden has no forecast.
-  has_forecast = plan.beds.all(species => species is :built_in(_))
+  forecast = Forecast.of(garden.plants)
   var calendar = Calendar(plan.beds.size)
   while calendar.season <= plan.seasons and not calendar.due.is_empty() {
     // The prover can do without this, but only by a long search.
@@ -74,8 +74,8 @@ pub fn grow(plan: Plan, pace: Pace = Pace {}) -> Garden {
     invariant has_its_beds(garden, plan) and is_tended_by(garden, gardeners)
 
     season = calendar.season
-    if has_forecast {
-      reserve_ahead(edit garden.heap, garden.plants, plan.seasons - season + 1)
+    if forecast is some(known) {
+      known.reserve_ahead(edit garden.heap, garden.plants, plan.seasons - season + 1)
     }
 
     for bed in calendar.due {
@@ -106,27 +106,3 @@ pub fn grow(plan: Plan, pace: Pace = Pace {}) -> Garden {
 }
 
 fn sow(edit store: Heap) -> Cell { shoots.seed.copy_to(edit store) }
-
-// In a smaller garden, a few random picks could put a forecast far out.
-const least_words_to_forecast = 1 << 14
-
-// Reserves the words that the plants are likely to have after that many more seasons, and a quarter
-// more. It's only for speed: a heap that runs short doubles by itself, but has to copy its words.
-fn reserve_ahead(edit store: Heap, plants: [Plant], seasons: Size) {
-  if store.used() < least_words_to_forecast { return }
-
-  var forecast = 0.0
-  for plant in plants {
-    :built_in(built_in) = plant.species else panic("only built-in species have a forecast")
-    forecast += shoots.rules(built_in).forecast(plant.census.words(), seasons)
-  }
-
-  // Growth stops at the capacity, however many seasons are left.
-  likely = forecast.to_int_clamped(0, store.capacity)
-
-  // A young plant's forecast is low if it's often grafted. So reserve again as soon as half of the
-  // margin is gone, while there's still little to copy.
-  if min(likely + likely / 8, store.capacity) > store.reserved() {
-    store.reserve(min(likely + likely / 4, store.capacity))
-  }
-}

@@ -8,6 +8,7 @@ import ./species { Beds, Species }
 import ./symbols
 
 pub type BuiltIns = List<BuiltInSpecies> where it.size > 0
+pub type SeasonsUpTo9 = Int where 0 <= it <= 9
 
 pub fn species_of(definition: Definition) -> Species { :own(Frozen.of(OwnSpecies(definition))) }
 

@@ -1,7 +1,6 @@
 // Shows each plant as nested lists, in the text that `notation` would give. The plants are cut into
 // passages, which all cores write. Growth only changes a shoot at its sites, so the text between
-// those is copied from its rule, except by `write_walked`. Only the built-in species' rules suit
-// that.
+// those is copied from its rule, if all of the species are built in.
 import ./built_in_species { BuiltInSpecies }
 import ./garden { Garden, Plant }
 import ./heap { Cell, Heap, ShootChoice }
@@ -14,7 +13,8 @@ import ./word { Address }
 
 // Calls `add` with the text, in passages of very roughly `passage_words` words each.
 pub fn write<E>(grown: Garden, add: nonblocking fn([u8]) fails E, passage_words: Size = 1 << 17) {
-  if grown.plants.any(plant => plant.species is :own(_)) { return write_walked(grown, add) }
+  writers = grown.plants.filter_map(plant => Writer.of(grown.heap, plant))
+  if writers.size < grown.plants.size { return write_cell_by_cell(grown, add) }
 
   // Older shoots have lower addresses, and there's a bud in about every 32 words. So those from
   // this address on cut the plants into about the right number of parts.
@@ -24,7 +24,7 @@ pub fn write<E>(grown: Garden, add: nonblocking fn([u8]) fails E, passage_words:
   var trunks = Page {}, cuts = List<Cut>()
   for bed, plant in grown.plants {
     trunks.add("{plant.species.name()}: ")
-    Writer(grown.heap, plant).write_bud(plant.root.address, 0, edit trunks, (root, first, at) => {
+    writers[bed].write_bud(plant.root.address, 0, edit trunks, (root, first, at) => {
       if root.address >= cut_from { cuts.push(Cut { at, bed, root, first_choice: first }) }
       root.address >= cut_from
     })
@@ -36,14 +36,14 @@ pub fn write<E>(grown: Garden, add: nonblocking fn([u8]) fails E, passage_words:
     start = if number == 0 { 0 } else { cuts[number - 1].at }
     page.add(trunks.bytes[start..cuts.get(number)?.at else trunks.size])
     if cuts.get(number) is some(cut) {
-      writer = Writer(grown.heap, grown.plants[cut.bed])
-      writer.write_shoot(cut.root, cut.first_choice, edit page, (_, _, _) => false)
+      writers[cut.bed].write_shoot(cut.root, cut.first_choice, edit page, (_, _, _) => false)
     }
   }, add)
 }
 
-// Gives the same text for a healthy garden, but reads all of it from the heap, so damage shows.
-pub fn write_walked<E>(grown: Garden, add: fn([u8]) fails E) {
+// Gives the same text for a healthy garden, but reads all of it from the heap. So it suits any
+// species, and damage shows.
+pub fn write_cell_by_cell<E>(grown: Garden, add: fn([u8]) fails E) {
   for plant in grown.plants {
     add("{plant.species.name()}: ")
     notation.write(grown.heap, plant.root, piece => add(piece))
@@ -56,10 +56,11 @@ type Cut { at: Size, bed: Size, root: Cell, first_choice: ShootChoice }
 
 type Writer { store: read Heap, rules: read Rules, scripts: [Script], untouched_from: Size }
 
-fn Writer.new(store: Heap, plant: Plant) -> Writer {
+// Returns none unless the plant is built in, since no other species has scripts.
+fn Writer.of(store: Heap, plant: Plant) -> Writer? {
   from store
 
-  :built_in(built_in) = plant.species else panic("only built-in species have scripts")
+  :built_in(built_in) = plant.species else return none
   Writer {
     store,
     rules: shoots.rules(built_in),

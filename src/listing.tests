@@ -11,9 +11,9 @@ fn expect_plain_text(grown: Garden, passage_words: Size) {
     grown.plants.map(plant => "{plant.species.name()}: {notation.text(grown.heap, plant.root)}\n")
   expect out.utf8_lossy() == plain.join("")
 
-  var walked = List<u8>()
-  write_walked(grown, bytes => walked.extend(bytes))
-  expect walked == out
+  var by_cell = List<u8>()
+  write_cell_by_cell(grown, bytes => by_cell.extend(bytes))
+  expect by_cell == out
 }
 
 test "the text is that of reading every cell, wherever it's cut" (

@@ -97,7 +97,7 @@ fn show(grown: Garden, options: Options) {
       print(picture.text(grown, style))
       advice = picture.narrow_beds_advice(grown.plants.size, style.columns)
     }
-    :lists if options.walk => listing.write_walked(grown, print)
+    :lists if options.walk => listing.write_cell_by_cell(grown, print)
     :lists => listing.write(grown, print)
     :words => dump.write(grown.heap, print)
     :nothing => {}

@@ -243,15 +243,6 @@ pub fn Rules.sites_in(self, store: Heap, root: Cell) -> List<Pin> {
   find_sites(store, root, bud => @first_choice(bud))
 }
 
-// Returns about how many words a plant of this many will have, after that many more seasons. Each
-// season multiplies its buds by a shoot's average, and its words too, but for a fixed lag.
-pub fn Rules.forecast(self, words: Int, seasons: Size) -> F64 {
-  buds = F64(@shoots.sum(shoot => shoot.buds)) / F64(@shoots.size)
-  shoot_words = F64(@shoots.sum(shoot => shoot.cutting.census.words())) / F64(@shoots.size)
-  lag = shoot_words / (buds - 1.0) - 1.0
-  (F64(words) + lag) * buds.powi(seasons) - lag
-}
-
 // Returns which shoot a bud turned into, given the root of the copy and the bud's first choice.
 pub inline fn Rules.identify(self, store: Heap, root: Cell, first: ShootChoice) -> Size {
   if @choices == 1 { return first }
