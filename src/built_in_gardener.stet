@@ -2,6 +2,7 @@
 import random { Rng }
 import ./built_in_species { BuiltInSpecies }
 import ./census { Census }
+import ./cutting { is_growth }
 import ./dice { Dice }
 import ./grafter { Grafter }
 import ./heap { Cell, Heap }
@@ -45,9 +46,8 @@ pub fn BuiltInGardener.tend(
   proved require store.has(root) and @refers_to(store)
 
   claim @refers_to(store)
-  claim store.capacity == old store.capacity and store.has_grown_from(old store, symbols.buds)
-  claim if fails { store.capacity - store.used() < shoots.largest_step }
-  claim counts.uncounted(store) == old counts.uncounted(store)
+  claim is_growth(old store, store, old counts, counts)
+  claim if fails { shoots.may_not_fit(store) }
 
   rules = shoots.rules(@species)
   if @crown is none and counts.cells() >= pace.crown_cells and @has_its_twigs() {
@@ -77,13 +77,12 @@ fn BuiltInGardener.tend_list(edit self, edit store: Heap, first: Cell, edit coun
   proved require store.has(first) and @refers_to(store)
 
   claim @refers_to(store)
-  claim store.capacity == old store.capacity and store.has_grown_from(old store, symbols.buds)
-  claim if fails { store.capacity - store.used() < shoots.largest_step }
-  claim counts.uncounted(store) == old counts.uncounted(store)
+  claim is_growth(old store, store, old counts, counts)
+  claim if fails { shoots.may_not_fit(store) }
 
   var rest: Cell? = first
   while rest is some(cell) {
-    invariant store.capacity == old store.capacity and store.has_grown_from(old store, symbols.buds)
+    invariant is_growth(old store, store, old counts, counts)
     invariant if rest is some(due) { store.has(due) }
 
     rest = store.next(cell)

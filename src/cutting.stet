@@ -9,6 +9,14 @@ import ./symbols
 pub type Cutting { pub readonly words: Heap, pub readonly root: Cell, pub readonly census: Census }
   claim @words.has(@root) and @census.words() == @words.used()
 
+// What any number of steps keep to, even if the heap fills. No reference to any plant is harmed,
+// and each word that they take is added to the counts.
+pub spec fn is_growth(earlier: Heap, store: Heap, earlier_counts: Census, counts: Census) -> Bool {
+  store.capacity == earlier.capacity
+    and store.has_grown_from(earlier, symbols.buds)
+    and counts.uncounted(store) == earlier_counts.uncounted(earlier)
+}
+
 pub fn Cutting.new(text: Str) -> Cutting {
   (words, root) = notation.packed(text)
   var counts = Census {}

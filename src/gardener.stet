@@ -1,13 +1,13 @@
 // Looks after one plant, of any species.
 import random
 import ./built_in_gardener { BuiltInGardener }
+import ./cutting { is_growth }
 import ./garden { Plant }
 import ./grafter { Grafter }
 import ./heap { Cell, Heap }
 import ./own_gardener { OwnGardener }
 import ./plan { Pace, Plan }
 import ./species { Species }
-import ./symbols
 
 pub type Gardener = built_in(BuiltInGardener) | own(OwnGardener)
 
@@ -59,15 +59,9 @@ pub inline fn Gardener.tend(
   proved require store.has(plant.root) and @suits(plant.species, store)
 
   claim @suits(plant.species, store)
-
-  // However a plant is tended, and even if the heap fills, no reference to any plant is harmed.
   claim plant.root == old plant.root and identical(plant.species, old plant.species)
-  claim store.has_grown_from(old store, symbols.buds)
-  claim store.capacity == old store.capacity
+  claim is_growth(old store, store, old plant.census, plant.census)
   claim if fails { plant.species.may_need_over(store.capacity - store.used()) }
-
-  // Each word that it takes is counted for this plant.
-  claim plant.census.uncounted(store) == old plant.census.uncounted(store)
 
   plant.untouched_from = store.used()
   match edit self {

@@ -4,6 +4,7 @@
 import parallel
 import random { Rng }
 import ./census { Census }
+import ./cutting { is_growth }
 import ./dice { Dice, no_twig }
 import ./grafter { Grafter }
 import ./heap { Batch, Cell, Heap }
@@ -68,9 +69,8 @@ pub fn Crown.tend(
 ) {
   proved require grafter.suits(store)
 
-  claim store.capacity == old store.capacity and store.has_grown_from(old store, symbols.buds)
-  claim if fails { store.capacity - store.used() < shoots.largest_step }
-  claim counts.uncounted(store) == old counts.uncounted(store)
+  claim is_growth(old store, store, old counts, counts)
+  claim if fails { shoots.may_not_fit(store) }
 
   stamps = rules.stamps_for(grafter)
   prove stamps.are_for(store) and every bud in stamps.buds() { symbols.buds.has(bud) }

@@ -4,7 +4,7 @@
 import random { Rng }
 import ./agenda { Agenda }
 import ./census { Census }
-import ./cutting
+import ./cutting { is_growth }
 import ./grafter { Grafter }
 import ./heap { Cell, Heap }
 import ./own_species { OwnSpecies, bud_label }
@@ -35,6 +35,13 @@ spec fn OwnGardener.refers_to(self, store: Heap) -> Bool {
   @agenda.refers_to(store) and @grafter.suits(store)
 }
 
+// Whether it still suits its species and the heap, and only found the heap full if one of that
+// species' steps may not fit.
+spec fn OwnGardener.has_tended(self, earlier: OwnGardener, store: Heap, is_full: Bool) -> Bool {
+  @suits(earlier.species.value, store)
+    and if is_full { @species.may_need_over(store.capacity - store.used()) }
+}
+
 pub fn OwnGardener.new(
   take own: Frozen<OwnSpecies>,
   seed: Cell,
@@ -57,14 +64,12 @@ pub fn OwnGardener.rest(edit self) -> Size? { @agenda.rest() }
 pub inline fn OwnGardener.tend(edit self, edit store: Heap, season: Int, edit counts: Census) {
   proved require @refers_to(store)
 
-  claim @suits((old self).species.value, store)
-  claim store.capacity == old store.capacity and store.has_grown_from(old store, symbols.buds)
-  claim if fails { @species.may_need_over(store.capacity - store.used()) }
-  claim counts.uncounted(store) == old counts.uncounted(store)
+  claim is_growth(old store, store, old counts, counts)
+  claim @has_tended(old self, store, is_full: fails)
 
   @agenda.begin_season(season, edit @graft_picks, proof_only(store))
   while @agenda.next_site(edit @graft_picks, proof_only(store)) is some(site) {
-    invariant store.capacity == old store.capacity and store.has_grown_from(old store, symbols.buds)
+    invariant is_growth(old store, store, old counts, counts)
 
     cell = Cell.at(site.address())
     if site.label() == stem_label {
@@ -84,10 +89,8 @@ inline fn OwnGardener.open(
 ) {
   proved require store.has(cell) and @refers_to(store)
 
-  claim @suits((old self).species.value, store)
-  claim store.capacity == old store.capacity and store.has_grown_from(old store, symbols.buds)
-  claim if fails { @species.may_need_over(store.capacity - store.used()) }
-  claim counts.uncounted(store) == old counts.uncounted(store)
+  claim is_growth(old store, store, old counts, counts)
+  claim @has_tended(old self, store, is_full: fails)
 
   :atom(letter) = store.item(cell) else panic("a bud opens only once")
   if not symbols.is_bud(letter) { panic("a bud's site holds a bud") }
@@ -103,10 +106,8 @@ inline fn OwnGardener.open(
 fn OwnGardener.graft(edit self, edit store: Heap, stock: Cell, edit counts: Census) {
   proved require store.has(stock) and @refers_to(store)
 
-  claim @suits((old self).species.value, store)
-  claim store.capacity == old store.capacity and store.has_grown_from(old store, symbols.buds)
-  claim if fails { @species.may_need_over(store.capacity - store.used()) }
-  claim counts.uncounted(store) == old counts.uncounted(store)
+  claim is_growth(old store, store, old counts, counts)
+  claim @has_tended(old self, store, is_full: fails)
 
   number = @graft_picks.below(@species.grafts.size)
   match @species.grafts[number] {

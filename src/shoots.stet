@@ -124,7 +124,9 @@ inline fn Shoot.is_copied_at(self, store: Heap, root: Cell) -> Bool {
 }
 
 // No opening or graft of these shoots and twigs takes more words than this.
-pub const largest_step = row_words + 4
+const largest_step = row_words + 4
+
+pub spec fn may_not_fit(store: Heap) -> Bool { store.capacity - store.used() < largest_step }
 
 pub const seed = Cutting(symbols.seed)
 pub const twigs = symbols.twigs.map(text => Shoot(text))
