@@ -6,6 +6,7 @@ import ./built_in_species { BuiltInSpecies }
 import ./canvas { Canvas, Point, Span }
 import ./garden { Garden, Plant }
 import ./heap { Cell, Heap }
+import ./recent { Recent }
 import ./spread { Heading }
 import ./symbols { Symbol, stalk_length }
 
@@ -21,6 +22,19 @@ const blossom_dots = 0.5
 // A plant with this many cells is worth a rough pass first, and other cores.
 const large_plant = 50_000
 
+// The rough passes leave out each branch whose pen is shorter than one of these. They only change
+// the speed, since an exact pass follows.
+const rough_measuring_stems = 0.1
+const rough_drawing_dots = 0.3
+
+// A large plant's branches go to the other cores once their pens are this many times shorter than
+// its first stem. By then there are enough of them to share out evenly.
+const outer_branch_shortening = 16.0
+
+// Each part of those branches costs a copy of the sheet, but with a few parts for each core, none
+// is left idle for long.
+const drawing_parts = 12
+
 pub fn text(grown: Garden, style: Style) -> Text {
   var sheet = Canvas(style.columns, style.rows), outer = List<Branch>()
   for bed, plant in grown.plants {
@@ -28,7 +42,8 @@ pub fn text(grown: Garden, style: Style) -> Text {
     pen = first_pen(grown.heap, plant, F64(bed) * bed_width, bed_width, sheet.rows)
     match plant.species {
       :built_in(built_in) => {
-        shortest = if plant.census.cells() < large_plant { 0.0 } else { pen.step.y / 16.0 }
+        is_large = plant.census.cells() >= large_plant
+        shortest = if is_large { pen.step.y / outer_branch_shortening } else { 0.0 }
         trunk = Branch(built_in, plant.root, pen)
         trace(grown.heap, trunk, shortest, edit sheet, branch => outer.push(branch))
       }
@@ -42,7 +57,9 @@ pub fn text(grown: Garden, style: Style) -> Text {
 
   // A rough pass marks most of the dots, so that the exact one can skip far more.
   if not outer.is_empty() {
-    for shortest in [0.3, 0.0] { sheet = with_branches(sheet, grown.heap, outer, shortest) }
+    for shortest in [rough_drawing_dots, 0.0] {
+      sheet = with_branches(sheet, grown.heap, outer, shortest)
+    }
   }
 
   "{sheet.text(style.in_color)}{"▔".repeat(style.columns)}\n"
@@ -63,7 +80,7 @@ pub fn narrow_beds_advice(plants: Size, columns: Span) -> Text? {
 fn with_branches(sheet: Canvas, store: Heap, branches: [Branch], shortest: F64) -> Canvas {
   parallel.fold(
     branches.size,
-    12,
+    drawing_parts,
     sheet,
     (edit own, k) => if not own.can_skip(branches[k]) {
       trace(store, branches[k], shortest, edit own, _ => {})
@@ -107,9 +124,10 @@ fn longest_line(store: Heap, plant: Plant) -> F64 {
 }
 
 // What a plant is traced onto.
-trait Surface {
-  mark(edit self, mark: Mark, from: Pen)
+trait Surface { mark(edit self, mark: Mark, from: Pen) }
 
+// A surface for the built-in species, whose branches have a known spread.
+trait Skipping {
   // Whether tracing the branch is sure to change nothing.
   can_skip(self, branch: Branch) -> Bool
 }
@@ -125,7 +143,9 @@ Canvas is Surface {
       }
     }
   }
+}
 
+Canvas is Skipping {
   // A pen never gets longer, so one of under a dot draws neither wood nor blossoms.
   fn can_skip(self, branch: Branch) -> Bool {
     if branch.pen.reaches(1.0) { return false }
@@ -136,22 +156,15 @@ Canvas is Surface {
 
 // A sheet that remembers its latest long lines. A rule such as `A=AF` never moves or shortens the
 // pen between one stem and the next, so it would draw the same line millions of times.
-type Drawing { sheet: Canvas, lines: Set<(Mark, [u64; 4])> = Set() }
+type Drawing { sheet: Canvas, lines: Recent<(Mark, PenBits)> = Recent.new() }
 
 const long_line_dots = 16.0  // A shorter line is about as quick to draw as to look up.
-const remembered_lines = 4096
 
 Drawing is Surface {
   fn mark(edit self, mark: Mark, from: Pen) {
-    if mark != :bud and from.reaches(long_line_dots) {
-      if @lines.size == remembered_lines { @lines.clear() }
-      if not @lines.add((mark, from.bits())) { return }
-    }
-
-    @sheet.mark(mark, from)
+    is_long_line = mark != :bud and from.reaches(long_line_dots)
+    if not is_long_line or @lines.add((mark, from.bits())) { @sheet.mark(mark, from) }
   }
-
-  fn can_skip(self, branch: Branch) -> Bool { @sheet.can_skip(branch) }
 }
 
 // These start at the root.
@@ -175,7 +188,9 @@ Bounds is Surface {
     @bottom = min(@bottom, tip.y)
     @top = max(@top, tip.y)
   }
+}
 
+Bounds is Skipping {
   fn can_skip(self, branch: Branch) -> Bool {
     Bounds { left, right, bottom, top, .. } = branch.bounds()
     @left <= left and right <= @right and @bottom <= bottom and top <= @top
@@ -189,8 +204,6 @@ Ruler is Surface {
   fn mark(edit self, mark: Mark, from: Pen) {
     if mark != :bud { @longest = max(@longest, from.step.y) }
   }
-
-  fn can_skip(self, branch: Branch) -> Bool { false }
 }
 
 const unit_pen = Pen { at: Point { x: 0.0, y: 0.0 }, step: Point { x: 0.0, y: 1.0 } }
@@ -201,7 +214,7 @@ fn measure(store: Heap, plant: Plant) -> Bounds {
     :built_in(built_in) => {
       trunk = Branch(built_in, plant.root, unit_pen)
       if plant.census.cells() >= large_plant {
-        trace(store, trunk, 0.1, edit bounds, _ => {})
+        trace(store, trunk, rough_measuring_stems, edit bounds, _ => {})
       }
 
       trace(store, trunk, 0.0, edit bounds, _ => {})
@@ -217,7 +230,10 @@ type Pen { at: Point, step: Point }
 
 fn Pen.ahead(self) -> Point { Point { x: @at.x + @step.x, y: @at.y + @step.y } }
 
-fn Pen.bits(self) -> [u64; 4] { [@at.x.bits(), @at.y.bits(), @step.x.bits(), @step.y.bits()] }
+// A pen as a key, which its floats can't be.
+type PenBits = [u64; 4]
+
+fn Pen.bits(self) -> PenBits { [@at.x.bits(), @at.y.bits(), @step.x.bits(), @step.y.bits()] }
 
 fn Pen.reaches(self, length: F64) -> Bool {
   @step.x * @step.x + @step.y * @step.y >= length * length
@@ -272,7 +288,7 @@ type Mark = stem | bud | blossom
 
 // Follows a list's instructions, and marks each thing that there is to draw. An inner list whose
 // pen is shorter than `shortest` is passed to `put_off` instead.
-fn trace<S: Surface>(
+fn trace<S: Surface + Skipping>(
   store: Heap,
   branch: Branch,
   shortest: F64,
@@ -306,14 +322,17 @@ fn trace<S: Surface>(
 // Follows every instruction of a plant, however deep. The order of the marks doesn't matter, so
 // each inner list waits until the list that holds it is done.
 fn trace_all<S: Surface>(store: Heap, plant: Plant, start: Pen, turn: Turn, edit surface: S) {
-  var waiting: List<(Cell, Pen)> = [(plant.root, start)], twigs = RecentTwigs {}
+  var waiting: List<(Cell, Pen)> = [(plant.root, start)], twigs = Recent.new<(Cell, PenBits)>()
   while waiting.pop() is some((first, from)) {
     var pen = from, rest: Cell? = first
     while rest is some(cell) {
       match store.item(cell) {
         :list(inner) => {
+          // One stem may have millions of grafts of a large shared twig, which all make the same
+          // marks. A graft's cell is linked unless it ends its list, so a packed cell, as nearly
+          // all are, isn't worth looking up.
           may_repeat = plant.shares_twigs and store.tag(cell) == :linked
-          if not may_repeat or twigs.add(inner, pen) { waiting.push((inner, pen)) }
+          if not may_repeat or twigs.add((inner, pen.bits())) { waiting.push((inner, pen)) }
         }
         :atom(atom) => pen.follow(symbols.symbol(atom), turn, edit surface)
       }
@@ -321,18 +340,6 @@ fn trace_all<S: Surface>(store: Heap, plant: Plant, start: Pen, turn: Turn, edit
       rest = store.next(cell)
     }
   }
-}
-
-// The latest twigs that were met, with their pens. One stem may have millions of grafts of a large
-// shared twig, and they all make the same marks.
-type RecentTwigs { met: Set<(Cell, [u64; 4])> = Set() }
-
-const remembered_twigs = 4096
-
-// Returns false if it has just met this twig with this pen.
-fn RecentTwigs.add(edit self, twig: Cell, pen: Pen) -> Bool {
-  if @met.size == remembered_twigs { @met.clear() }
-  @met.add((twig, pen.bits()))
 }
 
 inline fn Pen.follow<S: Surface>(edit self, symbol: Symbol, turn: Turn, edit surface: S) {
