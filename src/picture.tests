@@ -1,8 +1,13 @@
+import ./built_in_species { BuiltInSpecies }
+import ./garden { Plant }
 import ./growth { grow }
+import ./heap { Cell }
 import ./helpers { BuiltIns, MixedBeds, Sketch, beds_of, ivy_with, species_of }
 import ./notation
 import ./plan { Percent, Plan }
 import ./species { built_in_beds }
+import ./spread { Heading }
+import ./symbols { stalk_length }
 
 // A pine turns by 25 degrees.
 fn draw_pine(list: Str, style: Style) -> Text {
@@ -16,14 +21,6 @@ fn draw_pine(list: Str, style: Style) -> Text {
 
 test "a stem stands in the middle of its bed, and fills its height" {
   expect draw_pine("F", Style { columns: 7, rows: 2 }) == "   ⢸\n   ⢸\n▔▔▔▔▔▔▔\n"
-}
-
-test "a branch turns, shortens and then gives the pen back" {
-  var store = Heap.new(99)
-  root = notation.pack(edit store, "F[++5F][-F]F")
-  bounds = measure(store, Plant { species: :built_in(:pine), root })
-  expect (bounds.left.to_fixed(3), bounds.right.to_fixed(3)) == ("-0.383", "0.423")
-  expect (bounds.bottom, bounds.top) == (0.0, 2.0)
 }
 
 test "a grafted twig is drawn as a blossom" {

@@ -1,16 +1,14 @@
 // Remembers the latest keys that were met, so that work which would only be repeated can be left
 // out. Its memory is limited, so it suits only work that does no harm if it's done again.
 
-pub type Recent<K: Key + Copy> { keys: Set<K> }
+pub type Recent<K: Key + Plain> { keys: Set<K> }
 
 const most_keys = 4096
 
-pub fn Recent.new<K: Key + Copy>() -> Recent<K> { Recent { keys: Set() } }
+pub fn Recent.new<K: Key + Plain>() -> Recent<K> { Recent { keys: Set() } }
 
 // Returns false if it has just met this key.
-pub fn Recent.add(edit self, key: K) -> Bool {
-  from key
-
+pub inline fn Recent.add(edit self, key: K) -> Bool {
   if @keys.size == most_keys { @keys.clear() }
   @keys.add(key)
 }
