@@ -100,7 +100,7 @@ pub inline fn Agenda.begin_season(edit self, season: Int, edit picks: Rng, store
 
 // Starts the countdown if it's still to start, and gives it the stems that are among the sites.
 // This happens between seasons, so a stem isn't tried in the one that it grew in.
-fn Agenda.count_down(edit self, edit picks: Rng) {
+inline fn Agenda.count_down(edit self, edit picks: Rng) {
   if @picking is :in_turn_at_first {
     @picking = :by_countdown(CountedStems { countdown: Countdown(@graft_chance, edit picks) })
   }

@@ -1,4 +1,5 @@
 // Grows a built-in species. A small plant is tended a cell at a time, and a large one in limbs.
+import hint
 import random { Rng }
 import ./built_in_species { BuiltInSpecies }
 import ./census { Census }
@@ -89,17 +90,28 @@ fn BuiltInGardener.tend_list(edit self, edit store: Heap, first: Cell, edit coun
     match store.item(cell) {
       :list(branch) => @tend_list(edit store, branch, edit counts)
       :atom(atom) => match symbols.symbol(atom) {
-        :bud => {
-          rules = shoots.rules(@species)
-          choice = rules.first_choice(atom) + @shoot_picks.below(rules.choices)
-          rules.shoots[choice].cutting.open_bud(edit store, cell, edit counts)
-        }
-        :stem => if @graft_picks.chance(@graft_chance) {
-          twig = @graft_picks.below(shoots.twigs.size)
-          @grafter.graft(twig, shoots.twigs[twig].cutting, false, edit store, cell, edit counts)
-        }
+        :bud => @open(edit store, cell, atom, edit counts)
+        :stem => if @graft_picks.chance(@graft_chance) { @graft(edit store, cell, edit counts) }
         :left | :right | :shorten(_) | :blossom => {}
       }
     }
   }
+}
+
+// If these steps were inlined, they'd slow the walk past all of the other cells.
+fn BuiltInGardener.open(edit self, edit store: Heap, cell: Cell, bud: u8, edit counts: Census) {
+  proved require store.has(cell) and store.item(cell) == :atom(bud) and symbols.buds.has(bud)
+
+  hint.no_inline()
+  rules = shoots.rules(@species)
+  choice = rules.first_choice(bud) + @shoot_picks.below(rules.choices)
+  rules.shoots[choice].cutting.open_bud(edit store, cell, edit counts)
+}
+
+fn BuiltInGardener.graft(edit self, edit store: Heap, stock: Cell, edit counts: Census) {
+  proved require store.has(stock) and @refers_to(store)
+
+  hint.no_inline()
+  twig = @graft_picks.below(shoots.twigs.size)
+  @grafter.graft(twig, shoots.twigs[twig].cutting, false, edit store, stock, edit counts)
 }
