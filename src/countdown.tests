@@ -2,7 +2,7 @@ import ./helpers { expect_share }
 
 const draws = 4000
 
-test "a wait is as long as it would be if each try were made" {
+test "a countdown's wait is as long as it would be if each try were made" {
   chance = each(0.9, 0.5, 0.0099, 1e-5, 1e-12, 1e-16, 1e-17, 1e-23)
   var picks = random.new(1)
   waits = List.filled_by(draws, _ => F64(draw_misses(chance, edit picks)))

@@ -19,11 +19,11 @@ fn expect_same_picks(start: Rng, chance: F64, rounds: [List<Int>]) {
 
 type Chance = F64 where 0.0 <= it <= 1.0
 
-test "the picks are the generator's" (seed: Int, chance: Chance, rounds: List<List<u8>>) {
+test "the dice's picks are the generator's" (seed: Int, chance: Chance, rounds: List<List<u8>>) {
   expect_same_picks(random.new(seed), chance, rounds.map(hands => hands.map(stems => Int(stems))))
 }
 
-test "the picks are the generator's, from one block of draws to the next" {
+test "the dice's picks are the generator's, from one block of draws to the next" {
   chance = each(0.0, 0.01, 0.5, 0.99, 1.0)
   expect_same_picks(random.new(7), chance, [[70_000, 1], [5, 40_000, 0, 63], [33_000]])
 }

@@ -16,7 +16,10 @@ test "every page has the lines that are written plainly" (seed: Int, grafts: Per
   )
 }
 
-test "so has every page of a garden of any species" (row: MixedBeds, grafts: Percent) {
+test "in a garden of any species, every page has the lines that are written plainly" (
+  row: MixedBeds,
+  grafts: Percent,
+) {
   plan = Plan { beds: beds_of(row), seasons: 200, words: 25_000, grafts }
   expect_plain_lines(grow(plan).heap)
 }

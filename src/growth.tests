@@ -73,7 +73,7 @@ fn rare_grafts(zeros: Zeros) -> Percent { 0.9 * F64(0.1).powi(zeros) }
 // A small heap has room for few steps, so this only ends if nothing else takes time.
 test "a run only takes time for its buds and its grafts, however rare those are" (
   row: Sketches,
-  words: Words,
+  words: SmallCapacity,
   zeros: Zeros,
   seed: Int,
 ) {
@@ -201,8 +201,8 @@ fn expect_census_as_walked(garden: Garden) {
   expect total.cells() + total.forwarders() + total.links() == words.size
 }
 
-type Seasons = Int where 0 <= it <= 5
-type Words = Int where 0 <= it <= 3000
+type SeasonsUpTo5 = Int where 0 <= it <= 5
+type SmallCapacity = Int where 0 <= it <= 3000
 
 table Grafting | percent: Percent {
   none_at_all  | 0.0
@@ -213,8 +213,8 @@ table Grafting | percent: Percent {
 
 test "a garden reads as rewritten text, given the same grafts" (
   built_ins: BuiltIns,
-  seasons: Seasons,
-  words: Words,
+  seasons: SeasonsUpTo5,
+  words: SmallCapacity,
   grafting: Grafting,
   seed: Int,
 ) {
@@ -238,7 +238,7 @@ test "every plant is intact at whichever word the heap fills" {
 test "a garden of any species reads as rewritten text, given the same grafts" (
   row: MixedBeds,
   seasons: SeasonsUpTo9,
-  words: Words,
+  words: SmallCapacity,
   grafting: Grafting,
   seed: Int,
 ) {
@@ -250,7 +250,7 @@ test "a garden of any species reads as rewritten text, given the same grafts" (
 
 test "a slow garden reads as rewritten text for 100 seasons, or more if grafts aren't rare" (
   row: Sketches,
-  words: Words,
+  words: SmallCapacity,
   seed: Int,
 ) {
   (grafts, seasons) = each((0.99, 100), (0.1, 100), (1.0, 130))
@@ -308,7 +308,7 @@ fn grow_without_rests(plan: Plan) -> Garden {
 
 test "passing over the seasons in which nothing happens changes no word" (
   row: Sketches,
-  words: Words,
+  words: SmallCapacity,
   seed: Int,
 ) {
   beds: Beds = [ivy_with("A=FF")] + slow_beds(row) + [ivy_with("A=F\nB=F+\ngraft B\ngraft *")]
@@ -387,7 +387,7 @@ fn expect_sharing_does_no_harm(plan: Plan) {
 
 test "a garden that fits reads the same with its twigs shared, and takes no more words" (
   row: MixedBeds,
-  seasons: Seasons,
+  seasons: SeasonsUpTo5,
   grafting: Grafting,
   seed: Int,
 ) {
@@ -446,7 +446,7 @@ test "a run with more seasons is the shorter run continued" (
   }
 }
 
-test "with rare grafts too, a longer run continues a shorter one, and sharing does no harm" (
+test "with rare grafts, a longer run continues a shorter one, and sharing does no harm" (
   row: Sketches,
   more_seasons: u16,
   zeros: Zeros,
@@ -478,7 +478,9 @@ test "grafted buds don't change which rules the other buds pick" (grafts: Percen
   expect_same_other_picks(Plan { beds: [species], seasons: 7, words: 99_999, seed }, grafts)
 }
 
-test "nor do rare grafts, however late they come" (seed: Int) {
+test "rare grafts don't change which rules the other buds pick, however late they come" (
+  seed: Int,
+) {
   species = ivy_with("A=BB\nB=F+B\nB=BF-\nY=*\nY=1Y\ngraft Y\ngraft [3Y]")
   expect_same_other_picks(Plan { beds: [species], seasons: 200, words: 99_999, seed }, 0.5)
 }
@@ -505,7 +507,7 @@ test "growing in limbs gives the same words as growing a cell at a time" (
   }
 }
 
-test "a large garden gives the same words at the usual pace" {
+test "a large garden gives the same words in limbs of the usual size as a cell at a time" {
   (grafts, shares_twigs) = (each(Grafting.all).percent, each(false, true))
   expect_same_in_limbs(
     Plan {

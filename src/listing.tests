@@ -16,7 +16,7 @@ fn expect_plain_text(grown: Garden, passage_words: Size) {
   expect by_cell == out
 }
 
-test "the text is that of reading every cell, wherever it's cut" (
+test "the lists' text is that of reading every cell, wherever it's cut" (
   built_ins: BuiltIns,
   seasons: u8,
   words: u16,
@@ -30,7 +30,7 @@ test "the text is that of reading every cell, wherever it's cut" (
   }
 }
 
-test "the text is that of reading every cell, at whichever word the heap fills" {
+test "the lists' text is that of reading every cell, at whichever word the heap fills" {
   grafts = each(0.0, 40.0, 100.0)
   for words in 0..400 {
     expect_plain_text(

@@ -27,12 +27,12 @@ test "a grafted twig is drawn as a blossom" {
   expect draw_pine("F[+++*]F", Style { columns: 9, rows: 4 }).count("✿") == 1
 }
 
-type Seasons = Int where 0 <= it <= 4
+type SeasonsUpTo4 = Int where 0 <= it <= 4
 type SmallSpan = Int where 1 <= it <= 40
 
 test "a picture fits the size that was asked for" (
   built_ins: BuiltIns,
-  seasons: Seasons,
+  seasons: SeasonsUpTo4,
   words: u16,
   columns: SmallSpan,
   rows: SmallSpan,
@@ -44,7 +44,7 @@ test "a picture fits the size that was asked for" (
   expect (drawn.lines().size > 1) == (words > 0)
 }
 
-fn grow_sketch(sketch: Sketch, seasons: Seasons) -> Garden {
+fn grow_sketch(sketch: Sketch, seasons: SeasonsUpTo4) -> Garden {
   grow(Plan { beds: [species_of(sketch.definition())], seasons, words: 2000, grafts: 20.0 })
 }
 
@@ -60,7 +60,7 @@ type Halvings = Int where 1 <= it <= 500
 // Halving a length never rounds it.
 test "shortening a whole plant doesn't change its picture" (
   sketch: Sketch,
-  seasons: Seasons,
+  seasons: SeasonsUpTo4,
   halvings: Halvings,
   columns: SmallSpan,
   rows: SmallSpan,
@@ -75,7 +75,7 @@ type Shortenings = List<Tenths> where it.size <= 200
 
 test "a plant with any stem or blossom reaches across most of a square bed" (
   sketch: Sketch,
-  seasons: Seasons,
+  seasons: SeasonsUpTo4,
   shortenings: Shortenings,
 ) {
   grown = shortened(grow_sketch(sketch, seasons), shortenings.map(tenths => "{tenths}").join(""))

@@ -58,7 +58,7 @@ test "byte order marks at the start of any line change nothing" (lines: List<(Ma
   if blame(plain) is none { expect parse(marked) == parse(plain) }
 }
 
-test "one anywhere else is refused, unless it's in a comment" {
+test "a byte order mark after a line's start is refused, unless it's in a comment" {
   text = each(Line.all).text
   for at in 1..=text.size {
     (head, tail) = (text[..at], text[at..])

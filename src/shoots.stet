@@ -260,7 +260,7 @@ const rules_by_species = BuiltInSpecies.all.map(built_in => Rules(built_in))
 
 pub fn rules(built_in: BuiltInSpecies) -> read Rules { rules_by_species[Int(built_in)] }
 
-test "each of a species' buds has as many choices" {
+test "a species' two buds have the same number of choices" {
   built_in = each(BuiltInSpecies.all)
   expect built_in.shoots('B').size is 0 or built_in.shoots('B').size == rules(built_in).choices
 }

@@ -28,10 +28,14 @@ SmallDisk is Console {
   fn line(edit self, text: LogLine) { @write("{text}\n") }
 }
 
-type Words = Int where 0 <= it <= 500_000
+type LargeCapacity = Int where 0 <= it <= 500_000
 type Room = Int where 0 <= it <= 1_000_000
 
-test "printing stops where the disk fills, and says why" (view: View, words: Words, room: Room) {
+test "printing stops where the disk fills, and says why" (
+  view: View,
+  words: LargeCapacity,
+  room: Room,
+) {
   var arguments: List<Text> = ["--seasons", "99", "--words", "{words}", "--show", view.name]
   if each(false, true) { arguments.push("--walk") }
   with Env = FakeEnv { arguments, trusts_arguments: true },

@@ -109,7 +109,7 @@ test "a file's species grow beside built-in ones" with scenarios {
   })
 }
 
-test "a species that's written as a built-in one is gives the same output in its bed" (
+test "a species with a built-in one's rules gives the same output in its bed" (
   built_ins: BuiltIns,
   written_beds: u8,
   seasons: u8,

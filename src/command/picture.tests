@@ -15,7 +15,7 @@ test "narrow beds are drawn as they are, with a line about the width" with scena
   })
 }
 
-test "only the plants that were sown need room" with scenarios {
+test "only the plants that were sown need room in the picture" with scenarios {
   expected = """
      ⢀   ⡀
     ▔▔▔▔▔▔▔
@@ -41,7 +41,7 @@ test "only the plants that were sown need room" with scenarios {
   })
 }
 
-test "too many plants for any width are told so" with scenarios {
+test "if no width would do for so many plants, the advice is to sow fewer" with scenarios {
   with_tool(() => {
     crowded = run_command("{"oak ".repeat(251)}--seasons 1")
     expect crowded.exit_code == 0

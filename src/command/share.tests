@@ -41,7 +41,8 @@ test "a shared twig's words are shown once" with scenarios {
   })
 }
 
-test "each plant has its own copies, and a graft of one symbol has none" with scenarios {
+test "each plant has its own copies of shared twigs, and a graft of one symbol has none"
+    with scenarios {
   file = "species ivy 30\nA=F[+B]A\nB=F\ngraft [+[5*]-*]\n\nspecies cane 0\nA=FF\ngraft *\n"
   expected = """
     ivy: [F[+[5*]-*][+[5*]-*][+[F[+[5*]-*]]][F[+[5*]-*][+[F]][F[+B]A]]]
@@ -190,7 +191,7 @@ test "a twig with a stem isn't shared, even in the last season" with scenarios {
   })
 }
 
-test "nor is a twig with a bud, though one with neither is" with scenarios {
+test "a twig with a bud isn't shared, though one with no stem or bud is" with scenarios {
   file = "species budded 30\nA=FFF\nB=F\ngraft [+B]\nspecies plain 30\nA=FFF\ngraft [+*]\n"
   options = "budded plain --share --grafts 100 --words 100 --seasons 2 --show lists --walk"
   expected = """
@@ -219,11 +220,11 @@ test "the help describes --share" with scenarios {
   })
 }
 
-type Seasons = Int where 0 <= it <= 6
+type SeasonsUpTo6 = Int where 0 <= it <= 6
 
 test "a garden that fits has the same picture and lists with its twigs shared" (
   row: MixedBeds,
-  seasons: Seasons,
+  seasons: SeasonsUpTo6,
   grafts: Percent,
   seed: Int,
 ) {
