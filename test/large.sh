@@ -2,13 +2,7 @@
 # Runs the built program, $PROGRAM, on the largest heaps. The checksums are from the plain version
 # of the whole program, which grew, drew and printed every plant a cell at a time.
 set -eu
-
-expect_sum() {
-  expected=$1
-  shift
-  actual=$("$PROGRAM" --seasons 99 "$@" | cksum)
-  [ "$actual" = "$expected" ] || { echo "$*: expected $expected, but got $actual"; exit 1; }
-}
+. "$(dirname "$0")/helpers.sh"
 
 expect_sum '988010514 3483' --words 200000000
 expect_sum '1206137474 3497' --words 200000000 --grafts 100

@@ -21,11 +21,13 @@ expect_line '^garden +10,[0-9]{3},[0-9]{3} '
 expect_line "^Heap: $(awk '$1 == "garden" { print $3 }' out) of 11,000,000 "
 
 # So are they grown and walked, and what the walk passed adds up to the words in use.
-for grafts in 0 1 100; do
-  timeout 10 "$PROGRAM" --seasons 99 --words 11000000 --grafts $grafts --walk > out
-  expect_line '^Walked: cells 1[01],[0-9]{3},[0-9]{3}, '
-  tr -d , < out | awk '/^Heap:/ { used = $2 } END { exit $3 + $5 + $7 != used }' \
-    || { echo "the walk doesn't add up:"; cat out; exit 1; }
+for garden in '--words 11000000' 'oak fern pine reed yarrow --words 12000000'; do
+  for grafts in 0 1 100; do
+    timeout 10 "$PROGRAM" $garden --seasons 99 --grafts $grafts --walk > out
+    expect_line '^Walked: cells 1[01],[0-9]{3},[0-9]{3}, '
+    tr -d , < out | awk '/^Heap:/ { used = $2 } END { exit $3 + $5 + $7 != used }' \
+      || { echo "the walk doesn't add up:"; cat out; exit 1; }
+  done
 done
 
 # The line about narrow beds comes after the report, even if both go to one file.

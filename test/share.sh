@@ -2,16 +2,11 @@
 # Runs the built program, $PROGRAM, with --share on the largest heap and on a very large twig. The
 # checksums are from a version that grew every plant a cell at a time.
 set -eu
+. "$(dirname "$0")/helpers.sh"
 
-expect_sum() {
-  expected=$1
-  shift
-  actual=$("$PROGRAM" --seasons 99 --share "$@" | cksum)
-  [ "$actual" = "$expected" ] || { echo "$*: expected $expected, but got $actual"; exit 1; }
-}
-
-expect_sum '574895831 3497' --words 200000000 --grafts 100
-expect_sum '3765798950 660864776' oak reed yarrow --words 536870912 --grafts 30 --show lists --walk
+expect_sum '574895831 3497' --share --words 200000000 --grafts 100
+expect_sum '3765798950 660864776' oak reed yarrow --share --words 536870912 --grafts 30 \
+  --show lists --walk
 
 # One stem has five million grafts of a twig of five million cells. Growing, walking and drawing
 # them takes seconds, since none of those reads the twig for each graft.
