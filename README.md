@@ -147,11 +147,11 @@ A large garden of built-in species uses every core. These times are for the defa
 | Ten million cells with `--walk` | 0.08 s | 46 MiB |
 | The largest heap with `--walk --show lists` | 5 s | 2.0 GiB |
 
-Species of your own grow on one core, and their time follows the buds that open and the grafts that are made. `A=FA` reaches ten million cells, five million lists deep, in under a second in any view with `--grafts 0`, and in about a second with rare grafts. One such species also makes its whole garden's lists slower to print, and its heap then doubles as it runs short.
+Species of your own grow on one core, and their time follows the buds that open and the grafts that are made. `A=FA` reaches ten million cells, five million lists deep, in under a second in any view with `--grafts 0`, and in about a second with grafts of any rarity. One such species also makes its whole garden's lists slower to print, and its heap then doubles as it runs short.
 
 These are the limits that you may meet.
 
-- With `--grafts` of 1 or more, each stem of your own species is tried in each season, which makes up to a hundred tries for a graft. A try takes up to 10 ns among many stems, but about 20 ns for a lone one. So `A=F` with `graft *` needs 11 s to fill 10,500,000 words at the default `--grafts`.
+- With `--grafts` of 1 or more, each stem of your own species is tried in each season, which makes about a hundred tries for a graft at worst. A try takes up to 10 ns among many stems, but about 20 ns for a lone one. So `A=F` with `graft *` needs 11 s to fill 10,500,000 words at the default `--grafts`.
 - With `--grafts` under 1, stems are only tried like that for the first 100 seasons, which can take a few seconds for ten million stems. After that, each stem has the same chance, but the stems and seasons that are passed over take no time.
 - With `--share`, a built-in plant grows on one core until it has both twigs, unless `--grafts` is 0. So very rare grafts can make the largest heap take 2 s.
 - The lists spell out a shared twig at each graft, and the picture traces it for each stem that has it. With a large twig, their time follows the plant as it reads, which may be far larger than its heap.
@@ -160,47 +160,33 @@ These are the limits that you may meet.
 
 ## What's proved
 
-Growth is made of *steps*, each of which opens a bud or makes a graft. The proofs cover what each step does to the heap. They don't cover which steps growth picks, so **it's only tested that a whole plant reads the same as a plain one given the same grafts.** Apart from the last two, these rules are about calls that return, and none rules out running out of the machine's memory.
+Growth is made of *steps*, each of which opens a bud or makes a graft. The proofs cover what each step does to the heap, but not which steps growth picks. So **it's only tested that a whole plant reads the same as a plain one given the same grafts.** Apart from the last, these rules are about calls that return, and none rules out running out of the machine's memory.
 
-- The heap never uses more words than its capacity, and each word in use belongs to just one cell. Every link and inner list leads to a cell, and every forwarder to its own cell's pair.
+- The heap never uses more words than its capacity. Each word in use belongs to just one cell, and every link, inner list and forwarder leads where it should.
+- A packed list reads as the items that it was made from, and a copy reads as its source.
 - A graft does just what a splice does to plain linked lists, and every earlier reference still reaches the same contents. It moves the cell that it follows if that was packed, and moves no other.
-- A packed run reads as the items that it was made from, and a copy reads as its source, to any depth. Changing a cell's item changes nothing else, and adding lists leaves the old ones as they were.
-- Packing, copying and grafting only fail if their words wouldn't fit, and then they change nothing.
-- When the heap needs more memory for a step, it reserves at most twice the words that it will then hold. Reserving more changes no list.
-- Once the seeds are sown, only steps change the lists, and each is made whole or not at all. Every cell still holds what it held, except that a bud may become a branch, and no cell moves twice. That holds if the heap fills, too.
-- A large built-in plant makes many steps at once, in *batches*. In a batch, an opening puts a copy of its rule's list in a bud, and a graft splices in a cell that holds a copy of its twig or a shared one. No other cell changes, and the batch stops at the first step that doesn't fit.
-- Outside batches, a graft of a shared twig holds the plant's first copy of it, and only fails if the splice itself doesn't fit. In or outside a batch, it takes no words for the twig.
-- The plants are of the species that growth was asked for, in order, and each has a cell of its own as its root. Outside batches, growth only changes the heap through references to its cells.
-- Sowing only reports a full heap if no word is free. Growth only reports one if the free words are too few for the largest step that some plant may take. The proof allows 28 words for a built-in species' step. For one of your own it allows the largest rule, or the largest graft and four more words.
-- The plants' counts of words add up to exactly the words in use. So do the cells, forwarders and links of a walk that passes.
-- If the counts of each tag are right, the saving is never overstated, and is less than a tenth of a percent too low. It's 50.0% exactly when no cell is linked or moved, and is never more.
-- The heap's own calls to pack one item or more, copy, change an item, graft and read one of its cells never panic.
-- A batch only panics to refuse a step that isn't valid.
+- Once the seeds are sown, only steps change the lists, and each is made whole or not at all, even if the heap fills. Every cell still holds what it held, except that a bud may become a branch, and no cell moves twice.
+- A graft of a shared twig takes no words for the twig.
+- The plants are of the species that growth was asked for, in order, and their counts of words add up to exactly the words in use.
+- Growth only stops early if the free words are too few for a seed, or for the largest step that some plant may take. The proof allows 28 words for a built-in species' step. For one of your own it allows the largest rule, or the largest graft and four more words.
+- If the counts of each tag are right, the saving is never overstated, and is less than a tenth of a percent too low. It's 50.0% exactly when no cell is linked or moved.
+- The heap's own calls to pack a list, copy one, change an item, graft and read one of its cells never panic.
 
-## What's checked as it runs
-
-If one of these checks fails, the program has a bug, and it stops with a panic.
-
-- Each step of a batch is checked to suit its cell, and to be the only step on its word. That adds up to about 3% to a large garden's time.
-- Each rule's counts are checked against its words before growth starts, and the report's total against the words in use before it's printed.
-- With `--walk`, each plant's counts of each tag are checked against a walk of its cells, before anything is printed. A list that's cut short, never ends or holds itself fails this.
-- Indexes and arithmetic are checked wherever the compiler can't show that they're safe.
+A few more rules are checked as the program runs, and it panics if one fails. A large built-in plant makes its steps in *batches*, and each of those steps is checked to suit its cell, which adds up to about 3% to the time. The report's total is checked against the words in use. With `--walk`, each plant's counts are checked against a walk of its cells before anything is printed.
 
 ## What's only tested
 
-- Which steps growth picks is tested against a version that rewrites text, for species of any shape and at whichever word the heap fills. That covers packing a rule's text, opening every bud in each season, stopping at the first step that doesn't fit, and only leaving a plant alone once it can't change.
-- Each stem's chance of a graft is tested by counting, for chances down to 10^-23.
-- Tests show that grafts don't change other buds' picks, that a longer run continues a shorter one, and that a species with a built-in one's rules gives the same output. They also show that neither batches nor passing over seasons change a word.
-- It's only tested that no list leads back into itself, that plants share no word and leave each other alone, that every cell can be reached from a root, and that the counts of each tag are those of a walk.
-- With `--share`, it's only tested which twigs are shared, that a shared copy never changes, and that a garden which fits reads and looks the same in no more words.
-- The picture, the lists and the words are compared with plain versions that read every cell. Tests also show that a plant fills its bed, however it's shortened.
-- The forecast of a garden's size is only tested, and so is the rule that a whole run reserves at most twice its garden's words.
-- So are the options, the reading of rules files, the look of the output, what happens when output is lost, and freedom from any other panic.
+- The steps that growth picks are compared with a version that rewrites text, for species of any shape and at whichever word the heap fills. That covers packing each rule, opening every bud in each season, and stopping at the first step that doesn't fit.
+- Each stem's chance of a graft is tested by counting, down to 10^-23. Tests also show that grafts don't change other buds' picks, that a longer run continues a shorter one, and that neither batches nor passing over seasons change a word.
+- It's only tested that no list leads back into itself, that plants share no word, that every cell can be reached, and that the counts of each tag are right.
+- With `--share`, it's only tested which twigs are shared, that a shared copy never changes, and that a garden which fits looks the same in no more words.
+- The picture, the lists and the words are compared with plain versions that read every cell.
+- The options, the reading of rules files, the look of the output, lost output, a whole run's memory and freedom from any other panic are only tested too.
 - The scripts in test/ check speed, depth and the largest heap. slow/own_largest.sh does so for the largest species of your own, and is run by hand.
 
 ## Finding your way in the code
 
-`stet prove` checks the proofs, and `stet test --thorough --scripts` runs the tests. Those of the whole command are in src/command/, and the others are beside their modules. NOTES.md has the rules that any change has to keep.
+`stet prove --list-claims` lists all that is proved, and `stet test --thorough --scripts` runs the tests. Those of the whole command are in src/command/, and the others are beside their modules. NOTES.md has the rules that any change has to keep.
 
 | To see | Start in src/ at |
 |-|-|
