@@ -1,5 +1,4 @@
 // Grows a built-in species. A small plant is tended a cell at a time, and a large one in limbs.
-import hint
 import random { Rng }
 import ./built_in_species { BuiltInSpecies }
 import ./census { Census }
@@ -98,11 +97,10 @@ fn BuiltInGardener.tend_list(edit self, edit store: Heap, first: Cell, edit coun
   }
 }
 
-// If these steps were inlined, they'd slow the walk past all of the other cells.
+// Written out in `tend_list`, these steps would slow its walk past all of the other cells.
 fn BuiltInGardener.open(edit self, edit store: Heap, cell: Cell, bud: u8, edit counts: Census) {
   proved require store.has(cell) and store.item(cell) == :atom(bud) and symbols.buds.has(bud)
 
-  hint.no_inline()
   rules = shoots.rules(@species)
   choice = rules.first_choice(bud) + @shoot_picks.below(rules.choices)
   rules.shoots[choice].cutting.open_bud(edit store, cell, edit counts)
@@ -111,7 +109,6 @@ fn BuiltInGardener.open(edit self, edit store: Heap, cell: Cell, bud: u8, edit c
 fn BuiltInGardener.graft(edit self, edit store: Heap, stock: Cell, edit counts: Census) {
   proved require store.has(stock) and @refers_to(store)
 
-  hint.no_inline()
   twig = @graft_picks.below(shoots.twigs.size)
   @grafter.graft(twig, shoots.twigs[twig].cutting, false, edit store, stock, edit counts)
 }
