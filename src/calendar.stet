@@ -16,11 +16,21 @@ pub fn Calendar.new(beds: Size) -> Calendar {
 // this one, and returns how many seasons that bed can now miss, or none for all of them.
 pub inline fn Calendar.advance(edit self, rest: fn(Size) -> Size?) {
   @season += 1
-  @due.retain(bed => {
-    seasons = rest(bed) else return false
-    if seasons > 0 { @resting.push((@season + seasons, bed), (a, b) => a < b) }
-    seasons == 0
-  })
+
+  // This may run for millions of seasons, and `retain` would slow a lone plant's by a few percent.
+  var kept = 0
+  for at in 0..@due.size {
+    bed = @due[at]
+    seasons = rest(bed) else continue
+    if seasons > 0 {
+      @resting.push((@season + seasons, bed), (a, b) => a < b)
+    } else {
+      @due[kept] = bed
+      kept += 1
+    }
+  }
+
+  @due.truncate(kept)
 
   if not @resting.is_empty() { @wake() }
 }

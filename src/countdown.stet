@@ -51,8 +51,9 @@ fn draw_misses(chance: F64, edit picks: Rng) -> Tries {
   // `hit` is the chance of any hit in `place` tries. A chance of none would round to 1.
   var misses: Tries = 0, place: Tries = 1, hit = chance
   while hit < 1.0 and place < endless {
-    // A 1 here means `place` more misses, so it's `1 - hit` times as likely as a 0.
-    if picks.chance((1.0 - hit) / (2.0 - hit)) { misses += place }
+    // A 1 here means `place` more misses, so it's `1 - hit` times as likely as a 0. The
+    // draw is multiplied in, since a branch on it would often be mispredicted.
+    misses += place * Int(picks.chance((1.0 - hit) / (2.0 - hit)))
     hit += hit * (1.0 - hit)
     place *= 2
   }

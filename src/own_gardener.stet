@@ -15,7 +15,7 @@ import ./symbols
 // A bud has this label if it came with a graft, or has grown from one that did.
 const grafted_bud_label: Label = 1
 
-// Looks after one plant. It makes the same draws as a built-in plant's gardener would, until its
+// Looks after one plant. It makes the same picks as a built-in plant's gardener would, until its
 // agenda starts a countdown. Grafted buds take theirs from the grafts' generator, so that they
 // don't change any other bud's.
 pub type OwnGardener {
@@ -96,8 +96,15 @@ inline fn OwnGardener.open(
   if not symbols.is_bud(letter) { panic("a bud's site holds a bud") }
 
   choices = @species.rules[letter - 'A']
-  edit picks = if label == grafted_bud_label { @graft_picks } else { @shoot_picks }
-  sprig = choices[picks.below(choices.size)] else fail heap.Full {}
+  choice = if label == grafted_bud_label {
+    @graft_picks.below(choices.size)
+  } else if @species.has_choices {
+    @shoot_picks.below(choices.size)
+  } else {
+    0  // Nothing else uses the shoots' generator, so nothing would miss this draw.
+  }
+
+  sprig = choices[choice] else fail heap.Full {}
   offset = store.used()
   sprig.cutting.open_bud(edit store, cell, edit counts)
   @agenda.add_copy(sprig, offset, label, proof_only(store))

@@ -10,6 +10,7 @@ pub type OwnSpecies {
   pub readonly name: Text,
   pub readonly degrees: F64,
   pub readonly rules: List<List<Sprig?>>,  // The choices for each letter, from A.
+  pub readonly has_choices: Bool,          // Whether any bud has several rules.
   pub readonly grafts: List<Graft>,
 }
 
@@ -25,7 +26,8 @@ pub fn OwnSpecies.new(definition: Definition) -> OwnSpecies {
     definition.grafts.map(item => Graft.of(item))
   }
 
-  OwnSpecies { name: definition.name, degrees: definition.degrees, rules, grafts }
+  has_choices = rules.any(choices => choices.size > 1)
+  OwnSpecies { name: definition.name, degrees: definition.degrees, rules, has_choices, grafts }
 }
 
 fn Graft.of(item: Str) -> Graft {
